@@ -1,0 +1,30 @@
+// Reads a log of the sensor wheel. Each line is the time from one tooth to the next, in
+// microseconds, or an M where the cycle marker came. A # begins a comment.
+
+// About eleven days. The square of the speed that this stands for still fits an F32.
+const max_micros = 1.0e12
+
+pub type Recording {
+  pub readonly times: List<F32> = [],
+  pub readonly markers: List<Size> = [],  // For each marker, how many times came before it.
+}
+  claim every marker in @markers { marker <= @times.size }
+  claim every i in 1..@markers.size { @markers[i - 1] <= @markers[i] }
+
+pub data BadLine { number: Int }
+
+pub fn Recording.new() -> Recording { Recording {} }
+
+pub fn Recording.add_time(edit self, micros: F32) { @times.push(micros) }
+
+pub fn Recording.add_marker(edit self) { @markers.push(@times.size) }
+
+pub fn Recording.add_line(edit self, line: [u8], number: Int) {
+  entry = line[..line.find_or_end('#')].trim()
+  if entry.is_empty() { return }
+  if entry is ['M' | 'm'] { return @add_marker() }
+
+  micros = entry.to_float() else fail BadLine { number }
+  if not (0.0 <= micros <= max_micros) { fail BadLine { number } }
+  @add_time(F32(micros))
+}
