@@ -1,0 +1,53 @@
+// Sliding filters. Each output is the sum of the taps times the signal that lies under them.
+import math
+
+// Eight AVX2 vectors, so that an addition never waits for the one before it.
+const block = 64
+
+// Returns an output for each place where all the taps fit on the signal.
+pub simd fn slide(signal: [F32], taps: [F32]) -> List<F32> {
+  require 1 <= taps.size <= signal.size
+
+  count = signal.size - taps.size + 1
+  var outputs = List<F32>(), at: Size = 0
+  outputs.reserve(count)
+  while at + block <= count {
+    var sums = [F32(0); block]
+    for offset, tap in taps {
+      under = signal[at + offset..at + offset + block]
+      for lane in 0..block { sums[lane] += tap * under[lane] }
+    }
+
+    outputs.extend(sums)
+    at += block
+  }
+
+  for start in at..count {
+    var sum = F32(0)
+    for offset, tap in taps { sum += tap * signal[start + offset] }
+    outputs.push(sum)
+  }
+
+  outputs
+}
+
+// Moves the taps `stride` places at a time, for a filter that's read only once in each cycle.
+pub simd fn slide_by(signal: [F32], taps: [F32], stride: Size, count: Size) -> List<F32> {
+  var outputs = List<F32>()
+  for step in 0..count {
+    start = step * stride
+    outputs.push(math.dot(signal[start..start + taps.size], taps))
+  }
+
+  outputs
+}
+
+// Returns the mean of the cycle around each tooth, which leaves out half a cycle at each end of the
+// signal. Whatever repeats in every cycle cancels, so this is the engine's overall trend.
+pub fn cycle_means(signal: [F32], cycle_teeth: Size) -> List<F32> {
+  // A cycle has an even number of teeth. Halving the two ends centers it on a tooth.
+  var taps = List.filled(cycle_teeth + 1, F32(1) / F32(cycle_teeth))
+  taps[0] /= 2.0
+  taps[cycle_teeth] /= 2.0
+  slide(signal, taps)
+}
