@@ -1,0 +1,134 @@
+// Learns from a coasting recording what each tooth reads when nothing is firing.
+//
+// We work with the square of the speed in rpm, and call it energy, since a push adds the same
+// amount to it at any speed. A misplaced tooth multiplies the energy that's read, and so does the
+// weight of the pistons. Compression adds an amount that doesn't depend on the speed. So a straight
+// line for each tooth of the cycle covers all three.
+import math
+import ./cycles { Cycles }
+import ./engine { Layout }
+import ./filters
+
+pub const min_cycles = 10
+
+// The lines need a spread of speeds: the fastest cycle has to be this many times the slowest.
+const min_spread = 1.5
+
+// How far beyond the coasting speeds the lines are still trusted, as a ratio.
+const reach = 1.3
+
+pub type Unusable = too_short | not_slowing(rpm: F64) | too_narrow
+
+pub type Calibration {
+  layout: Layout,
+  gains: List<F32>,
+  offsets: List<F32>,
+  pub readonly slowest_rpm: F64,
+  pub readonly fastest_rpm: F64,
+  pub readonly drag: F64,  // The energy that friction takes from one firing to the next.
+}
+
+// The speed in rpm at which a tooth takes a microsecond.
+fn rpm_micros(layout: Layout) -> F32 { 120.0e6 / F32(layout.cycle_teeth) }
+
+pub fn mean_rpm(times: [F32], layout: Layout) -> F64 {
+  F64(rpm_micros(layout)) * F64(times.size) / F64(math.sum(times))
+}
+
+simd fn raw_energies(times: [F32], layout: Layout) -> List<F32> {
+  scale = rpm_micros(layout)
+  var energies = List.filled(times.size, F32(0))
+  for i, time in times {
+    rpm = scale / time
+    energies[i] = rpm * rpm
+  }
+
+  energies
+}
+
+// The sums for a weighted least-squares line.
+type LineFit { weight: F64 = 0.0, x: F64 = 0.0, y: F64 = 0.0, xx: F64 = 0.0, xy: F64 = 0.0 }
+
+fn LineFit.add(edit self, x: F64, y: F64, weight: F64) {
+  @weight += weight
+  @x += weight * x
+  @y += weight * y
+  @xx += weight * x * x
+  @xy += weight * x * y
+}
+
+fn LineFit.slope(self) -> F64 { (@weight * @xy - @x * @y) / (@weight * @xx - @x * @x) }
+
+fn LineFit.intercept(self) -> F64 { (@y - @slope() * @x) / @weight }
+
+// For each tooth of the cycle, fits the energy that it reads to the engine's overall energy.
+fn fit_teeth(times: [F32], cycles: Cycles, layout: Layout) -> List<LineFit> {
+  teeth = layout.cycle_teeth
+  var fits = List.filled(teeth, LineFit {})
+  for stretch in cycles.stretches() {
+    if stretch.end - stretch.start == teeth { continue }
+    energies = raw_energies(times[stretch.start..stretch.end], layout)
+    for i, overall in filters.cycle_means(energies, teeth) {
+      at = i + teeth / 2
+      weight = 1.0 / F64(overall).powi(2)  // Noise grows with the energy.
+      fits[at % teeth].add(overall, energies[at], weight)
+    }
+  }
+
+  fits
+}
+
+// The speed in each cycle that fit_teeth uses, and the energy that it loses. Those cycles run from
+// the middle of one valid cycle to the middle of the next.
+fn descent(times: [F32], cycles: Cycles, layout: Layout) -> (List<F64>, List<F64>) {
+  var speeds = List<F64>(), losses = List<F64>()
+  for i in 1..cycles.valid.size {
+    (first, second) = (cycles.valid[i - 1], cycles.valid[i])
+    before = mean_rpm(times[first.start..first.end], layout)
+    after = mean_rpm(times[second.start..second.end], layout)
+    if after >= before { fail Unusable.not_slowing(before) }
+    if first.end == second.start {
+      speeds.push((before + after) / 2.0)
+      losses.push(before * before - after * after)
+    }
+  }
+
+  (speeds, losses)
+}
+
+pub fn Calibration.new(times: [F32], cycles: Cycles, layout: Layout) -> Calibration {
+  (speeds, losses) = descent(times, cycles, layout)
+  if speeds.size + 1 < min_cycles { fail Unusable.too_short }
+  (fastest_rpm, slowest_rpm) = (speeds[0], speeds[speeds.size - 1])
+  if fastest_rpm < min_spread * slowest_rpm { fail Unusable.too_narrow }
+
+  fits = fit_teeth(times, cycles, layout)
+  Calibration {
+    layout,
+    gains: fits.map(fit => F32(fit.slope())),
+    offsets: fits.map(fit => F32(fit.intercept())),
+    slowest_rpm,
+    fastest_rpm,
+    drag: math.sum(losses) / F64(losses.size * layout.cylinders),
+  }
+}
+
+pub fn Calibration.covers(self, rpm: F64) -> Bool {
+  @slowest_rpm / reach <= rpm <= @fastest_rpm * reach
+}
+
+// Returns the corrected energy at each tooth of some whole cycles.
+pub fn Calibration.energies(self, times: [F32]) -> List<F32> {
+  var energies = raw_energies(times, @layout)
+  for start in 0..times.size by @layout.cycle_teeth {
+    correct(edit energies[start..start + @layout.cycle_teeth], @gains, @offsets)
+  }
+
+  energies
+}
+
+simd fn correct(edit cycle: [F32], gains: [F32], offsets: [F32]) {
+  require gains.size == cycle.size, offsets.size == cycle.size
+
+  for i in 0..cycle.size { cycle[i] = (cycle[i] - offsets[i]) / gains[i] }
+}

@@ -1,0 +1,40 @@
+import ./cycles { cut }
+import ./recording { Recording }
+import ./simulator { Bus, Drive }
+
+fn calibrate(bus: Bus, coast: Recording) -> Calibration {
+  Calibration(coast.times, cut(coast, 2 * bus.teeth), bus.layout())
+}
+
+// The furthest that any tooth strays from the trend, as a part of the energy.
+fn worst_ripple(energies: [F32]) -> F32 {
+  var worst = F32(0)
+  for i, mean in filters.cycle_means(energies, 120) {
+    worst = max(worst, (energies[i + 60] / mean - 1.0).abs())
+  }
+
+  worst
+}
+
+test "another coast comes out smooth once it's corrected" {
+  bus = Bus { order: List.filled_by(each(4, 5, 6), i => i + 1), jitter_micros: 0.0 }
+  other = bus.coast(20, from_rpm: 1600.0)
+  expect worst_ripple(raw_energies(other.times, bus.layout())) > 0.03
+  expect worst_ripple(calibrate(bus, bus.coast()).energies(other.times)) < 0.001
+}
+
+test "the speeds and the friction are the simulated ones" {
+  calibration = calibrate(Bus {}, Bus {}.coast())
+  expect calibration.covers(600.0) and calibration.covers(2400.0)
+  expect not calibration.covers(400.0) and not calibration.covers(3000.0)
+
+  // About 160 Nm for a third of a turn, on about 3 kg m².
+  expect 19_000.0 < calibration.drag < 21_000.0
+}
+
+test "a recording that isn't a long enough coast is refused" {
+  bus = Bus {}
+  expect calibrate(bus, bus.coast(each(0, 1, 9))) fails :too_short
+  expect calibrate(bus, bus.coast(10)) fails :too_narrow
+  expect calibrate(bus, bus.drive(Drive {}, (_, _) => 1.0)) fails :not_slowing(_)
+}

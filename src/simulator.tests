@@ -1,0 +1,153 @@
+// A simulated diesel for the tests. It works from cylinder pressure and the crank's geometry, and
+// shares no code or pulse shape with the program.
+import math { tau }
+import random
+import ./engine { Layout }
+import ./recording { Recording }
+
+const crank_meters = 0.07
+const rod_meters = 0.23
+const piston_area = 0.0107  // Square meters, which makes 1.5 liters.
+const piston_kg = 4.0
+const compression_ratio = 17.0
+const gamma = 1.35
+const flywheel_inertia = 3.0  // kg m²
+
+pub data Bus {
+  order: List<Int> = [1, 5, 3, 6, 2, 4],
+  teeth: Size = 60,
+  tooth_error: F64 = 0.004,  // How far a tooth is typically misplaced, as a part of their spacing.
+  jitter_micros: F64 = 0.1,
+  marker_degrees: F64 = 0.0,  // How long before the first cylinder's top dead center it comes.
+  burn_degrees: F64 = 45.0,
+  intake_bar: F64 = 1.0,
+  seed: Int = 1,
+}
+
+pub data Drive {
+  cycles: Size = 40,
+  from_rpm: F64 = 1000.0,
+  to_rpm: F64 = 1000.0,
+  joules: F64 = 900.0,  // The work of a healthy firing.
+}
+
+pub fn Bus.layout(self) -> Layout { Layout { cycle_teeth: 2 * @teeth, cylinders: @order.size } }
+
+// How far the piston is below the top.
+fn travel(degrees: F64) -> F64 {
+  angle = degrees.to_radians()
+  rod_height = (rod_meters.powi(2) - (crank_meters * angle.sin()).powi(2)).sqrt()
+  crank_meters * (1.0 - angle.cos()) + rod_meters - rod_height
+}
+
+fn volume(degrees: F64) -> F64 {
+  piston_area * (2.0 * crank_meters / (compression_ratio - 1.0) + travel(degrees))
+}
+
+// Wiebe's curve for the part of the fuel that has burned.
+fn Bus.burned(self, degrees: F64) -> F64 {
+  if degrees < -5.0 {
+    0.0
+  } else {
+    1.0 - (-5.0 * ((degrees + 5.0) / @burn_degrees).powi(2)).exp()
+  }
+}
+
+// What one cylinder does while one tooth passes.
+data Effect { air_joules: F64 = 0.0, fuel_part: F64 = 0.0, inertia: F64 = 0.0 }
+
+// Returns an Effect for each tooth after the marker, for the cylinder at that place in the order.
+fn Bus.effects(self, place: Int) -> List<Effect> {
+  steps_per_tooth = 4
+  steps = 2 * @teeth * steps_per_tooth
+  step_degrees = 720.0 / F64(steps)
+  top = @marker_degrees + 720.0 * F64(place) / F64(@order.size)
+  first = ((top - 180.0) / step_degrees).round().to_int() else panic("the angle is finite")
+  var effects = List.filled(2 * @teeth, Effect {}), heat = 0.0, fuel_work = 0.0
+  for step in first..first + steps {
+    from = F64(step) * step_degrees - top
+    (middle, to) = (from + step_degrees / 2.0, from + step_degrees)
+    moved = travel(to) - travel(from)
+    edit effect = effects[step.floor_mod(steps) / steps_per_tooth]
+    effect.inertia += piston_kg * (moved / step_degrees.to_radians()).powi(2) / F64(steps_per_tooth)
+    if middle > 180.0 { continue }  // The valves are open.
+
+    air_pressure = 1.0e5 * @intake_bar * ((volume(180.0) / volume(middle)).pow(gamma) - 1.0)
+    effect.air_joules += air_pressure * piston_area * moved
+    heat += (@burned(to) - @burned(from)) * volume(middle).pow(gamma - 1.0)
+    work = heat / volume(middle).pow(gamma) * moved
+    effect.fuel_part += work
+    fuel_work += work
+  }
+
+  for edit effect in effects { effect.fuel_part /= fuel_work }
+  effects
+}
+
+fn energy_at(rpm: F64) -> F64 { 0.5 * flywheel_inertia * (rpm * tau / 60.0).powi(2) }
+
+// `fuel` gives the joules for a cycle and a cylinder. `drag` gives the joules that a cycle would
+// lose, from the cycles done so far and the shaft's energy.
+fn Bus.record(
+  self,
+  cycles: Size,
+  rpm: F64,
+  fuel: fn(Int, Int) -> F64,
+  drag: fn(F64, F64) -> F64,
+) -> Recording {
+  var wheel = random.new(@seed), noise = random.stream(@seed, cycles)
+  misplaced = List.filled_by(@teeth, _ => @tooth_error * wheel.normal())
+  effects = List.filled_by(@order.size, place => @effects(place))
+  cycle_teeth = 2 * @teeth
+  var recording = Recording(), energy = energy_at(rpm), last_jitter = 0.0
+  for cycle in 0..cycles {
+    recording.add_marker()
+    for tooth in 0..cycle_teeth {
+      done = F64(cycle) + F64(tooth) / F64(cycle_teeth)
+      var gain = -drag(done, energy) / F64(cycle_teeth), inertia = flywheel_inertia
+      for place, cylinder in @order {
+        top = @marker_degrees / 720.0 + F64(place) / F64(@order.size)
+        firing = (done - top).round().to_int() else panic("the angle is finite")
+        effect = effects[place][tooth]
+        gain += effect.air_joules + effect.fuel_part * fuel(firing, cylinder)
+        inertia += effect.inertia
+      }
+
+      speed = (2.0 * (energy + gain / 2.0) / inertia).sqrt()
+      width = 1.0 + misplaced[(tooth + 1) % @teeth] - misplaced[tooth % @teeth]
+      jitter = @jitter_micros * noise.normal()
+      recording.add_time(F32(1.0e6 * width * tau / F64(@teeth) / speed + jitter - last_jitter))
+      last_jitter = jitter
+      energy += gain
+    }
+  }
+
+  recording.add_marker()
+  recording
+}
+
+// In neutral, with the fuel cut.
+pub fn Bus.coast(self, cycles: Size = 36, from_rpm: F64 = 2200.0) -> Recording {
+  @record(
+    cycles,
+    from_rpm,
+    (_, _) => 0.0,
+    (_, energy) => {
+      2.0 * tau * (80.0 + 0.5 * (2.0 * energy / flywheel_inertia).sqrt())
+    },
+  )
+}
+
+// `strength` gives the part of a healthy firing's work, for a cycle and a cylinder. The load gives
+// way or grows to keep near the speed that's asked for.
+pub fn Bus.drive(self, drive: Drive, strength: fn(Int, Int) -> F64) -> Recording {
+  start = energy_at(drive.from_rpm)
+  climb = (energy_at(drive.to_rpm) - start) / F64(drive.cycles)
+  load = drive.joules * F64(@order.size) - climb
+  @record(
+    drive.cycles,
+    drive.from_rpm,
+    (cycle, cylinder) => drive.joules * strength(cycle, cylinder),
+    (done, energy) => load + 0.3 * (energy - start - climb * done),
+  )
+}
