@@ -14,8 +14,10 @@ pub const min_cycles = 10
 // The lines need a spread of speeds: the fastest cycle has to be this many times the slowest.
 const min_spread = 1.5
 
-// How far beyond the coasting speeds the lines are still trusted, as a ratio.
-const reach = 1.3
+// How far beyond the coasting speeds the lines are still trusted, as ratios. The fuel comes back
+// well above idle, so they have to reach further down.
+const reach_down = 1.5
+const reach_up = 1.3
 
 pub type Unusable = too_short | not_slowing(rpm: F64) | too_narrow
 
@@ -114,7 +116,7 @@ pub fn Calibration.new(times: [F32], cycles: Cycles, layout: Layout) -> Calibrat
 }
 
 pub fn Calibration.covers(self, rpm: F64) -> Bool {
-  @slowest_rpm / reach <= rpm <= @fastest_rpm * reach
+  @slowest_rpm / reach_down <= rpm <= @fastest_rpm * reach_up
 }
 
 // Returns the corrected energy at each tooth of some whole cycles.

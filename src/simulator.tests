@@ -151,3 +151,33 @@ pub fn Bus.drive(self, drive: Drive, strength: fn(Int, Int) -> F64) -> Recording
     (done, energy) => load + 0.3 * (energy - start - climb * done),
   )
 }
+
+// Spoils a recording. `change` gets the position and the value of each time, and returns the times
+// that are logged in its place.
+pub fn rewrite(recording: Recording, change: fn(Int, F32) -> List<F32>) -> Recording {
+  markers = Set.of(recording.markers)
+  var spoiled = Recording()
+  for at, time in recording.times {
+    if markers.has(at) { spoiled.add_marker() }
+    for logged in change(at, time) { spoiled.add_time(logged) }
+  }
+
+  if markers.has(recording.times.size) { spoiled.add_marker() }
+  spoiled
+}
+
+// The sensor overlooks the tooth that ends this time.
+pub fn lose_tooth(recording: Recording, lost: Int) -> Recording {
+  rewrite(recording, (at, time) => {
+    if at == lost { [] } else if at == lost + 1 { [recording.times[lost] + time] } else { [time] }
+  })
+}
+
+// The sensor sees a false tooth, at some part of the way through this time.
+pub fn add_tooth(recording: Recording, split: Int, part: F32) -> Recording {
+  rewrite(recording, (at, time) => if at == split {
+    [part * time, (1.0 - part) * time]
+  } else {
+    [time]
+  })
+}

@@ -1,0 +1,60 @@
+// Takes two recordings through each stage, from tooth times to findings.
+import ./calibration { Calibration }
+import ./cycles { Cycles }
+import ./cylinders { Health }
+import ./engine { FiringOrder, Layout }
+import ./firings { Doubt }
+import ./naming { Naming }
+import ./pushes
+import ./recording { Recording }
+
+// `marker_degrees` runs from the marker to the top dead center of the order's first cylinder.
+pub data Setup { order: FiringOrder, layout: Layout, marker_degrees: F64 }
+  where layout.cylinders == order.cylinders.size
+
+// The only cylinder numbers here are those in `naming`, so a report can't print any others.
+pub data Findings {
+  cycles: Cycles,
+  firings: Size,
+  unjudged: List<(Doubt, Size)>,
+  naming: Naming,
+  healths: List<Health>?,
+}
+
+pub data NoValidCycle { cycles: Cycles }
+
+pub fn calibrate(coast: Recording, layout: Layout) -> Calibration {
+  Calibration(coast.times, find_cycles(coast, layout), layout)
+}
+
+fn find_cycles(recording: Recording, layout: Layout) -> Cycles {
+  found = cycles.cut(recording, layout.cycle_teeth)
+  if found.valid.is_empty() { fail NoValidCycle { cycles: found } }
+  found
+}
+
+pub fn analyze(run: Recording, calibration: Calibration, setup: Setup) -> Findings {
+  // Without the cycle marker, no cylinder is named.
+  claim if succeeds and run.markers.is_empty() { result.naming is :no_marker }
+
+  // No cylinder is left out, or gets another's findings as well as its own.
+  claim if succeeds and result.naming is :numbered(numbers) and result.healths is some(healths) {
+    naming.has_each_once(numbers, healths.size)
+  }
+
+  layout = setup.layout
+  found = find_cycles(run, layout)
+  measured = pushes.measure(run.times, found, calibration, layout)
+  judged = firings.judge(measured.pushes, layout, calibration.drag, rpm => calibration.covers(rpm))
+  Findings {
+    cycles: found,
+    firings: judged.size,
+    unjudged: Doubt.all.map(doubt => (doubt, judged.count(f => f.reading == :unjudged(doubt)))),
+    naming: if run.markers.is_empty() {
+      :no_marker
+    } else {
+      naming.from_marker(setup.order, setup.marker_degrees, measured.first_top_degrees)
+    },
+    healths: cylinders.assess(cylinders.assign(judged, layout.cylinders)),
+  }
+}

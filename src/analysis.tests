@@ -1,0 +1,135 @@
+import random
+import ./cylinders { Verdict }
+import ./simulator { Bus, Drive, add_tooth, lose_tooth }
+
+fn study(bus: Bus, run: Recording, coast: Recording) -> Findings {
+  order = FiringOrder.parse(bus.order.map(n => "{n}").join("-")) else panic("it's a valid order")
+  setup = Setup { order, layout: bus.layout(), marker_degrees: bus.marker_degrees }
+  analyze(run, calibrate(coast, bus.layout()), setup)
+}
+
+fn Findings.of(self, cylinder: Int) -> Health {
+  :numbered(numbers) = @naming else panic("the cylinders aren't named")
+  healths = @healths else panic("there's no verdict")
+  healths[numbers.find(cylinder) else panic("there's no such cylinder")]
+}
+
+fn Findings.faults(self) -> List<Verdict> {
+  healths = @healths else panic("there's no verdict")
+  healths.map(health => health.verdict).filter(verdict => verdict != :healthy)
+}
+
+const orders: List<List<Int>> = [
+  [1, 3, 4, 2],
+  [1, 2, 4, 5, 3],
+  [1, 5, 3, 6, 2, 4],
+  [1, 5, 4, 2, 6, 3, 7, 8],
+]
+
+fn any_trip(seed: u32) -> (Bus, Drive) {
+  var rng = random.new(seed)
+  bus = Bus {
+    order: orders[rng.below(orders.size)],
+    teeth: rng.between(30, 90),
+    tooth_error: 0.01 * rng.float(),
+    marker_degrees: 720.0 * rng.float(),
+    burn_degrees: 30.0 + 35.0 * rng.float(),
+    seed,
+  }
+
+  drive = Drive {
+    cycles: 30,
+    from_rpm: 800.0 + 1000.0 * rng.float(),
+    to_rpm: 800.0 + 1000.0 * rng.float(),
+    joules: 500.0 + 500.0 * rng.float(),
+  }
+
+  (bus, drive)
+}
+
+test "the faulty cylinder is found, and no other is blamed" (seed: u32, fault: Verdict) {
+  (bus, drive) = any_trip(seed)
+  faulty = 1 + Int(seed) % bus.order.size
+  run = bus.drive(drive, (cycle, cylinder) => {
+    if cylinder != faulty { return 1.0 }
+    match fault {
+      :healthy => 1.0
+      :misses_occasionally => if cycle is 7 | 8 | 20 { 0.0 } else { 1.0 }
+      :steadily_weak => 0.7
+      :misses_steadily => 0.0
+    }
+  })
+
+  findings = study(bus, run, bus.coast())
+  expect findings.firings == 30 * bus.order.size
+  for cylinder in bus.order {
+    expect findings.of(cylinder).verdict == if cylinder == faulty { fault } else { :healthy }
+  }
+
+  if fault is :misses_occasionally { expect findings.of(faulty).missed == 3 }
+  if fault is :steadily_weak {
+    expect (findings.of(faulty).share - 0.7 / (F32(bus.order.size) - 0.3)).abs() < 0.01
+  }
+}
+
+test "misses are reported at the speeds where they happened" {
+  bus = Bus {}
+  drive = Drive { cycles: 60, from_rpm: 700.0, to_rpm: 1900.0 }
+  run = bus.drive(drive, (cycle, cylinder) => if cylinder == 6 and cycle is 9 | 50 {
+    0.0
+  } else {
+    1.0
+  })
+
+  bands = study(bus, run, bus.coast()).of(6).bands.filter(band => band.missed > 0)
+  expect bands.map(band => band.missed) == [1, 1]
+  for i, cycle in [9, 50] {
+    rpm = 120.0e6 / run.times[120 * cycle..120 * (cycle + 1)].sum()
+    expect F32(bands[i].from_rpm) <= rpm < F32(bands[i].from_rpm + 100)
+  }
+}
+
+test "two faults side by side are told apart, at idle" {
+  bus = Bus { jitter_micros: 0.3 }
+  idle = Drive { from_rpm: 600.0, to_rpm: 600.0, joules: 230.0 }
+  run = bus.drive(idle, (_, cylinder) => match cylinder {
+    5 => 0.0
+    3 => 0.75
+    else => 1.0
+  })
+
+  findings = study(bus, run, bus.coast())
+  expect findings.faults() == [:misses_steadily, :steadily_weak]
+  expect findings.of(5).verdict == :misses_steadily and findings.of(3).verdict == :steadily_weak
+}
+
+test "a healthy engine isn't blamed for a lifted pedal" {
+  bus = Bus {}
+  lifted = each(0.0, 0.3, 0.7)
+  drive = Drive { cycles: 60, from_rpm: 1400.0, to_rpm: 1400.0, joules: 600.0 }
+  run = bus.drive(drive, (cycle, _) => if 20 <= cycle < 28 or cycle is 40 | 41 {
+    lifted
+  } else {
+    1.0
+  })
+
+  expect study(bus, run, bus.coast()).faults() == []
+}
+
+test "glitches cost their cycles, and don't move the blame" {
+  bus = Bus {}
+  var run = bus.drive(Drive {}, (_, cylinder) => if cylinder == 2 { 0.7 } else { 1.0 })
+  run = lose_tooth(add_tooth(run, 30 * 120 + 70, 0.5), 30 * 120 + 10)
+  run = lose_tooth(add_tooth(run, 12 * 120 + 5, 0.1), 10 * 120 + 50)
+  findings = study(bus, run, lose_tooth(bus.coast(), 1000))
+  expect findings.cycles.wrong_count == 2 and findings.cycles.irregular == 1
+  expect findings.firings == 37 * 6
+  expect findings.faults() == [:steadily_weak] and findings.of(2).verdict == :steadily_weak
+}
+
+test "a coast, or a very noisy recording, gets no verdict" {
+  bus = Bus {}
+  expect study(bus, bus.coast(30), bus.coast()).healths is none
+  noisy = Bus { jitter_micros: 20.0 }.drive(Drive {}, (_, _) => 1.0)
+  expect study(bus, noisy, bus.coast()).healths is none
+}
