@@ -181,3 +181,14 @@ pub fn add_tooth(recording: Recording, split: Int, part: F32) -> Recording {
     [time]
   })
 }
+
+pub fn log_text(recording: Recording) -> Text {
+  var text = "", at = 0
+  for i, end in recording.markers + [recording.times.size] {
+    if i > 0 { text += "M\n" }
+    for time in recording.times[at..end] { text += "{time}\n" }
+    at = end
+  }
+
+  text
+}

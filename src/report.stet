@@ -1,0 +1,115 @@
+// Puts the findings into a mechanic's words.
+import unicode
+import ./analysis { Findings }
+import ./cycles { Cycles }
+import ./cylinders { Health, Verdict, band_rpm, min_judged }
+import ./naming { Naming }
+
+table describe(verdict: Verdict) -> Str {
+  :healthy             => "ok"
+  :misses_occasionally => "misses occasionally"
+  :steadily_weak       => "is steadily weak"
+  :misses_steadily     => "misses steadily"
+}
+
+type Row { label: Text, health: Health }
+
+pub fn text(findings: Findings) -> Text {
+  counts = count_lines(findings)
+  healths = findings.healths
+    else return "{counts}\nNo verdict: it takes {min_judged} judged firings of each cylinder, "
+      + "with at least half of the cylinders pushing.\n"
+
+  rows = label_rows(healths, findings.naming)
+  heading = if findings.naming is :numbered(_) { "Cylinder" } else { "Position" }
+  sections = [
+    counts,
+    share_table(heading, rows),
+    miss_table(heading, rows),
+    conclusion(rows, findings.naming) + caveat(findings.naming),
+  ]
+  sections.filter(section => not section.is_empty()).join("\n")
+}
+
+pub fn cycle_counts(cycles: Cycles) -> Text {
+  var line = "{cycles.valid.size} valid, {cycles.wrong_count} discarded for a wrong tooth count"
+  if cycles.irregular > 0 { line += ", {cycles.irregular} for an impossible tooth time" }
+  line
+}
+
+fn count_lines(findings: Findings) -> Text {
+  var lines = "Cycles: {cycle_counts(findings.cycles)}\nFirings: {findings.firings}\n"
+  for (doubt, count) in findings.unjudged {
+    if count > 0 { lines += "  {count} not judged {doubt.description}\n" }
+  }
+
+  lines
+}
+
+fn label_rows(healths: [Health], naming: Naming) -> List<Row> {
+  :numbered(numbers) = naming else return List.filled_by(healths.size, slot => Row {
+    label: letters(slot),
+    health: healths[slot],
+  })
+
+  slots = List.filled_by(healths.size, slot => slot).sorted_by(slot => numbers[slot])
+  slots.map(slot => Row { label: "{numbers[slot]}", health: healths[slot] })
+}
+
+// A to Z, and then AA, BB and so on. A number could be taken for a cylinder's.
+fn letters(slot: Size) -> Text { "{Char(u8('A') + u8(slot % 26))}".repeat(slot / 26 + 1) }
+
+fn percent(part: F32, places: u8) -> Text { "{(100.0 * F64(part)).to_fixed(places)}%" }
+
+fn share_table(heading: Str, rows: [Row]) -> Text {
+  var cells: List<List<Text>> = [[heading, "Share", "Strength", "Judged", "Missed", "Verdict"]]
+  for row in rows {
+    health = row.health
+    cells.push([
+      row.label,
+      percent(health.share, 1),
+      percent(health.strength, 0),
+      "{health.judged}",
+      "{health.missed}",
+      describe(health.verdict),
+    ])
+  }
+
+  unicode.format_table(cells, [:left, :right, :right, :right, :right])
+}
+
+// This is empty if nothing was missed.
+fn miss_table(heading: Str, rows: [Row]) -> Text {
+  var cells: List<List<Text>> = [[heading, "Speed (rpm)", "Judged", "Missed"]]
+  for row in rows {
+    for band in row.health.bands {
+      if band.missed == 0 { continue }
+      speeds = "{band.from_rpm}-{band.from_rpm + band_rpm - 1}"
+      cells.push([row.label, speeds, "{band.judged}", "{band.missed}"])
+    }
+  }
+
+  if cells.size == 1 { "" } else { unicode.format_table(cells, [:left, :right, :right, :right]) }
+}
+
+fn conclusion(rows: [Row], naming: Naming) -> Text {
+  var lines = ""
+  for row in rows {
+    if row.health.verdict is :healthy { continue }
+    subject: Text = if naming is :numbered(_) { "Cylinder {row.label}" } else { "One cylinder" }
+    lines += "{subject} {describe(row.health.verdict)}.\n"
+  }
+
+  if lines.is_empty() { "No weak cylinder was found.\n" } else { lines }
+}
+
+fn caveat(naming: Naming) -> Text {
+  match naming {
+    :numbered(_) => ""
+    :no_marker => "Without the cycle marker, there's no telling which cylinder is which.\n"
+    :marker_is_off(degrees) => {
+      "No cylinder is named, since the nearest firing is {degrees.to_fixed(0)} degrees from where "
+        + "the marker puts it. Check --marker-angle.\n"
+    }
+  }
+}
