@@ -23,17 +23,27 @@ pub data Findings {
 
 pub data NoValidCycle { cycles: Cycles }
 
-pub fn calibrate(coast: Recording, layout: Layout) -> Calibration {
-  Calibration(coast.times, find_cycles(coast, layout), layout)
+pub type Coast { calibration: Calibration, has_marker: Bool }
+
+pub fn calibrate(coast: Recording, layout: Layout) -> Coast {
+  Coast {
+    calibration: Calibration(coast.times, find_cycles(coast, layout), layout),
+    has_marker: coast.has_marker(),
+  }
 }
 
 fn find_cycles(recording: Recording, layout: Layout) -> Cycles {
-  found = cycles.cut(recording, layout.cycle_teeth)
+  found = if recording.has_marker() {
+    cycles.cut(recording, layout.cycle_teeth)
+  } else {
+    cycles.cut_unmarked(recording.times, layout.cycle_teeth)
+  }
+
   if found.valid.is_empty() { fail NoValidCycle { cycles: found } }
   found
 }
 
-pub fn analyze(run: Recording, calibration: Calibration, setup: Setup) -> Findings {
+pub fn analyze(run: Recording, coast: Coast, setup: Setup) -> Findings {
   // Without the cycle marker, no cylinder is named.
   claim if succeeds and run.markers.is_empty() { result.naming is :no_marker }
 
@@ -44,13 +54,19 @@ pub fn analyze(run: Recording, calibration: Calibration, setup: Setup) -> Findin
 
   layout = setup.layout
   found = find_cycles(run, layout)
+  calibration = if run.has_marker() and coast.has_marker {
+    coast.calibration
+  } else {
+    coast.calibration.aligned_to(run.times, found)
+  }
+
   measured = pushes.measure(run.times, found, calibration, layout)
   judged = firings.judge(measured.pushes, layout, calibration.drag, rpm => calibration.covers(rpm))
   Findings {
     cycles: found,
     firings: judged.size,
     unjudged: Doubt.all.map(doubt => (doubt, judged.count(f => f.reading == :unjudged(doubt)))),
-    naming: if run.markers.is_empty() {
+    naming: if not run.has_marker() {
       :no_marker
     } else {
       naming.from_marker(setup.order, setup.marker_degrees, measured.first_top_degrees)

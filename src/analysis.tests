@@ -1,6 +1,6 @@
 import random
 import ./cylinders { Verdict }
-import ./simulator { Bus, Drive, add_tooth, lose_tooth }
+import ./simulator { Bus, Drive, add_tooth, lose_tooth, unmarked }
 
 fn study(bus: Bus, run: Recording, coast: Recording) -> Findings {
   order = FiringOrder.parse(bus.order.map(n => "{n}").join("-")) else panic("it's a valid order")
@@ -47,10 +47,8 @@ fn any_trip(seed: u32) -> (Bus, Drive) {
   (bus, drive)
 }
 
-test "the faulty cylinder is found, and no other is blamed" (seed: u32, fault: Verdict) {
-  (bus, drive) = any_trip(seed)
-  faulty = 1 + Int(seed) % bus.order.size
-  run = bus.drive(drive, (cycle, cylinder) => {
+fn drive_with_fault(bus: Bus, drive: Drive, faulty: Int, fault: Verdict) -> Recording {
+  bus.drive(drive, (cycle, cylinder) => {
     if cylinder != faulty { return 1.0 }
     match fault {
       :healthy => 1.0
@@ -59,8 +57,12 @@ test "the faulty cylinder is found, and no other is blamed" (seed: u32, fault: V
       :misses_steadily => 0.0
     }
   })
+}
 
-  findings = study(bus, run, bus.coast())
+test "the faulty cylinder is found, and no other is blamed" (seed: u32, fault: Verdict) {
+  (bus, drive) = any_trip(seed)
+  faulty = 1 + Int(seed) % bus.order.size
+  findings = study(bus, drive_with_fault(bus, drive, faulty, fault), bus.coast())
   expect findings.firings == 30 * bus.order.size
   for cylinder in bus.order {
     expect findings.of(cylinder).verdict == if cylinder == faulty { fault } else { :healthy }
@@ -132,4 +134,20 @@ test "a coast, or a very noisy recording, gets no verdict" {
   expect study(bus, bus.coast(30), bus.coast()).healths is none
   noisy = Bus { jitter_micros: 20.0 }.drive(Drive {}, (_, _) => 1.0)
   expect study(bus, noisy, bus.coast()).healths is none
+}
+
+test "with no marker, the fault is found but not named" (seed: u32, fault: Verdict, skipped: u8) {
+  (bus, drive) = any_trip(seed)
+  run = unmarked(lose_tooth(drive_with_fault(bus, drive, 1, fault), 28 * bus.teeth), skipped)
+  findings = study(bus, run, unmarked(bus.coast(), 17))
+  expect findings.naming == :no_marker
+  expect findings.faults() == if fault is :healthy { List<Verdict>() } else { [fault] }
+}
+
+test "a coast with no marker measures as one with a marker does" {
+  bus = Bus { order: orders[each(0..4)] }
+  run = drive_with_fault(bus, Drive {}, 3, :steadily_weak)
+  marked = study(bus, run, bus.coast()).of(3)
+  bare = study(bus, run, unmarked(bus.coast(), each(17, 77))).of(3)
+  expect (bare.strength - marked.strength).abs() < 0.01
 }

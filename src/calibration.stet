@@ -119,6 +119,32 @@ pub fn Calibration.covers(self, rpm: F64) -> Bool {
   @slowest_rpm / reach_down <= rpm <= @fastest_rpm * reach_up
 }
 
+// Unless both recordings have the marker, their cycles begin at different teeth. This turns the
+// calibration until its uneven teeth line up with those of the other recording.
+pub fn Calibration.aligned_to(self, times: [F32], cycles: Cycles) -> Calibration {
+  teeth = @layout.cycle_teeth
+  energies = cycles.valid.flat_map(cycle => raw_energies(times[cycle.start..cycle.end], @layout))
+  seen = filters.mean_cycle(energies, teeth)
+  overall = math.sum(seen) / F32(teeth)
+  expected = List.filled_by(2 * teeth - 1, i => @gains[i % teeth] * overall + @offsets[i % teeth])
+
+  // The fine detail finds the tooth. Compression, which is broader, says which turn it's in.
+  tooth = likeness(expected, seen, 4).find_max_by(score => score) else panic("a cycle has teeth")
+  other_turn = (tooth + teeth / 2) % teeth
+  broad = likeness(expected, seen, 1)
+  shift = if broad[other_turn] > broad[tooth] { other_turn } else { tooth }
+  Calibration {
+    ..self,
+    gains: @gains[shift..] + @gains[..shift],
+    offsets: @offsets[shift..] + @offsets[..shift],
+  }
+}
+
+// How well `seen` matches at each shift. A higher order of differences looks at finer detail.
+fn likeness(expected: [F32], seen: [F32], order: Size) -> List<F32> {
+  filters.slide(filters.differences(expected, order), filters.differences(seen, order))
+}
+
 // Returns the corrected energy at each tooth of some whole cycles.
 pub fn Calibration.energies(self, times: [F32]) -> List<F32> {
   var energies = raw_energies(times, @layout)

@@ -26,3 +26,23 @@ test "every even cycle with the right count is in a stretch" (counts: List<Tooth
   cycles = cut(log("M " + counts.map(count => "9 ".repeat(count) + "M").join(" ")), 3)
   expect cycles.stretches().sum(span => span.end - span.start) == 3 * counts.count(n => n == 3)
 }
+
+test "with no marker, the count is kept through a glitch at any tooth" {
+  (glitch, teeth) =
+    each(("200", 2), ("300", 3), ("50 50", 1), ("30 70", 1), ("70 30", 1), ("0 100", 1))
+  before = each(18..32)
+  times = log("100 ".repeat(before) + glitch + " 100".repeat(60 - before - teeth)).times
+  cycles = cut_unmarked(times, 12)
+  expect cycles.valid.size + cycles.wrong_count + cycles.irregular == 5
+  expect cycles.wrong_count >= 1 and cycles.valid.size >= 3
+  for span in cycles.valid {
+    expect times[span.start..span.end] == List.filled(12, F32(100))
+    expect (times[..span.start].sum().to_int() else -1) % 1200 == 0
+  }
+}
+
+test "with no marker, only the best side of a long gap is used" {
+  cycles = cut_unmarked(log("100 ".repeat(26) + "5000" + " 100".repeat(38)).times, 12)
+  expect cycles.stretches() == [Span { start: 27, end: 63 }]
+  expect cycles.uncounted == 2
+}

@@ -51,3 +51,21 @@ pub fn cycle_means(signal: [F32], cycle_teeth: Size) -> List<F32> {
   taps[cycle_teeth] /= 2.0
   slide(signal, taps)
 }
+
+// Returns the mean at each tooth, over some whole cycles.
+pub simd fn mean_cycle(signal: [F32], cycle_teeth: Size) -> List<F32> {
+  var sums = List.filled(cycle_teeth, 0.0)
+  for start in 0..signal.size by cycle_teeth {
+    for tooth, value in signal[start..start + cycle_teeth] { sums[tooth] += value }
+  }
+
+  sums.map(sum => F32(sum / F64(signal.size / cycle_teeth)))
+}
+
+// Takes the differences between neighbors, `order` times over. Each time leaves less of what's
+// smooth.
+pub fn differences(signal: [F32], order: Size) -> List<F32> {
+  var detail = copy signal
+  for _ in 0..order { detail = slide(detail, [-1.0, 1.0]) }
+  detail
+}

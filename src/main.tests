@@ -1,6 +1,6 @@
 // These tests run the real main on a simulated machine.
 import server/scenarios { CommandResult, run_command, write_file }
-import ./simulator { Bus, Drive, log_text, lose_tooth }
+import ./simulator { Bus, Drive, log_text, lose_tooth, unmarked }
 
 const usual = "run --coast coast --teeth 60 --order 1-5-3-6-2-4"
 
@@ -95,5 +95,14 @@ test "a recording that can't be used exits with 1" with scenarios {
     write_file("coast", ("M\n" + "1000\n".repeat(120)).repeat(20))
     expect run_command(usual)
       == refused(1, "coast: the engine isn't coasting, since it stops slowing at 1000 rpm")
+  })
+}
+
+test "with no marker, the firing order has no effect on the report" with scenarios {
+  with_files(Bus {}, unmarked(faulty_run(Bus {}), 31), () => {
+    report = run_command(usual).stdout
+    expect report.contains("One cylinder is steadily weak.") and not report.contains("Cylinder")
+    expect report.contains("Without the cycle marker")
+    expect run_command(usual.replace("1-5-3-6-2-4", "6-1-2-3-4-5")).stdout == report
   })
 }

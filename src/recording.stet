@@ -15,6 +15,8 @@ pub data BadLine { number: Int }
 
 pub fn Recording.new() -> Recording { Recording {} }
 
+pub fn Recording.has_marker(self) -> Bool { not @markers.is_empty() }
+
 pub fn Recording.add_time(edit self, micros: F32) { @times.push(micros) }
 
 pub fn Recording.add_marker(edit self) { @markers.push(@times.size) }

@@ -192,3 +192,10 @@ pub fn log_text(recording: Recording) -> Text {
 
   text
 }
+
+// As logged with no marker, and from a later tooth.
+pub fn unmarked(recording: Recording, skipped: Size) -> Recording {
+  var bare = Recording()
+  for time in recording.times[skipped..] { bare.add_time(time) }
+  bare
+}
