@@ -151,3 +151,23 @@ test "a coast with no marker measures as one with a marker does" {
   bare = study(bus, run, unmarked(bus.coast(), each(17, 77))).of(3)
   expect (bare.strength - marked.strength).abs() < 0.01
 }
+
+fn check_wrong_coast(seed: u32) {
+  (bus, drive) = any_trip(seed)
+  other = Bus { ..bus, seed: Int(seed) + 1 }
+  findings = study(bus, bus.drive(drive, (_, _) => 1.0), other.coast())
+  expect findings.healths is none or findings.faults() == []
+}
+
+test "another bus's coast doesn't get a healthy cylinder blamed" (seed: u32) {
+  check_wrong_coast(seed)
+}
+
+test "nor does a wheel that's only a little different" { check_wrong_coast(4115720445) }
+
+test "the coarsest wheel isn't taken for a mismatch" {
+  order = orders[each(0..4)]
+  bus = Bus { order, teeth: 3 * order.size, marker_degrees: each(0.0, 7.0, 14.0) }
+  findings = study(bus, drive_with_fault(bus, Drive {}, 3, :misses_steadily), bus.coast())
+  expect findings.faults() == [:misses_steadily] and findings.of(3).verdict == :misses_steadily
+}

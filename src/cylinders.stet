@@ -1,6 +1,7 @@
 // Assigns the firings to the cylinders, and says how each cylinder is doing.
 import math
-import ./firings { Firing, high_median }
+import ./filters { high_median }
+import ./firings { Firing }
 
 // A verdict needs this many judged firings of every cylinder.
 pub const min_judged = 20

@@ -69,3 +69,9 @@ pub fn differences(signal: [F32], order: Size) -> List<F32> {
   for _ in 0..order { detail = slide(detail, [-1.0, 1.0]) }
   detail
 }
+
+// Of the two in the middle, this takes the higher. So it's a healthy value if half are healthy.
+pub fn high_median(edit values: [F32]) -> F32 {
+  values.sort_by(value => value)
+  values[values.size / 2]
+}

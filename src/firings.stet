@@ -1,5 +1,6 @@
 // Judges each push against those around it.
 import ./engine { Layout }
+import ./filters { high_median }
 import ./pushes { Push }
 
 // A firing is missed if it has less than this part of the usual push.
@@ -11,6 +12,10 @@ const max_change: F32 = 1.5
 // The usual push has to be this many standard deviations of the noise, or noise could fake a miss.
 const min_signal_to_noise: F32 = 8.0
 
+// And this many times the error from uncorrected teeth, which could fake a steadily weak cylinder.
+// It counts twice there, since what a tooth takes from one push it gives to the next.
+const min_signal_to_bias: F32 = 60.0
+
 // How many firings share one estimate of the noise.
 const noise_block = 64
 
@@ -20,6 +25,7 @@ pub table Doubt | description: Str {
   uncalibrated  | "at a speed that the coasting recording doesn't cover"
   unpowered     | "while the engine wasn't pushing"
   noisy         | "where the push was too small beside the noise"
+  mismatched    | "because the coasting recording leaves these teeth uneven"
   unsteady      | "while the load was changing quickly"
 }
 
@@ -55,7 +61,7 @@ pub fn judge(
     } else if not is_calibrated(push.rpm) {
       :unjudged(:uncalibrated)
     } else {
-      compare(push.energy, usual[i - cylinders], usual[i + 1], noise[i / noise_block], F32(drag))
+      compare(push, usual[i - cylinders], usual[i + 1], noise[i / noise_block], F32(drag))
     }
 
     Firing { rpm: F64(push.rpm).round().to_int() else panic("the speed is finite"), reading }
@@ -63,20 +69,15 @@ pub fn judge(
 }
 
 // `before` and `after` are the usual pushes in the cycle on each side.
-fn compare(energy: F32, before: F32, after: F32, noise: F32, drag: F32) -> Reading {
+fn compare(push: Push, before: F32, after: F32, noise: F32, drag: F32) -> Reading {
   (low, high) = (min(before, after), max(before, after))
 
   // Even at idle the pushes make up for friction, though that's less than its mean over a coast.
   if low < drag / 3.0 { return :unjudged(:unpowered) }
   if low < min_signal_to_noise * noise { return :unjudged(:noisy) }
+  if low < min_signal_to_bias * push.bias { return :unjudged(:mismatched) }
   if high > max_change * low { return :unjudged(:unsteady) }
-  :strength(2.0 * energy / (before + after))
-}
-
-// Of the two in the middle, this takes the higher. So it's a healthy value if half are healthy.
-pub fn high_median(edit values: [F32]) -> F32 {
-  values.sort_by(value => value)
-  values[values.size / 2]
+  :strength(2.0 * push.energy / (before + after))
 }
 
 // The median of the cycle of pushes that begins at each one.

@@ -24,6 +24,7 @@ const padding_cycles = 2
 pub data Push {
   energy: F32,
   rpm: F32,
+  bias: F32 = 0.0,        // The likely error from uneven teeth that the calibration didn't correct.
   is_whole: Bool = true,  // False at the ends of a stretch, where part of it may be missing.
 }
 
@@ -181,6 +182,8 @@ fn Signal.pushes(self, firing_filters: [PushFilter], teeth: Size) -> List<Push> 
     filters.slide_by(@ripple[@margin + filter.first_tooth..], filter.taps, teeth, @cycles)
   })
 
+  leftover = @leftover_tooth_error(teeth, teeth / firing_filters.size)
+  biases = firing_filters.map(filter => leftover * filter.tooth_error_gain())
   count = @cycles * firing_filters.size
   List.filled_by(count, i => {
     (cycle, slot) = (i / firing_filters.size, i % firing_filters.size)
@@ -189,6 +192,25 @@ fn Signal.pushes(self, firing_filters: [PushFilter], teeth: Size) -> List<Push> 
 
     // If the engine is stalling, the padding can take the trend below a standstill.
     rpm = max(overall, 0.0).sqrt()
-    Push { energy: by_slot[slot][cycle], rpm, is_whole: 0 < i < count - 1 }
+    Push { energy: by_slot[slot][cycle], rpm, bias: biases[slot], is_whole: 0 < i < count - 1 }
   })
+}
+
+// How much energy a typical tooth's edge still moves from one time to the next. Averaging the
+// cycles takes out the noise, and fourth differences take out the pushes, which are smooth.
+fn Signal.leftover_tooth_error(self, teeth: Size, firing_teeth: Size) -> F32 {
+  cycle = filters.mean_cycle(@ripple[@margin..@margin + @cycles * teeth], teeth)
+  detail = filters.differences(cycle, 4)
+
+  // On a coarse wheel some of each push is still there, but it's the same in the next firing.
+  var sizes =
+    List.filled_by(detail.size - firing_teeth, i => (detail[i + firing_teeth] - detail[i]).abs())
+
+  // Each is made of two fifth differences of the edges, so the median is 0.675 × √504 deviations.
+  filters.high_median(edit sizes) / 15.1
+}
+
+fn PushFilter.tooth_error_gain(self) -> F32 {
+  steps = filters.differences(@taps, 1)
+  math.dot(steps, steps).sqrt()
 }
