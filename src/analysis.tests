@@ -171,3 +171,11 @@ test "the coarsest wheel isn't taken for a mismatch" {
   findings = study(bus, drive_with_fault(bus, Drive {}, 3, :misses_steadily), bus.coast())
   expect findings.faults() == [:misses_steadily] and findings.of(3).verdict == :misses_steadily
 }
+
+test "misses are found under a turbo's boost" {
+  intake_bar = each(1.5, 2.0, 2.8)
+  bus = Bus { intake_bar }
+  drive = Drive { from_rpm: 1500.0, to_rpm: 1500.0, joules: 1100.0 * intake_bar }
+  findings = study(bus, drive_with_fault(bus, drive, 3, :misses_occasionally), Bus {}.coast())
+  expect findings.faults() == [:misses_occasionally] and findings.of(3).missed == 3
+}

@@ -20,7 +20,7 @@ test "firings are dealt out in turn" {
 test "each verdict, at its limits" {
   expect health_of(fired(100, 0.86))?.verdict == :healthy
   expect health_of(fired(100, 0.84))?.verdict == :steadily_weak
-  expect health_of(fired(50, 0.55) + fired(50, 0.45))?.verdict == :steadily_weak
+  expect health_of(fired(50, 0.65) + fired(50, 0.55))?.verdict == :steadily_weak
   expect health_of(fired(99, 1.0) + fired(1, 0.0))?.verdict == :misses_occasionally
   expect health_of(fired(11, 1.0) + fired(89, 0.0))?.verdict == :misses_occasionally
   expect health_of(fired(10, 1.0) + fired(90, 0.0))?.verdict == :misses_steadily

@@ -3,14 +3,15 @@ import ./engine { Layout }
 import ./filters { high_median }
 import ./pushes { Push }
 
-// A firing is missed if it has less than this part of the usual push.
-const miss_strength: F32 = 0.5
+// A firing is missed if it has less than this part of the usual push. It's this high because a
+// turbo adds compression that the coast didn't have, and at full boost a miss reads as about half.
+const miss_strength: F32 = 0.6
 
 // The pedal has moved if the usual push changes by this ratio from one cycle to the next.
 const max_change: F32 = 1.5
 
 // The usual push has to be this many standard deviations of the noise, or noise could fake a miss.
-const min_signal_to_noise: F32 = 8.0
+const min_signal_to_noise: F32 = 10.0
 
 // And this many times the error from uncorrected teeth, which could fake a steadily weak cylinder.
 // It counts twice there, since what a tooth takes from one push it gives to the next.

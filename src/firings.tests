@@ -6,13 +6,13 @@ fn judge_all(energies: [F32], rpm: F32 = 1000.0) -> List<Firing> {
   judge(pushes, Layout { cycle_teeth: 120, cylinders: 4 }, 30.0, speed => speed < 2000.0)
 }
 
-test "a firing with less than half of the usual push is missed" {
+test "a firing with less than 60% of the usual push is missed" {
   var energies = List.filled(40, F32(100))
-  energies[10] = 49.0
-  energies[21] = 50.0
+  energies[10] = 59.0
+  energies[21] = 60.0
   firings = judge_all(energies)
   expect firings.filter(firing => firing.is_missed())
-    == [Firing { rpm: 1000, reading: :strength(0.49) }]
+    == [Firing { rpm: 1000, reading: :strength(0.59) }]
   expect firings.count(firing => firing.reading is :unjudged(:edge)) == 8
 }
 
@@ -30,11 +30,11 @@ test "lifting the pedal isn't a miss" {
 }
 
 test "noise isn't a miss, however large it is" {
-  deviation = each(5.0, 10.0, 12.0, 15.0, 20.0, 50.0, 200.0)
+  deviation = each(4.0, 5.0, 8.0, 10.0, 12.0, 15.0, 20.0, 50.0, 200.0)
   var rng = random.new(1)
   firings = judge_all(List.filled_by(20_000, _ => F32(100.0 + deviation * rng.normal())))
   expect not firings.any(firing => firing.is_missed())
-  if deviation == 5.0 {
+  if deviation == 4.0 {
     expect firings.count(firing => firing.strength() is none) == 8
   }
 }
