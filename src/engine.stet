@@ -29,6 +29,18 @@ pub fn FiringOrder.parse(text: Str) -> FiringOrder? {
   FiringOrder { cylinders }
 }
 
+// `teeth` includes the `missing` ones, which many wheels leave out in a row to mark each turn.
+pub data Wheel { teeth: u32, missing: u32 = 0 } where missing == 0 or missing < teeth / 2
+
+// Reads a wheel such as 60 or 60-2.
+pub fn Wheel.parse(text: Str) -> Wheel? {
+  (first, second) = text.cut('-')
+  teeth = try u32.of(try first.to_u64())
+  digits = second else return Wheel { teeth }
+  missing = try u32.of(try digits.to_u64())
+  if missing < teeth / 2 { Wheel { teeth, missing } } else { none }
+}
+
 // How a cycle is divided up. The measuring code gets only this, and so can't name a cylinder.
 pub data Layout { cycle_teeth: Size, cylinders: Size }
   where cylinders >= 2 and cycle_teeth >= min_teeth_per_firing * cylinders

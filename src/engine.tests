@@ -12,3 +12,9 @@ test "a wheel needs six teeth for each firing" {
   expect Layout.for_wheel(18, 6) == Layout { cycle_teeth: 36, cylinders: 6 }
   expect Layout.for_wheel(17, 6) is none
 }
+
+test "a wheel may have a gap" {
+  expect Wheel.parse("60") == Wheel { teeth: 60 }
+  expect Wheel.parse("60-2") == Wheel { teeth: 60, missing: 2 }
+  expect Wheel.parse(each("", "-60", "60-", "60-30", "60-2-2", "5000000000")) is none
+}

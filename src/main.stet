@@ -4,7 +4,8 @@ import io
 import system
 import ./analysis { NoValidCycle, Setup }
 import ./calibration { Unusable }
-import ./engine { FiringOrder, Layout }
+import ./engine { FiringOrder, Layout, Wheel }
+import ./gaps
 import ./recording { BadLine, Recording }
 import ./report
 
@@ -16,31 +17,34 @@ data Options {
   run: cli.File,
   coast: cli.File,            // a recording of the same engine slowing down with the fuel cut
   order: Text,                // the firing order, such as 1-5-3-6-2-4
-  teeth: u32,                 // the teeth on the wheel
+  teeth: Text,                // the teeth on the wheel, such as 60, or 60-2 if it has a gap of two
   marker_angle: Angle = 0.0,  // from the marker to top dead center of the order's first cylinder
 }
 
 Options is cli.Cli {
-  run as "RECORDING", order as "--order ORDER", marker_angle as "--marker-angle DEGREES"
+  run as "RECORDING",
+  order as "--order ORDER",
+  teeth as "--teeth TEETH",
+  marker_angle as "--marker-angle DEGREES"
 }
 
 type Angle = F64 where -720.0 <= it <= 720.0, "must be from -720 to 720"
 
 type Failure = bad_recording(Text) | bad_command(Text)
 
-fn read_setup(options: Options) -> Setup {
+fn read_setup(options: Options, wheel: Wheel) -> Setup {
   order = FiringOrder.parse(options.order) else fail Failure.bad_command(
     "--order must list two or more cylinders, each once, as in 1-3-4-2"
   )
 
-  layout = Layout.for_wheel(options.teeth, order.cylinders.size) else fail Failure.bad_command(
+  layout = Layout.for_wheel(wheel.teeth, order.cylinders.size) else fail Failure.bad_command(
     "--teeth must be at least {engine.min_teeth_per_firing / 2} for each cylinder"
   )
 
   Setup { order, layout, marker_degrees: options.marker_angle }
 }
 
-fn read_recording(file: cli.File) -> Recording {
+fn read_recording(file: cli.File, wheel: Wheel) -> Recording {
   var recording = Recording(), number = 0
   io.reader(file.path()).each_line(line => {
     number += 1
@@ -52,7 +56,7 @@ fn read_recording(file: cli.File) -> Recording {
     }
   }
 
-  recording
+  gaps.fill(recording, wheel)
 }
 
 fn refusal(file: cli.File, reason: Str) -> Failure { :bad_recording("{file.text()}: {reason}") }
@@ -72,8 +76,10 @@ fn explain_coast(problem: Unusable) -> Text {
 }
 
 fn study(options: Options) -> Text {
-  setup = read_setup(options)
-  coast = read_recording(options.coast)
+  wheel =
+    Wheel.parse(options.teeth) else fail Failure.bad_command("--teeth must be like 60 or 60-2")
+  setup = read_setup(options, wheel)
+  coast = read_recording(options.coast, wheel)
   calibrated = analysis.calibrate(coast, setup.layout) catch e {
     fail refusal(options.coast, match e {
       NoValidCycle(problem) => explain_cycles(problem)
@@ -81,7 +87,7 @@ fn study(options: Options) -> Text {
     })
   }
 
-  run = read_recording(options.run)
+  run = read_recording(options.run, wheel)
   findings = analysis.analyze(run, calibrated, setup) catch e {
     fail refusal(options.run, explain_cycles(e))
   }

@@ -1,17 +1,17 @@
 // These tests run the real main on a simulated machine.
 import server/scenarios { CommandResult, run_command, write_file }
-import ./simulator { Bus, Drive, log_text, lose_tooth, unmarked }
+import ./simulator { Bus, Drive, log_text, lose_tooth, rewrite, unmarked }
 
 const usual = "run --coast coast --teeth 60 --order 1-5-3-6-2-4"
 
-// Cylinder 2 is weak, cylinder 5 misses three times, and one cycle loses a tooth.
-fn faulty_run(bus: Bus) -> Recording {
-  run = bus.drive(Drive { to_rpm: 1400.0 }, (cycle, cylinder) => {
+// Cylinder 2 is weak, and cylinder 5 misses three times.
+fn faulty_drive(bus: Bus) -> Recording {
+  bus.drive(Drive { to_rpm: 1400.0 }, (cycle, cylinder) => {
     if cylinder == 2 { 0.75 } else if cylinder == 5 and cycle is 5 | 33 | 35 { 0.0 } else { 1.0 }
   })
-
-  lose_tooth(run, 2450)
 }
+
+fn faulty_run(bus: Bus) -> Recording { lose_tooth(faulty_drive(bus), 2450) }
 
 fn with_files(bus: Bus, run: Recording, scene: fn()) {
   scenarios.run(main, autostart: false, () => {
@@ -104,5 +104,24 @@ test "with no marker, the firing order has no effect on the report" with scenari
     expect report.contains("One cylinder is steadily weak.") and not report.contains("Cylinder")
     expect report.contains("Without the cycle marker")
     expect run_command(usual.replace("1-5-3-6-2-4", "6-1-2-3-4-5")).stdout == report
+  })
+}
+
+// As a 60-2 wheel would log it.
+fn with_gap(recording: Recording, gap: Int) -> Recording {
+  rewrite(recording, (at, time) => match at % 60 - gap {
+    0 => [recording.times[at..at + 3].sum()]
+    1 | 2 => []
+    else => [time]
+  })
+}
+
+test "a wheel with a gap gives the same verdicts" with scenarios {
+  gap = each(0, 3, 18, 31, 57)
+  with_files(Bus {}, with_gap(faulty_drive(Bus {}), gap), () => {
+    write_file("coast", log_text(with_gap(Bus {}.coast(), gap)))
+    report = run_command(usual.replace("60", "60-2")).stdout
+    expect report.starts_with("Cycles: 40 valid")
+    expect report.ends_with("\n\nCylinder 2 is steadily weak.\nCylinder 5 misses occasionally.\n")
   })
 }
