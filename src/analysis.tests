@@ -1,6 +1,7 @@
 import random
 import ./cylinders { Verdict }
-import ./simulator { Bus, Drive, add_tooth, lose_tooth, unmarked }
+import ./report
+import ./simulator { Bus, Drive, add_tooth, lose_tooth, rewrite, unmarked }
 
 fn study(bus: Bus, run: Recording, coast: Recording) -> Findings {
   order = FiringOrder.parse(bus.order.map(n => "{n}").join("-")) else panic("it's a valid order")
@@ -178,4 +179,48 @@ test "misses are found under a turbo's boost" {
   drive = Drive { from_rpm: 1500.0, to_rpm: 1500.0, joules: 1100.0 * intake_bar }
   findings = study(bus, drive_with_fault(bus, drive, 3, :misses_occasionally), Bus {}.coast())
   expect findings.faults() == [:misses_occasionally] and findings.of(3).missed == 3
+}
+
+type Damage =
+  | lost(at: u16)
+  | replaced(at: u16, micros: u32)
+  | cut_short(at: u16)
+  | scaled(power: i8)
+  | bulge(at: u16, height: u8, is_faster: Bool)  // Wild, but too smooth to be discarded.
+  | no_marker
+
+fn damaged(take recording: Recording, damages: [Damage]) -> Recording {
+  for damage in damages.first_items(3) {
+    if damage is :no_marker { recording = unmarked(recording, 0) }
+    size = recording.times.size
+    recording = rewrite(recording, (i, time) => match damage {
+      :lost(at) if i == Int(at) % size => []
+      :replaced(at, micros) if i == Int(at) % size => [F32(micros)]
+      :cut_short(at) if i >= at => []
+      :scaled(power) => [min(time * F32(1.2).powi(power), 1.0e12)]
+      :bulge(at, height, is_faster) => {
+        steps = max(Int(height) / 4 - (i - Int(at) % size).abs(), 0)
+        [min(time * F32(1.4).powi(if is_faster { -steps } else { steps }), 1.0e12)]
+      }
+      else => [time]
+    })
+  }
+
+  recording
+}
+
+test "a damaged recording is refused, or has all its firings counted" (
+  damages: List<Damage>,
+  is_coast: Bool,
+) {
+  bus = Bus { teeth: 24 }
+  var run = bus.drive(Drive { cycles: 24 }, (_, _) => 1.0), coast = bus.coast()
+  if is_coast { coast = damaged(coast, damages) } else { run = damaged(run, damages) }
+  findings = study(bus, run, coast) catch _ { return }
+  expect not report.text(findings).lower_ascii().contains("nan")
+  expect findings.firings == 6 * findings.cycles.valid.size
+  if findings.healths is some(healths) {
+    expect healths.sum(health => health.judged) + findings.unjudged.sum(((_, count)) => count)
+      == findings.firings
+  }
 }

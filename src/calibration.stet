@@ -19,7 +19,7 @@ const min_spread = 1.5
 const reach_down = 1.5
 const reach_up = 1.3
 
-pub type Unusable = too_short | not_slowing(rpm: F64) | too_narrow
+pub type Unusable = too_short | not_slowing(rpm: F64) | too_narrow | inconsistent
 
 pub type Calibration {
   layout: Layout,
@@ -104,7 +104,10 @@ pub fn Calibration.new(times: [F32], cycles: Cycles, layout: Layout) -> Calibrat
   (fastest_rpm, slowest_rpm) = (speeds[0], speeds[speeds.size - 1])
   if fastest_rpm < min_spread * slowest_rpm { fail Unusable.too_narrow }
 
+  // The correction divides by the slope. No real tooth is half or twice as wide as the others.
   fits = fit_teeth(times, cycles, layout)
+  if not fits.all(fit => 0.25 < fit.slope() < 4.0) { fail Unusable.inconsistent }
+
   Calibration {
     layout,
     gains: fits.map(fit => F32(fit.slope())),

@@ -38,3 +38,13 @@ test "a recording that isn't a long enough coast is refused" {
   expect calibrate(bus, bus.coast(10)) fails :too_narrow
   expect calibrate(bus, bus.drive(Drive {}, (_, _) => 1.0)) fails :not_slowing(_)
 }
+
+test "a coast in which one tooth ignores the speed is refused" {
+  var coast = Recording()
+  for cycle in 0..20 {
+    coast.add_marker()
+    for tooth in 0..120 { coast.add_time(F32(1000 + cycle * tooth * 2)) }
+  }
+
+  expect calibrate(Bus {}, coast) fails :inconsistent
+}
