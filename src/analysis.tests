@@ -224,3 +224,13 @@ test "a damaged recording is refused, or has all its firings counted" (
       == findings.firings
   }
 }
+
+test "one wrong time, too slight to discard its cycle, isn't a miss" (tooth: u8) {
+  bus = Bus {}
+  factor = each(F32(0.7), F32(0.95), F32(1.03), F32(1.3))
+  run = rewrite(bus.drive(Drive {}, (_, _) => 1.0), (at, time) => {
+    [if at == 2000 + Int(tooth) { factor * time } else { time }]
+  })
+
+  expect study(bus, run, bus.coast()).faults() == []
+}

@@ -65,13 +65,32 @@ pub simd fn mean_cycle(signal: [F32], cycle_teeth: Size) -> List<F32> {
 // Takes the differences between neighbors, `order` times over. Each time leaves less of what's
 // smooth.
 pub fn differences(signal: [F32], order: Size) -> List<F32> {
-  var detail = copy signal
-  for _ in 0..order { detail = slide(detail, [-1.0, 1.0]) }
-  detail
+  var taps = List.filled(2 * order + 1, F32(0))
+  taps[order] = 1.0
+  for _ in 0..order { taps = slide(taps, [1.0, -1.0]) }
+  slide(signal, taps)
 }
 
 // Of the two in the middle, this takes the higher. So it's a healthy value if half are healthy.
 pub fn high_median(edit values: [F32]) -> F32 {
   values.sort_by(value => value)
   values[values.size / 2]
+}
+
+// Returns the largest size of any value, or 0 if there are none.
+pub simd fn peak(values: [F32]) -> F32 {
+  var peaks = [F32(0); 8], at: Size = 0
+  while at + 8 <= values.size {
+    for lane in 0..8 {
+      size = values[at + lane].abs()
+      peaks[lane] = if size > peaks[lane] { size } else { peaks[lane] }
+    }
+
+    at += 8
+  }
+
+  var largest = F32(0)
+  for value in peaks { largest = max(largest, value) }
+  for value in values[at..] { largest = max(largest, value.abs()) }
+  largest
 }

@@ -29,3 +29,13 @@ test "cycle_means keeps a slope, and removes what repeats" {
   signal = List.filled_by(200, i => F32(2 * i + ripple[i % 4]))
   expect cycle_means(signal, 4) == List.filled_by(196, i => F32(2 * (i + 2)))
 }
+
+test "peak matches a plain version" (values: List<i16>) {
+  expect peak(values.map(n => F32(n))) == F32(values.map(n => Int(n).abs()).max() else 0)
+}
+
+test "differences and mean_cycle, worked by hand" {
+  expect differences([0.0, 1.0, 8.0, 27.0, 64.0], 1) == [1.0, 7.0, 19.0, 37.0]
+  expect differences([0.0, 1.0, 8.0, 27.0, 64.0], 3) == [6.0, 6.0]
+  expect mean_cycle([1.0, 10.0, 2.0, 20.0, 6.0, 60.0], 2) == [3.0, 30.0]
+}

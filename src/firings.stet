@@ -17,6 +17,11 @@ const min_signal_to_noise: F32 = 10.0
 // It counts twice there, since what a tooth takes from one push it gives to the next.
 const min_signal_to_bias: F32 = 60.0
 
+// A spike disturbs a firing if it's over this part of the usual push, and more than noise would
+// make.
+const max_spike: F32 = 0.25
+const spike_from_noise: F32 = 12.0
+
 // How many firings share one estimate of the noise.
 const noise_block = 64
 
@@ -27,6 +32,7 @@ pub table Doubt | description: Str {
   unpowered     | "while the engine wasn't pushing"
   noisy         | "where the push was too small beside the noise"
   mismatched    | "because the coasting recording leaves these teeth uneven"
+  disturbed     | "near a tooth time that stands out"
   unsteady      | "while the load was changing quickly"
 }
 
@@ -77,6 +83,7 @@ fn compare(push: Push, before: F32, after: F32, noise: F32, drag: F32) -> Readin
   if low < drag / 3.0 { return :unjudged(:unpowered) }
   if low < min_signal_to_noise * noise { return :unjudged(:noisy) }
   if low < min_signal_to_bias * push.bias { return :unjudged(:mismatched) }
+  if push.spike > max(max_spike * low, spike_from_noise * noise) { return :unjudged(:disturbed) }
   if high > max_change * low { return :unjudged(:unsteady) }
   :strength(2.0 * push.energy / (before + after))
 }

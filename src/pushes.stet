@@ -25,6 +25,7 @@ pub data Push {
   energy: F32,
   rpm: F32,
   bias: F32 = 0.0,        // The likely error from uneven teeth that the calibration didn't correct.
+  spike: F32 = 0.0,       // The most error that one wrong time nearby could have caused.
   is_whole: Bool = true,  // False at the ends of a stretch, where part of it may be missing.
 }
 
@@ -184,15 +185,27 @@ fn Signal.pushes(self, firing_filters: [PushFilter], teeth: Size) -> List<Push> 
 
   leftover = @leftover_tooth_error(teeth, teeth / firing_filters.size)
   biases = firing_filters.map(filter => leftover * filter.tooth_error_gain())
+
+  // A lone spike is six times as high in the fourth differences.
+  detail = filters.differences(@ripple, 4)
+  spike_gains = firing_filters.map(filter => filters.peak(filter.taps) / 6.0)
   count = @cycles * firing_filters.size
   List.filled_by(count, i => {
     (cycle, slot) = (i / firing_filters.size, i % firing_filters.size)
     filter = firing_filters[slot]
-    overall = @trend[@margin + cycle * teeth + filter.first_tooth + filter.taps.size / 2]
+    start = @margin + cycle * teeth + filter.first_tooth
+    spike = spike_gains[slot] * filters.peak(detail[start..start + filter.taps.size - 4])
+    overall = @trend[start + filter.taps.size / 2]
 
     // If the engine is stalling, the padding can take the trend below a standstill.
     rpm = max(overall, 0.0).sqrt()
-    Push { energy: by_slot[slot][cycle], rpm, bias: biases[slot], is_whole: 0 < i < count - 1 }
+    Push {
+      energy: by_slot[slot][cycle],
+      rpm,
+      bias: biases[slot],
+      spike,
+      is_whole: 0 < i < count - 1,
+    }
   })
 }
 
