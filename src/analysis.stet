@@ -47,6 +47,11 @@ pub fn analyze(run: Recording, coast: Coast, setup: Setup) -> Findings {
   // Without the cycle marker, no cylinder is named.
   claim if succeeds and run.markers.is_empty() { result.naming is :no_marker }
 
+  // Each valid cycle has a firing for each cylinder. This rests on the check that `assign` makes.
+  claim if succeeds {
+    result.firings == result.cycles.valid.size * setup.order.cylinders.size
+  }
+
   // No cylinder is left out, or gets another's findings as well as its own.
   claim if succeeds and result.naming is :numbered(numbers) and result.healths is some(healths) {
     naming.has_each_once(numbers, healths.size)
@@ -71,6 +76,6 @@ pub fn analyze(run: Recording, coast: Coast, setup: Setup) -> Findings {
     } else {
       naming.from_marker(setup.order, setup.marker_degrees, measured.first_top_degrees)
     },
-    healths: cylinders.assess(cylinders.assign(judged, layout.cylinders)),
+    healths: cylinders.assess(cylinders.assign(judged, found.valid.size, layout.cylinders)),
   }
 }

@@ -101,6 +101,8 @@ pub fn cut_unmarked(times: [F32], cycle_teeth: Size) -> Cycles {
 
 // Returns the cycles from `start` until the count is lost, and where that is.
 fn count_section(times: [F32], start: Size, cycle_teeth: Size) -> (Cycles, Size) {
+  claim result.1 > start
+
   var cycles = Cycles {}, cycle_start = start, teeth = 0, is_spoiled = false
   var at = start, pace = times[start]
   while at < times.size {
@@ -129,10 +131,16 @@ fn count_section(times: [F32], start: Size, cycle_teeth: Size) -> (Cycles, Size)
   (cycles, at)
 }
 
+pub spec fn teeth_in(spans: [Span]) -> Int { spans.sum(span => span.end - span.start) }
+
 // Joins valid cycles that follow one another, so that a filter can slide across them.
 pub fn Cycles.stretches(self) -> List<Span> {
+  claim teeth_in(result) == teeth_in(@valid)
+
   var stretches = List<Span>()
-  for cycle in @valid {
+  for at, cycle in @valid {
+    invariant teeth_in(stretches) == teeth_in(@valid[..at])
+
     if stretches.last()?.end == cycle.start {
       stretches[stretches.size - 1].end = cycle.end
     } else {

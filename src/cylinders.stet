@@ -15,16 +15,16 @@ const steady_miss_percent = 90
 pub const band_rpm = 100
 
 // Returns each cylinder's firings, with the cylinders in the order that they first fire.
-pub fn assign(firings: [Firing], cylinders: Size) -> List<List<Firing>> {
-  require cylinders > 0, firings.size % cylinders == 0
+pub fn assign(firings: [Firing], cycles: Size, cylinders: Size) -> List<List<Firing>> {
+  require cylinders > 0, firings.size == cycles * cylinders
 
   // Every firing has a place of its own, and there are no other places.
   claim result.size == cylinders
-  claim every own in result { own.size * cylinders == firings.size }
+  claim every own in result { own.size == cycles }
   claim every i in 0..firings.size { identical(result[i % cylinders][i / cylinders], firings[i]) }
 
   List.filled_by(cylinders, slot => {
-    List.filled_by(firings.size / cylinders, cycle => firings[cycle * cylinders + slot])
+    List.filled_by(cycles, cycle => firings[cycle * cylinders + slot])
   })
 }
 
@@ -84,8 +84,13 @@ fn verdict(own: [Firing], typical: F32) -> Verdict {
 }
 
 fn speed_bands(own: [Firing]) -> List<Band> {
+  // No miss is lost or counted twice.
+  claim result.sum(band => band.missed) == own.count(firing => firing.is_missed())
+
   var bands = Map<Int, Band>()
-  for firing in own {
+  for at, firing in own {
+    invariant bands.values().sum(band => band.missed) == own[..at].count(each => each.is_missed())
+
     if firing.strength() is none { continue }
     from_rpm = firing.rpm - firing.rpm.floor_mod(band_rpm)
     edit band = bands.get_or_insert(from_rpm, Band { from_rpm })

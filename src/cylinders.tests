@@ -13,7 +13,7 @@ fn health_of(own: List<Firing>) -> Health? {
 }
 
 test "firings are dealt out in turn" {
-  assigned = assign(List.filled_by(6, rpm => Firing { rpm, reading: :strength(1.0) }), 3)
+  assigned = assign(List.filled_by(6, rpm => Firing { rpm, reading: :strength(1.0) }), 2, 3)
   expect assigned.map(own => own.map(firing => firing.rpm)) == [[0, 3], [1, 4], [2, 5]]
 }
 
