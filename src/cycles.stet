@@ -138,9 +138,7 @@ pub fn Cycles.stretches(self) -> List<Span> {
   claim teeth_in(result) == teeth_in(@valid)
 
   var stretches = List<Span>()
-  for at, cycle in @valid {
-    invariant teeth_in(stretches) == teeth_in(@valid[..at])
-
+  for cycle in @valid {
     if stretches.last()?.end == cycle.start {
       stretches[stretches.size - 1].end = cycle.end
     } else {
