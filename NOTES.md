@@ -3,6 +3,9 @@
 ## Open questions
 - SPEC.md gives no log format and no real recording. The format is our own, and the thresholds can
   only be tried on simulated engines. Can the owner supply logs of an engine with a known fault?
+- SPEC.md doesn't say where the marker falls. We take it to be the firing top dead center of the
+  order's first cylinder, unless `--marker-angle` says otherwise. Is that so on the owner's buses?
+- Are there two-stroke or unevenly firing engines? We assume not.
 
 ## Rules that must always hold
 1. Every firing in a valid cycle is assigned to exactly one cylinder.
@@ -11,3 +14,20 @@
 4. A healthy cylinder isn't blamed for uneven teeth, a change of speed, a lifted pedal or a weak
    neighbor.
 5. A missed firing is reported for the cylinder that missed, at the speed at which it missed.
+
+## Other rules
+- A firing belongs to the cycle that holds most of it. Teeth before the first marker and after the
+  last aren't a cycle, and aren't counted.
+- A cycle is also discarded if a time is under 1 µs, or differs from the last by a ratio of 1.5.
+- With no marker, teeth are counted by the clock through a glitch of up to four. A longer one loses
+  the count, and only the section with the most valid cycles is used.
+- A firing is missed if its push is under 60% of the median push in the cycles on each side.
+- A cylinder misses steadily if it misses 90% of its judged firings. Otherwise it's steadily weak if
+  the rest average under 85% of the median cylinder, or else it misses occasionally if it misses at
+  all. So a weakness that most cylinders share isn't found.
+- A firing that can't be measured well is assigned but not judged, and the report counts those by
+  reason. There's no verdict unless every cylinder has 20 judged firings.
+- The coast covers speeds from two thirds of its slowest to 1.3 times its fastest.
+- No cylinder is named if the firings are over a quarter of their spacing from where the marker puts
+  them.
+- Misses are listed in bands of 100 rpm, by the mean speed over the cycle around each.
