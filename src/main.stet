@@ -6,6 +6,7 @@ import ./analysis { NoValidCycle, Setup }
 import ./calibration { Unusable }
 import ./engine { FiringOrder, Layout, Wheel }
 import ./gaps
+import ./parser { Parser }
 import ./recording { BadLine, Recording }
 import ./report
 
@@ -45,11 +46,11 @@ fn read_setup(options: Options, wheel: Wheel) -> Setup {
 }
 
 fn read_recording(file: cli.File, wheel: Wheel) -> Recording {
-  var recording = Recording(), number = 0
-  io.reader(file.path()).each_line(line => {
-    number += 1
-    recording.add_line(line, number)
-  }) catch e {
+  var recording = Recording(), parser = Parser()
+  {
+    for text in io.reader(file.path()) { parser.add_text(text, edit recording) }
+    parser.end_line(edit recording)
+  } catch e {
     match e {
       BadLine(bad) => fail refusal(file, "line {bad.number}: expected a time in microseconds, or M")
       io.Error(reason) => fail Failure.bad_command("{reason}")

@@ -19,6 +19,15 @@ pub fn Recording.has_marker(self) -> Bool { not @markers.is_empty() }
 
 pub fn Recording.add_time(edit self, micros: F32) { @times.push(micros) }
 
+pub inline fn Recording.add_times(edit self, times: [F32]) { @times.extend(times) }
+
+// Copying all of a vector and dropping the rest is quicker than copying a part.
+pub inline fn Recording.add_first_times(edit self, times: [F32], count: Size) {
+  size = @times.size + count
+  @times.extend(times)
+  @times.truncate(size)
+}
+
 pub fn Recording.add_marker(edit self) { @markers.push(@times.size) }
 
 pub fn Recording.add_line(edit self, line: [u8], number: Int) {

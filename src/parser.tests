@@ -1,0 +1,71 @@
+import random
+import ./recording { BadLine }
+
+fn parse(text: [u8], piece_bytes: Size) -> Recording {
+  var parser = Parser(), recording = Recording()
+  for piece in text.chunks(piece_bytes) { parser.add_text(piece, edit recording) }
+  parser.end_line(edit recording)
+  recording
+}
+
+fn plain_parse(text: [u8]) -> Recording {
+  var recording = Recording()
+  for index, line in text.split('\n').list() { recording.add_line(line, index + 1) }
+  recording
+}
+
+type Outcome = parsed(Recording) | refused(BadLine)
+
+fn outcome(run: fn() -> Recording fails BadLine) -> Outcome {
+  :parsed(run() catch bad { return :refused(bad) })
+}
+
+fn check(text: [u8], piece_bytes: Size) {
+  expect outcome(() => parse(text, piece_bytes)) == outcome(() => plain_parse(text))
+}
+
+const odd_lines: List<Text> = [
+  "M", "M", "m", " M", "", "# 12.5", "7.5 # M", "1e3", ".5", "5.", "+12.5", " 12.5", "12345678.5",
+]
+
+test "any log reads as it does a line at a time" (seed: u32, has_return: Bool) {
+  var rng = random.new(seed), text = ""
+  (decimals, digits) = (rng.below(6), rng.below(8))
+  for _ in 0..3000 {
+    text += if rng.below(20) == 0 {
+      odd_lines[rng.below(odd_lines.size)]
+    } else {
+      (rng.float() * F64(10.pow(digits))).to_fixed(decimals)
+    }
+
+    text += if has_return { "\r\n" } else { "\n" }
+  }
+
+  check(text, 1 + rng.below(20_000))
+}
+
+test "so does one with a wrong byte anywhere in a line" {
+  for place in 700..712 {
+    for byte in "\n\r .#/:M5e".bytes + [0, 0x8a, 0xb5, 0xff] {
+      var text = copy "M\n1012.4\n".repeat(100).bytes
+      text[place] = byte
+      check(text, 1000)
+    }
+  }
+}
+
+test "a line can be longer than a run" {
+  check("5.5\n".repeat(9) + "#".repeat(9000) + "\n" + "0".repeat(9000) + "1.5\n".repeat(99), 30_000)
+}
+
+test "each format is learned, and then read sixteen lines at once" {
+  line = each("950", "950\r", "1012.4", "1012.4\r", "1012.43", "950.437", "9.4375\r")
+  var parser = Parser(), recording = Recording()
+  parser.add_text("{line}\n".repeat(2000), edit recording)
+  expect add_usual(parser.words, 0, 40, parser.format, edit recording) == 40
+}
+
+test "a byte-order mark is dropped, but only at the start" {
+  expect parse(concat([byte_order_mark, "12\n"]), each(1, 9)).times == [12.0]
+  expect parse(concat(["\n", byte_order_mark, "12\n"]), 9) fails BadLine { number: 2 }
+}
