@@ -39,7 +39,7 @@ fn find_cycles(recording: Recording, layout: Layout) -> Cycles {
     cycles.cut_unmarked(recording.times, layout.cycle_teeth)
   }
 
-  if found.valid.is_empty() { fail NoValidCycle { cycles: found } }
+  if found.valid == 0 { fail NoValidCycle { cycles: found } }
   found
 }
 
@@ -49,7 +49,7 @@ pub fn analyze(run: Recording, coast: Coast, setup: Setup) -> Findings {
 
   // Each valid cycle has a firing for each cylinder. This rests on the check that `assign` makes.
   claim if succeeds {
-    result.firings == result.cycles.valid.size * setup.order.cylinders.size
+    result.firings == result.cycles.valid * setup.order.cylinders.size
   }
 
   // No cylinder is left out, or gets another's findings as well as its own.
@@ -76,6 +76,6 @@ pub fn analyze(run: Recording, coast: Coast, setup: Setup) -> Findings {
     } else {
       naming.from_marker(setup.order, setup.marker_degrees, measured.first_top_degrees)
     },
-    healths: cylinders.assess(cylinders.assign(judged, found.valid.size, layout.cylinders)),
+    healths: cylinders.assess(cylinders.assign(judged, found.valid, layout.cylinders)),
   }
 }

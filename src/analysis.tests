@@ -218,7 +218,7 @@ test "a damaged recording is refused, or has all its firings counted" (
   if is_coast { coast = damaged(coast, damages) } else { run = damaged(run, damages) }
   findings = study(bus, run, coast) catch _ { return }
   expect not report.text(findings).lower_ascii().contains("nan")
-  expect findings.firings == 6 * findings.cycles.valid.size
+  expect findings.firings == 6 * findings.cycles.valid
   if findings.healths is some(healths) {
     expect healths.sum(health => health.judged) + findings.unjudged.sum(((_, count)) => count)
       == findings.firings

@@ -67,7 +67,7 @@ fn LineFit.intercept(self) -> F64 { (@y - @slope() * @x) / @weight }
 fn fit_teeth(times: [F32], cycles: Cycles, layout: Layout) -> List<LineFit> {
   teeth = layout.cycle_teeth
   var fits = List.filled(teeth, LineFit {})
-  for stretch in cycles.stretches() {
+  for stretch in cycles.stretches {
     if stretch.end - stretch.start == teeth { continue }
     energies = raw_energies(times[stretch.start..stretch.end], layout)
     for i, overall in filters.cycle_means(energies, teeth) {
@@ -84,8 +84,9 @@ fn fit_teeth(times: [F32], cycles: Cycles, layout: Layout) -> List<LineFit> {
 // the middle of one valid cycle to the middle of the next.
 fn descent(times: [F32], cycles: Cycles, layout: Layout) -> (List<F64>, List<F64>) {
   var speeds = List<F64>(), losses = List<F64>()
-  for i in 1..cycles.valid.size {
-    (first, second) = (cycles.valid[i - 1], cycles.valid[i])
+  valid = cycles.spans(layout.cycle_teeth)
+  for i in 1..valid.size {
+    (first, second) = (valid[i - 1], valid[i])
     before = mean_rpm(times[first.start..first.end], layout)
     after = mean_rpm(times[second.start..second.end], layout)
     if after >= before { fail Unusable.not_slowing(before) }
@@ -126,7 +127,7 @@ pub fn Calibration.covers(self, rpm: F64) -> Bool {
 // calibration until its uneven teeth line up with those of the other recording.
 pub fn Calibration.aligned_to(self, times: [F32], cycles: Cycles) -> Calibration {
   teeth = @layout.cycle_teeth
-  energies = cycles.valid.flat_map(cycle => raw_energies(times[cycle.start..cycle.end], @layout))
+  energies = cycles.stretches.flat_map(span => raw_energies(times[span.start..span.end], @layout))
   seen = filters.mean_cycle(energies, teeth)
   overall = math.sum(seen) / F32(teeth)
   expected = List.filled_by(2 * teeth - 1, i => @gains[i % teeth] * overall + @offsets[i % teeth])

@@ -1,4 +1,5 @@
 // Cuts a recording into cycles, and discards the ones that can't be trusted.
+import masks
 import ./recording { Recording }
 
 // A lost tooth doubles a time, and a false one leaves at most half of it. No engine changes its
@@ -15,50 +16,101 @@ const max_glitch_teeth = 4
 pub data Span { start: Size, end: Size }
 
 pub data Cycles {
-  valid: List<Span> = [],
+  valid: Size = 0,
+  stretches: List<Span> = [],  // Valid cycles in a row, across which a filter can slide.
   wrong_count: Size = 0,
   irregular: Size = 0,  // The count is right, but a time isn't, as when two glitches cancel.
   uncounted: Size = 0,  // With no marker, these lie beyond a gap where the count was lost.
 }
 
-fn Cycles.add(edit self, span: Span, cycle_teeth: Size, has_sound_times: Bool) {
+inline fn Cycles.add(edit self, span: Span, cycle_teeth: Size, has_sound_times: Bool) {
   if span.end - span.start != cycle_teeth {
     @wrong_count += 1
   } else if has_sound_times {
-    @valid.push(span)
+    @valid += 1
+    if @stretches.last()?.end == span.start {
+      @stretches[@stretches.size - 1].end = span.end
+    } else {
+      @stretches.push(span)
+    }
   } else {
     @irregular += 1
   }
 }
 
-pub fn cut(recording: Recording, cycle_teeth: Size) -> Cycles {
-  spec markers = recording.markers
+// Lists the valid cycles one by one.
+pub fn Cycles.spans(self, cycle_teeth: Size) -> List<Span> {
+  var spans = List<Span>()
+  for stretch in @stretches {
+    for start in stretch.start..stretch.end by cycle_teeth {
+      spans.push(Span { start, end: start + cycle_teeth })
+    }
+  }
+
+  spans
+}
+
+// Cuts a recording at its markers as it's read, without keeping them.
+pub type Cutter {
+  cycle_teeth: Size,
+  pub readonly cycles: Cycles = Cycles {},
+  pub readonly last_marker: Size? = none,
+  last_jump: Size = 0,
+}
+
+pub fn Cutter.new(cycle_teeth: Size) -> Cutter { Cutter { cycle_teeth } }
+
+// Takes the next part of the recording. Its markers and its jumps are counted from `offset`.
+pub fn Cutter.add(edit self, offset: Size, markers: [Size], jumps: [Size]) {
+  var passed: Size = 0
+  for marker in markers {
+    while passed < jumps.size and jumps[passed] < marker {
+      @last_jump = offset + jumps[passed]
+      passed += 1
+    }
+
+    @add_marker(offset + marker)
+  }
+
+  if jumps.last() is some(jump) { @last_jump = offset + jump }
+}
+
+inline fn Cutter.add_marker(edit self, end: Size) {
+  spec before = old @cycles
+  spec has_right_count = old @last_marker == end - old @cycle_teeth
+  spec cycles_ended = Int(old @last_marker is not none)
 
   // Every cycle with the wrong tooth count is counted.
-  claim result.wrong_count
-    == range_list(1, markers.size).count(i => teeth_before(markers, i) != cycle_teeth)
+  tested claim @cycles.wrong_count
+    == before.wrong_count + if has_right_count { 0 } else { cycles_ended }
 
   // A cycle that's kept runs from one marker to the next, and has the right count.
-  claim every span in result.valid {
-    span.end - span.start == cycle_teeth
-      and any i in 1..markers.size { span.start == markers[i - 1] and span.end == markers[i] }
+  tested claim @last_marker == end
+  tested claim if @cycles.valid == before.valid {
+    @cycles.stretches == before.stretches
+  } else {
+    has_right_count
+      and @cycles.stretches.last()?.end == end
+      and teeth_in(@cycles.stretches) == teeth_in(before.stretches) + @cycle_teeth
   }
 
   // No cycle goes missing.
-  claim result.valid.size + result.wrong_count + result.irregular == max(markers.size - 1, 0)
+  tested claim @cycles.valid + @cycles.wrong_count + @cycles.irregular
+    == before.valid + before.wrong_count + before.irregular + cycles_ended
 
-  var cycles = Cycles {}
-  for i in 1..recording.markers.size {
-    span = Span { start: recording.markers[i - 1], end: recording.markers[i] }
-    cycles.add(span, cycle_teeth, is_regular(recording.times[span.start..span.end]))
+  if @last_marker is some(start) {
+    @cycles.add(Span { start, end }, @cycle_teeth, @last_jump <= start)
   }
 
-  cycles
+  @last_marker = end
 }
 
-// The teeth between a marker and the one before it.
-spec fn teeth_before(markers: [Size], i: Int) -> Int {
-  (markers.get(i) else 0) - (markers.get(i - 1) else 0)
+spec fn teeth_in(spans: [Span]) -> Int { spans.sum(span => span.end - span.start) }
+
+pub fn cut(recording: Recording, cycle_teeth: Size) -> Cycles {
+  var cutter = Cutter(cycle_teeth)
+  cutter.add(0, recording.markers, find_jumps(recording.times))
+  cutter.cycles
 }
 
 inline fn can_follow(previous: F32, time: F32) -> Bool {
@@ -66,6 +118,24 @@ inline fn can_follow(previous: F32, time: F32) -> Bool {
     & (time >= min_micros)
     & (time < max_step * previous)
     & (previous < max_step * time)
+}
+
+// Returns the position of each time that can't follow the one before it.
+pub simd fn find_jumps(times: [F32]) -> List<Size> {
+  var jumps = List<Size>()
+  for start in 1..times.size by 64 {
+    near = times[start - 1..].first_items(65)
+    if near.size == 65
+        and masks.bitmask_x64(k => can_follow(near[k], near[k + 1])) == u64.max_value() {
+      continue
+    }
+
+    for i in 1..near.size {
+      if not can_follow(near[i - 1], near[i]) { jumps.push(start - 1 + i) }
+    }
+  }
+
+  jumps
 }
 
 simd fn is_regular(times: [F32]) -> Bool {
@@ -88,7 +158,7 @@ pub fn cut_unmarked(times: [F32], cycle_teeth: Size) -> Cycles {
     }
 
     (cycles, end) = count_section(times, start, cycle_teeth)
-    if (cycles.valid.size, end - start) > (best.valid.size, best_size) {
+    if (cycles.valid, end - start) > (best.valid, best_size) {
       best = cycles
       best_size = end - start
     }
@@ -129,22 +199,4 @@ fn count_section(times: [F32], start: Size, cycle_teeth: Size) -> (Cycles, Size)
   }
 
   (cycles, at)
-}
-
-pub spec fn teeth_in(spans: [Span]) -> Int { spans.sum(span => span.end - span.start) }
-
-// Joins valid cycles that follow one another, so that a filter can slide across them.
-pub fn Cycles.stretches(self) -> List<Span> {
-  claim teeth_in(result) == teeth_in(@valid)
-
-  var stretches = List<Span>()
-  for cycle in @valid {
-    if stretches.last()?.end == cycle.start {
-      stretches[stretches.size - 1].end = cycle.end
-    } else {
-      stretches.push(cycle)
-    }
-  }
-
-  stretches
 }

@@ -1,3 +1,5 @@
+import random
+
 fn log(words: Str) -> Recording {
   var recording = Recording()
   for word in words.words() { recording.add_line(word, 1) }
@@ -6,8 +8,11 @@ fn log(words: Str) -> Recording {
 
 test "cycles with too few or too many teeth are discarded and counted" {
   cycles = cut(log("9 M 9 9 9 9 M 9 9 9 M 9 9 9 9 9 M M 9 9 9 9 M 9"), 4)
-  expect cycles
-    == Cycles { valid: [Span { start: 1, end: 5 }, Span { start: 13, end: 17 }], wrong_count: 3 }
+  expect cycles == Cycles {
+    valid: 2,
+    stretches: [Span { start: 1, end: 5 }, Span { start: 13, end: 17 }],
+    wrong_count: 3,
+  }
 }
 
 test "a cycle with the right count and an impossible time is discarded too" {
@@ -16,7 +21,7 @@ test "a cycle with the right count and an impossible time is discarded too" {
 }
 
 test "a stretch ends at a discarded cycle" {
-  expect cut(log("M 9 9 M 9 9 M 9 M 9 9 M"), 2).stretches()
+  expect cut(log("M 9 9 M 9 9 M 9 M 9 9 M"), 2).stretches
     == [Span { start: 0, end: 4 }, Span { start: 5, end: 7 }]
 }
 
@@ -24,7 +29,29 @@ type ToothCount = Int where 0 <= it <= 4
 
 test "every even cycle with the right count is in a stretch" (counts: List<ToothCount>) {
   cycles = cut(log("M " + counts.map(count => "9 ".repeat(count) + "M").join(" ")), 3)
-  expect cycles.stretches().sum(span => span.end - span.start) == 3 * counts.count(n => n == 3)
+  expect cycles.stretches.sum(span => span.end - span.start) == 3 * counts.count(n => n == 3)
+}
+
+fn plain_cut(recording: Recording, cycle_teeth: Size) -> Cycles {
+  var cycles = Cycles {}
+  for i in 1..recording.markers.size {
+    span = Span { start: recording.markers[i - 1], end: recording.markers[i] }
+    cycles.add(span, cycle_teeth, is_regular(recording.times[span.start..span.end]))
+  }
+
+  cycles
+}
+
+test "the jumps spoil just the cycles that a look at each would" (seed: u32, rarity: u8) {
+  var rng = random.new(seed), recording = Recording()
+  for _ in 0..100 {
+    recording.add_marker()
+    for _ in 0..if rng.below(9) == 0 { rng.below(9) } else { 4 } {
+      recording.add_time(if rng.below(Int(rarity) + 2) == 0 { 20.0 } else { 10.0 })
+    }
+  }
+
+  expect cut(recording, 4) == plain_cut(recording, 4)
 }
 
 test "with no marker, the count is kept through a glitch at any tooth" {
@@ -33,9 +60,9 @@ test "with no marker, the count is kept through a glitch at any tooth" {
   before = each(18..32)
   times = log("100 ".repeat(before) + glitch + " 100".repeat(60 - before - teeth)).times
   cycles = cut_unmarked(times, 12)
-  expect cycles.valid.size + cycles.wrong_count + cycles.irregular == 5
-  expect cycles.wrong_count >= 1 and cycles.valid.size >= 3
-  for span in cycles.valid {
+  expect cycles.valid + cycles.wrong_count + cycles.irregular == 5
+  expect cycles.wrong_count >= 1 and cycles.valid >= 3
+  for span in cycles.spans(12) {
     expect times[span.start..span.end] == List.filled(12, F32(100))
     expect (times[..span.start].sum().to_int() else -1) % 1200 == 0
   }
@@ -43,6 +70,6 @@ test "with no marker, the count is kept through a glitch at any tooth" {
 
 test "with no marker, only the best side of a long gap is used" {
   cycles = cut_unmarked(log("100 ".repeat(26) + "5000" + " 100".repeat(38)).times, 12)
-  expect cycles.stretches() == [Span { start: 27, end: 63 }]
+  expect cycles.stretches == [Span { start: 27, end: 63 }]
   expect cycles.uncounted == 2
 }

@@ -40,7 +40,7 @@ pub data Measured {
 type Signal { cycles: Size, margin: Size, trend: List<F32>, ripple: List<F32> }
 
 pub fn measure(times: [F32], cycles: Cycles, calibration: Calibration, layout: Layout) -> Measured {
-  signals = cycles.stretches().map(stretch => {
+  signals = cycles.stretches.map(stretch => {
     remove_trend(calibration.energies(times[stretch.start..stretch.end]), layout.cycle_teeth)
   })
 

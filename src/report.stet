@@ -32,7 +32,7 @@ pub fn text(findings: Findings) -> Text {
 }
 
 pub fn cycle_counts(cycles: Cycles) -> Text {
-  var line = "{cycles.valid.size} valid, {cycles.wrong_count} discarded for a wrong tooth count"
+  var line = "{cycles.valid} valid, {cycles.wrong_count} discarded for a wrong tooth count"
   if cycles.irregular > 0 { line += ", {cycles.irregular} for an impossible tooth time" }
   if cycles.uncounted > 0 {
     line += ", {cycles.uncounted} where the count of teeth was lost"
