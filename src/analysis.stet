@@ -4,9 +4,9 @@ import ./cycles { Cycles }
 import ./cylinders { Health }
 import ./engine { FiringOrder, Layout }
 import ./firings { Doubt }
+import ./log { Log }
 import ./naming { Naming }
 import ./pushes
-import ./recording { Recording }
 
 // `marker_degrees` runs from the marker to the top dead center of the order's first cylinder.
 pub data Setup { order: FiringOrder, layout: Layout, marker_degrees: F64 }
@@ -25,27 +25,22 @@ pub data NoValidCycle { cycles: Cycles }
 
 pub type Coast { calibration: Calibration, has_marker: Bool }
 
-pub fn calibrate(coast: Recording, layout: Layout) -> Coast {
+pub fn calibrate(coast: Log, layout: Layout) -> Coast {
   Coast {
-    calibration: Calibration(coast.times, find_cycles(coast, layout), layout),
+    calibration: Calibration(coast.times(), find_cycles(coast), layout),
     has_marker: coast.has_marker(),
   }
 }
 
-fn find_cycles(recording: Recording, layout: Layout) -> Cycles {
-  found = if recording.has_marker() {
-    cycles.cut(recording, layout.cycle_teeth)
-  } else {
-    cycles.cut_unmarked(recording.times, layout.cycle_teeth)
-  }
-
+fn find_cycles(log: Log) -> Cycles {
+  found = log.cycles()
   if found.valid == 0 { fail NoValidCycle { cycles: found } }
   found
 }
 
-pub fn analyze(run: Recording, coast: Coast, setup: Setup) -> Findings {
+pub fn analyze(run: Log, coast: Coast, setup: Setup) -> Findings {
   // Without the cycle marker, no cylinder is named.
-  claim if succeeds and run.markers.is_empty() { result.naming is :no_marker }
+  claim if succeeds and not run.has_marker() { result.naming is :no_marker }
 
   // Each valid cycle has a firing for each cylinder. This rests on the check that `assign` makes.
   claim if succeeds {
@@ -58,14 +53,15 @@ pub fn analyze(run: Recording, coast: Coast, setup: Setup) -> Findings {
   }
 
   layout = setup.layout
-  found = find_cycles(run, layout)
+  found = find_cycles(run)
+  times = run.times()
   calibration = if run.has_marker() and coast.has_marker {
     coast.calibration
   } else {
-    coast.calibration.aligned_to(run.times, found)
+    coast.calibration.aligned_to(times, found)
   }
 
-  measured = pushes.measure(run.times, found, calibration, layout)
+  measured = pushes.measure(times, found, calibration, layout)
   judged = firings.judge(measured.pushes, layout, calibration.drag, rpm => calibration.covers(rpm))
   Findings {
     cycles: found,

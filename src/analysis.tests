@@ -1,12 +1,13 @@
 import random
 import ./cylinders { Verdict }
+import ./recording { Recording }
 import ./report
 import ./simulator { Bus, Drive, add_tooth, lose_tooth, rewrite, unmarked }
 
 fn study(bus: Bus, run: Recording, coast: Recording) -> Findings {
   order = FiringOrder.parse(bus.order.map(n => "{n}").join("-")) else panic("it's a valid order")
   setup = Setup { order, layout: bus.layout(), marker_degrees: bus.marker_degrees }
-  analyze(run, calibrate(coast, bus.layout()), setup)
+  analyze(bus.log(run), calibrate(bus.log(coast), bus.layout()), setup)
 }
 
 fn Findings.of(self, cylinder: Int) -> Health {

@@ -1,9 +1,8 @@
-import ./cycles { cut }
 import ./recording { Recording }
 import ./simulator { Bus, Drive }
 
 fn calibrate(bus: Bus, coast: Recording) -> Calibration {
-  Calibration(coast.times, cut(coast, 2 * bus.teeth), bus.layout())
+  Calibration(coast.times, bus.log(coast).cycles(), bus.layout())
 }
 
 // The furthest that any tooth strays from the trend, as a part of the energy.

@@ -1,6 +1,5 @@
 // Cuts a recording into cycles, and discards the ones that can't be trusted.
 import masks
-import ./recording { Recording }
 
 // A lost tooth doubles a time, and a false one leaves at most half of it. No engine changes its
 // speed by anything like that in one tooth.
@@ -106,12 +105,6 @@ inline fn Cutter.add_marker(edit self, end: Size) {
 }
 
 spec fn teeth_in(spans: [Span]) -> Int { spans.sum(span => span.end - span.start) }
-
-pub fn cut(recording: Recording, cycle_teeth: Size) -> Cycles {
-  var cutter = Cutter(cycle_teeth)
-  cutter.add(0, recording.markers, find_jumps(recording.times))
-  cutter.cycles
-}
 
 inline fn can_follow(previous: F32, time: F32) -> Bool {
   (previous >= min_micros)

@@ -1,4 +1,11 @@
 import random
+import ./recording { Recording }
+
+fn cut(recording: Recording, cycle_teeth: Size) -> Cycles {
+  var cutter = Cutter(cycle_teeth)
+  cutter.add(0, recording.markers, find_jumps(recording.times))
+  cutter.cycles
+}
 
 fn log(words: Str) -> Recording {
   var recording = Recording()

@@ -32,6 +32,9 @@ pub fn FiringOrder.parse(text: Str) -> FiringOrder? {
 // `teeth` includes the `missing` ones, which many wheels leave out in a row to mark each turn.
 pub data Wheel { teeth: u32, missing: u32 = 0 } where missing == 0 or missing < teeth / 2
 
+// The times that are logged in a turn, where the gap counts as one.
+pub fn Wheel.logged_teeth(self) -> Size { @teeth - @missing }
+
 // Reads a wheel such as 60 or 60-2.
 pub fn Wheel.parse(text: Str) -> Wheel? {
   (first, second) = text.cut('-')

@@ -5,9 +5,9 @@ import system
 import ./analysis { NoValidCycle, Setup }
 import ./calibration { Unusable }
 import ./engine { FiringOrder, Layout, Wheel }
-import ./gaps
+import ./log { Log, Packer }
 import ./parser { Parser }
-import ./recording { BadLine, Recording }
+import ./recording { BadLine }
 import ./report
 
 // Finds a weak cylinder from the times between the teeth of an engine's sensor wheel.
@@ -45,11 +45,16 @@ fn read_setup(options: Options, wheel: Wheel) -> Setup {
   Setup { order, layout, marker_degrees: options.marker_angle }
 }
 
-fn read_recording(file: cli.File, wheel: Wheel) -> Recording {
-  var recording = Recording(), parser = Parser()
+fn read_recording(file: cli.File, wheel: Wheel) -> Log {
+  var log = Log(wheel), packer = Packer(wheel), parser = Parser()
   {
-    for text in io.reader(file.path()) { parser.add_text(text, edit recording) }
-    parser.end_line(edit recording)
+    for text in io.reader(file.path()) {
+      parser.add_text(text, edit packer.recent)
+      packer.pack(16_000)
+      log.add(packer.take_blocks())
+    }
+
+    parser.end_line(edit packer.recent)
   } catch e {
     match e {
       BadLine(bad) => fail refusal(file, "line {bad.number}: expected a time in microseconds, or M")
@@ -57,7 +62,8 @@ fn read_recording(file: cli.File, wheel: Wheel) -> Recording {
     }
   }
 
-  gaps.fill(recording, wheel)
+  log.add(packer.finish())
+  log
 }
 
 fn refusal(file: cli.File, reason: Str) -> Failure { :bad_recording("{file.text()}: {reason}") }

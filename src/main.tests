@@ -1,5 +1,6 @@
 // These tests run the real main on a simulated machine.
 import server/scenarios { CommandResult, run_command, write_file }
+import ./recording { Recording }
 import ./simulator { Bus, Drive, log_text, lose_tooth, rewrite, unmarked }
 
 const usual = "run --coast coast --teeth 60 --order 1-5-3-6-2-4"

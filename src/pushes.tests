@@ -1,11 +1,10 @@
-import ./cycles { cut }
 import ./recording { Recording }
 import ./simulator { Bus, Drive }
 
 fn measure_on(bus: Bus, run: Recording) -> Measured {
   (coast, layout) = (bus.coast(), bus.layout())
-  calibration = Calibration(coast.times, cut(coast, layout.cycle_teeth), layout)
-  measure(run.times, cut(run, layout.cycle_teeth), calibration, layout)
+  calibration = Calibration(coast.times, bus.log(coast).cycles(), layout)
+  measure(run.times, bus.log(run).cycles(), calibration, layout)
 }
 
 fn bus_with(cylinders: Size) -> Bus { Bus { order: List.filled_by(cylinders, i => i + 1) } }

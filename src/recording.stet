@@ -15,8 +15,6 @@ pub data BadLine { number: Int }
 
 pub fn Recording.new() -> Recording { Recording {} }
 
-pub fn Recording.has_marker(self) -> Bool { not @markers.is_empty() }
-
 pub fn Recording.add_time(edit self, micros: F32) { @times.push(micros) }
 
 pub inline fn Recording.add_times(edit self, times: [F32]) { @times.extend(times) }
@@ -38,4 +36,11 @@ pub fn Recording.add_line(edit self, line: [u8], number: Int) {
   micros = entry.to_float() else fail BadLine { number }
   if not (0.0 <= micros <= max_micros) { fail BadLine { number } }
   @add_time(F32(micros))
+}
+
+// Drops some times from the start, and the markers before them.
+pub fn Recording.drop_first(edit self, count: Size) {
+  @markers =
+    @markers[@markers.partition_point(marker => marker < count)..].map(marker => marker - count)
+  @times.remove_range(0, count)
 }

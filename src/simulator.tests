@@ -2,7 +2,8 @@
 // shares no code or pulse shape with the program.
 import math { tau }
 import random
-import ./engine { Layout }
+import ./engine { Layout, Wheel }
+import ./log { Log, Packer }
 import ./recording { Recording }
 
 const crank_meters = 0.07
@@ -29,6 +30,10 @@ pub data Drive {
   from_rpm: F64 = 1000.0,
   to_rpm: F64 = 1000.0,
   joules: F64 = 900.0,  // The work of a healthy firing.
+}
+
+pub fn Bus.log(self, recording: Recording) -> Log {
+  log_of(recording, Wheel { teeth: u32(@teeth) })
 }
 
 pub fn Bus.layout(self) -> Layout { Layout { cycle_teeth: 2 * @teeth, cylinders: @order.size } }
@@ -198,4 +203,34 @@ pub fn unmarked(recording: Recording, skipped: Size) -> Recording {
   var bare = Recording()
   for time in recording.times[skipped..] { bare.add_time(time) }
   bare
+}
+
+// The times of a wheel that may have a gap, with glitches and stray markers. They have no pushes.
+pub fn any_logged(seed: u32) -> (Recording, Wheel) {
+  var rng = random.new(seed), logged = Recording()
+  wheel = Wheel { teeth: u32(rng.between(6, 40)), missing: u32(rng.below(3)) }
+  (turn, gap, rarity) = (wheel.logged_teeth(), rng.below(4), rng.between(3, 400))
+  for at in 0..rng.below(2000) {
+    if at % (2 * turn) == 1 or rng.below(4 * rarity) == 0 { logged.add_marker() }
+    teeth = if rng.below(rarity) == 0 {
+      rng.below(10)
+    } else if at % turn == gap {
+      Int(wheel.missing) + 1
+    } else {
+      1
+    }
+
+    logged.add_time(F32(teeth * rng.between(9000, 9100)) / 10.0)
+  }
+
+  if rng.below(2) == 0 { logged.add_marker() }
+  (logged, wheel)
+}
+
+// Puts a recording in a log of one block.
+pub fn log_of(recording: Recording, wheel: Wheel) -> Log {
+  var packer = Packer(wheel), log = Log(wheel)
+  packer.recent = copy recording
+  log.add(packer.finish())
+  log
 }

@@ -1,0 +1,133 @@
+// Holds a whole recording in packed blocks, from which any part's times can be had with the wheel's
+// gaps filled.
+import ./cycles { Cutter, Cycles, cut_unmarked, find_jumps }
+import ./engine { Wheel }
+import ./gaps { Gaps }
+import ./packing { Packed, Scratch }
+import ./recording { Recording }
+
+// `start` and `size` count filled times.
+type Block { start: Size = 0, size: Size, logged: Packed, gaps: Gaps }
+
+// A block that isn't in a log yet, and what the cutter needs to know of it.
+pub type NewBlock { block: Block, markers: List<Size>, jumps: List<Size> }
+
+pub type Log { cycle_teeth: Size, size: Size = 0, blocks: List<Block> = [], cutter: Cutter }
+
+pub fn Log.new(wheel: Wheel) -> Log {
+  cycle_teeth = 2 * Int(wheel.teeth)
+  Log { cycle_teeth, cutter: Cutter(cycle_teeth) }
+}
+
+pub fn Log.add(edit self, take blocks: List<NewBlock>) {
+  for new in take blocks {
+    @cutter.add(@size, new.markers, new.jumps)
+    start = @size
+    @size += new.block.size
+    @blocks.push(Block { ..take new.block, start })
+  }
+}
+
+pub fn Log.has_marker(self) -> Bool { @cutter.last_marker is not none }
+
+pub fn Log.cycles(self) -> Cycles {
+  if @has_marker() { @cutter.cycles } else { cut_unmarked(@times(), @cycle_teeth) }
+}
+
+// Unpacks the whole log.
+pub fn Log.times(self) -> List<F32> {
+  var window = Window()
+  window.times.reserve(@size)
+  _ = window.show(self, 0, @size)
+  window.times
+}
+
+// Unpacks a log as it slides along it.
+pub type Window {
+  start: Int = 0,
+  times: List<F32> = [],
+  next_block: Size = 0,
+  logged: List<F32> = [],
+  scratch: Scratch = Scratch(),
+}
+
+pub fn Window.new() -> Window { Window {} }
+
+// Returns the times from `start` to `end`, with zeros for any that are outside the log.
+pub fn Window.show(edit self, log: Log, start: Int, end: Int) -> edit [F32] {
+  if not (@start <= start <= @start + @times.size) {
+    @next_block = log.blocks.partition_point(block => block.start + block.size <= start)
+    block_start = log.blocks.get(@next_block)?.start else start
+    @start = min(start, block_start)
+    @times.clear()
+    @times.grow_by(block_start - @start, 0.0)
+  } else if end > @start + @times.size {
+    @times.remove_range(0, start - @start)
+    @start = start
+  }
+
+  while @start + @times.size < end and log.blocks.get(@next_block) is some(block) {
+    block.logged.unpack(edit @logged, edit @scratch)
+    block.gaps.fill(@logged[..block.logged.size], edit @times)
+    @next_block += 1
+  }
+
+  @times.grow_to(end - @start, 0.0)
+  @times[start - @start..end - @start]
+}
+
+// Makes blocks from times as they're logged. It holds some back on each side of where it has got
+// to, since a time's neighbors say whether it's a gap.
+pub type Packer {
+  pub recent: Recording = Recording(),
+  done: Size = 0,  // How many of the recent times are already in blocks.
+  wheel: Wheel,
+  blocks: List<NewBlock> = [],
+  filled: List<F32> = [],
+  scratch: Scratch = Scratch(),
+}
+
+pub fn Packer.new(wheel: Wheel) -> Packer { Packer { wheel } }
+
+// One more than a gap needs, to find a jump from the last time of the block before.
+fn Packer.reach(self) -> Size { gaps.reach(@wheel) + 1 }
+
+// Makes a block, if it can have at least `min_size` times.
+pub fn Packer.pack(edit self, min_size: Size) {
+  end = @recent.times.size - @reach()
+  if end - @done < max(min_size, @reach()) { return }
+  @add_block(end, @recent.markers.partition_point(marker => marker < end))
+  @recent.drop_first(end - @reach())
+  @done = @reach()
+}
+
+pub fn Packer.take_blocks(edit self) -> List<NewBlock> { replace(edit @blocks, []) }
+
+// Returns the blocks that are left, at the end of the recording.
+pub fn Packer.finish(take self) -> List<NewBlock> {
+  @add_block(@recent.times.size, @recent.markers.size)
+  @take_blocks()
+}
+
+fn Packer.add_block(edit self, end: Size, markers_end: Size) {
+  (times, start) = (@recent.times[..], @done)
+  @filled.clear()
+  if start > 0 {
+    Gaps.find(times, start - 1, start, @wheel).fill(times[start - 1..start], edit @filled)
+    @filled.truncate(1)
+  }
+
+  lead = @filled.size
+  found = Gaps.find(times, start, end, @wheel)
+  found.fill(times[start..end], edit @filled)
+  jumps: List<Size> = find_jumps(@filled).map(jump => jump - lead)
+
+  markers_start = @recent.markers.partition_point(marker => marker < start)
+  var markers: List<Size> =
+    @recent.markers[markers_start..markers_end].map(marker => marker - start)
+  found.move(edit markers)
+
+  logged = Packed(times[start..end], 2 * @wheel.logged_teeth(), edit @scratch)
+  block = Block { size: @filled.size - lead, logged, gaps: found }
+  @blocks.push(NewBlock { block, markers, jumps })
+}
