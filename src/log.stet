@@ -80,7 +80,8 @@ pub fn Window.show(edit self, log: Log, start: Int, end: Int) -> edit [F32] {
 // to, since a time's neighbors say whether it's a gap.
 pub type Packer {
   pub recent: Recording = Recording(),
-  done: Size = 0,  // How many of the recent times are already in blocks.
+  done: Size = 0,           // How many of the recent times are already in blocks.
+  head: Recording? = none,  // The times around the start of the first block.
   wheel: Wheel,
   blocks: List<NewBlock> = [],
   filled: List<F32> = [],
@@ -89,6 +90,13 @@ pub type Packer {
 
 pub fn Packer.new(wheel: Wheel) -> Packer { Packer { wheel } }
 
+// For a later part of a recording. It leaves its first few times to the packer that it will join.
+pub fn Packer.for_later_times(wheel: Wheel) -> Packer {
+  var packer = Packer(wheel)
+  packer.done = packer.reach()
+  packer
+}
+
 // One more than a gap needs, to find a jump from the last time of the block before.
 fn Packer.reach(self) -> Size { gaps.reach(@wheel) + 1 }
 
@@ -96,9 +104,25 @@ fn Packer.reach(self) -> Size { gaps.reach(@wheel) + 1 }
 pub fn Packer.pack(edit self, min_size: Size) {
   end = @recent.times.size - @reach()
   if end - @done < max(min_size, @reach()) { return }
-  @add_block(end, @recent.markers.partition_point(marker => marker < end))
+  if @head is none { @head = @recent.first(2 * @reach()) }
+  @add_ready_block()
   @recent.drop_first(end - @reach())
   @done = @reach()
+}
+
+fn Packer.add_ready_block(edit self) {
+  end = @recent.times.size - @reach()
+  @add_block(end, @recent.markers.partition_point(marker => marker < end))
+}
+
+// Packs the times where the two meet, and carries on from where the other got to.
+pub fn Packer.join(edit self, take later: Packer) {
+  head = later.head else return @recent.append(later.recent)
+  @recent.append(head)
+  @add_ready_block()
+  @blocks.append(take later.blocks)
+  @recent = take later.recent
+  @done = later.done
 }
 
 pub fn Packer.take_blocks(edit self) -> List<NewBlock> { replace(edit @blocks, []) }

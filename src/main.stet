@@ -5,8 +5,8 @@ import system
 import ./analysis { NoValidCycle, Setup }
 import ./calibration { Unusable }
 import ./engine { FiringOrder, Layout, Wheel }
-import ./log { Log, Packer }
-import ./parser { Parser }
+import ./log { Log }
+import ./reading
 import ./recording { BadLine }
 import ./report
 
@@ -46,24 +46,12 @@ fn read_setup(options: Options, wheel: Wheel) -> Setup {
 }
 
 fn read_recording(file: cli.File, wheel: Wheel) -> Log {
-  var log = Log(wheel), packer = Packer(wheel), parser = Parser()
-  {
-    for text in io.reader(file.path()) {
-      parser.add_text(text, edit packer.recent)
-      packer.pack(16_000)
-      log.add(packer.take_blocks())
-    }
-
-    parser.end_line(edit packer.recent)
-  } catch e {
+  reading.read_log(file.path(), wheel) catch e {
     match e {
       BadLine(bad) => fail refusal(file, "line {bad.number}: expected a time in microseconds, or M")
       io.Error(reason) => fail Failure.bad_command("{reason}")
     }
   }
-
-  log.add(packer.finish())
-  log
 }
 
 fn refusal(file: cli.File, reason: Str) -> Failure { :bad_recording("{file.text()}: {reason}") }

@@ -21,6 +21,15 @@ pub type Parser {
 
 pub fn Parser.new() -> Parser { Parser {} }
 
+// For text that begins after a line feed. Its line numbers count the line that ended there.
+pub fn Parser.for_later_text() -> Parser { Parser { lines: 1 } }
+
+// Carries on from where the other got to. This one has to have read the line feed between them.
+pub fn Parser.join(edit self, take later: Parser) {
+  @lines += later.lines - 1
+  @unfinished = take later.unfinished
+}
+
 pub fn Parser.add_text(edit self, text: [u8], edit recording: Recording) {
   var at: Size = 0
   while text[at..].find('\n') is some(length) {

@@ -38,6 +38,16 @@ pub fn Recording.add_line(edit self, line: [u8], number: Int) {
   @add_time(F32(micros))
 }
 
+pub fn Recording.append(edit self, later: Recording) {
+  for marker in later.markers { @markers.push(@times.size + marker) }
+  @times.extend(later.times)
+}
+
+// Returns some times from the start, and the markers before them.
+pub fn Recording.first(self, count: Size) -> Recording {
+  Recording { times: copy @times[..count], markers: @markers.filter(marker => marker < count) }
+}
+
 // Drops some times from the start, and the markers before them.
 pub fn Recording.drop_first(edit self, count: Size) {
   @markers =
