@@ -1,0 +1,46 @@
+import random
+import ./filters
+
+fn any_rows(seed: u32, count: Size) -> List<Row> {
+  var rng = random.new(seed), rows = List.filled(count, [F32(0); lanes])
+  for edit row in rows {
+    for k in 0..lanes { row[k] = F32(1000.0 + 300.0 * rng.normal()) }
+  }
+
+  rows
+}
+
+fn lane_of(rows: [Row], lane: Int) -> List<F32> { rows.map(row => row[lane]) }
+
+test "lanes are laid end to end, and come back as rows" (seed: u32, extra: u8) {
+  rows = any_rows(seed, lanes + Int(extra) % 40)
+  var values: List<F32> = [7.0]
+  add_lanes(rows, lanes * rows.size, edit values)
+  expect values[1..] == List.filled_by(lanes, lane => lane_of(rows, lane)).flatten()
+  expect square_at(values, rows.size, 1)[..] == rows[..lanes]
+}
+
+test "the trend is exactly that of cycle_means" (seed: u32, half: u8) {
+  teeth = 2 + 2 * (Int(half) % 64)
+  signal = any_rows(seed, teeth + 2 * trend_block)
+  var ripple = copy signal, trend = List.filled(2 * trend_block, [F32(0); lanes])
+  remove_trend(edit ripple, teeth, edit trend)
+  for lane in 0..lanes {
+    means = filters.cycle_means(lane_of(signal, lane), teeth)
+    expect lane_of(trend, lane) == means
+    for i, mean in means { expect ripple[i][lane] == signal[teeth / 2 + i][lane] - mean }
+  }
+}
+
+test "dot is exactly math.dot, at every size" {
+  for size in 0..160 {
+    (rows, taps) = (any_rows(1, size), lane_of(any_rows(2, size), 0))
+    expect dot(rows, taps)[..] == List.filled_by(lanes, lane => math.dot(lane_of(rows, lane), taps))
+  }
+}
+
+test "peak_detail is exactly the peak of the fourth differences" (seed: u32, extra: u8) {
+  rows = any_rows(seed, 5 + Int(extra) % 9)
+  expect peak_detail(rows)[..]
+    == List.filled_by(lanes, lane => filters.peak(filters.differences(lane_of(rows, lane), 4)))
+}
