@@ -62,7 +62,8 @@ pub fn analyze(run: Log, coast: Coast, setup: Setup) -> Findings {
   }
 
   measured = pushes.measure(times, found, calibration, layout)
-  judged = firings.judge(measured.pushes, layout, calibration.drag, rpm => calibration.covers(rpm))
+  all = firings.judge(measured.pushes, layout, calibration.drag, rpm => calibration.covers(rpm))
+  judged = List.filled_by(all.size(), i => all.at(i))
   Findings {
     cycles: found,
     firings: judged.size,

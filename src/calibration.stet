@@ -119,8 +119,8 @@ pub fn Calibration.new(times: [F32], cycles: Cycles, layout: Layout) -> Calibrat
   }
 }
 
-pub fn Calibration.covers(self, rpm: F64) -> Bool {
-  @slowest_rpm / reach_down <= rpm <= @fastest_rpm * reach_up
+pub inline fn Calibration.covers(self, rpm: F64) -> Bool {
+  (@slowest_rpm / reach_down <= rpm) & (rpm <= @fastest_rpm * reach_up)
 }
 
 // Unless both recordings have the marker, their cycles begin at different teeth. This turns the

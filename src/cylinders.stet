@@ -92,7 +92,8 @@ fn speed_bands(own: [Firing]) -> List<Band> {
     invariant bands.values().sum(band => band.missed) == own[..at].count(each => each.is_missed())
 
     if firing.strength() is none { continue }
-    from_rpm = firing.rpm - firing.rpm.floor_mod(band_rpm)
+    rpm = F64(firing.rpm).round().to_int() else panic("the speed is finite")
+    from_rpm = rpm - rpm.floor_mod(band_rpm)
     edit band = bands.get_or_insert(from_rpm, Band { from_rpm })
     band.judged += 1
     if firing.is_missed() { band.missed += 1 }

@@ -1,9 +1,9 @@
-fn fired(count: Size, strength: F32, rpm: Int = 1000) -> List<Firing> {
+fn fired(count: Size, strength: F32, rpm: F32 = 1000.0) -> List<Firing> {
   List.filled(count, Firing { rpm, reading: :strength(strength) })
 }
 
 fn unjudged(count: Size) -> List<Firing> {
-  List.filled(count, Firing { rpm: 500, reading: :unjudged(:noisy) })
+  List.filled(count, Firing { rpm: 500.0, reading: :unjudged(:noisy) })
 }
 
 // The health of a cylinder beside three healthy ones.
@@ -13,8 +13,9 @@ fn health_of(own: List<Firing>) -> Health? {
 }
 
 test "firings are dealt out in turn" {
-  assigned = assign(List.filled_by(6, rpm => Firing { rpm, reading: :strength(1.0) }), 2, 3)
-  expect assigned.map(own => own.map(firing => firing.rpm)) == [[0, 3], [1, 4], [2, 5]]
+  assigned =
+    assign(List.filled_by(6, rpm => Firing { rpm: F32(rpm), reading: :strength(1.0) }), 2, 3)
+  expect assigned.map(own => own.map(firing => firing.rpm)) == [[0.0, 3.0], [1.0, 4.0], [2.0, 5.0]]
 }
 
 test "each verdict, at its limits" {
@@ -38,9 +39,9 @@ test "there's no verdict without enough to go by" {
 }
 
 test "misses are grouped by speed" {
-  own = fired(3, 0.0, rpm: 1500)
-    + fired(20, 1.0, rpm: 1400)
-    + fired(2, 0.0, rpm: 1499)
+  own = fired(3, 0.0, rpm: 1500.0)
+    + fired(20, 1.0, rpm: 1400.0)
+    + fired(2, 0.0, rpm: 1499.0)
     + unjudged(4)
   expect health_of(own)?.bands == [
     Band { from_rpm: 1400, judged: 22, missed: 2 },

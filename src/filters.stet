@@ -94,3 +94,12 @@ pub simd fn peak(values: [F32]) -> F32 {
   for value in values[at..] { largest = max(largest, value.abs()) }
   largest
 }
+
+// Each of these is one instruction, where `min` and `max` take several to look for a NaN.
+pub inline fn smaller(a: F32, b: F32) -> F32 {
+  if a < b { a } else { b }
+}
+
+pub inline fn larger(a: F32, b: F32) -> F32 {
+  if a > b { a } else { b }
+}

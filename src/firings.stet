@@ -1,7 +1,8 @@
 // Judges each push against those around it.
 import ./engine { Layout }
-import ./filters { high_median }
-import ./pushes { Push }
+import ./filters { high_median, larger, smaller }
+import ./pushes { Pushes }
+import ./rows { lanes }
 
 // A firing is missed if it has less than this part of the usual push. It's this high because a
 // turbo adds compression that the coast didn't have, and at full boost a miss reads as about half.
@@ -39,7 +40,7 @@ pub table Doubt | description: Str {
 // A strength of 1 is the usual push.
 pub type Reading = strength(F32) | unjudged(Doubt)
 
-pub data Firing { rpm: Int, reading: Reading }
+pub data Firing { rpm: F32, reading: Reading }
 
 pub fn Firing.strength(self) -> F32? {
   if @reading is :strength(strength) { strength } else { none }
@@ -49,50 +50,129 @@ pub fn Firing.is_missed(self) -> Bool {
   @reading is :strength(strength) and strength < miss_strength
 }
 
-// `drag` is what friction takes in each firing, and `is_calibrated` tests a speed.
-pub fn judge(
-  pushes: [Push],
-  layout: Layout,
-  drag: F64,
-  is_calibrated: fn(F64) -> Bool,
-) -> List<Firing> {
-  claim result.size == pushes.size
+// In place of a Doubt's position.
+const no_doubt: u8 = 255
 
-  cylinders = layout.cylinders
-  noise = noise_by_block(pushes, cylinders)
-  usual = usual_pushes(pushes, cylinders)
-  List.filled_by(pushes.size, i => {
-    push = pushes[i]
-    reading: Reading = if not push.is_whole or i < cylinders or i + cylinders >= pushes.size {
-      :unjudged(:edge)
-    } else if not is_calibrated(push.rpm) {
-      :unjudged(:uncalibrated)
-    } else {
-      compare(push, usual[i - cylinders], usual[i + 1], noise[i / noise_block], F32(drag))
+// Each list has an item for each firing.
+pub type Firings { rpms: List<F32>, doubts: List<u8>, strengths: List<F32> }
+
+pub fn Firings.size(self) -> Size { @rpms.size }
+
+pub inline fn Firings.at(self, i: Int) -> Firing {
+  doubt = @doubts[i]
+  Firing {
+    rpm: @rpms[i],
+    reading: if doubt == no_doubt { :strength(@strengths[i]) } else { :unjudged(Doubt.all[doubt]) },
+  }
+}
+
+// `drag` is what friction takes in each firing, and `is_calibrated` tests a speed.
+pub fn judge(pushes: Pushes, layout: Layout, drag: F64, is_calibrated: fn(F64) -> Bool) -> Firings {
+  tested claim result.size() == pushes.rpms.size
+
+  (count, cylinders) = (pushes.rpms.size, layout.cylinders)
+  var doubts = List.filled(count, code(:edge)), strengths = List.filled(count, F32(0))
+  usual = usual_pushes(pushes.energies, cylinders)
+  for block, noise in noise_by_block(pushes.energies, cylinders) {
+    (start, end) =
+      (max(block * noise_block, cylinders), min((block + 1) * noise_block, count - cylinders))
+    if start >= end { continue }
+    around = Around {
+      before: usual[start - cylinders..end - cylinders],
+      after: usual[start + 1..end + 1],
+      noise,
+      drag: F32(drag),
     }
 
-    Firing { rpm: F64(push.rpm).round().to_int() else panic("the speed is finite"), reading }
-  })
+    compare(
+      pushes,
+      start,
+      around,
+      is_calibrated,
+      edit doubts[start..end],
+      edit strengths[start..end],
+    )
+  }
+
+  for at in pushes.partial { doubts[at] = code(:edge) }
+  Firings { rpms: pushes.rpms, doubts, strengths }
 }
 
-// `before` and `after` are the usual pushes in the cycle on each side.
-fn compare(push: Push, before: F32, after: F32, noise: F32, drag: F32) -> Reading {
-  (low, high) = (min(before, after), max(before, after))
+inline fn code(doubt: Doubt) -> u8 { u8(Int(doubt)) }
 
-  // Even at idle the pushes make up for friction, though that's less than its mean over a coast.
-  if low < drag / 3.0 { return :unjudged(:unpowered) }
-  if low < min_signal_to_noise * noise { return :unjudged(:noisy) }
-  if low < min_signal_to_bias * push.bias { return :unjudged(:mismatched) }
-  if push.spike > max(max_spike * low, spike_from_noise * noise) { return :unjudged(:disturbed) }
-  if high > max_change * low { return :unjudged(:unsteady) }
-  :strength(2.0 * push.energy / (before + after))
+// `before` and `after` are the usual pushes in the cycle on each side of some firings.
+type Around { before: [F32], after: [F32], noise: F32, drag: F32 }
+
+simd fn compare(
+  pushes: Pushes,
+  start: Size,
+  around: Around,
+  is_calibrated: fn(F64) -> Bool,
+  edit doubts: [u8],
+  edit strengths: [F32],
+) {
+  require strengths.size == doubts.size
+  require around.before.size == doubts.size, around.after.size == doubts.size
+
+  count = doubts.size
+  (energies, rpms) = (pushes.energies[start..][..count], pushes.rpms[start..][..count])
+  (biases, spikes) = (pushes.biases[start..][..count], pushes.spikes[start..][..count])
+  for i in 0..count {
+    (before, after) = (around.before[i], around.after[i])
+    (low, high) = (smaller(before, after), larger(before, after))
+    (is_covered, bias, spike) = (is_calibrated(F64(rpms[i])), biases[i], spikes[i])
+    strengths[i] = 2.0 * energies[i] / (before + after)
+
+    // Even at idle the pushes make up for friction, though that's less than its mean over a coast.
+    doubts[i] = if not is_covered {
+      code(:uncalibrated)
+    } else if low < around.drag / 3.0 {
+      code(:unpowered)
+    } else if low < min_signal_to_noise * around.noise {
+      code(:noisy)
+    } else if low < min_signal_to_bias * bias {
+      code(:mismatched)
+    } else if spike > larger(max_spike * low, spike_from_noise * around.noise) {
+      code(:disturbed)
+    } else if high > max_change * low {
+      code(:unsteady)
+    } else {
+      no_doubt
+    }
+  }
 }
 
-// The median of the cycle of pushes that begins at each one.
-fn usual_pushes(pushes: [Push], cylinders: Size) -> List<F32> {
-  var usual = List<F32>(), cycle = List.filled(cylinders, F32(0))
-  for start in 0..pushes.size - cylinders + 1 {
-    for i in 0..cylinders { cycle[i] = pushes[start + i].energy }
+// The median of the cycle of pushes that begins at each one. The highest value that has no more
+// than half of the others below it is the one that `high_median` would take.
+simd fn usual_pushes(energies: [F32], cylinders: Size) -> List<F32> {
+  count = max(energies.size - cylinders + 1, 0)
+  var usual = List<F32>()
+  usual.reserve(count)
+  while usual.size + lanes <= count {
+    near = energies[usual.size..][..cylinders - 1 + lanes]
+    var medians = [-F32.infinity(); lanes]
+    for i in 0..cylinders {
+      var below = [u32(0); lanes]
+      for j in 0..cylinders {
+        for k in 0..lanes {
+          below[k] += if near[j + k] < near[i + k] { 1 } else { 0 }
+        }
+      }
+
+      for k in 0..lanes {
+        medians[k] = if below[k] <= u32(cylinders / 2) {
+          larger(medians[k], near[i + k])
+        } else {
+          medians[k]
+        }
+      }
+    }
+
+    usual.extend(medians)
+  }
+
+  for start in usual.size..count {
+    var cycle = copy energies[start..start + cylinders]
     usual.push(high_median(edit cycle))
   }
 
@@ -100,10 +180,10 @@ fn usual_pushes(pushes: [Push], cylinders: Size) -> List<F32> {
 }
 
 // Noise grows quickly with speed, so each block takes the worst of itself and its neighbors.
-fn noise_by_block(pushes: [Push], cylinders: Size) -> List<F32> {
-  estimates = List.filled_by(pushes.size.ceil_div(noise_block), block => {
-    end = min((block + 1) * noise_block + cylinders, pushes.size)
-    noise_of(pushes[..end].last_items(noise_block + cylinders), cylinders)
+fn noise_by_block(energies: [F32], cylinders: Size) -> List<F32> {
+  estimates = List.filled_by(energies.size.ceil_div(noise_block), block => {
+    end = min((block + 1) * noise_block + cylinders, energies.size)
+    noise_of(energies[..end].last_items(noise_block + cylinders), cylinders)
   })
 
   List.filled_by(estimates.size, block => {
@@ -114,12 +194,26 @@ fn noise_by_block(pushes: [Push], cylinders: Size) -> List<F32> {
 
 // Estimates a push's standard deviation from how it differs from the same cylinder's last one. Only
 // the lowest quarter of the differences count, so that misses don't pass for noise.
-fn noise_of(pushes: [Push], cylinders: Size) -> F32 {
-  if pushes.size <= cylinders { return F32.infinity() }
-  var differences = List.filled_by(pushes.size - cylinders, i => {
-    (pushes[i + cylinders].energy - pushes[i].energy).abs()
-  })
+simd fn noise_of(energies: [F32], cylinders: Size) -> F32 {
+  count = energies.size - cylinders
+  if count <= 0 { return F32.infinity() }
+  var differences = [F32.infinity(); noise_block]
+  for i in 0..count {
+    differences[i] = (energies[i + cylinders] - energies[i]).abs()
+  }
 
-  differences.sort_by(difference => difference)
-  differences[differences.size / 4] / 0.45  // That quartile of normal noise is 0.45 deviations.
+  var below = [u32(0); noise_block]
+  for other in differences[..count] {
+    for k in 0..noise_block {
+      below[k] += if other < differences[k] { 1 } else { 0 }
+    }
+  }
+
+  // These aren't negative, so their bits are in the same order.
+  var quartile: u32 = 0
+  for k in 0..noise_block {
+    quartile = max(quartile, if below[k] <= u32(count / 4) { differences[k].bits() } else { 0 })
+  }
+
+  F32.from_bits(quartile) / 0.45  // That quartile of normal noise is 0.45 deviations.
 }

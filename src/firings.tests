@@ -2,9 +2,12 @@ import random
 
 // Judges a four-cylinder engine whose friction takes 30 in each firing.
 fn judge_all(energies: [F32], rpm: F32 = 1000.0) -> List<Firing> {
-  pushes = energies.map(energy => Push { energy, rpm })
-  judge(pushes, Layout { cycle_teeth: 120, cylinders: 4 }, 30.0, speed => speed < 2000.0)
+  zeros = List.filled(energies.size, F32(0))
+  pushes = Pushes { energies, rpms: List.filled(energies.size, rpm), biases: zeros, spikes: zeros }
+  judge(pushes, Layout { cycle_teeth: 120, cylinders: 4 }, 30.0, speed => speed < 2000.0).list()
 }
+
+fn Firings.list(self) -> List<Firing> { List.filled_by(@size(), i => @at(i)) }
 
 test "a firing with less than 60% of the usual push is missed" {
   var energies = List.filled(40, F32(100))
@@ -12,7 +15,7 @@ test "a firing with less than 60% of the usual push is missed" {
   energies[21] = 60.0
   firings = judge_all(energies)
   expect firings.filter(firing => firing.is_missed())
-    == [Firing { rpm: 1000, reading: :strength(0.59) }]
+    == [Firing { rpm: 1000.0, reading: :strength(0.59) }]
   expect firings.count(firing => firing.reading is :unjudged(:edge)) == 8
 }
 
@@ -45,4 +48,58 @@ test "a speed that wasn't calibrated isn't judged" {
 
 test "two cycles are too few to judge" {
   expect judge_all(List.filled(each(0, 4, 8), F32(100))).all(firing => firing.strength() is none)
+}
+
+fn plain_judge(pushes: Pushes, cylinders: Size, drag: F32, max_rpm: F32) -> List<Firing> {
+  energies = pushes.energies
+  List.filled_by(energies.size, i => {
+    reading: Reading = if pushes.partial.has(i) or i < cylinders or i + cylinders >= energies.size {
+      :unjudged(:edge)
+    } else if pushes.rpms[i] > max_rpm {
+      :unjudged(:uncalibrated)
+    } else {
+      plain_compare(pushes, i, cylinders, drag)
+    }
+
+    Firing { rpm: pushes.rpms[i], reading }
+  })
+}
+
+fn plain_compare(pushes: Pushes, i: Int, cylinders: Size, drag: F32) -> Reading {
+  before = pushes.energies[i - cylinders..i].sorted_by(energy => energy)[cylinders / 2]
+  after = pushes.energies[i + 1..i + 1 + cylinders].sorted_by(energy => energy)[cylinders / 2]
+  (low, high) = (min(before, after), max(before, after))
+  var noise = F32(0)
+  for block in max(i / 64 - 1, 0)..min(i / 64 + 2, pushes.energies.size.ceil_div(64)) {
+    near = pushes.energies.first_items((block + 1) * 64 + cylinders).last_items(64 + cylinders)
+    differences = List.filled_by(near.size - cylinders, j => (near[j + cylinders] - near[j]).abs())
+    noise = max(noise, differences.sorted_by(size => size)[differences.size / 4] / 0.45)
+  }
+
+  if low < drag / 3.0 { return :unjudged(:unpowered) }
+  if low < min_signal_to_noise * noise { return :unjudged(:noisy) }
+  if low < min_signal_to_bias * pushes.biases[i] { return :unjudged(:mismatched) }
+  if pushes.spikes[i] > max(max_spike * low, spike_from_noise * noise) {
+    return :unjudged(:disturbed)
+  }
+
+  if high > max_change * low { return :unjudged(:unsteady) }
+  :strength(2.0 * pushes.energies[i] / (before + after))
+}
+
+// Whole numbers make ties, and each kind of doubt is near its limit.
+test "each firing is judged as it is by sorting" (seed: u32, count: u8) {
+  var rng = random.new(seed), pushes = Pushes {}, level = 100.0
+  (cylinders, deviation) = (rng.between(2, 13), 12.0 * rng.float())
+  for i in 0..count {
+    if rng.below(30) == 0 { level = 150.0 * rng.float() }
+    if rng.below(30) == 0 { pushes.partial.push(i) }
+    pushes.energies.push(F32((level + deviation * rng.normal()).round()))
+    pushes.rpms.push(F32(2100.0 * rng.float()))
+    pushes.biases.push(F32(1.5 * rng.float()))
+    pushes.spikes.push(F32(60.0 * rng.float()))
+  }
+
+  firings = judge(pushes, Layout { cycle_teeth: 120, cylinders }, 30.0, rpm => rpm <= 2000.0)
+  expect firings.list() == plain_judge(pushes, cylinders, 30.0, 2000.0)
 }

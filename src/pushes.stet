@@ -21,19 +21,21 @@ const smoothing_degrees = 18.0
 // The trend and the push filter together reach less than this far from a firing.
 const padding_cycles = 2
 
-pub data Push {
-  energy: F32,
-  rpm: F32,
-  bias: F32 = 0.0,        // The likely error from uneven teeth that the calibration didn't correct.
-  spike: F32 = 0.0,       // The most error that one wrong time nearby could have caused.
-  is_whole: Bool = true,  // False at the ends of a stretch, where part of it may be missing.
+// The first four lists have an item for each firing.
+pub data Pushes {
+  energies: List<F32> = [],
+  rpms: List<F32> = [],
+  // The likely error from uneven teeth that the calibration didn't correct.
+  biases: List<F32> = [],
+  spikes: List<F32> = [],    // The most error that one wrong time nearby could have caused.
+  partial: List<Size> = [],  // Those at the ends of a stretch, where part of one may be missing.
 }
 
 pub data Measured {
   // From the start of a cycle to the top dead center of its first firing. A firing belongs to the
   // cycle that holds most of it, so this may be negative.
   first_top_degrees: F64,
-  pushes: List<Push>,
+  pushes: Pushes,
 }
 
 // A stretch of valid cycles, and the padding that's left around it once its trend is known.
@@ -49,7 +51,11 @@ pub fn measure(times: [F32], cycles: Cycles, calibration: Calibration, layout: L
     push_filter(first_top_degrees + F64(slot) * layout.firing_degrees(), layout)
   })
 
-  pushes = signals.flat_map(signal => signal.pushes(firing_filters, layout.cycle_teeth))
+  var pushes = Pushes {}
+  for signal in signals {
+    signal.add_pushes(firing_filters, layout.cycle_teeth, edit pushes)
+  }
+
   Measured { first_top_degrees, pushes }
 }
 
@@ -178,7 +184,7 @@ fn window(angles: [F64], middle: F64, reach: F64, taper: F64) -> List<F64> {
   weights.map(weight => weight / total)
 }
 
-fn Signal.pushes(self, firing_filters: [PushFilter], teeth: Size) -> List<Push> {
+fn Signal.add_pushes(self, firing_filters: [PushFilter], teeth: Size, edit pushes: Pushes) {
   by_slot = firing_filters.map(filter => {
     filters.slide_by(@ripple[@margin + filter.first_tooth..], filter.taps, teeth, @cycles)
   })
@@ -190,7 +196,8 @@ fn Signal.pushes(self, firing_filters: [PushFilter], teeth: Size) -> List<Push> 
   detail = filters.differences(@ripple, 4)
   spike_gains = firing_filters.map(filter => filters.peak(filter.taps) / 6.0)
   count = @cycles * firing_filters.size
-  List.filled_by(count, i => {
+  pushes.partial.extend([pushes.energies.size, pushes.energies.size + count - 1])
+  for i in 0..count {
     (cycle, slot) = (i / firing_filters.size, i % firing_filters.size)
     filter = firing_filters[slot]
     start = @margin + cycle * teeth + filter.first_tooth
@@ -198,15 +205,11 @@ fn Signal.pushes(self, firing_filters: [PushFilter], teeth: Size) -> List<Push> 
     overall = @trend[start + filter.taps.size / 2]
 
     // If the engine is stalling, the padding can take the trend below a standstill.
-    rpm = max(overall, 0.0).sqrt()
-    Push {
-      energy: by_slot[slot][cycle],
-      rpm,
-      bias: biases[slot],
-      spike,
-      is_whole: 0 < i < count - 1,
-    }
-  })
+    pushes.rpms.push(max(overall, 0.0).sqrt())
+    pushes.energies.push(by_slot[slot][cycle])
+    pushes.biases.push(biases[slot])
+    pushes.spikes.push(spike)
+  }
 }
 
 // How much energy a typical tooth's edge still moves from one time to the next. Averaging the

@@ -3,6 +3,7 @@
 //
 // Each filter rounds exactly as the plain one in its test does.
 import math
+import ./filters { larger }
 
 pub const lanes = 16
 
@@ -202,7 +203,7 @@ pub inline fn peak_detail(rows: [Row]) -> Row {
       // Multiplying by four is exact, so fusing it with the addition changes nothing.
       sum = near[1][k].mul_add(-4.0, near[0][k]) + 6.0 * near[2][k]
       size = (near[3][k].mul_add(-4.0, sum) + near[4][k]).abs()
-      peak[k] = if peak[k] > size { peak[k] } else { size }
+      peak[k] = larger(peak[k], size)
     }
   }
 
