@@ -42,7 +42,7 @@ pub fn analyze(run: Log, coast: Coast, setup: Setup) -> Findings {
   // Without the cycle marker, no cylinder is named.
   claim if succeeds and not run.has_marker() { result.naming is :no_marker }
 
-  // Each valid cycle has a firing for each cylinder. This rests on the check that `assign` makes.
+  // Each valid cycle has a firing for each cylinder. This rests on the check below.
   claim if succeeds {
     result.firings == result.cycles.valid * setup.order.cylinders.size
   }
@@ -62,17 +62,19 @@ pub fn analyze(run: Log, coast: Coast, setup: Setup) -> Findings {
   }
 
   measured = pushes.measure(times, found, calibration, layout)
-  all = firings.judge(measured.pushes, layout, calibration.drag, rpm => calibration.covers(rpm))
-  judged = List.filled_by(all.size(), i => all.at(i))
+  judged = firings.judge(measured.pushes, layout, calibration.drag, rpm => calibration.covers(rpm))
+  totals = cylinders.assign(judged, 0, found.valid, layout.cylinders)
+  count = totals.sum(own => own.firings())
+  if count != found.valid * layout.cylinders { panic("a firing was lost, or counted twice") }
   Findings {
     cycles: found,
-    firings: judged.size,
-    unjudged: Doubt.all.map(doubt => (doubt, judged.count(f => f.reading == :unjudged(doubt)))),
+    firings: count,
+    unjudged: Doubt.all.map(doubt => (doubt, totals.sum(own => own.unjudged_for(doubt)))),
     naming: if not run.has_marker() {
       :no_marker
     } else {
       naming.from_marker(setup.order, setup.marker_degrees, measured.first_top_degrees)
     },
-    healths: cylinders.assess(cylinders.assign(judged, found.valid, layout.cylinders)),
+    healths: cylinders.assess(totals),
   }
 }

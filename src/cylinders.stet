@@ -1,7 +1,7 @@
 // Assigns the firings to the cylinders, and says how each cylinder is doing.
 import math
 import ./filters { high_median }
-import ./firings { Firing }
+import ./firings { Doubt, Firings }
 
 // A verdict needs this many judged firings of every cylinder.
 pub const min_judged = 20
@@ -14,18 +14,93 @@ const steady_miss_percent = 90
 
 pub const band_rpm = 100
 
-// Returns each cylinder's firings, with the cylinders in the order that they first fire.
-pub fn assign(firings: [Firing], cycles: Size, cylinders: Size) -> List<List<Firing>> {
-  require cylinders > 0, firings.size == cycles * cylinders
+// What some firings of one cylinder add up to.
+pub type Totals {
+  unjudged: List<Size> = List.filled(Doubt.all.size, 0),
+  bands: List<Band> = [],  // From slow to fast.
+  fired_strength: F64 = 0.0,
+  missed_strength: F64 = 0.0,
+}
 
-  // Every firing has a place of its own, and there are no other places.
-  claim result.size == cylinders
-  claim every own in result { own.size == cycles }
-  claim every i in 0..firings.size { identical(result[i % cylinders][i / cylinders], firings[i]) }
+pub fn Totals.new() -> Totals { Totals {} }
 
-  List.filled_by(cylinders, slot => {
-    List.filled_by(cycles, cycle => firings[cycle * cylinders + slot])
-  })
+pub fn Totals.unjudged_for(self, doubt: Doubt) -> Size { @unjudged[Int(doubt)] }
+
+fn Totals.judged(self) -> Size { @bands.sum(band => band.judged) }
+
+fn Totals.missed(self) -> Size { @bands.sum(band => band.missed) }
+
+pub fn Totals.firings(self) -> Size { @judged() + @unjudged.sum() }
+
+pub fn Totals.add(edit self, other: Totals) {
+  for i, count in other.unjudged { @unjudged[i] += count }
+  for band in other.bands { @add_band(band) }
+  @fired_strength += other.fired_strength
+  @missed_strength += other.missed_strength
+}
+
+fn Totals.add_band(edit self, band: Band) {
+  // No miss is lost or counted twice.
+  tested claim @missed() == (old self).missed() + band.missed
+  tested claim @judged() == (old self).judged() + band.judged
+
+  if band.judged == 0 and band.missed == 0 { return }
+  at = @bands.partition_point(slower => slower.from_rpm < band.from_rpm)
+  if edit @bands.get(at) is some(same) and same.from_rpm == band.from_rpm {
+    same.judged += band.judged
+    same.missed += band.missed
+  } else {
+    @bands.insert(at, band)
+  }
+}
+
+// Deals out the firings of some cycles, with the cylinders in the order that they first fire.
+pub fn assign(firings: Firings, first_cycle: Size, cycles: Size, cylinders: Size) -> List<Totals> {
+  require (first_cycle + cycles) * cylinders <= firings.size()
+
+  // Each cylinder gets a firing from every cycle, and there are no others.
+  tested claim result.size == cylinders
+  tested claim every own in result { own.firings() == cycles }
+
+  List.filled_by(
+    cylinders,
+    slot => add_up(firings, first_cycle * cylinders + slot, cycles, cylinders),
+  )
+}
+
+// The speed seldom leaves its band, so that's counted apart until it does.
+fn add_up(firings: Firings, first: Size, count: Size, step: Size) -> Totals {
+  var totals = Totals(), band = Band { from_rpm: 0 }, low = 0.0, high = 0.0
+  var fired_strength = 0.0, missed_strength = 0.0
+  for i in 0..count {
+    firing = firings.at(first + i * step)
+    match firing.reading {
+      :unjudged(doubt) => totals.unjudged[Int(doubt)] += 1
+      :strength(strength) => {
+        if not (low <= F64(firing.rpm) < high) {
+          totals.add_band(band)
+          band = band_of(firing.rpm)
+          (low, high) = (F64(band.from_rpm) - 0.5, F64(band.from_rpm + band_rpm) - 0.5)
+        }
+
+        band.judged += 1
+        if firing.is_missed() {
+          band.missed += 1
+          missed_strength += strength
+        } else {
+          fired_strength += strength
+        }
+      }
+    }
+  }
+
+  totals.add_band(band)
+  Totals { ..totals, fired_strength, missed_strength }
+}
+
+fn band_of(rpm: F32) -> Band {
+  whole = F64(rpm).round().to_int() else panic("the speed is finite")
+  Band { from_rpm: whole - whole.floor_mod(band_rpm) }
 }
 
 pub type Verdict = healthy | misses_occasionally | steadily_weak | misses_steadily
@@ -43,11 +118,11 @@ pub data Health {
 pub data Band { from_rpm: Int, judged: Size = 0, missed: Size = 0 }
 
 // Returns none if some cylinder has too few firings that could be judged.
-pub fn assess(assigned: [List<Firing>]) -> List<Health>? {
+pub fn assess(assigned: [Totals]) -> List<Health>? {
   claim if result is some(healths) { healths.size == assigned.size }
 
-  if assigned.any(own => count_judged(own) < min_judged) { return none }
-  means = assigned.map(own => mean_strength(own))
+  if assigned.any(own => own.judged() < min_judged) { return none }
+  means = assigned.map(own => mean(own.fired_strength + own.missed_strength, own.judged()))
   var ordered = copy means
   typical = high_median(edit ordered)
   if typical == 0.0 { return none }  // Most of the engine is dead, so there's nothing to go by.
@@ -58,46 +133,20 @@ pub fn assess(assigned: [List<Firing>]) -> List<Health>? {
     Health {
       share: means[slot] / total,
       strength: means[slot] / typical,
-      judged: count_judged(own),
-      missed: own.count(firing => firing.is_missed()),
-      bands: speed_bands(own),
+      judged: own.judged(),
+      missed: own.missed(),
+      bands: own.bands,
       verdict: verdict(own, typical),
     }
   })
 }
 
-fn count_judged(own: [Firing]) -> Size { own.count(firing => firing.strength() is not none) }
-
 // A dead cylinder can measure a little below zero, which counts as no push.
-fn mean_strength(own: [Firing]) -> F32 {
-  strengths = own.filter_map(firing => firing.strength())
-  F32(max(math.sum_of(strengths, strength => F64(strength)) / F64(strengths.size), 0.0))
-}
+fn mean(strength: F64, count: Size) -> F32 { F32(max(strength / F64(count), 0.0)) }
 
-fn verdict(own: [Firing], typical: F32) -> Verdict {
-  missed = own.count(firing => firing.is_missed())
-  if 100 * missed >= steady_miss_percent * count_judged(own) { return :misses_steadily }
-
-  strength_when_firing = mean_strength(own.filter(firing => not firing.is_missed()))
-  if strength_when_firing < weak_strength * typical { return :steadily_weak }
+fn verdict(own: Totals, typical: F32) -> Verdict {
+  (judged, missed) = (own.judged(), own.missed())
+  if 100 * missed >= steady_miss_percent * judged { return :misses_steadily }
+  if mean(own.fired_strength, judged - missed) < weak_strength * typical { return :steadily_weak }
   if missed > 0 { :misses_occasionally } else { :healthy }
-}
-
-fn speed_bands(own: [Firing]) -> List<Band> {
-  // No miss is lost or counted twice.
-  claim result.sum(band => band.missed) == own.count(firing => firing.is_missed())
-
-  var bands = Map<Int, Band>()
-  for at, firing in own {
-    invariant bands.values().sum(band => band.missed) == own[..at].count(each => each.is_missed())
-
-    if firing.strength() is none { continue }
-    rpm = F64(firing.rpm).round().to_int() else panic("the speed is finite")
-    from_rpm = rpm - rpm.floor_mod(band_rpm)
-    edit band = bands.get_or_insert(from_rpm, Band { from_rpm })
-    band.judged += 1
-    if firing.is_missed() { band.missed += 1 }
-  }
-
-  bands.values().sorted_by(band => band.from_rpm)
 }

@@ -1,3 +1,6 @@
+import random
+import ./firings { Firing, no_doubt }
+
 fn fired(count: Size, strength: F32, rpm: F32 = 1000.0) -> List<Firing> {
   List.filled(count, Firing { rpm, reading: :strength(strength) })
 }
@@ -6,16 +9,30 @@ fn unjudged(count: Size) -> List<Firing> {
   List.filled(count, Firing { rpm: 500.0, reading: :unjudged(:noisy) })
 }
 
+fn columns(firings: [Firing]) -> Firings {
+  Firings {
+    rpms: firings.map(firing => firing.rpm),
+    doubts: firings.map(f => if f.reading is :unjudged(doubt) { u8(Int(doubt)) } else { no_doubt }),
+    strengths: firings.map(f => if f.reading is :strength(strength) { strength } else { 0.0 }),
+  }
+}
+
+fn totals_of(own: [Firing]) -> Totals { add_up(columns(own), 0, own.size, 1) }
+
+fn assess_all(assigned: [List<Firing>]) -> List<Health>? {
+  assess(assigned.map(own => totals_of(own)))
+}
+
 // The health of a cylinder beside three healthy ones.
 fn health_of(own: List<Firing>) -> Health? {
-  healths = try assess([own, fired(20, 1.0), fired(20, 1.0), fired(20, 1.0)])
+  healths = try assess_all([own, fired(20, 1.0), fired(20, 1.0), fired(20, 1.0)])
   healths[0]
 }
 
 test "firings are dealt out in turn" {
-  assigned =
-    assign(List.filled_by(6, rpm => Firing { rpm: F32(rpm), reading: :strength(1.0) }), 2, 3)
-  expect assigned.map(own => own.map(firing => firing.rpm)) == [[0.0, 3.0], [1.0, 4.0], [2.0, 5.0]]
+  firings = List.filled_by(9, i => Firing { rpm: F32(100 * i), reading: :strength(1.0) })
+  expect assign(columns(firings), 1, 2, 3).map(own => own.bands.map(band => band.from_rpm))
+    == [[300, 600], [400, 700], [500, 800]]
 }
 
 test "each verdict, at its limits" {
@@ -35,7 +52,7 @@ test "a share goes by the judged firings, and is never negative" {
 
 test "there's no verdict without enough to go by" {
   expect health_of(fired(19, 0.0) + unjudged(100)) is none
-  expect assess([fired(20, 0.0), fired(20, 0.0), fired(20, 1.0)]) is none
+  expect assess_all([fired(20, 0.0), fired(20, 0.0), fired(20, 1.0)]) is none
 }
 
 test "misses are grouped by speed" {
@@ -47,4 +64,43 @@ test "misses are grouped by speed" {
     Band { from_rpm: 1400, judged: 22, missed: 2 },
     Band { from_rpm: 1500, judged: 3, missed: 3 },
   ]
+}
+
+fn plain_totals(own: [Firing]) -> Totals {
+  var totals = Totals(), bands = Map<Int, Band>()
+  for firing in own {
+    match firing.reading {
+      :unjudged(doubt) => totals.unjudged[Int(doubt)] += 1
+      :strength(strength) => {
+        rpm = F64(firing.rpm).round().to_int() else panic("the speed is finite")
+        edit band = bands.get_or_insert(rpm / 100, Band { from_rpm: rpm / 100 * 100 })
+        band.judged += 1
+        band.missed += Int(strength < 0.6)
+        if strength < 0.6 {
+          totals.missed_strength += strength
+        } else {
+          totals.fired_strength += strength
+        }
+      }
+    }
+  }
+
+  Totals { ..totals, bands: bands.values().sorted_by(band => band.from_rpm) }
+}
+
+test "firings add up as they do one by one, in any two parts" (seed: u32, count: u8) {
+  var rng = random.new(seed)
+  own = List.filled_by(count, _ => Firing {
+    rpm: F32(100 * rng.below(3) + 99) + F32(rng.below(5)) / 4.0,
+    reading: if rng.below(5) == 0 {
+      :unjudged(Doubt.all[rng.below(7)])
+    } else {
+      :strength(F32(rng.below(9)) / 8.0)
+    },
+  })
+
+  split = rng.below(own.size + 1)
+  var totals = totals_of(own[..split])
+  totals.add(totals_of(own[split..]))
+  expect totals == plain_totals(own)
 }

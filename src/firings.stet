@@ -42,19 +42,14 @@ pub type Reading = strength(F32) | unjudged(Doubt)
 
 pub data Firing { rpm: F32, reading: Reading }
 
-pub fn Firing.strength(self) -> F32? {
-  if @reading is :strength(strength) { strength } else { none }
-}
-
 pub fn Firing.is_missed(self) -> Bool {
   @reading is :strength(strength) and strength < miss_strength
 }
 
-// In place of a Doubt's position.
-const no_doubt: u8 = 255
+pub const no_doubt: u8 = 255
 
-// Each list has an item for each firing.
-pub type Firings { rpms: List<F32>, doubts: List<u8>, strengths: List<F32> }
+// Each list has an item for each firing. A doubt is its position in the table, or `no_doubt`.
+pub data Firings { rpms: List<F32>, doubts: List<u8>, strengths: List<F32> }
 
 pub fn Firings.size(self) -> Size { @rpms.size }
 

@@ -103,3 +103,7 @@ test "each firing is judged as it is by sorting" (seed: u32, count: u8) {
   firings = judge(pushes, Layout { cycle_teeth: 120, cylinders }, 30.0, rpm => rpm <= 2000.0)
   expect firings.list() == plain_judge(pushes, cylinders, 30.0, 2000.0)
 }
+
+fn Firing.strength(self) -> F32? {
+  if @reading is :strength(strength) { strength } else { none }
+}
