@@ -8,6 +8,7 @@ import math
 import ./cycles { Cycles }
 import ./engine { Layout }
 import ./filters
+import ./rows { Row, lanes }
 
 pub const min_cycles = 10
 
@@ -163,4 +164,30 @@ simd fn correct(edit cycle: [F32], gains: [F32], offsets: [F32]) {
   require gains.size == cycle.size, offsets.size == cycle.size
 
   for i in 0..cycle.size { cycle[i] = (cycle[i] - offsets[i]) / gains[i] }
+}
+
+// Does the same for sixteen strips of the times, which lie `stride` apart and begin at one tooth.
+pub simd fn Calibration.strip_energies(
+  self,
+  times: [F32],
+  stride: Size,
+  first_tooth: Size,
+  edit energies: [Row],
+) {
+  (scale, teeth) = (rpm_micros(@layout), @layout.cycle_teeth)
+  (gains, offsets) = (@gains[..teeth], @offsets[..teeth])
+  var tooth = first_tooth
+  for at in 0..energies.size by lanes {
+    square = rows.square_at(times, stride, at)
+    edit corrected = energies[at..at + lanes]
+    for i in 0..lanes {
+      (gain, offset) = (gains[tooth], offsets[tooth])
+      for k in 0..lanes {
+        rpm = scale / square[i][k]
+        corrected[i][k] = (rpm * rpm - offset) / gain
+      }
+
+      tooth = if tooth + 1 == teeth { 0 } else { tooth + 1 }
+    }
+  }
 }

@@ -1,0 +1,125 @@
+// Divides the valid cycles into pieces of work, and gets each piece ready for the filters.
+//
+// A batch is one core's task. A segment is as much of it as fits that core's cache, and lies in one
+// stretch. It's cut into sixteen strips, which are filtered side by side, one in each lane.
+import ./calibration { Calibration }
+import ./cycles { Cycles, Span }
+import ./log { Log, Window }
+import ./rows { Row, lanes, trend_block }
+
+const segment_teeth = 61_440
+
+// The trend and the push filter together reach less than this far from a firing.
+const padding_cycles = 2
+
+// The valid cycles of a log, numbered from 0.
+pub type Course {
+  pub readonly log: read Log,
+  pub readonly teeth: Size,
+  pub readonly stretches: [Span],
+  cycles_before: List<Size>,  // For each stretch, and for the end.
+}
+
+pub fn Course.new(log: Log, cycles: Cycles, teeth: Size) -> Course {
+  var cycles_before: List<Size> = [0]
+  for i, span in cycles.stretches {
+    cycles_before.push(cycles_before[i] + (span.end - span.start) / teeth)
+  }
+
+  Course { log, teeth, stretches: cycles.stretches, cycles_before }
+}
+
+pub fn Course.cycles(self) -> Size { @cycles_before[@stretches.size] }
+
+// The cycles from `first` to `end`.
+pub data Batch { first: Size, end: Size }
+
+pub fn Course.batches(self, size: Size) -> List<Batch> {
+  List.filled_by(@cycles().ceil_div(size), i => Batch {
+    first: i * size,
+    end: min((i + 1) * size, @cycles()),
+  })
+}
+
+// `times` is its range of the log.
+pub data Segment { stretch: Size, times: Span, cycles: Size }
+
+pub fn Segment.strip_cycles(self) -> Size { @cycles.ceil_div(lanes) }
+
+pub fn Course.segments(self, batch: Batch) -> List<Segment> {
+  most = max(segment_teeth / @teeth, 4 * lanes)
+  var segments = List<Segment>(), at = batch.first
+  while at < batch.end {
+    stretch = @cycles_before.partition_point(cycles => cycles <= at) - 1
+    left = min(@cycles_before[stretch + 1], batch.end) - at
+    cycles = min(left.ceil_div(left.ceil_div(most)).round_up(lanes), left)
+    start = @stretches[stretch].start + (at - @cycles_before[stretch]) * @teeth
+    segments.push(Segment { stretch, times: Span { start, end: start + cycles * @teeth }, cycles })
+    at += cycles
+  }
+
+  segments
+}
+
+// Holds one segment at a time. The last strips may run past its end, and those values mean nothing.
+pub type Strips {
+  pub readonly trend: List<Row> = [],
+  pub readonly ripple: List<Row> = [],
+  window: Window = Window(),
+}
+
+pub fn Strips.new() -> Strips { Strips {} }
+
+// The rows begin `lead` teeth before each strip, and go on for `trail` teeth after it.
+pub fn Strips.load(
+  edit self,
+  course: Course,
+  calibration: Calibration,
+  segment: Segment,
+  lead: Size,
+  trail: Size,
+) {
+  teeth = course.teeth
+  stride = segment.strip_cycles() * teeth
+  trend_rows = (lead + stride + trail).round_up(trend_block)
+  energy_rows = (trend_rows + teeth).round_up(lanes)
+  @trend.grow_to(trend_rows, [0.0; lanes])
+  @ripple.grow_to(energy_rows, [0.0; lanes])
+
+  start = segment.times.start - lead - teeth / 2
+  times = @window.show(course.log, start, start + (lanes - 1) * stride + energy_rows)
+  edit energies = @ripple[..energy_rows]
+  calibration.strip_energies(
+    times,
+    stride,
+    (start - segment.times.start).floor_mod(teeth),
+    edit energies,
+  )
+
+  stretch = course.stretches[segment.stretch]
+  (first, last) = (stretch.start - start, stretch.end - teeth - start)
+  if first > 0 {
+    pad(edit energies, stride, calibration.energies(times[first..first + teeth]), first, -1)
+  }
+
+  if last + teeth < times.size {
+    pad(edit energies, stride, calibration.energies(times[last..last + teeth]), last, 1)
+  }
+
+  rows.remove_trend(edit energies, teeth, edit @trend[..trend_rows])
+}
+
+// Repeats a stretch's first or last cycle, which begins at `at`, raised or lowered so that they
+// join up.
+fn pad(edit energies: [Row], stride: Size, cycle: [F32], at: Int, direction: Int) {
+  for count in 1..=padding_cycles {
+    distance = direction * count
+    rise = F32(distance) * (cycle[cycle.size - 1] - cycle[0])
+    for lane in 0..lanes {
+      start = at + distance * cycle.size - lane * stride
+      for row in max(start, 0)..min(start + cycle.size, energies.size) {
+        energies[row][lane] = cycle[row - start] + rise
+      }
+    }
+  }
+}
