@@ -6,7 +6,8 @@ import ./engine { FiringOrder, Layout }
 import ./firings { Doubt }
 import ./log { Log }
 import ./naming { Naming }
-import ./pushes
+import ./pushes { Meter }
+import ./strips { Batch, Course }
 
 // `marker_degrees` runs from the marker to the top dead center of the order's first cylinder.
 pub data Setup { order: FiringOrder, layout: Layout, marker_degrees: F64 }
@@ -54,15 +55,16 @@ pub fn analyze(run: Log, coast: Coast, setup: Setup) -> Findings {
 
   layout = setup.layout
   found = find_cycles(run)
-  times = run.times()
   calibration = if run.has_marker() and coast.has_marker {
     coast.calibration
   } else {
-    coast.calibration.aligned_to(times, found)
+    coast.calibration.aligned_to(run.times(), found)
   }
 
-  measured = pushes.measure(times, found, calibration, layout)
-  judged = firings.judge(measured.pushes, layout, calibration.drag, rpm => calibration.covers(rpm))
+  course = Course(run, found, layout.cycle_teeth)
+  meter = Meter(course, course.batches(4096), calibration, layout)
+  pushes = meter.measure(Batch { first: 0, end: found.valid })
+  judged = firings.judge(pushes, layout, calibration.drag, rpm => calibration.covers(rpm))
   totals = cylinders.assign(judged, 0, found.valid, layout.cylinders)
   count = totals.sum(own => own.firings())
   if count != found.valid * layout.cylinders { panic("a firing was lost, or counted twice") }
@@ -73,7 +75,7 @@ pub fn analyze(run: Log, coast: Coast, setup: Setup) -> Findings {
     naming: if not run.has_marker() {
       :no_marker
     } else {
-      naming.from_marker(setup.order, setup.marker_degrees, measured.first_top_degrees)
+      naming.from_marker(setup.order, setup.marker_degrees, meter.first_top_degrees)
     },
     healths: cylinders.assess(totals),
   }

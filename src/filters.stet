@@ -1,5 +1,4 @@
 // Sliding filters. Each output is the sum of the taps times the signal that lies under them.
-import math
 
 // Eight AVX2 vectors, so that an addition never waits for the one before it.
 const block = 64
@@ -26,17 +25,6 @@ pub simd fn slide(signal: [F32], taps: [F32]) -> List<F32> {
     var sum = F32(0)
     for offset, tap in taps { sum += tap * signal[start + offset] }
     outputs.push(sum)
-  }
-
-  outputs
-}
-
-// Moves the taps `stride` places at a time, for a filter that's read only once in each cycle.
-pub simd fn slide_by(signal: [F32], taps: [F32], stride: Size, count: Size) -> List<F32> {
-  var outputs = List<F32>()
-  for step in 0..count {
-    start = step * stride
-    outputs.push(math.dot(signal[start..start + taps.size], taps))
   }
 
   outputs

@@ -15,15 +15,6 @@ test "slide gives exactly the plain version's outputs" (seed: u32, extra_taps: u
   expect slide(signal, taps) == plain_slide(signal, taps)
 }
 
-// Small whole numbers add up exactly, in any order.
-test "slide_by picks out the plain version's outputs" (seed: u32, extra_taps: u8, stride: u8) {
-  var rng = random.new(seed)
-  taps = List.filled_by(Int(extra_taps) + 1, _ => F32(rng.between(-9, 9)))
-  signal = List.filled_by(taps.size + 2 * Int(stride), _ => F32(rng.between(-9, 9)))
-  outputs = plain_slide(signal, taps)
-  expect slide_by(signal, taps, stride, 3) == List.filled_by(3, step => outputs[step * stride])
-}
-
 test "cycle_means keeps a slope, and removes what repeats" {
   ripple = [5, -1, 3, -7]
   signal = List.filled_by(200, i => F32(2 * i + ripple[i % 4]))

@@ -6,9 +6,12 @@
 // single filter measures it.
 import math { pi, tau }
 import ./calibration { Calibration }
-import ./cycles { Cycles }
+import ./cycles { Span }
 import ./engine { Layout, cycle_degrees }
-import ./filters
+import ./filters { larger }
+import ./rows { Row, lanes }
+import ./strips { Batch, Course, Segment, Strips }
+import ./survey { Survey, Waves }
 
 // We take a push's torque to go as x·exp(-x / peak_degrees), at x degrees after top dead center.
 const peak_degrees = 24.0
@@ -17,9 +20,6 @@ const peak_degrees = 24.0
 // averaged over this much on each side.
 const lead_degrees = 6.0
 const smoothing_degrees = 18.0
-
-// The trend and the push filter together reach less than this far from a firing.
-const padding_cycles = 2
 
 // The first four lists have an item for each firing.
 pub data Pushes {
@@ -31,68 +31,88 @@ pub data Pushes {
   partial: List<Size> = [],  // Those at the ends of a stretch, where part of one may be missing.
 }
 
-pub data Measured {
+pub type Meter {
   // From the start of a cycle to the top dead center of its first firing. A firing belongs to the
   // cycle that holds most of it, so this may be negative.
-  first_top_degrees: F64,
-  pushes: Pushes,
+  pub readonly first_top_degrees: F64,
+  course: read Course,
+  calibration: read Calibration,
+  filters: List<PushFilter>,  // For each firing of a cycle.
+  tooth_errors: List<F32>,
 }
 
-// A stretch of valid cycles, and the padding that's left around it once its trend is known.
-type Signal { cycles: Size, margin: Size, trend: List<F32>, ripple: List<F32> }
-
-pub fn measure(times: [F32], cycles: Cycles, calibration: Calibration, layout: Layout) -> Measured {
-  signals = cycles.stretches.map(stretch => {
-    remove_trend(calibration.energies(times[stretch.start..stretch.end]), layout.cycle_teeth)
-  })
-
-  first_top_degrees = find_first_top(signals, layout)
-  firing_filters = List.filled_by(layout.cylinders, slot => {
-    push_filter(first_top_degrees + F64(slot) * layout.firing_degrees(), layout)
-  })
-
-  var pushes = Pushes {}
-  for signal in signals {
-    signal.add_pushes(firing_filters, layout.cycle_teeth, edit pushes)
-  }
-
-  Measured { first_top_degrees, pushes }
-}
-
-// Repeats the first and the last cycle, raised or lowered so that they join up.
-fn pad(energies: [F32], teeth: Size) -> List<F32> {
-  (first, last) = (energies[..teeth], energies[energies.size - teeth..])
-  var padded = List<F32>()
-  padded.reserve(energies.size + 2 * padding_cycles * teeth)
-  for distance in -padding_cycles..0 { padded.append(repeated(first, distance)) }
-  padded.extend(energies)
-  for distance in 1..=padding_cycles { padded.append(repeated(last, distance)) }
-  padded
-}
-
-fn repeated(cycle: [F32], distance: Int) -> List<F32> {
-  rise = F32(distance) * (cycle[cycle.size - 1] - cycle[0])
-  cycle.map(energy => energy + rise)
-}
-
-fn remove_trend(energies: [F32], teeth: Size) -> Signal {
-  padded = pad(energies, teeth)
-  trend = filters.cycle_means(padded, teeth)
-  ripple = difference(padded[teeth / 2..teeth / 2 + trend.size], trend)
-  Signal {
-    cycles: energies.size / teeth,
-    margin: padding_cycles * teeth - teeth / 2,
-    trend,
-    ripple,
+// This takes a pass over the whole course.
+pub fn Meter.new(
+  course: Course,
+  batches: [Batch],
+  calibration: Calibration,
+  layout: Layout,
+) -> Meter {
+  surveyed = Survey(
+    course,
+    batches,
+    calibration,
+    firing_waves(layout),
+    layout.cycle_teeth / layout.cylinders,
+  )
+  first_top_degrees = find_first_top(surveyed.sine, surveyed.cosine, layout)
+  Meter {
+    first_top_degrees,
+    course,
+    calibration,
+    filters: List.filled_by(layout.cylinders, slot => {
+      push_filter(first_top_degrees + F64(slot) * layout.firing_degrees(), layout)
+    }),
+    tooth_errors: surveyed.tooth_errors,
   }
 }
 
-simd fn difference(signal: [F32], trend: [F32]) -> List<F32> {
-  require signal.size == trend.size
+pub fn Meter.measure(self, batch: Batch) -> Pushes {
+  lead = -@filters[0].first_tooth
+  trail = @filters[@filters.size - 1].end_tooth() - @course.teeth
+  var pushes = Pushes {}, strips = Strips()
+  for segment in @course.segments(batch) {
+    strips.load(@course, @calibration, segment, lead, trail)
+    (start, count) = (pushes.energies.size, segment.cycles * @filters.size)
+    @add_pushes(strips, segment, lead, edit pushes)
+    biases = @filters.map(filter => @tooth_errors[segment.stretch] * filter.tooth_error_gain)
+    pushes.biases.append(biases.repeat(segment.cycles))
 
-  var ripple = copy signal
-  for i in 0..ripple.size { ripple[i] -= trend[i] }
-  ripple
+    stretch = @course.stretches[segment.stretch]
+    if segment.times.start == stretch.start { pushes.partial.push(start) }
+    if segment.times.end == stretch.end { pushes.partial.push(start + count - 1) }
+  }
+
+  pushes
+}
+
+simd fn Meter.add_pushes(self, strips: Strips, segment: Segment, lead: Size, edit pushes: Pushes) {
+  var energies = List<Row>(), rpms = List<Row>(), reaches = List<Span>()
+  for cycle in 0..segment.strip_cycles() {
+    for filter in @filters {
+      start = lead + cycle * @course.teeth + filter.first_tooth
+      reaches.push(Span { start, end: start + filter.taps.size })
+      energies.push(rows.dot(strips.ripple[start..start + filter.taps.size], filter.taps))
+
+      // If the engine is stalling, the padding can take the trend below a standstill.
+      var rpm = strips.trend[start + filter.taps.size / 2]
+      for k in 0..lanes { rpm[k] = larger(rpm[k], 0.0).sqrt() }
+      rpms.push(rpm)
+    }
+  }
+
+  var spikes = rows.peak_details(strips.ripple, reaches)
+  for cycle in 0..segment.strip_cycles() {
+    for slot, filter in @filters {
+      edit spike = spikes[cycle * @filters.size + slot]
+      for k in 0..lanes { spike[k] *= filter.spike_gain }
+    }
+  }
+
+  count = segment.cycles * @filters.size
+  rows.add_lanes(energies, count, edit pushes.energies)
+  rows.add_lanes(rpms, count, edit pushes.rpms)
+  rows.add_lanes(spikes, count, edit pushes.spikes)
 }
 
 // The phase of the firing rate at an angle of the shaft, in radians.
@@ -103,18 +123,13 @@ fn ripple_size(layout: Layout) -> F64 { 1.0 / (pi * (1.0 + phase(peak_degrees, l
 
 fn ripple_lag(layout: Layout) -> F64 { 2.0 * phase(peak_degrees, layout).atan() }
 
-// Finds where the firings are from the phase of the ripple, over the whole recording.
-fn find_first_top(signals: [Signal], layout: Layout) -> F64 {
-  teeth = layout.cycle_teeth
-  phases = List.filled_by(teeth, tooth => phase(middle_of(tooth, layout), layout))
-  (sines, cosines) = (phases.map(x => F32(x.sin())), phases.map(x => F32(x.cos())))
-  var sine = 0.0, cosine = 0.0
-  for signal in signals {
-    ripple = signal.ripple[signal.margin..]
-    sine += math.sum(filters.slide_by(ripple, sines, teeth, signal.cycles))
-    cosine += math.sum(filters.slide_by(ripple, cosines, teeth, signal.cycles))
-  }
+fn firing_waves(layout: Layout) -> Waves {
+  phases = List.filled_by(layout.cycle_teeth, tooth => phase(middle_of(tooth, layout), layout))
+  Waves { sines: phases.map(x => F32(x.sin())), cosines: phases.map(x => F32(x.cos())) }
+}
 
+// Finds where the firings are from the phase of the ripple, over the whole recording.
+fn find_first_top(sine: F64, cosine: F64, layout: Layout) -> F64 {
   firings = ((-cosine).atan2(sine) - ripple_lag(layout)) / tau
   (firings - firings.round()) * layout.firing_degrees()
 }
@@ -126,7 +141,9 @@ fn tooth_at(degrees: F64, layout: Layout) -> Int {
 }
 
 // `first_tooth` is where the taps begin, from the start of the firing's cycle.
-type PushFilter { first_tooth: Int, taps: List<F32> }
+type PushFilter { first_tooth: Int, taps: List<F32>, tooth_error_gain: F32, spike_gain: F32 }
+
+fn PushFilter.end_tooth(self) -> Int { @first_tooth + @taps.size }
 
 fn push_filter(top_degrees: F64, layout: Layout) -> PushFilter {
   width = layout.firing_degrees()
@@ -141,7 +158,12 @@ fn push_filter(top_degrees: F64, layout: Layout) -> PushFilter {
 
   // This weights the pushes nearby just as the trend did, and so puts back what the trend took.
   level = level_taps(angles, window(angles, middle, reach, width), top_degrees, layout)
-  PushFilter { first_tooth, taps: List.filled_by(count, i => F32(excess[i] + level[i])) }
+  taps = List.filled_by(count, i => F32(excess[i] + level[i]))
+  steps = filters.differences(taps, 1)
+
+  // A lone spike is six times as high in the fourth differences.
+  spike_gain = filters.peak(taps) / 6.0
+  PushFilter { first_tooth, taps, tooth_error_gain: math.dot(steps, steps).sqrt(), spike_gain }
 }
 
 // Taps for the energy that's gained over `width` degrees.
@@ -182,51 +204,4 @@ fn window(angles: [F64], middle: F64, reach: F64, taper: F64) -> List<F64> {
   weights = angles.map(angle => (reach - (angle - middle).abs()).clamp(0.0, taper))
   total = math.sum(weights)
   weights.map(weight => weight / total)
-}
-
-fn Signal.add_pushes(self, firing_filters: [PushFilter], teeth: Size, edit pushes: Pushes) {
-  by_slot = firing_filters.map(filter => {
-    filters.slide_by(@ripple[@margin + filter.first_tooth..], filter.taps, teeth, @cycles)
-  })
-
-  leftover = @leftover_tooth_error(teeth, teeth / firing_filters.size)
-  biases = firing_filters.map(filter => leftover * filter.tooth_error_gain())
-
-  // A lone spike is six times as high in the fourth differences.
-  detail = filters.differences(@ripple, 4)
-  spike_gains = firing_filters.map(filter => filters.peak(filter.taps) / 6.0)
-  count = @cycles * firing_filters.size
-  pushes.partial.extend([pushes.energies.size, pushes.energies.size + count - 1])
-  for i in 0..count {
-    (cycle, slot) = (i / firing_filters.size, i % firing_filters.size)
-    filter = firing_filters[slot]
-    start = @margin + cycle * teeth + filter.first_tooth
-    spike = spike_gains[slot] * filters.peak(detail[start..start + filter.taps.size - 4])
-    overall = @trend[start + filter.taps.size / 2]
-
-    // If the engine is stalling, the padding can take the trend below a standstill.
-    pushes.rpms.push(max(overall, 0.0).sqrt())
-    pushes.energies.push(by_slot[slot][cycle])
-    pushes.biases.push(biases[slot])
-    pushes.spikes.push(spike)
-  }
-}
-
-// How much energy a typical tooth's edge still moves from one time to the next. Averaging the
-// cycles takes out the noise, and fourth differences take out the pushes, which are smooth.
-fn Signal.leftover_tooth_error(self, teeth: Size, firing_teeth: Size) -> F32 {
-  cycle = filters.mean_cycle(@ripple[@margin..@margin + @cycles * teeth], teeth)
-  detail = filters.differences(cycle, 4)
-
-  // On a coarse wheel some of each push is still there, but it's the same in the next firing.
-  var sizes =
-    List.filled_by(detail.size - firing_teeth, i => (detail[i + firing_teeth] - detail[i]).abs())
-
-  // Each is made of two fifth differences of the edges, so the median is 0.675 × √504 deviations.
-  filters.high_median(edit sizes) / 15.1
-}
-
-fn PushFilter.tooth_error_gain(self) -> F32 {
-  steps = filters.differences(@taps, 1)
-  math.dot(steps, steps).sqrt()
 }

@@ -1,10 +1,22 @@
+import random
+import ./plain { plain_pad }
 import ./recording { Recording }
-import ./simulator { Bus, Drive }
+import ./simulator { Bus, Drive, lose_tooth }
 
-fn measure_on(bus: Bus, run: Recording) -> Measured {
-  (coast, layout) = (bus.coast(), bus.layout())
-  calibration = Calibration(coast.times, bus.log(coast).cycles(), layout)
-  measure(run.times, bus.log(run).cycles(), calibration, layout)
+data Measured { first_top_degrees: F64, pushes: Pushes }
+
+fn calibrate(bus: Bus) -> Calibration {
+  coast = bus.coast()
+  Calibration(coast.times, bus.log(coast).cycles(), bus.layout())
+}
+
+fn measure_on(bus: Bus, run: Recording, batch_cycles: Size = 4096) -> Measured {
+  (log, calibration) = (bus.log(run), calibrate(bus))
+  cycles = log.cycles()
+  course = Course(log, cycles, 2 * bus.teeth)
+  meter = Meter(course, course.batches(batch_cycles), calibration, bus.layout())
+  pushes = meter.measure(Batch { first: 0, end: cycles.valid })
+  Measured { first_top_degrees: meter.first_top_degrees, pushes }
 }
 
 fn bus_with(cylinders: Size) -> Bus { Bus { order: List.filled_by(cylinders, i => i + 1) } }
@@ -42,4 +54,72 @@ test "even a cycle by itself has a push for each cylinder" {
   bus = Bus { ..bus_with(cylinders), teeth: 3 * cylinders, marker_degrees: each(0.0, 170.0, 190.0) }
   expect measure_on(bus, bus.drive(Drive { cycles: 1 }, (_, _) => 1.0)).pushes.energies.size
     == cylinders
+}
+
+// A stretch of valid cycles, and the padding that's left around it once its trend is known.
+type Signal { cycles: Size, margin: Size, trend: List<F32>, ripple: List<F32> }
+
+fn Signal.new(energies: [F32], teeth: Size) -> Signal {
+  padded = plain_pad(energies, teeth)
+  trend = filters.cycle_means(padded, teeth)
+  ripple = List.filled_by(trend.size, i => padded[teeth / 2 + i] - trend[i])
+  Signal { cycles: energies.size / teeth, margin: 2 * teeth - teeth / 2, trend, ripple }
+}
+
+fn Signal.match_with(self, wave: [F32]) -> F32 {
+  math.sum(
+    List.filled_by(@cycles, i => math.dot(@ripple[@margin + i * wave.size..][..wave.size], wave))
+  )
+}
+
+fn Signal.add_pushes(self, first_top_degrees: F64, layout: Layout, edit pushes: Pushes) {
+  teeth = layout.cycle_teeth
+  mean_cycle = filters.mean_cycle(@ripple[@margin..][..@cycles * teeth], teeth)
+  tooth_error = survey.tooth_error(mean_cycle, teeth / layout.cylinders)
+  detail = filters.differences(@ripple, 4)
+  firing_filters = List.filled_by(layout.cylinders, slot => {
+    push_filter(first_top_degrees + F64(slot) * layout.firing_degrees(), layout)
+  })
+
+  pushes.partial.push(pushes.energies.size)
+  for cycle in 0..@cycles {
+    for filter in firing_filters {
+      (start, size) = (@margin + cycle * teeth + filter.first_tooth, filter.taps.size)
+      pushes.energies.push(math.dot(@ripple[start..start + size], filter.taps))
+      pushes.rpms.push(max(@trend[start + size / 2], 0.0).sqrt())
+      pushes.biases.push(tooth_error * filter.tooth_error_gain)
+      pushes.spikes.push(filter.spike_gain * filters.peak(detail[start..start + size - 4]))
+    }
+  }
+
+  pushes.partial.push(pushes.energies.size - 1)
+}
+
+fn plain_measure(bus: Bus, run: Recording) -> Measured {
+  (calibration, layout) = (calibrate(bus), bus.layout())
+  signals = bus.log(run).cycles().stretches.map(stretch => {
+    Signal(calibration.energies(run.times[stretch.start..stretch.end]), layout.cycle_teeth)
+  })
+
+  waves = firing_waves(layout)
+  sine = signals.sum(signal => F64(signal.match_with(waves.sines)))
+  cosine = signals.sum(signal => F64(signal.match_with(waves.cosines)))
+  first_top_degrees = find_first_top(sine, cosine, layout)
+  var pushes = Pushes {}
+  for signal in signals { signal.add_pushes(first_top_degrees, layout, edit pushes) }
+  Measured { first_top_degrees, pushes }
+}
+
+test "strips give exactly the pushes that whole stretches do" (seed: u32) {
+  var rng = random.new(seed)
+  cylinders = rng.between(2, 8)
+  bus = Bus {
+    ..bus_with(cylinders),
+    teeth: 3 * cylinders + rng.below(30),
+    marker_degrees: 720.0 * rng.float(),
+  }
+
+  var run = bus.drive(Drive { cycles: rng.between(8, 70), to_rpm: 1400.0 }, (_, _) => 1.0)
+  for _ in 0..rng.below(4) { run = lose_tooth(run, rng.below(run.times.size - 1)) }
+  expect measure_on(bus, run, rng.between(1, 80)) == plain_measure(bus, run)
 }

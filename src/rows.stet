@@ -3,6 +3,7 @@
 //
 // Each filter rounds exactly as the plain one in its test does.
 import math
+import ./cycles { Span }
 import ./filters { larger }
 
 pub const lanes = 16
@@ -194,8 +195,34 @@ fn short_dot(rows: [Row], taps: [F32]) -> Row {
   sums
 }
 
-// Returns the largest size of any fourth difference, or 0 if there are none.
-pub inline fn peak_detail(rows: [Row]) -> Row {
+// Returns the largest size of any fourth difference in each span. The spans overlap, with their
+// starts and their ends in order, so the pieces between those are each searched only once.
+pub simd fn peak_details(rows: [Row], spans: [Span]) -> List<Row> {
+  var peaks = List<Row>(), pieces = List<Row>(), first_pieces = List<Size>()
+  var at = spans.first()?.start else 0
+  for i, span in spans {
+    end = span.end - 4
+    loop {
+      next_start = spans.get(first_pieces.size)?.start else end
+      cut = min(next_start, end)
+      if cut > at { pieces.push(peak_detail(rows[at..cut + 4])) }
+      at = cut
+      if cut == end { break }
+      first_pieces.push(pieces.size)
+    }
+
+    var peak = [F32(0); lanes]
+    for piece in pieces[first_pieces[i]..] {
+      for k in 0..lanes { peak[k] = larger(peak[k], piece[k]) }
+    }
+
+    peaks.push(peak)
+  }
+
+  peaks
+}
+
+inline fn peak_detail(rows: [Row]) -> Row {
   var peak = [F32(0); lanes]
   for at in 0..rows.size - 4 {
     near = rows[at..at + 5]

@@ -39,8 +39,17 @@ test "dot is exactly math.dot, at every size" {
   }
 }
 
-test "peak_detail is exactly the peak of the fourth differences" (seed: u32, extra: u8) {
-  rows = any_rows(seed, 5 + Int(extra) % 9)
-  expect peak_detail(rows)[..]
-    == List.filled_by(lanes, lane => filters.peak(filters.differences(lane_of(rows, lane), 4)))
+test "peak_details gives exactly the peaks of the fourth differences" (seed: u32) {
+  var rng = random.new(seed), spans = [Span { start: rng.below(3), end: 7 }].list()
+  for i in 0..8 {
+    start = spans[i].start + rng.below(9)
+    spans.push(Span { start, end: max(spans[i].end + rng.below(9), start + 5) })
+  }
+
+  rows = any_rows(seed, spans[8].end)
+  for i, peaks in peak_details(rows, spans) {
+    under = rows[spans[i].start..spans[i].end]
+    expect peaks[..]
+      == List.filled_by(lanes, lane => filters.peak(filters.differences(lane_of(under, lane), 4)))
+  }
 }

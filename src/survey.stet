@@ -1,0 +1,130 @@
+// The first pass over the valid cycles. It finds what has to be known before any push is measured.
+import cores
+import math
+import ./calibration { Calibration }
+import ./filters
+import ./rows { Row, lanes }
+import ./strips { Batch, Course, Segment, Strips }
+
+// A value for each tooth of a cycle.
+pub data Waves { sines: List<F32>, cosines: List<F32> }
+
+pub type Survey {
+  // How well the whole ripple matches each of the waves.
+  pub readonly sine: F64 = 0.0,
+  pub readonly cosine: F64 = 0.0,
+  // For each stretch, how much energy a typical tooth's edge still moves from one time to the next.
+  pub readonly tooth_errors: List<F32> = [],
+  unfinished: Sums? = none,
+}
+
+// What some cycles of one stretch add to the survey.
+type Sums {
+  sines: List<F32> = [],  // For each cycle.
+  cosines: List<F32> = [],
+  ripple: List<F64>,  // For each tooth.
+  ends_stretch: Bool,
+}
+
+pub fn Survey.new(
+  course: Course,
+  batches: [Batch],
+  calibration: Calibration,
+  waves: Waves,
+  firing_teeth: Size,
+) -> Survey {
+  cores.fold(
+    batches,
+    :in_order,
+    Survey {},
+    batch => {
+      var strips = Strips()
+      course.segments(batch).map(segment => {
+        strips.load(course, calibration, segment, 0, 0)
+        add_up(
+          strips.ripple,
+          segment,
+          waves,
+          segment.times.end == course.stretches[segment.stretch].end,
+        )
+      })
+    },
+    (edit survey, take segments) => {
+      for sums in take segments { survey.add(sums, firing_teeth) }
+    },
+  )
+}
+
+simd fn add_up(ripple: [Row], segment: Segment, waves: Waves, ends_stretch: Bool) -> Sums {
+  (teeth, strip_cycles) = (waves.sines.size, segment.strip_cycles())
+  var sines = List.filled(strip_cycles, [F32(0); lanes]), cosines = copy sines
+  for cycle in 0..strip_cycles {
+    under = ripple[cycle * teeth..][..teeth]
+    sines[cycle] = rows.dot(under, waves.sines)
+    cosines[cycle] = rows.dot(under, waves.cosines)
+  }
+
+  var sums = Sums { ripple: tooth_sums(ripple, segment, teeth), ends_stretch }
+  rows.add_lanes(sines, segment.cycles, edit sums.sines)
+  rows.add_lanes(cosines, segment.cycles, edit sums.cosines)
+  sums
+}
+
+simd fn tooth_sums(ripple: [Row], segment: Segment, teeth: Size) -> List<F64> {
+  strip_cycles = segment.strip_cycles()
+  var counts = [i32(0); lanes]
+  for k in 0..lanes { counts[k] = i32(segment.cycles - k * strip_cycles) }
+
+  var totals = List<F64>()
+  for tooth in 0..teeth {
+    var sums = [0.0; lanes]
+    for cycle in 0..i32(strip_cycles) {
+      row = ripple[Int(cycle) * teeth + tooth]
+      for k in 0..lanes {
+        sums[k] += if cycle < counts[k] { row[k] } else { F32(0) }
+      }
+    }
+
+    totals.push(math.sum(sums))
+  }
+
+  totals
+}
+
+fn Survey.add(edit self, take later: Sums, firing_teeth: Size) {
+  var sums = match take @unfinished.take() {
+    some(earlier) => earlier.joined(later)
+    none => later
+  }
+
+  if not sums.ends_stretch {
+    @unfinished = sums
+    return
+  }
+
+  @sine += math.sum(sums.sines)
+  @cosine += math.sum(sums.cosines)
+  mean_cycle = sums.ripple.map(sum => F32(sum / F64(sums.sines.size)))
+  @tooth_errors.push(tooth_error(mean_cycle, firing_teeth))
+}
+
+fn Sums.joined(take self, later: Sums) -> Sums {
+  @sines.extend(later.sines)
+  @cosines.extend(later.cosines)
+  for tooth, sum in later.ripple { @ripple[tooth] += sum }
+  @ends_stretch = later.ends_stretch
+  self
+}
+
+// Averaging the cycles has taken out the noise, and fourth differences take out the pushes, which
+// are smooth.
+pub fn tooth_error(mean_cycle: [F32], firing_teeth: Size) -> F32 {
+  detail = filters.differences(mean_cycle, 4)
+
+  // On a coarse wheel some of each push is still there, but it's the same in the next firing.
+  var sizes =
+    List.filled_by(detail.size - firing_teeth, i => (detail[i + firing_teeth] - detail[i]).abs())
+
+  // Each is made of two fifth differences of the edges, so the median is 0.675 × √504 deviations.
+  filters.high_median(edit sizes) / 15.1
+}
