@@ -1,13 +1,15 @@
 // Takes two recordings through each stage, from tooth times to findings.
+import cores
 import ./calibration { Calibration }
 import ./cycles { Cycles }
-import ./cylinders { Health }
+import ./cylinders { Health, Totals }
 import ./engine { FiringOrder, Layout }
 import ./firings { Doubt }
 import ./log { Log }
 import ./naming { Naming }
 import ./pushes { Meter }
 import ./strips { Batch, Course }
+import ./survey
 
 // `marker_degrees` runs from the marker to the top dead center of the order's first cylinder.
 pub data Setup { order: FiringOrder, layout: Layout, marker_degrees: F64 }
@@ -39,7 +41,8 @@ fn find_cycles(log: Log) -> Cycles {
   found
 }
 
-pub fn analyze(run: Log, coast: Coast, setup: Setup) -> Findings {
+// `batch_teeth` is about how much a core takes at a time, which doesn't affect the findings.
+pub fn analyze(run: Log, coast: Coast, setup: Setup, batch_teeth: Size = 500_000) -> Findings {
   // Without the cycle marker, no cylinder is named.
   claim if succeeds and not run.has_marker() { result.naming is :no_marker }
 
@@ -55,17 +58,27 @@ pub fn analyze(run: Log, coast: Coast, setup: Setup) -> Findings {
 
   layout = setup.layout
   found = find_cycles(run)
+  course = Course(run, found, layout.cycle_teeth)
+  batch_cycles =
+    batch_teeth.ceil_div(layout.cycle_teeth).round_up(firings.margin_cycles(layout.cylinders))
+  batches = course.batches(batch_cycles)
   calibration = if run.has_marker() and coast.has_marker {
     coast.calibration
   } else {
-    coast.calibration.aligned_to(run.times(), found)
+    coast.calibration.aligned_to(survey.mean_raw_cycle(course, batches, layout))
   }
 
-  course = Course(run, found, layout.cycle_teeth)
-  meter = Meter(course, course.batches(4096), calibration, layout)
-  pushes = meter.measure(Batch { first: 0, end: found.valid })
-  judged = firings.judge(pushes, layout, calibration.drag, rpm => calibration.covers(rpm))
-  totals = cylinders.assign(judged, 0, found.valid, layout.cylinders)
+  meter = Meter(course, batches, calibration, layout)
+  totals = cores.fold(
+    batches,
+    :in_order,
+    List.filled(layout.cylinders, Totals()),
+    batch => judge_batch(batch, found.valid, meter, calibration, layout),
+    (edit so_far, take later) => {
+      for slot, own in later { so_far[slot].add(own) }
+    },
+  )
+
   count = totals.sum(own => own.firings())
   if count != found.valid * layout.cylinders { panic("a firing was lost, or counted twice") }
   Findings {
@@ -79,4 +92,18 @@ pub fn analyze(run: Log, coast: Coast, setup: Setup) -> Findings {
     },
     healths: cylinders.assess(totals),
   }
+}
+
+fn judge_batch(
+  batch: Batch,
+  cycles: Size,
+  meter: Meter,
+  calibration: Calibration,
+  layout: Layout,
+) -> List<Totals> {
+  margin = firings.margin_cycles(layout.cylinders)
+  wider = Batch { first: max(batch.first - margin, 0), end: min(batch.end + margin, cycles) }
+  judged =
+    firings.judge(meter.measure(wider), layout, calibration.drag, rpm => calibration.covers(rpm))
+  cylinders.assign(judged, batch.first - wider.first, batch.end - batch.first, layout.cylinders)
 }

@@ -4,10 +4,10 @@ import ./recording { Recording }
 import ./report
 import ./simulator { Bus, Drive, add_tooth, lose_tooth, rewrite, unmarked }
 
-fn study(bus: Bus, run: Recording, coast: Recording) -> Findings {
+fn study(bus: Bus, run: Recording, coast: Recording, batch_teeth: Size = 500_000) -> Findings {
   order = FiringOrder.parse(bus.order.map(n => "{n}").join("-")) else panic("it's a valid order")
   setup = Setup { order, layout: bus.layout(), marker_degrees: bus.marker_degrees }
-  analyze(bus.log(run), calibrate(bus.log(coast), bus.layout()), setup)
+  analyze(bus.log(run), calibrate(bus.log(coast), bus.layout()), setup, batch_teeth)
 }
 
 fn Findings.of(self, cylinder: Int) -> Health {
@@ -234,4 +234,22 @@ test "one wrong time, too slight to discard its cycle, isn't a miss" (tooth: u8)
   })
 
   expect study(bus, run, bus.coast()).faults() == []
+}
+
+// The noise comes and goes, so that each firing's neighbors decide whether it's judged.
+test "the findings are the same in small batches" (seed: u32, has_marker: Bool) {
+  var rng = random.new(seed)
+  bus = Bus { order: orders[rng.below(4)], teeth: 24 }
+  var run = bus.drive(Drive { cycles: 200, to_rpm: 1500.0 }, (cycle, cylinder) => {
+    if cylinder == 2 and cycle % 7 == 0 { 0.0 } else { 1.0 }
+  })
+
+  jitters = List.filled_by(run.times.size / 300 + 1, _ => F32(8.0 * rng.float().powi(4)))
+  noise = run.times.map(_ => F32(rng.normal()))
+  run = rewrite(run, (at, time) => [time + jitters[at / 300] * noise[at]])
+  run = lose_tooth(run, rng.below(9000))
+  if not has_marker { run = unmarked(run, 5) }
+  whole = study(bus, run, bus.coast())
+  expect whole.healths is not none
+  expect study(bus, run, bus.coast(), batch_teeth: 1) == whole
 }

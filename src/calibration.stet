@@ -38,7 +38,7 @@ pub fn mean_rpm(times: [F32], layout: Layout) -> F64 {
   F64(rpm_micros(layout)) * F64(times.size) / F64(math.sum(times))
 }
 
-simd fn raw_energies(times: [F32], layout: Layout) -> List<F32> {
+pub simd fn raw_energies(times: [F32], layout: Layout) -> List<F32> {
   scale = rpm_micros(layout)
   var energies = List.filled(times.size, F32(0))
   for i, time in times {
@@ -125,11 +125,9 @@ pub inline fn Calibration.covers(self, rpm: F64) -> Bool {
 }
 
 // Unless both recordings have the marker, their cycles begin at different teeth. This turns the
-// calibration until its uneven teeth line up with those of the other recording.
-pub fn Calibration.aligned_to(self, times: [F32], cycles: Cycles) -> Calibration {
+// calibration until its uneven teeth line up with those `seen` in the other's mean cycle.
+pub fn Calibration.aligned_to(self, seen: [F32]) -> Calibration {
   teeth = @layout.cycle_teeth
-  energies = cycles.stretches.flat_map(span => raw_energies(times[span.start..span.end], @layout))
-  seen = filters.mean_cycle(energies, teeth)
   overall = math.sum(seen) / F32(teeth)
   expected = List.filled_by(2 * teeth - 1, i => @gains[i % teeth] * overall + @offsets[i % teeth])
 

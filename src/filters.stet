@@ -40,14 +40,11 @@ pub fn cycle_means(signal: [F32], cycle_teeth: Size) -> List<F32> {
   slide(signal, taps)
 }
 
-// Returns the mean at each tooth, over some whole cycles.
-pub simd fn mean_cycle(signal: [F32], cycle_teeth: Size) -> List<F32> {
-  var sums = List.filled(cycle_teeth, 0.0)
-  for start in 0..signal.size by cycle_teeth {
-    for tooth, value in signal[start..start + cycle_teeth] { sums[tooth] += value }
+// Adds some whole cycles to the sums for each tooth.
+pub simd fn add_cycles(signal: [F32], edit sums: [F64]) {
+  for start in 0..signal.size by sums.size {
+    for tooth, value in signal[start..start + sums.size] { sums[tooth] += value }
   }
-
-  sums.map(sum => F32(sum / F64(signal.size / cycle_teeth)))
 }
 
 // Takes the differences between neighbors, `order` times over. Each time leaves less of what's

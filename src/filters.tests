@@ -25,8 +25,11 @@ test "peak matches a plain version" (values: List<i16>) {
   expect peak(values.map(n => F32(n))) == F32(values.map(n => Int(n).abs()).max() else 0)
 }
 
-test "differences and mean_cycle, worked by hand" {
+test "differences and add_cycles, worked by hand" {
   expect differences([0.0, 1.0, 8.0, 27.0, 64.0], 1) == [1.0, 7.0, 19.0, 37.0]
   expect differences([0.0, 1.0, 8.0, 27.0, 64.0], 3) == [6.0, 6.0]
-  expect mean_cycle([1.0, 10.0, 2.0, 20.0, 6.0, 60.0], 2) == [3.0, 30.0]
+
+  var sums = [0.0, 0.0]
+  add_cycles([1.0, 10.0, 2.0, 20.0, 6.0, 60.0], edit sums)
+  expect sums == [9.0, 90.0]
 }

@@ -61,9 +61,21 @@ pub inline fn Firings.at(self, i: Int) -> Firing {
   }
 }
 
+// Some cycles are judged just as they would be in the whole recording, if they're given this many
+// more on each side. They also have to begin at a multiple of it, so that the same firings share an
+// estimate of the noise.
+pub fn margin_cycles(cylinders: Size) -> Size {
+  (noise_block + cylinders).ceil_div(cylinders).round_up(noise_block / noise_block.gcd(cylinders))
+}
+
 // `drag` is what friction takes in each firing, and `is_calibrated` tests a speed.
-pub fn judge(pushes: Pushes, layout: Layout, drag: F64, is_calibrated: fn(F64) -> Bool) -> Firings {
-  tested claim result.size() == pushes.rpms.size
+pub fn judge(
+  take pushes: Pushes,
+  layout: Layout,
+  drag: F64,
+  is_calibrated: fn(F64) -> Bool,
+) -> Firings {
+  tested claim result.size() == old pushes.rpms.size
 
   (count, cylinders) = (pushes.rpms.size, layout.cylinders)
   var doubts = List.filled(count, code(:edge)), strengths = List.filled(count, F32(0))
@@ -90,7 +102,7 @@ pub fn judge(pushes: Pushes, layout: Layout, drag: F64, is_calibrated: fn(F64) -
   }
 
   for at in pushes.partial { doubts[at] = code(:edge) }
-  Firings { rpms: pushes.rpms, doubts, strengths }
+  Firings { rpms: take pushes.rpms, doubts, strengths }
 }
 
 inline fn code(doubt: Doubt) -> u8 { u8(Int(doubt)) }

@@ -1,8 +1,10 @@
 // The first pass over the valid cycles. It finds what has to be known before any push is measured.
 import cores
 import math
-import ./calibration { Calibration }
+import ./calibration { Calibration, raw_energies }
+import ./engine { Layout }
 import ./filters
+import ./log { Window }
 import ./rows { Row, lanes }
 import ./strips { Batch, Course, Segment, Strips }
 
@@ -127,4 +129,19 @@ pub fn tooth_error(mean_cycle: [F32], firing_teeth: Size) -> F32 {
 
   // Each is made of two fifth differences of the edges, so the median is 0.675 × √504 deviations.
   filters.high_median(edit sizes) / 15.1
+}
+
+// Returns the mean energy at each tooth, before any correction.
+pub fn mean_raw_cycle(course: Course, batches: [Batch], layout: Layout) -> List<F32> {
+  parts = cores.map(batches, batch => {
+    var sums = List.filled(course.teeth, 0.0), window = Window()
+    for segment in course.segments(batch) {
+      times = window.show(course.log, segment.times.start, segment.times.end)
+      filters.add_cycles(raw_energies(times, layout), edit sums)
+    }
+
+    sums
+  })
+
+  List.filled_by(course.teeth, tooth => F32(parts.sum(sums => sums[tooth]) / F64(course.cycles())))
 }
