@@ -58,14 +58,26 @@ test "a line can be longer than a run" {
   check("5.5\n".repeat(9) + "#".repeat(9000) + "\n" + "0".repeat(9000) + "1.5\n".repeat(99), 30_000)
 }
 
-test "each format is learned, and then read sixteen lines at once" {
-  line = each("950", "950\r", "1012.4", "1012.4\r", "1012.43", "950.437", "9.4375\r")
-  var parser = Parser(), recording = Recording()
-  parser.add_text("{line}\n".repeat(2000), edit recording)
-  expect add_usual(parser.words, 0, 40, parser.format, edit recording) == 40
+test "plain times and markers are read by plans" {
+  line = each("950", "950\r", "1012.4", "1012.4\r", "1012.437", "9.4375\r")
+  text = ("M\n" + "{line}\n".repeat(30)).repeat(20)
+  var plans = Plans()
+  for at in 0..text.size - block_bytes by stride {
+    expect plans.learn(text.bytes[at..at + block_bytes])
+  }
 }
 
 test "a byte-order mark is dropped, but only at the start" {
   expect parse(concat([byte_order_mark, "12\n"]), each(1, 9)).times == [12.0]
   expect parse(concat(["\n", byte_order_mark, "12\n"]), 9) fails BadLine { number: 2 }
+}
+
+test "more shapes than are remembered" {
+  var rng = random.new(1), text = ""
+  for _ in 0..30_000 { text += "{(1000.0 * rng.float()).to_fixed(rng.below(5))}\n" }
+  check(text, 100_000)
+}
+
+test "a block can have more times or markers than a plan has room for" {
+  check(each("7\n", "12\n", "M\n1.5\n", "\n", "\r\n").repeat(200), 1000)
 }

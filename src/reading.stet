@@ -8,7 +8,7 @@ import ./recording { BadLine }
 
 // Tests make these small. A piece of text, and what's made of it, should fit a core's own cache.
 pub data Sizes {
-  part_bytes: Size = 4 << 20,
+  part_bytes: Size = 1 << 20,
   piece_bytes: Size = 128 << 10,
   block_times: Size = 16_000,
 }
@@ -68,18 +68,30 @@ fn Progress.add_part(edit self, take part: Part) {
   }
 }
 
+// Each part makes its own plans, so the first are long. The last are short, so that the cores
+// finish together.
+fn parts(size: Size, min_bytes: Size) -> List<(Size, Size)> {
+  var found = List<(Size, Size)>(), start: Size = 0
+  while start < size {
+    end = min(start + max((size - start) / 8, min_bytes), size)
+    found.push((start, end))
+    start = end
+  }
+
+  found
+}
+
 pub fn read_log(path: Path, wheel: Wheel, sizes: Sizes = Sizes {}) -> Log {
   reader = Reader { parser: Parser(), packer: Packer(wheel), block_times: sizes.block_times }
   var progress = Progress { reader, log: Log(wheel) }
   file = io.open(path)
   var pieces = file.reader()
   if pieces.size() is some(size) and size > sizes.part_bytes {
-    starts = List.filled_by(size.ceil_div(sizes.part_bytes), part => part * sizes.part_bytes)
     progress = cores.fold(
-      starts,
+      parts(size, sizes.part_bytes),
       :in_order,
       progress,
-      start => read_part(file, start, min(start + sizes.part_bytes, size), wheel, sizes),
+      ((start, end)) => read_part(file, start, end, wheel, sizes),
       (edit so_far, take part) => so_far.add_part(part),
     )
   } else {

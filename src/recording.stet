@@ -17,15 +17,6 @@ pub fn Recording.new() -> Recording { Recording {} }
 
 pub fn Recording.add_time(edit self, micros: F32) { @times.push(micros) }
 
-pub inline fn Recording.add_times(edit self, times: [F32]) { @times.extend(times) }
-
-// Copying all of a vector and dropping the rest is quicker than copying a part.
-pub inline fn Recording.add_first_times(edit self, times: [F32], count: Size) {
-  size = @times.size + count
-  @times.extend(times)
-  @times.truncate(size)
-}
-
 pub fn Recording.add_marker(edit self) { @markers.push(@times.size) }
 
 pub fn Recording.add_line(edit self, line: [u8], number: Int) {
@@ -38,10 +29,13 @@ pub fn Recording.add_line(edit self, line: [u8], number: Int) {
   @add_time(F32(micros))
 }
 
-pub fn Recording.append(edit self, later: Recording) {
-  for marker in later.markers { @markers.push(@times.size + marker) }
-  @times.extend(later.times)
+// The markers are counted from the first of these times.
+pub fn Recording.add_all(edit self, times: [F32], markers: [Size]) {
+  for marker in markers { @markers.push(@times.size + marker) }
+  @times.extend(times)
 }
+
+pub fn Recording.append(edit self, later: Recording) { @add_all(later.times, later.markers) }
 
 // Returns some times from the start, and the markers before them.
 pub fn Recording.first(self, count: Size) -> Recording {
