@@ -1,5 +1,6 @@
 // Cuts a recording into cycles, and discards the ones that can't be trusted.
 import masks
+import ./filters { larger, smaller }
 
 // A lost tooth doubles a time, and a false one leaves at most half of it. No engine changes its
 // speed by anything like that in one tooth.
@@ -113,22 +114,36 @@ inline fn can_follow(previous: F32, time: F32) -> Bool {
     & (previous < max_step * time)
 }
 
+const search_size = 128
+
 // Returns the position of each time that can't follow the one before it.
 pub simd fn find_jumps(times: [F32]) -> List<Size> {
   var jumps = List<Size>()
-  for start in 1..times.size by 64 {
-    near = times[start - 1..].first_items(65)
-    if near.size == 65
-        and masks.bitmask_x64(k => can_follow(near[k], near[k + 1])) == u64.max_value() {
-      continue
-    }
-
+  for start in 1..times.size by search_size {
+    near = times[start - 1..].first_items(search_size + 1)
+    if near.size > search_size and is_all_smooth(near) { continue }
     for i in 1..near.size {
       if not can_follow(near[i - 1], near[i]) { jumps.push(start - 1 + i) }
     }
   }
 
   jumps
+}
+
+// Does what `is_regular` does, for one size, and looks across the lanes only once.
+inline fn is_all_smooth(times: [F32]) -> Bool {
+  require times.size == search_size + 1
+
+  var least = [min_micros; 16], excess = [F32(-1); 16]
+  for row in 0..search_size / 16 {
+    for k in 0..16 {
+      (previous, time) = (times[16 * row + k], times[16 * row + k + 1])
+      least[k] = smaller(least[k], smaller(previous, time))
+      excess[k] = larger(excess[k], larger(previous, time) - max_step * smaller(previous, time))
+    }
+  }
+
+  masks.bitmask_x16(k => (least[k] < min_micros) | (excess[k] >= 0.0)) == 0
 }
 
 simd fn is_regular(times: [F32]) -> Bool {

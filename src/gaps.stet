@@ -2,6 +2,7 @@
 // wheel.
 import masks
 import ./engine { Wheel }
+import ./rows { lanes }
 
 // The gaps among some logged times.
 pub type Gaps { wheel: Wheel, runs: List<Run> = [] }
@@ -16,46 +17,86 @@ pub fn reach(wheel: Wheel) -> Size { wheel.logged_teeth() + 1 }
 pub simd fn Gaps.find(times: [F32], start: Size, end: Size, wheel: Wheel) -> Gaps {
   var gaps = Gaps { wheel }
   if wheel.missing == 0 { return gaps }
+  var run = Run { first: 0, count: 0 }, due = -1
   for from in start..end by 64 {
-    var candidates = if from > 0 and from + 64 <= end {
-      near = times[from - 1..from + 64]
-      masks.bitmask_x64(k => is_long_beside(near[k + 1], near[k], wheel))
-    } else {
-      u64.max_value() >> (64 - min(end - from, 64))
-    }
+    var long = find_long(times, from, end, wheel)
+    while long != 0 {
+      at = from + masks.first_set_bit(long)
+      long = masks.clear_first_set_bit(long)
+      if at != due {
+        if not is_gap(times, at, wheel) { continue }
+        if run.count > 0 { gaps.runs.push(run) }
+        run = Run { first: at - start, count: 0 }
+      }
 
-    while candidates != 0 {
-      at = from + masks.first_set_bit(candidates)
-      if is_gap(times, at, wheel) { gaps.add(at - start) }
-      candidates = masks.clear_first_set_bit(candidates)
+      run.count += 1
+      due = at + wheel.logged_teeth()
     }
   }
 
+  if run.count > 0 { gaps.runs.push(run) }
   gaps
 }
 
-inline fn Gaps.add(edit self, at: Size) {
-  if edit @runs.last() is some(run) and at == run.first + run.count * @wheel.logged_teeth() {
-    run.count += 1
-  } else {
-    @runs.push(Run { first: at, count: 1 })
+// Returns a bit for each of the next 64 times that's as long as a gap.
+inline fn find_long(times: [F32], from: Size, end: Size, wheel: Wheel) -> u64 {
+  var long: u64 = 0
+  if from == 0 or from + 64 > end {
+    for k in 0..min(end - from, 64) { long |= u64(Int(is_long(times, from + k, wheel))) << k }
+    return long
   }
+
+  near = times[from - 1..from + 64]
+  var lows = [F32(0); 64], highs = [F32(0); 64]
+  for k in 0..64 { (lows[k], highs[k]) = gap_limits(near[k], wheel) }
+  masks.bitmask_x64(k => (lows[k] < near[k + 1]) & (near[k + 1] < highs[k]))
 }
 
-// Adds the logged times to `filled`, with each gap's shared out among its teeth.
-pub simd fn Gaps.fill(self, logged: [F32], edit filled: List<F32>) {
-  teeth = Int(@wheel.missing) + 1
-  var at: Size = 0
+// How many more times there are once the gaps are filled.
+pub fn Gaps.added(self) -> Size { @runs.sum(run => run.count) * @wheel.missing }
+
+// Writes the time of each logged item, with each gap's shared out among its teeth.
+pub simd fn Gaps.fill<T: Plain>(self, logged: [T], edit filled: [F32], time: fn(T) -> F32) {
+  require filled.size == logged.size + @added()
+
+  (teeth, turn) = (Int(@wheel.missing) + 1, @wheel.logged_teeth())
+  var from: Size = 0, to: Size = 0
   for run in @runs {
-    for turn in 0..run.count {
-      gap = run.first + turn * @wheel.logged_teeth()
-      filled.extend(logged[at..gap])
-      filled.grow_by(teeth, logged[gap] / F32(teeth))
-      at = gap + 1
+    for gap in run.first..run.first + run.count * turn by turn {
+      convert(logged[from..gap], edit filled[to..], time)
+      to += gap - from
+      share = time(logged[gap]) / F32(teeth)
+      if teeth <= lanes and to + lanes <= filled.size {
+        edit row = filled[to..to + lanes]
+        for k in 0..lanes { row[k] = share }
+      } else {
+        filled[to..to + teeth].fill(share)
+      }
+
+      (from, to) = (gap + 1, to + teeth)
     }
   }
 
-  filled.extend(logged[at..])
+  convert(logged[from..], edit filled[to..], time)
+}
+
+inline fn convert<T: Plain>(logged: [T], edit times: [F32], time: fn(T) -> F32) {
+  require logged.size <= times.size
+
+  if logged.size < lanes {
+    for i, item in logged { times[i] = time(item) }
+    return
+  }
+
+  // The last row overlaps the one before it.
+  for at in 0..logged.size - lanes by lanes { convert_row(logged, at, edit times, time) }
+  convert_row(logged, logged.size - lanes, edit times, time)
+}
+
+inline fn convert_row<T: Plain>(logged: [T], at: Size, edit times: [F32], time: fn(T) -> F32) {
+  var row = [F32(0); lanes]
+  for k in 0..lanes { row[k] = time(logged[at + k]) }
+  for k in 0..lanes { times[at + k] = row[k] }
 }
 
 // Moves some rising positions among the logged times to where they are among the filled ones.
@@ -75,6 +116,11 @@ pub fn Gaps.move(self, edit positions: [Size]) {
   for edit position in positions[at..] { position += added }
 }
 
+// Returns the time of each tooth that a logged time stands for.
+pub fn share(times: [F32], at: Size, wheel: Wheel) -> F32 {
+  times[at] / F32(if is_gap(times, at, wheel) { wheel.missing + 1 } else { 1 })
+}
+
 // A tooth that the sensor lost makes a long time too, but it doesn't come round in each turn.
 inline fn is_gap(times: [F32], at: Int, wheel: Wheel) -> Bool {
   turn = wheel.logged_teeth()
@@ -85,10 +131,11 @@ inline fn is_gap(times: [F32], at: Int, wheel: Wheel) -> Bool {
 inline fn is_long(times: [F32], at: Int, wheel: Wheel) -> Bool {
   time = times.get(at) else return false
   neighbor = times.get(if at == 0 { 1 } else { at - 1 }) else return false
-  is_long_beside(time, neighbor, wheel)
+  (low, high) = gap_limits(neighbor, wheel)
+  low < time < high
 }
 
-inline fn is_long_beside(time: F32, neighbor: F32, wheel: Wheel) -> Bool {
+inline fn gap_limits(neighbor: F32, wheel: Wheel) -> (F32, F32) {
   gap = neighbor * F32(wheel.missing + 1)
-  (0.75 * gap < time) & (time < 1.25 * gap)
+  (0.75 * gap, 1.25 * gap)
 }

@@ -3,8 +3,8 @@ import ./simulator { any_logged }
 
 fn fill(logged: Recording, wheel: Wheel) -> (List<F32>, List<Size>) {
   gaps = Gaps.find(logged.times, 0, logged.times.size, wheel)
-  var times = List<F32>(), markers = copy logged.markers
-  gaps.fill(logged.times, edit times)
+  var times = List.filled(logged.times.size + gaps.added(), F32(0)), markers = copy logged.markers
+  gaps.fill(logged.times, edit times, time => time)
   gaps.move(edit markers)
   (times, markers)
 }

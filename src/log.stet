@@ -9,6 +9,11 @@ import ./recording { Recording }
 // `start` and `size` count filled times.
 type Block { start: Size = 0, size: Size, logged: Packed, gaps: Gaps }
 
+fn Block.unpack(self, edit times: [F32], edit scratch: Scratch) {
+  unit = @logged.unit
+  @logged.unpack(edit scratch, codes => @gaps.fill(codes, edit times, code => unit.time(code)))
+}
+
 // A block that isn't in a log yet, and what the cutter needs to know of it.
 pub type NewBlock { block: Block, markers: List<Size>, jumps: List<Size> }
 
@@ -37,17 +42,17 @@ pub fn Log.cycles(self) -> Cycles {
 // Unpacks the whole log.
 pub fn Log.times(self) -> List<F32> {
   var window = Window()
-  window.times.reserve(@size)
   _ = window.show(self, 0, @size)
+  window.times.truncate(@size)
   window.times
 }
 
 // Unpacks a log as it slides along it.
 pub type Window {
   start: Int = 0,
-  times: List<F32> = [],
+  end: Int = 0,
+  times: List<F32> = [],  // This never shrinks, so that it's cleared only once.
   next_block: Size = 0,
-  logged: List<F32> = [],
   scratch: Scratch = Scratch(),
 }
 
@@ -55,25 +60,33 @@ pub fn Window.new() -> Window { Window {} }
 
 // Returns the times from `start` to `end`, with zeros for any that are outside the log.
 pub fn Window.show(edit self, log: Log, start: Int, end: Int) -> edit [F32] {
-  if not (@start <= start <= @start + @times.size) {
+  if not (@start <= start <= @end) {
     @next_block = log.blocks.partition_point(block => block.start + block.size <= start)
     block_start = log.blocks.get(@next_block)?.start else start
     @start = min(start, block_start)
-    @times.clear()
-    @times.grow_by(block_start - @start, 0.0)
-  } else if end > @start + @times.size {
-    @times.remove_range(0, start - @start)
+    @end = @start
+    @grow(block_start - @start).fill(0.0)
+  } else if end > @end {
+    @times.copy_items(start - @start, 0, @end - start)
     @start = start
   }
 
-  while @start + @times.size < end and log.blocks.get(@next_block) is some(block) {
-    block.logged.unpack(edit @logged, edit @scratch)
-    block.gaps.fill(@logged[..block.logged.size], edit @times)
+  @times.grow_to(end - @start, 0.0)
+  while @end < end and log.blocks.get(@next_block) is some(block) {
+    _ = @grow(block.size)
+    block.unpack(edit @times[..@end - @start].last_items(block.size), edit @scratch)
     @next_block += 1
   }
 
-  @times.grow_to(end - @start, 0.0)
+  @grow(max(end - @end, 0)).fill(0.0)
   @times[start - @start..end - @start]
+}
+
+// Returns the room that it adds at the end.
+fn Window.grow(edit self, size: Size) -> edit [F32] {
+  @end += size
+  @times.grow_to(@end - @start, 0.0)
+  @times[@end - @start - size..@end - @start]
 }
 
 // Makes blocks from times as they're logged. It holds some back on each side of where it has got
@@ -135,16 +148,15 @@ pub fn Packer.finish(take self) -> List<NewBlock> {
 
 fn Packer.add_block(edit self, end: Size, markers_end: Size) {
   (times, start) = (@recent.times[..], @done)
-  @filled.clear()
-  if start > 0 {
-    Gaps.find(times, start - 1, start, @wheel).fill(times[start - 1..start], edit @filled)
-    @filled.truncate(1)
-  }
-
-  lead = @filled.size
   found = Gaps.find(times, start, end, @wheel)
-  found.fill(times[start..end], edit @filled)
-  jumps: List<Size> = find_jumps(@filled).map(jump => jump - lead)
+  size = end - start + found.added()
+
+  // The block's first time may jump from the one before it.
+  lead = min(start, 1)
+  @filled.grow_to(lead + size, 0.0)
+  if start > 0 { @filled[0] = gaps.share(times, start - 1, @wheel) }
+  found.fill(times[start..end], edit @filled[lead..lead + size], time => time)
+  jumps: List<Size> = find_jumps(@filled[..lead + size]).map(jump => jump - lead)
 
   markers_start = @recent.markers.partition_point(marker => marker < start)
   var markers: List<Size> =
@@ -152,6 +164,6 @@ fn Packer.add_block(edit self, end: Size, markers_end: Size) {
   found.move(edit markers)
 
   logged = Packed(times[start..end], 2 * @wheel.logged_teeth(), edit @scratch)
-  block = Block { size: @filled.size - lead, logged, gaps: found }
+  block = Block { size, logged, gaps: found }
   @blocks.push(NewBlock { block, markers, jumps })
 }

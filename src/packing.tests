@@ -2,10 +2,13 @@ import random
 import ./simulator { Bus, Drive }
 
 fn check(times: [F32], period: Size) -> Packed {
-  var scratch = Scratch(), unpacked = List<F32>()
+  var scratch = Scratch()
   packed = Packed(times, period, edit scratch)
-  packed.unpack(edit unpacked, edit scratch)
-  expect unpacked[..packed.size] == times
+  scratch = Scratch()
+  packed.unpack(edit scratch, codes => {
+    expect codes.map(code => packed.unit.time(code)) == times
+  })
+
   packed
 }
 
@@ -24,5 +27,5 @@ test "so do the least and the greatest, side by side" {
 test "a real engine's times take under six bits each" {
   run = Bus {}.drive(Drive { cycles: 100, to_rpm: 1400.0 }, (_, _) => 1.0)
   packed = check(run.times.map(time => (10.0 * time).round() / 10.0), 120)
-  expect packed.streams.size * lanes * 32 < 6 * packed.size
+  expect packed.errors.size() < 6 * packed.size
 }
