@@ -7,7 +7,7 @@ import ./engine { FiringOrder, Layout }
 import ./firings { Doubt }
 import ./log { Log }
 import ./naming { Naming }
-import ./pushes { Meter }
+import ./pushes { Meter, Pushes }
 import ./strips { Batch, Course }
 import ./survey
 
@@ -41,8 +41,8 @@ fn find_cycles(log: Log) -> Cycles {
   found
 }
 
-// `batch_teeth` is about how much a core takes at a time, which doesn't affect the findings.
-pub fn analyze(run: Log, coast: Coast, setup: Setup, batch_teeth: Size = 500_000) -> Findings {
+// `batch_teeth` is about the least that a core takes at a time, which doesn't affect the findings.
+pub fn analyze(run: Log, coast: Coast, setup: Setup, batch_teeth: Size = 120_000) -> Findings {
   // Without the cycle marker, no cylinder is named.
   claim if succeeds and not run.has_marker() { result.naming is :no_marker }
 
@@ -73,10 +73,8 @@ pub fn analyze(run: Log, coast: Coast, setup: Setup, batch_teeth: Size = 500_000
     batches,
     :in_order,
     List.filled(layout.cylinders, Totals()),
-    batch => judge_batch(batch, found.valid, meter, calibration, layout),
-    (edit so_far, take later) => {
-      for slot, own in later { so_far[slot].add(own) }
-    },
+    batch => judge_batch(batch, batch_cycles, found.valid, meter, calibration, layout),
+    (edit so_far, take later) => add_each(edit so_far, later),
   )
 
   count = totals.sum(own => own.firings())
@@ -94,16 +92,36 @@ pub fn analyze(run: Log, coast: Coast, setup: Setup, batch_teeth: Size = 500_000
   }
 }
 
+// Judges at least `chunk` cycles at a time, while their pushes are still in the cache.
 fn judge_batch(
   batch: Batch,
+  chunk: Size,
   cycles: Size,
   meter: Meter,
   calibration: Calibration,
   layout: Layout,
 ) -> List<Totals> {
-  margin = firings.margin_cycles(layout.cylinders)
+  (count, margin) = (layout.cylinders, firings.margin_cycles(layout.cylinders))
   wider = Batch { first: max(batch.first - margin, 0), end: min(batch.end + margin, cycles) }
-  judged =
-    firings.judge(meter.measure(wider), layout, calibration.drag, rpm => calibration.covers(rpm))
-  cylinders.assign(judged, batch.first - wider.first, batch.end - batch.first, layout.cylinders)
+
+  // The pushes begin at the cycle `first`, and those before `done` are already in the totals.
+  var totals = List.filled(count, Totals()), first = wider.first, done = batch.first
+  var held = Pushes {}
+  meter.measure(wider, edit held, (edit pushes) => {
+    end = first + pushes.energies.size / count
+    ready = if end == wider.end { batch.end } else { (end - margin).round_down(margin) }
+    if end < wider.end and ready - done < chunk { return }
+
+    judged = firings.judge(pushes, layout, calibration.drag, rpm => calibration.covers(rpm))
+    add_each(edit totals, cylinders.assign(judged, done - first, ready - done, count))
+    keep = max(ready - margin, first)
+    pushes.drop_first((keep - first) * count)
+    (first, done) = (keep, ready)
+  })
+
+  totals
+}
+
+fn add_each(edit totals: [Totals], later: [Totals]) {
+  for slot, own in later { totals[slot].add(own) }
 }

@@ -1,5 +1,5 @@
 import random
-import ./cylinders { Verdict }
+import ./cylinders { Verdict, assess }
 import ./recording { Recording }
 import ./report
 import ./simulator { Bus, Drive, add_tooth, lose_tooth, rewrite, unmarked }
@@ -237,7 +237,7 @@ test "one wrong time, too slight to discard its cycle, isn't a miss" (tooth: u8)
 }
 
 // The noise comes and goes, so that each firing's neighbors decide whether it's judged.
-test "the findings are the same in small batches" (seed: u32, has_marker: Bool) {
+fn patchy_trip(seed: u32) -> (Bus, Recording) {
   var rng = random.new(seed)
   bus = Bus { order: orders[rng.below(4)], teeth: 24 }
   var run = bus.drive(Drive { cycles: 200, to_rpm: 1500.0 }, (cycle, cylinder) => {
@@ -247,9 +247,25 @@ test "the findings are the same in small batches" (seed: u32, has_marker: Bool) 
   jitters = List.filled_by(run.times.size / 300 + 1, _ => F32(8.0 * rng.float().powi(4)))
   noise = run.times.map(_ => F32(rng.normal()))
   run = rewrite(run, (at, time) => [time + jitters[at / 300] * noise[at]])
-  run = lose_tooth(run, rng.below(9000))
-  if not has_marker { run = unmarked(run, 5) }
+  for part in 0..4 { run = lose_tooth(run, 2300 * part + rng.below(2300)) }
+  (bus, run)
+}
+
+test "the findings are the same in small batches" (seed: u32, has_marker: Bool) {
+  (bus, marked) = patchy_trip(seed)
+  run = if has_marker { marked } else { unmarked(marked, 5) }
   whole = study(bus, run, bus.coast())
   expect whole.healths is not none
   expect study(bus, run, bus.coast(), batch_teeth: 1) == whole
+}
+
+test "a batch is judged the same in small chunks" (seed: u32) {
+  (bus, run) = patchy_trip(seed)
+  (log, layout) = (bus.log(run), bus.layout())
+  (cycles, calibration) = (log.cycles(), calibrate(bus.log(bus.coast()), layout).calibration)
+  course = Course(log, cycles, layout.cycle_teeth)
+  all = Batch { first: 0, end: cycles.valid }
+  meter = Meter(course, [all], calibration, layout)
+  expect assess(judge_batch(all, 1, cycles.valid, meter, calibration, layout))
+    == assess(judge_batch(all, 1000, cycles.valid, meter, calibration, layout))
 }

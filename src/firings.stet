@@ -69,13 +69,8 @@ pub fn margin_cycles(cylinders: Size) -> Size {
 }
 
 // `drag` is what friction takes in each firing, and `is_calibrated` tests a speed.
-pub fn judge(
-  take pushes: Pushes,
-  layout: Layout,
-  drag: F64,
-  is_calibrated: fn(F64) -> Bool,
-) -> Firings {
-  tested claim result.size() == old pushes.rpms.size
+pub fn judge(pushes: Pushes, layout: Layout, drag: F64, is_calibrated: fn(F64) -> Bool) -> Firings {
+  tested claim result.size() == pushes.rpms.size
 
   (count, cylinders) = (pushes.rpms.size, layout.cylinders)
   var doubts = List.filled(count, code(:edge)), strengths = List.filled(count, F32(0))
@@ -102,7 +97,7 @@ pub fn judge(
   }
 
   for at in pushes.partial { doubts[at] = code(:edge) }
-  Firings { rpms: take pushes.rpms, doubts, strengths }
+  Firings { rpms: pushes.rpms, doubts, strengths }
 }
 
 inline fn code(doubt: Doubt) -> u8 { u8(Int(doubt)) }
@@ -155,23 +150,21 @@ simd fn usual_pushes(energies: [F32], cylinders: Size) -> List<F32> {
   count = max(energies.size - cylinders + 1, 0)
   var usual = List<F32>()
   usual.reserve(count)
-  while usual.size + lanes <= count {
-    near = energies[usual.size..][..cylinders - 1 + lanes]
-    var medians = [-F32.infinity(); lanes]
+  while usual.size + 4 * lanes <= count {
+    near = energies[usual.size..][..cylinders - 1 + 4 * lanes]
+    var medians = [-F32.infinity(); 4 * lanes]
     for i in 0..cylinders {
-      var below = [u32(0); lanes]
+      var values = [F32(0); 4 * lanes], room = [i32(cylinders / 2); 4 * lanes]
+      values.copy_from(near[i..i + 4 * lanes])
       for j in 0..cylinders {
-        for k in 0..lanes {
-          below[k] += if near[j + k] < near[i + k] { 1 } else { 0 }
+        others = near[j..j + 4 * lanes]
+        for k in 0..4 * lanes {
+          room[k] -%= if others[k] < values[k] { 1 } else { 0 }
         }
       }
 
-      for k in 0..lanes {
-        medians[k] = if below[k] <= u32(cylinders / 2) {
-          larger(medians[k], near[i + k])
-        } else {
-          medians[k]
-        }
+      for k in 0..4 * lanes {
+        medians[k] = if room[k] >= 0 { larger(medians[k], values[k]) } else { medians[k] }
       }
     }
 

@@ -31,6 +31,14 @@ pub data Pushes {
   partial: List<Size> = [],  // Those at the ends of a stretch, where part of one may be missing.
 }
 
+pub fn Pushes.drop_first(edit self, count: Size) {
+  @energies.remove_range(0, count)
+  @rpms.remove_range(0, count)
+  @biases.remove_range(0, count)
+  @spikes.remove_range(0, count)
+  @partial = @partial.filter(at => at >= count).map(at => at - count)
+}
+
 pub type Meter {
   // From the start of a cycle to the top dead center of its first firing. A firing belongs to the
   // cycle that holds most of it, so this may be negative.
@@ -67,10 +75,11 @@ pub fn Meter.new(
   }
 }
 
-pub fn Meter.measure(self, batch: Batch) -> Pushes {
+// Measures the batch a segment at a time, and calls `measured` after adding each to `pushes`.
+pub fn Meter.measure(self, batch: Batch, edit pushes: Pushes, measured: fn(edit Pushes)) {
   lead = -@filters[0].first_tooth
   trail = @filters[@filters.size - 1].end_tooth() - @course.teeth
-  var pushes = Pushes {}, strips = Strips()
+  var strips = Strips()
   for segment in @course.segments(batch) {
     strips.load(@course, @calibration, segment, lead, trail)
     (start, count) = (pushes.energies.size, segment.cycles * @filters.size)
@@ -81,9 +90,8 @@ pub fn Meter.measure(self, batch: Batch) -> Pushes {
     stretch = @course.stretches[segment.stretch]
     if segment.times.start == stretch.start { pushes.partial.push(start) }
     if segment.times.end == stretch.end { pushes.partial.push(start + count - 1) }
+    measured(edit pushes)
   }
-
-  pushes
 }
 
 simd fn Meter.add_pushes(self, strips: Strips, segment: Segment, lead: Size, edit pushes: Pushes) {

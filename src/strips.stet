@@ -34,11 +34,17 @@ pub fn Course.cycles(self) -> Size { @cycles_before[@stretches.size] }
 // The cycles from `first` to `end`.
 pub data Batch { first: Size, end: Size }
 
-pub fn Course.batches(self, size: Size) -> List<Batch> {
-  List.filled_by(@cycles().ceil_div(size), i => Batch {
-    first: i * size,
-    end: min((i + 1) * size, @cycles()),
-  })
+// Each batch has its own buffers, so the first are long. The last are short, so that the cores
+// finish together. All but the last are a multiple of `unit` cycles.
+pub fn Course.batches(self, unit: Size) -> List<Batch> {
+  var batches = List<Batch>(), first: Size = 0
+  while first < @cycles() {
+    end = min(first + ((@cycles() - first) / 8 + 1).round_up(unit), @cycles())
+    batches.push(Batch { first, end })
+    first = end
+  }
+
+  batches
 }
 
 // `times` is its range of the log.
@@ -83,8 +89,10 @@ pub fn Strips.load(
   stride = segment.strip_cycles() * teeth
   trend_rows = (lead + stride + trail).round_up(trend_block)
   energy_rows = (trend_rows + teeth).round_up(lanes)
-  @trend.grow_to(trend_rows, [0.0; lanes])
-  @ripple.grow_to(energy_rows, [0.0; lanes])
+  if energy_rows > @ripple.size {
+    @trend = List.filled(energy_rows, [0.0; lanes])
+    @ripple = List.filled(energy_rows, [0.0; lanes])
+  }
 
   start = segment.times.start - lead - teeth / 2
   times = @window.show(course.log, start, start + (lanes - 1) * stride + energy_rows)

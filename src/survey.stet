@@ -60,37 +60,26 @@ pub fn Survey.new(
 simd fn add_up(ripple: [Row], segment: Segment, waves: Waves, ends_stretch: Bool) -> Sums {
   (teeth, strip_cycles) = (waves.sines.size, segment.strip_cycles())
   var sines = List.filled(strip_cycles, [F32(0); lanes]), cosines = copy sines
+  var totals = List.filled(teeth, [0.0; lanes])
   for cycle in 0..strip_cycles {
     under = ripple[cycle * teeth..][..teeth]
     sines[cycle] = rows.dot(under, waves.sines)
     cosines[cycle] = rows.dot(under, waves.cosines)
+    used_lanes = i32((segment.cycles - cycle).ceil_div(strip_cycles))
+    for tooth, edit total in totals {
+      var row = under[tooth]
+      for k in 0..lanes {
+        row[k] = if i32(k) < used_lanes { row[k] } else { 0.0 }
+      }
+
+      for k in 0..lanes { total[k] += row[k] }
+    }
   }
 
-  var sums = Sums { ripple: tooth_sums(ripple, segment, teeth), ends_stretch }
+  var sums = Sums { ripple: totals.map(total => math.sum(total)), ends_stretch }
   rows.add_lanes(sines, segment.cycles, edit sums.sines)
   rows.add_lanes(cosines, segment.cycles, edit sums.cosines)
   sums
-}
-
-simd fn tooth_sums(ripple: [Row], segment: Segment, teeth: Size) -> List<F64> {
-  strip_cycles = segment.strip_cycles()
-  var counts = [i32(0); lanes]
-  for k in 0..lanes { counts[k] = i32(segment.cycles - k * strip_cycles) }
-
-  var totals = List<F64>()
-  for tooth in 0..teeth {
-    var sums = [0.0; lanes]
-    for cycle in 0..i32(strip_cycles) {
-      row = ripple[Int(cycle) * teeth + tooth]
-      for k in 0..lanes {
-        sums[k] += if cycle < counts[k] { row[k] } else { F32(0) }
-      }
-    }
-
-    totals.push(math.sum(sums))
-  }
-
-  totals
 }
 
 fn Survey.add(edit self, take later: Sums, firing_teeth: Size) {
