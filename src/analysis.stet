@@ -107,7 +107,8 @@ fn judge_batch(
   // The pushes begin at the cycle `first`, and those before `done` are already in the totals.
   var totals = List.filled(count, Totals()), first = wider.first, done = batch.first
   var held = Pushes {}
-  meter.measure(wider, edit held, (edit pushes) => {
+  batches = [Batch { ..wider, end: batch.first }, batch, Batch { ..wider, first: batch.end }]
+  meter.measure(batches, edit held, (edit pushes) => {
     end = first + pushes.energies.size / count
     ready = if end == wider.end { batch.end } else { (end - margin).round_down(margin) }
     if end < wider.end and ready - done < chunk { return }

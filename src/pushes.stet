@@ -10,7 +10,7 @@ import ./cycles { Span }
 import ./engine { Layout, cycle_degrees }
 import ./filters { larger }
 import ./rows { Row, lanes }
-import ./strips { Batch, Course, Segment, Strips }
+import ./strips { Batch, Course, Reach, Segment, Strips }
 import ./survey { Survey, Waves }
 
 // We take a push's torque to go as x·exp(-x / peak_degrees), at x degrees after top dead center.
@@ -46,7 +46,8 @@ pub type Meter {
   course: read Course,
   calibration: read Calibration,
   filters: List<PushFilter>,  // For each firing of a cycle.
-  tooth_errors: List<F32>,
+  reach: Reach,
+  surveyed: Survey,
 }
 
 // This takes a pass over the whole course.
@@ -56,10 +57,12 @@ pub fn Meter.new(
   calibration: Calibration,
   layout: Layout,
 ) -> Meter {
+  reach = most_reach(layout)
   surveyed = Survey(
     course,
     batches,
     calibration,
+    reach,
     firing_waves(layout),
     layout.cycle_teeth / layout.cylinders,
   )
@@ -71,20 +74,25 @@ pub fn Meter.new(
     filters: List.filled_by(layout.cylinders, slot => {
       push_filter(first_top_degrees + F64(slot) * layout.firing_degrees(), layout)
     }),
-    tooth_errors: surveyed.tooth_errors,
+    reach,
+    surveyed,
   }
 }
 
-// Measures the batch a segment at a time, and calls `measured` after adding each to `pushes`.
-pub fn Meter.measure(self, batch: Batch, edit pushes: Pushes, measured: fn(edit Pushes)) {
-  lead = -@filters[0].first_tooth
-  trail = @filters[@filters.size - 1].end_tooth() - @course.teeth
-  var strips = Strips()
-  for segment in @course.segments(batch) {
-    strips.load(@course, @calibration, segment, lead, trail)
+// Measures the batches a segment at a time, and calls `measured` after adding each to `pushes`.
+// It's quicker for a batch that was surveyed as one.
+pub fn Meter.measure(self, batches: [Batch], edit pushes: Pushes, measured: fn(edit Pushes)) {
+  var strips = Strips(@course, @calibration, @reach)
+  for segment in batches.flat_map(batch => @course.segments(batch)) {
+    match @surveyed.trends.get(segment.times) {
+      some(saved) => strips.reload(segment, saved)
+      none => _ = strips.load(segment)
+    }
+
     (start, count) = (pushes.energies.size, segment.cycles * @filters.size)
-    @add_pushes(strips, segment, lead, edit pushes)
-    biases = @filters.map(filter => @tooth_errors[segment.stretch] * filter.tooth_error_gain)
+    @add_pushes(strips, segment, edit pushes)
+    biases =
+      @filters.map(filter => @surveyed.tooth_errors[segment.stretch] * filter.tooth_error_gain)
     pushes.biases.append(biases.repeat(segment.cycles))
 
     stretch = @course.stretches[segment.stretch]
@@ -94,11 +102,11 @@ pub fn Meter.measure(self, batch: Batch, edit pushes: Pushes, measured: fn(edit 
   }
 }
 
-simd fn Meter.add_pushes(self, strips: Strips, segment: Segment, lead: Size, edit pushes: Pushes) {
+simd fn Meter.add_pushes(self, strips: Strips, segment: Segment, edit pushes: Pushes) {
   var energies = List<Row>(), rpms = List<Row>(), reaches = List<Span>()
   for cycle in 0..segment.strip_cycles() {
     for filter in @filters {
-      start = lead + cycle * @course.teeth + filter.first_tooth
+      start = @reach.lead + cycle * @course.teeth + filter.first_tooth
       reaches.push(Span { start, end: start + filter.taps.size })
       energies.push(rows.dot(strips.ripple[start..start + filter.taps.size], filter.taps))
 
@@ -151,7 +159,15 @@ fn tooth_at(degrees: F64, layout: Layout) -> Int {
 // `first_tooth` is where the taps begin, from the start of the firing's cycle.
 type PushFilter { first_tooth: Int, taps: List<F32>, tooth_error_gain: F32, spike_gain: F32 }
 
-fn PushFilter.end_tooth(self) -> Int { @first_tooth + @taps.size }
+// Enough for the push filters, wherever the firings turn out to be. It has a tooth to spare.
+fn most_reach(layout: Layout) -> Reach {
+  half = layout.firing_degrees() / 2.0
+  (earliest, latest) = (push_filter(-half, layout), push_filter(cycle_degrees - half, layout))
+  Reach {
+    lead: 1 - earliest.first_tooth,
+    trail: 1 + latest.first_tooth + latest.taps.size - layout.cycle_teeth,
+  }
+}
 
 fn push_filter(top_degrees: F64, layout: Layout) -> PushFilter {
   width = layout.firing_degrees()

@@ -16,7 +16,7 @@ fn measure_on(bus: Bus, run: Recording, batch_cycles: Size = 4096) -> Measured {
   course = Course(log, cycles, 2 * bus.teeth)
   meter = Meter(course, course.batches(batch_cycles), calibration, bus.layout())
   var pushes = Pushes {}
-  meter.measure(Batch { first: 0, end: cycles.valid }, edit pushes, (edit _) => {})
+  meter.measure(course.batches(4096), edit pushes, (edit _) => {})
   Measured { first_top_degrees: meter.first_top_degrees, pushes }
 }
 

@@ -62,24 +62,18 @@ pub simd fn add_lanes(rows: [Row], count: Size, edit values: List<F32>) {
 // How many means are added up side by side, so that no addition waits for the one before it.
 pub const trend_block = 20
 
-// Puts the mean of the cycle around each row in `trend`, and what's left of that row at the start
-// of `signal`. Both begin half a cycle into the signal.
-pub simd fn remove_trend(edit signal: [Row], teeth: Size, edit trend: [Row]) {
+// Finds the mean of the cycle around each row, from half a cycle into the signal.
+pub simd fn cycle_means(signal: [Row], teeth: Size, edit trend: [Row]) {
   require trend.size % trend_block == 0, signal.size >= trend.size + teeth
 
   tap = F32(1) / F32(teeth)
   for at in 0..trend.size by trend_block {
-    edit under = signal[at..at + teeth + trend_block]
+    under = signal[at..at + teeth + trend_block]
     edit means = trend[at..at + trend_block]
     if teeth >= trend_block {
       long_means(under, teeth, tap, edit means)
     } else {
       short_means(under, teeth, tap, edit means)
-    }
-
-    for i in 0..trend_block {
-      (middle, mean) = (under[teeth / 2 + i], means[i])
-      for k in 0..lanes { under[i][k] = middle[k] - mean[k] }
     }
   }
 }

@@ -23,12 +23,10 @@ test "lanes are laid end to end, and come back as rows" (seed: u32, extra: u8) {
 test "the trend is exactly that of cycle_means" (seed: u32, half: u8) {
   teeth = 2 + 2 * (Int(half) % 64)
   signal = any_rows(seed, teeth + 2 * trend_block)
-  var ripple = copy signal, trend = List.filled(2 * trend_block, [F32(0); lanes])
-  remove_trend(edit ripple, teeth, edit trend)
+  var trend = List.filled(2 * trend_block, [F32(0); lanes])
+  cycle_means(signal, teeth, edit trend)
   for lane in 0..lanes {
-    means = filters.cycle_means(lane_of(signal, lane), teeth)
-    expect lane_of(trend, lane) == means
-    for i, mean in means { expect ripple[i][lane] == signal[teeth / 2 + i][lane] - mean }
+    expect lane_of(trend, lane) == filters.cycle_means(lane_of(signal, lane), teeth)
   }
 }
 

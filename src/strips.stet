@@ -2,12 +2,14 @@
 //
 // A batch is one core's task. A segment is as much of it as fits that core's cache, and lies in one
 // stretch. It's cut into sixteen strips, which are filtered side by side, one in each lane.
+import ./bits { Bits, group_rows }
 import ./calibration { Calibration }
 import ./cycles { Cycles, Span }
 import ./log { Log, Window }
 import ./rows { Row, lanes, trend_block }
+import ./trends { Trend }
 
-const segment_teeth = 61_440
+const segment_teeth = 46_080
 
 // The trend and the push filter together reach less than this far from a firing.
 const padding_cycles = 2
@@ -67,28 +69,43 @@ pub fn Course.segments(self, batch: Batch) -> List<Segment> {
   segments
 }
 
+// How many teeth the rows begin before each strip, and go on for after it.
+pub data Reach { lead: Size, trail: Size }
+
 // Holds one segment at a time. The last strips may run past its end, and those values mean nothing.
 pub type Strips {
   pub readonly trend: List<Row> = [],
   pub readonly ripple: List<Row> = [],
+  course: read Course,
+  calibration: read Calibration,
+  reach: Reach,
   window: Window = Window(),
+  scratch: Bits = Bits(),
 }
 
-pub fn Strips.new() -> Strips { Strips {} }
+pub fn Strips.new(course: Course, calibration: Calibration, reach: Reach) -> Strips {
+  Strips { course, calibration, reach }
+}
 
-// The rows begin `lead` teeth before each strip, and go on for `trail` teeth after it.
-pub fn Strips.load(
-  edit self,
-  course: Course,
-  calibration: Calibration,
-  segment: Segment,
-  lead: Size,
-  trail: Size,
-) {
+// Returns what `reload` needs.
+pub fn Strips.load(edit self, segment: Segment) -> Trend {
+  count = @load_energies(segment)
+  rows.cycle_means(@ripple, @course.teeth, edit @trend[..count.round_up(trend_block)])
+  trends.save_and_remove(edit @ripple, @course.teeth, @trend[..count], edit @scratch)
+}
+
+pub fn Strips.reload(edit self, segment: Segment, saved: Trend) {
+  count = @load_energies(segment)
+  saved.restore_and_remove(edit @ripple, @course.teeth, edit @trend[..count])
+}
+
+// Puts the energies where the ripple will be, and returns how many rows of that they're for.
+fn Strips.load_energies(edit self, segment: Segment) -> Size {
+  (course, calibration, lead) = (@course, @calibration, @reach.lead)
   teeth = course.teeth
   stride = segment.strip_cycles() * teeth
-  trend_rows = (lead + stride + trail).round_up(trend_block)
-  energy_rows = (trend_rows + teeth).round_up(lanes)
+  count = (lead + stride + @reach.trail).round_up(group_rows)
+  energy_rows = (count.round_up(trend_block) + teeth).round_up(lanes)
   if energy_rows > @ripple.size {
     @trend = List.filled(energy_rows, [0.0; lanes])
     @ripple = List.filled(energy_rows, [0.0; lanes])
@@ -114,7 +131,7 @@ pub fn Strips.load(
     pad(edit energies, stride, calibration.energies(times[last..last + teeth]), last, 1)
   }
 
-  rows.remove_trend(edit energies, teeth, edit @trend[..trend_rows])
+  count
 }
 
 // Repeats a stretch's first or last cycle, which begins at `at`, raised or lowered so that they

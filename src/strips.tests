@@ -34,9 +34,10 @@ test "a segment's rows are those of its whole stretch, with the padding" {
   (cycles, energies) = (log.cycles(), calibration.energies(log.times()))
   trend = filters.cycle_means(plain_pad(energies, 36), 36)
   course = Course(log, cycles, 36)
-  var strips = Strips()
+  var strips = Strips(course, calibration, Reach { lead: 36, trail: 36 })
   for segment in course.batches(each(1, 49)).flat_map(batch => course.segments(batch)) {
-    strips.load(course, calibration, segment, 36, 36)
+    saved = strips.load(segment)
+    strips.reload(segment, saved)
     for cycle in 0..segment.cycles {
       (lane, number) = (cycle / segment.strip_cycles(), cycle % segment.strip_cycles())
       expect strips.trend[36 * number..][..108].map(row => row[lane])

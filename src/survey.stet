@@ -2,11 +2,13 @@
 import cores
 import math
 import ./calibration { Calibration, raw_energies }
+import ./cycles { Span }
 import ./engine { Layout }
 import ./filters
 import ./log { Window }
 import ./rows { Row, lanes }
-import ./strips { Batch, Course, Segment, Strips }
+import ./strips { Batch, Course, Reach, Segment, Strips }
+import ./trends { Trend }
 
 // A value for each tooth of a cycle.
 pub data Waves { sines: List<F32>, cosines: List<F32> }
@@ -17,6 +19,7 @@ pub type Survey {
   pub readonly cosine: F64 = 0.0,
   // For each stretch, how much energy a typical tooth's edge still moves from one time to the next.
   pub readonly tooth_errors: List<F32> = [],
+  pub readonly trends: Map<Span, Trend> = Map(),  // By the times of each segment.
   unfinished: Sums? = none,
 }
 
@@ -32,6 +35,7 @@ pub fn Survey.new(
   course: Course,
   batches: [Batch],
   calibration: Calibration,
+  reach: Reach,
   waves: Waves,
   firing_teeth: Size,
 ) -> Survey {
@@ -40,19 +44,18 @@ pub fn Survey.new(
     :in_order,
     Survey {},
     batch => {
-      var strips = Strips()
+      var strips = Strips(course, calibration, reach)
       course.segments(batch).map(segment => {
-        strips.load(course, calibration, segment, 0, 0)
-        add_up(
-          strips.ripple,
-          segment,
-          waves,
-          segment.times.end == course.stretches[segment.stretch].end,
-        )
+        trend = strips.load(segment)
+        ends_stretch = segment.times.end == course.stretches[segment.stretch].end
+        (segment.times, trend, add_up(strips.ripple[reach.lead..], segment, waves, ends_stretch))
       })
     },
     (edit survey, take segments) => {
-      for sums in take segments { survey.add(sums, firing_teeth) }
+      for (times, trend, sums) in take segments {
+        survey.trends[times] = trend
+        survey.add(sums, firing_teeth)
+      }
     },
   )
 }
