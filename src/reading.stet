@@ -13,6 +13,9 @@ pub data Sizes {
   block_times: Size = 16_000,
 }
 
+// For a smaller file than this, huge pages would cost more to clear than they save.
+const huge_page_bytes = 64 << 20
+
 type Reader { parser: Parser, packer: Packer, block_times: Size }
 
 fn Reader.add_text(edit self, text: [u8]) {
@@ -87,6 +90,7 @@ pub fn read_log(path: Path, wheel: Wheel, sizes: Sizes = Sizes {}) -> Log {
   file = io.open(path)
   var pieces = file.reader()
   if pieces.size() is some(size) and size > sizes.part_bytes {
+    if size > huge_page_bytes { cores.use_huge_pages() }
     progress = cores.fold(
       parts(size, sizes.part_bytes),
       :in_order,
