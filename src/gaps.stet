@@ -47,9 +47,18 @@ inline fn find_long(times: [F32], from: Size, end: Size, wheel: Wheel) -> u64 {
   }
 
   near = times[from - 1..from + 64]
-  var lows = [F32(0); 64], highs = [F32(0); 64]
-  for k in 0..64 { (lows[k], highs[k]) = gap_limits(near[k], wheel) }
-  masks.bitmask_x64(k => (lows[k] < near[k + 1]) & (near[k + 1] < highs[k]))
+  for row in 0..64 / lanes {
+    var lows = [F32(0); lanes], highs = [F32(0); lanes]
+    for k in 0..lanes {
+      (lows[k], highs[k]) = gap_limits(near[row * lanes + k], wheel)
+    }
+
+    later = near[row * lanes + 1..][..lanes]
+    long |= u64(masks.bitmask_x16(k => (lows[k] < later[k]) & (later[k] < highs[k])))
+      << (row * lanes)
+  }
+
+  long
 }
 
 // How many more times there are once the gaps are filled.
