@@ -10,6 +10,10 @@ import ./rows { Row, lanes }
 import ./strips { Batch, Course, Reach, Segment, Strips }
 import ./trends { Trend }
 
+// The trend of shorter strips is mostly their reach, so a log full of glitches would fill the
+// memory.
+const min_kept_cycles = 4
+
 // A value for each tooth of a cycle.
 pub data Waves { sines: List<F32>, cosines: List<F32> }
 
@@ -47,13 +51,14 @@ pub fn Survey.new(
       var strips = Strips(course, calibration, reach)
       course.segments(batch).map(segment => {
         trend = strips.load(segment)
+        kept = if segment.strip_cycles() >= min_kept_cycles { some(trend) } else { none }
         ends_stretch = segment.times.end == course.stretches[segment.stretch].end
-        (segment.times, trend, add_up(strips.ripple[reach.lead..], segment, waves, ends_stretch))
+        (segment.times, kept, add_up(strips.ripple[reach.lead..], segment, waves, ends_stretch))
       })
     },
     (edit survey, take segments) => {
-      for (times, trend, sums) in take segments {
-        survey.trends[times] = trend
+      for (times, kept, sums) in take segments {
+        if take kept is some(trend) { survey.trends[times] = trend }
         survey.add(sums, firing_teeth)
       }
     },
