@@ -81,12 +81,11 @@ inline fn Cutter.add_marker(edit self, end: Size) {
   spec cycles_ended = Int(old @last_marker is not none)
 
   // Every cycle with the wrong tooth count is counted.
-  tested claim @cycles.wrong_count
-    == before.wrong_count + if has_right_count { 0 } else { cycles_ended }
+  claim @cycles.wrong_count == before.wrong_count + if has_right_count { 0 } else { cycles_ended }
 
   // A cycle that's kept runs from one marker to the next, and has the right count.
-  tested claim @last_marker == end
-  tested claim if @cycles.valid == before.valid {
+  claim @last_marker == end
+  claim if @cycles.valid == before.valid {
     @cycles.stretches == before.stretches
   } else {
     has_right_count
@@ -95,7 +94,7 @@ inline fn Cutter.add_marker(edit self, end: Size) {
   }
 
   // No cycle goes missing.
-  tested claim @cycles.valid + @cycles.wrong_count + @cycles.irregular
+  claim @cycles.valid + @cycles.wrong_count + @cycles.irregular
     == before.valid + before.wrong_count + before.irregular + cycles_ended
 
   if @last_marker is some(start) {

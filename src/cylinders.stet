@@ -59,7 +59,7 @@ pub fn assign(firings: Firings, first_cycle: Size, cycles: Size, cylinders: Size
   require (first_cycle + cycles) * cylinders <= firings.size()
 
   // Each cylinder gets a firing from every cycle, and there are no others.
-  tested claim result.size == cylinders
+  claim result.size == cylinders
   tested claim every own in result { own.firings() == cycles }
 
   List.filled_by(

@@ -70,7 +70,7 @@ pub fn margin_cycles(cylinders: Size) -> Size {
 
 // `drag` is what friction takes in each firing, and `is_calibrated` tests a speed.
 pub fn judge(pushes: Pushes, layout: Layout, drag: F64, is_calibrated: fn(F64) -> Bool) -> Firings {
-  tested claim result.size() == pushes.rpms.size
+  claim result.size() == pushes.rpms.size
 
   (count, cylinders) = (pushes.rpms.size, layout.cylinders)
   var doubts = List.filled(count, code(:edge)), strengths = List.filled(count, F32(0))

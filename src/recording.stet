@@ -31,6 +31,9 @@ pub fn Recording.add_line(edit self, line: [u8], number: Int) {
 
 // The markers are counted from the first of these times.
 pub fn Recording.add_all(edit self, times: [F32], markers: [Size]) {
+  require every marker in markers { marker <= times.size }
+  require every i in 1..markers.size { markers[i - 1] <= markers[i] }
+
   for marker in markers { @markers.push(@times.size + marker) }
   @times.extend(times)
 }
