@@ -154,17 +154,17 @@ simd fn usual_pushes(energies: [F32], cylinders: Size) -> List<F32> {
     near = energies[usual.size..][..cylinders - 1 + 4 * lanes]
     var medians = [-F32.infinity(); 4 * lanes]
     for i in 0..cylinders {
-      var values = [F32(0); 4 * lanes], room = [i32(cylinders / 2); 4 * lanes]
+      var values = [F32(0); 4 * lanes], room = [F32(cylinders / 2); 4 * lanes]
       values.copy_from(near[i..i + 4 * lanes])
       for j in 0..cylinders {
         others = near[j..j + 4 * lanes]
         for k in 0..4 * lanes {
-          room[k] -%= if others[k] < values[k] { 1 } else { 0 }
+          room[k] = if others[k] < values[k] { room[k] - 1.0 } else { room[k] }
         }
       }
 
       for k in 0..4 * lanes {
-        medians[k] = if room[k] >= 0 { larger(medians[k], values[k]) } else { medians[k] }
+        medians[k] = if room[k] >= 0.0 { larger(medians[k], values[k]) } else { medians[k] }
       }
     }
 

@@ -81,3 +81,9 @@ test "more shapes than are remembered" {
 test "a block can have more times or markers than a plan has room for" {
   check(each("7\n", "12\n", "M\n1.5\n", "\n", "\r\n").repeat(200), 1000)
 }
+
+test "comments that make many shapes with one slot" {
+  var rng = random.new(1), text = ""
+  for _ in 0..2000 { text += "1012.4 # {rng.below(1 << 32).hex(8)}\n" }
+  check(text + "1012.4\n".repeat(100), 100_000)
+}

@@ -74,15 +74,16 @@ fn Plan.add_line(edit self, start: Size, line_feed: Size) -> Bool {
 }
 
 // Only the first `count` of these mean anything. The block has to have this plan's shape.
-//
-// The wraps and the clamp are those of the vector instructions, and digits never reach them.
 pub inline fn Plan.times(self, block: [u8]) -> [F32; lanes] {
   require block.size == block_bytes
 
   var digits = [u8(0); block_bytes], times = [F32(0); lanes]
   for k in 0..block_bytes { digits[k] = block[k] -% @shape[k] }
   (low, high) = (four_digits(digits, @low_places), four_digits(digits, @high_places))
-  for k in 0..lanes { times[k] = F32(high[k] *% 10_000 +% low[k]) / @divisors[k] }
+  for k in 0..lanes {
+    times[k] = F32(high[k]).mul_add(10_000.0, F32(low[k])) / @divisors[k]
+  }
+
   times
 }
 
@@ -97,6 +98,8 @@ inline fn four_digits(digits: Block, places: Block) -> [i32; lanes] {
   for k in 0..2 * lanes {
     ones = i32(picked[2 * k]) * i32(weights[2 * k])
     tens = i32(picked[2 * k + 1]) * i32(weights[2 * k + 1])
+
+    // This always fits. With the clamp, the compiler sees that the loop is one instruction.
     pairs[k] = i16((ones + tens).clamp(-32768, 32767))
   }
 
@@ -110,8 +113,14 @@ const slot_count = 1 << slot_bits
 // When there are this many, they're all forgotten.
 const max_plans = slot_count / 4
 
+// Comments can make many shapes that share a slot. Those that don't fit this near it get no plan.
+const max_probes = 8
+
 // A hash table. Each slot has the number of a plan, counted from 1, or else 0.
-pub type Plans { slots: List<u16> = List.filled(slot_count, 0), plans: List<Plan> = [] }
+pub type Plans {
+  slots: List<u16> = List.filled(slot_count + max_probes, 0),
+  plans: List<Plan> = [],
+}
 
 pub fn Plans.new() -> Plans { Plans {} }
 
@@ -131,11 +140,11 @@ inline fn Plan.suits(self, block: [u8]) -> Bool {
 pub inline fn Plans.find(self, block: [u8]) -> read Plan? {
   require block.size == block_bytes
 
-  var slot = first_slot(block)
-  while @slots[slot] != 0 {
+  first = first_slot(block)
+  for slot in first..first + max_probes {
+    if @slots[slot] == 0 { break }
     plan = @plans[Int(@slots[slot]) - 1]
     if plan.suits(block) { return plan }
-    slot = (slot + 1) % slot_count
   }
 
   none
@@ -147,13 +156,14 @@ pub simd fn Plans.learn(edit self, block: [u8]) -> Bool {
 
   if @find(block) is some(plan) { return plan.is_usable }
   if @plans.size == max_plans { self = Plans() }
-  var slot = first_slot(block), shape = [u8(0); block_bytes]
-  while @slots[slot] != 0 { slot = (slot + 1) % slot_count }
+  first = first_slot(block)
+  free = @slots[first..first + max_probes].find(0) else return false
+  var shape = [u8(0); block_bytes]
   for k in 0..block_bytes {
     shape[k] = if block[k].is_digit() { '0' } else { block[k] }
   }
 
   @plans.push(Plan(shape))
-  @slots[slot] = u16(@plans.size)
+  @slots[first + free] = u16(@plans.size)
   @plans[@plans.size - 1].is_usable
 }
