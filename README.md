@@ -59,25 +59,36 @@ If the running recording has no marker, the report lists positions A, B, C… an
 
 ## How it works
 
-src/analysis.stet runs the stages. `cycles` discards bad cycles, and `calibration` corrects each tooth
-from the coast. `pushes` removes the trend and measures each push with the SIMD `filters`. `firings`
-compares each push with its neighbors, `cylinders` adds them up, and `naming` says which is which.
-An hour's recording (4.3 million teeth) takes about 0.15 s and 85 MB.
+`reading` parses a file on all cores, and `log` keeps its times in about five bits each. As they come,
+`gaps` fills the wheel's gap and `cycles` discards bad cycles.
+
+src/analysis.stet runs the other stages. `calibration` corrects each tooth from the coast. `strips`
+cuts the valid cycles up for the sliding SIMD filters in `rows`. A first pass, `survey`, removes the
+trend and finds where the firings are. In the second, `pushes` measures each push, `firings` compares
+it with its neighbors, and `cylinders` adds them up. `naming` says which is which.
+
+An 18-hour day (63 million times in 404 MB, from test/day.py) takes about 0.075 s and 107 MB on four
+cores with AVX-512, and twice as long with AVX2. From a pipe it takes 0.2 s. With no marker it takes
+0.2 s and 315 MB. The report is the same on any number of cores.
 
 ## How sure it is
 
 **Proved**
-- Each measured firing is dealt to exactly one position in the cycle, and when positions are named,
-  each cylinder gets exactly one. That it's the right one is only tested.
-- Between markers, every cycle with the wrong tooth count is discarded and counted, and every other
-  is kept or counted as having an impossible time. Filling a wheel's gap first is only tested.
-- Without the marker, the findings name no cylinder. Putting them into words is only tested.
-- The misses in a cylinder's speed bands add up to all of its misses.
+- When positions in the cycle are named, each cylinder gets exactly one. That it's the right one is
+  only tested.
+- At each marker, the cycle that it ends is discarded and counted if it has the wrong tooth count, and
+  otherwise is kept or counted as having an impossible time. Finding the markers in the file, and
+  filling a wheel's gap first, are only tested.
+- If no marker was read, the findings name no cylinder. Putting them into words is only tested.
 
 **Checked on every run:** there are as many firings as valid cycles times cylinders.
 
-**Only tested:** the filters, against plain versions; counting cycles with no marker; and all the
-measuring and the verdicts, on simulated engines. It hasn't seen a real one.
+**Only tested**
+- Each firing is dealt to exactly one position, and no miss is lost from a cylinder's speed bands.
+- The vector code that parses, filters, measures and judges gives exactly the answers of the plain
+  versions in the tests. Packed times come back exactly, and dividing up the work changes nothing.
+- Counting cycles with no marker, and all the measuring and the verdicts, on simulated engines. It
+  hasn't seen a real one.
 
 Strengths are estimates, since the load is inferred from an assumed shape of push. The demo's
 cylinder 3 really pushes at 75%, and under full turbo boost a dead cylinder reads about 50%, so a
