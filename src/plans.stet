@@ -3,7 +3,6 @@
 // A block's shape is its text with every digit made a 0. A log has few shapes, and all the blocks
 // of one shape have their times in the same places. So a plan is made for each shape, and
 // remembered.
-import arrays
 import masks
 
 // A block's own lines are those that end after its lead, which overlaps the block before.
@@ -20,7 +19,7 @@ type Block = [u8; block_bytes]
 
 pub type Plan {
   shape: Block,
-  limits: Block,  // How far above the shape each byte may be.
+  limits: Block = [0; block_bytes],  // How far above the shape each byte may be.
   // Where each time's last four digits are, and the four before those. Digits that it doesn't have
   // are taken from its line feed.
   low_places: Block = [0; block_bytes],
@@ -32,7 +31,11 @@ pub type Plan {
 }
 
 fn Plan.new(shape: Block) -> Plan {
-  var plan = Plan { shape, limits: arrays.map(shape, byte => u8(if byte == '0' { 9 } else { 0 })) }
+  var plan = Plan { shape }
+  for k in 0..block_bytes {
+    plan.limits[k] = if shape[k] == '0' { 9 } else { 0 }
+  }
+
   var start = shape[..lead_bytes].find_last('\n')
   var ends = masks.bitmask_x64(k => shape[k] == '\n') >> lead_bytes
   while ends != 0 and plan.is_usable {
