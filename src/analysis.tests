@@ -254,9 +254,15 @@ fn patchy_trip(seed: u32) -> (Bus, Recording) {
 test "the findings are the same in small batches" (seed: u32, has_marker: Bool) {
   (bus, marked) = patchy_trip(seed)
   run = if has_marker { marked } else { unmarked(marked, 5) }
-  whole = study(bus, run, bus.coast())
-  expect whole.healths is not none
-  expect study(bus, run, bus.coast(), batch_teeth: 1) == whole
+  expect study(bus, run, bus.coast(), batch_teeth: 1) == study(bus, run, bus.coast())
+}
+
+test "a patchy trip gets a verdict, unless its noise leaves too few firings" {
+  (seed, has_verdict) = each((u32(1), true), (u32(2), true), (u32(8), false))
+  (bus, run) = patchy_trip(seed)
+  findings = study(bus, run, bus.coast())
+  expect (findings.healths is not none) == has_verdict
+  expect study(bus, run, bus.coast(), batch_teeth: 1) == findings
 }
 
 test "a batch is judged the same in small chunks" (seed: u32) {
