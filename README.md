@@ -67,7 +67,7 @@ cuts the valid cycles up for the sliding SIMD filters in `rows`. A first pass, `
 trend and finds where the firings are. In the second, `pushes` measures each push, `firings` compares
 it with its neighbors, and `cylinders` adds them up. `naming` says which is which.
 
-An 18-hour day (63 million times in 404 MB, from test/day.py) takes about 0.075 s and 107 MB on four
+An 18-hour day (63 million times in 404 MB, from test/day.py) takes about 0.08 s and 107 MB on four
 cores with AVX-512, and twice as long with AVX2. From a pipe it takes 0.2 s. With no marker it takes
 0.2 s and 315 MB. The report is the same on any number of cores.
 
