@@ -10,7 +10,31 @@ pub type Naming = numbered(List<Int>) | no_marker | marker_is_off(degrees: F64)
 // `marker_degrees` is where the mechanic puts the top dead center of the order's first cylinder,
 // and `first_top_degrees` is where a cycle's first firing was found.
 pub fn from_marker(order: FiringOrder, marker_degrees: F64, first_top_degrees: F64) -> Naming {
-  claim if result is :numbered(numbers) { has_each_once(numbers, order.cylinders.size) }
+  spec count = order.cylinders.size
+
+  // How many firings it is from the order's first cylinder to the one that was found.
+  spec distance = (first_top_degrees - marker_degrees) / (720.0 / F64(count))
+
+  claim if result is :numbered(numbers) { has_each_once(numbers, count) }
+
+  // The names follow the firing order, from the cylinder that the marker puts nearest.
+  claim if result is :numbered(numbers) {
+    distance.round().to_int() is some(nearest) and follows(numbers, order.cylinders, nearest)
+  }
+
+  // They're withheld only if that's over a quarter of a firing away.
+  claim if (distance - distance.round()).abs() > 0.25 {
+    result is :marker_is_off(_)
+  } else {
+    result is :numbered(_)
+  }
+
+  // A firing that's where the marker puts a cylinder never gets another's name.
+  claim every place in -1000..1000 {
+    if result is :numbered(numbers) and (distance - F64(place)).abs() < 0.49 {
+      numbers[0] == order.cylinders[place.floor_mod(count)]
+    }
+  }
 
   width = cycle_degrees / F64(order.cylinders.size)
   firings = (first_top_degrees - marker_degrees) / width
@@ -18,6 +42,12 @@ pub fn from_marker(order: FiringOrder, marker_degrees: F64, first_top_degrees: F
   if error.abs() > tolerance { return :marker_is_off(error.abs() * width) }
 
   place = firings.round().to_int() else panic("both angles are finite")
+  prove every near in -1000..1000 {
+    if (firings - F64(near)).abs() < 0.49 { near == place }
+  } by {
+    rounds_to(firings, near)
+  }
+
   first = place.floor_mod(order.cylinders.size)
   :numbered(order.cylinders[first..] + order.cylinders[..first])
 }
@@ -28,4 +58,17 @@ pub spec fn has_each_once(numbers: [Int], count: Int) -> Bool {
     and every i in 0..count {
       every j in 0..i { numbers[i] != numbers[j] }
     }
+}
+
+// Whether the numbers go round the order, beginning at some place in it.
+pub spec fn follows(numbers: [Int], order: [Int], place: Int) -> Bool {
+  numbers.size == order.size
+    and every slot, number in numbers { number == order[(place + slot).floor_mod(order.size)] }
+}
+
+proof fn rounds_to(x: F64, whole: Int) {
+  require -1000 <= whole < 1000, (x - F64(whole)).abs() < 0.49
+  claim x.round().to_int() == whole
+
+  prove -2000.0 <= x <= 2000.0
 }
