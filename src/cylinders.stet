@@ -1,7 +1,9 @@
 // Assigns the firings to the cylinders, and says how each cylinder is doing.
+part lemmas/cylinders
+
 import math
 import ./filters { high_median }
-import ./firings { Doubt, Firings }
+import ./firings { Doubt, Firing, Firings }
 
 // A verdict needs this many judged firings of every cylinder.
 pub const min_judged = 20
@@ -14,13 +16,18 @@ const steady_miss_percent = 90
 
 pub const band_rpm = 100
 
+// No coast covers this speed, since each of its teeth takes at least a microsecond.
+const max_rpm = 1_000_000_000
+
 // What some firings of one cylinder add up to.
 pub type Totals {
   unjudged: List<Size> = List.filled(Doubt.all.size, 0),
-  bands: List<Band> = [],  // From slow to fast.
+  bands: List<Band> = [],
   fired_strength: F64 = 0.0,
   missed_strength: F64 = 0.0,
 }
+  claim @unjudged.size == Doubt.all.size
+  claim is_rising(@bands)
 
 pub fn Totals.new() -> Totals { Totals {} }
 
@@ -33,16 +40,27 @@ fn Totals.missed(self) -> Size { @bands.sum(band => band.missed) }
 pub fn Totals.firings(self) -> Size { @judged() + @unjudged.sum() }
 
 pub fn Totals.add(edit self, other: Totals) {
-  for i, count in other.unjudged { @unjudged[i] += count }
-  for band in other.bands { @add_band(band) }
+  claim @joins(old self, other)
+
+  for i, count in other.unjudged {
+    invariant @unjudged.sum() == (old @unjudged).sum() + other.unjudged[..i].sum()
+
+    @unjudged[i] += count
+  }
+
+  for i, band in other.bands {
+    invariant is_sum_of(@bands, old @bands, other.bands[..i])
+
+    @add_band(band)
+  }
+
   @fired_strength += other.fired_strength
   @missed_strength += other.missed_strength
 }
 
 fn Totals.add_band(edit self, band: Band) {
-  // No miss is lost or counted twice.
-  tested claim @missed() == (old self).missed() + band.missed
-  tested claim @judged() == (old self).judged() + band.judged
+  // No miss is lost, counted twice or moved to another speed.
+  claim is_sum_of(@bands, old @bands, [band])
 
   if band.judged == 0 and band.missed == 0 { return }
   at = @bands.partition_point(slower => slower.from_rpm < band.from_rpm)
@@ -58,9 +76,11 @@ fn Totals.add_band(edit self, band: Band) {
 pub fn assign(firings: Firings, first_cycle: Size, cycles: Size, cylinders: Size) -> List<Totals> {
   require (first_cycle + cycles) * cylinders <= firings.size()
 
-  // Each cylinder gets a firing from every cycle, and there are no others.
+  // Each cylinder gets the firing at its own place in every cycle, and no others.
   claim result.size == cylinders
-  tested claim every own in result { own.firings() == cycles }
+  claim every slot, totals in result {
+    totals.counts(firings.spaced(first_cycle * cylinders + slot, cycles, cylinders))
+  }
 
   List.filled_by(
     cylinders,
@@ -70,19 +90,35 @@ pub fn assign(firings: Firings, first_cycle: Size, cycles: Size, cylinders: Size
 
 // The speed seldom leaves its band, so that's counted apart until it does.
 fn add_up(firings: Firings, first: Size, count: Size, step: Size) -> Totals {
-  var totals = Totals(), band = Band { from_rpm: 0 }, low = 0.0, high = 0.0
+  claim result.counts(firings.spaced(first, count, step))
+
+  var totals = Totals(), band = Band { from_rpm: 0 }, low = 0.0, high = F64(band_rpm - 1)
   var fired_strength = 0.0, missed_strength = 0.0
   for i in 0..count {
+    spec own = firings.spaced(first, i, step)
+
+    invariant are_bands_of(totals.bands + [band], own)
+    invariant totals.unjudged.sum() + own.count(firing => is_judged(firing)) == own.size
+    invariant every code, total in totals.unjudged {
+      total == own.count(firing => has_doubt(firing, code))
+    }
+
+    invariant 0 <= band.from_rpm <= max_rpm and band.from_rpm % band_rpm == 0
+    invariant identical(low, F64(band.from_rpm))
+      and identical(high, F64(band.from_rpm + band_rpm - 1))
+
     firing = firings.at(first + i * step)
+    prove identical(firings.spaced(first, i + 1, step), own + [firing])
     match firing.reading {
       :unjudged(doubt) => totals.unjudged[Int(doubt)] += 1
       :strength(strength) => {
-        if not (low <= F64(firing.rpm) < high) {
+        if not (low <= F64(firing.rpm) <= high) {
           totals.add_band(band)
           band = band_of(firing.rpm)
-          (low, high) = (F64(band.from_rpm) - 0.5, F64(band.from_rpm + band_rpm) - 0.5)
+          (low, high) = (F64(band.from_rpm), F64(band.from_rpm + band_rpm - 1))
         }
 
+        prove band_has(band.from_rpm, firing.rpm) by { stays_in_band(band.from_rpm, firing.rpm) }
         band.judged += 1
         if firing.is_missed() {
           band.missed += 1
@@ -99,7 +135,9 @@ fn add_up(firings: Firings, first: Size, count: Size, step: Size) -> Totals {
 }
 
 fn band_of(rpm: F32) -> Band {
-  whole = F64(rpm).round().to_int() else panic("the speed is finite")
+  claim band_has(result.from_rpm, rpm)
+
+  whole = F64(rpm).round().to_int(0, max_rpm) else panic("the coast covers a judged speed")
   Band { from_rpm: whole - whole.floor_mod(band_rpm) }
 }
 
@@ -119,7 +157,9 @@ pub data Band { from_rpm: Int, judged: Size = 0, missed: Size = 0 }
 
 // Returns none if some cylinder has too few firings that could be judged.
 pub fn assess(assigned: [Totals]) -> List<Health>? {
-  claim if result is some(healths) { healths.size == assigned.size }
+  claim if result is some(healths) {
+    healths.size == assigned.size and every slot, health in healths { health.shows(assigned[slot]) }
+  }
 
   if assigned.any(own => own.judged() < min_judged) { return none }
   means = assigned.map(own => mean(own.fired_strength + own.missed_strength, own.judged()))
@@ -149,4 +189,109 @@ fn verdict(own: Totals, typical: F32) -> Verdict {
   if 100 * missed >= steady_miss_percent * judged { return :misses_steadily }
   if mean(own.fired_strength, judged - missed) < weak_strength * typical { return :steadily_weak }
   if missed > 0 { :misses_occasionally } else { :healthy }
+}
+
+// Whether each of these firings is counted once, by its speed or its doubt, and no others are.
+pub spec fn Totals.counts(self, own: [Firing]) -> Bool {
+  opaque
+
+  are_bands_of(@bands, own)
+    and @unjudged.sum() + own.count(firing => is_judged(firing)) == own.size
+    and every i, count in @unjudged { count == own.count(firing => has_doubt(firing, i)) }
+}
+
+spec fn are_bands_of(bands: [Band], own: [Firing]) -> Bool {
+  judged_in(bands) == own.count(firing => is_judged(firing))
+    and missed_in(bands) == own.count(firing => firing.is_missed())
+    and every from_rpm: Int {
+      judged_at(bands, from_rpm) == own.count(firing => is_in_band(firing, from_rpm))
+        and missed_at(bands, from_rpm) == own.count(firing => is_miss_in_band(firing, from_rpm))
+    }
+}
+
+spec fn is_judged(firing: Firing) -> Bool { firing.reading is :strength(_) }
+
+spec fn has_doubt(firing: Firing, code: Int) -> Bool {
+  firing.reading is :unjudged(doubt) and Int(doubt) == code
+}
+
+spec fn is_in_band(firing: Firing, from_rpm: Int) -> Bool {
+  is_judged(firing) and band_has(from_rpm, firing.rpm)
+}
+
+spec fn is_miss_in_band(firing: Firing, from_rpm: Int) -> Bool {
+  firing.is_missed() and band_has(from_rpm, firing.rpm)
+}
+
+spec fn band_has(from_rpm: Int, rpm: F32) -> Bool {
+  F64(rpm).round().to_int() is some(whole) and from_rpm == whole / 100 * 100
+}
+
+spec fn judged_in(bands: [Band]) -> Int { bands.sum(band => band.judged) }
+
+spec fn missed_in(bands: [Band]) -> Int { bands.sum(band => band.missed) }
+
+spec fn judged_at(bands: [Band], from_rpm: Int) -> Int {
+  bands.sum(band => if band.from_rpm == from_rpm { band.judged } else { 0 })
+}
+
+spec fn missed_at(bands: [Band], from_rpm: Int) -> Int {
+  bands.sum(band => if band.from_rpm == from_rpm { band.missed } else { 0 })
+}
+
+spec fn is_rising(bands: [Band]) -> Bool {
+  every j in 0..bands.size {
+    every i in 0..j { bands[i].from_rpm < bands[j].from_rpm }
+  }
+}
+
+// Whether the bands have all the firings of the two others, each at the same speed.
+spec fn is_sum_of(bands: [Band], first: [Band], second: [Band]) -> Bool {
+  judged_in(bands) == judged_in(first) + judged_in(second)
+    and missed_in(bands) == missed_in(first) + missed_in(second)
+    and every from_rpm: Int {
+      judged_at(bands, from_rpm) == judged_at(first, from_rpm) + judged_at(second, from_rpm)
+        and missed_at(bands, from_rpm) == missed_at(first, from_rpm) + missed_at(second, from_rpm)
+    }
+}
+
+pub spec fn Totals.joins(self, first: Totals, second: Totals) -> Bool {
+  opaque
+
+  is_sum_of(@bands, first.bands, second.bands)
+    and @unjudged.sum() == first.unjudged.sum() + second.unjudged.sum()
+    and first.unjudged.size == @unjudged.size
+    and second.unjudged.size == @unjudged.size
+    and every i, count in @unjudged { count == first.unjudged[i] + second.unjudged[i] }
+}
+
+pub spec fn Health.shows(self, totals: Totals) -> Bool {
+  @bands == totals.bands
+    and @judged == judged_in(@bands)
+    and @missed == missed_in(@bands)
+    and is_rising(@bands)
+    and @has_fair_verdict()
+}
+
+// A cylinder that missed is never ok, and one that didn't is never said to miss.
+pub spec fn Health.has_fair_verdict(self) -> Bool {
+  @judged >= 20 and match @verdict {
+    :healthy => @missed == 0
+    :misses_occasionally => 0 < 10 * @missed < 9 * @judged
+    :steadily_weak => 10 * @missed < 9 * @judged
+    :misses_steadily => 10 * @missed >= 9 * @judged
+  }
+}
+
+// Whether it has just the misses among these firings, each in the one band of its own speed.
+pub spec fn Health.describes(self, own: [Firing]) -> Bool {
+  @judged == own.count(firing => is_judged(firing))
+    and @missed == own.count(firing => firing.is_missed())
+    and judged_in(@bands) == @judged
+    and missed_in(@bands) == @missed
+    and is_rising(@bands)
+    and every band in @bands {
+      band.judged == own.count(firing => is_in_band(firing, band.from_rpm))
+        and band.missed == own.count(firing => is_miss_in_band(firing, band.from_rpm))
+    }
 }

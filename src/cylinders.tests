@@ -104,3 +104,9 @@ test "firings add up as they do one by one, in any two parts" (seed: u32, count:
   totals.add(totals_of(own[split..]))
   expect totals == plain_totals(own)
 }
+
+test "a miss at the edge of a band goes by its rounded speed, whichever band came before" {
+  (rpm, from_rpm) = each((F32(1499.49), 1400), (F32(1499.5), 1500), (F32(0.2), 0), (F32(99.5), 100))
+  totals = totals_of(fired(1, 1.0, each(F32(50), F32(1450), F32(1550))) + fired(1, 0.0, rpm))
+  expect totals.bands.filter(band => band.missed > 0).map(band => band.from_rpm) == [from_rpm]
+}

@@ -53,7 +53,31 @@ pub data Firings { rpms: List<F32>, doubts: List<u8>, strengths: List<F32> }
 
 pub fn Firings.size(self) -> Size { @rpms.size }
 
+// Some firings that come `step` apart.
+pub spec fn Firings.spaced(self, first: Int, count: Int, step: Int) -> [Firing] {
+  claim result.size == max(count, 0)
+
+  if count <= 0 {
+    []
+  } else {
+    @spaced(first, count - 1, step) + [@firing(first + (count - 1) * step)]
+  }
+}
+
+// What `at` returns, with a value even where that would panic.
+spec fn Firings.firing(self, i: Int) -> Firing {
+  Firing {
+    rpm: @rpms.get(i) else 0.0,
+    reading: match Doubt.all.get(@doubts.get(i) else 0) {
+      some(doubt) => :unjudged(doubt)
+      none => :strength(@strengths.get(i) else 0.0)
+    },
+  }
+}
+
 pub inline fn Firings.at(self, i: Int) -> Firing {
+  claim identical(result, @firing(i))
+
   doubt = @doubts[i]
   Firing {
     rpm: @rpms[i],

@@ -1,0 +1,35 @@
+part of cylinders
+
+pub proof fn joining_counts_both(
+  both: Totals,
+  first: Totals,
+  second: Totals,
+  earlier: [Firing],
+  later: [Firing],
+) {
+  require both.joins(first, second), first.counts(earlier), second.counts(later)
+  claim both.counts(earlier + later)
+}
+
+proof fn stays_in_band(from_rpm: Int, rpm: F32) {
+  require 0 <= from_rpm <= max_rpm, from_rpm % band_rpm == 0
+  claim if F64(from_rpm) <= F64(rpm) <= F64(from_rpm + band_rpm - 1) { band_has(from_rpm, rpm) }
+}
+
+pub proof fn health_describes_firings(health: Health, totals: Totals, own: [Firing]) {
+  require health.shows(totals), totals.counts(own)
+  claim health.describes(own)
+
+  prove every at, band in health.bands {
+    judged_at(health.bands, band.from_rpm) == band.judged
+      and missed_at(health.bands, band.from_rpm) == band.missed
+  } by {
+    band_is_alone(health.bands, at)
+  }
+}
+
+proof fn band_is_alone(bands: [Band], at: Int) {
+  require is_rising(bands), 0 <= at < bands.size
+  claim judged_at(bands, bands[at].from_rpm) == bands[at].judged
+  claim missed_at(bands, bands[at].from_rpm) == bands[at].missed
+}
