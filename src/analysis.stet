@@ -1,7 +1,7 @@
 // Takes two recordings through each stage, from tooth times to findings.
 import cores
 import ./calibration { Calibration }
-import ./cycles { Cycles }
+import ./cycles { Cycles, cuts_between }
 import ./cylinders { Health, Totals }
 import ./engine { FiringOrder, Layout }
 import ./firings { Doubt }
@@ -45,6 +45,12 @@ fn find_cycles(log: Log) -> Cycles {
 pub fn analyze(run: Log, coast: Coast, setup: Setup, batch_teeth: Size = 120_000) -> Findings {
   // Without the cycle marker, no cylinder is named.
   claim if succeeds and not run.has_marker() { result.naming is :no_marker }
+
+  // From each marker to the next is a cycle. Those with a wrong tooth count or a jump are discarded
+  // and counted, and all the others are kept.
+  claim if succeeds and run.has_marker() {
+    result.cycles.sorts(cuts_between(run.cutter.markers, run.cutter.jumps), run.cutter.cycle_teeth)
+  }
 
   // Each valid cycle has a firing for each cylinder. This rests on the check below.
   claim if succeeds {

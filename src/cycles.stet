@@ -1,6 +1,9 @@
 // Cuts a recording into cycles, and discards the ones that can't be trusted.
+part lemmas/cycles
+
 import masks
 import ./filters { larger, smaller }
+import ./recording { is_in_order, shifted }
 
 // A lost tooth doubles a time, and a false one leaves at most half of it. No engine changes its
 // speed by anything like that in one tooth.
@@ -24,13 +27,25 @@ pub data Cycles {
 }
 
 inline fn Cycles.add(edit self, span: Span, cycle_teeth: Size, has_sound_times: Bool) {
+  require cycle_teeth > 0
+  proved require @is_whole(cycle_teeth)
+
+  claim @is_whole(cycle_teeth)
+  claim @follows(old self, Cut { start: span.start, end: span.end, has_sound_times }, cycle_teeth)
+
   if span.end - span.start != cycle_teeth {
     @wrong_count += 1
   } else if has_sound_times {
     @valid += 1
     if @stretches.last()?.end == span.start {
+      spec last = @stretches[@stretches.size - 1]
+      spec earlier = @stretches[..@stretches.size - 1]
+      prove @stretches == earlier + [last]
+      proof one_cycle_longer(last, Span { ..last, end: span.end }, cycle_teeth)
       @stretches[@stretches.size - 1].end = span.end
+      prove @stretches == earlier + [Span { ..last, end: span.end }]
     } else {
+      prove span.starts(cycle_teeth) == [span.start]
       @stretches.push(span)
     }
   } else {
@@ -52,59 +67,87 @@ pub fn Cycles.spans(self, cycle_teeth: Size) -> List<Span> {
 
 // Cuts a recording at its markers as it's read, without keeping them.
 pub type Cutter {
-  cycle_teeth: Size,
+  pub readonly cycle_teeth: Size,
   pub readonly cycles: Cycles = Cycles {},
   pub readonly last_marker: Size? = none,
   last_jump: Size = 0,
+  pub readonly markers: ProofOnly<List<Size>> = proof_only([]),
+  pub readonly jumps: ProofOnly<List<Size>> = proof_only([]),
 }
+  claim @cycle_teeth > 0 and @cycles.is_whole(@cycle_teeth)
+  // From each marker to the next is a cycle, which is either kept or counted as discarded.
+  claim @cycles.sorts(cuts_between(@markers, @jumps), @cycle_teeth) and @cycles.uncounted == 0
+  claim @last_marker == @markers.last()
+  claim (every jump in @jumps { jump <= @last_jump })
+    and (@last_jump == 0 or @jumps.has(@last_jump))
 
-pub fn Cutter.new(cycle_teeth: Size) -> Cutter { Cutter { cycle_teeth } }
+pub fn Cutter.new(cycle_teeth: Size) -> Cutter {
+  require cycle_teeth > 0
+
+  Cutter { cycle_teeth }
+}
 
 // Takes the next part of the recording. Its markers and its jumps are counted from `offset`.
 pub fn Cutter.add(edit self, offset: Size, markers: [Size], jumps: [Size]) {
+  proved require @is_before(offset), is_in_order(markers), is_in_order(jumps)
+
+  claim @markers == old @markers + shifted(markers, offset)
+  claim @jumps == old @jumps + shifted(jumps, offset)
+
   var passed: Size = 0
-  for marker in markers {
+  for i, marker in markers {
+    invariant passed <= jumps.size
+    invariant @markers == old @markers + shifted(markers[..i], offset)
+    invariant @jumps == old @jumps + shifted(jumps[..passed], offset)
+    invariant if passed > 0 { i > 0 and jumps[passed - 1] < markers[i - 1] }
+    invariant if i > 0 and passed < jumps.size { markers[i - 1] <= jumps[passed] }
+
     while passed < jumps.size and jumps[passed] < marker {
-      @last_jump = offset + jumps[passed]
+      invariant passed <= jumps.size
+      invariant @jumps == old @jumps + shifted(jumps[..passed], offset)
+      invariant if passed > 0 { jumps[passed - 1] < marker }
+      invariant if i > 0 and passed < jumps.size { markers[i - 1] <= jumps[passed] }
+
+      @add_jump(offset + jumps[passed])
       passed += 1
     }
 
     @add_marker(offset + marker)
   }
 
-  if jumps.last() is some(jump) { @last_jump = offset + jump }
+  for i in passed..jumps.size {
+    invariant @jumps == old @jumps + shifted(jumps[..i], offset)
+
+    @add_jump(offset + jumps[i])
+  }
+}
+
+inline fn Cutter.add_jump(edit self, at: Size) {
+  proved require (every marker in @markers { marker <= at }), every jump in @jumps { jump <= at }
+
+  claim @jumps == old @jumps + [at] and @markers == old @markers
+
+  proof later_jump_spoils_nothing(@markers, @jumps, at)
+  @last_jump = at
+  @jumps = proof_only(@jumps + [at])
 }
 
 inline fn Cutter.add_marker(edit self, end: Size) {
-  spec before = old @cycles
-  spec has_right_count = old @last_marker == end - old @cycle_teeth
-  spec cycles_ended = Int(old @last_marker is not none)
+  proved require every jump in @jumps { jump < end }
 
-  // Every cycle with the wrong tooth count is counted.
-  claim @cycles.wrong_count == before.wrong_count + if has_right_count { 0 } else { cycles_ended }
-
-  // A cycle that's kept runs from one marker to the next, and has the right count.
-  claim @last_marker == end
-  claim if @cycles.valid == before.valid {
-    @cycles.stretches == before.stretches
-  } else {
-    has_right_count
-      and @cycles.stretches.last()?.end == end
-      and teeth_in(@cycles.stretches) == teeth_in(before.stretches) + @cycle_teeth
-  }
-
-  // No cycle goes missing.
-  claim @cycles.valid + @cycles.wrong_count + @cycles.irregular
-    == before.valid + before.wrong_count + before.irregular + cycles_ended
+  claim @markers == old @markers + [end] and @jumps == old @jumps
 
   if @last_marker is some(start) {
+    spec cut = Cut { start, end, has_sound_times: @last_jump <= start }
+    prove cut == cut_at(start, end, @jumps)
+    proof marker_ends_a_cut(@markers, @jumps, end)
     @cycles.add(Span { start, end }, @cycle_teeth, @last_jump <= start)
+    proof sorts_one_more(old @cycles, @cycles, cuts_between(@markers, @jumps), cut, @cycle_teeth)
   }
 
   @last_marker = end
+  @markers = proof_only(@markers + [end])
 }
-
-spec fn teeth_in(spans: [Span]) -> Int { spans.sum(span => span.end - span.start) }
 
 inline fn can_follow(previous: F32, time: F32) -> Bool {
   (previous >= min_micros)
@@ -117,11 +160,19 @@ const search_size = 128
 
 // Returns the position of each time that can't follow the one before it.
 pub simd fn find_jumps(times: [F32]) -> List<Size> {
+  claim is_in_order(result)
+  claim every at in result { is_jump(times, at) }
+
   var jumps = List<Size>()
   for start in 1..times.size by search_size {
+    invariant is_in_order(jumps) and every at in jumps { at < start and is_jump(times, at) }
+
     near = times[start - 1..].first_items(search_size + 1)
     if near.size > search_size and is_all_smooth(near) { continue }
     for i in 1..near.size {
+      invariant is_in_order(jumps)
+        and every at in jumps { at < start - 1 + i and is_jump(times, at) }
+
       if not can_follow(near[i - 1], near[i]) { jumps.push(start - 1 + i) }
     }
   }
@@ -178,11 +229,15 @@ pub fn cut_unmarked(times: [F32], cycle_teeth: Size) -> Cycles {
 
 // Returns the cycles from `start` until the count is lost, and where that is.
 fn count_section(times: [F32], start: Size, cycle_teeth: Size) -> (Cycles, Size) {
-  claim result.1 > start
+  require cycle_teeth > 0
+
+  claim result.1 > start and result.0.is_whole(cycle_teeth)
 
   var cycles = Cycles {}, cycle_start = start, teeth = 0, is_spoiled = false
   var at = start, pace = times[start]
   while at < times.size {
+    invariant cycles.is_whole(cycle_teeth)
+
     // Take one ordinary time, and any glitch after it. The pace is smoothed because that time could
     // be the larger part of a split one.
     pace += (times[at] - pace) / 4.0
@@ -206,4 +261,70 @@ fn count_section(times: [F32], start: Size, cycle_teeth: Size) -> (Cycles, Size)
   }
 
   (cycles, at)
+}
+
+// Some times that ought to be a cycle.
+pub spec data Cut { start: Int, end: Int, has_sound_times: Bool }
+
+spec fn Cut.teeth(self) -> Int { @end - @start }
+
+// A jump at a marker lies between two cycles, and spoils neither.
+spec fn cut_at(start: Int, end: Int, jumps: [Int]) -> Cut {
+  Cut { start, end, has_sound_times: not any jump in jumps { start < jump < end } }
+}
+
+pub spec fn cuts_between(markers: [Int], jumps: [Int]) -> [Cut] {
+  range_list(1, markers.size).map(i => cut_at(markers[i - 1], markers[i], jumps))
+}
+
+// Whether it keeps just the sound cuts with the right count, and counts each of the others once.
+pub spec fn Cycles.sorts(self, cuts: [Cut], teeth: Int) -> Bool {
+  @starts(teeth)
+      == cuts.filter(cut => cut.teeth() == teeth and cut.has_sound_times).map(cut => cut.start)
+    and @wrong_count == cuts.count(cut => cut.teeth() != teeth)
+    and @irregular == cuts.count(cut => cut.teeth() == teeth and not cut.has_sound_times)
+    and @valid + @wrong_count + @irregular == cuts.size
+}
+
+spec fn Cycles.follows(self, before: Cycles, cut: Cut, teeth: Int) -> Bool {
+  is_kept = cut.teeth() == teeth and cut.has_sound_times
+  @starts(teeth)
+      == (if is_kept { before.starts(teeth) + [cut.start] } else { before.starts(teeth) })
+    and @valid == before.valid + Int(is_kept)
+    and @wrong_count == before.wrong_count + Int(cut.teeth() != teeth)
+    and @irregular == before.irregular + Int(cut.teeth() == teeth and not is_kept)
+    and @uncounted == before.uncounted
+}
+
+// Where each valid cycle begins.
+pub spec fn Cycles.starts(self, teeth: Int) -> [Int] { starts_in(@stretches, teeth) }
+
+pub spec fn starts_in(stretches: [Span], teeth: Int) -> [Int] {
+  stretches.flat_map(stretch => stretch.starts(teeth))
+}
+
+pub spec fn Span.starts(self, teeth: Int) -> [Int] {
+  if teeth <= 0 { return [] }
+  range_list(0, (@end - @start) / teeth).map(cycle => @start + cycle * teeth)
+}
+
+// Whether the stretches are made of whole cycles, and have as many as are said to be valid.
+pub spec fn Cycles.is_whole(self, teeth: Int) -> Bool {
+  teeth > 0 and @starts(teeth).size == @valid and every stretch in @stretches {
+    stretch.start < stretch.end and (stretch.end - stretch.start) % teeth == 0
+  }
+}
+
+// Whether the part of the recording from `offset` on can come next.
+pub spec fn Cutter.is_before(self, offset: Int) -> Bool {
+  (every marker in @markers { marker <= offset }) and every jump in @jumps { jump < offset }
+}
+
+// Whether this time and the one before it differ by a ratio of 1.5, or either is under 1 µs.
+pub spec fn is_jump(times: [F32], at: Int) -> Bool {
+  0 < at < times.size
+    and not (times[at - 1] >= 1.0
+      and times[at] >= 1.0
+      and times[at] < 1.5 * times[at - 1]
+      and times[at - 1] < 1.5 * times[at])
 }

@@ -1,11 +1,15 @@
 // Fills in the teeth that a wheel such as a 60-2 leaves out, so that later stages see a whole
 // wheel.
+part lemmas/gaps
+
 import masks
 import ./engine { Wheel }
+import ./recording { is_in_order }
 import ./rows { lanes }
 
 // The gaps among some logged times.
 pub type Gaps { wheel: Wheel, runs: List<Run> = [] }
+  claim is_in_order(@places())
 
 // Gaps that come a turn apart.
 type Run { first: Size, count: Size }
@@ -15,27 +19,41 @@ pub fn reach(wheel: Wheel) -> Size { wheel.logged_teeth() + 1 }
 
 // Looks at the times from `start` to `end`, and counts the gaps' positions from `start`.
 pub simd fn Gaps.find(times: [F32], start: Size, end: Size, wheel: Wheel) -> Gaps {
-  var gaps = Gaps { wheel }
-  if wheel.missing == 0 { return gaps }
-  var run = Run { first: 0, count: 0 }, due = -1
+  if wheel.missing == 0 { return Gaps { wheel } }
+  var runs = List<Run>(), run = Run { first: 0, count: 0 }, due = -1
+  spec turn = wheel.logged_teeth()
+  spec var found = List<Int>()
   for from in start..end by 64 {
+    invariant found == places_of(runs, turn) + run.places(turn)
+    invariant is_in_order(found) and every place in found { start + place <= from }
+    invariant due == -1 or due == start + run.first + run.count * turn
+
     var long = find_long(times, from, end, wheel)
     while long != 0 {
+      invariant found == places_of(runs, turn) + run.places(turn)
+      invariant is_in_order(found)
+      invariant every place in found {
+        start + place <= from + if long == 0 { 64 } else { masks.first_set_bit(long) }
+      }
+
+      invariant due == -1 or due == start + run.first + run.count * turn
+
       at = from + masks.first_set_bit(long)
       long = masks.clear_first_set_bit(long)
       if at != due {
         if not is_gap(times, at, wheel) { continue }
-        if run.count > 0 { gaps.runs.push(run) }
+        if run.count > 0 { runs.push(run) }
         run = Run { first: at - start, count: 0 }
       }
 
       run.count += 1
+      spec found += [at - start]
       due = at + wheel.logged_teeth()
     }
   }
 
-  if run.count > 0 { gaps.runs.push(run) }
-  gaps
+  if run.count > 0 { runs.push(run) }
+  Gaps { wheel, runs }
 }
 
 // Returns a bit for each of the next 64 times that's as long as a gap.
@@ -62,7 +80,12 @@ inline fn find_long(times: [F32], from: Size, end: Size, wheel: Wheel) -> u64 {
 }
 
 // How many more times there are once the gaps are filled.
-pub fn Gaps.added(self) -> Size { @runs.sum(run => run.count) * @wheel.missing }
+pub fn Gaps.added(self) -> Size {
+  claim result == @teeth_missing()
+
+  proof a_place_for_each(@runs, @wheel.logged_teeth())
+  @runs.sum(run => run.count) * @wheel.missing
+}
 
 // Writes the time of each logged item, with each gap's shared out among its teeth.
 pub simd fn Gaps.fill<T: Plain>(self, logged: [T], edit filled: [F32], time: fn(T) -> F32) {
@@ -110,16 +133,39 @@ inline fn convert_row<T: Plain>(logged: [T], at: Size, edit times: [F32], time: 
 
 // Moves some rising positions among the logged times to where they are among the filled ones.
 pub fn Gaps.move(self, edit positions: [Size]) {
+  proved require is_in_order(positions)
+
+  // Every marker is kept, and moves by just the teeth that are filled in before it.
+  claim positions == @all_moved(old positions)
+
   var at: Size = 0, added: Size = 0
-  for run in @runs {
+  spec var passed = 0
+  for number, run in @runs {
+    invariant passed == places_of(@runs[..number], @wheel.logged_teeth()).size
+    invariant added == passed * @wheel.missing and @has_moved(old positions, positions, at, passed)
+
     for turn in 0..run.count {
+      invariant passed == places_of(@runs[..number], @wheel.logged_teeth()).size + turn
+      invariant added == passed * @wheel.missing
+        and @has_moved(old positions, positions, at, passed)
+
+      proof place_in_run(@runs, @wheel.logged_teeth(), number, turn)
       while at < positions.size and positions[at] <= run.first + turn * @wheel.logged_teeth() {
+        invariant @has_moved(old positions, positions, at, passed)
+
+        proof count_below(@places(), passed, positions[at])
         positions[at] += added
         at += 1
       }
 
       added += @wheel.missing
+      spec passed += 1
     }
+  }
+
+  prove passed == @places().size
+  prove every i in at..positions.size { @moved(positions[i]) == positions[i] + added } by {
+    count_below(@places(), passed, positions[i])
   }
 
   for edit position in positions[at..] { position += added }
@@ -147,4 +193,32 @@ inline fn is_long(times: [F32], at: Int, wheel: Wheel) -> Bool {
 inline fn gap_limits(neighbor: F32, wheel: Wheel) -> (F32, F32) {
   gap = neighbor * F32(wheel.missing + 1)
   (0.75 * gap, 1.25 * gap)
+}
+
+// Which of the logged times are gaps.
+spec fn Gaps.places(self) -> [Int] { places_of(@runs, @wheel.logged_teeth()) }
+
+spec fn places_of(runs: [Run], turn: Int) -> [Int] { runs.flat_map(run => run.places(turn)) }
+
+spec fn Run.places(self, turn: Int) -> [Int] { range_list(0, @count).map(i => @first + i * turn) }
+
+pub spec fn Gaps.teeth_missing(self) -> Int { @places().size * @wheel.missing }
+
+pub spec fn Gaps.moved(self, position: Int) -> Int {
+  position + @places().count(place => place < position) * @wheel.missing
+}
+
+pub spec fn Gaps.all_moved(self, positions: [Int]) -> [Int] {
+  positions.map(position => @moved(position))
+}
+
+// Whether the positions before `at` have been moved, and the rest lie beyond `passed` gaps.
+spec fn Gaps.has_moved(self, before: [Int], now: [Int], at: Int, passed: Int) -> Bool {
+  now.size == before.size
+    and 0 <= at <= now.size
+    and 0 <= passed <= @places().size
+    and (every i in 0..at { now[i] == @moved(before[i]) })
+    and every i in at..now.size {
+      now[i] == before[i] and (passed == 0 or @places()[passed - 1] < now[i])
+    }
 }

@@ -4,7 +4,7 @@ import ./cycles { Cutter, Cycles, cut_unmarked, find_jumps }
 import ./engine { Wheel }
 import ./gaps { Gaps }
 import ./packing { Packed, Scratch }
-import ./recording { Recording }
+import ./recording { Recording, is_in_order }
 
 // `start` and `size` count filled times.
 type Block { start: Size = 0, size: Size, logged: Packed, gaps: Gaps }
@@ -16,13 +16,13 @@ fn Block.unpack(self, edit times: [F32], edit scratch: Scratch) {
 
 // A block that isn't in a log yet, and what the cutter needs to know of it.
 pub type NewBlock { block: Block, markers: List<Size>, jumps: List<Size> }
+  claim is_in_order(@markers) and every marker in @markers { marker <= @block.size }
+  claim is_in_order(@jumps) and every jump in @jumps { jump < @block.size }
 
-pub type Log { cycle_teeth: Size, size: Size = 0, blocks: List<Block> = [], cutter: Cutter }
+pub type Log { size: Size = 0, blocks: List<Block> = [], pub readonly cutter: Cutter }
+  claim @cutter.is_before(@size)
 
-pub fn Log.new(wheel: Wheel) -> Log {
-  cycle_teeth = 2 * Int(wheel.teeth)
-  Log { cycle_teeth, cutter: Cutter(cycle_teeth) }
-}
+pub fn Log.new(wheel: Wheel) -> Log { Log { cutter: Cutter(2 * Int(wheel.teeth)) } }
 
 pub fn Log.add(edit self, take blocks: List<NewBlock>) {
   for new in take blocks {
@@ -36,7 +36,7 @@ pub fn Log.add(edit self, take blocks: List<NewBlock>) {
 pub fn Log.has_marker(self) -> Bool { @cutter.last_marker is not none }
 
 pub fn Log.cycles(self) -> Cycles {
-  if @has_marker() { @cutter.cycles } else { cut_unmarked(@times(), @cycle_teeth) }
+  if @has_marker() { @cutter.cycles } else { cut_unmarked(@times(), @cutter.cycle_teeth) }
 }
 
 // Unpacks the whole log.
@@ -147,6 +147,9 @@ pub fn Packer.finish(take self) -> List<NewBlock> {
 }
 
 fn Packer.add_block(edit self, end: Size, markers_end: Size) {
+  proved require markers_end <= @recent.markers.size
+  proved require every marker in @recent.markers[..markers_end] { marker <= end }
+
   (times, start) = (@recent.times[..], @done)
   found = Gaps.find(times, start, end, @wheel)
   size = end - start + found.added()
@@ -161,7 +164,13 @@ fn Packer.add_block(edit self, end: Size, markers_end: Size) {
   markers_start = @recent.markers.partition_point(marker => marker < start)
   var markers: List<Size> =
     @recent.markers[markers_start..markers_end].map(marker => marker - start)
+  proof gaps.moving_keeps_order(found, markers)
+  prove every marker in markers { marker <= end - start }
   found.move(edit markers)
+  prove is_in_order(markers)
+  prove every marker in markers { marker <= size }
+  prove is_in_order(jumps)
+  prove every jump in jumps { jump < size }
 
   logged = Packed(times[start..end], 2 * @wheel.logged_teeth(), edit @scratch)
   block = Block { size, logged, gaps: found }

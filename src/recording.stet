@@ -9,7 +9,7 @@ pub type Recording {
   pub readonly markers: List<Size> = [],  // For each marker, how many times came before it.
 }
   claim every marker in @markers { marker <= @times.size }
-  claim every i in 1..@markers.size { @markers[i - 1] <= @markers[i] }
+  claim is_in_order(@markers)
 
 pub data BadLine { number: Int }
 
@@ -50,4 +50,14 @@ pub fn Recording.drop_first(edit self, count: Size) {
   @markers =
     @markers[@markers.partition_point(marker => marker < count)..].map(marker => marker - count)
   @times.remove_range(0, count)
+}
+
+pub spec fn is_in_order(positions: [Int]) -> Bool {
+  every j in 0..positions.size {
+    every i in 0..j { positions[i] <= positions[j] }
+  }
+}
+
+pub spec fn shifted(positions: [Int], distance: Int) -> [Int] {
+  positions.map(position => position + distance)
 }
