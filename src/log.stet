@@ -1,10 +1,12 @@
 // Holds a whole recording in packed blocks, from which any part's times can be had with the wheel's
 // gaps filled.
+part lemmas/log
+
 import ./cycles { Cutter, Cycles, cut_unmarked, find_jumps }
 import ./engine { Wheel }
 import ./gaps { Gaps }
 import ./packing { Packed, Scratch }
-import ./recording { Recording, is_in_order }
+import ./recording { Recording, count_at, is_in_order, shifted }
 
 // `start` and `size` count filled times.
 type Block { start: Size = 0, size: Size, logged: Packed, gaps: Gaps }
@@ -15,7 +17,15 @@ fn Block.unpack(self, edit times: [F32], edit scratch: Scratch) {
 }
 
 // A block that isn't in a log yet, and what the cutter needs to know of it.
-pub type NewBlock { block: Block, markers: List<Size>, jumps: List<Size> }
+pub type NewBlock {
+  block: Block,
+  markers: List<Size>,
+  jumps: List<Size>,
+  logged_markers: ProofOnly<List<Size>>,  // Where the markers were before the gaps were filled.
+}
+  claim every marker in @logged_markers { marker <= @block.logged.size }
+  claim @markers == @block.gaps.all_moved(@logged_markers)
+  claim @block.size == @block.logged.size + @block.gaps.teeth_missing()
   claim is_in_order(@markers) and every marker in @markers { marker <= @block.size }
   claim is_in_order(@jumps) and every jump in @jumps { jump < @block.size }
 
@@ -25,7 +35,18 @@ pub type Log { size: Size = 0, blocks: List<Block> = [], pub readonly cutter: Cu
 pub fn Log.new(wheel: Wheel) -> Log { Log { cutter: Cutter(2 * Int(wheel.teeth)) } }
 
 pub fn Log.add(edit self, take blocks: List<NewBlock>) {
-  for new in take blocks {
+  // Each marker and each jump reaches the cutter once, at its place in the whole recording.
+  claim @cutter.markers == old @cutter.markers + markers_in(old blocks, old @size)
+  claim @cutter.jumps == old @cutter.jumps + jumps_in(old blocks, old @size)
+  claim @size == old @size + filled_size(old blocks)
+
+  for i, new in take blocks {
+    spec added = (old blocks)[..i]
+
+    invariant @cutter.markers == old @cutter.markers + markers_in(added, old @size)
+    invariant @cutter.jumps == old @cutter.jumps + jumps_in(added, old @size)
+    invariant @size == old @size + filled_size(added) and @cutter.is_before(@size)
+
     @cutter.add(@size, new.markers, new.jumps)
     start = @size
     @size += new.block.size
@@ -96,59 +117,114 @@ pub type Packer {
   done: Size = 0,           // How many of the recent times are already in blocks.
   head: Recording? = none,  // The times around the start of the first block.
   wheel: Wheel,
+  is_later: Bool = false,
   blocks: List<NewBlock> = [],
   filled: List<F32> = [],
   scratch: Scratch = Scratch(),
 }
+  claim if @head is some(head) { head.times.size == 2 * reach(@wheel) }
+  claim if @is_later and @head is none { @done == reach(@wheel) and @blocks.is_empty() }
 
 pub fn Packer.new(wheel: Wheel) -> Packer { Packer { wheel } }
 
 // For a later part of a recording. It leaves its first few times to the packer that it will join.
 pub fn Packer.for_later_times(wheel: Wheel) -> Packer {
-  var packer = Packer(wheel)
-  packer.done = packer.reach()
-  packer
+  Packer { wheel, is_later: true, done: reach(wheel) }
 }
 
 // One more than a gap needs, to find a jump from the last time of the block before.
-fn Packer.reach(self) -> Size { gaps.reach(@wheel) + 1 }
+fn reach(wheel: Wheel) -> Size { gaps.reach(wheel) + 1 }
 
 // Makes a block, if it can have at least `min_size` times.
 pub fn Packer.pack(edit self, min_size: Size) {
-  end = @recent.times.size - @reach()
-  if end - @done < max(min_size, @reach()) { return }
-  if @head is none { @head = @recent.first(2 * @reach()) }
+  // No marker is lost, repeated or moved where a block ends.
+  claim @holds_same_as(old self)
+
+  end = @recent.times.size - reach(@wheel)
+  if end - @done < max(min_size, reach(@wheel)) { return }
+  if @head is none { @head = @recent.first(2 * reach(@wheel)) }
+  prove @holds_same_as(old self)
   @add_ready_block()
-  @recent.drop_first(end - @reach())
-  @done = @reach()
+  @recent.drop_first(end - reach(@wheel))
+  @done = reach(@wheel)
 }
 
 fn Packer.add_ready_block(edit self) {
-  end = @recent.times.size - @reach()
-  @add_block(end, @recent.markers.partition_point(marker => marker < end))
+  proved require not @is_later or @head is not none
+
+  claim @holds_same_as(old self) and @done == @recent.times.size - reach(@wheel)
+
+  @add_block(@recent.times.size - reach(@wheel), is_last: false)
 }
 
 // Packs the times where the two meet, and carries on from where the other got to.
 pub fn Packer.join(edit self, take later: Packer) {
+  require not @is_later, later.is_later, later.wheel == @wheel, @done <= @recent.times.size
+
+  // Nor where two parts of a file meet.
+  claim @size() == (old self).size() + (old later).size()
+  claim every at in 0..=@size() {
+    @markers_at(at) == (old self).markers_at(at) + (old later).markers_at(at - (old self).size())
+  }
+
   head = later.head else return @recent.append(later.recent)
+  spec before = (old self).size()
   @recent.append(head)
+  prove every at in 0..=@size() {
+    @markers_at(at) == (old self).markers_at(at) + head.markers_at(at - before)
+  }
+
   @add_ready_block()
+  prove logged_size(@blocks) == before + reach(@wheel)
+  prove every at in 0..=before + later.size() {
+    logged_markers_at(@blocks, at)
+      == (old self).markers_at(at)
+        + if at < logged_size(@blocks) { head.markers_at(at - before) } else { 0 }
+  }
+
+  proof joining_blocks(@blocks, later.blocks, before + later.size())
   @blocks.append(take later.blocks)
   @recent = take later.recent
   @done = later.done
 }
 
-pub fn Packer.take_blocks(edit self) -> List<NewBlock> { replace(edit @blocks, []) }
+pub fn Packer.take_blocks(edit self) -> List<NewBlock> {
+  require not @is_later
+
+  claim (old self).size() == logged_size(result) + @size()
+  claim every at in 0..=(old self).size() {
+    (old self).markers_at(at)
+      == logged_markers_at(result, at) + @markers_at(at - logged_size(result))
+  }
+
+  replace(edit @blocks, [])
+}
 
 // Returns the blocks that are left, at the end of the recording.
 pub fn Packer.finish(take self) -> List<NewBlock> {
-  @add_block(@recent.times.size, @recent.markers.size)
+  require not @is_later
+
+  // The blocks have every marker, even one after the last time.
+  claim logged_size(result) == (old self).size()
+  claim every at in 0..=(old self).size() {
+    logged_markers_at(result, at) == (old self).markers_at(at)
+  }
+
+  @add_block(@recent.times.size, is_last: true)
   @take_blocks()
 }
 
-fn Packer.add_block(edit self, end: Size, markers_end: Size) {
-  proved require markers_end <= @recent.markers.size
-  proved require every marker in @recent.markers[..markers_end] { marker <= end }
+// A marker at the very end is left for the next block, unless this is the last.
+fn Packer.add_block(edit self, end: Size, is_last: Bool) {
+  proved require not @is_later or @head is not none
+
+  claim @done == end and logged_size(@blocks) == logged_size(old @blocks) + end - old @done
+  claim @blocks.last() is some(new)
+    and identical(@blocks, old @blocks + [new])
+    and every at in 0..=end - old @done {
+      count_at(new.logged_markers, at)
+        == if old @done + at < end or is_last { @recent.markers_at(old @done + at) } else { 0 }
+    }
 
   (times, start) = (@recent.times[..], @done)
   found = Gaps.find(times, start, end, @wheel)
@@ -162,8 +238,18 @@ fn Packer.add_block(edit self, end: Size, markers_end: Size) {
   jumps: List<Size> = find_jumps(@filled[..lead + size]).map(jump => jump - lead)
 
   markers_start = @recent.markers.partition_point(marker => marker < start)
+  markers_end = @recent.markers.partition_point(marker => marker < end + Int(is_last))
+  proof recording.slice_keeps_counts(
+    @recent.markers,
+    markers_start,
+    markers_end,
+    start,
+    end + Int(is_last),
+  )
   var markers: List<Size> =
     @recent.markers[markers_start..markers_end].map(marker => marker - start)
+  prove markers == shifted(@recent.markers[markers_start..markers_end], -start)
+  logged_markers: ProofOnly<List<Size>> = proof_only(markers)
   proof gaps.moving_keeps_order(found, markers)
   prove every marker in markers { marker <= end - start }
   found.move(edit markers)
@@ -174,5 +260,51 @@ fn Packer.add_block(edit self, end: Size, markers_end: Size) {
 
   logged = Packed(times[start..end], 2 * @wheel.logged_teeth(), edit @scratch)
   block = Block { size, logged, gaps: found }
-  @blocks.push(NewBlock { block, markers, jumps })
+  @blocks.push(NewBlock { block, markers, jumps, logged_markers })
+  @done = end
+}
+
+// How many logged times it holds, in its blocks and on each side of them.
+pub spec fn Packer.size(self) -> Int {
+  @skipped() + logged_size(@blocks) + @recent.times.size - @done
+}
+
+// How many markers it holds just after that many of those times.
+pub spec fn Packer.markers_at(self, at: Int) -> Int {
+  if at < @skipped() { return (@head else @recent).markers_at(at) }
+  beyond = at - @skipped() - logged_size(@blocks)
+  logged_markers_at(@blocks, at - @skipped())
+    + if beyond >= 0 { @recent.markers_at(@done + beyond) } else { 0 }
+}
+
+pub spec fn Packer.holds_same_as(self, other: Packer) -> Bool {
+  @size() == other.size() and every at in 0..=@size() { @markers_at(at) == other.markers_at(at) }
+}
+
+spec fn Packer.skipped(self) -> Int {
+  if @is_later { reach(@wheel) } else { 0 }
+}
+
+spec fn logged_size(blocks: [NewBlock]) -> Int { blocks.sum(new => new.block.logged.size) }
+
+spec fn filled_size(blocks: [NewBlock]) -> Int { blocks.sum(new => new.block.size) }
+
+spec fn logged_markers_at(blocks: [NewBlock], at: Int) -> Int {
+  claim if at < 0 or at > logged_size(blocks) { result == 0 }
+
+  last = blocks.last() else return 0
+  earlier = blocks[..blocks.size - 1]
+  logged_markers_at(earlier, at) + count_at(last.logged_markers, at - logged_size(earlier))
+}
+
+spec fn markers_in(blocks: [NewBlock], start: Int) -> [Int] {
+  last = blocks.last() else return []
+  earlier = blocks[..blocks.size - 1]
+  markers_in(earlier, start) + shifted(last.markers, start + filled_size(earlier))
+}
+
+spec fn jumps_in(blocks: [NewBlock], start: Int) -> [Int] {
+  last = blocks.last() else return []
+  earlier = blocks[..blocks.size - 1]
+  jumps_in(earlier, start) + shifted(last.jumps, start + filled_size(earlier))
 }

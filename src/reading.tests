@@ -1,5 +1,6 @@
 import random
 import system { FakeDisk }
+import ./recording { Recording }
 import ./simulator { any_logged, log_of, log_text }
 
 with Fs, Disk, FileInfo, FileControl = FakeDisk.new()
@@ -30,4 +31,57 @@ test "the first bad line is the one that's reported" (seed: u32, before: u8, bet
   }
 
   expect number == Int(before) + 1
+}
+
+// Each logged time as the teeth that it stands for. This and the test below are written from the
+// rules, and share no code with the reader.
+fn plain_teeth(times: [F32], wheel: Wheel) -> List<List<F32>> {
+  (width, turn) = (Int(wheel.missing) + 1, Int(wheel.teeth - wheel.missing))
+  long = List.filled_by(times.size, at => {
+    gap = F32(width) * (times.get((at - 1).abs()) else 0.0)
+    0.75 * gap < times[at] < 1.25 * gap
+  })
+
+  List.filled_by(times.size, at => {
+    is_gap = long[at] and (long.get(at - turn) == true or long.get(at + turn) == true)
+    if is_gap { List.filled(width, times[at] / F32(width)) } else { [times[at]] }
+  })
+}
+
+// In one half, most times get a marker or two before them, so some fall wherever blocks meet.
+fn with_many_markers(logged: Recording, seed: u32) -> Recording {
+  var rng = random.new(seed), marked = Recording()
+  half = rng.below(2)
+  for at in 0..=logged.times.size {
+    extra = if 2 * at / (logged.times.size + 1) == half { rng.below(3) } else { 0 }
+    for _ in 0..logged.markers.count(marker => marker == at) + extra { marked.add_marker() }
+    if logged.times.get(at) is some(time) { marked.add_time(time) }
+  }
+
+  marked
+}
+
+test "a file's cycles are those between its markers" (seed: u32, has_many: Bool) {
+  (usual, wheel) = any_logged(seed)
+  logged = if has_many { with_many_markers(usual, seed) } else { usual }
+  teeth = plain_teeth(logged.times, wheel)
+  count = 2 * Int(wheel.teeth)
+  cuts = List.filled_by(max(logged.markers.size - 1, 0), i => {
+    teeth[logged.markers[i]..logged.markers[i + 1]].flat_map(times => times)
+  })
+
+  whole = cuts.filter(cut => cut.size == count)
+  sound = whole.filter(cut => every i in 1..count {
+    min(cut[i - 1], cut[i]) >= 1.0 and max(cut[i - 1], cut[i]) < 1.5 * min(cut[i - 1], cut[i])
+  })
+
+  log = read_text(log_text(logged), wheel, any_sizes(seed))
+  (cycles, times) = (log.cycles(), log.times())
+  expect times == teeth.flat_map(shares => shares)
+  expect log.has_marker() == (logged.markers.size > 0)
+  if log.has_marker() {
+    expect cycles.spans(count).map(span => copy times[span.start..span.end]) == sound
+    expect (cycles.valid, cycles.irregular, cycles.wrong_count)
+      == (sound.size, whole.size - sound.size, cuts.size - whole.size)
+  }
 }
