@@ -43,6 +43,8 @@ fn find_cycles(log: Log) -> Cycles {
 
 // `batch_teeth` is about the least that a core takes at a time, which doesn't affect the findings.
 pub fn analyze(run: Log, coast: Coast, setup: Setup, batch_teeth: Size = 120_000) -> Findings {
+  require run.cutter.cycle_teeth == setup.layout.cycle_teeth
+
   // Without the cycle marker, no cylinder is named.
   claim if succeeds and not run.has_marker() { result.naming is :no_marker }
 

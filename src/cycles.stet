@@ -208,8 +208,14 @@ simd fn is_regular(times: [F32]) -> Bool {
 // Cuts a recording that has no marker, by counting teeth from an arbitrary one. Nothing links the
 // cycles on the two sides of a long gap, so only the best section between such gaps is used.
 pub fn cut_unmarked(times: [F32], cycle_teeth: Size) -> Cycles {
+  require cycle_teeth > 0
+
+  claim result.is_whole(cycle_teeth)
+
   var best = Cycles {}, best_size: Size = 0, start: Size = 0
   while start + 3 <= times.size {
+    invariant best.is_whole(cycle_teeth)
+
     if not is_regular(times[start..start + 3]) {
       start += 1
       continue

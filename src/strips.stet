@@ -2,9 +2,11 @@
 //
 // A batch is one core's task. A segment is as much of it as fits that core's cache, and lies in one
 // stretch. It's cut into sixteen strips, which are filtered side by side, one in each lane.
+part lemmas/strips
+
 import ./bits { Bits, group_rows }
 import ./calibration { Calibration }
-import ./cycles { Cycles, Span }
+import ./cycles { Cycles, Span, starts_in }
 import ./log { Log, Window }
 import ./rows { Row, lanes, trend_block }
 import ./trends { Trend }
@@ -21,10 +23,21 @@ pub type Course {
   pub readonly stretches: [Span],
   cycles_before: List<Size>,  // For each stretch, and for the end.
 }
+  claim @teeth > 0 and @cycles_before.size == @stretches.size + 1
+  claim every i, cycles in @cycles_before { cycles == starts_in(@stretches[..i], @teeth).size }
 
 pub fn Course.new(log: Log, cycles: Cycles, teeth: Size) -> Course {
+  proved require cycles.is_whole(teeth)
+
+  claim result.starts() == cycles.starts(teeth) and result.cycles() == cycles.valid
+
   var cycles_before: List<Size> = [0]
   for i, span in cycles.stretches {
+    invariant cycles_before.size == i + 1
+    invariant every j, before in cycles_before {
+      before == starts_in(cycles.stretches[..j], teeth).size
+    }
+
     cycles_before.push(cycles_before[i] + (span.end - span.start) / teeth)
   }
 
@@ -39,8 +52,14 @@ pub data Batch { first: Size, end: Size }
 // Each batch has its own buffers, so the first are long. The last are short, so that the cores
 // finish together. All but the last are a multiple of `unit` cycles.
 pub fn Course.batches(self, unit: Size) -> List<Batch> {
+  // Each valid cycle is in just one.
+  claim run_through(result, 0, @cycles()) and every batch in result { batch.first < batch.end }
+
   var batches = List<Batch>(), first: Size = 0
   while first < @cycles() {
+    invariant first <= @cycles() and run_through(batches, 0, first)
+    invariant every batch in batches { batch.first < batch.end }
+
     end = min(first + ((@cycles() - first) / 8 + 1).round_up(unit), @cycles())
     batches.push(Batch { first, end })
     first = end
@@ -49,20 +68,36 @@ pub fn Course.batches(self, unit: Size) -> List<Batch> {
   batches
 }
 
-// `times` is its range of the log.
-pub data Segment { stretch: Size, times: Span, cycles: Size }
+// `times` is its range of the log, and `first` is the number of its first cycle.
+pub data Segment { stretch: Size, times: Span, first: Size, cycles: Size }
 
 pub fn Segment.strip_cycles(self) -> Size { @cycles.ceil_div(lanes) }
 
 pub fn Course.segments(self, batch: Batch) -> List<Segment> {
+  // Each of the batch's cycles is in just one, which has that cycle's own times.
+  claim follow_on(result, batch.first, max(batch.first, batch.end))
+  claim every segment in result { @has(segment) }
+
   most = max(segment_teeth / @teeth, 4 * lanes)
   var segments = List<Segment>(), at = batch.first
   while at < batch.end {
+    invariant batch.first <= at <= max(batch.first, batch.end)
+    invariant follow_on(segments, batch.first, at)
+    invariant every segment in segments { @has(segment) }
+
     stretch = @cycles_before.partition_point(cycles => cycles <= at) - 1
     left = min(@cycles_before[stretch + 1], batch.end) - at
     cycles = min(left.ceil_div(left.ceil_div(most)).round_up(lanes), left)
     start = @stretches[stretch].start + (at - @cycles_before[stretch]) * @teeth
-    segments.push(Segment { stretch, times: Span { start, end: start + cycles * @teeth }, cycles })
+    segment = Segment {
+      stretch,
+      times: Span { start, end: start + cycles * @teeth },
+      first: at,
+      cycles,
+    }
+
+    prove @has(segment) by { starts_of_stretch(@stretches, @teeth, stretch) }
+    segments.push(segment)
     at += cycles
   }
 
@@ -147,4 +182,33 @@ fn pad(edit energies: [Row], stride: Size, cycle: [F32], at: Int, direction: Int
       }
     }
   }
+}
+
+pub spec fn Course.starts(self) -> [Int] { starts_in(@stretches, @teeth) }
+
+// Whether the segment's times are those of the valid cycles that it says it has.
+pub spec fn Course.has(self, segment: Segment) -> Bool {
+  segment.times.end == segment.times.start + segment.cycles * @teeth
+    and every cycle in segment.first..segment.first + segment.cycles {
+      @starts().get(cycle) == segment.times.start + (cycle - segment.first) * @teeth
+    }
+}
+
+// Whether they go from the cycle `first` to `end`, and each begins where the last one ended.
+pub spec fn run_through(batches: [Batch], first: Int, end: Int) -> Bool {
+  (batches.last()?.end else first) == end and every i, batch in batches {
+    batch.first == (if i == 0 { first } else { batches[i - 1].end })
+      and batch.first <= batch.end <= end
+  }
+}
+
+// The same for segments, none of which is empty.
+pub spec fn follow_on(segments: [Segment], first: Int, end: Int) -> Bool {
+  reached(segments, first) == end and every i, segment in segments {
+    segment.first == reached(segments[..i], first) and 0 < segment.cycles <= end - segment.first
+  }
+}
+
+pub spec fn reached(segments: [Segment], first: Int) -> Int {
+  if segments.last() is some(last) { last.first + last.cycles } else { first }
 }

@@ -11,6 +11,7 @@ test "every valid cycle is in one segment of one batch, in order" (seed: u32) {
     start = end + rng.between(1, 50)
     end = start + teeth * rng.between(1, 200)
     cycles.stretches.push(Span { start, end })
+    cycles.valid += (end - start) / teeth
   }
 
   log = Log(Wheel { teeth: u32(teeth / 2) })
@@ -20,6 +21,7 @@ test "every valid cycle is in one segment of one batch, in order" (seed: u32) {
     stretch = cycles.stretches[segment.stretch]
     expect stretch.start <= segment.times.start and segment.times.end <= stretch.end
     expect segment.times.end - segment.times.start == segment.cycles * teeth
+    expect segment.first == found.size
     found.append(Cycles { stretches: [segment.times] }.spans(teeth))
   }
 
