@@ -2,14 +2,15 @@
 import cores
 import ./calibration { Calibration }
 import ./cycles { Cycles, cuts_between }
-import ./cylinders { Health, Totals }
+import ./cylinders { Health }
 import ./engine { FiringOrder, Layout }
 import ./firings { Doubt }
 import ./log { Log }
 import ./naming { Naming }
 import ./pushes { Meter, Pushes }
-import ./strips { Batch, Course }
+import ./strips { Batch, Course, follow_on, reached, run_through }
 import ./survey
+import ./tally { Tally }
 
 // `marker_degrees` runs from the marker to the top dead center of the order's first cylinder.
 pub data Setup { order: FiringOrder, layout: Layout, marker_degrees: F64 }
@@ -54,9 +55,26 @@ pub fn analyze(run: Log, coast: Coast, setup: Setup, batch_teeth: Size = 120_000
     result.cycles.sorts(cuts_between(run.cutter.markers, run.cutter.jumps), run.cutter.cycle_teeth)
   }
 
-  // Each valid cycle has a firing for each cylinder. This rests on the check below.
+  // Each valid cycle has a firing for each cylinder.
   claim if succeeds {
     result.firings == result.cycles.valid * setup.order.cylinders.size
+  }
+
+  // Each cylinder's health is that of its own firing in each of those cycles.
+  claim if succeeds and result.healths is some(healths) {
+    any judge_batches returned tally {
+      tally.is_for(Batch { first: 0, end: result.cycles.valid }, setup.order.cylinders.size)
+        and tally.is_shown_by(healths)
+    }
+  }
+
+  // The names follow the firing order.
+  claim if succeeds and run.has_marker() {
+    any naming.from_marker(order, degrees, _) returned names {
+      order == setup.order
+        and identical(degrees, setup.marker_degrees)
+        and identical(names, result.naming)
+    }
   }
 
   // No cylinder is left out, or gets another's findings as well as its own.
@@ -77,27 +95,44 @@ pub fn analyze(run: Log, coast: Coast, setup: Setup, batch_teeth: Size = 120_000
   }
 
   meter = Meter(course, batches, calibration, layout)
-  totals = cores.fold(
-    batches,
-    :in_order,
-    List.filled(layout.cylinders, Totals()),
-    batch => judge_batch(batch, batch_cycles, found.valid, meter, calibration, layout),
-    (edit so_far, take later) => add_each(edit so_far, later),
-  )
-
-  count = totals.sum(own => own.firings())
-  if count != found.valid * layout.cylinders { panic("a firing was lost, or counted twice") }
+  tally = judge_batches(batches, batch_cycles, found.valid, meter, calibration, layout)
   Findings {
     cycles: found,
-    firings: count,
-    unjudged: Doubt.all.map(doubt => (doubt, totals.sum(own => own.unjudged_for(doubt)))),
+    firings: tally.firings(),
+    unjudged: Doubt.all.map(doubt => (doubt, tally.totals.sum(own => own.unjudged_for(doubt)))),
     naming: if not run.has_marker() {
       :no_marker
     } else {
       naming.from_marker(setup.order, setup.marker_degrees, meter.first_top_degrees)
     },
-    healths: cylinders.assess(totals),
+    healths: tally.healths(),
   }
+}
+
+fn judge_batches(
+  batches: [Batch],
+  chunk: Size,
+  cycles: Size,
+  meter: Meter,
+  calibration: Calibration,
+  layout: Layout,
+) -> Tally {
+  proved require run_through(batches, 0, cycles)
+
+  claim result.is_for(Batch { first: 0, end: cycles }, layout.cylinders)
+
+  parts = cores.map(batches, batch => judge_batch(batch, chunk, cycles, meter, calibration, layout))
+  var tally = Tally(0, layout.cylinders)
+  for i, part in parts {
+    invariant tally.is_for(
+      Batch { first: 0, end: batches[..i].last()?.end else 0 },
+      layout.cylinders,
+    )
+
+    tally.join(part)
+  }
+
+  tally
 }
 
 // Judges at least `chunk` cycles at a time, while their pushes are still in the cache.
@@ -108,29 +143,34 @@ fn judge_batch(
   meter: Meter,
   calibration: Calibration,
   layout: Layout,
-) -> List<Totals> {
+) -> Tally {
+  require batch.first <= batch.end <= cycles, meter.cylinders() == layout.cylinders
+
+  claim result.is_for(batch, layout.cylinders)
+
   (count, margin) = (layout.cylinders, firings.margin_cycles(layout.cylinders))
   wider = Batch { first: max(batch.first - margin, 0), end: min(batch.end + margin, cycles) }
+  segments = meter.course.segments(Batch { ..wider, end: batch.first })
+    + meter.course.segments(batch)
+    + meter.course.segments(Batch { ..wider, first: batch.end })
+  prove follow_on(segments, wider.first, wider.end)
 
-  // The pushes begin at the cycle `first`, and those before `done` are already in the totals.
-  var totals = List.filled(count, Totals()), first = wider.first, done = batch.first
-  var held = Pushes {}
-  batches = [Batch { ..wider, end: batch.first }, batch, Batch { ..wider, first: batch.end }]
-  meter.measure(batches, edit held, (edit pushes) => {
-    end = first + pushes.energies.size / count
+  var tally = Tally(batch.first, count), strips = meter.new_strips()
+  var pushes = Pushes { cycles: Batch { ..wider, end: wider.first } }
+  for i, segment in segments {
+    invariant pushes.is_whole(count) and pushes.cycles.end == reached(segments[..i], wider.first)
+    invariant tally.cycles.first == batch.first and tally.totals.size == count
+    invariant if pushes.cycles.end == wider.end { tally.cycles.end == batch.end }
+
+    meter.measure(segment, edit strips, edit pushes)
+    (done, end) = (tally.cycles.end, pushes.cycles.end)
     ready = if end == wider.end { batch.end } else { (end - margin).round_down(margin) }
-    if end < wider.end and ready - done < chunk { return }
+    if end < wider.end and ready - done < chunk { continue }
 
     judged = firings.judge(pushes, layout, calibration.drag, rpm => calibration.covers(rpm))
-    add_each(edit totals, cylinders.assign(judged, done - first, ready - done, count))
-    keep = max(ready - margin, first)
-    pushes.drop_first((keep - first) * count)
-    (first, done) = (keep, ready)
-  })
+    tally.join(Tally.of(judged, Batch { first: done, end: ready }, count))
+    pushes.drop_before(max(ready - margin, pushes.cycles.first), count)
+  }
 
-  totals
-}
-
-fn add_each(edit totals: [Totals], later: [Totals]) {
-  for slot, own in later { totals[slot].add(own) }
+  tally
 }

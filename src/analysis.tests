@@ -1,5 +1,5 @@
 import random
-import ./cylinders { Verdict, assess }
+import ./cylinders { Verdict }
 import ./recording { Recording }
 import ./report
 import ./simulator { Bus, Drive, add_tooth, lose_tooth, rewrite, unmarked }
@@ -272,6 +272,6 @@ test "a batch is judged the same in small chunks" (seed: u32) {
   course = Course(log, cycles, layout.cycle_teeth)
   all = Batch { first: 0, end: cycles.valid }
   meter = Meter(course, [all], calibration, layout)
-  expect assess(judge_batch(all, 1, cycles.valid, meter, calibration, layout))
-    == assess(judge_batch(all, 1000, cycles.valid, meter, calibration, layout))
+  expect judge_batch(all, 1, cycles.valid, meter, calibration, layout).healths()
+    == judge_batch(all, 1000, cycles.valid, meter, calibration, layout).healths()
 }

@@ -29,7 +29,11 @@ pub type Totals {
   claim @unjudged.size == Doubt.all.size
   claim is_rising(@bands)
 
-pub fn Totals.new() -> Totals { Totals {} }
+pub fn Totals.new() -> Totals {
+  claim result.counts([])
+
+  Totals {}
+}
 
 pub fn Totals.unjudged_for(self, doubt: Doubt) -> Size { @unjudged[Int(doubt)] }
 

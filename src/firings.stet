@@ -49,7 +49,7 @@ pub fn Firing.is_missed(self) -> Bool {
 pub const no_doubt: u8 = 255
 
 // Each list has an item for each firing. A doubt is its position in the table, or `no_doubt`.
-pub data Firings { rpms: List<F32>, doubts: List<u8>, strengths: List<F32> }
+pub data Firings { first_cycle: Size = 0, rpms: List<F32>, doubts: List<u8>, strengths: List<F32> }
 
 pub fn Firings.size(self) -> Size { @rpms.size }
 
@@ -94,7 +94,8 @@ pub fn margin_cycles(cylinders: Size) -> Size {
 
 // `drag` is what friction takes in each firing, and `is_calibrated` tests a speed.
 pub fn judge(pushes: Pushes, layout: Layout, drag: F64, is_calibrated: fn(F64) -> Bool) -> Firings {
-  claim result.size() == pushes.rpms.size
+  // Each firing keeps its place and its speed.
+  claim result.first_cycle == pushes.cycles.first and identical(result.rpms, pushes.rpms)
 
   (count, cylinders) = (pushes.rpms.size, layout.cylinders)
   var doubts = List.filled(count, code(:edge)), strengths = List.filled(count, F32(0))
@@ -121,7 +122,7 @@ pub fn judge(pushes: Pushes, layout: Layout, drag: F64, is_calibrated: fn(F64) -
   }
 
   for at in pushes.partial { doubts[at] = code(:edge) }
-  Firings { rpms: pushes.rpms, doubts, strengths }
+  Firings { first_cycle: pushes.cycles.first, rpms: pushes.rpms, doubts, strengths }
 }
 
 inline fn code(doubt: Doubt) -> u8 { u8(Int(doubt)) }

@@ -21,8 +21,9 @@ const peak_degrees = 24.0
 const lead_degrees = 6.0
 const smoothing_degrees = 18.0
 
-// The first four lists have an item for each firing.
+// The first four lists have an item for each firing of the cycles.
 pub data Pushes {
+  cycles: Batch = Batch { first: 0, end: 0 },
   energies: List<F32> = [],
   rpms: List<F32> = [],
   // The likely error from uneven teeth that the calibration didn't correct.
@@ -31,7 +32,16 @@ pub data Pushes {
   partial: List<Size> = [],  // Those at the ends of a stretch, where part of one may be missing.
 }
 
-pub fn Pushes.drop_first(edit self, count: Size) {
+pub fn Pushes.drop_before(edit self, cycle: Size, cylinders: Size) {
+  proved require @is_whole(cylinders)
+
+  spec dropped = (cycle - old @cycles.first) * cylinders
+  claim @cycles == Batch { first: cycle, end: old @cycles.end } and @is_whole(cylinders)
+  claim identical(@energies, (old @energies)[dropped..])
+    and identical(@rpms, (old @rpms)[dropped..])
+
+  count = (cycle - @cycles.first) * cylinders
+  @cycles.first = cycle
   @energies.remove_range(0, count)
   @rpms.remove_range(0, count)
   @biases.remove_range(0, count)
@@ -43,7 +53,7 @@ pub type Meter {
   // From the start of a cycle to the top dead center of its first firing. A firing belongs to the
   // cycle that holds most of it, so this may be negative.
   pub readonly first_top_degrees: F64,
-  course: read Course,
+  pub readonly course: read Course,
   calibration: read Calibration,
   filters: List<PushFilter>,  // For each firing of a cycle.
   reach: Reach,
@@ -57,6 +67,8 @@ pub fn Meter.new(
   calibration: Calibration,
   layout: Layout,
 ) -> Meter {
+  claim result.cylinders() == layout.cylinders
+
   reach = most_reach(layout)
   surveyed = Survey(
     course,
@@ -79,30 +91,40 @@ pub fn Meter.new(
   }
 }
 
-// Measures the batches a segment at a time, and calls `measured` after adding each to `pushes`.
-// It's quicker for a batch that was surveyed as one.
-pub fn Meter.measure(self, batches: [Batch], edit pushes: Pushes, measured: fn(edit Pushes)) {
-  var strips = Strips(@course, @calibration, @reach)
-  for segment in batches.flat_map(batch => @course.segments(batch)) {
-    match @surveyed.trends.get(segment.times) {
-      some(saved) => strips.reload(segment, saved)
-      none => _ = strips.load(segment)
-    }
+pub fn Meter.cylinders(self) -> Size { @filters.size }
 
-    (start, count) = (pushes.energies.size, segment.cycles * @filters.size)
-    @add_pushes(strips, segment, edit pushes)
-    biases =
-      @filters.map(filter => @surveyed.tooth_errors[segment.stretch] * filter.tooth_error_gain)
-    pushes.biases.append(biases.repeat(segment.cycles))
+pub fn Meter.new_strips(self) -> Strips { Strips(@course, @calibration, @reach) }
 
-    stretch = @course.stretches[segment.stretch]
-    if segment.times.start == stretch.start { pushes.partial.push(start) }
-    if segment.times.end == stretch.end { pushes.partial.push(start + count - 1) }
-    measured(edit pushes)
+// Adds the next segment's pushes. It's quicker for a segment of a batch that was surveyed as one.
+pub fn Meter.measure(self, segment: Segment, edit strips: Strips, edit pushes: Pushes) {
+  // A cycle's pushes go at that cycle's own place in the lists.
+  proved require segment.first == pushes.cycles.end, pushes.is_whole(@cylinders())
+
+  claim pushes.cycles.first == old pushes.cycles.first
+  claim pushes.cycles.end == segment.first + segment.cycles and pushes.is_whole(@cylinders())
+
+  match @surveyed.trends.get(segment.times) {
+    some(saved) => strips.reload(segment, saved)
+    none => _ = strips.load(segment)
   }
+
+  (start, count) = (pushes.energies.size, segment.cycles * @filters.size)
+  @add_pushes(strips, segment, edit pushes)
+  biases = @filters.map(filter => @surveyed.tooth_errors[segment.stretch] * filter.tooth_error_gain)
+  pushes.biases.append(biases.repeat(segment.cycles))
+  pushes.cycles.end += segment.cycles
+
+  stretch = @course.stretches[segment.stretch]
+  if segment.times.start == stretch.start { pushes.partial.push(start) }
+  if segment.times.end == stretch.end { pushes.partial.push(start + count - 1) }
 }
 
 simd fn Meter.add_pushes(self, strips: Strips, segment: Segment, edit pushes: Pushes) {
+  spec added = segment.cycles * @filters.size
+  claim pushes.energies.size == old pushes.energies.size + added
+  claim pushes.rpms.size == old pushes.rpms.size + added
+  claim pushes.spikes.size == old pushes.spikes.size + added
+
   var energies = List<Row>(), rpms = List<Row>(), reaches = List<Span>()
   for cycle in 0..segment.strip_cycles() {
     for filter in @filters {
@@ -228,4 +250,12 @@ fn window(angles: [F64], middle: F64, reach: F64, taper: F64) -> List<F64> {
   weights = angles.map(angle => (reach - (angle - middle).abs()).clamp(0.0, taper))
   total = math.sum(weights)
   weights.map(weight => weight / total)
+}
+
+pub spec fn Pushes.is_whole(self, cylinders: Int) -> Bool {
+  count = (@cycles.end - @cycles.first) * cylinders
+  @energies.size == count
+    and @rpms.size == count
+    and @biases.size == count
+    and @spikes.size == count
 }

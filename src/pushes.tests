@@ -15,8 +15,11 @@ fn measure_on(bus: Bus, run: Recording, batch_cycles: Size = 4096) -> Measured {
   cycles = log.cycles()
   course = Course(log, cycles, 2 * bus.teeth)
   meter = Meter(course, course.batches(batch_cycles), calibration, bus.layout())
-  var pushes = Pushes {}
-  meter.measure(course.batches(4096), edit pushes, (edit _) => {})
+  var pushes = Pushes {}, held = meter.new_strips()
+  for segment in course.batches(4096).flat_map(batch => course.segments(batch)) {
+    meter.measure(segment, edit held, edit pushes)
+  }
+
   Measured { first_top_degrees: meter.first_top_degrees, pushes }
 }
 
@@ -96,6 +99,7 @@ fn Signal.add_pushes(self, first_top_degrees: F64, layout: Layout, edit pushes: 
   }
 
   pushes.partial.push(pushes.energies.size - 1)
+  pushes.cycles.end += @cycles
 }
 
 fn plain_measure(bus: Bus, run: Recording) -> Measured {

@@ -38,6 +38,8 @@ inline fn shuffled(square: Square) -> Square {
 pub simd fn add_lanes(rows: [Row], count: Size, edit values: List<F32>) {
   require count <= lanes * rows.size
 
+  claim values.size == old values.size + count
+
   start = values.size
   values.grow_by(lanes * rows.size, 0.0)
   edit added = values[start..]

@@ -33,3 +33,8 @@ proof fn band_is_alone(bands: [Band], at: Int) {
   claim judged_at(bands, bands[at].from_rpm) == bands[at].judged
   claim missed_at(bands, bands[at].from_rpm) == bands[at].missed
 }
+
+pub proof fn totals_have_every_firing(totals: Totals, own: [Firing]) {
+  require totals.counts(own)
+  claim if totals.firings() returns count { count == own.size }
+}
