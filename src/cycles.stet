@@ -1,5 +1,5 @@
 // Cuts a recording into cycles, and discards the ones that can't be trusted.
-part lemmas/cycles
+part unmarked, lemmas/cycles
 
 import masks
 import ./filters { larger, smaller }
@@ -11,9 +11,6 @@ const max_step: F32 = 1.5
 
 // No wheel turns this fast, so a shorter time is electrical noise.
 const min_micros: F32 = 1.0
-
-// With no marker, teeth are counted by the clock through a glitch. That's only safe for this many.
-const max_glitch_teeth = 4
 
 // A range of a recording's times.
 pub data Span { start: Size, end: Size }
@@ -197,76 +194,16 @@ inline fn is_all_smooth(times: [F32]) -> Bool {
 }
 
 simd fn is_regular(times: [F32]) -> Bool {
+  claim result == has_no_jump(times, 0, times.size)
+
   var jumps: u32 = 0
   for i in 1..times.size {
+    invariant (jumps == 0) == has_no_jump(times, 0, i)
+
     jumps |= if can_follow(times[i - 1], times[i]) { 0 } else { 1 }
   }
 
   jumps == 0
-}
-
-// Cuts a recording that has no marker, by counting teeth from an arbitrary one. Nothing links the
-// cycles on the two sides of a long gap, so only the best section between such gaps is used.
-pub fn cut_unmarked(times: [F32], cycle_teeth: Size) -> Cycles {
-  require cycle_teeth > 0
-
-  claim result.is_whole(cycle_teeth)
-
-  var best = Cycles {}, best_size: Size = 0, start: Size = 0
-  while start + 3 <= times.size {
-    invariant best.is_whole(cycle_teeth)
-
-    if not is_regular(times[start..start + 3]) {
-      start += 1
-      continue
-    }
-
-    (cycles, end) = count_section(times, start, cycle_teeth)
-    if (cycles.valid, end - start) > (best.valid, best_size) {
-      best = cycles
-      best_size = end - start
-    }
-
-    start = end
-  }
-
-  Cycles { ..best, uncounted: (times.size - best_size) / cycle_teeth }
-}
-
-// Returns the cycles from `start` until the count is lost, and where that is.
-fn count_section(times: [F32], start: Size, cycle_teeth: Size) -> (Cycles, Size) {
-  require cycle_teeth > 0
-
-  claim result.1 > start and result.0.is_whole(cycle_teeth)
-
-  var cycles = Cycles {}, cycle_start = start, teeth = 0, is_spoiled = false
-  var at = start, pace = times[start]
-  while at < times.size {
-    invariant cycles.is_whole(cycle_teeth)
-
-    // Take one ordinary time, and any glitch after it. The pace is smoothed because that time could
-    // be the larger part of a split one.
-    pace += (times[at] - pace) / 4.0
-    at += 1
-    glitch_size = times[at..].find_where(time => can_follow(pace, time)) else (times.size - at)
-    teeth += 1
-    if glitch_size > 0 {
-      glitch_teeth = (times[at..at + glitch_size].sum() / pace).round()
-      if glitch_teeth > F32(max_glitch_teeth) { break }
-      teeth += glitch_teeth.to_int() else panic("it's a few teeth")
-      at += glitch_size
-      is_spoiled = true
-    }
-
-    if teeth < cycle_teeth { continue }
-    span = Span { start: cycle_start, end: at }
-    cycles.add(span, cycle_teeth, not is_spoiled and is_regular(times[span.start..span.end]))
-    cycle_start = at
-    teeth -= cycle_teeth
-    is_spoiled = glitch_size > 0  // A glitch between two cycles could belong to either.
-  }
-
-  (cycles, at)
 }
 
 // Some times that ought to be a cycle.
@@ -333,4 +270,8 @@ pub spec fn is_jump(times: [F32], at: Int) -> Bool {
       and times[at] >= 1.0
       and times[at] < 1.5 * times[at - 1]
       and times[at - 1] < 1.5 * times[at])
+}
+
+spec fn has_no_jump(times: [F32], start: Int, end: Int) -> Bool {
+  every at in start + 1..end { not is_jump(times, at) }
 }

@@ -80,3 +80,56 @@ test "with no marker, only the best side of a long gap is used" {
   expect cycles.stretches == [Span { start: 27, end: 63 }]
   expect cycles.uncounted == 2
 }
+
+test "with no marker, a cycle that ends just where the count is lost is still counted" {
+  cycles = cut_unmarked(log("100 ".repeat(36) + "5000").times, 12)
+  expect cycles == Cycles { valid: 2, stretches: [Span { start: 0, end: 24 }], irregular: 1 }
+}
+
+// Logs an engine that changes speed, with a glitch now and then. Returns the times, the true number
+// of the tooth for each that's whole, and how many glitches there were.
+fn with_glitches(seed: u32, teeth: Size) -> (List<F32>, List<Int?>, Int) {
+  var rng = random.new(seed), times = List<F32>(), numbers = List<Int?>()
+  var tooth = 0, glitches = 0, next_glitch = rng.between(5, 200)
+  (micros, wave) = (300.0 + 3000.0 * rng.float(), 100.0 + 400.0 * rng.float())
+  while tooth < teeth {
+    time = F32(micros * (1.0 + 0.4 * (F64(tooth) / wave).sin()) * (1.0 + 0.03 * rng.float()))
+    if tooth < next_glitch or tooth + 9 > teeth {
+      times.push(time)
+      numbers.push(tooth)
+      tooth += 1
+      continue
+    }
+
+    // One tooth is split by a false one, or else some are run together.
+    (merged, part) = (1 + rng.below(4), F32(rng.float()))
+    if merged == 1 {
+      times.extend([part * time, (1.0 - part) * time])
+    } else {
+      times.push(F32(merged) * time)
+    }
+
+    numbers.grow_to(times.size, none)
+    (tooth, glitches, next_glitch) = (tooth + merged, glitches + 1, tooth + rng.between(15, 300))
+  }
+
+  (times, numbers, glitches)
+}
+
+test "with no marker, every cycle is counted, and the valid ones begin at one tooth" (seed: u32) {
+  teeth = each(12, 120)
+  (times, numbers, glitches) = with_glitches(seed, 40 * teeth + Int(seed) % teeth)
+  cycles = cut_unmarked(times, teeth)
+  expect cycles.valid + cycles.wrong_count + cycles.irregular == 40 and cycles.uncounted == 0
+  expect cycles.valid >= 40 - 2 * glitches
+  for span in cycles.spans(teeth) {
+    first = (numbers[span.start] else -1) / teeth * teeth
+    expect numbers[span.start..span.end] == List.filled_by(teeth, i => some(first + i))
+  }
+}
+
+test "with no marker, a glitch of four teeth keeps the count, and one of five loses it" {
+  (teeth, uncounted) = each((4, 0), (5, 2))
+  times = log("100 ".repeat(30) + "{100 * teeth}" + " 100".repeat(60)).times
+  expect cut_unmarked(times, 12).uncounted == uncounted
+}

@@ -24,3 +24,16 @@ proof fn sorts_one_more(before: Cycles, after: Cycles, cuts: [Cut], cut: Cut, te
   require before.sorts(cuts, teeth), after.follows(before, cut, teeth)
   claim after.sorts(cuts + [cut], teeth)
 }
+
+proof fn slice_has_same_jumps(times: [F32], start: Int, end: Int) {
+  require 0 <= start <= end <= times.size
+  claim has_no_jump(times[start..end], 0, end - start) == has_no_jump(times, start, end)
+
+  prove every at in start + 1..end { is_jump(times, at) == is_jump(times[start..end], at - start) }
+  prove every at in 1..end - start { is_jump(times[start..end], at) == is_jump(times, start + at) }
+}
+
+proof fn counting_goes_on(start: Int, at: Int, end: Int, glitches: [Glitch]) {
+  require at <= end, every glitch in glitches { glitch.end <= at }
+  claim teeth_between(start, end, glitches) == teeth_between(start, at, glitches) + end - at
+}

@@ -1,0 +1,148 @@
+// Counts the cycles of a recording that has no marker.
+part of cycles
+
+// Teeth are counted by the clock through a glitch. That's only safe for this many.
+const max_glitch_teeth = 4
+
+// Counts teeth from an arbitrary one. Nothing links the cycles on the two sides of a long gap, so
+// only the best section between such gaps is used.
+pub fn cut_unmarked(times: [F32], cycle_teeth: Size) -> Cycles {
+  require cycle_teeth > max_glitch_teeth
+
+  claim result.is_whole(cycle_teeth)
+  claim is_best_section(Cycles { ..result, uncounted: 0 })
+
+  var best = Cycles {}, best_size: Size = 0, start: Size = 0
+  while start + 3 <= times.size {
+    invariant best.is_whole(cycle_teeth) and best.uncounted == 0
+    invariant is_best_section(best)
+
+    if not is_regular(times[start..start + 3]) {
+      start += 1
+      continue
+    }
+
+    Section { cycles, end, .. } = count_section(times, start, cycle_teeth)
+    if (cycles.valid, end - start) > (best.valid, best_size) {
+      best = cycles
+      best_size = end - start
+    }
+
+    start = end
+  }
+
+  Cycles { ..best, uncounted: (times.size - best_size) / cycle_teeth }
+}
+
+// The cycles until the count is lost, which is at `end`.
+type Section {
+  cycles: Cycles,
+  end: Size,
+  cuts: ProofOnly<List<Cut>>,
+  glitches: ProofOnly<List<Glitch>>,
+}
+
+fn count_section(times: [F32], start: Size, cycle_teeth: Size) -> Section {
+  require cycle_teeth > max_glitch_teeth
+
+  claim result.end > start and result.cycles.is_whole(cycle_teeth) and result.cycles.uncounted == 0
+
+  // Each cycle's worth of teeth is either kept or counted as discarded.
+  claim result.cycles.sorts(result.cuts, cycle_teeth)
+  claim result.cuts.size == teeth_between(start, result.end, result.glitches) / cycle_teeth
+  claim every number, cut in result.cuts {
+    cut.is_in_step(start, number, result.glitches, cycle_teeth)
+      and cut.has_sound_times
+        == (is_clear(cut.start, cut.end, result.glitches)
+          and has_no_jump(times, cut.start, cut.end))
+  }
+
+  var cycles = Cycles {}, cycle_start = start, teeth = 0, is_spoiled = false
+  var at = start, pace = times[start], is_lost = false
+  spec var cuts = List<Cut>()
+  spec var glitches = List<Glitch>()
+  while at < times.size and not is_lost {
+    invariant cycles.is_whole(cycle_teeth) and cycles.uncounted == 0
+    invariant cycles.sorts(cuts, cycle_teeth)
+    invariant start <= cycle_start <= at and 0 <= teeth < cycle_teeth
+    invariant every glitch in glitches { glitch.end <= at }
+    invariant teeth_between(start, at, glitches) == cuts.size * cycle_teeth + teeth
+    invariant is_spoiled == not is_clear(cycle_start, at, glitches)
+    invariant is_spoiled
+      or (teeth == at - cycle_start
+        and teeth_between(start, cycle_start, glitches) == cuts.size * cycle_teeth)
+    invariant every number, cut in cuts {
+      cut.start <= cut.end <= at
+        and cut.is_in_step(start, number, glitches, cycle_teeth)
+        and cut.has_sound_times
+          == (is_clear(cut.start, cut.end, glitches) and has_no_jump(times, cut.start, cut.end))
+    }
+
+    // Take one ordinary time, and any glitch after it. The pace is smoothed because that time could
+    // be the larger part of a split one.
+    pace += (times[at] - pace) / 4.0
+    proof counting_goes_on(start, at, at + 1, glitches)
+    at += 1
+    glitch_size = times[at..].find_where(time => can_follow(pace, time)) else (times.size - at)
+    teeth += 1
+    if glitch_size > 0 {
+      glitch_teeth = (times[at..at + glitch_size].sum() / pace).round()
+      is_lost = glitch_teeth > F32(max_glitch_teeth)
+      (skipped, passed) = if is_lost {
+        (0, 0)
+      } else {
+        (glitch_size, glitch_teeth.to_int(0, max_glitch_teeth) else panic("it's a few teeth"))
+      }
+
+      proof counting_goes_on(start, at, at + skipped, glitches)
+      teeth += passed
+      at += skipped
+      is_spoiled = true
+      spec glitches += [Glitch { end: at, times: skipped, teeth: passed }]
+    }
+
+    if teeth < cycle_teeth { continue }
+    span = Span { start: cycle_start, end: at }
+    has_sound_times = not is_spoiled and is_regular(times[span.start..span.end])
+    spec cut = Cut { start: cycle_start, end: at, has_sound_times }
+    spec before = cycles
+    proof slice_has_same_jumps(times, cycle_start, at)
+    cycles.add(span, cycle_teeth, has_sound_times)
+    proof sorts_one_more(before, cycles, cuts, cut, cycle_teeth)
+    spec cuts += [cut]
+    cycle_start = at
+    teeth -= cycle_teeth
+    is_spoiled = glitch_size > 0  // A glitch between two cycles could belong to either.
+  }
+
+  Section { cycles, end: at, cuts: proof_only(cuts), glitches: proof_only(glitches) }
+}
+
+// Some times before `end` that don't follow the pace, and the teeth that the clock counts for them.
+spec data Glitch { end: Int, times: Int, teeth: Int }
+
+spec fn teeth_between(start: Int, end: Int, glitches: [Glitch]) -> Int {
+  end
+    - start
+    + glitches.sum(glitch => if glitch.end <= end { glitch.teeth - glitch.times } else { 0 })
+}
+
+// Whether no glitch lies among these times, or just before them.
+spec fn is_clear(start: Int, end: Int, glitches: [Glitch]) -> Bool {
+  every glitch in glitches { not (start <= glitch.end <= end) }
+}
+
+// A cut that's clear of glitches has the right count, and begins at the same tooth as the first.
+spec fn Cut.is_in_step(self, first: Int, number: Int, glitches: [Glitch], teeth: Int) -> Bool {
+  if is_clear(@start, @end, glitches) {
+    @teeth() == teeth and teeth_between(first, @start, glitches) == number * teeth
+  } else {
+    true
+  }
+}
+
+// Whether these are the cycles of a section, and no other that was counted has more valid ones.
+spec fn is_best_section(cycles: Cycles) -> Bool {
+  (cycles == Cycles {} or any count_section returned section { section.cycles == cycles })
+    and every count_section returned section { section.cycles.valid <= cycles.valid }
+}
