@@ -12,11 +12,21 @@ pub fn cut_unmarked(times: [F32], cycle_teeth: Size) -> Cycles {
   claim result.is_whole(cycle_teeth)
   claim is_best_section(Cycles { ..result, uncounted: 0 })
 
+  // A recording with no glitch loses no cycle.
+  claim if is_steady(times) { result.keeps_all(times.size / cycle_teeth) }
+
   var best = Cycles {}, best_size: Size = 0, start: Size = 0
   while start + 3 <= times.size {
     invariant best.is_whole(cycle_teeth) and best.uncounted == 0
     invariant is_best_section(best)
+    invariant if is_steady(times) {
+      best_size == start
+        and best.keeps_all(start / cycle_teeth)
+        and (start == 0 or start == times.size)
+    }
 
+    proof slice_has_same_jumps(times, start, start + 3)
+    proof steady_has_no_jump(times)
     if not is_regular(times[start..start + 3]) {
       start += 1
       continue
@@ -57,6 +67,11 @@ fn count_section(times: [F32], start: Size, cycle_teeth: Size) -> Section {
           and has_no_jump(times, cut.start, cut.end))
   }
 
+  claim if is_steady(times) {
+    result.end == times.size and result.cycles.keeps_all((times.size - start) / cycle_teeth)
+  }
+
+  proof steady_has_no_jump(times)
   var cycles = Cycles {}, cycle_start = start, teeth = 0, is_spoiled = false
   var at = start, pace = times[start], is_lost = false
   spec var cuts = List<Cut>()
@@ -76,6 +91,20 @@ fn count_section(times: [F32], start: Size, cycle_teeth: Size) -> Section {
         and cut.is_in_step(start, number, glitches, cycle_teeth)
         and cut.has_sound_times
           == (is_clear(cut.start, cut.end, glitches) and has_no_jump(times, cut.start, cut.end))
+    }
+
+    invariant at <= times.size
+    invariant if is_steady(times) {
+      glitches.size == 0
+        and not is_lost
+        and cycles.keeps_all(cuts.size)
+        and (at == times.size or is_near(pace, times[at]))
+    }
+
+    prove if is_steady(times) and at + 1 < times.size {
+      keeps_pace(pace + (times[at] - pace) / 4.0, times[at + 1])
+    } by {
+      pace_keeps_up(pace, times[at], times[at + 1])
     }
 
     // Take one ordinary time, and any glitch after it. The pace is smoothed because that time could
@@ -146,3 +175,22 @@ spec fn is_best_section(cycles: Cycles) -> Bool {
   (cycles == Cycles {} or any count_section returned section { section.cycles == cycles })
     and every count_section returned section { section.cycles.valid <= cycles.valid }
 }
+
+spec fn Cycles.keeps_all(self, count: Int) -> Bool {
+  @valid == count and @wrong_count == 0 and @irregular == 0 and @uncounted == 0
+}
+
+// Whether each time is within 5% of the last, and is one that a wheel could make.
+spec fn is_steady(times: [F32]) -> Bool {
+  times.size > 1 and every at in 1..times.size { is_small_step(times[at - 1], times[at]) }
+}
+
+spec fn is_small_step(time: F32, next: F32) -> Bool {
+  2.0 <= time <= 1.0e12 and 2.0 <= next <= 1.0e12 and 0.95 * time <= next <= 1.05 * time
+}
+
+spec fn is_near(pace: F32, time: F32) -> Bool {
+  1.0 <= pace <= 2.0e12 and 0.75 * time <= pace <= 1.35 * time
+}
+
+spec fn keeps_pace(pace: F32, time: F32) -> Bool { is_near(pace, time) and can_follow(pace, time) }

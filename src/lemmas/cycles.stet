@@ -37,3 +37,30 @@ proof fn counting_goes_on(start: Int, at: Int, end: Int, glitches: [Glitch]) {
   require at <= end, every glitch in glitches { glitch.end <= at }
   claim teeth_between(start, end, glitches) == teeth_between(start, at, glitches) + end - at
 }
+
+proof fn small_step_is_no_jump(time: F32, next: F32) {
+  require is_small_step(time, next)
+  claim can_follow(time, next) and is_near(time, time) and is_near(next, next)
+}
+
+proof fn steady_has_no_jump(times: [F32]) {
+  claim if is_steady(times) {
+    has_no_jump(times, 0, times.size) and every time in times { is_near(time, time) }
+  }
+
+  if is_steady(times) {
+    small_step_is_no_jump(times[0], times[1])
+    prove every at in 1..times.size {
+      not is_jump(times, at) and is_near(times[at], times[at])
+    } by {
+      small_step_is_no_jump(times[at - 1], times[at])
+    }
+  }
+}
+
+proof fn pace_keeps_up(pace: F32, time: F32, next: F32) {
+  require is_near(pace, time), is_small_step(time, next)
+  claim keeps_pace(pace + (time - pace) / 4.0, next)
+
+  prove 0.81 * time <= pace + (time - pace) / 4.0 <= 1.27 * time
+}
