@@ -72,6 +72,15 @@ fn explain_coast(problem: Unusable) -> Text {
 }
 
 fn study(options: Options) -> Text {
+  // The report is of the running engine's recording, and has no names if that has no marker.
+  claim if succeeds { last report.text returned words and words == result }
+  claim before report.text(findings) {
+    (last analysis.analyze returned found and identical(found, findings))
+      and last read_recording(file, _) returned run
+      and identical(file, options.run)
+      and (run.has_marker() or findings.naming is :no_marker)
+  }
+
   wheel =
     Wheel.parse(options.teeth) else fail Failure.bad_command("--teeth must be like 60 or 60-2")
   setup = read_setup(options, wheel)
@@ -96,6 +105,8 @@ fn complain(exit_code: u8, message: Str) -> u8 {
 }
 
 fn main() -> u8 {
+  claim before io.write_stdout(bytes) { last study returned words and bytes == words.bytes }
+
   options = cli.read<Options>("weakcyl") catch e { return cli.report(e) }
   text = study(options) catch failure {
     return match failure {

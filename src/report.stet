@@ -12,9 +12,23 @@ table describe(verdict: Verdict) -> Str {
   :misses_steadily     => "misses steadily"
 }
 
+const no_marker_caveat = "Without the cycle marker, there's no telling which cylinder is which.\n"
+
 type Row { label: Text, health: Health }
 
 pub fn text(findings: Findings) -> Text {
+  // The tables and the conclusion only get rows that are rightly labeled.
+  claim before share_table(heading, rows) { is_table_for(findings, heading, rows) }
+  claim before miss_table(heading, rows) { is_table_for(findings, heading, rows) }
+  claim before conclusion(rows, _) { are_rows_for(findings, rows) }
+
+  // With no marker, the conclusion has no number in it, and the report ends by saying why.
+  claim if findings.naming is :no_marker and findings.healths is not none {
+    any conclusion returned words {
+      has_no_digit(words) and result.ends_with(words.bytes + no_marker_caveat.bytes)
+    }
+  }
+
   counts = count_lines(findings)
   healths = findings.healths
     else return "{counts}\nNo verdict: it takes {min_judged} judged firings of each cylinder, "
@@ -51,6 +65,8 @@ fn count_lines(findings: Findings) -> Text {
 }
 
 fn label_rows(healths: [Health], naming: Naming) -> List<Row> {
+  claim are_labeled(result, healths, naming)
+
   :numbered(numbers) = naming else return List.filled_by(healths.size, slot => Row {
     label: letters(slot),
     health: healths[slot],
@@ -61,7 +77,11 @@ fn label_rows(healths: [Health], naming: Naming) -> List<Row> {
 }
 
 // A to Z, and then AA, BB and so on. A number could be taken for a cylinder's.
-fn letters(slot: Size) -> Text { "{Char(u8('A') + u8(slot % 26))}".repeat(slot / 26 + 1) }
+fn letters(slot: Size) -> Text {
+  claim has_no_digit(result)
+
+  "{Char(u8('A') + u8(slot % 26))}".repeat(slot / 26 + 1)
+}
 
 fn percent(part: F32, places: u8) -> Text { "{(100.0 * F64(part)).to_fixed(places)}%" }
 
@@ -97,8 +117,22 @@ fn miss_table(heading: Str, rows: [Row]) -> Text {
 }
 
 fn conclusion(rows: [Row], naming: Naming) -> Text {
+  // It has a line for each faulty cylinder, and for no other.
+  claim result
+    == if rows.all(row => row.health.verdict is :healthy) {
+      "No weak cylinder was found.\n".bytes
+    } else {
+      fault_lines(rows, naming)
+    }
+
+  claim naming is :numbered(_) or has_no_digit(result)
+
   var lines = ""
-  for row in rows {
+  for i, row in rows {
+    invariant lines == fault_lines(rows[..i], naming)
+    invariant lines.is_empty() == rows[..i].all(earlier => earlier.health.verdict is :healthy)
+    invariant naming is :numbered(_) or has_no_digit(lines)
+
     if row.health.verdict is :healthy { continue }
     subject: Text = if naming is :numbered(_) { "Cylinder {row.label}" } else { "One cylinder" }
     lines += "{subject} {describe(row.health.verdict)}.\n"
@@ -110,10 +144,49 @@ fn conclusion(rows: [Row], naming: Naming) -> Text {
 fn caveat(naming: Naming) -> Text {
   match naming {
     :numbered(_) => ""
-    :no_marker => "Without the cycle marker, there's no telling which cylinder is which.\n"
+    :no_marker => no_marker_caveat
     :marker_is_off(degrees) => {
       "No cylinder is named, since the nearest firing is {degrees.to_fixed(0)} degrees from where "
         + "the marker puts it. Check --marker-angle.\n"
     }
   }
+}
+
+spec fn has_no_digit(words: [u8]) -> Bool {
+  every byte in words { not ('0' <= byte <= '9') }
+}
+
+// Each health is beside its own cylinder's number. If there are no numbers, no label has a digit.
+spec fn are_labeled(rows: [Row], healths: [Health], naming: Naming) -> Bool {
+  rows.size == healths.size and every slot, health in healths {
+    match naming {
+      :numbered(numbers) => numbers.get(slot) is some(number) and any row in rows {
+        row.label == signed_decimal(number) and identical(row.health, health)
+      }
+      else => has_no_digit(rows[slot].label) and identical(rows[slot].health, health)
+    }
+  }
+}
+
+spec fn are_rows_for(findings: Findings, rows: [Row]) -> Bool {
+  findings.healths is some(healths) and are_labeled(rows, healths, findings.naming)
+}
+
+spec fn is_table_for(findings: Findings, heading: Str, rows: [Row]) -> Bool {
+  are_rows_for(findings, rows) and (findings.naming is :numbered(_) or heading == "Position")
+}
+
+spec fn fault_lines(rows: [Row], naming: Naming) -> [u8] {
+  rows.flat_map(row => fault_line(row, naming))
+}
+
+spec fn fault_line(row: Row, naming: Naming) -> [u8] {
+  if row.health.verdict is :healthy { return [] }
+  subject = if naming is :numbered(_) {
+    "Cylinder ".bytes + row.label.bytes
+  } else {
+    "One cylinder".bytes
+  }
+
+  subject + " ".bytes + describe(row.health.verdict).bytes + ".\n".bytes
 }

@@ -1,0 +1,59 @@
+import ./cylinders { Band }
+
+fn findings_of(verdicts: [Verdict], naming: Naming) -> Findings {
+  healths = verdicts.map(verdict => {
+    missed: Size = match verdict {
+      :misses_steadily => 30
+      :misses_occasionally => 7
+      :healthy | :steadily_weak => 0
+    }
+
+    bands = [Band { from_rpm: 900, judged: 30, missed }]
+    Health { share: 0.25, strength: 1.0, judged: 30, missed, bands, verdict }
+  })
+
+  cycles = Cycles { valid: 32, wrong_count: 11, irregular: 12, uncounted: 13 }
+  Findings { cycles, firings: 128, unjudged: [(:edge, 8), (:noisy, 0)], naming, healths }
+}
+
+test "the whole report with no marker" {
+  expected = """
+    Cycles: 32 valid, 11 discarded for a wrong tooth count, 12 for an impossible tooth time, 13 where the count of teeth was lost
+    Firings: 128
+      8 not judged at an end of the recording, or beside a discarded cycle
+
+    Position  Share  Strength  Judged  Missed  Verdict
+    A         25.0%      100%      30       0  ok
+    B         25.0%      100%      30       7  misses occasionally
+    C         25.0%      100%      30       0  is steadily weak
+    D         25.0%      100%      30      30  misses steadily
+
+    Position  Speed (rpm)  Judged  Missed
+    B             900-999      30       7
+    D             900-999      30      30
+
+    One cylinder misses occasionally.
+    One cylinder is steadily weak.
+    One cylinder misses steadily.
+    Without the cycle marker, there's no telling which cylinder is which.
+    """
+  expect text(findings_of(Verdict.all, :no_marker)) == "{expected}\n"
+}
+
+test "with no names, no line begins with a number or puts one after `cylinder`" (
+  verdicts: List<Verdict>,
+  has_marker: Bool,
+) {
+  naming: Naming = if has_marker { :marker_is_off(40.0) } else { :no_marker }
+  report = text(findings_of(verdicts, naming)).lower_ascii()
+  for digit in 0..10 {
+    expect not report.contains("\n{digit}") and not report.contains("cylinder {digit}")
+  }
+}
+
+test letters {
+  0  => "A"
+  25 => "Z"
+  26 => "AA"
+  53 => "BBB"
+}
