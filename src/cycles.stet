@@ -159,16 +159,26 @@ const search_size = 128
 pub simd fn find_jumps(times: [F32]) -> List<Size> {
   claim is_in_order(result)
   claim every at in result { is_jump(times, at) }
+  claim has_jumps_before(result, times, times.size)
 
   var jumps = List<Size>()
   for start in 1..times.size by search_size {
     invariant is_in_order(jumps) and every at in jumps { at < start and is_jump(times, at) }
 
+    invariant has_jumps_before(jumps, times, start)
+
     near = times[start - 1..].first_items(search_size + 1)
+    prove every at in start..start - 1 + near.size {
+      is_jump(times, at) == is_jump(near, at - start + 1)
+    }
+
+    prove if are_times(times) { are_times(near) }
     if near.size > search_size and is_all_smooth(near) { continue }
     for i in 1..near.size {
       invariant is_in_order(jumps)
         and every at in jumps { at < start - 1 + i and is_jump(times, at) }
+
+      invariant has_jumps_before(jumps, times, start - 1 + i)
 
       if not can_follow(near[i - 1], near[i]) { jumps.push(start - 1 + i) }
     }
@@ -181,10 +191,17 @@ pub simd fn find_jumps(times: [F32]) -> List<Size> {
 inline fn is_all_smooth(times: [F32]) -> Bool {
   require times.size == search_size + 1
 
+  claim if result and are_times(times) { has_no_jump(times, 0, times.size) }
+
   var least = [min_micros; 16], excess = [F32(-1); 16]
   for row in 0..search_size / 16 {
+    invariant lanes_show_jumps(times, 16 * row, least, excess)
+
     for k in 0..16 {
+      invariant lanes_show_jumps(times, 16 * row + k, least, excess)
+
       (previous, time) = (times[16 * row + k], times[16 * row + k + 1])
+      proof lane_shows_jump(least[k], excess[k], previous, time)
       least[k] = smaller(least[k], smaller(previous, time))
       excess[k] = larger(excess[k], larger(previous, time) - max_step * smaller(previous, time))
     }
@@ -274,4 +291,13 @@ pub spec fn is_jump(times: [F32], at: Int) -> Bool {
 
 spec fn has_no_jump(times: [F32], start: Int, end: Int) -> Bool {
   every at in start + 1..end { not is_jump(times, at) }
+}
+
+// Reading a line refuses any others.
+spec fn are_times(times: [F32]) -> Bool {
+  every time in times { 0.0 <= time <= 1.0e12 }
+}
+
+spec fn has_jumps_before(jumps: [Int], times: [F32], end: Int) -> Bool {
+  not are_times(times) or every at in 1..end { not is_jump(times, at) or jumps.has(at) }
 }

@@ -133,3 +133,19 @@ test "with no marker, a glitch of four teeth keeps the count, and one of five lo
   times = log("100 ".repeat(30) + "{100 * teeth}" + " 100".repeat(60)).times
   expect cut_unmarked(times, 12).uncounted == uncounted
 }
+
+test "a lone jump is found in any lane, at its limits" {
+  (usual, odd, is_found) = each(
+    (F32(10), F32(15), true),
+    (F32(10), F32(14.99), false),
+    (F32(15), F32(10), true),
+    (F32(1.2), F32(0.99), true),
+    (F32(1.2), F32(1), false),
+  )
+  for at in 1..299 {
+    var times = List.filled(300, usual)
+    times[at] = odd
+    expected: List<Size> = if is_found { [at, at + 1] } else { [] }
+    expect find_jumps(times) == expected
+  }
+}

@@ -64,3 +64,30 @@ proof fn pace_keeps_up(pace: F32, time: F32, next: F32) {
 
   prove 0.81 * time <= pace + (time - pace) / 4.0 <= 1.27 * time
 }
+
+spec fn is_flagged(least: F32, excess: F32) -> Bool { least < min_micros or excess >= 0.0 }
+
+spec fn lanes_show_jumps(times: [F32], done: Int, least: [F32; 16], excess: [F32; 16]) -> Bool {
+  not are_times(times) or every at in 1..=done {
+    not is_jump(times, at) or is_flagged(least[(at - 1) % 16], excess[(at - 1) % 16])
+  }
+}
+
+proof fn lane_shows_jump(least: F32, excess: F32, previous: F32, time: F32) {
+  spec low = smaller(previous, time)
+  spec high = larger(previous, time)
+  claim if are_times([previous, time])
+      and (is_flagged(least, excess) or not can_follow(previous, time)) {
+    is_flagged(smaller(least, low), larger(excess, high - max_step * low))
+  }
+
+  if 0.0 <= previous <= 1.0e12 and 0.0 <= time <= 1.0e12 { excess_shows_jump(low, high) }
+}
+
+proof fn excess_shows_jump(low: F32, high: F32) {
+  require 0.0 <= low <= high <= 1.0e12
+  claim -1.0e13 <= high - max_step * low <= 1.0e13
+  claim low < min_micros
+    or high - max_step * low >= 0.0
+    or (high < max_step * low and low < max_step * high)
+}
