@@ -55,6 +55,16 @@ pub fn analyze(run: Log, coast: Coast, setup: Setup, batch_teeth: Size = 120_000
     result.cycles.sorts(cuts_between(run.cutter.markers, run.cutter.jumps), run.cutter.cycle_teeth)
   }
 
+  // With no marker, the cycles are those that were counted.
+  claim if succeeds and not run.has_marker() {
+    any cycles.cut_unmarked(_, teeth) returned counted {
+      teeth == setup.layout.cycle_teeth and counted == result.cycles
+    }
+  }
+
+  // A recording with markers is refused only if it has no valid cycle.
+  claim if run.has_marker() { fails == (run.cutter.cycles.valid == 0) }
+
   // Each valid cycle has a firing for each cylinder.
   claim if succeeds {
     result.firings == result.cycles.valid * setup.order.cylinders.size
@@ -62,16 +72,18 @@ pub fn analyze(run: Log, coast: Coast, setup: Setup, batch_teeth: Size = 120_000
 
   // Each cylinder's health is that of its own firing in each of those cycles.
   claim if succeeds and result.healths is some(healths) {
-    any judge_batches returned tally {
-      tally.is_for(Batch { first: 0, end: result.cycles.valid }, setup.order.cylinders.size)
+    any judge_batches(meter: meter) returned tally {
+      meter.course.starts() == result.cycles.starts(setup.layout.cycle_teeth)
+        and tally.is_for(Batch { first: 0, end: result.cycles.valid }, setup.order.cylinders.size)
         and tally.is_shown_by(healths)
     }
   }
 
   // The names follow the firing order.
   claim if succeeds and run.has_marker() {
-    any naming.from_marker(order, degrees, _) returned names {
+    any naming.from_marker(order, degrees, top) returned names {
       order == setup.order
+        and (any judge_batches(meter: meter) returned _ { identical(top, meter.first_top_degrees) })
         and identical(degrees, setup.marker_degrees)
         and identical(names, result.naming)
     }

@@ -54,7 +54,11 @@ pub fn Log.add(edit self, take blocks: List<NewBlock>) {
   }
 }
 
-pub fn Log.has_marker(self) -> Bool { @cutter.last_marker is not none }
+pub fn Log.has_marker(self) -> Bool {
+  claim result == (@cutter.markers.size > 0)
+
+  @cutter.last_marker is not none
+}
 
 pub fn Log.cycles(self) -> Cycles {
   if @has_marker() { @cutter.cycles } else { cut_unmarked(@times(), @cutter.cycle_teeth) }

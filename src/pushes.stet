@@ -67,7 +67,7 @@ pub fn Meter.new(
   calibration: Calibration,
   layout: Layout,
 ) -> Meter {
-  claim result.cylinders() == layout.cylinders
+  claim result.cylinders() == layout.cylinders and result.course.starts() == course.starts()
 
   reach = most_reach(layout)
   surveyed = Survey(
@@ -97,7 +97,8 @@ pub fn Meter.new_strips(self) -> Strips { Strips(@course, @calibration, @reach) 
 
 // Adds the next segment's pushes. It's quicker for a segment of a batch that was surveyed as one.
 pub fn Meter.measure(self, segment: Segment, edit strips: Strips, edit pushes: Pushes) {
-  // A cycle's pushes go at that cycle's own place in the lists.
+  // A cycle is measured from its own times, and its pushes go at its own place in the lists.
+  proved require @course.has(segment)
   proved require segment.first == pushes.cycles.end, pushes.is_whole(@cylinders())
 
   claim pushes.cycles.first == old pushes.cycles.first

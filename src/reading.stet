@@ -74,8 +74,15 @@ fn Progress.add_part(edit self, take part: Part) {
 // Each part makes its own plans, so the first are long. The last are short, so that the cores
 // finish together.
 fn parts(size: Size, min_bytes: Size) -> List<(Size, Size)> {
+  require min_bytes > 0
+
+  // Each byte is in just one part.
+  claim run_up_to(result, size)
+
   var found = List<(Size, Size)>(), start: Size = 0
   while start < size {
+    invariant start <= size and run_up_to(found, start)
+
     end = min(start + max((size - start) / 8, min_bytes), size)
     found.push((start, end))
     start = end
@@ -105,4 +112,10 @@ pub fn read_log(path: Path, wheel: Wheel, sizes: Sizes = Sizes {}) -> Log {
   progress.reader.parser.end_line(edit progress.reader.packer.recent)
   progress.log.add(progress.reader.packer.finish())
   progress.log
+}
+
+spec fn run_up_to(ranges: [(Size, Size)], end: Int) -> Bool {
+  (if ranges.last() is some(last) { last.1 } else { 0 }) == end and every i, range in ranges {
+    range.0 == (if i == 0 { 0 } else { ranges[i - 1].1 }) and range.0 < range.1
+  }
 }
