@@ -275,3 +275,39 @@ test "a batch is judged the same in small chunks" (seed: u32) {
   expect judge_batch(all, 1, cycles.valid, meter, calibration, layout).healths()
     == judge_batch(all, 1000, cycles.valid, meter, calibration, layout).healths()
 }
+
+// The misses are at known cycles and speeds, on each side of discarded cycles and batches' ends.
+test "each miss is reported for its own cylinder, at its own speed" (seed: u32) {
+  var rng = random.new(seed)
+  order = orders[rng.below(orders.size)]
+  bus = Bus { order, teeth: 30 }
+  phase = rng.below(4)
+  missing = List.filled_by(160, cycle => {
+    if 2 <= cycle < 158 and cycle % 4 == phase { order[rng.below(order.size)] } else { 0 }
+  })
+
+  whole = bus.drive(Drive { cycles: 160, from_rpm: 900.0, to_rpm: 1800.0 }, (cycle, cylinder) => {
+    if missing.get(cycle) == cylinder { 0.0 } else { 1.0 }
+  })
+
+  run = lose_tooth(whole, 60 * (4 * rng.between(1, 30) + phase + 2) + 30)
+  findings = study(bus, run, bus.coast(), batch_teeth: 1)
+  expect findings.firings == 159 * order.size
+  for place, cylinder in order {
+    var speeds = List<F32>(), bands = List<F32>()
+    for cycle, missed in missing {
+      middle = 60 * cycle + (60 * place + 30) / order.size
+      if missed == cylinder {
+        speeds.push(120.0e6 / whole.times[middle - 30..middle + 30].sum())
+      }
+    }
+
+    for band in findings.of(cylinder).bands { bands.grow_by(band.missed, F32(band.from_rpm)) }
+    expect bands.size == speeds.size
+
+    // These are means over time and the program's are over teeth, so they differ a little.
+    for i, rpm in speeds.sorted_by(speed => speed) {
+      expect bands[i] - 3.0 <= rpm < bands[i] + 103.0
+    }
+  }
+}

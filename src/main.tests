@@ -72,6 +72,8 @@ test "a marker between two firings names nothing until its angle is given" with 
 test "a wrong command exits with 2" with scenarios {
   with_files(Bus {}, Recording(), () => {
     expect run_command(usual.replace("run", "x")) == refused(2, "\"x\": no such file or folder")
+    expect run_command(usual.replace("60", "60-30"))
+      == refused(2, "--teeth must be like 60 or 60-2")
     expect run_command(usual.replace("60", "17"))
       == refused(2, "--teeth must be at least 3 for each cylinder")
     expect run_command("{usual}-4")
@@ -124,5 +126,38 @@ test "a wheel with a gap gives the same verdicts" with scenarios {
     report = run_command(usual.replace("60", "60-2")).stdout
     expect report.starts_with("Cycles: 40 valid")
     expect report.ends_with("\n\nCylinder 2 is steadily weak.\nCylinder 5 misses occasionally.\n")
+  })
+}
+
+test "each reason to refuse a coast is given" with scenarios {
+  bus = Bus {}
+  with_files(bus, faulty_run(bus), () => {
+    write_file("coast", log_text(bus.coast(9)))
+    expect run_command(usual)
+      == refused(1, "coast: a coasting recording needs 10 valid cycles in a row")
+
+    write_file("coast", log_text(bus.coast(10)))
+    expect run_command(usual)
+      == refused(1, "coast: the engine has to lose over a third of its speed while it coasts")
+
+    write_file("coast", "M\nM\n")
+    expect run_command(usual) == refused(
+      1,
+      "coast: no cycle can be used (0 valid, 1 discarded for a wrong tooth count). "
+        + "Check --teeth, and that the marker comes once in two turns",
+    )
+  })
+}
+
+test "an M in a comment isn't a marker, and a stray one names no cylinder" with scenarios {
+  bare = unmarked(faulty_run(Bus {}), 31)
+  with_files(Bus {}, bare, () => {
+    unnamed = run_command(usual)
+    write_file("run", "#M\n" + log_text(bare).replace("\n", " # M\n"))
+    expect run_command(usual) == unnamed
+
+    write_file("run", "M\n" + log_text(bare))
+    stray = run_command(usual)
+    expect stray.exit_code == 1 and stray.stdout == ""
   })
 }
