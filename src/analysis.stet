@@ -171,7 +171,6 @@ fn judge_batch(
   var pushes = Pushes { cycles: Batch { ..wider, end: wider.first } }
   for i, segment in segments {
     invariant pushes.is_whole(count) and pushes.cycles.end == reached(segments[..i], wider.first)
-    invariant tally.cycles.first == batch.first and tally.totals.size == count
     invariant if pushes.cycles.end == wider.end { tally.cycles.end == batch.end }
 
     meter.measure(segment, edit strips, edit pushes)

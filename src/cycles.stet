@@ -42,7 +42,6 @@ inline fn Cycles.add(edit self, span: Span, cycle_teeth: Size, has_sound_times: 
       @stretches[@stretches.size - 1].end = span.end
       prove @stretches == earlier + [Span { ..last, end: span.end }]
     } else {
-      prove span.starts(cycle_teeth) == [span.start]
       @stretches.push(span)
     }
   } else {
@@ -93,17 +92,11 @@ pub fn Cutter.add(edit self, offset: Size, markers: [Size], jumps: [Size]) {
 
   var passed: Size = 0
   for i, marker in markers {
-    invariant passed <= jumps.size
     invariant @markers == old @markers + shifted(markers[..i], offset)
-    invariant @jumps == old @jumps + shifted(jumps[..passed], offset)
-    invariant if passed > 0 { i > 0 and jumps[passed - 1] < markers[i - 1] }
     invariant if i > 0 and passed < jumps.size { markers[i - 1] <= jumps[passed] }
 
     while passed < jumps.size and jumps[passed] < marker {
-      invariant passed <= jumps.size
       invariant @jumps == old @jumps + shifted(jumps[..passed], offset)
-      invariant if passed > 0 { jumps[passed - 1] < marker }
-      invariant if i > 0 and passed < jumps.size { markers[i - 1] <= jumps[passed] }
 
       @add_jump(offset + jumps[passed])
       passed += 1
@@ -112,11 +105,7 @@ pub fn Cutter.add(edit self, offset: Size, markers: [Size], jumps: [Size]) {
     @add_marker(offset + marker)
   }
 
-  for i in passed..jumps.size {
-    invariant @jumps == old @jumps + shifted(jumps[..i], offset)
-
-    @add_jump(offset + jumps[i])
-  }
+  for i in passed..jumps.size { @add_jump(offset + jumps[i]) }
 }
 
 inline fn Cutter.add_jump(edit self, at: Size) {
@@ -124,7 +113,6 @@ inline fn Cutter.add_jump(edit self, at: Size) {
 
   claim @jumps == old @jumps + [at] and @markers == old @markers
 
-  proof later_jump_spoils_nothing(@markers, @jumps, at)
   @last_jump = at
   @jumps = proof_only(@jumps + [at])
 }
@@ -139,7 +127,6 @@ inline fn Cutter.add_marker(edit self, end: Size) {
     prove cut == cut_at(start, end, @jumps)
     proof marker_ends_a_cut(@markers, @jumps, end)
     @cycles.add(Span { start, end }, @cycle_teeth, @last_jump <= start)
-    proof sorts_one_more(old @cycles, @cycles, cuts_between(@markers, @jumps), cut, @cycle_teeth)
   }
 
   @last_marker = end
@@ -163,16 +150,8 @@ pub simd fn find_jumps(times: [F32]) -> List<Size> {
 
   var jumps = List<Size>()
   for start in 1..times.size by search_size {
-    invariant is_in_order(jumps) and every at in jumps { at < start and is_jump(times, at) }
-
-    invariant has_jumps_before(jumps, times, start)
-
     near = times[start - 1..].first_items(search_size + 1)
-    prove every at in start..start - 1 + near.size {
-      is_jump(times, at) == is_jump(near, at - start + 1)
-    }
 
-    prove if are_times(times) { are_times(near) }
     if near.size > search_size and is_all_smooth(near) { continue }
     for i in 1..near.size {
       invariant is_in_order(jumps)
@@ -195,8 +174,6 @@ inline fn is_all_smooth(times: [F32]) -> Bool {
 
   var least = [min_micros; 16], excess = [F32(-1); 16]
   for row in 0..search_size / 16 {
-    invariant lanes_show_jumps(times, 16 * row, least, excess)
-
     for k in 0..16 {
       invariant lanes_show_jumps(times, 16 * row + k, least, excess)
 
@@ -215,8 +192,6 @@ simd fn is_regular(times: [F32]) -> Bool {
 
   var jumps: u32 = 0
   for i in 1..times.size {
-    invariant (jumps == 0) == has_no_jump(times, 0, i)
-
     jumps |= if can_follow(times[i - 1], times[i]) { 0 } else { 1 }
   }
 

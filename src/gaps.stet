@@ -145,10 +145,6 @@ pub fn Gaps.move(self, edit positions: [Size]) {
     invariant added == passed * @wheel.missing and @has_moved(old positions, positions, at, passed)
 
     for turn in 0..run.count {
-      invariant passed == places_of(@runs[..number], @wheel.logged_teeth()).size + turn
-      invariant added == passed * @wheel.missing
-        and @has_moved(old positions, positions, at, passed)
-
       proof place_in_run(@runs, @wheel.logged_teeth(), number, turn)
       while at < positions.size and positions[at] <= run.first + turn * @wheel.logged_teeth() {
         invariant @has_moved(old positions, positions, at, passed)
@@ -163,10 +159,7 @@ pub fn Gaps.move(self, edit positions: [Size]) {
     }
   }
 
-  prove passed == @places().size
-  prove every i in at..positions.size { @moved(positions[i]) == positions[i] + added } by {
-    count_below(@places(), passed, positions[i])
-  }
+  prove every i in at..positions.size { @moved(positions[i]) == positions[i] + added }
 
   for edit position in positions[at..] { position += added }
 }

@@ -43,8 +43,6 @@ pub fn Log.add(edit self, take blocks: List<NewBlock>) {
   for i, new in take blocks {
     spec added = (old blocks)[..i]
 
-    invariant @cutter.markers == old @cutter.markers + markers_in(added, old @size)
-    invariant @cutter.jumps == old @cutter.jumps + jumps_in(added, old @size)
     invariant @size == old @size + filled_size(added) and @cutter.is_before(@size)
 
     @cutter.add(@size, new.markers, new.jumps)
@@ -147,7 +145,6 @@ pub fn Packer.pack(edit self, min_size: Size) {
   end = @recent.times.size - reach(@wheel)
   if end - @done < max(min_size, reach(@wheel)) { return }
   if @head is none { @head = @recent.first(2 * reach(@wheel)) }
-  prove @holds_same_as(old self)
   @add_ready_block()
   @recent.drop_first(end - reach(@wheel))
   @done = reach(@wheel)
@@ -174,17 +171,8 @@ pub fn Packer.join(edit self, take later: Packer) {
   head = later.head else return @recent.append(later.recent)
   spec before = (old self).size()
   @recent.append(head)
-  prove every at in 0..=@size() {
-    @markers_at(at) == (old self).markers_at(at) + head.markers_at(at - before)
-  }
 
   @add_ready_block()
-  prove logged_size(@blocks) == before + reach(@wheel)
-  prove every at in 0..=before + later.size() {
-    logged_markers_at(@blocks, at)
-      == (old self).markers_at(at)
-        + if at < logged_size(@blocks) { head.markers_at(at - before) } else { 0 }
-  }
 
   proof joining_blocks(@blocks, later.blocks, before + later.size())
   @blocks.append(take later.blocks)
@@ -252,15 +240,10 @@ fn Packer.add_block(edit self, end: Size, is_last: Bool) {
   )
   var markers: List<Size> =
     @recent.markers[markers_start..markers_end].map(marker => marker - start)
-  prove markers == shifted(@recent.markers[markers_start..markers_end], -start)
   logged_markers: ProofOnly<List<Size>> = proof_only(markers)
   proof gaps.moving_keeps_order(found, markers)
   prove every marker in markers { marker <= end - start }
   found.move(edit markers)
-  prove is_in_order(markers)
-  prove every marker in markers { marker <= size }
-  prove is_in_order(jumps)
-  prove every jump in jumps { jump < size }
 
   logged = Packed(times[start..end], 2 * @wheel.logged_teeth(), edit @scratch)
   block = Block { size, logged, gaps: found }

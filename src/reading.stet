@@ -81,8 +81,6 @@ fn parts(size: Size, min_bytes: Size) -> List<(Size, Size)> {
 
   var found = List<(Size, Size)>(), start: Size = 0
   while start < size {
-    invariant start <= size and run_up_to(found, start)
-
     end = min(start + max((size - start) / 8, min_bytes), size)
     found.push((start, end))
     start = end

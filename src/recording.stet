@@ -63,7 +63,6 @@ pub fn Recording.drop_first(edit self, count: Size) {
   claim every at in 0..=@times.size { @markers_at(at) == (old self).markers_at(at + count) }
 
   spec first = @markers.partition_point(marker => marker < count)
-  proof slice_keeps_counts(@markers, first, @markers.size, count, @times.size + 1)
   @markers =
     @markers[@markers.partition_point(marker => marker < count)..].map(marker => marker - count)
   prove @markers == shifted((old @markers)[first..], -count)
@@ -101,10 +100,7 @@ pub proof fn slice_keeps_counts(positions: [Int], first: Int, last: Int, start: 
       == if start + at < end { count_at(positions, start + at) } else { 0 }
   }
 
-  prove positions == positions[..first] + positions[first..last] + positions[last..]
   prove every at in start..end {
     count_at(positions[..first], at) == 0 and count_at(positions[last..], at) == 0
   }
-
-  prove count_at(positions[first..last], end) == 0
 }

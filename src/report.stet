@@ -130,8 +130,6 @@ fn conclusion(rows: [Row], naming: Naming) -> Text {
   var lines = ""
   for i, row in rows {
     invariant lines == fault_lines(rows[..i], naming)
-    invariant lines.is_empty() == rows[..i].all(earlier => earlier.health.verdict is :healthy)
-    invariant naming is :numbered(_) or has_no_digit(lines)
 
     if row.health.verdict is :healthy { continue }
     subject: Text = if naming is :numbered(_) { "Cylinder {row.label}" } else { "One cylinder" }

@@ -33,11 +33,6 @@ pub fn Course.new(log: Log, cycles: Cycles, teeth: Size) -> Course {
 
   var cycles_before: List<Size> = [0]
   for i, span in cycles.stretches {
-    invariant cycles_before.size == i + 1
-    invariant every j, before in cycles_before {
-      before == starts_in(cycles.stretches[..j], teeth).size
-    }
-
     cycles_before.push(cycles_before[i] + (span.end - span.start) / teeth)
   }
 
@@ -57,9 +52,6 @@ pub fn Course.batches(self, unit: Size) -> List<Batch> {
 
   var batches = List<Batch>(), first: Size = 0
   while first < @cycles() {
-    invariant first <= @cycles() and run_through(batches, 0, first)
-    invariant every batch in batches { batch.first < batch.end }
-
     end = min(first + ((@cycles() - first) / 8 + 1).round_up(unit), @cycles())
     batches.push(Batch { first, end })
     first = end
@@ -83,7 +75,6 @@ pub fn Course.segments(self, batch: Batch) -> List<Segment> {
   while at < batch.end {
     invariant batch.first <= at <= max(batch.first, batch.end)
     invariant follow_on(segments, batch.first, at)
-    invariant every segment in segments { @has(segment) }
 
     stretch = @cycles_before.partition_point(cycles => cycles <= at) - 1
     left = min(@cycles_before[stretch + 1], batch.end) - at

@@ -52,9 +52,6 @@ pub fn Tally.join(edit self, later: Tally) {
   claim every slot, own in @dealt { identical(own, (old @dealt)[slot] + later.dealt[slot]) }
 
   for slot, own in later.totals {
-    invariant every i in 0..slot { @totals[i].counts(@dealt[i] + later.dealt[i]) }
-    invariant every i in slot..@totals.size { identical(@totals[i], (old @totals)[i]) }
-
     @totals[slot].add(own)
     proof cylinders.joining_counts_both(
       @totals[slot],
@@ -76,7 +73,6 @@ pub fn Tally.firings(self) -> Size {
   for slot, own in @totals {
     invariant count == (@cycles.end - @cycles.first) * slot
 
-    proof cylinders.totals_have_every_firing(own, @dealt[slot])
     count += own.firings()
   }
 

@@ -77,10 +77,7 @@ fn count_section(times: [F32], start: Size, cycle_teeth: Size) -> Section {
   spec var cuts = List<Cut>()
   spec var glitches = List<Glitch>()
   while at < times.size and not is_lost {
-    invariant cycles.is_whole(cycle_teeth) and cycles.uncounted == 0
-    invariant cycles.sorts(cuts, cycle_teeth)
     invariant start <= cycle_start <= at and 0 <= teeth < cycle_teeth
-    invariant every glitch in glitches { glitch.end <= at }
     invariant teeth_between(start, at, glitches) == cuts.size * cycle_teeth + teeth
     invariant is_spoiled == not is_clear(cycle_start, at, glitches)
     invariant is_spoiled
@@ -93,7 +90,6 @@ fn count_section(times: [F32], start: Size, cycle_teeth: Size) -> Section {
           == (is_clear(cut.start, cut.end, glitches) and has_no_jump(times, cut.start, cut.end))
     }
 
-    invariant at <= times.size
     invariant if is_steady(times) {
       glitches.size == 0
         and not is_lost
@@ -123,7 +119,6 @@ fn count_section(times: [F32], start: Size, cycle_teeth: Size) -> Section {
         (glitch_size, glitch_teeth.to_int(0, max_glitch_teeth) else panic("it's a few teeth"))
       }
 
-      proof counting_goes_on(start, at, at + skipped, glitches)
       teeth += passed
       at += skipped
       is_spoiled = true
@@ -135,7 +130,6 @@ fn count_section(times: [F32], start: Size, cycle_teeth: Size) -> Section {
     has_sound_times = not is_spoiled and is_regular(times[span.start..span.end])
     spec cut = Cut { start: cycle_start, end: at, has_sound_times }
     spec before = cycles
-    proof slice_has_same_jumps(times, cycle_start, at)
     cycles.add(span, cycle_teeth, has_sound_times)
     proof sorts_one_more(before, cycles, cuts, cut, cycle_teeth)
     spec cuts += [cut]

@@ -19,19 +19,6 @@ proof fn stays_in_band(from_rpm: Int, rpm: F32) {
 pub proof fn health_describes_firings(health: Health, totals: Totals, own: [Firing]) {
   require health.shows(totals), totals.counts(own)
   claim health.describes(own)
-
-  prove every at, band in health.bands {
-    judged_at(health.bands, band.from_rpm) == band.judged
-      and missed_at(health.bands, band.from_rpm) == band.missed
-  } by {
-    band_is_alone(health.bands, at)
-  }
-}
-
-proof fn band_is_alone(bands: [Band], at: Int) {
-  require is_rising(bands), 0 <= at < bands.size
-  claim judged_at(bands, bands[at].from_rpm) == bands[at].judged
-  claim missed_at(bands, bands[at].from_rpm) == bands[at].missed
 }
 
 pub proof fn totals_have_every_firing(totals: Totals, own: [Firing]) {

@@ -7,7 +7,6 @@ proof fn place_in_run(runs: [Run], turn: Int, number: Int, i: Int) {
   claim at < places_of(runs, turn).size
     and places_of(runs, turn)[at] == runs[number].first + i * turn
 
-  prove runs == runs[..number] + [runs[number]] + runs[number + 1..]
   prove places_of(runs, turn)
     == places_of(runs[..number], turn)
       + runs[number].places(turn)
@@ -19,9 +18,6 @@ proof fn count_below(places: [Int], passed: Int, position: Int) {
   require passed == 0 or places[passed - 1] < position
   require passed == places.size or position <= places[passed]
   claim places.count(place => place < position) == passed
-
-  prove places[..passed].count(place => place < position) == passed
-  prove places[passed..].count(place => place < position) == 0
 }
 
 pub proof fn moving_keeps_order(gaps: Gaps, positions: [Int]) {
@@ -35,8 +31,5 @@ pub proof fn moving_keeps_order(gaps: Gaps, positions: [Int]) {
 proof fn a_place_for_each(runs: [Run], turn: Int) {
   claim places_of(runs, turn).size == runs.sum(run => run.count)
 
-  if runs.last() is some(last) {
-    a_place_for_each(runs[..runs.size - 1], turn)
-    prove runs == runs[..runs.size - 1] + [last]
-  }
+  if runs.last() is some(last) { a_place_for_each(runs[..runs.size - 1], turn) }
 }

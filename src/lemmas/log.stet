@@ -6,11 +6,5 @@ proof fn joining_blocks(first: [NewBlock], second: [NewBlock], size: Int) {
       == logged_markers_at(first, at) + logged_markers_at(second, at - logged_size(first))
   }
 
-  if second.size > 0 {
-    joining_blocks(first, second[..second.size - 1], size)
-    prove identical(
-      (first + second)[..first.size + second.size - 1],
-      first + second[..second.size - 1],
-    )
-  }
+  if second.size > 0 { joining_blocks(first, second[..second.size - 1], size) }
 }

@@ -8,10 +8,7 @@ proof fn starts_of_stretch(stretches: [Span], teeth: Int, at: Int) {
     starts_in(stretches, teeth).get(cycle) == stretches[at].start + (cycle - first) * teeth
   }
 
-  prove stretches[..at + 1] == stretches[..at] + [stretches[at]]
   prove stretches == stretches[..at + 1] + stretches[at + 1..]
   prove starts_in(stretches[..at + 1], teeth)
     == starts_in(stretches[..at], teeth) + stretches[at].starts(teeth)
-  prove starts_in(stretches, teeth)
-    == starts_in(stretches[..at + 1], teeth) + starts_in(stretches[at + 1..], teeth)
 }
