@@ -73,10 +73,10 @@ fn count_section(times: [F32], start: Size, cycle_teeth: Size) -> Section {
 
   proof steady_has_no_jump(times)
   var cycles = Cycles {}, cycle_start = start, teeth = 0, is_spoiled = false
-  var at = start, pace = times[start], is_lost = false
+  var at = start, pace = times[start]
   spec var cuts = List<Cut>()
   spec var glitches = List<Glitch>()
-  while at < times.size and not is_lost {
+  while at < times.size {
     invariant start <= cycle_start <= at and 0 <= teeth < cycle_teeth
     invariant teeth_between(start, at, glitches) == cuts.size * cycle_teeth + teeth
     invariant is_spoiled == not is_clear(cycle_start, at, glitches)
@@ -92,7 +92,6 @@ fn count_section(times: [F32], start: Size, cycle_teeth: Size) -> Section {
 
     invariant if is_steady(times) {
       glitches.size == 0
-        and not is_lost
         and cycles.keeps_all(cuts.size)
         and (at == times.size or is_near(pace, times[at]))
     }
@@ -112,17 +111,12 @@ fn count_section(times: [F32], start: Size, cycle_teeth: Size) -> Section {
     teeth += 1
     if glitch_size > 0 {
       glitch_teeth = (times[at..at + glitch_size].sum() / pace).round()
-      is_lost = glitch_teeth > F32(max_glitch_teeth)
-      (skipped, passed) = if is_lost {
-        (0, 0)
-      } else {
-        (glitch_size, glitch_teeth.to_int(0, max_glitch_teeth) else panic("it's a few teeth"))
-      }
-
+      if glitch_teeth > F32(max_glitch_teeth) { break }
+      passed = glitch_teeth.to_int(0, max_glitch_teeth) else panic("it's a few teeth")
       teeth += passed
-      at += skipped
+      at += glitch_size
       is_spoiled = true
-      spec glitches += [Glitch { end: at, times: skipped, teeth: passed }]
+      spec glitches += [Glitch { end: at, times: glitch_size, teeth: passed }]
     }
 
     if teeth < cycle_teeth { continue }
@@ -136,6 +130,13 @@ fn count_section(times: [F32], start: Size, cycle_teeth: Size) -> Section {
     cycle_start = at
     teeth -= cycle_teeth
     is_spoiled = glitch_size > 0  // A glitch between two cycles could belong to either.
+  }
+
+  // The count may have been lost just as a cycle ended.
+  if teeth == cycle_teeth {
+    cycles.add(Span { start: cycle_start, end: at }, cycle_teeth, has_sound_times: false)
+    spec cuts += [Cut { start: cycle_start, end: at, has_sound_times: false }]
+    spec glitches += [Glitch { end: at, times: 0, teeth: 0 }]
   }
 
   Section { cycles, end: at, cuts: proof_only(cuts), glitches: proof_only(glitches) }
