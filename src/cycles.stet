@@ -151,7 +151,6 @@ pub simd fn find_jumps(times: [F32]) -> List<Size> {
   var jumps = List<Size>()
   for start in 1..times.size by search_size {
     near = times[start - 1..].first_items(search_size + 1)
-
     if near.size > search_size and is_all_smooth(near) { continue }
     for i in 1..near.size {
       invariant is_in_order(jumps)

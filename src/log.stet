@@ -162,7 +162,7 @@ fn Packer.add_ready_block(edit self) {
 pub fn Packer.join(edit self, take later: Packer) {
   require not @is_later, later.is_later, later.wheel == @wheel, @done <= @recent.times.size
 
-  // Nor where two parts of a file meet.
+  // No marker is lost, repeated or moved where two parts of a file meet.
   claim @size() == (old self).size() + (old later).size()
   claim every at in 0..=@size() {
     @markers_at(at) == (old self).markers_at(at) + (old later).markers_at(at - (old self).size())
@@ -171,7 +171,6 @@ pub fn Packer.join(edit self, take later: Packer) {
   head = later.head else return @recent.append(later.recent)
   spec before = (old self).size()
   @recent.append(head)
-
   @add_ready_block()
 
   proof joining_blocks(@blocks, later.blocks, before + later.size())

@@ -1,4 +1,6 @@
 // Decides which cylinder is which.
+part lemmas/naming
+
 import ./engine { FiringOrder, cycle_degrees }
 
 // How far the firings may be from where the marker puts them, as a part of the gap between two.
@@ -64,11 +66,4 @@ pub spec fn has_each_once(numbers: [Int], count: Int) -> Bool {
 pub spec fn follows(numbers: [Int], order: [Int], place: Int) -> Bool {
   numbers.size == order.size
     and every slot, number in numbers { number == order[(place + slot).floor_mod(order.size)] }
-}
-
-proof fn rounds_to(x: F64, whole: Int) {
-  require -1000 <= whole < 1000, (x - F64(whole)).abs() < 0.49
-  claim x.round().to_int() == whole
-
-  prove -2000.0 <= x <= 2000.0
 }

@@ -52,6 +52,9 @@ pub fn Tally.join(edit self, later: Tally) {
   claim every slot, own in @dealt { identical(own, (old @dealt)[slot] + later.dealt[slot]) }
 
   for slot, own in later.totals {
+    // The cylinders that are done have the firings of both.
+    invariant every i in 0..slot { @totals[i].counts(@dealt[i] + later.dealt[i]) }
+
     @totals[slot].add(own)
     proof cylinders.joining_counts_both(
       @totals[slot],

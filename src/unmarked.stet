@@ -12,7 +12,7 @@ pub fn cut_unmarked(times: [F32], cycle_teeth: Size) -> Cycles {
   claim result.is_whole(cycle_teeth)
   claim is_best_section(Cycles { ..result, uncounted: 0 })
 
-  // A recording with no glitch loses no cycle.
+  // A steady recording loses no cycle.
   claim if is_steady(times) { result.keeps_all(times.size / cycle_teeth) }
 
   var best = Cycles {}, best_size: Size = 0, start: Size = 0

@@ -20,8 +20,3 @@ pub proof fn health_describes_firings(health: Health, totals: Totals, own: [Firi
   require health.shows(totals), totals.counts(own)
   claim health.describes(own)
 }
-
-pub proof fn totals_have_every_firing(totals: Totals, own: [Firing]) {
-  require totals.counts(own)
-  claim if totals.firings() returns count { count == own.size }
-}
