@@ -65,7 +65,8 @@ If the running recording has no marker, the report lists positions A, B, C… an
 src/analysis.stet runs the other stages. `calibration` corrects each tooth from the coast. `strips`
 cuts the valid cycles up for the sliding SIMD filters in `rows`. A first pass, `survey`, removes the
 trend and finds where the firings are. In the second, `pushes` measures each push, `firings` compares
-it with its neighbors, and `cylinders` adds them up. `naming` says which is which.
+it with its neighbors, and `cylinders` adds them up, while `tally` keeps track of which cycles are
+done. `naming` says which is which. The proofs' lemmas are in src/lemmas/.
 
 An 18-hour day (63 million times in 404 MB, from test/day.py) takes about 0.08 s and 107 MB on four
 cores with AVX-512, and twice as long with AVX2. From a pipe it takes 0.2 s. With no marker it takes
@@ -73,22 +74,56 @@ cores with AVX-512, and twice as long with AVX2. From a pipe it takes 0.2 s. Wit
 
 ## How sure it is
 
-**Proved**
-- When positions in the cycle are named, each cylinder gets exactly one. That it's the right one is
-  only tested.
-- At each marker, the cycle that it ends is discarded and counted if it has the wrong tooth count, and
-  otherwise is kept or counted as having an impossible time. Finding the markers in the file, and
-  filling a wheel's gap first, are only tested.
-- If no marker was read, the findings name no cylinder. Putting them into words is only tested.
+The proofs are about runs that reach a report. They don't show that the program never crashes.
 
-**Checked on every run:** there are as many firings as valid cycles times cylinders.
+**Every firing in a valid cycle goes to exactly one cylinder.**
+- *Proved:* however the work is divided, each valid cycle is tallied once, and each position in the
+  cycle gets the firing at its own place in it. The count of firings is valid cycles times cylinders.
+- *Only tested:* that the filters put each firing's measurements at that firing's place in the list.
 
-**Only tested**
-- Each firing is dealt to exactly one position, and no miss is lost from a cylinder's speed bands.
+**A miss is listed for its own position, at its own speed.**
+- *Proved:* a position's counts are those of its own firings, and each miss is in the one band that
+  holds its rounded speed. A position with a miss is never ok, and one with none is never said to miss.
+- *Only tested:* measuring the speed, and deciding which firings are missed or can't be judged.
+
+**Cycles with the wrong tooth count are discarded and counted.**
+- *Proved:* over a whole recording, each pair of neighboring markers is one cycle. It's counted as
+  discarded if it has the wrong tooth count, or else if an impossible time was found in it. All the
+  others are kept, and nothing else is. The search of a block finds just its impossible times.
+- *Proved, a step at a time:* ending a block, joining two parts of a file and adding blocks to the log
+  each keep every marker once, at its place. Filling a wheel's gaps moves a marker by just the teeth
+  of the gaps that were found before it.
+- *Only tested:* parsing the text, `reading`'s calls of those steps, finding the gaps, writing the
+  filled times, and giving the search the right times where blocks meet.
+
+**With no marker, cycles are counted by their teeth.**
+- *Proved:* in the section that's used, each cycle's worth of teeth is kept or counted as discarded. A
+  kept one has the right count and no glitch, and begins a whole number of cycles into the count. No
+  other section that was found has more valid cycles. If every time is at least 2 µs and within 5% of
+  the last, no cycle is lost.
+- *Only tested:* spotting a glitch, how many teeth the clock gives it, and the number of cycles that
+  are reported beyond where the count was lost.
+
+**Without the marker, no cylinder is named.**
+- *Proved:* if the running engine's log has no marker, the findings have no cylinder numbers. The
+  tables are given the heading Position and labels with no digit, the conclusion has no digit, and a
+  report with a verdict ends by saying why.
+- *Only tested:* that just an `M` line makes a marker, the lines of counts, and laying out the tables.
+
+**With the marker, the names follow the firing order.**
+- *Proved:* each cylinder gets one position, in firing order from the cylinder that the marker puts
+  nearest the first firing. Names are withheld just when that's over a quarter of a firing away. Each
+  row is labeled with its own cylinder, and the conclusion has a line for just the faulty ones.
+- *Only tested:* finding where the first firing is.
+
+**Checked on every run:** the log and the options have the same tooth count, each batch lies within
+the valid cycles, and a file's later parts are only joined to its first.
+
+**Also only tested**
 - The vector code that parses, filters, measures and judges gives exactly the answers of the plain
-  versions in the tests. Packed times come back exactly, and dividing up the work changes nothing.
-- Counting cycles with no marker, and all the measuring and the verdicts, on simulated engines. It
-  hasn't seen a real one.
+  versions in the tests. Packed times come back exactly, and dividing up the work changes no result.
+- Shares, strengths and steady weakness, and that a healthy cylinder isn't blamed, on simulated
+  engines. It hasn't seen a real one.
 
 Strengths are estimates, since the load is inferred from an assumed shape of push. The demo's
 cylinder 3 really pushes at 75%, and under full turbo boost a dead cylinder reads about 50%, so a
