@@ -120,6 +120,13 @@ test "a healthy engine isn't blamed for a lifted pedal" {
   expect study(bus, run, bus.coast()).faults() == []
 }
 
+test "a healthy engine isn't blamed when a change of gear drags it down" {
+  bus = Bus {}
+  drive = Drive { from_rpm: 1700.0, to_rpm: 1700.0 }
+  run = bus.drive_against(drive, (_, _) => 1.0, done => if 20.0 <= done < 23.0 { 1.5 } else { 0.0 })
+  expect study(bus, run, bus.coast()).faults() == []
+}
+
 test "glitches cost their cycles, and don't move the blame" {
   bus = Bus {}
   var run = bus.drive(Drive {}, (_, cylinder) => if cylinder == 2 { 0.7 } else { 1.0 })

@@ -146,14 +146,28 @@ pub fn Bus.coast(self, cycles: Size = 36, from_rpm: F64 = 2200.0) -> Recording {
 // `strength` gives the part of a healthy firing's work, for a cycle and a cylinder. The load gives
 // way or grows to keep near the speed that's asked for.
 pub fn Bus.drive(self, drive: Drive, strength: fn(Int, Int) -> F64) -> Recording {
+  @drive_against(drive, strength, _ => 0.0)
+}
+
+// `added_load` gives what else takes energy, as a part of a healthy engine's work, from the cycles
+// done so far.
+pub fn Bus.drive_against(
+  self,
+  drive: Drive,
+  strength: fn(Int, Int) -> F64,
+  added_load: fn(F64) -> F64,
+) -> Recording {
   start = energy_at(drive.from_rpm)
   climb = (energy_at(drive.to_rpm) - start) / F64(drive.cycles)
-  load = drive.joules * F64(@order.size) - climb
+  work = drive.joules * F64(@order.size)
   @record(
     drive.cycles,
     drive.from_rpm,
     (cycle, cylinder) => drive.joules * strength(cycle, cylinder),
-    (done, energy) => load + 0.3 * (energy - start - climb * done),
+    (done, energy) => work
+      - climb
+      + 0.3 * (energy - start - climb * done)
+      + work * added_load(done),
   )
 }
 
