@@ -49,15 +49,20 @@ fn any_trip(seed: u32) -> (Bus, Drive) {
   (bus, drive)
 }
 
+fn with_fault(fault: Verdict, cycle: Int) -> F64 {
+  match fault {
+    :healthy => 1.0
+    :misses_occasionally => if cycle is 7 | 8 | 20 { 0.0 } else { 1.0 }
+    :steadily_weak => 0.7
+    :misses_steadily => 0.0
+  }
+}
+
 fn drive_with_fault(bus: Bus, drive: Drive, faulty: Int, fault: Verdict) -> Recording {
-  bus.drive(drive, (cycle, cylinder) => {
-    if cylinder != faulty { return 1.0 }
-    match fault {
-      :healthy => 1.0
-      :misses_occasionally => if cycle is 7 | 8 | 20 { 0.0 } else { 1.0 }
-      :steadily_weak => 0.7
-      :misses_steadily => 0.0
-    }
+  bus.drive(drive, (cycle, cylinder) => if cylinder == faulty {
+    with_fault(fault, cycle)
+  } else {
+    1.0
   })
 }
 
@@ -125,6 +130,52 @@ test "a healthy engine isn't blamed when a change of gear drags it down" {
   drive = Drive { from_rpm: 1700.0, to_rpm: 1700.0 }
   run = bus.drive_against(drive, (_, _) => 1.0, done => if 20.0 <= done < 23.0 { 1.5 } else { 0.0 })
   expect study(bus, run, bus.coast()).faults() == []
+}
+
+// A fast trip, so that the engine doesn't stall.
+fn any_rough_trip(seed: u32) -> (Bus, Drive) {
+  (bus, drive) = any_trip(seed)
+  (bus, Drive { ..drive, cycles: 50, from_rpm: 1800.0, to_rpm: 1800.0 })
+}
+
+// Goes from 0 to 1 as `at` goes from `start` to `start + length`.
+fn ramp(at: F64, start: F64, length: F64) -> F64 {
+  if at >= start + length { 1.0 } else { max(at - start, 0.0) / max(length, 0.01) }
+}
+
+// Something comes on well after the misses of `with_fault`, and goes off again. The times are in
+// cycles.
+data Upset { start: F64, rise: F64, hold: F64, fall: F64 }
+
+// It lasts at least a cycle at half of its height, and each side may be sudden.
+fn any_upset(edit rng: random.Rng) -> Upset {
+  (rise, fall) = (max(3.0 * rng.float() - 1.0, 0.0), max(3.0 * rng.float() - 1.0, 0.0))
+  hold = max(4.0 * rng.float() - 2.0, 1.0 - (rise + fall) / 2.0)
+  Upset { start: 30.0 + rng.float(), rise, hold: max(hold, 0.0), fall }
+}
+
+fn Upset.height(self, done: F64) -> F64 {
+  ramp(done, @start, @rise) - ramp(done, @start + @rise + @hold, @fall)
+}
+
+fn Findings.expect_only(self, faulty: Int, fault: Verdict) {
+  expect @faults() == if fault is :healthy { List<Verdict>() } else { [fault] }
+  expect @of(faulty).verdict == fault
+  if fault is :misses_occasionally { expect @of(faulty).missed == 3 }
+}
+
+test "whatever the load does, just the true fault is found" (seed: u32, fault: Verdict) {
+  var rng = random.stream(seed, 1)
+  (bus, drive) = any_rough_trip(seed)
+  (faulty, upset, size) =
+    (1 + rng.below(bus.order.size), any_upset(edit rng), 2.5 * rng.float() - 1.0)
+  run = bus.drive_against(
+    drive,
+    (cycle, cylinder) => if cylinder == faulty { with_fault(fault, cycle) } else { 1.0 },
+    done => size * upset.height(done),
+  )
+
+  study(bus, run, bus.coast()).expect_only(faulty, fault)
 }
 
 test "glitches cost their cycles, and don't move the blame" {
