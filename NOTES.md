@@ -22,7 +22,8 @@
 - With no marker, teeth are counted by the clock through a glitch of up to four. A longer one loses
   the count, and only the section with the most valid cycles is used. A cycle that ends just at the
   longer one is discarded for an impossible time.
-- A firing is missed if its push is under 60% of the median push in the cycles on each side.
+- A firing is missed if its push is under 60% of the median push in the cycles on each side. But it
+  isn't judged if the load's change within a cycle of it could explain all that it lacks of 85%.
 - A cylinder misses steadily if it misses 90% of its judged firings. Otherwise it's steadily weak if
   the rest average under 85% of the median cylinder, or else it misses occasionally if it misses at
   all. So a weakness that most cylinders share isn't found.

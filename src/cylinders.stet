@@ -3,13 +3,10 @@ part lemmas/cylinders
 
 import math
 import ./filters { high_median }
-import ./firings { Doubt, Firing, Firings }
+import ./firings { Doubt, Firing, Firings, weak_strength }
 
 // A verdict needs this many judged firings of every cylinder.
 pub const min_judged = 20
-
-// A cylinder is weak if its pushes are less than this part of a typical cylinder's.
-const weak_strength: F32 = 0.85
 
 // A cylinder that misses this often fails steadily.
 const steady_miss_percent = 90

@@ -8,6 +8,9 @@ import ./rows { lanes }
 // turbo adds compression that the coast didn't have, and at full boost a miss reads as about half.
 const miss_strength: F32 = 0.6
 
+// A cylinder is weak if its pushes are less than this part of a typical cylinder's.
+pub const weak_strength: F32 = 0.85
+
 // The pedal has moved if the usual push changes by this ratio from one cycle to the next.
 const max_change: F32 = 1.5
 
@@ -119,6 +122,12 @@ pub fn judge(pushes: Pushes, layout: Layout, drag: F64, is_calibrated: fn(F64) -
       edit doubts[start..end],
       edit strengths[start..end],
     )
+
+    for at in start..end {
+      if strengths[at] >= miss_strength or doubts[at] != no_doubt { continue }
+      low = smaller(usual[at - cylinders], usual[at + 1])
+      if doubt_about_miss(pushes, at, cylinders, low) is some(doubt) { doubts[at] = code(doubt) }
+    }
   }
 
   for at in pushes.partial { doubts[at] = code(:edge) }
@@ -126,6 +135,23 @@ pub fn judge(pushes: Pushes, layout: Layout, drag: F64, is_calibrated: fn(F64) -
 }
 
 inline fn code(doubt: Doubt) -> u8 { u8(Int(doubt)) }
+
+// One miss is enough to blame a cylinder. So a low push only counts if nothing else could have made
+// a sound one read so low.
+fn doubt_about_miss(pushes: Pushes, at: Size, cylinders: Size, usual: F32) -> Doubt? {
+  shortfall = weak_strength * usual - pushes.energies[at]
+
+  // The trend takes a cycle to follow the load, and until then the difference is put down to
+  // pushes.
+  if shortfall < spread(pushes.loads[at - cylinders..=at + cylinders]) { return :unsteady }
+  none
+}
+
+fn spread(values: [F32]) -> F32 {
+  var least = values[0], most = values[0]
+  for value in values { (least, most) = (smaller(least, value), larger(most, value)) }
+  most - least
+}
 
 // `before` and `after` are the usual pushes in the cycle on each side of some firings.
 type Around { before: [F32], after: [F32], noise: F32, drag: F32 }

@@ -3,7 +3,14 @@ import random
 // Judges a four-cylinder engine whose friction takes 30 in each firing.
 fn judge_all(energies: [F32], rpm: F32 = 1000.0) -> List<Firing> {
   zeros = List.filled(energies.size, F32(0))
-  pushes = Pushes { energies, rpms: List.filled(energies.size, rpm), biases: zeros, spikes: zeros }
+  pushes = Pushes {
+    energies,
+    rpms: List.filled(energies.size, rpm),
+    loads: zeros,
+    biases: zeros,
+    spikes: zeros,
+  }
+
   judge(pushes, Layout { cycle_teeth: 120, cylinders: 4 }, 30.0, speed => speed < 2000.0).list()
 }
 
@@ -84,7 +91,15 @@ fn plain_compare(pushes: Pushes, i: Int, cylinders: Size, drag: F32) -> Reading 
   }
 
   if high > max_change * low { return :unjudged(:unsteady) }
-  :strength(2.0 * pushes.energies[i] / (before + after))
+  strength = 2.0 * pushes.energies[i] / (before + after)
+  if strength < 0.6 {
+    loads = pushes.loads[i - cylinders..=i + cylinders].sorted_by(load => load)
+    if 0.85 * low - pushes.energies[i] < loads[2 * cylinders] - loads[0] {
+      return :unjudged(:unsteady)
+    }
+  }
+
+  :strength(strength)
 }
 
 // Whole numbers make ties, and each kind of doubt is near its limit.
@@ -94,7 +109,9 @@ test "each firing is judged as it is by sorting" (seed: u32, count: u8) {
   for i in 0..count {
     if rng.below(30) == 0 { level = 150.0 * rng.float() }
     if rng.below(30) == 0 { pushes.partial.push(i) }
-    pushes.energies.push(F32((level + deviation * rng.normal()).round()))
+    push = if rng.below(10) == 0 { level * rng.float() } else { level }
+    pushes.energies.push(F32((push + deviation * rng.normal()).round()))
+    pushes.loads.push(F32(40.0 * rng.float()))
     pushes.rpms.push(F32(2100.0 * rng.float()))
     pushes.biases.push(F32(1.5 * rng.float()))
     pushes.spikes.push(F32(60.0 * rng.float()))

@@ -3,7 +3,7 @@
 // The energy that the shaft gains during a firing, beyond its trend, says how much stronger that
 // push was than those around it. It doesn't say how strong they were, since the load is unknown.
 // That comes from the size of the ripple at the firing rate. A push is the sum of the two, so a
-// single filter measures it.
+// single filter measures it. The load is that second part, less what the trend gains.
 import math { pi, tau }
 import ./calibration { Calibration }
 import ./cycles { Span }
@@ -21,11 +21,12 @@ const peak_degrees = 24.0
 const lead_degrees = 6.0
 const smoothing_degrees = 18.0
 
-// The first four lists have an item for each firing of the cycles.
+// The first five lists have an item for each firing of the cycles.
 pub data Pushes {
   cycles: Batch = Batch { first: 0, end: 0 },
   energies: List<F32> = [],
   rpms: List<F32> = [],
+  loads: List<F32> = [],  // What the load takes in each firing, as a mean over the cycle around it.
   // The likely error from uneven teeth that the calibration didn't correct.
   biases: List<F32> = [],
   spikes: List<F32> = [],    // The most error that one wrong time nearby could have caused.
@@ -44,6 +45,7 @@ pub fn Pushes.drop_before(edit self, cycle: Size, cylinders: Size) {
   @cycles.first = cycle
   @energies.remove_range(0, count)
   @rpms.remove_range(0, count)
+  @loads.remove_range(0, count)
   @biases.remove_range(0, count)
   @spikes.remove_range(0, count)
   @partial = @partial.filter(at => at >= count).map(at => at - count)
@@ -124,17 +126,28 @@ simd fn Meter.add_pushes(self, strips: Strips, segment: Segment, edit pushes: Pu
   spec added = segment.cycles * @filters.size
   claim pushes.energies.size == old pushes.energies.size + added
   claim pushes.rpms.size == old pushes.rpms.size + added
+  claim pushes.loads.size == old pushes.loads.size + added
   claim pushes.spikes.size == old pushes.spikes.size + added
 
-  var energies = List<Row>(), rpms = List<Row>(), reaches = List<Span>()
+  // The trend's gain is read over a whole number of teeth, and scaled to a firing.
+  half = @course.teeth / @filters.size / 2
+  to_firing = F32(@course.teeth) / F32(2 * half * @filters.size)
+  var energies = List<Row>(), rpms = List<Row>(), loads = List<Row>(), reaches = List<Span>()
   for cycle in 0..segment.strip_cycles() {
     for filter in @filters {
       start = @reach.lead + cycle * @course.teeth + filter.first_tooth
       reaches.push(Span { start, end: start + filter.taps.size })
-      energies.push(rows.dot(strips.ripple[start..start + filter.taps.size], filter.taps))
+      ripple = strips.ripple[start..start + filter.taps.size]
+      energies.push(rows.dot(ripple, filter.taps))
+
+      middle = start + filter.taps.size / 2
+      (earlier, later) = (strips.trend[middle - half], strips.trend[middle + half])
+      var load = rows.dot(ripple, filter.level_taps)
+      for k in 0..lanes { load[k] -= (later[k] - earlier[k]) * to_firing }
+      loads.push(load)
 
       // If the engine is stalling, the padding can take the trend below a standstill.
-      var rpm = strips.trend[start + filter.taps.size / 2]
+      var rpm = strips.trend[middle]
       for k in 0..lanes { rpm[k] = larger(rpm[k], 0.0).sqrt() }
       rpms.push(rpm)
     }
@@ -151,6 +164,7 @@ simd fn Meter.add_pushes(self, strips: Strips, segment: Segment, edit pushes: Pu
   count = segment.cycles * @filters.size
   rows.add_lanes(energies, count, edit pushes.energies)
   rows.add_lanes(rpms, count, edit pushes.rpms)
+  rows.add_lanes(loads, count, edit pushes.loads)
   rows.add_lanes(spikes, count, edit pushes.spikes)
 }
 
@@ -180,7 +194,13 @@ fn tooth_at(degrees: F64, layout: Layout) -> Int {
 }
 
 // `first_tooth` is where the taps begin, from the start of the firing's cycle.
-type PushFilter { first_tooth: Int, taps: List<F32>, tooth_error_gain: F32, spike_gain: F32 }
+type PushFilter {
+  first_tooth: Int,
+  taps: List<F32>,
+  level_taps: List<F32>,
+  tooth_error_gain: F32,
+  spike_gain: F32,
+}
 
 // Enough for the push filters, wherever the firings turn out to be. It has a tooth to spare.
 fn most_reach(layout: Layout) -> Reach {
@@ -210,7 +230,13 @@ fn push_filter(top_degrees: F64, layout: Layout) -> PushFilter {
 
   // A lone spike is six times as high in the fourth differences.
   spike_gain = filters.peak(taps) / 6.0
-  PushFilter { first_tooth, taps, tooth_error_gain: math.dot(steps, steps).sqrt(), spike_gain }
+  PushFilter {
+    first_tooth,
+    taps,
+    level_taps: level.map(tap => F32(tap)),
+    tooth_error_gain: math.dot(steps, steps).sqrt(),
+    spike_gain,
+  }
 }
 
 // Taps for the energy that's gained over `width` degrees.
@@ -257,6 +283,7 @@ pub spec fn Pushes.is_whole(self, cylinders: Int) -> Bool {
   count = (@cycles.end - @cycles.first) * cylinders
   @energies.size == count
     and @rpms.size == count
+    and @loads.size == count
     and @biases.size == count
     and @spikes.size == count
 }

@@ -46,6 +46,20 @@ test "one missed firing reads as nothing, and leaves its neighbors alone" {
   }
 }
 
+test "the load is followed through a step, and a miss doesn't move it" {
+  bus = bus_with(each(4, 5, 6, 8))
+  run = bus.drive_against(
+    Drive { cycles: 12, from_rpm: 1800.0, to_rpm: 1800.0 },
+    (cycle, cylinder) => F64(Int(cycle != 3 or cylinder != 2)),
+    done => if done < 8.0 { 0.0 } else { 1.0 },
+  )
+
+  (pushes, count) = (measure_on(bus, run).pushes, bus.order.size)
+  loads = pushes.loads.map(load => load / pushes.energies[count])
+  for load in loads[count..7 * count] { expect 0.85 < load < 1.1 }
+  expect loads[9 * count] > 1.6
+}
+
 test "the firings are found wherever the marker is" {
   (marker_degrees, expected) = each((0.0, 0.0), (41.0, 41.0), (100.0, -20.0), (375.0, 15.0))
   bus = Bus { marker_degrees }
@@ -93,6 +107,10 @@ fn Signal.add_pushes(self, first_top_degrees: F64, layout: Layout, edit pushes: 
       (start, size) = (@margin + cycle * teeth + filter.first_tooth, filter.taps.size)
       pushes.energies.push(math.dot(@ripple[start..start + size], filter.taps))
       pushes.rpms.push(max(@trend[start + size / 2], 0.0).sqrt())
+      (middle, half) = (start + size / 2, teeth / layout.cylinders / 2)
+      gain = (@trend[middle + half] - @trend[middle - half])
+        * (F32(teeth) / F32(2 * half * layout.cylinders))
+      pushes.loads.push(math.dot(@ripple[start..start + size], filter.level_taps) - gain)
       pushes.biases.push(tooth_error * filter.tooth_error_gain)
       pushes.spikes.push(filter.spike_gain * filters.peak(detail[start..start + size - 4]))
     }
