@@ -125,6 +125,15 @@ test "a healthy engine isn't blamed for a lifted pedal" {
   expect study(bus, run, bus.coast()).faults() == []
 }
 
+test "nor for a pedal that's eased off over one cycle, and pressed again over the next" {
+  bus = Bus {}
+  run = bus.drive(Drive { from_rpm: 1500.0, to_rpm: 1500.0, joules: 500.0 }, (cycle, cylinder) => {
+    min((bus.cycles_until(cycle, cylinder) - 20.0).abs(), 1.0)
+  })
+
+  expect study(bus, run, bus.coast()).faults() == []
+}
+
 test "a healthy engine isn't blamed when a change of gear drags it down" {
   bus = Bus {}
   drive = Drive { from_rpm: 1700.0, to_rpm: 1700.0 }

@@ -38,6 +38,12 @@ pub fn Bus.log(self, recording: Recording) -> Log {
 
 pub fn Bus.layout(self) -> Layout { Layout { cycle_teeth: 2 * @teeth, cylinders: @order.size } }
 
+// When a firing comes, from the first cylinder's first.
+pub fn Bus.cycles_until(self, cycle: Int, cylinder: Int) -> F64 {
+  place = @order.find(cylinder) else panic("there's no such cylinder")
+  F64(cycle) + F64(place) / F64(@order.size)
+}
+
 // How far the piston is below the top.
 fn travel(degrees: F64) -> F64 {
   angle = degrees.to_radians()
