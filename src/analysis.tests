@@ -187,6 +187,23 @@ test "whatever the load does, just the true fault is found" (seed: u32, fault: V
   study(bus, run, bus.coast()).expect_only(faulty, fault)
 }
 
+test "whatever the pedal does, just the true fault is found" (seed: u32, fault: Verdict) {
+  var rng = random.stream(seed, 2)
+  (bus, drive) = any_rough_trip(seed)
+  (faulty, upset) = (1 + rng.below(bus.order.size), any_upset(edit rng))
+  (change, load_follows) = (max(2.5 * rng.float() - 1.5, -1.0), max(2.0 * rng.float() - 1.0, 0.0))
+  run = bus.drive_against(
+    drive,
+    (cycle, cylinder) => {
+      pedal = 1.0 + change * upset.height(bus.cycles_until(cycle, cylinder))
+      if cylinder == faulty { pedal * with_fault(fault, cycle) } else { pedal }
+    },
+    done => load_follows * change * upset.height(done),
+  )
+
+  study(bus, run, bus.coast()).expect_only(faulty, fault)
+}
+
 test "glitches cost their cycles, and don't move the blame" {
   bus = Bus {}
   var run = bus.drive(Drive {}, (_, cylinder) => if cylinder == 2 { 0.7 } else { 1.0 })
