@@ -14,6 +14,11 @@ pub const weak_strength: F32 = 0.85
 // The pedal has moved if the usual push changes by this ratio from one cycle to the next.
 const max_change: F32 = 1.5
 
+// It has also moved if a miss's neighbor is down by this part of the usual push, and by more than
+// noise would make.
+const max_sag: F32 = 0.15
+const sag_from_noise: F32 = 3.0
+
 // The usual push has to be this many standard deviations of the noise, or noise could fake a miss.
 const min_signal_to_noise: F32 = 10.0
 
@@ -126,7 +131,9 @@ pub fn judge(pushes: Pushes, layout: Layout, drag: F64, is_calibrated: fn(F64) -
     for at in start..end {
       if strengths[at] >= miss_strength or doubts[at] != no_doubt { continue }
       low = smaller(usual[at - cylinders], usual[at + 1])
-      if doubt_about_miss(pushes, at, cylinders, low) is some(doubt) { doubts[at] = code(doubt) }
+      if doubt_about_miss(pushes, at, cylinders, low, noise) is some(doubt) {
+        doubts[at] = code(doubt)
+      }
     }
   }
 
@@ -138,13 +145,34 @@ inline fn code(doubt: Doubt) -> u8 { u8(Int(doubt)) }
 
 // One miss is enough to blame a cylinder. So a low push only counts if nothing else could have made
 // a sound one read so low.
-fn doubt_about_miss(pushes: Pushes, at: Size, cylinders: Size, usual: F32) -> Doubt? {
+fn doubt_about_miss(pushes: Pushes, at: Size, cylinders: Size, usual: F32, noise: F32) -> Doubt? {
   shortfall = weak_strength * usual - pushes.energies[at]
 
   // The trend takes a cycle to follow the load, and until then the difference is put down to
   // pushes.
   if shortfall < spread(pushes.loads[at - cylinders..=at + cylinders]) { return :unsteady }
-  none
+  if is_in_dip(pushes.energies, at, cylinders, usual, noise) { :unsteady } else { none }
+}
+
+// A pedal lowers the pushes for longer than half a cycle, or lowers the ones on each side too. But
+// cylinders that fire in turn can miss together.
+fn is_in_dip(energies: [F32], at: Size, cylinders: Size, usual: F32, noise: F32) -> Bool {
+  longest = cylinders.ceil_div(2)
+  before = energies[at - longest..at].find_last_where(push => push >= miss_strength * usual)
+    else return true
+  after = energies[at + 1..=at + longest].find_where(push => push >= miss_strength * usual)
+    else return true
+  (left, right) = (at - longest + before, at + 1 + after)
+  right - left - 1 > longest
+    or larger(sag(energies, left, cylinders), sag(energies, right, cylinders))
+      > larger(max_sag * usual, sag_from_noise * noise)
+}
+
+// How far a push is below its own cylinder's last and next.
+fn sag(energies: [F32], at: Size, cylinders: Size) -> F32 {
+  last = energies.get(at - cylinders) else energies[at + cylinders]
+  next = energies.get(at + cylinders) else last
+  (last + next) / 2.0 - energies[at]
 }
 
 fn spread(values: [F32]) -> F32 {

@@ -33,10 +33,25 @@ test "misses are found even when they're half of all firings, or come in every o
 }
 
 test "lifting the pedal isn't a miss" {
-  (lifted, length) = (each(F32(0), F32(30), F32(70)), each(6, 7, 30))
+  (lifted, length) = (each(F32(0), F32(30), F32(70)), each(3, 4, 5, 6, 7, 30))
   firings =
     judge_all(List.filled_by(80, i => if 21 <= i < 21 + length { lifted } else { F32(100) }))
   expect not firings.any(firing => firing.is_missed())
+}
+
+test "cylinders that fire in turn can miss together, or beside a steadily weak one" {
+  (neighbor, missed) = each((F32(0), 2), (F32(70), 1))
+  energies = List.filled_by(80, i => {
+    if i == 21 {
+      F32(0)
+    } else if i == 22 or (neighbor > 0.0 and i % 4 == 2) {
+      neighbor
+    } else {
+      F32(100)
+    }
+  })
+
+  for i, firing in judge_all(energies) { expect firing.is_missed() == (21 <= i < 21 + missed) }
 }
 
 test "noise isn't a miss, however large it is" {
@@ -99,7 +114,22 @@ fn plain_compare(pushes: Pushes, i: Int, cylinders: Size, drag: F32) -> Reading 
     }
   }
 
+  if strength < 0.6 and plain_is_in_dip(pushes.energies, i, cylinders, low, noise) {
+    return :unjudged(:unsteady)
+  }
+
   :strength(strength)
+}
+
+fn plain_is_in_dip(energies: [F32], i: Int, cylinders: Size, usual: F32, noise: F32) -> Bool {
+  var first = i, last = i
+  while first > 0 and energies[first - 1] < 0.6 * usual { first -= 1 }
+  while last + 1 < energies.size and energies[last + 1] < 0.6 * usual { last += 1 }
+  if first == 0 or last + 1 == energies.size or 2 * (last - first) >= cylinders { return true }
+  [first - 1, last + 1].any(j => {
+    own = [j - cylinders, j + cylinders].filter_map(k => energies.get(k))
+    own.sum() / F32(own.size) - energies[j] > max(0.15 * usual, 3.0 * noise)
+  })
 }
 
 // Whole numbers make ties, and each kind of doubt is near its limit.
