@@ -64,6 +64,12 @@ test "noise isn't a miss, however large it is" {
   }
 }
 
+test "nor is it in an hour of noise that's only just small enough to judge by" {
+  var rng = random.new(1)
+  firings = judge_all(List.filled_by(200_000, _ => F32(100.0 + 10.0 * rng.normal())))
+  expect firings.count(firing => firing.is_missed()) == 0
+}
+
 test "a speed that wasn't calibrated isn't judged" {
   expect judge_all(List.filled(20, F32(100)), rpm: 2500.0)[10].reading == :unjudged(:uncalibrated)
 }
