@@ -70,6 +70,22 @@ test "nor is it in an hour of noise that's only just small enough to judge by" {
   expect firings.count(firing => firing.is_missed()) == 0
 }
 
+// One cylinder is a little weak, though still sound, so noise takes it lower than the others.
+test "at any level of noise, just the true misses are missed" (seed: u32) {
+  var rng = random.new(seed)
+  (deviation, sound) = (3.0 + 12.0 * rng.float(), 86.0 + 14.0 * rng.float())
+  firings = judge_all(List.filled_by(30_000, i => {
+    push = if i % 101 == 50 { 0.0 } else if i % 4 == 0 { sound } else { 100.0 }
+    F32(push + deviation * rng.normal())
+  }))
+
+  for i, firing in firings { expect not firing.is_missed() or i % 101 == 50 }
+
+  // The true ones are judged about as often as the rest.
+  judged = firings.count(firing => firing.strength() is not none)
+  expect firings.count(firing => firing.is_missed()) >= judged / 101 * 3 / 4 - 10
+}
+
 test "a speed that wasn't calibrated isn't judged" {
   expect judge_all(List.filled(20, F32(100)), rpm: 2500.0)[10].reading == :unjudged(:uncalibrated)
 }
