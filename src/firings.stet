@@ -19,12 +19,16 @@ const max_change: F32 = 1.5
 const max_sag: F32 = 0.15
 const sag_from_noise: F32 = 3.0
 
-// The usual push has to be this many standard deviations of the noise, or noise could fake a miss.
+// The usual push has to be this many standard deviations of the noise, or noise could hide a miss.
 const min_signal_to_noise: F32 = 10.0
 
 // And this many times the error from uncorrected teeth, which could fake a steadily weak cylinder.
 // It counts twice there, since what a tooth takes from one push it gives to the next.
 const min_signal_to_bias: F32 = 60.0
+
+// A day has millions of firings, and noise can take one of them this many deviations from the
+// truth.
+const rare_noise: F32 = 6.0
 
 // A spike disturbs a firing if it's over this part of the usual push, and more than noise would
 // make.
@@ -146,7 +150,8 @@ inline fn code(doubt: Doubt) -> u8 { u8(Int(doubt)) }
 // One miss is enough to blame a cylinder. So a low push only counts if nothing else could have made
 // a sound one read so low.
 fn doubt_about_miss(pushes: Pushes, at: Size, cylinders: Size, usual: F32, noise: F32) -> Doubt? {
-  shortfall = weak_strength * usual - pushes.energies[at]
+  shortfall = weak_strength * usual - pushes.energies[at] - rare_noise * noise
+  if shortfall < 0.0 { return :noisy }
 
   // The trend takes a cycle to follow the load, and until then the difference is put down to
   // pushes.

@@ -129,14 +129,13 @@ fn plain_compare(pushes: Pushes, i: Int, cylinders: Size, drag: F32) -> Reading 
 
   if high > max_change * low { return :unjudged(:unsteady) }
   strength = 2.0 * pushes.energies[i] / (before + after)
-  if strength < 0.6 {
-    loads = pushes.loads[i - cylinders..=i + cylinders].sorted_by(load => load)
-    if 0.85 * low - pushes.energies[i] < loads[2 * cylinders] - loads[0] {
-      return :unjudged(:unsteady)
-    }
-  }
+  if strength >= 0.6 { return :strength(strength) }
+  shortfall = 0.85 * low - pushes.energies[i] - 6.0 * noise
+  if shortfall < 0.0 { return :unjudged(:noisy) }
 
-  if strength < 0.6 and plain_is_in_dip(pushes.energies, i, cylinders, low, noise) {
+  loads = pushes.loads[i - cylinders..=i + cylinders].sorted_by(load => load)
+  if shortfall < loads[2 * cylinders] - loads[0]
+      or plain_is_in_dip(pushes.energies, i, cylinders, low, noise) {
     return :unjudged(:unsteady)
   }
 
