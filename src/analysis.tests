@@ -238,6 +238,13 @@ test "a coast with no marker measures as one with a marker does" {
   expect (bare.strength - marked.strength).abs() < 0.01
 }
 
+test "a finely cut wheel that's off center isn't blamed on a cylinder, if the coast has no marker" {
+  bus = Bus { tooth_error: 0.0, off_center: 0.003 }
+  run = bus.drive(Drive { from_rpm: 1500.0, to_rpm: 1500.0, joules: 500.0 }, (_, _) => 1.0)
+  findings = study(bus, run, unmarked(bus.coast(), 17))
+  expect findings.healths is none or findings.faults() == []
+}
+
 fn check_wrong_coast(seed: u32) {
   (bus, drive) = any_trip(seed)
   other = Bus { ..bus, seed: Int(seed) + 1 }

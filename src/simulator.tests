@@ -18,6 +18,7 @@ pub data Bus {
   order: List<Int> = [1, 5, 3, 6, 2, 4],
   teeth: Size = 60,
   tooth_error: F64 = 0.004,  // How far a tooth is typically misplaced, as a part of their spacing.
+  off_center: F64 = 0.0,     // How far the wheel is from the shaft's axis, as a part of its radius.
   jitter_micros: F64 = 0.1,
   marker_degrees: F64 = 0.0,  // How long before the first cylinder's top dead center it comes.
   burn_degrees: F64 = 45.0,
@@ -107,7 +108,11 @@ fn Bus.record(
   drag: fn(F64, F64) -> F64,
 ) -> Recording {
   var wheel = random.new(@seed), noise = random.stream(@seed, cycles)
-  misplaced = List.filled_by(@teeth, _ => @tooth_error * wheel.normal())
+  misplaced = List.filled_by(@teeth, tooth => {
+    angle = tau * F64(tooth) / F64(@teeth)
+    @tooth_error * wheel.normal() + @off_center * angle.sin() * F64(@teeth) / tau
+  })
+
   effects = List.filled_by(@order.size, place => @effects(place))
   cycle_teeth = 2 * @teeth
   var recording = Recording(), energy = energy_at(rpm), last_jitter = 0.0
