@@ -245,6 +245,31 @@ test "a finely cut wheel that's off center isn't blamed on a cylinder, if the co
   expect findings.healths is none or findings.faults() == []
 }
 
+test "on any wheel, a coast with no marker gives the right verdict or none" (
+  seed: u32,
+  fault: Verdict,
+  has_marker: Bool,
+) {
+  var rng = random.stream(seed, 3)
+  (usual, drive) = any_trip(seed)
+  bus = Bus {
+    ..usual,
+    tooth_error: 0.01 * 0.1.pow(5.0 * rng.float()),
+    off_center: 0.003 * rng.float(),
+  }
+
+  run = drive_with_fault(bus, drive, 1, fault)
+  coast = unmarked(bus.coast(), rng.below(200))
+  findings = study(bus, if has_marker { run } else { unmarked(run, rng.below(200)) }, coast)
+  if findings.healths is none {
+    expect bus.tooth_error < 0.001
+    return
+  }
+
+  expect findings.faults() == if fault is :healthy { List<Verdict>() } else { [fault] }
+  if has_marker { findings.expect_only(1, fault) }
+}
+
 fn check_wrong_coast(seed: u32) {
   (bus, drive) = any_trip(seed)
   other = Bus { ..bus, seed: Int(seed) + 1 }
