@@ -32,6 +32,9 @@
   all. So a weakness that most cylinders share isn't found.
 - A firing that can't be measured well is assigned but not judged, and the report counts those by
   reason. There's no verdict unless every cylinder has 20 judged firings.
+- Unless both recordings have the marker, the coast is lined up by the wheel's uneven teeth. If no
+  match is clear, firings are judged only where the coast's whole correction is too small to matter.
+  The rest are counted as having teeth that the coast leaves uneven.
 - The coast covers speeds from two thirds of its slowest to 1.3 times its fastest.
 - No cylinder is named if the firings are over a quarter of their spacing from where the marker puts
   them.

@@ -222,19 +222,24 @@ test "a coast, or a very noisy recording, gets no verdict" {
   expect study(bus, noisy, bus.coast()).healths is none
 }
 
+// The teeth of such a wheel may be too even to line the coast up by.
+fn Bus.is_finely_cut(self) -> Bool { @tooth_error < 0.0005 }
+
 test "with no marker, the fault is found but not named" (seed: u32, fault: Verdict, skipped: u8) {
   (bus, drive) = any_trip(seed)
   run = unmarked(lose_tooth(drive_with_fault(bus, drive, 1, fault), 28 * bus.teeth), skipped)
   findings = study(bus, run, unmarked(bus.coast(), 17))
   expect findings.naming == :no_marker
+  if findings.healths is none and bus.is_finely_cut() { return }
   expect findings.faults() == if fault is :healthy { List<Verdict>() } else { [fault] }
 }
 
 test "a coast with no marker measures as one with a marker does" {
-  bus = Bus { order: orders[each(0..4)] }
-  run = drive_with_fault(bus, Drive {}, 3, :steadily_weak)
-  marked = study(bus, run, bus.coast()).of(3)
-  bare = study(bus, run, unmarked(bus.coast(), each(17, 77))).of(3)
+  bus = Bus { order: (orders + [[1, 2], [1, 3, 2]])[each(0..6)] }
+  faulty = min(3, bus.order.size)
+  run = drive_with_fault(bus, Drive {}, faulty, :steadily_weak)
+  marked = study(bus, run, bus.coast()).of(faulty)
+  bare = study(bus, run, unmarked(bus.coast(), each(17, 77))).of(faulty)
   expect (bare.strength - marked.strength).abs() < 0.01
 }
 
@@ -262,7 +267,7 @@ test "on any wheel, a coast with no marker gives the right verdict or none" (
   coast = unmarked(bus.coast(), rng.below(200))
   findings = study(bus, if has_marker { run } else { unmarked(run, rng.below(200)) }, coast)
   if findings.healths is none {
-    expect bus.tooth_error < 0.001
+    expect bus.is_finely_cut()
     return
   }
 

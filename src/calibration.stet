@@ -20,6 +20,10 @@ const min_spread = 1.5
 const reach_down = 1.5
 const reach_up = 1.3
 
+// The teeth are lined up if the calibration leaves less than this part of their unevenness. At a
+// wrong tooth it adds to it.
+const max_unevenness_left: F32 = 0.5
+
 pub type Unusable = too_short | not_slowing(rpm: F64) | too_narrow | inconsistent
 
 pub type Calibration {
@@ -29,6 +33,8 @@ pub type Calibration {
   pub readonly slowest_rpm: F64,
   pub readonly fastest_rpm: F64,
   pub readonly drag: F64,  // The energy that friction takes from one firing to the next.
+  // How far out any tooth's energy may be, if the teeth couldn't be lined up with the run's.
+  pub readonly misfit: F32 = 0.0,
 }
 
 // The speed in rpm at which a tooth takes a microsecond.
@@ -136,11 +142,48 @@ pub fn Calibration.aligned_to(self, seen: [F32]) -> Calibration {
   other_turn = (tooth + teeth / 2) % teeth
   broad = likeness(expected, seen, 1)
   shift = if broad[other_turn] > broad[tooth] { other_turn } else { tooth }
+
+  // On a finely cut wheel the best match may be chance. Then none of the correction can be trusted.
+  is_lined_up = is_clear_match(seen, expected, shift, @layout)
   Calibration {
     ..self,
+    misfit: if is_lined_up { 0.0 } else { filters.peak(expected.map(energy => energy - overall)) },
     gains: @gains[shift..] + @gains[..shift],
     offsets: @offsets[shift..] + @offsets[..shift],
   }
+}
+
+// Whether this shift leaves the teeth far more even than no correction does, or than a shift that's
+// some firings away. The firings themselves look alike, so those match on anything but the teeth.
+fn is_clear_match(seen: [F32], expected: [F32], shift: Size, layout: Layout) -> Bool {
+  (teeth, cylinders) = (layout.cycle_teeth, layout.cylinders)
+
+  // With two cylinders, the next firing has the same teeth, and would hide them.
+  distance = teeth / if cylinders == 2 { 4 } else { cylinders }
+  left = List.filled_by(cylinders, firings => {
+    start = (shift + (teeth * firings + cylinders / 2) / cylinders) % teeth
+    tooth_error(List.filled_by(teeth, i => seen[i] - expected[start + i]), distance)
+  })
+
+  var rival = tooth_error(seen, distance)
+  for firings in 1..cylinders {
+    if 2 * firings != cylinders { rival = min(rival, left[firings]) }
+  }
+
+  left[0] < max_unevenness_left * rival
+}
+
+// How much energy a typical tooth's edge moves from one time to the next. Averaging the cycles has
+// taken out the noise, and fourth differences take out the pushes, which are smooth.
+pub fn tooth_error(mean_cycle: [F32], firing_teeth: Size) -> F32 {
+  detail = filters.differences(mean_cycle, 4)
+
+  // On a coarse wheel some of each push is still there, but it's the same in the next firing.
+  var sizes =
+    List.filled_by(detail.size - firing_teeth, i => (detail[i + firing_teeth] - detail[i]).abs())
+
+  // Each is made of two fifth differences of the edges, so the median is 0.675 × √504 deviations.
+  filters.high_median(edit sizes) / 15.1
 }
 
 // How well `seen` matches at each shift. A higher order of differences looks at finer detail.

@@ -31,6 +31,17 @@ test "the speeds and the friction are the simulated ones" {
   expect 19_000.0 < calibration.drag < 21_000.0
 }
 
+test "a coast with nothing to correct needn't be lined up" {
+  var coast = Recording()
+  for tooth in 0..=30 * 120 {
+    if tooth % 120 == 0 { coast.add_marker() }
+    coast.add_time(F32(1.0e6 / (4.0e6 - 900.0 * F64(tooth)).sqrt()))
+  }
+
+  seen = List.filled_by(120, tooth => F32(1.0e6 + 9000.0 * (F64(tooth) * math.pi / 10.0).sin()))
+  expect calibrate(Bus {}, coast).aligned_to(seen).misfit < 10.0
+}
+
 test "a recording that isn't a long enough coast is refused" {
   bus = Bus {}
   expect calibrate(bus, bus.coast(each(0, 1, 9))) fails :too_short

@@ -113,7 +113,10 @@ pub fn Meter.measure(self, segment: Segment, edit strips: Strips, edit pushes: P
 
   (start, count) = (pushes.energies.size, segment.cycles * @filters.size)
   @add_pushes(strips, segment, edit pushes)
-  biases = @filters.map(filter => @surveyed.tooth_errors[segment.stretch] * filter.tooth_error_gain)
+  biases = @filters.map(
+    filter => @surveyed.tooth_errors[segment.stretch] * filter.tooth_error_gain
+      + @calibration.misfit
+  )
   pushes.biases.append(biases.repeat(segment.cycles))
   pushes.cycles.end += segment.cycles
 

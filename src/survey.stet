@@ -1,7 +1,7 @@
 // The first pass over the valid cycles. It finds what has to be known before any push is measured.
 import cores
 import math
-import ./calibration { Calibration, raw_energies }
+import ./calibration { Calibration, raw_energies, tooth_error }
 import ./cycles { Span }
 import ./engine { Layout }
 import ./filters
@@ -113,19 +113,6 @@ fn Sums.joined(take self, later: Sums) -> Sums {
   for tooth, sum in later.ripple { @ripple[tooth] += sum }
   @ends_stretch = later.ends_stretch
   self
-}
-
-// Averaging the cycles has taken out the noise, and fourth differences take out the pushes, which
-// are smooth.
-pub fn tooth_error(mean_cycle: [F32], firing_teeth: Size) -> F32 {
-  detail = filters.differences(mean_cycle, 4)
-
-  // On a coarse wheel some of each push is still there, but it's the same in the next firing.
-  var sizes =
-    List.filled_by(detail.size - firing_teeth, i => (detail[i + firing_teeth] - detail[i]).abs())
-
-  // Each is made of two fifth differences of the edges, so the median is 0.675 × √504 deviations.
-  filters.high_median(edit sizes) / 15.1
 }
 
 // Returns the mean energy at each tooth, before any correction.
