@@ -215,6 +215,14 @@ test "glitches cost their cycles, and don't move the blame" {
   expect findings.faults() == [:steadily_weak] and findings.of(2).verdict == :steadily_weak
 }
 
+test "two logs in one file don't make a miss where they meet" {
+  (bus, rpm) = (Bus {}, each(981.0, 983.0, 985.0))
+  var run = bus.drive(Drive { joules: 300.0 }, (_, _) => 1.0)
+  run.append(bus.drive(Drive { from_rpm: rpm, to_rpm: rpm, joules: 300.0 }, (_, _) => 1.0))
+  findings = study(bus, run, bus.coast())
+  expect findings.cycles.wrong_count == 1 and findings.faults() == []
+}
+
 test "a coast, or a very noisy recording, gets no verdict" {
   bus = Bus {}
   expect study(bus, bus.coast(30), bus.coast()).healths is none
