@@ -39,6 +39,19 @@ test "every even cycle with the right count is in a stretch" (counts: List<Tooth
   expect cycles.stretches.sum(span => span.end - span.start) == 3 * counts.count(n => n == 3)
 }
 
+test "a stretch is just a run of valid cycles with no discarded one among them" (
+  counts: List<ToothCount>,
+) {
+  cycles = cut(log("M " + counts.map(count => "9 ".repeat(count) + "M").join(" ")), 3)
+  var runs = List<Int>(), run = 0
+  for count in counts + [0] {
+    if count != 3 and run > 0 { runs.push(run) }
+    run = if count == 3 { run + 1 } else { 0 }
+  }
+
+  expect cycles.stretches.map(span => (span.end - span.start) / 3) == runs
+}
+
 fn plain_cut(recording: Recording, cycle_teeth: Size) -> Cycles {
   var cycles = Cycles {}
   for i in 1..recording.markers.size {
