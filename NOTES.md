@@ -18,7 +18,9 @@
 ## Other rules
 - A firing belongs to the cycle that holds most of it. Teeth before the first marker and after the
   last aren't a cycle, and aren't counted.
-- A cycle is also discarded if a time is under 1 µs, or differs from the last by a ratio of 1.5.
+- A cycle is also discarded if a time is under 1 µs, or differs from the last in that cycle by a
+  ratio of 1.5.
+- Two markers in a row make a discarded cycle, and nothing is measured across it.
 - With no marker, teeth are counted by the clock through a glitch of up to four. A longer one loses
   the count, and only the section with the most valid cycles is used. A cycle that ends just at the
   longer one is discarded for an impossible time.

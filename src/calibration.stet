@@ -92,12 +92,13 @@ fn fit_teeth(times: [F32], cycles: Cycles, layout: Layout) -> List<LineFit> {
 fn descent(times: [F32], cycles: Cycles, layout: Layout) -> (List<F64>, List<F64>) {
   var speeds = List<F64>(), losses = List<F64>()
   valid = cycles.spans(layout.cycle_teeth)
+  stretch_starts = Set.of(cycles.stretches.map(stretch => stretch.start))
   for i in 1..valid.size {
     (first, second) = (valid[i - 1], valid[i])
     before = mean_rpm(times[first.start..first.end], layout)
     after = mean_rpm(times[second.start..second.end], layout)
     if after >= before { fail Unusable.not_slowing(before) }
-    if first.end == second.start {
+    if not stretch_starts.has(second.start) {
       speeds.push((before + after) / 2.0)
       losses.push(before * before - after * after)
     }

@@ -49,6 +49,16 @@ test "a recording that isn't a long enough coast is refused" {
   expect calibrate(bus, bus.drive(Drive {}, (_, _) => 1.0)) fails :not_slowing(_)
 }
 
+test "so is one with an empty cycle after each valid one" {
+  var coast = Recording()
+  for at, time in Bus {}.coast().times {
+    for _ in 0..if at % 120 == 0 { 2 } else { 0 } { coast.add_marker() }
+    coast.add_time(time)
+  }
+
+  expect calibrate(Bus {}, coast) fails :too_short
+}
+
 test "a coast in which one tooth ignores the speed is refused" {
   var coast = Recording()
   for cycle in 0..20 {

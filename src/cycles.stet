@@ -23,7 +23,15 @@ pub data Cycles {
   uncounted: Size = 0,  // With no marker, these lie beyond a gap where the count was lost.
 }
 
-inline fn Cycles.add(edit self, span: Span, cycle_teeth: Size, has_sound_times: Bool) {
+// A discarded cycle ends a stretch. An empty one leaves no trace in the spans, so it has to be
+// told.
+inline fn Cycles.add(
+  edit self,
+  span: Span,
+  cycle_teeth: Size,
+  has_sound_times: Bool,
+  follows_empty: Bool = false,
+) {
   require cycle_teeth > 0
   proved require @is_whole(cycle_teeth)
 
@@ -34,7 +42,7 @@ inline fn Cycles.add(edit self, span: Span, cycle_teeth: Size, has_sound_times: 
     @wrong_count += 1
   } else if has_sound_times {
     @valid += 1
-    if @stretches.last()?.end == span.start {
+    if @stretches.last()?.end == span.start and not follows_empty {
       spec last = @stretches[@stretches.size - 1]
       spec earlier = @stretches[..@stretches.size - 1]
       prove @stretches == earlier + [last]
@@ -67,6 +75,7 @@ pub type Cutter {
   pub readonly cycles: Cycles = Cycles {},
   pub readonly last_marker: Size? = none,
   last_jump: Size = 0,
+  was_empty: Bool = false,  // Whether the last cycle had no teeth, as where two logs are joined.
   pub readonly markers: ProofOnly<List<Size>> = proof_only([]),
   pub readonly jumps: ProofOnly<List<Size>> = proof_only([]),
 }
@@ -126,7 +135,8 @@ inline fn Cutter.add_marker(edit self, end: Size) {
     spec cut = Cut { start, end, has_sound_times: @last_jump <= start }
     prove cut == cut_at(start, end, @jumps)
     proof marker_ends_a_cut(@markers, @jumps, end)
-    @cycles.add(Span { start, end }, @cycle_teeth, @last_jump <= start)
+    @cycles.add(Span { start, end }, @cycle_teeth, @last_jump <= start, @was_empty)
+    @was_empty = start == end
   }
 
   @last_marker = end

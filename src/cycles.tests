@@ -56,7 +56,8 @@ fn plain_cut(recording: Recording, cycle_teeth: Size) -> Cycles {
   var cycles = Cycles {}
   for i in 1..recording.markers.size {
     span = Span { start: recording.markers[i - 1], end: recording.markers[i] }
-    cycles.add(span, cycle_teeth, is_regular(recording.times[span.start..span.end]))
+    follows_empty = recording.markers.get(i - 2) == span.start
+    cycles.add(span, cycle_teeth, is_regular(recording.times[span.start..span.end]), follows_empty)
   }
 
   cycles
