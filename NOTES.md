@@ -26,7 +26,8 @@
   longer one is discarded for an impossible time.
 - A firing is missed if its push is under 60% of the median push in the cycles on each side. But it
   isn't judged if six deviations of the noise, plus the load's change within a cycle of it, could
-  explain all that it lacks of 85%.
+  explain all that it lacks of 85%. Noise is no excuse if three of the same cylinder's nearest four
+  pushes are as low.
 - Nor is it judged if it looks like the pedal's doing: it's in a run of low pushes that's over half a
   cycle long, rounded up, or the push beside the run is 15% down on its own cylinder's last and next.
 - A cylinder misses steadily if it misses 90% of its judged firings. Otherwise it's steadily weak if

@@ -155,7 +155,7 @@ pub fn Calibration.aligned_to(self, seen: [F32]) -> Calibration {
 }
 
 // Whether this shift leaves the teeth far more even than no correction does, or than a shift that's
-// some firings away. The firings themselves look alike, so those match on anything but the teeth.
+// some firings away. Only the teeth tell those shifts apart, so a whole turn isn't one of them.
 fn is_clear_match(seen: [F32], expected: [F32], shift: Size, layout: Layout) -> Bool {
   (teeth, cylinders) = (layout.cycle_teeth, layout.cylinders)
 

@@ -23,8 +23,7 @@ pub data Cycles {
   uncounted: Size = 0,  // With no marker, these lie beyond a gap where the count was lost.
 }
 
-// A discarded cycle ends a stretch. An empty one leaves no trace in the spans, so it has to be
-// told.
+// A discarded cycle ends a stretch, but the spans don't show an empty one.
 inline fn Cycles.add(
   edit self,
   span: Span,

@@ -26,8 +26,7 @@ const min_signal_to_noise: F32 = 10.0
 // It counts twice there, since what a tooth takes from one push it gives to the next.
 const min_signal_to_bias: F32 = 60.0
 
-// A day has millions of firings, and noise can take one of them this many deviations from the
-// truth.
+// A day has millions of firings, and noise can put one of them out by this many deviations.
 const rare_noise: F32 = 6.0
 
 // A spike disturbs a firing if it's over this part of the usual push, and more than noise would
@@ -150,13 +149,20 @@ inline fn code(doubt: Doubt) -> u8 { u8(Int(doubt)) }
 // One miss is enough to blame a cylinder. So a low push only counts if nothing else could have made
 // a sound one read so low.
 fn doubt_about_miss(pushes: Pushes, at: Size, cylinders: Size, usual: F32, noise: F32) -> Doubt? {
-  shortfall = weak_strength * usual - pushes.energies[at] - rare_noise * noise
+  chance = if is_habit(pushes.energies, at, cylinders, usual) { 0.0 } else { rare_noise * noise }
+  shortfall = weak_strength * usual - pushes.energies[at] - chance
   if shortfall < 0.0 { return :noisy }
 
-  // The trend takes a cycle to follow the load, and until then the difference is put down to
-  // pushes.
+  // The trend takes a cycle to follow the load. Until then, the pushes seem to have changed.
   if shortfall < spread(pushes.loads[at - cylinders..=at + cylinders]) { return :unsteady }
   if is_in_dip(pushes.energies, at, cylinders, usual, noise) { :unsteady } else { none }
+}
+
+// Whether most of the same cylinder's nearest pushes are low too, which noise wouldn't make them.
+fn is_habit(energies: [F32], at: Size, cylinders: Size, usual: F32) -> Bool {
+  [-2, -1, 1, 2].count(
+    cycles => energies.get(at + cycles * cylinders) is some(push) and push < miss_strength * usual
+  ) >= 3
 }
 
 // A pedal lowers the pushes for longer than half a cycle, or lowers the ones on each side too. But

@@ -86,6 +86,17 @@ test "at any level of noise, just the true misses are missed" (seed: u32) {
   expect firings.count(firing => firing.is_missed()) >= judged / 101 * 3 / 4 - 10
 }
 
+test "noise doesn't keep a steadily low cylinder from being judged" {
+  var rng = random.new(1)
+  low = each(40.0, 50.0, 55.0, 60.0)
+  firings = judge_all(
+    List.filled_by(800, i => F32((if i % 4 == 0 { low } else { 100.0 }) + 6.0 * rng.normal()))
+  )
+  judged =
+    List.filled_by(4, slot => firings.chunks(4).filter_map(cycle => cycle[slot].strength()).size)
+  expect judged[1] > 150 and 2 * judged[0] > judged[1]
+}
+
 test "a speed that wasn't calibrated isn't judged" {
   expect judge_all(List.filled(20, F32(100)), rpm: 2500.0)[10].reading == :unjudged(:uncalibrated)
 }
@@ -130,7 +141,12 @@ fn plain_compare(pushes: Pushes, i: Int, cylinders: Size, drag: F32) -> Reading 
   if high > max_change * low { return :unjudged(:unsteady) }
   strength = 2.0 * pushes.energies[i] / (before + after)
   if strength >= 0.6 { return :strength(strength) }
-  shortfall = 0.85 * low - pushes.energies[i] - 6.0 * noise
+  var repeats = 0
+  for j in max(i - 2 * cylinders, 0)..min(i + 2 * cylinders + 1, pushes.energies.size) {
+    if j != i and (j - i) % cylinders == 0 and pushes.energies[j] < 0.6 * low { repeats += 1 }
+  }
+
+  shortfall = 0.85 * low - pushes.energies[i] - if repeats >= 3 { 0.0 } else { 6.0 * noise }
   if shortfall < 0.0 { return :unjudged(:noisy) }
 
   loads = pushes.loads[i - cylinders..=i + cylinders].sorted_by(load => load)
@@ -160,7 +176,12 @@ test "each firing is judged as it is by sorting" (seed: u32, count: u8) {
   for i in 0..count {
     if rng.below(30) == 0 { level = 150.0 * rng.float() }
     if rng.below(30) == 0 { pushes.partial.push(i) }
-    push = if rng.below(10) == 0 { level * rng.float() } else { level }
+    push = if rng.below(if i % cylinders == 0 { 1 } else { 10 }) == 0 {
+      level * rng.float()
+    } else {
+      level
+    }
+
     pushes.energies.push(F32((push + deviation * rng.normal()).round()))
     pushes.loads.push(F32(40.0 * rng.float()))
     pushes.rpms.push(F32(2100.0 * rng.float()))
