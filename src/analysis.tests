@@ -100,8 +100,8 @@ test "misses are reported at the speeds where they happened" {
 
 test "two faults side by side are told apart, at idle" {
   bus = Bus { jitter_micros: 0.3 }
-  idle = Drive { from_rpm: 600.0, to_rpm: 600.0, joules: 230.0 }
-  run = bus.drive(idle, (_, cylinder) => match cylinder {
+  slow = Drive { from_rpm: 600.0, to_rpm: 600.0, joules: 230.0 }
+  run = bus.drive(slow, (_, cylinder) => match cylinder {
     5 => 0.0
     3 => 0.75
     else => 1.0
@@ -281,6 +281,14 @@ test "on any wheel, a coast with no marker gives the right verdict or none" (
 
   expect findings.faults() == if fault is :healthy { List<Verdict>() } else { [fault] }
   if has_marker { findings.expect_only(1, fault) }
+}
+
+const idle = Drive { from_rpm: 700.0, to_rpm: 700.0, joules: 350.0 }
+
+test "a gear that's engaged at the end of the coast doesn't get a healthy cylinder blamed" {
+  bus = Bus {}
+  coast = bus.coast_against(31, 2200.0, done => if done < 29.5 { 1.0 } else { 5.0 })
+  expect study(bus, bus.drive(idle, (_, _) => 1.0), coast).faults() == []
 }
 
 fn check_wrong_coast(seed: u32) {

@@ -144,12 +144,17 @@ fn Bus.record(
 
 // In neutral, with the fuel cut.
 pub fn Bus.coast(self, cycles: Size = 36, from_rpm: F64 = 2200.0) -> Recording {
+  @coast_against(cycles, from_rpm, _ => 1.0)
+}
+
+// `drag` gives the drag as a part of the engine's own friction, from the cycles done so far.
+pub fn Bus.coast_against(self, cycles: Size, from_rpm: F64, drag: fn(F64) -> F64) -> Recording {
   @record(
     cycles,
     from_rpm,
     (_, _) => 0.0,
-    (_, energy) => {
-      2.0 * tau * (80.0 + 0.5 * (2.0 * energy / flywheel_inertia).sqrt())
+    (done, energy) => {
+      2.0 * tau * (80.0 + 0.5 * (2.0 * energy / flywheel_inertia).sqrt()) * drag(done)
     },
   )
 }
