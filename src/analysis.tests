@@ -291,6 +291,31 @@ test "a gear that's engaged at the end of the coast doesn't get a healthy cylind
   expect study(bus, bus.drive(idle, (_, _) => 1.0), coast).faults() == []
 }
 
+test "whatever the coast's drag does, just the true fault is found" (seed: u32, fault: Verdict) {
+  var rng = random.stream(seed, 4)
+  (bus, _) = any_trip(seed)
+  upset = Upset { ..any_upset(edit rng), start: 32.0 * rng.float() - 2.0 }
+  size = 3.5 * rng.float() - 0.5
+
+  // It ends before the engine stalls.
+  var cycles = 0, slowed = 0.0
+  while slowed < 33.0 {
+    slowed += 1.0 + size * upset.height(F64(cycles) + 0.5)
+    cycles += 1
+  }
+
+  coast = bus.coast_against(cycles, 2200.0, done => 1.0 + size * upset.height(done))
+  run = drive_with_fault(bus, Drive { from_rpm: 900.0, to_rpm: 900.0, joules: 400.0 }, 1, fault)
+  findings = study(bus, run, coast)
+  findings.expect_only(1, fault)
+
+  // No strength is far from what a smooth coast gives.
+  smooth = study(bus, run, bus.coast())
+  for cylinder in bus.order {
+    expect (findings.of(cylinder).strength - smooth.of(cylinder).strength).abs() < 0.05
+  }
+}
+
 fn check_wrong_coast(seed: u32) {
   (bus, drive) = any_trip(seed)
   other = Bus { ..bus, seed: Int(seed) + 1 }
