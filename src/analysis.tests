@@ -283,7 +283,7 @@ test "on any wheel, a coast with no marker gives the right verdict or none" (
   if has_marker { findings.expect_only(1, fault) }
 }
 
-const idle = Drive { from_rpm: 700.0, to_rpm: 700.0, joules: 350.0 }
+const idle = Drive { from_rpm: 820.0, to_rpm: 820.0, joules: 350.0 }
 
 test "a gear that's engaged at the end of the coast doesn't get a healthy cylinder blamed" {
   bus = Bus {}

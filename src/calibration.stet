@@ -5,7 +5,7 @@
 // weight of the pistons. Compression adds an amount that doesn't depend on the speed. So a straight
 // line for each tooth of the cycle covers all three.
 import math
-import ./cycles { Cycles }
+import ./cycles { Cycles, Span }
 import ./engine { Layout }
 import ./filters
 import ./rows { Row, lanes }
@@ -20,11 +20,16 @@ const min_spread = 1.5
 const reach_down = 1.5
 const reach_up = 1.3
 
+// The drag has jerked if a cycle's loss differs from the last by these parts of both the loss and
+// the whole energy.
+const max_loss_change = 0.25
+const max_energy_change = 0.01
+
 // The teeth are lined up if the calibration leaves less than this part of their unevenness. At a
 // wrong tooth it adds to it.
 const max_unevenness_left: F32 = 0.5
 
-pub type Unusable = too_short | not_slowing(rpm: F64) | too_narrow | inconsistent
+pub type Unusable = too_short | not_slowing(rpm: F64) | too_narrow | jerky | inconsistent
 
 pub type Calibration {
   layout: Layout,
@@ -70,14 +75,64 @@ fn LineFit.slope(self) -> F64 { (@weight * @xy - @x * @y) / (@weight * @xx - @x 
 
 fn LineFit.intercept(self) -> F64 { (@y - @slope() * @x) / @weight }
 
+// Two valid cycles in a row. The fit uses the teeth from the middle of one to the middle of the
+// other, which have about this speed and lose this much energy.
+data Step { times: Span, rpm: F64, loss: F64 }
+
+fn Step.leads_to(self, next: Step) -> Bool { next.times.start < @times.end }
+
+fn descent(times: [F32], cycles: Cycles, layout: Layout) -> List<Step> {
+  var steps = List<Step>()
+  valid = cycles.spans(layout.cycle_teeth)
+  stretch_starts = Set.of(cycles.stretches.map(stretch => stretch.start))
+  for i in 1..valid.size {
+    (first, second) = (valid[i - 1], valid[i])
+    before = mean_rpm(times[first.start..first.end], layout)
+    after = mean_rpm(times[second.start..second.end], layout)
+    if after >= before { fail Unusable.not_slowing(before) }
+    if stretch_starts.has(second.start) { continue }
+    steps.push(Step {
+      times: Span { start: first.start, end: second.end },
+      rpm: (before + after) / 2.0,
+      loss: before * before - after * after,
+    })
+  }
+
+  steps
+}
+
+fn is_jerk(step: Step, next: Step) -> Bool {
+  change = (next.loss - step.loss).abs()
+  step.leads_to(next)
+    and change > max_loss_change * min(step.loss, next.loss)
+    and change > max_energy_change * next.rpm * next.rpm
+}
+
+// A sudden change of drag puts a kink in the speed, which the fit would take for uneven teeth.
+fn without_jerks(steps: [Step]) -> List<Step> {
+  var smooth = List<Step>()
+  for i, step in steps {
+    if steps.get(i - 1) is some(last) and is_jerk(last, step) { continue }
+    if steps.get(i + 1) is some(next) and is_jerk(step, next) { continue }
+    smooth.push(step)
+  }
+
+  smooth
+}
+
+// Says why these aren't enough to fit the lines to, if they aren't.
+fn lack_in(steps: [Step]) -> Unusable? {
+  if steps.size + 1 < min_cycles { return :too_short }
+  if steps[0].rpm < min_spread * steps[steps.size - 1].rpm { :too_narrow } else { none }
+}
+
 // For each tooth of the cycle, fits the energy that it reads to the engine's overall energy.
-fn fit_teeth(times: [F32], cycles: Cycles, layout: Layout) -> List<LineFit> {
+fn fit_teeth(times: [F32], steps: [Step], layout: Layout) -> List<LineFit> {
   teeth = layout.cycle_teeth
   var fits = List.filled(teeth, LineFit {})
-  for stretch in cycles.stretches {
-    if stretch.end - stretch.start == teeth { continue }
-    energies = raw_energies(times[stretch.start..stretch.end], layout)
-    for i, overall in filters.cycle_means(energies, teeth) {
+  for step in steps {
+    energies = raw_energies(times[step.times.start..step.times.end], layout)
+    for i, overall in filters.cycle_means(energies, teeth)[..teeth] {
       at = i + teeth / 2
       weight = 1.0 / F64(overall).powi(2)  // Noise grows with the energy.
       fits[at % teeth].add(overall, energies[at], weight)
@@ -87,43 +142,23 @@ fn fit_teeth(times: [F32], cycles: Cycles, layout: Layout) -> List<LineFit> {
   fits
 }
 
-// The speed in each cycle that fit_teeth uses, and the energy that it loses. Those cycles run from
-// the middle of one valid cycle to the middle of the next.
-fn descent(times: [F32], cycles: Cycles, layout: Layout) -> (List<F64>, List<F64>) {
-  var speeds = List<F64>(), losses = List<F64>()
-  valid = cycles.spans(layout.cycle_teeth)
-  stretch_starts = Set.of(cycles.stretches.map(stretch => stretch.start))
-  for i in 1..valid.size {
-    (first, second) = (valid[i - 1], valid[i])
-    before = mean_rpm(times[first.start..first.end], layout)
-    after = mean_rpm(times[second.start..second.end], layout)
-    if after >= before { fail Unusable.not_slowing(before) }
-    if not stretch_starts.has(second.start) {
-      speeds.push((before + after) / 2.0)
-      losses.push(before * before - after * after)
-    }
-  }
-
-  (speeds, losses)
-}
-
 pub fn Calibration.new(times: [F32], cycles: Cycles, layout: Layout) -> Calibration {
-  (speeds, losses) = descent(times, cycles, layout)
-  if speeds.size + 1 < min_cycles { fail Unusable.too_short }
-  (fastest_rpm, slowest_rpm) = (speeds[0], speeds[speeds.size - 1])
-  if fastest_rpm < min_spread * slowest_rpm { fail Unusable.too_narrow }
+  all = descent(times, cycles, layout)
+  if lack_in(all) is some(lack) { fail lack }
+  steps = without_jerks(all)
+  if lack_in(steps) is not none { fail Unusable.jerky }
 
   // The correction divides by the slope. No real tooth is half or twice as wide as the others.
-  fits = fit_teeth(times, cycles, layout)
+  fits = fit_teeth(times, steps, layout)
   if not fits.all(fit => 0.25 < fit.slope() < 4.0) { fail Unusable.inconsistent }
 
   Calibration {
     layout,
     gains: fits.map(fit => F32(fit.slope())),
     offsets: fits.map(fit => F32(fit.intercept())),
-    slowest_rpm,
-    fastest_rpm,
-    drag: math.sum(losses) / F64(losses.size * layout.cylinders),
+    slowest_rpm: steps[steps.size - 1].rpm,
+    fastest_rpm: steps[0].rpm,
+    drag: steps.sum(step => step.loss) / F64(steps.size * layout.cylinders),
   }
 }
 

@@ -140,6 +140,13 @@ test "each reason to refuse a coast is given" with scenarios {
     expect run_command(usual)
       == refused(1, "coast: the engine has to lose over a third of its speed while it coasts")
 
+    jerky = bus.coast_against(18, 2200.0, done => if done % 4.0 < 2.0 { 0.5 } else { 3.0 })
+    write_file("coast", log_text(jerky))
+    expect run_command(usual) == refused(
+      1,
+      "coast: too little of the coast is smooth, since something else dragged on the engine",
+    )
+
     write_file("coast", "M\nM\n")
     expect run_command(usual) == refused(
       1,
