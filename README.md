@@ -48,14 +48,16 @@ A line with just `M` is the once-per-cycle marker, and `#` begins a comment.
 
 - **The running engine,** for at least 22 cycles. Idle or a light load gives the truest strengths.
 - **`--coast`:** the same engine slowing down with the fuel cut, as after revving it in neutral. Trim
-  it so that it only slows. It needs ten cycles, and to lose over a third of its speed.
+  it so that it only slows. It needs ten smooth cycles, and to lose over a third of its speed in them.
 - **`--teeth`:** such as `60`, or `60-2` for a wheel with a gap of two teeth.
-- **`--order`:** the firing order.
+- **`--order`:** the firing order. One with the wrong number of cylinders can get healthy ones blamed.
 - **`--marker-angle`:** the degrees from the marker to the firing top dead center of the first cylinder
   in the order, if that isn't 0. **An angle that's out by a whole firing names the wrong cylinder,**
   and the recording can't show that.
 
 If the running recording has no marker, the report lists positions A, B, C… and names no cylinder.
+Unless both recordings have it, they're lined up by the wheel's uneven teeth, and a nearly perfect
+wheel gets no verdict.
 
 ## How it works
 
@@ -103,6 +105,7 @@ The proofs are about runs that reach a report. They don't show that the program 
   the last, no cycle is lost.
 - *Only tested:* spotting a glitch, how many teeth the clock gives it, and the number of cycles that
   are reported beyond where the count was lost.
+- *Not noticed:* a line that the logger drops, since it leaves no glitch.
 
 **Without the marker, no cylinder is named.**
 - *Proved:* if the running engine's log has no marker, the findings have no cylinder numbers. The
@@ -122,9 +125,11 @@ the valid cycles, and a file's later parts are only joined to its first.
 **Also only tested**
 - The vector code that parses, filters, measures and judges gives exactly the answers of the plain
   versions in the tests. Packed times come back exactly, and dividing up the work changes no result.
-- Shares, strengths and steady weakness, and that a healthy cylinder isn't blamed, on simulated
-  engines. It hasn't seen a real one.
+- Shares, strengths and steady weakness, on simulated engines. It hasn't seen a real one.
+- A healthy cylinder isn't blamed for noise, uneven teeth, or a change of pedal or load that lasts a
+  cycle or more, in the run or in the coast. A briefer jolt or cut in the fuel can pass for a miss.
 
 Strengths are estimates, since the load is inferred from an assumed shape of push. The demo's
 cylinder 3 really pushes at 75%, and under full turbo boost a dead cylinder reads about 50%, so a
-mild weakness can pass as ok. Twisting of the crankshaft isn't allowed for.
+mild weakness can pass as ok. **With boost but little fuel, even a complete miss can.** A weakness
+that most cylinders share isn't found either. Twisting of the crankshaft isn't allowed for.
