@@ -307,6 +307,14 @@ test "whatever the coast's drag does, just the true fault is found" (seed: u32, 
   coast = bus.coast_against(cycles, 2200.0, done => 1.0 + size * upset.height(done))
   run = drive_with_fault(bus, Drive { from_rpm: 900.0, to_rpm: 900.0, joules: 400.0 }, 1, fault)
   findings = study(bus, run, coast)
+
+  // If the upset takes the end of the coast, what's left may not reach down to the run's speed.
+  if findings.healths is none {
+    expect upset.start + upset.rise + upset.hold + upset.fall > F64(cycles - 5)
+    expect findings.unjudged.all(((doubt, count)) => count == 0 or doubt is :edge | :uncalibrated)
+    return
+  }
+
   findings.expect_only(1, fault)
 
   // No strength is far from what a smooth coast gives.
