@@ -51,8 +51,9 @@
 - Unless both recordings have the marker, the coast is lined up by the wheel's uneven teeth. If no
   match is clear, firings are judged only where the coast's whole correction is too small to matter.
   The rest are counted as having teeth that the coast leaves uneven.
-- The coast's cycles are left out around a sudden change of drag: one of over a quarter, and over 1%
-  of the energy in a cycle. If what's left is too short or too narrow, the coast is refused.
+- The coast's cycles are left out around a sudden change of drag: one of over a tenth, and over 1%
+  of the energy in a cycle, beyond its usual change. If what's left is too short or too narrow,
+  the coast is refused.
 - The coast covers speeds from two thirds of its slowest to 1.3 times its fastest.
 - No cylinder is named if the firings are over a quarter of their spacing from where the marker puts
   them.

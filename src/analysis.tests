@@ -291,7 +291,7 @@ test "a gear that's engaged at the end of the coast doesn't get a healthy cylind
   expect study(bus, bus.drive(idle, (_, _) => 1.0), coast).faults() == []
 }
 
-test "whatever the coast's drag does, just the true fault is found" (seed: u32, fault: Verdict) {
+fn check_rough_coast(seed: u32, fault: Verdict) {
   var rng = random.stream(seed, 4)
   (bus, _) = any_trip(seed)
   upset = Upset { ..any_upset(edit rng), start: 32.0 * rng.float() - 2.0 }
@@ -305,16 +305,18 @@ test "whatever the coast's drag does, just the true fault is found" (seed: u32, 
   }
 
   coast = bus.coast_against(cycles, 2200.0, done => 1.0 + size * upset.height(done))
-  run = drive_with_fault(bus, Drive { from_rpm: 900.0, to_rpm: 900.0, joules: 400.0 }, 1, fault)
-  findings = study(bus, run, coast)
 
-  // If the upset takes the end of the coast, what's left may not reach down to the run's speed.
-  if findings.healths is none {
+  // If the upset takes the end of the coast, what's left is narrower, and may be too narrow.
+  calibrated = calibrate(bus.log(coast), bus.layout()) catch e {
+    expect e is calibration.Unusable(:jerky)
     expect upset.start + upset.rise + upset.hold + upset.fall > F64(cycles - 5)
-    expect findings.unjudged.all(((doubt, count)) => count == 0 or doubt is :edge | :uncalibrated)
     return
   }
 
+  rpm = max(0.9 * calibrated.calibration.slowest_rpm, 900.0)
+  joules = 400.0 * (rpm / 900.0).powi(3)  // This keeps pace with the noise.
+  run = drive_with_fault(bus, Drive { from_rpm: rpm, to_rpm: rpm, joules }, 1, fault)
+  findings = study(bus, run, coast)
   findings.expect_only(1, fault)
 
   // No strength is far from what a smooth coast gives.
@@ -322,6 +324,17 @@ test "whatever the coast's drag does, just the true fault is found" (seed: u32, 
   for cylinder in bus.order {
     expect (findings.of(cylinder).strength - smooth.of(cylinder).strength).abs() < 0.05
   }
+}
+
+test "whatever the coast's drag does, just the true fault is found" (seed: u32, fault: Verdict) {
+  check_rough_coast(seed, fault)
+}
+
+test "even if a jolt near the end of the coast is slight, is even, or takes all of that end" {
+  check_rough_coast(
+    each(1079634850, 4104454296, 3639101505, 1512875071, 2174415404),
+    :steadily_weak,
+  )
 }
 
 fn check_wrong_coast(seed: u32) {

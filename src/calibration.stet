@@ -22,7 +22,7 @@ const reach_up = 1.3
 
 // The drag has jerked if a cycle's loss differs from the last by these parts of both the loss and
 // the whole energy.
-const max_loss_change = 0.25
+const max_loss_change = 0.1
 const max_energy_change = 0.01
 
 // The teeth are lined up if the calibration leaves less than this part of their unevenness. At a
@@ -79,7 +79,9 @@ fn LineFit.intercept(self) -> F64 { (@y - @slope() * @x) / @weight }
 // other, which have about this speed and lose this much energy.
 data Step { times: Span, rpm: F64, loss: F64 }
 
-fn Step.leads_to(self, next: Step) -> Bool { next.times.start < @times.end }
+fn Step.overlaps(self, other: Step) -> Bool {
+  other.times.start < @times.end and @times.start < other.times.end
+}
 
 fn descent(times: [F32], cycles: Cycles, layout: Layout) -> List<Step> {
   var steps = List<Step>()
@@ -101,23 +103,35 @@ fn descent(times: [F32], cycles: Cycles, layout: Layout) -> List<Step> {
   steps
 }
 
-fn is_jerk(step: Step, next: Step) -> Bool {
-  change = (next.loss - step.loss).abs()
-  step.leads_to(next)
-    and change > max_loss_change * min(step.loss, next.loss)
+fn is_jerk(step: Step, next: Step, usual_ratio: F64) -> Bool {
+  change = (next.loss - usual_ratio * step.loss).abs()
+  change > max_loss_change * min(step.loss, next.loss)
     and change > max_energy_change * next.rpm * next.rpm
 }
 
 // A sudden change of drag puts a kink in the speed, which the fit would take for uneven teeth.
 fn without_jerks(steps: [Step]) -> List<Step> {
+  // A smooth drag, such as a fan's, may fall quickly with the speed.
+  var ratios = List.filled_by(steps.size - 1, i => F32(steps[i + 1].loss / steps[i].loss))
+  usual_ratio = F64(filters.high_median(edit ratios))
+  is_rough = List.filled_by(steps.size, i => {
+    neighbors(steps, i).any(j => is_jerk(steps[min(i, j)], steps[max(i, j)], usual_ratio))
+  })
+
   var smooth = List<Step>()
   for i, step in steps {
-    if steps.get(i - 1) is some(last) and is_jerk(last, step) { continue }
-    if steps.get(i + 1) is some(next) and is_jerk(step, next) { continue }
+    // One that agrees only with rough ones may be part of the same jolt.
+    near = neighbors(steps, i)
+    if is_rough[i] or (not near.is_empty() and near.all(j => is_rough[j])) { continue }
     smooth.push(step)
   }
 
   smooth
+}
+
+// The steps that share a cycle with this one.
+fn neighbors(steps: [Step], at: Int) -> List<Int> {
+  [at - 1, at + 1].filter(i => steps.get(i) is some(other) and other.overlaps(steps[at]))
 }
 
 // Says why these aren't enough to fit the lines to, if they aren't.
