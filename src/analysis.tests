@@ -173,6 +173,16 @@ fn Findings.expect_only(self, faulty: Int, fault: Verdict) {
   if fault is :misses_occasionally { expect @of(faulty).missed == 3 }
 }
 
+// A coarse wheel may give no verdict at this speed, but the upset mustn't be why.
+fn check_upset_run(bus: Bus, drive: Drive, run: Recording, faulty: Int, fault: Verdict) {
+  findings = study(bus, run, bus.coast())
+  if findings.healths is none {
+    expect study(bus, drive_with_fault(bus, drive, faulty, fault), bus.coast()).healths is none
+  } else {
+    findings.expect_only(faulty, fault)
+  }
+}
+
 test "whatever the load does, just the true fault is found" (seed: u32, fault: Verdict) {
   var rng = random.stream(seed, 1)
   (bus, drive) = any_rough_trip(seed)
@@ -184,7 +194,7 @@ test "whatever the load does, just the true fault is found" (seed: u32, fault: V
     done => size * upset.height(done),
   )
 
-  study(bus, run, bus.coast()).expect_only(faulty, fault)
+  check_upset_run(bus, drive, run, faulty, fault)
 }
 
 test "whatever the pedal does, just the true fault is found" (seed: u32, fault: Verdict) {
@@ -201,7 +211,7 @@ test "whatever the pedal does, just the true fault is found" (seed: u32, fault: 
     done => load_follows * change * upset.height(done),
   )
 
-  study(bus, run, bus.coast()).expect_only(faulty, fault)
+  check_upset_run(bus, drive, run, faulty, fault)
 }
 
 test "glitches cost their cycles, and don't move the blame" {
