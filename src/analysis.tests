@@ -342,7 +342,7 @@ test "whatever the coast's drag does, just the true fault is found" (seed: u32, 
 
 test "even if a jolt near the end of the coast is slight, is even, or takes all of that end" {
   check_rough_coast(
-    each(1079634850, 4104454296, 3639101505, 1512875071, 2174415404),
+    each(1079634850, 4104454296, 3639101505, 1512875071, 2174415404, 8454154),
     :steadily_weak,
   )
 }

@@ -25,6 +25,9 @@ const reach_up = 1.3
 const max_loss_change = 0.1
 const max_energy_change = 0.01
 
+// Fewer smooth steps in a row than this may be just the top of a jolt.
+const min_smooth_steps = 3
+
 // The teeth are lined up if the calibration leaves less than this part of their unevenness. At a
 // wrong tooth it adds to it.
 const max_unevenness_left: F32 = 0.5
@@ -79,9 +82,7 @@ fn LineFit.intercept(self) -> F64 { (@y - @slope() * @x) / @weight }
 // other, which have about this speed and lose this much energy.
 data Step { times: Span, rpm: F64, loss: F64 }
 
-fn Step.overlaps(self, other: Step) -> Bool {
-  other.times.start < @times.end and @times.start < other.times.end
-}
+fn Step.leads_to(self, next: Step) -> Bool { next.times.start < @times.end }
 
 fn descent(times: [F32], cycles: Cycles, layout: Layout) -> List<Step> {
   var steps = List<Step>()
@@ -105,7 +106,8 @@ fn descent(times: [F32], cycles: Cycles, layout: Layout) -> List<Step> {
 
 fn is_jerk(step: Step, next: Step, usual_ratio: F64) -> Bool {
   change = (next.loss - usual_ratio * step.loss).abs()
-  change > max_loss_change * min(step.loss, next.loss)
+  step.leads_to(next)
+    and change > max_loss_change * min(step.loss, next.loss)
     and change > max_energy_change * next.rpm * next.rpm
 }
 
@@ -114,24 +116,19 @@ fn without_jerks(steps: [Step]) -> List<Step> {
   // A smooth drag, such as a fan's, may fall quickly with the speed.
   var ratios = List.filled_by(steps.size - 1, i => F32(steps[i + 1].loss / steps[i].loss))
   usual_ratio = F64(filters.high_median(edit ratios))
-  is_rough = List.filled_by(steps.size, i => {
-    neighbors(steps, i).any(j => is_jerk(steps[min(i, j)], steps[max(i, j)], usual_ratio))
-  })
+  var is_rough = List.filled(steps.size, false)
+  for i in 1..steps.size {
+    if is_jerk(steps[i - 1], steps[i], usual_ratio) { is_rough[i - 1..=i].fill(true) }
+  }
 
-  var smooth = List<Step>()
-  for i, step in steps {
-    // One that agrees only with rough ones may be part of the same jolt.
-    near = neighbors(steps, i)
-    if is_rough[i] or (not near.is_empty() and near.all(j => is_rough[j])) { continue }
-    smooth.push(step)
+  var smooth = List<Step>(), start: Size = 0
+  for end in 0..=steps.size {
+    if end < steps.size and not is_rough[end] { continue }
+    if end - start >= min_smooth_steps { smooth.extend(steps[start..end]) }
+    start = end + 1
   }
 
   smooth
-}
-
-// The steps that share a cycle with this one.
-fn neighbors(steps: [Step], at: Int) -> List<Int> {
-  [at - 1, at + 1].filter(i => steps.get(i) is some(other) and other.overlaps(steps[at]))
 }
 
 // Says why these aren't enough to fit the lines to, if they aren't.
