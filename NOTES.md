@@ -1,24 +1,11 @@
 # Notes
 
 ## Open questions
-- SPEC.md gives no log format and no real recording. The format is our own, and the thresholds can
-  only be tried on simulated engines. Can the owner supply logs of an engine with a known fault?
-- SPEC.md doesn't say where the marker falls. We take it to be the firing top dead center of the
-  order's first cylinder, unless `--marker-angle` says otherwise. Is that so on the owner's buses?
-- Are there two-stroke or unevenly firing engines? We assume not.
-- Can the logs include boost pressure? Without it, boost hides misses. At 2 bar and 45% of the fuel
-  that goes with it, a dead firing reads 64%, so occasional misses give "No weak cylinder was found".
-  At 2.5 bar and idle fuel, so does a dead cylinder.
 - Should cylinders be compared with the strongest, and not the median? With four of six at 40%, the
   report finds none weak, and shows the other two at 230%. But one over-fueled cylinder would then
   get all the others blamed.
 - Is a cylinder that's only sometimes weak a fault? One that pushes at 65% in a third of its firings
   is ok now, since it never misses and averages over 85%.
-- With no marker, should a fault be looked for beyond where the count was lost? Now it's not, so the
-  report can find nothing wrong. On a 60-2 wheel, one lost tooth beside the gap loses the count. Each
-  section would need its own table, since its positions can't be matched with the others'.
-- Can a marker move during a log, or a logger drop lines? If the marker moves by a turn, or a turn's
-  lines are lost from a log with no marker, one faulty cylinder is reported as two.
 
 ## Rules that must always hold
 1. Every firing in a valid cycle is assigned to exactly one cylinder.

@@ -57,7 +57,13 @@ A line with just `M` is the once-per-cycle marker, and `#` begins a comment.
 
 If the running recording has no marker, the report lists positions A, B, C… and names no cylinder.
 Unless both recordings have it, they're lined up by the wheel's uneven teeth, and a nearly perfect
-wheel gets no verdict.
+wheel gets no verdict. If it also has a gap and as few as 12 or 24 teeth, it's now and then lined up
+wrongly, which can get a healthy cylinder blamed.
+
+The engine has to fire at even intervals. If the marker moves by a turn during a log, or the logger
+drops a turn's lines from a log with no marker, one faulty cylinder is reported as two. With no
+marker, only the best section is studied if the count of teeth is lost, so a fault that shows only in
+the rest is missed. On a 60-2 wheel, one lost tooth beside the gap loses the count.
 
 ## How it works
 
