@@ -168,3 +168,58 @@ test "an M in a comment isn't a marker, and a stray one names no cylinder" with 
     expect stray.exit_code == 1 and stray.stdout == ""
   })
 }
+
+// Returns the report from the end of the table of shares.
+fn after_shares(report: Str) -> Text { report.split_text("\n\n").list()[2..].join("\n\n") }
+
+test "a cylinder that gets no fuel now and then is found under boost" with scenarios {
+  drive = Drive { cycles: 50, from_rpm: 1550.0, to_rpm: 1550.0, joules: 990.0 }
+  run = Bus { intake_bar: 2.0 }.drive(drive, (cycle, cylinder) => {
+    if cylinder == 4 and cycle % 9 == 5 { 0.0 } else { 1.0 }
+  })
+
+  expected = """
+    Cylinder  Speed (rpm)  Judged  Low
+    4           1500-1599      48    5
+
+    Cylinder 4 is sometimes weak.
+    """
+  with_files(Bus {}, run, () => {
+    expect after_shares(run_command(usual).stdout) == "{expected}\n"
+  })
+}
+
+test "so is one at 65% in a third of its firings, even with no marker" with scenarios {
+  run = Bus {}.drive(Drive { cycles: 50, from_rpm: 950.0, to_rpm: 950.0 }, (cycle, cylinder) => {
+    if cylinder == 3 and cycle % 3 == 0 { 0.65 } else { 1.0 }
+  })
+
+  expected = """
+    Position  Speed (rpm)  Judged  Low
+    C             900-999      48   16
+
+    One cylinder is sometimes weak.
+    Without the cycle marker, there's no telling which cylinder is which.
+    """
+  with_files(Bus {}, unmarked(run, 0), () => {
+    expect after_shares(run_command(usual).stdout) == "{expected}\n"
+  })
+}
+
+test "and one at 68% only at speed, beside one that's steadily weak" with scenarios {
+  drive = Drive { cycles: 70, from_rpm: 1250.0, to_rpm: 1750.0 }
+  run = Bus {}.drive(drive, (cycle, cylinder) => {
+    if cylinder == 3 and cycle >= 52 { 0.68 } else if cylinder == 6 { 0.7 } else { 1.0 }
+  })
+
+  expected = """
+    Cylinder  Speed (rpm)  Judged  Low
+    3           1600-1699      17   17
+
+    Cylinder 3 is sometimes weak.
+    Cylinder 6 is steadily weak.
+    """
+  with_files(Bus {}, run, () => {
+    expect after_shares(run_command(usual).stdout) == "{expected}\n"
+  })
+}
