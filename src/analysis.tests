@@ -504,3 +504,25 @@ test "each miss is reported for its own cylinder, at its own speed" (seed: u32) 
     }
   }
 }
+
+// With a quiet sensor, so that noise is no excuse.
+fn any_quiet_trip(seed: u32) -> (Bus, Drive) {
+  (bus, drive) = any_trip(seed)
+  (Bus { ..bus, jitter_micros: 0.01 }, Drive { ..drive, cycles: 60 })
+}
+
+test "a cylinder that fails in three firings or more, by any amount over a third, is never ok" (
+  seed: u32,
+) {
+  var rng = random.stream(seed, 5), cycles = List.filled_by(56, i => 2 + i)
+  (bus, drive) = any_quiet_trip(seed)
+  rng.shuffle(edit cycles)
+  (faulty, failing) = (1 + rng.below(bus.order.size), cycles[..rng.between(3, 20)])
+  strength = 0.66 * (1.0 - rng.float().powi(2))
+  run = bus.drive(drive, (cycle, cylinder) => {
+    if cylinder == faulty and failing.has(cycle) { strength } else { 1.0 }
+  })
+
+  findings = study(bus, run, bus.coast())
+  expect findings.of(faulty).verdict != :healthy and findings.faults().size == 1
+}
