@@ -14,6 +14,7 @@ fn columns(firings: [Firing]) -> Firings {
     rpms: firings.map(firing => firing.rpm),
     doubts: firings.map(f => if f.reading is :unjudged(doubt) { u8(Int(doubt)) } else { no_doubt }),
     strengths: firings.map(f => if f.reading is :strength(strength) { strength } else { 0.0 }),
+    excused: firings.map(firing => firing.is_excused),
   }
 }
 

@@ -8,6 +8,9 @@ import ./rows { lanes }
 // turbo adds compression that the coast didn't have, and at full boost a miss reads as about half.
 const miss_strength: F32 = 0.6
 
+// A firing that isn't missed is low if it has less than this part, and no excuse.
+const low_strength: F32 = 0.75
+
 // A cylinder is weak if its pushes are less than this part of a typical cylinder's.
 pub const weak_strength: F32 = 0.85
 
@@ -28,6 +31,11 @@ const min_signal_to_bias: F32 = 60.0
 
 // A day has millions of firings, and noise can put one of them out by this many deviations.
 const rare_noise: F32 = 6.0
+
+// It takes one low firing in a thousand to blame a cylinder. Noise is far rarer than that at this
+// many deviations, or at the second number in three cycles of four.
+const odd_noise: F32 = 4.0
+const repeated_noise: F32 = 2.0
 
 // A spike disturbs a firing if it's over this part of the usual push, and more than noise would
 // make.
@@ -51,16 +59,27 @@ pub table Doubt | description: Str {
 // A strength of 1 is the usual push.
 pub type Reading = strength(F32) | unjudged(Doubt)
 
-pub data Firing { rpm: F32, reading: Reading }
+// A weak push is excused if noise, the load or the pedal could explain it. It's still judged.
+pub data Firing { rpm: F32, reading: Reading, is_excused: Bool = false }
 
 pub fn Firing.is_missed(self) -> Bool {
   @reading is :strength(strength) and strength < miss_strength
 }
 
+pub fn Firing.is_low(self) -> Bool {
+  @reading is :strength(strength) and miss_strength <= strength < low_strength and not @is_excused
+}
+
 pub const no_doubt: u8 = 255
 
 // Each list has an item for each firing. A doubt is its position in the table, or `no_doubt`.
-pub data Firings { first_cycle: Size = 0, rpms: List<F32>, doubts: List<u8>, strengths: List<F32> }
+pub data Firings {
+  first_cycle: Size = 0,
+  rpms: List<F32>,
+  doubts: List<u8>,
+  strengths: List<F32>,
+  excused: List<Bool>,
+}
 
 pub fn Firings.size(self) -> Size { @rpms.size }
 
@@ -83,6 +102,7 @@ spec fn Firings.firing(self, i: Int) -> Firing {
       some(doubt) => :unjudged(doubt)
       none => :strength(@strengths.get(i) else 0.0)
     },
+    is_excused: @excused.get(i) else false,
   }
 }
 
@@ -93,6 +113,7 @@ pub inline fn Firings.at(self, i: Int) -> Firing {
   Firing {
     rpm: @rpms[i],
     reading: if doubt == no_doubt { :strength(@strengths[i]) } else { :unjudged(Doubt.all[doubt]) },
+    is_excused: @excused[i],
   }
 }
 
@@ -110,6 +131,7 @@ pub fn judge(pushes: Pushes, layout: Layout, drag: F64, is_calibrated: fn(F64) -
 
   (count, cylinders) = (pushes.rpms.size, layout.cylinders)
   var doubts = List.filled(count, code(:edge)), strengths = List.filled(count, F32(0))
+  var excused = List.filled(count, false)
   usual = usual_pushes(pushes.energies, cylinders)
   for block, noise in noise_by_block(pushes.energies, cylinders) {
     (start, end) =
@@ -132,51 +154,71 @@ pub fn judge(pushes: Pushes, layout: Layout, drag: F64, is_calibrated: fn(F64) -
     )
 
     for at in start..end {
-      if strengths[at] >= miss_strength or doubts[at] != no_doubt { continue }
+      if strengths[at] >= low_strength or doubts[at] != no_doubt { continue }
       low = smaller(usual[at - cylinders], usual[at + 1])
-      if doubt_about_miss(pushes, at, cylinders, low, noise) is some(doubt) {
+      if strengths[at] >= miss_strength {
+        excused[at] = has_excuse(pushes, at, cylinders, low, noise)
+      } else if doubt_about_miss(pushes, at, cylinders, low, noise) is some(doubt) {
         doubts[at] = code(doubt)
       }
     }
   }
 
   for at in pushes.partial { doubts[at] = code(:edge) }
-  Firings { first_cycle: pushes.cycles.first, rpms: pushes.rpms, doubts, strengths }
+  Firings { first_cycle: pushes.cycles.first, rpms: pushes.rpms, doubts, strengths, excused }
 }
 
 inline fn code(doubt: Doubt) -> u8 { u8(Int(doubt)) }
 
-// One miss is enough to blame a cylinder. So a low push only counts if nothing else could have made
-// a sound one read so low.
+// One miss is enough to blame a cylinder. So it only counts if nothing else could have made a sound
+// push read so weak.
 fn doubt_about_miss(pushes: Pushes, at: Size, cylinders: Size, usual: F32, noise: F32) -> Doubt? {
-  chance = if is_habit(pushes.energies, at, cylinders, usual) { 0.0 } else { rare_noise * noise }
+  limit = miss_strength * usual
+  chance = if is_habit(pushes.energies, at, cylinders, limit) { 0.0 } else { rare_noise * noise }
   shortfall = weak_strength * usual - pushes.energies[at] - chance
   if shortfall < 0.0 { return :noisy }
+  if shortfall < load_change(pushes, at, cylinders) { return :unsteady }
+  allowed_sag = larger(max_sag * usual, sag_from_noise * noise)
+  if is_in_dip(pushes.energies, at, cylinders, limit, allowed_sag) { :unsteady } else { none }
+}
 
-  // The trend takes a cycle to follow the load. Until then, the pushes seem to have changed.
-  if shortfall < spread(pushes.loads[at - cylinders..=at + cylinders]) { return :unsteady }
-  if is_in_dip(pushes.energies, at, cylinders, usual, noise) { :unsteady } else { none }
+// Whether something else could have made a sound push read low.
+fn has_excuse(pushes: Pushes, at: Size, cylinders: Size, usual: F32, noise: F32) -> Bool {
+  (energies, spikes, sound) = (pushes.energies, pushes.spikes, weak_strength * usual)
+  lack = sound - energies[at]
+  is_repeated = is_habit(energies, at, cylinders, sound - repeated_noise * noise)
+  chance = if is_repeated { 0.0 } else { odd_noise * noise }
+
+  // One wrong time can't be near both the last firing and the next.
+  spike = spikes[at] - smaller(spikes[at - cylinders], spikes[at + cylinders])
+  if lack - chance < larger(load_change(pushes, at, cylinders), spike) { return true }
+
+  // On two cylinders, a dip of one cycle may lower the pushes on each side by just half as much.
+  allowed_sag = larger(lack / 2.0, sag_from_noise * noise)
+  is_in_dip(energies, at, cylinders, low_strength * usual, allowed_sag)
+}
+
+// The trend takes a cycle to follow the load. Until then, the pushes seem to have changed.
+fn load_change(pushes: Pushes, at: Size, cylinders: Size) -> F32 {
+  spread(pushes.loads[at - cylinders..=at + cylinders])
 }
 
 // Whether most of the same cylinder's nearest pushes are low too, which noise wouldn't make them.
-fn is_habit(energies: [F32], at: Size, cylinders: Size, usual: F32) -> Bool {
+fn is_habit(energies: [F32], at: Size, cylinders: Size, limit: F32) -> Bool {
   [-2, -1, 1, 2].count(
-    cycles => energies.get(at + cycles * cylinders) is some(push) and push < miss_strength * usual
+    cycles => energies.get(at + cycles * cylinders) is some(push) and push < limit
   ) >= 3
 }
 
 // A pedal lowers the pushes for longer than half a cycle, or lowers the ones on each side too. But
 // cylinders that fire in turn can miss together.
-fn is_in_dip(energies: [F32], at: Size, cylinders: Size, usual: F32, noise: F32) -> Bool {
+fn is_in_dip(energies: [F32], at: Size, cylinders: Size, limit: F32, allowed_sag: F32) -> Bool {
   longest = cylinders.ceil_div(2)
-  before = energies[at - longest..at].find_last_where(push => push >= miss_strength * usual)
-    else return true
-  after = energies[at + 1..=at + longest].find_where(push => push >= miss_strength * usual)
-    else return true
+  before = energies[at - longest..at].find_last_where(push => push >= limit) else return true
+  after = energies[at + 1..=at + longest].find_where(push => push >= limit) else return true
   (left, right) = (at - longest + before, at + 1 + after)
   right - left - 1 > longest
-    or larger(sag(energies, left, cylinders), sag(energies, right, cylinders))
-      > larger(max_sag * usual, sag_from_noise * noise)
+    or larger(sag(energies, left, cylinders), sag(energies, right, cylinders)) > allowed_sag
 }
 
 // How far a push is below its own cylinder's last and next.

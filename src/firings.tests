@@ -1,16 +1,22 @@
 import random
 
-// Judges a four-cylinder engine whose friction takes 30 in each firing.
-fn judge_all(energies: [F32], rpm: F32 = 1000.0) -> List<Firing> {
+fn steady_pushes(energies: [F32], rpm: F32 = 1000.0) -> Pushes {
   zeros = List.filled(energies.size, F32(0))
-  pushes = Pushes {
+  Pushes {
     energies,
     rpms: List.filled(energies.size, rpm),
     loads: zeros,
     biases: zeros,
     spikes: zeros,
   }
+}
 
+fn judge_all(energies: [F32], rpm: F32 = 1000.0) -> List<Firing> {
+  judge_pushes(steady_pushes(energies, rpm))
+}
+
+// Judges a four-cylinder engine whose friction takes 30 in each firing.
+fn judge_pushes(pushes: Pushes) -> List<Firing> {
   judge(pushes, Layout { cycle_teeth: 120, cylinders: 4 }, 30.0, speed => speed < 2000.0).list()
 }
 
@@ -26,17 +32,36 @@ test "a firing with less than 60% of the usual push is missed" {
   expect firings.count(firing => firing.reading is :unjudged(:edge)) == 8
 }
 
+test "one that isn't missed is low if it has less than 75%" {
+  (push, is_low) = each((F32(59), false), (F32(60), true), (F32(74.9), true), (F32(75), false))
+  firings = judge_all(List.filled_by(40, i => if i == 21 { push } else { F32(100) }))
+  for i, firing in firings { expect firing.is_low() == (i == 21 and is_low) }
+}
+
+test "a push that the pedal, the load or a wrong time could explain isn't low, but is judged" {
+  var pushes = steady_pushes(List.filled_by(40, i => if i == 21 { F32(70) } else { F32(100) }))
+  match each(0..4) {
+    0 => pushes.energies[20..23].fill(70.0)
+    1 => pushes.energies[22] = 90.0
+    2 => pushes.loads[23..].fill(20.0)
+    else => pushes.spikes[19..24].fill(20.0)
+  }
+
+  firings = judge_pushes(pushes)
+  expect firings[21].reading == :strength(0.7) and not firings.any(firing => firing.is_low())
+}
+
 test "misses are found even when they're half of all firings, or come in every other cycle" {
   period = each(2, 8)
   firings = judge_all(List.filled_by(88, i => if i % period == 0 { F32(0) } else { F32(100) }))
   for i in 4..84 { expect firings[i].is_missed() == (i % period == 0) }
 }
 
-test "lifting the pedal isn't a miss" {
+test "lifting the pedal isn't a miss, or a low firing" {
   (lifted, length) = (each(F32(0), F32(30), F32(70)), each(3, 4, 5, 6, 7, 30))
   firings =
     judge_all(List.filled_by(80, i => if 21 <= i < 21 + length { lifted } else { F32(100) }))
-  expect not firings.any(firing => firing.is_missed())
+  expect not firings.any(firing => firing.is_missed() or firing.is_low())
 }
 
 test "cylinders that fire in turn can miss together, or beside a steadily weak one" {
@@ -97,6 +122,28 @@ test "noise doesn't keep a steadily low cylinder from being judged" {
   expect judged[1] > 150 and 2 * judged[0] > judged[1]
 }
 
+// It takes one in a thousand to blame it.
+test "at any level of noise, a barely sound cylinder is low in under one firing in 5,000" (
+  seed: u32,
+) {
+  var rng = random.new(seed)
+  (deviation, sound) = (1.0 + 10.0 * rng.float(), 86.0 + 4.0 * rng.float())
+  firings = judge_all(List.filled_by(100_000, i => {
+    F32((if i % 4 == 0 { sound } else { 100.0 }) + deviation * rng.normal())
+  }))
+
+  expect firings.count(firing => firing.is_low()) < 5
+}
+
+test "noise doesn't hide a long run of low firings" {
+  var rng = random.new(1)
+  firings = judge_all(List.filled_by(800, i => {
+    F32((if i % 4 == 0 and 200 <= i < 400 { 67.0 } else { 100.0 }) + 4.0 * rng.normal())
+  }))
+
+  expect firings.count(firing => firing.is_low()) >= 30
+}
+
 test "a speed that wasn't calibrated isn't judged" {
   expect judge_all(List.filled(20, F32(100)), rpm: 2500.0)[10].reading == :unjudged(:uncalibrated)
 }
@@ -105,7 +152,13 @@ test "two cycles are too few to judge" {
   expect judge_all(List.filled(each(0, 4, 8), F32(100))).all(firing => firing.strength() is none)
 }
 
-fn plain_judge(pushes: Pushes, cylinders: Size, drag: F32, max_rpm: F32) -> List<Firing> {
+// Returns the speed and the reading of each firing, and whether it is low.
+fn plain_judge(
+  pushes: Pushes,
+  cylinders: Size,
+  drag: F32,
+  max_rpm: F32,
+) -> List<(F32, Reading, Bool)> {
   energies = pushes.energies
   List.filled_by(energies.size, i => {
     reading: Reading = if pushes.partial.has(i) or i < cylinders or i + cylinders >= energies.size {
@@ -116,14 +169,17 @@ fn plain_judge(pushes: Pushes, cylinders: Size, drag: F32, max_rpm: F32) -> List
       plain_compare(pushes, i, cylinders, drag)
     }
 
-    Firing { rpm: pushes.rpms[i], reading }
+    is_low = reading is :strength(strength)
+      and 0.6 <= strength < 0.75
+      and not plain_has_excuse(pushes, i, cylinders)
+    (pushes.rpms[i], reading, is_low)
   })
 }
 
-fn plain_compare(pushes: Pushes, i: Int, cylinders: Size, drag: F32) -> Reading {
+// Returns the usual push before a firing, the one after it, and the noise.
+fn plain_around(pushes: Pushes, i: Int, cylinders: Size) -> (F32, F32, F32) {
   before = pushes.energies[i - cylinders..i].sorted_by(energy => energy)[cylinders / 2]
   after = pushes.energies[i + 1..i + 1 + cylinders].sorted_by(energy => energy)[cylinders / 2]
-  (low, high) = (min(before, after), max(before, after))
   var noise = F32(0)
   for block in max(i / 64 - 1, 0)..min(i / 64 + 2, pushes.energies.size.ceil_div(64)) {
     near = pushes.energies.first_items((block + 1) * 64 + cylinders).last_items(64 + cylinders)
@@ -131,6 +187,12 @@ fn plain_compare(pushes: Pushes, i: Int, cylinders: Size, drag: F32) -> Reading 
     noise = max(noise, differences.sorted_by(size => size)[differences.size / 4] / 0.45)
   }
 
+  (before, after, noise)
+}
+
+fn plain_compare(pushes: Pushes, i: Int, cylinders: Size, drag: F32) -> Reading {
+  (before, after, noise) = plain_around(pushes, i, cylinders)
+  (low, high) = (min(before, after), max(before, after))
   if low < drag / 3.0 { return :unjudged(:unpowered) }
   if low < min_signal_to_noise * noise { return :unjudged(:noisy) }
   if low < min_signal_to_bias * pushes.biases[i] { return :unjudged(:mismatched) }
@@ -141,31 +203,48 @@ fn plain_compare(pushes: Pushes, i: Int, cylinders: Size, drag: F32) -> Reading 
   if high > max_change * low { return :unjudged(:unsteady) }
   strength = 2.0 * pushes.energies[i] / (before + after)
   if strength >= 0.6 { return :strength(strength) }
-  var repeats = 0
-  for j in max(i - 2 * cylinders, 0)..min(i + 2 * cylinders + 1, pushes.energies.size) {
-    if j != i and (j - i) % cylinders == 0 and pushes.energies[j] < 0.6 * low { repeats += 1 }
-  }
-
+  repeats = plain_repeats(pushes.energies, i, cylinders, 0.6 * low)
   shortfall = 0.85 * low - pushes.energies[i] - if repeats >= 3 { 0.0 } else { 6.0 * noise }
   if shortfall < 0.0 { return :unjudged(:noisy) }
 
   loads = pushes.loads[i - cylinders..=i + cylinders].sorted_by(load => load)
   if shortfall < loads[2 * cylinders] - loads[0]
-      or plain_is_in_dip(pushes.energies, i, cylinders, low, noise) {
+      or plain_is_in_dip(pushes.energies, i, cylinders, 0.6 * low, max(0.15 * low, 3.0 * noise)) {
     return :unjudged(:unsteady)
   }
 
   :strength(strength)
 }
 
-fn plain_is_in_dip(energies: [F32], i: Int, cylinders: Size, usual: F32, noise: F32) -> Bool {
+fn plain_has_excuse(pushes: Pushes, i: Int, cylinders: Size) -> Bool {
+  (before, after, noise) = plain_around(pushes, i, cylinders)
+  low = min(before, after)
+  lack = 0.85 * low - pushes.energies[i]
+  repeats = plain_repeats(pushes.energies, i, cylinders, 0.85 * low - 2.0 * noise)
+  beyond_noise = if repeats >= 3 { lack } else { lack - 4.0 * noise }
+  loads = pushes.loads[i - cylinders..=i + cylinders].sorted_by(load => load)
+  beyond_noise < loads[2 * cylinders] - loads[0]
+    or [i - cylinders, i + cylinders].any(j => beyond_noise < pushes.spikes[i] - pushes.spikes[j])
+    or plain_is_in_dip(pushes.energies, i, cylinders, 0.75 * low, max(lack / 2.0, 3.0 * noise))
+}
+
+fn plain_repeats(energies: [F32], i: Int, cylinders: Size, limit: F32) -> Int {
+  var repeats = 0
+  for j in max(i - 2 * cylinders, 0)..min(i + 2 * cylinders + 1, energies.size) {
+    if j != i and (j - i) % cylinders == 0 and energies[j] < limit { repeats += 1 }
+  }
+
+  repeats
+}
+
+fn plain_is_in_dip(energies: [F32], i: Int, cylinders: Size, limit: F32, sag: F32) -> Bool {
   var first = i, last = i
-  while first > 0 and energies[first - 1] < 0.6 * usual { first -= 1 }
-  while last + 1 < energies.size and energies[last + 1] < 0.6 * usual { last += 1 }
+  while first > 0 and energies[first - 1] < limit { first -= 1 }
+  while last + 1 < energies.size and energies[last + 1] < limit { last += 1 }
   if first == 0 or last + 1 == energies.size or 2 * (last - first) >= cylinders { return true }
   [first - 1, last + 1].any(j => {
     own = [j - cylinders, j + cylinders].filter_map(k => energies.get(k))
-    own.sum() / F32(own.size) - energies[j] > max(0.15 * usual, 3.0 * noise)
+    own.sum() / F32(own.size) - energies[j] > sag
   })
 }
 
@@ -173,6 +252,7 @@ fn plain_is_in_dip(energies: [F32], i: Int, cylinders: Size, usual: F32, noise: 
 test "each firing is judged as it is by sorting" (seed: u32, count: u8) {
   var rng = random.new(seed), pushes = Pushes {}, level = 100.0
   (cylinders, deviation) = (rng.between(2, 13), 12.0 * rng.float())
+  roughness = each(1.0, 0.25)  // With less, a low firing may have no excuse.
   for i in 0..count {
     if rng.below(30) == 0 { level = 150.0 * rng.float() }
     if rng.below(30) == 0 { pushes.partial.push(i) }
@@ -182,15 +262,16 @@ test "each firing is judged as it is by sorting" (seed: u32, count: u8) {
       level
     }
 
-    pushes.energies.push(F32((push + deviation * rng.normal()).round()))
-    pushes.loads.push(F32(40.0 * rng.float()))
+    pushes.energies.push(F32((push + roughness * deviation * rng.normal()).round()))
+    pushes.loads.push(F32(roughness * 40.0 * rng.float()))
     pushes.rpms.push(F32(2100.0 * rng.float()))
     pushes.biases.push(F32(1.5 * rng.float()))
-    pushes.spikes.push(F32(60.0 * rng.float()))
+    pushes.spikes.push(F32(roughness * 60.0 * rng.float()))
   }
 
   firings = judge(pushes, Layout { cycle_teeth: 120, cylinders }, 30.0, rpm => rpm <= 2000.0)
-  expect firings.list() == plain_judge(pushes, cylinders, 30.0, 2000.0)
+  expect firings.list().map(f => (f.rpm, f.reading, f.is_low()))
+    == plain_judge(pushes, cylinders, 30.0, 2000.0)
 }
 
 fn Firing.strength(self) -> F32? {

@@ -8,6 +8,7 @@ fn numbered(cycles: Batch) -> Firings {
     rpms: numbers.map(number => F32(100 * number)),
     doubts: numbers.map(_ => no_doubt),
     strengths: numbers.map(number => F32(min(number % 4, 1))),
+    excused: numbers.map(_ => false),
   }
 }
 
