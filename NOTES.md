@@ -4,8 +4,6 @@
 - Should cylinders be compared with the strongest, and not the median? With four of six at 40%, the
   report finds none weak, and shows the other two at 230%. But one over-fueled cylinder would then
   get all the others blamed.
-- Is a cylinder that's only sometimes weak a fault? One that pushes at 65% in a third of its firings
-  is ok now, since it never misses and averages over 85%.
 
 ## Rules that must always hold
 1. Every firing in a valid cycle is assigned to exactly one cylinder.
@@ -14,6 +12,9 @@
 4. A healthy cylinder isn't blamed for uneven teeth, a change of speed, a lifted pedal or a weak
    neighbor.
 5. A missed firing is reported for the cylinder that missed, at the speed at which it missed.
+6. A healthy cylinder is never called sometimes weak for noise, uneven teeth, a faulty neighbor, or a
+   change of pedal or load that lasts a cycle or more.
+7. Each low firing in the table is counted once, for its own cylinder, at its own speed.
 
 ## Other rules
 - A firing belongs to the cycle that holds most of it. Teeth before the first marker and after the
@@ -27,12 +28,20 @@
 - A firing is missed if its push is under 60% of the median push in the cycles on each side. But it
   isn't judged if six deviations of the noise, plus the load's change within a cycle of it, could
   explain all that it lacks of 85%. Noise is no excuse if three of the same cylinder's nearest four
-  pushes are as low.
-- Nor is it judged if it looks like the pedal's doing: it's in a run of low pushes that's over half a
+  pushes are as weak.
+- Nor is it judged if it looks like the pedal's doing: it's in a run of such pushes that's over half a
   cycle long, rounded up, or the push beside the run is 15% down on its own cylinder's last and next.
+- A judged firing that isn't missed is low if its push is under 75% of that same median. It isn't low,
+  and stays judged, if four deviations of the noise, plus the load's change or one wrong time nearby,
+  could explain all that it lacks of 85%. Noise is no excuse if three of the same cylinder's nearest
+  four pushes are two deviations under 85%.
+- Nor is it low if it looks like the pedal's doing. That's tested as for a miss, but on the run of
+  pushes under 75%, and the push beside the run need only be down by half of what this one lacks.
 - A cylinder misses steadily if it misses 90% of its judged firings. Otherwise it's steadily weak if
   the rest average under 85% of the median cylinder, or else it misses occasionally if it misses at
   all. So a weakness that most cylinders share isn't found.
+- One that would otherwise be ok is sometimes weak if at least three of its firings, and at least one
+  in a thousand of those judged, are low.
 - A firing that can't be measured well is assigned but not judged, and the report counts those by
   reason. There's no verdict unless every cylinder has 20 judged firings.
 - Unless both recordings have the marker, the coast is lined up by the wheel's uneven teeth. If no
@@ -44,4 +53,4 @@
 - The coast covers speeds from two thirds of its slowest to 1.3 times its fastest.
 - No cylinder is named if the firings are over a quarter of their spacing from where the marker puts
   them.
-- Misses are listed in bands of 100 rpm, by the mean speed over the cycle around each.
+- Misses and low firings are listed in bands of 100 rpm, by the mean speed over the cycle around each.

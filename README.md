@@ -34,8 +34,12 @@ Cylinder 4 misses occasionally.
 ```
 
 *Share* is the cylinder's part of the engine's whole push, and *strength* compares it with a typical
-cylinder. The exit code is 0 for any report, 1 for a recording that can't be used, 2 for a wrong
-option or an unreadable file, and 3 if the report couldn't be written.
+cylinder. A firing is *missed* if it has under 60% of the usual push, or else *low* if it has under
+75%. A cylinder with no other fault "is sometimes weak" if at least three of its firings, and one in
+a thousand, are low. A last table then gives their speeds.
+
+The exit code is 0 for any report, 1 for a recording that can't be used, 2 for a wrong option or an
+unreadable file, and 3 if the report couldn't be written.
 
 ## What to supply
 
@@ -89,10 +93,13 @@ The proofs are about runs that reach a report. They don't show that the program 
   cycle gets the firing at its own place in it. The count of firings is valid cycles times cylinders.
 - *Only tested:* that the filters put each firing's measurements at that firing's place in the list.
 
-**A miss is listed for its own position, at its own speed.**
-- *Proved:* a position's counts are those of its own firings, and each miss is in the one band that
-  holds its rounded speed. A position with a miss is never ok, and one with none is never said to miss.
-- *Only tested:* measuring the speed, and deciding which firings are missed or can't be judged.
+**A missed or low firing is counted for its own position, at its own speed.**
+- *Proved:* a position's counts are those of its own firings, and each missed or low one is in the one
+  band that holds its rounded speed. A position with a miss is never ok, and one with none is never
+  said to miss. One with three low firings, and one in a thousand, is never ok, and only such a one is
+  said to be sometimes weak.
+- *Only tested:* measuring the speed, deciding which firings are missed, low or can't be judged, and
+  printing the bands.
 
 **Cycles with the wrong tooth count are discarded and counted.**
 - *Proved:* over a whole recording, each pair of neighboring markers is one cycle. It's counted as
@@ -133,9 +140,11 @@ the valid cycles, and a file's later parts are only joined to its first.
   versions in the tests. Packed times come back exactly, and dividing up the work changes no result.
 - Shares, strengths and steady weakness, on simulated engines. It hasn't seen a real one.
 - A healthy cylinder isn't blamed for noise, uneven teeth, or a change of pedal or load that lasts a
-  cycle or more, in the run or in the coast. A briefer jolt or cut in the fuel can pass for a miss.
+  cycle or more, in the run or in the coast. A briefer jolt or cut in the fuel can pass for a missed
+  or low firing.
 
 Strengths are estimates, since the load is inferred from an assumed shape of push. The demo's
 cylinder 3 really pushes at 75%, and under full turbo boost a dead cylinder reads about 50%, so a
-mild weakness can pass as ok. **With boost but little fuel, even a complete miss can.** A weakness
-that most cylinders share isn't found either. Twisting of the crankshaft isn't allowed for.
+mild weakness can pass as ok. **Under boost, a complete miss may show as low, or not at all.** Noise
+grows with the speed and the number of cylinders, and can hide a low firing. A weakness that most
+cylinders share isn't found either. Twisting of the crankshaft isn't allowed for.

@@ -1,5 +1,5 @@
 import random
-import ./cylinders { Verdict }
+import ./cylinders { Band, Verdict }
 import ./recording { Recording }
 import ./report
 import ./simulator { Bus, Drive, add_tooth, lose_tooth, rewrite, unmarked }
@@ -19,6 +19,13 @@ fn Findings.of(self, cylinder: Int) -> Health {
 fn Findings.faults(self) -> List<Verdict> {
   healths = @healths else panic("there's no verdict")
   healths.map(health => health.verdict).filter(verdict => verdict != :healthy)
+}
+
+fn Health.low_firings(self) -> Int { @bands.sum(band => band.low) }
+
+fn Findings.low_firings(self) -> Int {
+  healths = @healths else panic("there's no verdict")
+  healths.sum(health => health.low_firings())
 }
 
 const orders: List<List<Int>> = [
@@ -52,6 +59,7 @@ fn any_trip(seed: u32) -> (Bus, Drive) {
 fn with_fault(fault: Verdict, cycle: Int) -> F64 {
   match fault {
     :healthy => 1.0
+    :sometimes_weak => if 5 <= cycle < 13 { 0.68 } else { 1.0 }
     :misses_occasionally => if cycle is 7 | 8 | 20 { 0.0 } else { 1.0 }
     :steadily_weak => 0.7
     :misses_steadily => 0.0
@@ -171,6 +179,7 @@ fn Findings.expect_only(self, faulty: Int, fault: Verdict) {
   expect @faults() == if fault is :healthy { List<Verdict>() } else { [fault] }
   expect @of(faulty).verdict == fault
   if fault is :misses_occasionally { expect @of(faulty).missed == 3 }
+  expect @low_firings() == @of(faulty).low_firings()
 }
 
 // A coarse wheel may give no verdict at this speed, but the upset mustn't be why.
@@ -469,18 +478,26 @@ test "a batch is judged the same in small chunks" (seed: u32) {
     == judge_batch(all, 1000, cycles.valid, meter, calibration, layout).healths()
 }
 
-// The misses are at known cycles and speeds, on each side of discarded cycles and batches' ends.
 test "each miss is reported for its own cylinder, at its own speed" (seed: u32) {
+  check_speeds(seed, Bus {}, 0.0, band => band.missed)
+}
+
+test "and so is each low firing" (seed: u32) {
+  check_speeds(seed, Bus { jitter_micros: 0.01 }, 0.66, band => band.low)
+}
+
+// Firings fail at known cycles and speeds, on each side of discarded cycles and batches' ends.
+fn check_speeds(seed: u32, model: Bus, strength: F64, count: fn(Band) -> Size) {
   var rng = random.new(seed)
   order = orders[rng.below(orders.size)]
-  bus = Bus { order, teeth: 30 }
+  bus = Bus { ..model, order, teeth: 30 }
   phase = rng.below(4)
   missing = List.filled_by(160, cycle => {
     if 2 <= cycle < 158 and cycle % 4 == phase { order[rng.below(order.size)] } else { 0 }
   })
 
   whole = bus.drive(Drive { cycles: 160, from_rpm: 900.0, to_rpm: 1800.0 }, (cycle, cylinder) => {
-    if missing.get(cycle) == cylinder { 0.0 } else { 1.0 }
+    if missing.get(cycle) == cylinder { strength } else { 1.0 }
   })
 
   run = lose_tooth(whole, 60 * (4 * rng.between(1, 30) + phase + 2) + 30)
@@ -495,7 +512,7 @@ test "each miss is reported for its own cylinder, at its own speed" (seed: u32) 
       }
     }
 
-    for band in findings.of(cylinder).bands { bands.grow_by(band.missed, F32(band.from_rpm)) }
+    for band in findings.of(cylinder).bands { bands.grow_by(count(band), F32(band.from_rpm)) }
     expect bands.size == speeds.size
 
     // These are means over time and the program's are over teeth, so they differ a little.
@@ -525,4 +542,37 @@ test "a cylinder that fails in three firings or more, by any amount over a third
 
   findings = study(bus, run, bus.coast())
   expect findings.of(faulty).verdict != :healthy and findings.faults().size == 1
+}
+
+// Each upset comes back at the same point of the cycle, so it would hit the same cylinder each
+// time.
+test "no upset, noise or neighbor makes a sound cylinder sometimes weak" (
+  seed: u32,
+  fault: Verdict,
+) {
+  var rng = random.stream(seed, 6)
+  (usual, drive) = any_rough_trip(seed)
+  order = (orders + [[1, 2], [1, 3, 2]])[rng.below(6)]
+  bus = Bus { ..usual, order, jitter_micros: 0.4 * rng.float().powi(3) }
+  (faulty, upset) = (1 + rng.below(order.size), any_upset(edit rng))
+  (pedal, load) = [(1.0, 0.0), (0.0, 1.0), (1.0, 1.0)][rng.below(3)]
+  size = rng.float() - 0.5
+  levels = List.filled_by(order.size + 1, _ => 0.95 + 0.05 * rng.float())
+  run = bus.drive_against(
+    Drive { ..drive, cycles: 80 },
+    (cycle, cylinder) => {
+      height = upset.height(28.0 + bus.cycles_until(cycle, cylinder) % 10.0)
+      own = if cylinder == faulty { with_fault(fault, cycle) } else { 1.0 }
+      levels[cylinder] * own * (1.0 + pedal * size * height)
+    },
+    done => load * size * upset.height(28.0 + done % 10.0),
+  )
+
+  findings = study(bus, run, bus.coast())
+  if findings.healths is none { return }  // Noise or the upsets left too few firings.
+  for cylinder in order {
+    if cylinder != faulty or fault is :healthy {
+      expect findings.of(cylinder).verdict != :sometimes_weak
+    }
+  }
 }

@@ -11,6 +11,10 @@ pub const min_judged = 20
 // A cylinder that misses this often fails steadily.
 const steady_miss_percent = 90
 
+// A cylinder is sometimes weak if this many of its firings are low, and at least one in so many.
+const min_low = 3
+const low_rarity = 1000
+
 pub const band_rpm = 100
 
 // No coast covers this speed, since each of its teeth takes at least a microsecond.
@@ -38,6 +42,8 @@ fn Totals.judged(self) -> Size { @bands.sum(band => band.judged) }
 
 fn Totals.missed(self) -> Size { @bands.sum(band => band.missed) }
 
+fn Totals.low(self) -> Size { @bands.sum(band => band.low) }
+
 pub fn Totals.firings(self) -> Size { @judged() + @unjudged.sum() }
 
 pub fn Totals.add(edit self, other: Totals) {
@@ -60,14 +66,15 @@ pub fn Totals.add(edit self, other: Totals) {
 }
 
 fn Totals.add_band(edit self, band: Band) {
-  // No miss is lost, counted twice or moved to another speed.
+  // No miss or low firing is lost, counted twice or moved to another speed.
   claim is_sum_of(@bands, old @bands, [band])
 
-  if band.judged == 0 and band.missed == 0 { return }
+  if band.judged == 0 and band.missed == 0 and band.low == 0 { return }
   at = @bands.partition_point(slower => slower.from_rpm < band.from_rpm)
   if edit @bands.get(at) is some(same) and same.from_rpm == band.from_rpm {
     same.judged += band.judged
     same.missed += band.missed
+    same.low += band.low
   } else {
     @bands.insert(at, band)
   }
@@ -125,6 +132,7 @@ fn add_up(firings: Firings, first: Size, count: Size, step: Size) -> Totals {
           band.missed += 1
           missed_strength += strength
         } else {
+          if firing.is_low() { band.low += 1 }
           fired_strength += strength
         }
       }
@@ -142,7 +150,7 @@ fn band_of(rpm: F32) -> Band {
   Band { from_rpm: whole - whole.floor_mod(band_rpm) }
 }
 
-pub type Verdict = healthy | misses_occasionally | steadily_weak | misses_steadily
+pub type Verdict = healthy | sometimes_weak | misses_occasionally | steadily_weak | misses_steadily
 
 pub data Health {
   share: F32,     // Its part of the engine's whole push.
@@ -154,7 +162,7 @@ pub data Health {
 }
 
 // A cylinder's firings at speeds from `from_rpm` to the next band's.
-pub data Band { from_rpm: Int, judged: Size = 0, missed: Size = 0 }
+pub data Band { from_rpm: Int, judged: Size = 0, missed: Size = 0, low: Size = 0 }
 
 // Returns none if some cylinder has too few firings that could be judged.
 pub fn assess(assigned: [Totals]) -> List<Health>? {
@@ -186,10 +194,11 @@ pub fn assess(assigned: [Totals]) -> List<Health>? {
 fn mean(strength: F64, count: Size) -> F32 { F32(max(strength / F64(count), 0.0)) }
 
 fn verdict(own: Totals, typical: F32) -> Verdict {
-  (judged, missed) = (own.judged(), own.missed())
+  (judged, missed, low) = (own.judged(), own.missed(), own.low())
   if 100 * missed >= steady_miss_percent * judged { return :misses_steadily }
   if mean(own.fired_strength, judged - missed) < weak_strength * typical { return :steadily_weak }
-  if missed > 0 { :misses_occasionally } else { :healthy }
+  if missed > 0 { return :misses_occasionally }
+  if low >= min_low and low_rarity * low >= judged { :sometimes_weak } else { :healthy }
 }
 
 // Whether each of these firings is counted once, by its speed or its doubt, and no others are.
@@ -204,9 +213,11 @@ pub spec fn Totals.counts(self, own: [Firing]) -> Bool {
 spec fn are_bands_of(bands: [Band], own: [Firing]) -> Bool {
   judged_in(bands) == own.count(firing => is_judged(firing))
     and missed_in(bands) == own.count(firing => firing.is_missed())
+    and low_in(bands) == own.count(firing => firing.is_low())
     and every from_rpm: Int {
       judged_at(bands, from_rpm) == own.count(firing => is_in_band(firing, from_rpm))
         and missed_at(bands, from_rpm) == own.count(firing => is_miss_in_band(firing, from_rpm))
+        and low_at(bands, from_rpm) == own.count(firing => is_low_in_band(firing, from_rpm))
     }
 }
 
@@ -224,6 +235,10 @@ spec fn is_miss_in_band(firing: Firing, from_rpm: Int) -> Bool {
   firing.is_missed() and band_has(from_rpm, firing.rpm)
 }
 
+spec fn is_low_in_band(firing: Firing, from_rpm: Int) -> Bool {
+  firing.is_low() and band_has(from_rpm, firing.rpm)
+}
+
 spec fn band_has(from_rpm: Int, rpm: F32) -> Bool {
   F64(rpm).round().to_int() is some(whole) and from_rpm == whole / 100 * 100
 }
@@ -232,12 +247,18 @@ spec fn judged_in(bands: [Band]) -> Int { bands.sum(band => band.judged) }
 
 spec fn missed_in(bands: [Band]) -> Int { bands.sum(band => band.missed) }
 
+spec fn low_in(bands: [Band]) -> Int { bands.sum(band => band.low) }
+
 spec fn judged_at(bands: [Band], from_rpm: Int) -> Int {
   bands.sum(band => if band.from_rpm == from_rpm { band.judged } else { 0 })
 }
 
 spec fn missed_at(bands: [Band], from_rpm: Int) -> Int {
   bands.sum(band => if band.from_rpm == from_rpm { band.missed } else { 0 })
+}
+
+spec fn low_at(bands: [Band], from_rpm: Int) -> Int {
+  bands.sum(band => if band.from_rpm == from_rpm { band.low } else { 0 })
 }
 
 spec fn is_rising(bands: [Band]) -> Bool {
@@ -250,9 +271,11 @@ spec fn is_rising(bands: [Band]) -> Bool {
 spec fn is_sum_of(bands: [Band], first: [Band], second: [Band]) -> Bool {
   judged_in(bands) == judged_in(first) + judged_in(second)
     and missed_in(bands) == missed_in(first) + missed_in(second)
+    and low_in(bands) == low_in(first) + low_in(second)
     and every from_rpm: Int {
       judged_at(bands, from_rpm) == judged_at(first, from_rpm) + judged_at(second, from_rpm)
         and missed_at(bands, from_rpm) == missed_at(first, from_rpm) + missed_at(second, from_rpm)
+        and low_at(bands, from_rpm) == low_at(first, from_rpm) + low_at(second, from_rpm)
     }
 }
 
@@ -274,25 +297,30 @@ pub spec fn Health.shows(self, totals: Totals) -> Bool {
     and @has_fair_verdict()
 }
 
-// A cylinder that missed is never ok, and one that didn't is never said to miss.
+// A cylinder that missed or was often low is never ok, and one that didn't miss is never said to.
 pub spec fn Health.has_fair_verdict(self) -> Bool {
+  is_often_low = low_in(@bands) >= 3 and 1000 * low_in(@bands) >= @judged
   @judged >= 20 and match @verdict {
-    :healthy => @missed == 0
+    :healthy => @missed == 0 and not is_often_low
+    :sometimes_weak => @missed == 0 and is_often_low
     :misses_occasionally => 0 < 10 * @missed < 9 * @judged
     :steadily_weak => 10 * @missed < 9 * @judged
     :misses_steadily => 10 * @missed >= 9 * @judged
   }
 }
 
-// Whether it has just the misses among these firings, each in the one band of its own speed.
+// Whether it has just the missed and the low among these firings, each in the one band of its own
+// speed.
 pub spec fn Health.describes(self, own: [Firing]) -> Bool {
   @judged == own.count(firing => is_judged(firing))
     and @missed == own.count(firing => firing.is_missed())
     and judged_in(@bands) == @judged
     and missed_in(@bands) == @missed
+    and low_in(@bands) == own.count(firing => firing.is_low())
     and is_rising(@bands)
     and every band in @bands {
       band.judged == own.count(firing => is_in_band(firing, band.from_rpm))
         and band.missed == own.count(firing => is_miss_in_band(firing, band.from_rpm))
+        and band.low == own.count(firing => is_low_in_band(firing, band.from_rpm))
     }
 }

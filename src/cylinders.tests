@@ -45,6 +45,20 @@ test "each verdict, at its limits" {
   expect health_of(fired(10, 1.0) + fired(90, 0.0))?.verdict == :misses_steadily
 }
 
+test "it takes three low firings, and one in a thousand of those judged, to be sometimes weak" {
+  expect health_of(fired(18, 1.0) + fired(2, 0.7))?.verdict == :healthy
+  expect health_of(fired(17, 1.0) + fired(3, 0.7))?.verdict == :sometimes_weak
+  expect health_of(fired(2997, 1.0) + fired(3, 0.7) + unjudged(9))?.verdict == :sometimes_weak
+  expect health_of(fired(2998, 1.0) + fired(3, 0.7))?.verdict == :healthy
+}
+
+test "an excused firing isn't low, and the other faults outrank low ones" {
+  excused = fired(3, 0.7).map(firing => Firing { ..firing, is_excused: true })
+  expect health_of(fired(17, 1.0) + excused)?.verdict == :healthy
+  expect health_of(fired(17, 1.0) + fired(3, 0.7) + fired(1, 0.0))?.verdict == :misses_occasionally
+  expect health_of(fired(5, 1.0) + fired(15, 0.7))?.verdict == :steadily_weak
+}
+
 test "a share goes by the judged firings, and is never negative" {
   expect health_of(fired(40, 1.0) + unjudged(10))?.share == 0.25
   expect health_of(fired(20, 0.75))?.share == 0.2
@@ -77,6 +91,7 @@ fn plain_totals(own: [Firing]) -> Totals {
         edit band = bands.get_or_insert(rpm / 100, Band { from_rpm: rpm / 100 * 100 })
         band.judged += 1
         band.missed += Int(strength < 0.6)
+        band.low += Int(0.6 <= strength < 0.75 and not firing.is_excused)
         if strength < 0.6 {
           totals.missed_strength += strength
         } else {
@@ -98,6 +113,7 @@ test "firings add up as they do one by one, in any two parts" (seed: u32, count:
     } else {
       :strength(F32(rng.below(9)) / 8.0)
     },
+    is_excused: rng.below(3) == 0,
   })
 
   split = rng.below(own.size + 1)

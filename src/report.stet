@@ -2,11 +2,12 @@
 import unicode
 import ./analysis { Findings }
 import ./cycles { Cycles }
-import ./cylinders { Health, Verdict, band_rpm, min_judged }
+import ./cylinders { Band, Health, Verdict, band_rpm, min_judged }
 import ./naming { Naming }
 
 table describe(verdict: Verdict) -> Str {
   :healthy             => "ok"
+  :sometimes_weak      => "is sometimes weak"
   :misses_occasionally => "misses occasionally"
   :steadily_weak       => "is steadily weak"
   :misses_steadily     => "misses steadily"
@@ -20,6 +21,7 @@ pub fn text(findings: Findings) -> Text {
   // The tables and the conclusion only get rows that are rightly labeled.
   claim before share_table(heading, rows) { is_table_for(findings, heading, rows) }
   claim before miss_table(heading, rows) { is_table_for(findings, heading, rows) }
+  claim before low_table(heading, rows) { is_table_for(findings, heading, rows) }
   claim before conclusion(rows, _) { are_rows_for(findings, rows) }
 
   // With no marker, the conclusion has no number in it, and the report ends by saying why.
@@ -40,6 +42,7 @@ pub fn text(findings: Findings) -> Text {
     counts,
     share_table(heading, rows),
     miss_table(heading, rows),
+    low_table(heading, rows),
     conclusion(rows, findings.naming) + caveat(findings.naming),
   ]
   sections.filter(section => not section.is_empty()).join("\n")
@@ -102,14 +105,23 @@ fn share_table(heading: Str, rows: [Row]) -> Text {
   unicode.format_table(cells, [:left, :right, :right, :right, :right])
 }
 
-// This is empty if nothing was missed.
 fn miss_table(heading: Str, rows: [Row]) -> Text {
-  var cells: List<List<Text>> = [[heading, "Speed (rpm)", "Judged", "Missed"]]
+  speed_table(heading, rows, "Missed", band => band.missed)
+}
+
+fn low_table(heading: Str, rows: [Row]) -> Text {
+  weak = rows.filter(row => row.health.verdict is :sometimes_weak)
+  speed_table(heading, weak, "Low", band => band.low)
+}
+
+// It has a row for each band whose count isn't 0, and is empty if there are none.
+fn speed_table(heading: Str, rows: [Row], column: Str, count: fn(Band) -> Size) -> Text {
+  var cells: List<List<Text>> = [[heading, "Speed (rpm)", "Judged", column]]
   for row in rows {
     for band in row.health.bands {
-      if band.missed == 0 { continue }
+      if count(band) == 0 { continue }
       speeds = "{band.from_rpm}-{band.from_rpm + band_rpm - 1}"
-      cells.push([row.label, speeds, "{band.judged}", "{band.missed}"])
+      cells.push([row.label, speeds, "{band.judged}", "{count(band)}"])
     }
   }
 

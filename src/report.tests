@@ -1,14 +1,14 @@
-import ./cylinders { Band }
-
 fn findings_of(verdicts: [Verdict], naming: Naming) -> Findings {
   healths = verdicts.map(verdict => {
     missed: Size = match verdict {
-      :misses_steadily => 30
+      :misses_steadily => 29
       :misses_occasionally => 7
-      :healthy | :steadily_weak => 0
+      :healthy | :sometimes_weak | :steadily_weak => 0
     }
 
-    bands = [Band { from_rpm: 900, judged: 30, missed }]
+    // Each has a low firing, which is only listed for one that's sometimes weak.
+    low: Size = if verdict is :sometimes_weak { 4 } else { 1 }
+    bands = [Band { from_rpm: 900, judged: 30, missed, low }]
     Health { share: 0.25, strength: 1.0, judged: 30, missed, bands, verdict }
   })
 
@@ -24,14 +24,19 @@ test "the whole report with no marker" {
 
     Position  Share  Strength  Judged  Missed  Verdict
     A         25.0%      100%      30       0  ok
-    B         25.0%      100%      30       7  misses occasionally
-    C         25.0%      100%      30       0  is steadily weak
-    D         25.0%      100%      30      30  misses steadily
+    B         25.0%      100%      30       0  is sometimes weak
+    C         25.0%      100%      30       7  misses occasionally
+    D         25.0%      100%      30       0  is steadily weak
+    E         25.0%      100%      30      29  misses steadily
 
     Position  Speed (rpm)  Judged  Missed
-    B             900-999      30       7
-    D             900-999      30      30
+    C             900-999      30       7
+    E             900-999      30      29
 
+    Position  Speed (rpm)  Judged  Low
+    B             900-999      30    4
+
+    One cylinder is sometimes weak.
     One cylinder misses occasionally.
     One cylinder is steadily weak.
     One cylinder misses steadily.
