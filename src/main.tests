@@ -223,3 +223,28 @@ test "and one at 68% only at speed, beside one that's steadily weak" with scenar
     expect after_shares(run_command(usual).stdout) == "{expected}\n"
   })
 }
+
+const uneven = "The pushes are uneven: either the strongest cylinders get too much fuel, or the others are weak.\n"
+
+test "four cylinders of six at 40% aren't passed as sound" with scenarios {
+  run = Bus {}.drive(Drive {}, (_, cylinder) => if cylinder is 1 | 6 { 1.0 } else { 0.4 })
+  with_files(Bus {}, run, () => {
+    report = run_command(usual).stdout
+    expect report.count("  ok\n") == 6 and after_shares(report) == uneven
+  })
+}
+
+test "uneven pushes come after the faults, and before the reason for no names" with scenarios {
+  run = Bus {}.drive(Drive {}, (_, cylinder) => match cylinder {
+    3 => 0.0
+    2 => 1.4
+    else => 1.0
+  })
+
+  with_files(Bus {}, unmarked(run, 0), () => {
+    expect run_command(usual).stdout.ends_with(
+      "\n\nOne cylinder misses steadily.\n{uneven}"
+        + "Without the cycle marker, there's no telling which cylinder is which.\n"
+    )
+  })
+}
