@@ -1,3 +1,5 @@
+import random
+
 fn findings_of(verdicts: [Verdict], naming: Naming) -> Findings {
   healths = verdicts.map(verdict => {
     missed: Size = match verdict {
@@ -54,6 +56,27 @@ test "with no names, no line begins with a number or puts one after `cylinder`" 
   for digit in 0..10 {
     expect not report.contains("\n{digit}") and not report.contains("cylinder {digit}")
   }
+}
+
+// Some strengths are within a few bits of where 119% turns to 120%.
+test "an engine is passed as sound just if every row is ok and reads under 120%" (
+  seed: u32,
+  verdicts: List<Verdict>,
+) {
+  var rng = random.new(seed)
+  faults = verdicts.first_items(rng.below(3))
+  var findings = findings_of([Verdict.healthy, Verdict.healthy] + faults, :no_marker)
+  edit healths = findings.healths else panic("there's a verdict")
+  for edit health in healths {
+    near_limit = F32.from_bits(F32(1.195).bits() - 2 + u32(rng.below(5)))
+    health.strength = [1.0, near_limit, F32(3.0 * rng.float())][rng.below(3)]
+  }
+
+  report = text(findings)
+  rows = report.lines()[5..][..2 + faults.size].map(line => line.words().list())
+  is_uneven = rows.any(row => row[2].trim_suffix("%").to_int() is some(shown) and shown >= 120)
+  expect report.contains("No weak cylinder") == (rows.all(row => row[5] == "ok") and not is_uneven)
+  expect report.count("The pushes are uneven") == Int(is_uneven)
 }
 
 test letters {
