@@ -1,9 +1,7 @@
 # Notes
 
 ## Open questions
-- Should cylinders be compared with the strongest, and not the median? With four of six at 40%, the
-  report finds none weak, and shows the other two at 230%. But one over-fueled cylinder would then
-  get all the others blamed.
+None.
 
 ## Rules that must always hold
 1. Every firing in a valid cycle is assigned to exactly one cylinder.
@@ -15,6 +13,7 @@
 6. A healthy cylinder is never called sometimes weak for noise, uneven teeth, a faulty neighbor, or a
    change of pedal or load that lasts a cycle or more.
 7. Each low firing in the table is counted once, for its own cylinder, at its own speed.
+8. "No weak cylinder was found." appears only if every cylinder is ok and none reads 120% or more.
 
 ## Other rules
 - A firing belongs to the cycle that holds most of it. Teeth before the first marker and after the
@@ -39,9 +38,11 @@
   pushes under 75%, and the push beside the run need only be down by half of what this one lacks.
 - A cylinder misses steadily if it misses 90% of its judged firings. Otherwise it's steadily weak if
   the rest average under 85% of the median cylinder, or else it misses occasionally if it misses at
-  all. So a weakness that most cylinders share isn't found.
+  all.
 - One that would otherwise be ok is sometimes weak if at least three of its firings, and at least one
   in a thousand of those judged, are low.
+- If any strength is printed as 120% or more, the conclusion says once that the pushes are uneven,
+  after its lines for faults and before any reason for naming no cylinder.
 - A firing that can't be measured well is assigned but not judged, and the report counts those by
   reason. There's no verdict unless every cylinder has 20 judged firings.
 - Unless both recordings have the marker, the coast is lined up by the wheel's uneven teeth. If no

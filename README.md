@@ -36,7 +36,9 @@ Cylinder 4 misses occasionally.
 *Share* is the cylinder's part of the engine's whole push, and *strength* compares it with a typical
 cylinder. A firing is *missed* if it has under 60% of the usual push, or else *low* if it has under
 75%. A cylinder with no other fault "is sometimes weak" if at least three of its firings, and one in
-a thousand, are low. A last table then gives their speeds.
+a thousand, are low. A last table then gives their speeds. If any strength is 120% or more, the
+report says that the pushes are uneven, since it can't tell whether the strongest get too much fuel
+or the others are weak.
 
 The exit code is 0 for any report, 1 for a recording that can't be used, 2 for a wrong option or an
 unreadable file, and 3 if the report couldn't be written.
@@ -132,6 +134,11 @@ The proofs are about runs that reach a report. They don't show that the program 
   row is labeled with its own cylinder, and the conclusion has a line for just the faulty ones.
 - *Only tested:* finding where the first firing is.
 
+**An engine is passed as sound only if every cylinder is ok and none reads 120% or more.**
+- *Proved:* the conclusion is "No weak cylinder was found." just if every row is ok and every strength
+  is under 119.5%. From there up, it has the line about uneven pushes once, after the faults.
+- *Only tested:* that the table rounds a strength to 120% from that same point.
+
 **Checked on every run:** the log and the options have the same tooth count, each batch lies within
 the valid cycles, and a file's later parts are only joined to its first.
 
@@ -147,4 +154,5 @@ Strengths are estimates, since the load is inferred from an assumed shape of pus
 cylinder 3 really pushes at 75%, and under full turbo boost a dead cylinder reads about 50%, so a
 mild weakness can pass as ok. **Under boost, a complete miss may show as low, or not at all.** Noise
 grows with the speed and the number of cylinders, and can hide a low firing. A weakness that most
-cylinders share isn't found either. Twisting of the crankshaft isn't allowed for.
+cylinders share shows only as uneven pushes, and one that they all share isn't found. Twisting of the
+crankshaft isn't allowed for.

@@ -15,6 +15,12 @@ table describe(verdict: Verdict) -> Str {
 
 const no_marker_caveat = "Without the cycle marker, there's no telling which cylinder is which.\n"
 
+// From this percentage up, a strength is printed as 120% or more.
+const uneven_percent = 119.5
+
+const uneven_line = "The pushes are uneven: "
+  + "either the strongest cylinders get too much fuel, or the others are weak.\n"
+
 type Row { label: Text, health: Health }
 
 pub fn text(findings: Findings) -> Text {
@@ -129,9 +135,12 @@ fn speed_table(heading: Str, rows: [Row], column: Str, count: fn(Band) -> Size) 
 }
 
 fn conclusion(rows: [Row], naming: Naming) -> Text {
-  // It has a line for each faulty cylinder, and for no other.
+  // It has a line for each faulty cylinder, and for no other. Uneven pushes are never passed as
+  // sound.
   claim result
-    == if rows.all(row => row.health.verdict is :healthy) {
+    == if rows.any(row => 100.0 * F64(row.health.strength) >= 119.5) {
+      fault_lines(rows, naming) + uneven_line.bytes
+    } else if rows.all(row => row.health.verdict is :healthy) {
       "No weak cylinder was found.\n".bytes
     } else {
       fault_lines(rows, naming)
@@ -148,6 +157,7 @@ fn conclusion(rows: [Row], naming: Naming) -> Text {
     lines += "{subject} {describe(row.health.verdict)}.\n"
   }
 
+  if rows.any(row => 100.0 * F64(row.health.strength) >= uneven_percent) { lines += uneven_line }
   if lines.is_empty() { "No weak cylinder was found.\n" } else { lines }
 }
 
