@@ -248,3 +248,15 @@ test "uneven pushes come after the faults, and before the reason for no names" w
     )
   })
 }
+
+test "an order for another engine is refused" with scenarios {
+  (order, count, strength) = each(("1-5-4-2-6-3-7-8", 8, 0.7), ("1-3-4-2", 4, 0.0))
+  run = Bus {}.drive(Drive {}, (_, cylinder) => if cylinder == 3 { strength } else { 1.0 })
+  with_files(Bus {}, run, () => {
+    expect run_command(usual.replace("1-5-3-6-2-4", order)) == refused(
+      1,
+      "the engine seems to have 6 cylinders, but the order has {count}. "
+        + "Check --order, and that both recordings are of this engine",
+    )
+  })
+}
