@@ -1,8 +1,9 @@
 import random
 import ./cylinders { Band, Verdict }
+import ./engine { Wheel }
 import ./recording { Recording }
 import ./report
-import ./simulator { Bus, Drive, add_tooth, lose_tooth, rewrite, unmarked }
+import ./simulator { Bus, Drive, add_tooth, log_of, lose_tooth, rewrite, unmarked }
 
 fn study(bus: Bus, run: Recording, coast: Recording, batch_teeth: Size = 500_000) -> Findings {
   order = FiringOrder.parse(bus.order.map(n => "{n}").join("-")) else panic("it's a valid order")
@@ -575,4 +576,66 @@ test "no upset, noise or neighbor makes a sound cylinder sometimes weak" (
       expect findings.of(cylinder).verdict != :sometimes_weak
     }
   }
+}
+
+const cylinder_counts: List<Size> = [2, 3, 4, 5, 6, 8, 10, 12]
+
+fn order_of(count: Size) -> List<Int> { List.filled_by(count, i => i + 1) }
+
+// Whether the bus's recordings are refused, given an order with that many cylinders. Its wheel may
+// have a gap, either recording may have no marker, and any of its cylinders may be weak or dead.
+fn is_refused(bus: Bus, drive: Drive, coast: Recording, count: Size, edit rng: random.Rng) -> Bool {
+  strengths = List.filled_by(bus.order.size + 1, _ => [1.0, 1.0, 0.0, rng.float()][rng.below(4)])
+  lost = 1.0 - strengths[1..].sum() / F64(bus.order.size)
+  run = bus.drive_against(drive, (_, cylinder) => strengths[cylinder], _ => -lost)
+  wheel = Wheel { teeth: u32(bus.teeth), missing: if rng.below(3) == 0 { 2 } else { 0 } }
+  gap = rng.below(bus.teeth - 2)
+  logs = [run, coast].map(whole => {
+    logged = if wheel.missing > 0 { bus.with_gap(whole, gap) } else { whole }
+    log_of(if rng.below(3) == 0 { unmarked(logged, rng.below(50)) } else { logged }, wheel)
+  })
+
+  order = FiringOrder.parse(order_of(count).map(n => "{n}").join("-")) else panic("it's valid")
+  layout = Layout { cycle_teeth: 2 * bus.teeth, cylinders: count }
+  calibrated = calibrate(logs[1], layout)
+  _ = analyze(logs[0], calibrated, Setup { order, layout, marker_degrees: 0.0 }) catch _ {
+    return true
+  }
+
+  false
+}
+
+// One cylinder may have lost any part of its compression.
+fn with_cylinders(bus: Bus, count: Size, edit rng: random.Rng) -> Bus {
+  var leaks = List.filled(count, 0.0)
+  leaks[rng.below(count)] = (3.0 * rng.float() - 1.0).clamp(0.0, 1.0)
+  Bus { ..bus, order: order_of(count), leaks }
+}
+
+test "an order of the wrong length is refused" (seed: u32) {
+  var rng = random.stream(seed, 7), counts = copy cylinder_counts
+  rng.shuffle(edit counts)
+  (usual, drive) = any_trip(seed)
+  var bus = with_cylinders(Bus { ..usual, teeth: usual.teeth + 6 }, counts[0], edit rng)
+  if counts[0] < 4 { bus.leaks = [] }  // A leak leaves too few others to count by.
+  expect is_refused(bus, drive, bus.coast(), counts[1], edit rng)
+}
+
+// The coast may have as little compression as a throttled engine's, or none.
+test "the right order is never refused" (seed: u32) {
+  var rng = random.stream(seed, 8)
+  (usual, drive) = any_trip(seed)
+  count = cylinder_counts[rng.below(cylinder_counts.size)]
+  model = Bus {
+    ..usual,
+    teeth: max(3 * count, 12) + [0, rng.below(90)][rng.below(2)],
+    tooth_error: usual.tooth_error * rng.float().powi(4),
+    off_center: 0.003 * rng.float(),
+    jitter_micros: 10.0 * rng.float().powi(4),
+    intake_bar: [0.0, 0.2, 1.0, 1.0][rng.below(4)],
+  }
+
+  bus = with_cylinders(model, count, edit rng)
+  boosted = Bus { ..bus, intake_bar: bus.intake_bar * (1.0 + rng.float()) }
+  expect not is_refused(boosted, drive, bus.coast(), count, edit rng)
 }

@@ -110,19 +110,10 @@ test "with no marker, the firing order has no effect on the report" with scenari
   })
 }
 
-// As a 60-2 wheel would log it.
-fn with_gap(recording: Recording, gap: Int) -> Recording {
-  rewrite(recording, (at, time) => match at % 60 - gap {
-    0 => [recording.times[at..at + 3].sum()]
-    1 | 2 => []
-    else => [time]
-  })
-}
-
 test "a wheel with a gap gives the same verdicts" with scenarios {
   gap = each(0, 3, 18, 31, 57)
-  with_files(Bus {}, with_gap(faulty_drive(Bus {}), gap), () => {
-    write_file("coast", log_text(with_gap(Bus {}.coast(), gap)))
+  with_files(Bus {}, Bus {}.with_gap(faulty_drive(Bus {}), gap), () => {
+    write_file("coast", log_text(Bus {}.with_gap(Bus {}.coast(), gap)))
     report = run_command(usual.replace("60", "60-2")).stdout
     expect report.starts_with("Cycles: 40 valid")
     expect report.ends_with("\n\nCylinder 2 is steadily weak.\nCylinder 5 misses occasionally.\n")

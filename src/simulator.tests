@@ -23,6 +23,7 @@ pub data Bus {
   marker_degrees: F64 = 0.0,  // How long before the first cylinder's top dead center it comes.
   burn_degrees: F64 = 45.0,
   intake_bar: F64 = 1.0,
+  leaks: List<F64> = [],  // The part of its compression that each place in the order has lost.
   seed: Int = 1,
 }
 
@@ -85,7 +86,7 @@ fn Bus.effects(self, place: Int) -> List<Effect> {
     if middle > 180.0 { continue }  // The valves are open.
 
     air_pressure = 1.0e5 * @intake_bar * ((volume(180.0) / volume(middle)).pow(gamma) - 1.0)
-    effect.air_joules += air_pressure * piston_area * moved
+    effect.air_joules += air_pressure * piston_area * moved * (1.0 - (@leaks.get(place) else 0.0))
     heat += (@burned(to) - @burned(from)) * volume(middle).pow(gamma - 1.0)
     work = heat / volume(middle).pow(gamma) * moved
     effect.fuel_part += work
@@ -226,6 +227,15 @@ pub fn log_text(recording: Recording) -> Text {
   }
 
   text
+}
+
+// As a wheel with a gap of two would log it. The gap begins at that tooth.
+pub fn Bus.with_gap(self, recording: Recording, gap: Int) -> Recording {
+  rewrite(recording, (at, time) => match at % @teeth - gap {
+    0 => [recording.times[at..at + 3].sum()]
+    1 | 2 => []
+    else => [time]
+  })
 }
 
 // As logged with no marker, and from a later tooth.
