@@ -1,7 +1,9 @@
 # Notes
 
 ## Open questions
-None.
+- Should a coast from an engine with another number of cylinders be refused? It can't always be told
+  from a wrong order, so now it often is, even if the order is right for the running engine. The
+  message says to check both.
 
 ## Rules that must always hold
 1. Every firing in a valid cycle is assigned to exactly one cylinder.
@@ -14,6 +16,7 @@ None.
    change of pedal or load that lasts a cycle or more.
 7. Each low firing in the table is counted once, for its own cylinder, at its own speed.
 8. "No weak cylinder was found." appears only if every cylinder is ok and none reads 120% or more.
+9. A right order is never refused, even with dead cylinders or one with poor compression.
 
 ## Other rules
 - A firing belongs to the cycle that holds most of it. Teeth before the first marker and after the
@@ -51,6 +54,11 @@ None.
 - The coast's cycles are left out around a sudden change of drag: one of over a tenth, and over 1%
   of the energy in a cycle, beyond its usual change. If what's left is too short or too narrow,
   the coast is refused.
+- An order is refused, with exit code 1 and no report, if the coast's compression clearly has another
+  number of waves in a cycle: that wave is twice as high as each slower one and the next two, and well
+  above the noise. It isn't refused if, in either recording, the order's own wave is 1.5 times as high.
+- If the coast shows no compression, the pushes are counted in the same way. The order is then refused
+  only if its own wave is under a quarter as high, and neither number is a multiple of the other.
 - The coast covers speeds from two thirds of its slowest to 1.3 times its fastest.
 - No cylinder is named if the firings are over a quarter of their spacing from where the marker puts
   them.

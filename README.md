@@ -40,8 +40,8 @@ a thousand, are low. A last table then gives their speeds. If any strength is 12
 report says that the pushes are uneven, since it can't tell whether the strongest get too much fuel
 or the others are weak.
 
-The exit code is 0 for any report, 1 for a recording that can't be used, 2 for a wrong option or an
-unreadable file, and 3 if the report couldn't be written.
+The exit code is 0 for any report, 1 for a recording that can't be used or an order that doesn't fit
+it, 2 for a wrong option or an unreadable file, and 3 if the report couldn't be written.
 
 ## What to supply
 
@@ -56,7 +56,11 @@ A line with just `M` is the once-per-cycle marker, and `#` begins a comment.
 - **`--coast`:** the same engine slowing down with the fuel cut, as after revving it in neutral. Trim
   it so that it only slows. It needs ten smooth cycles, and to lose over a third of its speed in them.
 - **`--teeth`:** such as `60`, or `60-2` for a wheel with a gap of two teeth.
-- **`--order`:** the firing order. One with the wrong number of cylinders can get healthy ones blamed.
+- **`--order`:** the firing order. It's refused if the recordings clearly show another number of
+  cylinders. **Where they can't, a wrong number still gets healthy ones blamed.** That's so for an
+  engine with over 16 cylinders or under three teeth for each, a very noisy coast, or poor compression
+  in several cylinders or in one of just two or three. If the coast shows no compression, only some
+  wrong numbers are noticed. The sequence itself isn't checked.
 - **`--marker-angle`:** the degrees from the marker to the firing top dead center of the first cylinder
   in the order, if that isn't 0. **An angle that's out by a whole firing names the wrong cylinder,**
   and the recording can't show that.
@@ -78,9 +82,10 @@ the rest is missed. On a 60-2 wheel, one lost tooth beside the gap loses the cou
 
 src/analysis.stet runs the other stages. `calibration` corrects each tooth from the coast. `strips`
 cuts the valid cycles up for the sliding SIMD filters in `rows`. A first pass, `survey`, removes the
-trend and finds where the firings are. In the second, `pushes` measures each push, `firings` compares
-it with its neighbors, and `cylinders` adds them up, while `tally` keeps track of which cycles are
-done. `naming` says which is which. The proofs' lemmas are in src/lemmas/.
+trend and finds where the firings are, and `census` checks how many cylinders there are. In the
+second, `pushes` measures each push, `firings` compares it with its neighbors, and `cylinders` adds
+them up, while `tally` keeps track of which cycles are done. `naming` says which is which. The
+proofs' lemmas are in src/lemmas/.
 
 An 18-hour day (63 million times in 404 MB, from test/day.py) takes about 0.08 s and 107 MB on four
 cores with AVX-512, and twice as long with AVX2. From a pipe it takes 0.2 s. With no marker it takes
@@ -146,6 +151,8 @@ the valid cycles, and a file's later parts are only joined to its first.
 - The vector code that parses, filters, measures and judges gives exactly the answers of the plain
   versions in the tests. Packed times come back exactly, and dividing up the work changes no result.
 - Shares, strengths and steady weakness, on simulated engines. It hasn't seen a real one.
+- An order of the wrong length is refused, and the right one isn't, even with dead cylinders or one
+  with poor compression. A coast from another kind of engine can get the right one refused.
 - A healthy cylinder isn't blamed for noise, uneven teeth, or a change of pedal or load that lasts a
   cycle or more, in the run or in the coast. A briefer jolt or cut in the fuel can pass for a missed
   or low firing.

@@ -1,6 +1,7 @@
 // Takes two recordings through each stage, from tooth times to findings.
 import cores
 import ./calibration { Calibration }
+import ./census
 import ./cycles { Cycles, cuts_between }
 import ./cylinders { Health }
 import ./engine { FiringOrder, Layout }
@@ -62,8 +63,11 @@ pub fn analyze(run: Log, coast: Coast, setup: Setup, batch_teeth: Size = 120_000
     }
   }
 
-  // A recording with markers is refused only if it has no valid cycle.
-  claim if run.has_marker() { fails == (run.cutter.cycles.valid == 0) }
+  // A recording with markers is refused only if it has no valid cycle, or the order is wrong.
+  claim if run.has_marker() { (fails NoValidCycle) == (run.cutter.cycles.valid == 0) }
+  claim if run.has_marker() and run.cutter.cycles.valid > 0 {
+    succeeds == (census.check_order returned _)
+  }
 
   // Each valid cycle has a firing for each cylinder.
   claim if succeeds {
@@ -107,6 +111,7 @@ pub fn analyze(run: Log, coast: Coast, setup: Setup, batch_teeth: Size = 120_000
   }
 
   meter = Meter(course, batches, calibration, layout)
+  census.check_order(layout.cylinders, calibration, meter.mean_ripple())
   tally = judge_batches(batches, batch_cycles, found.valid, meter, calibration, layout)
   Findings {
     cycles: found,

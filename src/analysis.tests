@@ -1,4 +1,5 @@
 import random
+import ./census { WrongOrder }
 import ./cylinders { Band, Verdict }
 import ./engine { Wheel }
 import ./recording { Recording }
@@ -420,7 +421,11 @@ test "a damaged recording is refused, or has all its firings counted" (
   bus = Bus { teeth: 24 }
   var run = bus.drive(Drive { cycles: 24 }, (_, _) => 1.0), coast = bus.coast()
   if is_coast { coast = damaged(coast, damages) } else { run = damaged(run, damages) }
-  findings = study(bus, run, coast) catch _ { return }
+  findings = study(bus, run, coast) catch e {
+    expect e is not WrongOrder(_)
+    return
+  }
+
   expect not report.text(findings).lower_ascii().contains("nan")
   expect findings.firings == 6 * findings.cycles.valid
   if findings.healths is some(healths) {
@@ -598,7 +603,8 @@ fn is_refused(bus: Bus, drive: Drive, coast: Recording, count: Size, edit rng: r
   order = FiringOrder.parse(order_of(count).map(n => "{n}").join("-")) else panic("it's valid")
   layout = Layout { cycle_teeth: 2 * bus.teeth, cylinders: count }
   calibrated = calibrate(logs[1], layout)
-  _ = analyze(logs[0], calibrated, Setup { order, layout, marker_degrees: 0.0 }) catch _ {
+  _ = analyze(logs[0], calibrated, Setup { order, layout, marker_degrees: 0.0 }) catch e {
+    expect e is WrongOrder(wrong) and wrong.found == bus.order.size
     return true
   }
 
@@ -638,4 +644,27 @@ test "the right order is never refused" (seed: u32) {
   bus = with_cylinders(model, count, edit rng)
   boosted = Bus { ..bus, intake_bar: bus.intake_bar * (1.0 + rng.float()) }
   expect not is_refused(boosted, drive, bus.coast(), count, edit rng)
+}
+
+test "nor if every other cylinder leaks, or is dead" {
+  bus = Bus { order: order_of(each(4, 6, 8)) }
+  leaky = Bus { ..bus, leaks: bus.order.map(cylinder => 0.6 * F64(cylinder % 2)) }
+  model = each(bus, leaky)
+  run = model.drive_against(Drive {}, (_, cylinder) => F64(1 - cylinder % 2), _ => -0.5)
+  expect study(model, run, model.coast()).faults().size == bus.order.size / 2
+}
+
+test "a six's order isn't refused for the coast of a four" {
+  run = Bus {}.drive(Drive {}, (_, _) => 1.0)
+  expect study(Bus {}, run, Bus { order: order_of(4), seed: 2 }.coast()).healths is none
+}
+
+test "with no compression to count, the pushes are counted, if dead cylinders couldn't explain them" {
+  bus = Bus { intake_bar: 0.0 }
+  run = drive_with_fault(bus, Drive {}, 3, each(Verdict.all))
+  expect study(Bus { order: order_of(each(4, 5, 8)) }, run, bus.coast()) fails WrongOrder {
+    found: 6,
+  }
+
+  _ = study(Bus { order: order_of(each(6, 12)) }, run, bus.coast())
 }

@@ -177,6 +177,9 @@ pub inline fn Calibration.covers(self, rpm: F64) -> Bool {
   (@slowest_rpm / reach_down <= rpm) & (rpm <= @fastest_rpm * reach_up)
 }
 
+// The energy at each tooth that doesn't depend on the speed.
+pub fn Calibration.compression(self) -> [F32] { @offsets }
+
 // Unless both recordings have the marker, their cycles begin at different teeth. This turns the
 // calibration until its uneven teeth line up with those `seen` in the other's mean cycle.
 pub fn Calibration.aligned_to(self, seen: [F32]) -> Calibration {

@@ -4,6 +4,7 @@ import io
 import system
 import ./analysis { NoValidCycle, Setup }
 import ./calibration { Unusable }
+import ./census { WrongOrder }
 import ./engine { FiringOrder, Layout, Wheel }
 import ./log { Log }
 import ./reading
@@ -72,6 +73,11 @@ fn explain_coast(problem: Unusable) -> Text {
   }
 }
 
+fn explain_order(problem: WrongOrder, setup: Setup) -> Text {
+  "the engine seems to have {problem.found} cylinders, but the order has {setup.layout.cylinders}. "
+    + "Check --order, and that both recordings are of this engine"
+}
+
 fn study(options: Options) -> Text {
   // The report is of the running engine's recording, and has no names if that has no marker.
   claim if succeeds { last report.text returned words and words == result }
@@ -95,7 +101,10 @@ fn study(options: Options) -> Text {
 
   run = read_recording(options.run, wheel)
   findings = analysis.analyze(run, calibrated, setup) catch e {
-    fail refusal(options.run, explain_cycles(e))
+    fail match e {
+      NoValidCycle(problem) => refusal(options.run, explain_cycles(problem))
+      WrongOrder(problem) => Failure.bad_recording(explain_order(problem, setup))
+    }
   }
 
   report.text(findings)

@@ -95,6 +95,11 @@ pub fn Meter.new(
 
 pub fn Meter.cylinders(self) -> Size { @filters.size }
 
+// For each tooth of a cycle, over the whole course.
+pub fn Meter.mean_ripple(self) -> List<F32> {
+  @surveyed.ripple.map(sum => F32(sum / F64(@course.cycles())))
+}
+
 pub fn Meter.new_strips(self) -> Strips { Strips(@course, @calibration, @reach) }
 
 // Adds the next segment's pushes. It's quicker for a segment of a batch that was surveyed as one.
@@ -175,7 +180,9 @@ simd fn Meter.add_pushes(self, strips: Strips, segment: Segment, edit pushes: Pu
 fn phase(degrees: F64, layout: Layout) -> F64 { tau * degrees / layout.firing_degrees() }
 
 // Equal pushes of 1 make a ripple of ripple_size × sin(phase - ripple_lag).
-fn ripple_size(layout: Layout) -> F64 { 1.0 / (pi * (1.0 + phase(peak_degrees, layout).powi(2))) }
+pub fn ripple_size(cylinders: Size) -> F64 {
+  1.0 / (pi * (1.0 + (tau * peak_degrees / (cycle_degrees / F64(cylinders))).powi(2)))
+}
 
 fn ripple_lag(layout: Layout) -> F64 { 2.0 * phase(peak_degrees, layout).atan() }
 
@@ -261,7 +268,7 @@ fn excess_taps(angles: [F64], start: F64, width: F64, smoothing: F64) -> List<F6
 // Taps for a weighted mean of the pushes, from the size of their ripple. They work on the change in
 // energy from tooth to tooth, since the step that a miss leaves in the energy itself would leak in.
 fn level_taps(angles: [F64], weights: [F64], top_degrees: F64, layout: Layout) -> List<F64> {
-  size = 2.0 * (phase(layout.tooth_degrees(), layout) / 2.0).sin() * ripple_size(layout)
+  size = 2.0 * (phase(layout.tooth_degrees(), layout) / 2.0).sin() * ripple_size(layout.cylinders)
   var taps = List.filled(angles.size, 0.0)
   for i in 1..angles.size {
     between = (angles[i - 1] + angles[i]) / 2.0

@@ -24,6 +24,7 @@ pub type Survey {
   // For each stretch, how much energy a typical tooth's edge still moves from one time to the next.
   pub readonly tooth_errors: List<F32> = [],
   pub readonly trends: Map<Span, Trend> = Map(),  // By the times of each segment.
+  pub readonly ripple: List<F64>,                 // For each tooth, the sum over all the cycles.
   unfinished: Sums? = none,
 }
 
@@ -46,7 +47,7 @@ pub fn Survey.new(
   cores.fold(
     batches,
     :in_order,
-    Survey {},
+    Survey { ripple: List.filled(course.teeth, 0.0) },
     batch => {
       var strips = Strips(course, calibration, reach)
       course.segments(batch).map(segment => {
@@ -103,6 +104,7 @@ fn Survey.add(edit self, take later: Sums, firing_teeth: Size) {
 
   @sine += math.sum(sums.sines)
   @cosine += math.sum(sums.cosines)
+  for tooth, sum in sums.ripple { @ripple[tooth] += sum }
   mean_cycle = sums.ripple.map(sum => F32(sum / F64(sums.sines.size)))
   @tooth_errors.push(tooth_error(mean_cycle, firing_teeth))
 }

@@ -23,3 +23,9 @@ One cylinder misses occasionally.
 Without the cycle marker, there's no telling which cylinder is which.
 END
 grep '\.$' report | diff expected -
+
+status=0
+"$PROGRAM" run.log --coast coast.log --teeth 60 --order 1-3-4-2 > report 2> message || status=$?
+test "$status" = 1
+test ! -s report
+grep -q 'Check --order' message
