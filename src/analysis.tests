@@ -583,6 +583,15 @@ test "no upset, noise or neighbor makes a sound cylinder sometimes weak" (
   }
 }
 
+test "nor does one that gets too much fuel now and then" (seed: u32) {
+  var rng = random.stream(seed, 9)
+  (usual, drive) = any_quiet_trip(seed)
+  bus = Bus { ..usual, order: order_of(each(2, 3, 4, 6)) }
+  fuels = List.filled_by(64, cycle => if cycle % 12 < 4 { 1.3 + 0.3 * rng.float() } else { 1.0 })
+  run = bus.drive(drive, (cycle, cylinder) => if cylinder == 1 { fuels[cycle + 2] } else { 1.0 })
+  expect not study(bus, run, bus.coast()).faults().has(:sometimes_weak)
+}
+
 const cylinder_counts: List<Size> = [2, 3, 4, 5, 6, 8, 10, 12]
 
 fn order_of(count: Size) -> List<Int> { List.filled_by(count, i => i + 1) }
