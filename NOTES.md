@@ -39,6 +39,8 @@
   four pushes are two deviations under 85%.
 - Nor is it low if it looks like the pedal's doing. That's tested as for a miss, but on the run of
   pushes under 75%, and the push beside the run need only be down by half of what this one lacks.
+- With two cylinders, those excuses go by the least median within eight cycles, since the other
+  cylinder may be getting too much fuel.
 - A cylinder misses steadily if it misses 90% of its judged firings. Otherwise it's steadily weak if
   the rest average under 85% of the median cylinder, or else it misses occasionally if it misses at
   all.

@@ -162,4 +162,5 @@ cylinder 3 really pushes at 75%, and under full turbo boost a dead cylinder read
 mild weakness can pass as ok. **Under boost, a complete miss may show as low, or not at all.** Noise
 grows with the speed and the number of cylinders, and can hide a low firing. A weakness that most
 cylinders share shows only as uneven pushes, and one that they all share isn't found. Twisting of the
-crankshaft isn't allowed for.
+crankshaft isn't allowed for. With just two cylinders, one that gets too much fuel for over 16 cycles
+on end makes the other look weak.

@@ -42,6 +42,9 @@ const repeated_noise: F32 = 2.0
 const max_spike: F32 = 0.25
 const spike_from_noise: F32 = 12.0
 
+// How far to look on each side for the end of a surge in one cylinder's fuel.
+const surge_firings = 16
+
 // How many firings share one estimate of the noise.
 const noise_block = 64
 
@@ -157,7 +160,8 @@ pub fn judge(pushes: Pushes, layout: Layout, drag: F64, is_calibrated: fn(F64) -
       if strengths[at] >= low_strength or doubts[at] != no_doubt { continue }
       low = smaller(usual[at - cylinders], usual[at + 1])
       if strengths[at] >= miss_strength {
-        excused[at] = has_excuse(pushes, at, cylinders, low, noise)
+        least = if cylinders == 2 { least_nearby(usual, at) } else { low }
+        excused[at] = has_excuse(pushes, at, cylinders, least, noise)
       } else if doubt_about_miss(pushes, at, cylinders, low, noise) is some(doubt) {
         doubts[at] = code(doubt)
       }
@@ -180,6 +184,12 @@ fn doubt_about_miss(pushes: Pushes, at: Size, cylinders: Size, usual: F32, noise
   if shortfall < load_change(pushes, at, cylinders) { return :unsteady }
   allowed_sag = larger(max_sag * usual, sag_from_noise * noise)
   if is_in_dip(pushes.energies, at, cylinders, limit, allowed_sag) { :unsteady } else { none }
+}
+
+// With two cylinders the usual push is the stronger one's, which may be getting too much fuel.
+fn least_nearby(usual: [F32], at: Size) -> F32 {
+  nearby = usual[max(at - surge_firings, 0)..min(at + surge_firings, usual.size)]
+  nearby.min_by(push => push) else panic("a firing is near itself")
 }
 
 // Whether something else could have made a sound push read low.

@@ -218,7 +218,13 @@ fn plain_compare(pushes: Pushes, i: Int, cylinders: Size, drag: F32) -> Reading 
 
 fn plain_has_excuse(pushes: Pushes, i: Int, cylinders: Size) -> Bool {
   (before, after, noise) = plain_around(pushes, i, cylinders)
-  low = min(before, after)
+  var low = min(before, after)
+  if cylinders == 2 {
+    for j in max(i - 16, 0)..min(i + 16, pushes.energies.size - 1) {
+      low = min(low, max(pushes.energies[j], pushes.energies[j + 1]))
+    }
+  }
+
   lack = 0.85 * low - pushes.energies[i]
   repeats = plain_repeats(pushes.energies, i, cylinders, 0.85 * low - 2.0 * noise)
   beyond_noise = if repeats >= 3 { lack } else { lack - 4.0 * noise }
