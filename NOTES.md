@@ -1,9 +1,7 @@
 # Notes
 
 ## Open questions
-- Should a coast from an engine with another number of cylinders be refused? It can't always be told
-  from a wrong order, so now it often is, even if the order is right for the running engine. The
-  message says to check both.
+None.
 
 ## Rules that must always hold
 1. Every firing in a valid cycle is assigned to exactly one cylinder.
@@ -16,7 +14,12 @@
    change of pedal or load that lasts a cycle or more.
 7. Each low firing in the table is counted once, for its own cylinder, at its own speed.
 8. "No weak cylinder was found." appears only if every cylinder is ok and none reads 120% or more.
-9. A right order is never refused, even with dead cylinders or one with poor compression.
+9. A right order is never refused for recordings of one engine, even with dead cylinders or one with
+   poor compression.
+10. A coast that's searched for is the best by the rules below, has no discarded cycle in it, and is the
+    one that the Coast line gives.
+11. With the marker, the rest of that report is exactly what cutting out those cycles and giving them
+    to `--coast` would get.
 
 ## Other rules
 - A firing belongs to the cycle that holds most of it. Teeth before the first marker and after the
@@ -50,8 +53,21 @@
   after its lines for faults and before any reason for naming no cylinder.
 - A firing that can't be measured well is assigned but not judged, and the report counts those by
   reason. There's no verdict unless every cylinder has 20 judged firings.
-- Unless both recordings have the marker, the coast is lined up by the wheel's uneven teeth. If no
-  match is clear, firings are judged only where the coast's whole correction is too small to matter.
+- With no `--coast`, the running recording is searched for a coast. A `--coast` file is searched only
+  if one of its valid cycles is no slower than the last, and the running recording then isn't. With no
+  marker, only the section that's studied is searched.
+- A cycle's speed is two turns over its whole time, and a loss is the fall in its square from one cycle
+  to the next. A slowdown is a run of valid cycles, as far as it goes each way, in which each is slower
+  than the last, and each loss is within a tenth of the one before. A discarded cycle ends it. One
+  slowdown's last cycle may be the next one's first.
+- A slowdown is a coast if one of the 100 valid cycles before it and one of the 20 after it have under
+  half its first speed, it loses at least 200 rpm for each second that all its cycles take, and it
+  would be accepted alone as a `--coast` file, but for the check of the order.
+- The coast with the greatest ratio of first speed to last is used, and the earliest on a tie. If it
+  gets the order refused, no other is tried. If there's none, the exit code is 1, with no report.
+- A coast in the running recording is counted with the rest of it, and needs no lining up.
+- Unless both recordings have the marker, a `--coast` file is lined up by the wheel's uneven teeth. If
+  no match is clear, firings are judged only where the coast's whole correction is too small to matter.
   The rest are counted as having teeth that the coast leaves uneven.
 - The coast's cycles are left out around a sudden change of drag: one of over a tenth, and over 1%
   of the energy in a cycle, beyond its usual change. If what's left is too short or too narrow,
