@@ -1,0 +1,54 @@
+// Finds where the engine slowed down as it does after a rev in neutral. It goes by nothing but
+// `micros`, the time that each valid cycle took.
+import ./strips { Batch }
+
+// Friction changes smoothly, so each loss is within one part in this many of the one before.
+const loss_parts = 10.0
+
+// A rev rises from idle within this many cycles, and is back there within the second number.
+const rise_cycles = 100
+const settle_cycles = 20
+
+// In gear, the weight of the bus makes it slower than this.
+const min_rpm_per_second = 200.0
+
+pub fn cycle_rpm(micros: F64) -> F64 { 120.0e6 / micros }
+
+// The fall in the square of the speed, from the cycle before this one.
+fn loss(micros: [F64], at: Size) -> F64 {
+  (before, after) = (cycle_rpm(micros[at - 1]), cycle_rpm(micros[at]))
+  before * before - after * after
+}
+
+// Whether this cycle carries on a slowdown that has the two before it.
+fn carries_on(micros: [F64], at: Size) -> Bool {
+  previous = loss(micros, at - 1)
+  micros[at] > micros[at - 1] and (loss(micros, at) - previous).abs() <= previous / loss_parts
+}
+
+// Returns the slowdowns among some cycles in a row. One's last cycle may be the next one's first.
+pub fn find(micros: [F64], stretch: Batch) -> List<Batch> {
+  var found = List<Batch>(), at = stretch.first + 1
+  while at < stretch.end {
+    var end = at + 1
+    if micros[at] > micros[at - 1] {
+      while end < stretch.end and carries_on(micros, end) { end += 1 }
+      found.push(Batch { first: at - 1, end })
+    }
+
+    at = end
+  }
+
+  found
+}
+
+pub fn is_in_rev(micros: [F64], slowdown: Batch) -> Bool {
+  at_half_speed = 2.0 * micros[slowdown.first]
+  micros[..slowdown.first].last_items(rise_cycles).any(time => time > at_half_speed)
+    and micros[slowdown.end..].first_items(settle_cycles).any(time => time > at_half_speed)
+}
+
+pub fn is_quick(micros: [F64], slowdown: Batch) -> Bool {
+  lost_rpm = cycle_rpm(micros[slowdown.first]) - cycle_rpm(micros[slowdown.end - 1])
+  lost_rpm >= min_rpm_per_second * micros[slowdown.first..slowdown.end].sum() / 1.0e6
+}
