@@ -137,6 +137,11 @@ fn lack_in(steps: [Step]) -> Unusable? {
   if steps[0].rpm < min_spread * steps[steps.size - 1].rpm { :too_narrow } else { none }
 }
 
+// Some cycles that fail this are too short or too narrow, whatever their times.
+pub fn may_suffice(cycles: Size, speed_ratio: F64) -> Bool {
+  cycles >= min_cycles and speed_ratio >= min_spread
+}
+
 // For each tooth of the cycle, fits the energy that it reads to the engine's overall energy.
 fn fit_teeth(times: [F32], steps: [Step], layout: Layout) -> List<LineFit> {
   teeth = layout.cycle_teeth

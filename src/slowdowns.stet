@@ -52,3 +52,8 @@ pub fn is_quick(micros: [F64], slowdown: Batch) -> Bool {
   lost_rpm = cycle_rpm(micros[slowdown.first]) - cycle_rpm(micros[slowdown.end - 1])
   lost_rpm >= min_rpm_per_second * micros[slowdown.first..slowdown.end].sum() / 1.0e6
 }
+
+// The ratio of its first speed to its last.
+pub fn speed_ratio(micros: [F64], slowdown: Batch) -> F64 {
+  micros[slowdown.end - 1] / micros[slowdown.first]
+}

@@ -44,6 +44,14 @@ pub fn Course.cycles(self) -> Size { @cycles_before[@stretches.size] }
 // The cycles from `first` to `end`.
 pub data Batch { first: Size, end: Size }
 
+// The cycles of each stretch.
+pub fn Course.unbroken_runs(self) -> List<Batch> {
+  List.filled_by(@stretches.size, i => Batch {
+    first: @cycles_before[i],
+    end: @cycles_before[i + 1],
+  })
+}
+
 // Each batch has its own buffers, so the first are long. The last are short, so that the cores
 // finish together. All but the last are a multiple of `unit` cycles.
 pub fn Course.batches(self, unit: Size) -> List<Batch> {
