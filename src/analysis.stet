@@ -1,7 +1,8 @@
-// Takes two recordings through each stage, from tooth times to findings.
+// Takes the recordings through each stage, from tooth times to findings.
 import cores
 import ./calibration { Calibration }
 import ./census
+import ./coasts { NoCoast, Place }
 import ./cycles { Cycles, cuts_between }
 import ./cylinders { Health }
 import ./engine { FiringOrder, Layout }
@@ -19,6 +20,7 @@ pub data Setup { order: FiringOrder, layout: Layout, marker_degrees: F64 }
 
 // The only cylinder numbers here are those in `naming`, so a report can't print any others.
 pub data Findings {
+  coast: Place? = none,  // If it was searched for.
   cycles: Cycles,
   firings: Size,
   unjudged: List<(Doubt, Size)>,
@@ -28,7 +30,7 @@ pub data Findings {
 
 pub data NoValidCycle { cycles: Cycles }
 
-pub type Coast { calibration: Calibration, has_marker: Bool }
+pub type Coast { calibration: Calibration, has_marker: Bool, place: Place? = none }
 
 pub fn calibrate(coast: Log, layout: Layout) -> Coast {
   Coast {
@@ -43,8 +45,10 @@ fn find_cycles(log: Log) -> Cycles {
   found
 }
 
+// If no coast is given, the run is searched for one.
+//
 // `batch_teeth` is about the least that a core takes at a time, which doesn't affect the findings.
-pub fn analyze(run: Log, coast: Coast, setup: Setup, batch_teeth: Size = 120_000) -> Findings {
+pub fn analyze(run: Log, given: Coast?, setup: Setup, batch_teeth: Size = 120_000) -> Findings {
   require run.cutter.cycle_teeth == setup.layout.cycle_teeth
 
   // Without the cycle marker, no cylinder is named.
@@ -63,11 +67,14 @@ pub fn analyze(run: Log, coast: Coast, setup: Setup, batch_teeth: Size = 120_000
     }
   }
 
-  // A recording with markers is refused only if it has no valid cycle, or the order is wrong.
+  // A recording with markers is refused only if it has no valid cycle, the order is wrong, or it
+  // was searched for a coast in vain.
   claim if run.has_marker() { (fails NoValidCycle) == (run.cutter.cycles.valid == 0) }
   claim if run.has_marker() and run.cutter.cycles.valid > 0 {
     succeeds == (census.check_order returned _)
   }
+
+  claim if fails NoCoast(_) { given is none }
 
   // Each valid cycle has a firing for each cylinder.
   claim if succeeds {
@@ -104,16 +111,21 @@ pub fn analyze(run: Log, coast: Coast, setup: Setup, batch_teeth: Size = 120_000
   batch_cycles =
     batch_teeth.ceil_div(layout.cycle_teeth).round_up(firings.margin_cycles(layout.cylinders))
   batches = course.batches(batch_cycles)
-  calibration = if run.has_marker() and coast.has_marker {
-    coast.calibration
-  } else {
-    coast.calibration.aligned_to(survey.mean_raw_cycle(course, batches, layout))
+  (place, calibration) = match given {
+    none => {
+      (own, fitted) = coasts.find_best(course, batches, layout)
+      (some(own), fitted)
+    }
+    some(coast) if run.has_marker() and coast.has_marker => (coast.place, copy coast.calibration)
+    some(coast) =>
+      (coast.place, coast.calibration.aligned_to(survey.mean_raw_cycle(course, batches, layout)))
   }
 
   meter = Meter(course, batches, calibration, layout)
   census.check_order(layout.cylinders, calibration, meter.mean_ripple())
   tally = judge_batches(batches, batch_cycles, found.valid, meter, calibration, layout)
   Findings {
+    coast: place,
     cycles: found,
     firings: tally.firings(),
     unjudged: Doubt.all.map(doubt => (doubt, tally.totals.sum(own => own.unjudged_for(doubt)))),

@@ -4,12 +4,15 @@ import ./cylinders { Band, Verdict }
 import ./engine { Wheel }
 import ./recording { Recording }
 import ./report
-import ./simulator { Bus, Drive, add_tooth, log_of, lose_tooth, rewrite, unmarked }
+import ./simulator { Bus, Drive, add_tooth, cut_out, log_of, lose_tooth, rev_to, rewrite, unmarked }
+
+fn Bus.setup(self) -> Setup {
+  order = FiringOrder.parse(@order.map(n => "{n}").join("-")) else panic("it's a valid order")
+  Setup { order, layout: @layout(), marker_degrees: @marker_degrees }
+}
 
 fn study(bus: Bus, run: Recording, coast: Recording, batch_teeth: Size = 500_000) -> Findings {
-  order = FiringOrder.parse(bus.order.map(n => "{n}").join("-")) else panic("it's a valid order")
-  setup = Setup { order, layout: bus.layout(), marker_degrees: bus.marker_degrees }
-  analyze(bus.log(run), calibrate(bus.log(coast), bus.layout()), setup, batch_teeth)
+  analyze(bus.log(run), calibrate(bus.log(coast), bus.layout()), bus.setup(), batch_teeth)
 }
 
 fn Findings.of(self, cylinder: Int) -> Health {
@@ -676,4 +679,61 @@ test "with no compression to count, the pushes are counted, if dead cylinders co
   }
 
   _ = study(Bus { order: order_of(each(6, 12)) }, run, bus.coast())
+}
+
+fn any_revs(bus: Bus, faulty: Int, fault: Verdict, edit rng: random.Rng) -> Recording {
+  pedal = rev_to(1800.0 + 500.0 * rng.float()) + rev_to(1800.0 + 500.0 * rng.float())
+  bus.in_neutral(pedal, (cycle, cylinder) => if cylinder == faulty {
+    with_fault(fault, cycle)
+  } else {
+    1.0
+  })
+}
+
+test "a rev is enough to find the faulty cylinder, and blames no other" (
+  seed: u32,
+  fault: Verdict,
+  has_marker: Bool,
+) {
+  var rng = random.stream(seed, 9)
+  (bus, _) = any_trip(seed)
+  faulty = 1 + rng.below(bus.order.size)
+  run = any_revs(bus, faulty, fault, edit rng)
+  if has_marker {
+    findings = analyze(bus.log(run), none, bus.setup())
+    for cylinder in bus.order {
+      expect findings.of(cylinder).verdict == if cylinder == faulty { fault } else { :healthy }
+    }
+  } else {
+    findings = analyze(bus.log(unmarked(run, rng.below(200))), none, bus.setup())
+    expect findings.faults() == [fault].filter(verdict => verdict != :healthy)
+  }
+}
+
+test "the rest of the report is what the coast's cycles give, once they're cut out" (
+  seed: u32,
+  fault: Verdict,
+  has_gap: Bool,
+) {
+  var rng = random.stream(seed, 10)
+  (bus, _) = any_trip(seed)
+  wheel = Wheel { teeth: u32(bus.teeth), missing: if has_gap { 2 } else { 0 } }
+  var run = any_revs(bus, 1, fault, edit rng)
+  if has_gap {
+    run = bus.with_gap(run, [0, rng.below(bus.teeth - 2), bus.teeth - 3][rng.below(3)])
+  }
+
+  run = lose_tooth(run, rng.below(run.times.size - 1))
+
+  log = log_of(run, wheel)
+  findings = analyze(log, none, bus.setup(), rng.between(1, 30_000))
+  some(coast) = findings.coast else panic("it was searched for")
+  valid = List
+    .filled_by(run.markers.size - 1, i => (run.markers[i], run.markers[i + 1]))
+    .filter(((start, end)) => end - start == 2 * wheel.logged_teeth())
+  alone = log_of(cut_out(run, valid[coast.cycles.first].0, valid[coast.cycles.end - 1].1), wheel)
+  expect alone.cycles().valid == coast.cycles.end - coast.cycles.first
+    and alone.cycles().stretches.size == 1
+  expect report.text(findings).cut('\n').1
+    == report.text(analyze(log, calibrate(alone, bus.layout()), bus.setup()))
 }

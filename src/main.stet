@@ -1,10 +1,11 @@
-// The command: reads the options and the two recordings, and prints the report.
+// The command: reads the options and the recordings, and prints the report.
 import cli
 import io
 import system
-import ./analysis { NoValidCycle, Setup }
+import ./analysis { Coast, NoValidCycle, Setup }
 import ./calibration { Unusable }
 import ./census { WrongOrder }
+import ./coasts { NoCoast }
 import ./engine { FiringOrder, Layout, Wheel }
 import ./log { Log }
 import ./reading
@@ -14,10 +15,10 @@ import ./report
 // Finds a weak cylinder from the times between the teeth of an engine's sensor wheel.
 //
 // A recording has a line for each tooth, with its time in microseconds, and a line with just an M
-// for each cycle marker.
+// for each cycle marker. While it's being made, rev the engine from idle in neutral, and let go.
 data Options {
   run: cli.File,
-  coast: cli.File,            // a recording of the same engine slowing down with the fuel cut
+  coast: cli.File?,           // take the rev, or just its coast, from this recording instead
   order: Text,                // the firing order, such as 1-5-3-6-2-4
   teeth: Text,                // the teeth on the wheel, such as 60, or 60-2 if it has a gap of two
   marker_angle: Angle = 0.0,  // from the marker to top dead center of the order's first cylinder
@@ -73,9 +74,23 @@ fn explain_coast(problem: Unusable) -> Text {
   }
 }
 
-fn explain_order(problem: WrongOrder, setup: Setup) -> Text {
+const no_coast = "no coast was found. While recording, rev from idle in neutral and let go, "
+  + "until the engine idles again"
+
+fn explain_order(problem: WrongOrder, setup: Setup, has_coast_file: Bool) -> Text {
   "the engine seems to have {problem.found} cylinders, but the order has {setup.layout.cylinders}. "
-    + "Check --order, and that both recordings are of this engine"
+    + "Check --order"
+    + if has_coast_file { ", and that both recordings are of this engine" } else { "" }
+}
+
+fn read_coast(file: cli.File, wheel: Wheel, layout: Layout) -> Coast {
+  coast = read_recording(file, wheel)
+  analysis.calibrate(coast, layout) catch e {
+    fail refusal(file, match e {
+      NoValidCycle(problem) => explain_cycles(problem)
+      Unusable(problem) => explain_coast(problem)
+    })
+  }
 }
 
 fn study(options: Options) -> Text {
@@ -91,19 +106,13 @@ fn study(options: Options) -> Text {
   wheel =
     Wheel.parse(options.teeth) else fail Failure.bad_command("--teeth must be like 60 or 60-2")
   setup = read_setup(options, wheel)
-  coast = read_recording(options.coast, wheel)
-  calibrated = analysis.calibrate(coast, setup.layout) catch e {
-    fail refusal(options.coast, match e {
-      NoValidCycle(problem) => explain_cycles(problem)
-      Unusable(problem) => explain_coast(problem)
-    })
-  }
-
+  coast = options.coast.map(file => read_coast(file, wheel, setup.layout))
   run = read_recording(options.run, wheel)
-  findings = analysis.analyze(run, calibrated, setup) catch e {
+  findings = analysis.analyze(run, coast, setup) catch e {
     fail match e {
       NoValidCycle(problem) => refusal(options.run, explain_cycles(problem))
-      WrongOrder(problem) => Failure.bad_recording(explain_order(problem, setup))
+      NoCoast(_) => refusal(options.run, no_coast)
+      WrongOrder(problem) => Failure.bad_recording(explain_order(problem, setup, coast is not none))
     }
   }
 

@@ -1,7 +1,7 @@
 // These tests run the real main on a simulated machine.
 import server/scenarios { CommandResult, run_command, write_file }
 import ./recording { Recording }
-import ./simulator { Bus, Drive, log_text, lose_tooth, rewrite, unmarked }
+import ./simulator { Bus, Drive, log_text, lose_tooth, rev_to, rewrite, unmarked }
 
 const usual = "run --coast coast --teeth 60 --order 1-5-3-6-2-4"
 
@@ -249,5 +249,111 @@ test "an order for another engine is refused" with scenarios {
       "the engine seems to have 6 cylinders, but the order has {count}. "
         + "Check --order, and that both recordings are of this engine",
     )
+  })
+}
+
+const single = "run --teeth 60 --order 1-5-3-6-2-4"
+
+const advice = "no coast was found. While recording, rev from idle in neutral and let go, until the engine idles again"
+
+fn Bus.revved(self, pedal: [F64], faulty: Int = 0, strength: F64 = 0.7) -> Recording {
+  @in_neutral(pedal, (_, cylinder) => if cylinder == faulty { strength } else { 1.0 })
+}
+
+fn first_line(report: Str) -> Str { report.cut('\n').0 }
+
+test "the whole report of a single recording" with scenarios {
+  expected = """
+    Coast: valid cycles 57-90, from 2158 to 818 rpm
+    Cycles: 105 valid, 0 discarded for a wrong tooth count
+    Firings: 630
+      12 not judged at an end of the recording, or beside a discarded cycle
+      216 not judged while the engine wasn't pushing
+      9 not judged while the load was changing quickly
+
+    Cylinder  Share  Strength  Judged  Missed  Verdict
+    1         17.4%      100%      66       0  ok
+    2         17.7%      101%      66       0  ok
+    3         12.5%       72%      65       0  is steadily weak
+    4         17.7%      101%      66       0  ok
+    5         17.3%       99%      66       0  ok
+    6         17.5%      100%      64       0  ok
+
+    Cylinder 3 is steadily weak.
+    """
+  with_files(Bus {}, Bus {}.revved(rev_to(2200.0), 3), () => {
+    expect run_command(single) == CommandResult { stdout: "{expected}\n" }
+  })
+}
+
+test "the best of three revs is used, and a discarded cycle isn't numbered" with scenarios {
+  run = Bus {}.revved(rev_to(1700.0) + rev_to(2200.0) + rev_to(1900.0))
+  with_files(Bus {}, lose_tooth(run, 1500), () => {
+    report = run_command(single).stdout
+    expect first_line(report) == "Coast: valid cycles 161-194, from 2164 to 827 rpm"
+    expect report.contains("\nCycles: 314 valid, 1 discarded")
+    expect after_shares(report) == "No weak cylinder was found.\n"
+  })
+}
+
+test "a lost tooth splits the higher rev's coast, so the lower one's is used" with scenarios {
+  run = Bus {}.revved(rev_to(2200.0) + rev_to(1900.0), 5, 0.0)
+  with_files(Bus {}, lose_tooth(run, 73 * 120 + 50), () => {
+    report = run_command(single).stdout
+    expect first_line(report) == "Coast: valid cycles 161-185, from 1846 to 820 rpm"
+    expect report.ends_with("\n\nCylinder 5 misses steadily.\n")
+  })
+}
+
+test "with no marker, even a perfect wheel gets a verdict from its own coast" with scenarios {
+  bus = Bus { tooth_error: 0.0 }
+  with_files(bus, unmarked(bus.revved(rev_to(2200.0), 6), each(0, 31)), () => {
+    expect after_shares(run_command(single).stdout)
+      == "One cylinder is steadily weak.\n"
+        + "Without the cycle marker, there's no telling which cylinder is which.\n"
+  })
+}
+
+test "with no marker, a rev outside the section that's studied isn't found" with scenarios {
+  run = unmarked(Bus {}.revved(rev_to(2200.0) + List.filled(120, 700.0)), 0)
+  with_files(
+    Bus {},
+    rewrite(run, (at, time) => [if at == 105 * 120 { 1.0e5 } else { time }]),
+    () => { expect run_command(single) == refused(1, "run: {advice}") },
+  )
+}
+
+test "a long, gentle slowdown isn't a coast, though its ratio is greater" with scenarios {
+  hill = List.filled(20, 1900.0) + List.filled_by(100, i => 1900.0 - 12.0 * F64(i))
+  with_files(Bus {}, Bus {}.revved(rev_to(1900.0) + hill + List.filled(15, 700.0), 2), () => {
+    report = run_command(single).stdout
+    expect first_line(report) == "Coast: valid cycles 57-81, from 1860 to 839 rpm"
+    expect after_shares(report) == "Cylinder 2 is steadily weak.\n"
+  })
+}
+
+test "a slowdown isn't a coast without the idle before it and after it" with scenarios {
+  pedal = each(rev_to(2200.0)[35..], rev_to(2200.0)[..85])
+  with_files(Bus {}, Bus {}.revved(pedal), () => {
+    expect run_command(single) == refused(1, "run: {advice}")
+  })
+}
+
+test "the Coast line comes even with no verdict" with scenarios {
+  with_files(Bus {}, Bus {}.revved(rev_to(1700.0)[34..46] + List.filled(22, 700.0)), () => {
+    report = run_command(single).stdout
+    expect report.starts_with("Coast: valid cycles ") and report.contains("\nNo verdict: ")
+  })
+}
+
+test "a single recording has its order, its lines and its cycles checked as usual" with scenarios {
+  with_files(Bus {}, Bus {}.revved(rev_to(2200.0), 3), () => {
+    expect run_command(single.replace("1-5-3-6-2-4", "1-3-4-2"))
+      == refused(1, "the engine seems to have 6 cylinders, but the order has 4. Check --order")
+
+    for text in ["M\n1000\noops\n", "M\n1000\nM\n", ""] {
+      write_file("run", text)
+      expect run_command(single) == run_command(usual)
+    }
   })
 }

@@ -1,6 +1,7 @@
 // Puts the findings into a mechanic's words.
 import unicode
 import ./analysis { Findings }
+import ./coasts { Place }
 import ./cycles { Cycles }
 import ./cylinders { Band, Health, Verdict, band_rpm, min_judged }
 import ./naming { Naming }
@@ -64,8 +65,14 @@ pub fn cycle_counts(cycles: Cycles) -> Text {
   line
 }
 
+fn coast_line(coast: Place) -> Text {
+  "Coast: valid cycles {coast.cycles.first + 1}-{coast.cycles.end}, "
+    + "from {coast.from_rpm.to_fixed(0)} to {coast.to_rpm.to_fixed(0)} rpm\n"
+}
+
 fn count_lines(findings: Findings) -> Text {
-  var lines = "Cycles: {cycle_counts(findings.cycles)}\nFirings: {findings.firings}\n"
+  var lines = findings.coast.map(coast => coast_line(coast)) else ""
+  lines += "Cycles: {cycle_counts(findings.cycles)}\nFirings: {findings.firings}\n"
   for (doubt, count) in findings.unjudged {
     if count > 0 { lines += "  {count} not judged {doubt.description}\n" }
   }

@@ -99,13 +99,18 @@ fn Bus.effects(self, place: Int) -> List<Effect> {
 
 fn energy_at(rpm: F64) -> F64 { 0.5 * flywheel_inertia * (rpm * tau / 60.0).powi(2) }
 
-// `fuel` gives the joules for a cycle and a cylinder. `drag` gives the joules that a cycle would
-// lose, from the cycles done so far and the shaft's energy.
+// The joules that the engine's own friction takes in a cycle.
+fn friction(energy: F64) -> F64 {
+  2.0 * tau * (80.0 + 0.5 * (2.0 * energy / flywheel_inertia).sqrt())
+}
+
+// `fuel` gives the joules for a cycle, a cylinder and the shaft's energy. `drag` gives the joules
+// that a cycle would lose, from the cycles done so far and that energy.
 fn Bus.record(
   self,
   cycles: Size,
   rpm: F64,
-  fuel: fn(Int, Int) -> F64,
+  fuel: fn(Int, Int, F64) -> F64,
   drag: fn(F64, F64) -> F64,
 ) -> Recording {
   var wheel = random.new(@seed), noise = random.stream(@seed, cycles)
@@ -126,7 +131,7 @@ fn Bus.record(
         top = @marker_degrees / 720.0 + F64(place) / F64(@order.size)
         firing = (done - top).round().to_int() else panic("the angle is finite")
         effect = effects[place][tooth]
-        gain += effect.air_joules + effect.fuel_part * fuel(firing, cylinder)
+        gain += effect.air_joules + effect.fuel_part * fuel(firing, cylinder, energy)
         inertia += effect.inertia
       }
 
@@ -150,13 +155,27 @@ pub fn Bus.coast(self, cycles: Size = 36, from_rpm: F64 = 2200.0) -> Recording {
 
 // `drag` gives the drag as a part of the engine's own friction, from the cycles done so far.
 pub fn Bus.coast_against(self, cycles: Size, from_rpm: F64, drag: fn(F64) -> F64) -> Recording {
+  @record(cycles, from_rpm, (_, _, _) => 0.0, (done, energy) => friction(energy) * drag(done))
+}
+
+// The speed that the pedal asks for in each cycle of a rev, with some idle on each side.
+pub fn rev_to(rpm: F64) -> List<F64> {
+  List.filled(35, 700.0) + List.filled(21, rpm) + List.filled(49, 700.0)
+}
+
+// A governor sets each cycle's fuel, to bring the engine to the speed that the pedal asks for. It
+// cuts the fuel well above that speed, and eases it back in.
+pub fn Bus.in_neutral(self, pedal: [F64], strength: fn(Int, Int) -> F64) -> Recording {
+  var joules = Map<Int, F64>()
   @record(
-    cycles,
-    from_rpm,
-    (_, _) => 0.0,
-    (done, energy) => {
-      2.0 * tau * (80.0 + 0.5 * (2.0 * energy / flywheel_inertia).sqrt()) * drag(done)
+    pedal.size,
+    pedal[0],
+    (cycle, cylinder, energy) => {
+      wanted = energy_at(pedal[cycle.clamp(0, pedal.size - 1)])
+      needed = (friction(wanted) + 0.3 * (wanted - energy)).clamp(0.0, 7200.0)
+      joules.get_or_insert(cycle, needed / F64(@order.size)) * strength(cycle, cylinder)
     },
+    (_, energy) => friction(energy),
   )
 }
 
@@ -180,7 +199,7 @@ pub fn Bus.drive_against(
   @record(
     drive.cycles,
     drive.from_rpm,
-    (cycle, cylinder) => drive.joules * strength(cycle, cylinder),
+    (cycle, cylinder, _) => drive.joules * strength(cycle, cylinder),
     (done, energy) => work
       - climb
       + 0.3 * (energy - start - climb * done)
@@ -236,6 +255,14 @@ pub fn Bus.with_gap(self, recording: Recording, gap: Int) -> Recording {
     1 | 2 => []
     else => [time]
   })
+}
+
+// The times from `start` to `end`, with the markers among them and at each end.
+pub fn cut_out(recording: Recording, start: Size, end: Size) -> Recording {
+  var piece = Recording()
+  markers: List<Size> = recording.markers.filter(at => start <= at <= end).map(at => at - start)
+  piece.add_all(recording.times[start..end], markers)
+  piece
 }
 
 // As logged with no marker, and from a later tooth.
