@@ -1,6 +1,6 @@
 // Takes the recordings through each stage, from tooth times to findings.
 import cores
-import ./calibration { Calibration }
+import ./calibration { Calibration, StopsSlowing }
 import ./census
 import ./coasts { NoCoast, Place }
 import ./cycles { Cycles, cuts_between }
@@ -13,6 +13,8 @@ import ./pushes { Meter, Pushes }
 import ./strips { Batch, Course, follow_on, reached, run_through }
 import ./survey
 import ./tally { Tally }
+
+const usual_batch_teeth = 120_000
 
 // `marker_degrees` runs from the marker to the top dead center of the order's first cylinder.
 pub data Setup { order: FiringOrder, layout: Layout, marker_degrees: F64 }
@@ -32,11 +34,17 @@ pub data NoValidCycle { cycles: Cycles }
 
 pub type Coast { calibration: Calibration, has_marker: Bool, place: Place? = none }
 
+// A recording that only slows is used whole, and any other is searched.
 pub fn calibrate(coast: Log, layout: Layout) -> Coast {
-  Coast {
-    calibration: Calibration(coast.times(), find_cycles(coast), layout),
-    has_marker: coast.has_marker(),
+  (found, has_marker) = (find_cycles(coast), coast.has_marker())
+  calibration = Calibration(coast.times(), found, layout) catch StopsSlowing(_) {
+    course = Course(coast, found, layout.cycle_teeth)
+    batches = course.batches(usual_batch_teeth.ceil_div(layout.cycle_teeth))
+    (place, fitted) = coasts.find_best(course, batches, layout)
+    return Coast { calibration: fitted, has_marker, place }
   }
+
+  Coast { calibration, has_marker }
 }
 
 fn find_cycles(log: Log) -> Cycles {
@@ -48,7 +56,12 @@ fn find_cycles(log: Log) -> Cycles {
 // If no coast is given, the run is searched for one.
 //
 // `batch_teeth` is about the least that a core takes at a time, which doesn't affect the findings.
-pub fn analyze(run: Log, given: Coast?, setup: Setup, batch_teeth: Size = 120_000) -> Findings {
+pub fn analyze(
+  run: Log,
+  given: Coast?,
+  setup: Setup,
+  batch_teeth: Size = usual_batch_teeth,
+) -> Findings {
   require run.cutter.cycle_teeth == setup.layout.cycle_teeth
 
   // Without the cycle marker, no cylinder is named.

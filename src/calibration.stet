@@ -32,7 +32,10 @@ const min_smooth_steps = 3
 // wrong tooth it adds to it.
 const max_unevenness_left: F32 = 0.5
 
-pub type Unusable = too_short | not_slowing(rpm: F64) | too_narrow | jerky | inconsistent
+pub type Unusable = too_short | too_narrow | jerky | inconsistent
+
+// The recording isn't a coast, though it may have one in it.
+pub data StopsSlowing {}
 
 pub type Calibration {
   layout: Layout,
@@ -92,7 +95,7 @@ fn descent(times: [F32], cycles: Cycles, layout: Layout) -> List<Step> {
     (first, second) = (valid[i - 1], valid[i])
     before = mean_rpm(times[first.start..first.end], layout)
     after = mean_rpm(times[second.start..second.end], layout)
-    if after >= before { fail Unusable.not_slowing(before) }
+    if after >= before { fail StopsSlowing {} }
     if stretch_starts.has(second.start) { continue }
     steps.push(Step {
       times: Span { start: first.start, end: second.end },

@@ -46,7 +46,7 @@ test "a recording that isn't a long enough coast is refused" {
   bus = Bus {}
   expect calibrate(bus, bus.coast(each(0, 1, 9))) fails :too_short
   expect calibrate(bus, bus.coast(10)) fails :too_narrow
-  expect calibrate(bus, bus.drive(Drive {}, (_, _) => 1.0)) fails :not_slowing(_)
+  expect calibrate(bus, bus.drive(Drive {}, (_, _) => 1.0)) fails StopsSlowing {}
 }
 
 test "so is one with an empty cycle after each valid one" {

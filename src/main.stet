@@ -66,8 +66,6 @@ fn explain_cycles(problem: NoValidCycle) -> Text {
 fn explain_coast(problem: Unusable) -> Text {
   match problem {
     :too_short => "a coasting recording needs {calibration.min_cycles} valid cycles in a row"
-    :not_slowing(rpm) =>
-      "the engine isn't coasting, since it stops slowing at {rpm.to_fixed(0)} rpm"
     :jerky => "too little of the coast is smooth, since something else dragged on the engine"
     :inconsistent => "some teeth don't slow down with the rest of the wheel"
     :too_narrow => "the engine has to lose over a third of its speed while it coasts"
@@ -89,6 +87,7 @@ fn read_coast(file: cli.File, wheel: Wheel, layout: Layout) -> Coast {
     fail refusal(file, match e {
       NoValidCycle(problem) => explain_cycles(problem)
       Unusable(problem) => explain_coast(problem)
+      NoCoast(_) => no_coast
     })
   }
 }

@@ -96,8 +96,7 @@ test "a recording that can't be used exits with 1" with scenarios {
     expect run_command(usual) == refused(1, "run: line 3: expected a time in microseconds, or M")
 
     write_file("coast", ("M\n" + "1000\n".repeat(120)).repeat(20))
-    expect run_command(usual)
-      == refused(1, "coast: the engine isn't coasting, since it stops slowing at 1000 rpm")
+    expect run_command(usual) == refused(1, "coast: {advice}")
   })
 }
 
@@ -355,5 +354,33 @@ test "a single recording has its order, its lines and its cycles checked as usua
       write_file("run", text)
       expect run_command(single) == run_command(usual)
     }
+  })
+}
+
+test "a --coast file that stops slowing is searched" with scenarios {
+  bus = Bus {}
+  rev = bus.with_gap(bus.revved(rev_to(2200.0)), 18)
+  with_files(bus, bus.with_gap(faulty_drive(bus), 18), () => {
+    write_file("coast", log_text(each(rev, unmarked(rev, 0))))
+    report = run_command(usual.replace("60", "60-2")).stdout
+    expect report.starts_with("Coast: valid cycles 57-90, from 2164 to 827 rpm\nCycles: 40 valid")
+    expect report.ends_with("\n\nCylinder 2 is steadily weak.\nCylinder 5 misses occasionally.\n")
+  })
+}
+
+test "a coast that's found in another file is still lined up with the run" with scenarios {
+  with_files(Bus {}, faulty_drive(Bus {}), () => {
+    expected = after_shares(run_command(usual).stdout)
+    write_file("coast", log_text(unmarked(Bus {}.revved(rev_to(2200.0)), 31)))
+    expect after_shares(run_command(usual).stdout) == expected
+  })
+}
+
+test "with --coast, the running recording isn't searched" with scenarios {
+  with_files(Bus {}, Bus {}.revved(rev_to(2200.0)), () => {
+    expect run_command(usual).stdout.starts_with("Cycles: 105 valid")
+
+    write_file("coast", log_text(faulty_drive(Bus {})))
+    expect run_command(usual) == refused(1, "coast: {advice}")
   })
 }
