@@ -1,4 +1,4 @@
-"""Writes coast.log and run.log for a made-up bus's service day: python3 day.py [LAPS]
+"""Writes coast.log, run.log and rev.log for a made-up bus's service day: python3 day.py [LAPS]
 
 The bus is demo.py's, with a 60-2 wheel. It drives a lap of about 20 minutes, from stop to stop, and
 54 laps make 18 hours. The sensor loses a few teeth in each lap.
@@ -17,6 +17,7 @@ EDGES = [rng.uniform(-0.006, 0.006) for _ in range(TEETH)]
 WIDTHS = [1 + EDGES[tooth] - EDGES[tooth - 1] for tooth in range(TEETH)]
 SINES = [max(math.sin(math.pi * (tooth + 0.5) / 15), 0) for tooth in range(FIRING_TEETH)]
 PULSE = [sine / sum(SINES) for sine in SINES]
+COASTING = (0, lambda energy: 10_000 + 6 * math.sqrt(energy))
 
 
 def record(rpm, cycles):
@@ -73,11 +74,16 @@ def lose_teeth(lines):
 
 
 with open("coast.log", "w") as log:
-    log.writelines(record(2200, [(0, lambda energy: 10_000 + 6 * math.sqrt(energy))] * 36))
+    log.writelines(record(2200, [COASTING] * 36))
     log.write("M\n")
 
 lines = record(700, lap())
 with open("run.log", "w") as log:
     for _ in range(int(sys.argv[1]) if sys.argv[1:] else 54):
         log.write("".join(lose_teeth(lines)))
+    log.write("M\n")
+
+idle = list(ramp(700, 700, 30, 14_000))
+with open("rev.log", "w") as log:
+    log.writelines(record(700, idle + list(ramp(700, 2200, 30, 70_000)) + [COASTING] * 32 + idle))
     log.write("M\n")

@@ -36,3 +36,20 @@ Cylinder 4 misses occasionally.
 END
 study run.log | diff expected -
 cat run.log | study /dev/stdin | diff expected -
+
+search() { "$PROGRAM" "$1" --teeth 60-2 --order 1-5-3-6-2-4; }
+
+# None of the day's stops or changes of gear passes for a coast.
+status=0
+search run.log > report 2> message || status=$?
+test "$status" = 1
+test ! -s report
+grep -q 'run.log: no coast was found' message
+
+# A rev at the end of the day is found, and gives the same report as its cycles do alone.
+cat rev.log >> run.log
+awk '/M/ && ++cycle == 94 { print; exit } cycle >= 61' rev.log > coast.log
+echo 'Coast: valid cycles 542441-542473, from 2134 to 905 rpm' > expected
+study run.log >> expected
+search run.log | diff expected -
+cat run.log | search /dev/stdin | diff expected -

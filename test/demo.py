@@ -1,4 +1,4 @@
-"""Writes coast.log and run.log for a made-up bus: python3 demo.py [CYCLES]
+"""Writes rev.log, coast.log and run.log for a made-up bus: python3 demo.py [CYCLES]
 
 It has 60 teeth and fires 1-5-3-6-2-4. Cylinder 3 pushes at 75%, and cylinder 4 misses every fifth
 cycle above 1,400 rpm. Its pushes are half sines, unlike those of the program or of its other tests.
@@ -47,5 +47,16 @@ def hilly_load(cycle, energy):
     return PUSH + 0.05 * (energy - wanted_rpm**2)
 
 
-write("coast.log", 36, 2200, lambda *_: 0, lambda _, energy: 10_000 + 6 * math.sqrt(energy))
+def friction(_, energy):
+    return 10_000 + 6 * math.sqrt(energy)
+
+
+def governed_push(cycle, cylinder, rpm):
+    wanted = (2200 if 40 <= cycle < 90 else 700) ** 2
+    fuel = (friction(cycle, wanted) + 0.05 * (wanted - rpm**2)) / PUSH
+    return min(max(fuel, 0), 1) * faulty_push(cycle, cylinder, rpm)
+
+
+write("rev.log", 170, 700, governed_push, friction)
+write("coast.log", 36, 2200, lambda *_: 0, friction)
 write("run.log", int(sys.argv[1]) if sys.argv[1:] else 250, 850, faulty_push, hilly_load)

@@ -1,5 +1,6 @@
 #!/bin/sh
-# Runs the built program, $PROGRAM, on about an hour of driving, with and without the marker.
+# Runs the built program, $PROGRAM, on about an hour of driving, with and without the marker, and on
+# the rev that README.md shows.
 set -eu
 
 study() { "$PROGRAM" "$1" --coast coast.log --teeth 60 --order 1-5-3-6-2-4; }
@@ -29,3 +30,11 @@ status=0
 test "$status" = 1
 test ! -s report
 grep -q 'Check --order' message
+
+"$PROGRAM" rev.log --teeth 60 --order 1-5-3-6-2-4 > report
+cat > expected <<'END'
+Coast: valid cycles 91-125, from 2177 to 876 rpm
+Cylinder 3 is steadily weak.
+Cylinder 4 misses occasionally.
+END
+grep -E '^Coast|\.$' report | diff expected -
