@@ -737,3 +737,21 @@ test "the rest of the report is what the coast's cycles give, once they're cut o
   expect report.text(findings).cut('\n').1
     == report.text(analyze(log, calibrate(alone, bus.layout()), bus.setup()))
 }
+
+test "the right order isn't refused for a single recording either" (seed: u32, has_marker: Bool) {
+  var rng = random.stream(seed, 11)
+  (usual, _) = any_trip(seed)
+  count = cylinder_counts[rng.below(cylinder_counts.size)]
+  model = Bus {
+    ..usual,
+    teeth: max(3 * count, 12) + [0, rng.below(90)][rng.below(2)],
+    off_center: 0.003 * rng.float(),
+    jitter_micros: 3.0 * rng.float().powi(4),
+    intake_bar: [0.0, 0.2, 1.0, 1.0][rng.below(4)],
+  }
+
+  bus = with_cylinders(model, count, edit rng)
+  run = any_revs(bus, rng.below(count + 1), :misses_steadily, edit rng)
+  log = bus.log(if has_marker { run } else { unmarked(run, rng.below(50)) })
+  expect analyze(log, none, bus.setup()) succeeds
+}
