@@ -690,31 +690,34 @@ fn any_revs(bus: Bus, faulty: Int, fault: Verdict, edit rng: random.Rng) -> Reco
   })
 }
 
+fn check_revs(seed: u32, fault: Verdict, has_marker: Bool) {
+  var rng = random.stream(seed, 9)
+  (bus, _) = any_trip(seed)
+  faulty = 1 + rng.below(bus.order.size)
+  run = any_revs(bus, faulty, fault, edit rng)
+  log = bus.log(if has_marker { run } else { unmarked(run, rng.below(200)) })
+  findings = analyze(log, none, bus.setup())
+  expect findings.faults().size == Int(fault != :healthy)
+  for verdict in findings.faults() {
+    // A little fuel in the coast's last cycle can make a firing at 68% read under 60%.
+    expect verdict == fault or (fault is :sometimes_weak and verdict is :misses_occasionally)
+    if has_marker { expect findings.of(faulty).verdict == verdict }
+  }
+}
+
 test "a rev is enough to find the faulty cylinder, and blames no other" (
   seed: u32,
   fault: Verdict,
   has_marker: Bool,
 ) {
-  var rng = random.stream(seed, 9)
-  (bus, _) = any_trip(seed)
-  faulty = 1 + rng.below(bus.order.size)
-  run = any_revs(bus, faulty, fault, edit rng)
-  if has_marker {
-    findings = analyze(bus.log(run), none, bus.setup())
-    for cylinder in bus.order {
-      expect findings.of(cylinder).verdict == if cylinder == faulty { fault } else { :healthy }
-    }
-  } else {
-    findings = analyze(bus.log(unmarked(run, rng.below(200))), none, bus.setup())
-    expect findings.faults() == [fault].filter(verdict => verdict != :healthy)
-  }
+  check_revs(seed, fault, has_marker)
 }
 
-test "the rest of the report is what the coast's cycles give, once they're cut out" (
-  seed: u32,
-  fault: Verdict,
-  has_gap: Bool,
-) {
+test "even if the fuel is easing back in as the coast ends" {
+  check_revs(1_000_000_000, each(Verdict.all), has_marker: true)
+}
+
+fn check_cut_out(seed: u32, fault: Verdict, has_gap: Bool) {
   var rng = random.stream(seed, 10)
   (bus, _) = any_trip(seed)
   wheel = Wheel { teeth: u32(bus.teeth), missing: if has_gap { 2 } else { 0 } }
@@ -728,14 +731,29 @@ test "the rest of the report is what the coast's cycles give, once they're cut o
   log = log_of(run, wheel)
   findings = analyze(log, none, bus.setup(), rng.between(1, 30_000))
   some(coast) = findings.coast else panic("it was searched for")
-  valid = List
-    .filled_by(run.markers.size - 1, i => (run.markers[i], run.markers[i + 1]))
-    .filter(((start, end)) => end - start == 2 * wheel.logged_teeth())
-  alone = log_of(cut_out(run, valid[coast.cycles.first].0, valid[coast.cycles.end - 1].1), wheel)
+
+  // Which marker begins each valid cycle. A lost tooth moves them by far less than a turn.
+  valid =
+    findings.cycles.spans(2 * bus.teeth).map(span => (span.start + bus.teeth) / (2 * bus.teeth))
+  (first, last) = (valid[coast.cycles.first], valid[coast.cycles.end - 1])
+  alone = log_of(cut_out(run, run.markers[first], run.markers[last + 1]), wheel)
   expect alone.cycles().valid == coast.cycles.end - coast.cycles.first
     and alone.cycles().stretches.size == 1
   expect report.text(findings).cut('\n').1
     == report.text(analyze(log, calibrate(alone, bus.layout()), bus.setup()))
+}
+
+test "the rest of the report is what the coast's cycles give, once they're cut out" (
+  seed: u32,
+  fault: Verdict,
+  has_gap: Bool,
+) {
+  check_cut_out(seed, fault, has_gap)
+}
+
+test "even if a tooth that's lost at a marker costs two cycles" {
+  check_cut_out(65024, :steadily_weak, has_gap: true)
+  check_cut_out(2937224939, :misses_steadily, has_gap: true)
 }
 
 test "the right order isn't refused for a single recording either" (seed: u32, has_marker: Bool) {

@@ -87,9 +87,8 @@ data Model { trip: List<Cycle>, valid: List<(Int, F64)> }
 fn Model.new(trip: [Cycle]) -> Model {
   var valid = List<(Int, F64)>()
   for at, cycle in trip {
-    if cycle.flaw != :lost {
-      valid.push((at, recorded([cycle]).times.sum(time => F64(time))))
-    }
+    alone = recorded([cycle])
+    if twin.log(alone).cycles().valid == 1 { valid.push((at, alone.times.sum(time => F64(time)))) }
   }
 
   Model { trip, valid }
@@ -172,6 +171,11 @@ fn any_trip(seed: u32) -> List<Cycle> {
 test "the search agrees with a plain reading of the rules" (seed: u32, batch_cycles: u8) {
   trip = any_trip(seed)
   expect search(trip, Int(batch_cycles) + 1) == Model(trip).best()
+}
+
+test "even if a stuck tooth gets some cycles discarded for an impossible time" {
+  trip = any_trip(4032140296)
+  expect search(trip) == Model(trip).best()
 }
 
 test "a cycle's whole time isn't rounded" (ticks: List<u16>) {
