@@ -773,3 +773,15 @@ test "the right order isn't refused for a single recording either" (seed: u32, h
   log = bus.log(if has_marker { run } else { unmarked(run, rng.below(50)) })
   expect analyze(log, none, bus.setup()) succeeds
 }
+
+test "or if the coast begins with a gap that's only recognized by the time before it" {
+  (bus, wheel) = (Bus {}, Wheel { teeth: 60, missing: 2 })
+  even = bus.with_gap(bus.in_neutral(rev_to(2200.0), (_, _) => 1.0), 0)
+  run = rewrite(even, (at, time) => [if at % 58 == 1 { 0.75 * time } else { time }])
+  (log, alone) = (log_of(run, wheel), log_of(cut_out(run, 56 * 116, 90 * 116), wheel))
+  expect alone.cycles().wrong_count == 1
+
+  searched = calibrate(log, bus.layout())
+  expect searched.place?.cycles == Batch { first: 55, end: 89 }  // The run lost its first too.
+  expect searched.calibration == calibrate(alone, bus.layout()).calibration
+}

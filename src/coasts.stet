@@ -63,15 +63,17 @@ fn candidates(course: Course, micros: [F64]) -> List<Batch> {
 
 // What these cycles would give as a coasting recording of their own, unless it would be refused.
 fn fit_alone(course: Course, cycles: Batch, layout: Layout) -> Calibration? {
-  var times = List<F32>(), window = Window()
-  for segment in course.segments(cycles) {
-    times.extend(window.show(course.log, segment.times.start, segment.times.end))
+  (start, valid) = (course.segments(cycles)[0].times.start, cycles.end - cycles.first)
+  size = valid * course.teeth
+
+  // With no time before it, a gap at the very start may be missed. So the lines are really cut out.
+  if course.log.has_marker() {
+    alone = course.log.cut_out(Span { start, end: start + size })
+    return Calibration(alone.times(), alone.cycles(), layout) catch _ { return none }
   }
 
-  alone = Cycles {
-    valid: cycles.end - cycles.first,
-    stretches: [Span { start: 0, end: times.size }],
-  }
-
-  Calibration(times, alone, layout) catch _ { return none }
+  // The teeth aren't counted again, so that each keeps its place in the cycle.
+  var window = Window()
+  counted = Cycles { valid, stretches: [Span { start: 0, end: size }] }
+  Calibration(window.show(course.log, start, start + size), counted, layout) catch _ { return none }
 }

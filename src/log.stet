@@ -2,7 +2,7 @@
 // gaps filled.
 part lemmas/log
 
-import ./cycles { Cutter, Cycles, cut_unmarked, find_jumps }
+import ./cycles { Cutter, Cycles, Span, cut_unmarked, find_jumps }
 import ./engine { Wheel }
 import ./gaps { Gaps }
 import ./packing { Packed, Scratch }
@@ -29,10 +29,10 @@ pub type NewBlock {
   claim is_in_order(@markers) and every marker in @markers { marker <= @block.size }
   claim is_in_order(@jumps) and every jump in @jumps { jump < @block.size }
 
-pub type Log { size: Size = 0, blocks: List<Block> = [], pub readonly cutter: Cutter }
+pub type Log { wheel: Wheel, size: Size = 0, blocks: List<Block> = [], pub readonly cutter: Cutter }
   claim @cutter.is_before(@size)
 
-pub fn Log.new(wheel: Wheel) -> Log { Log { cutter: Cutter(2 * Int(wheel.teeth)) } }
+pub fn Log.new(wheel: Wheel) -> Log { Log { wheel, cutter: Cutter(2 * Int(wheel.teeth)) } }
 
 pub fn Log.add(edit self, take blocks: List<NewBlock>) {
   // Each marker and each jump reaches the cutter once, at its place in the whole recording.
@@ -68,6 +68,28 @@ pub fn Log.times(self) -> List<F32> {
   _ = window.show(self, 0, @size)
   window.times.truncate(@size)
   window.times
+}
+
+// The log that some valid cycles' lines would make as a file of their own, with their markers.
+pub fn Log.cut_out(self, span: Span) -> Log {
+  var packer = Packer(@wheel), alone = Log(@wheel), scratch = Scratch()
+  first = @blocks.partition_point(block => block.start + block.size <= span.start)
+  for block in @blocks[first..@blocks.partition_point(block => block.start < span.end)] {
+    var places: List<Size> = List.filled_by(block.logged.size, i => i)
+    block.gaps.move(edit places)
+    block.logged.unpack(edit scratch, codes => {
+      for i, code in codes {
+        at = block.start + places[i]
+        if not (span.start <= at < span.end) { continue }
+        if (at - span.start) % @cutter.cycle_teeth == 0 { packer.recent.add_marker() }
+        packer.recent.add_time(block.logged.unit.time(code))
+      }
+    })
+  }
+
+  packer.recent.add_marker()
+  alone.add(packer.finish())
+  alone
 }
 
 // Unpacks a log as it slides along it.

@@ -1,5 +1,5 @@
 import random
-import ./simulator { any_logged, log_of }
+import ./simulator { Bus, any_logged, cut_out, log_of }
 
 // Packs the recording in blocks of about this size.
 fn in_blocks(logged: Recording, wheel: Wheel, size: Size) -> Log {
@@ -32,4 +32,13 @@ test "a window shows any part, in any order" (seed: u32) {
     shown = copy window.show(log, start, start + size)
     expect shown == List.filled_by(size, i => times.get(start + i) else 0.0)
   }
+}
+
+test "cutting out some cycles is like cutting out their lines" (size: u8, first: u8, count: u8) {
+  (bus, wheel) = (Bus { teeth: 18 }, Wheel { teeth: 18, missing: 2 })
+  logged = bus.with_gap(bus.coast(12), each(0, 7, 15))
+  (start, end) = (Int(first) % 6, Int(first) % 6 + Int(count) % 8)
+  piece = in_blocks(logged, wheel, size).cut_out(Span { start: 36 * start, end: 36 * end })
+  expected = log_of(cut_out(logged, 32 * start, 32 * end), wheel)
+  expect piece.times() == expected.times() and piece.cycles() == expected.cycles()
 }
