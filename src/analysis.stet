@@ -36,6 +36,12 @@ pub type Coast { calibration: Calibration, has_marker: Bool, place: Place? = non
 
 // A recording that only slows is used whole, and any other is searched.
 pub fn calibrate(coast: Log, layout: Layout) -> Coast {
+  require coast.cutter.cycle_teeth == layout.cycle_teeth
+
+  claim if succeeds and result.place is some(place) {
+    any coasts.find_best returned best { identical(best, (place, result.calibration)) }
+  }
+
   (found, has_marker) = (find_cycles(coast), coast.has_marker())
   calibration = Calibration(coast.times(), found, layout) catch StopsSlowing(_) {
     course = Course(coast, found, layout.cycle_teeth)
@@ -85,6 +91,16 @@ pub fn analyze(
   claim if run.has_marker() { (fails NoValidCycle) == (run.cutter.cycles.valid == 0) }
   claim if run.has_marker() and run.cutter.cycles.valid > 0 {
     succeeds == (census.check_order returned _)
+  }
+
+  // The run is searched only if no coast is given. The findings tell of the coast that was used.
+  claim if given is not none { coasts.find_best never called }
+  claim if succeeds and given is some(coast) { identical(result.coast, coast.place) }
+  claim if succeeds and given is none {
+    any coasts.find_best returned best {
+      identical(result.coast, some(best.0))
+        and any judge_batches(calibration: used) returned _ { identical(used, best.1) }
+    }
   }
 
   claim if fails NoCoast(_) { given is none }

@@ -5,7 +5,7 @@ import ./calibration { Calibration, may_suffice }
 import ./cycles { Cycles, Span }
 import ./engine { Layout }
 import ./log { Window }
-import ./slowdowns { cycle_rpm, is_in_rev, is_quick, speed_ratio }
+import ./slowdowns { cycle_rpm, has_idle_around, is_in_rev, is_quick, is_slowdown, speed_ratio }
 import ./strips { Batch, Course }
 
 // Where a coast is among the valid cycles, and the speeds of its first and last.
@@ -14,15 +14,59 @@ pub data Place { cycles: Batch, from_rpm: F64, to_rpm: F64 }
 pub data NoCoast {}
 
 pub fn find_best(course: Course, batches: [Batch], layout: Layout) -> (Place, Calibration) {
-  micros = cycle_micros(course, batches)
-  ranked = candidates(course, micros).sorted_by(run => (-speed_ratio(micros, run), run.first))
-  for cycles in ranked {
+  choose(course, course.unbroken_runs(), cycle_micros(course, batches), layout)
+}
+
+fn choose(
+  course: Course,
+  stretches: [Batch],
+  micros: [F64],
+  layout: Layout,
+) -> (Place, Calibration) {
+  // The coast follows the rules, and the speeds and the calibration are those of its own cycles.
+  claim if succeeds {
+    (place, fitted) = result
+    is_candidate(micros, stretches, place.cycles)
+      and identical(place.from_rpm, 120.0e6 / micros[place.cycles.first])
+      and identical(place.to_rpm, 120.0e6 / micros[place.cycles.end - 1])
+      and identical(fit_alone(course, place.cycles, layout), some(fitted))
+  }
+
+  // It has no discarded cycle in it.
+  claim if succeeds {
+    any stretch in stretches {
+      stretch.first <= result.0.cycles.first and result.0.cycles.end <= stretch.end
+    }
+  }
+
+  // No coast is overlooked, and none is better.
+  claim every other: Batch {
+    if is_candidate(micros, stretches, other) and fit_alone(course, other, layout) is not none {
+      succeeds and not is_better(micros, other, result.0.cycles)
+    }
+  }
+
+  ranked = best_first(candidates(stretches, micros), micros)
+  for i, cycles in ranked {
+    invariant every refused in ranked[..i] { fit_alone(course, refused, layout) is none }
+
     fitted = fit_alone(course, cycles, layout) else continue
     (from_rpm, to_rpm) = (cycle_rpm(micros[cycles.first]), cycle_rpm(micros[cycles.end - 1]))
     return (Place { cycles, from_rpm, to_rpm }, fitted)
   }
 
   fail NoCoast {}
+}
+
+fn best_first(runs: [Batch], micros: [F64]) -> List<Batch> {
+  proved require every run in runs { ratio_of(micros, run) >= 1.5 }
+
+  claim is_permutation(result, runs)
+  claim every j in 0..result.size {
+    every i in 0..j { not is_better(micros, result[j], result[i]) }
+  }
+
+  runs.sorted_by(run => (-speed_ratio(micros, run), run.first))
 }
 
 // The time that each valid cycle took.
@@ -53,8 +97,13 @@ simd fn whole_time(times: [F32]) -> F64 {
 
 // The slowdowns that may be coasts, as far as the speeds can say. A day has too many others to
 // unpack them all.
-fn candidates(course: Course, micros: [F64]) -> List<Batch> {
-  course.unbroken_runs().flat_map(stretch => slowdowns.find(micros, stretch)).filter(run => {
+fn candidates(stretches: [Batch], micros: [F64]) -> List<Batch> {
+  claim every run in result { is_candidate(micros, stretches, run) }
+  claim every run: Batch {
+    if is_candidate(micros, stretches, run) { result.has(run) }
+  }
+
+  stretches.flat_map(stretch => slowdowns.find(micros, stretch)).filter(run => {
     may_suffice(run.end - run.first, speed_ratio(micros, run))
       and is_quick(micros, run)
       and is_in_rev(micros, run)
@@ -76,4 +125,21 @@ fn fit_alone(course: Course, cycles: Batch, layout: Layout) -> Calibration? {
   var window = Window()
   counted = Cycles { valid, stretches: [Span { start: 0, end: size }] }
   Calibration(window.show(course.log, start, start + size), counted, layout) catch _ { return none }
+}
+
+spec fn is_candidate(micros: [F64], stretches: [Batch], run: Batch) -> Bool {
+  (any stretch in stretches { is_slowdown(micros, stretch, run) })
+    and run.end - run.first >= 10
+    and ratio_of(micros, run) >= 1.5
+    and is_quick(micros, run)
+    and has_idle_around(micros, run)
+}
+
+spec fn ratio_of(micros: [F64], run: Batch) -> F64 {
+  if run.first < run.end <= micros.size { micros[run.end - 1] / micros[run.first] } else { 0.0 }
+}
+
+spec fn is_better(micros: [F64], run: Batch, other: Batch) -> Bool {
+  (ratio, others) = (ratio_of(micros, run), ratio_of(micros, other))
+  ratio > others or (ratio == others and run.first < other.first)
 }

@@ -46,6 +46,11 @@ pub data Batch { first: Size, end: Size }
 
 // The cycles of each stretch.
 pub fn Course.unbroken_runs(self) -> List<Batch> {
+  claim result.size == @stretches.size and every i, run in result {
+    run.first == starts_in(@stretches[..i], @teeth).size
+      and run.end == starts_in(@stretches[..i + 1], @teeth).size
+  }
+
   List.filled_by(@stretches.size, i => Batch {
     first: @cycles_before[i],
     end: @cycles_before[i + 1],
