@@ -1,7 +1,11 @@
 # Notes
 
 ## Open questions
-None.
+- Should the fit leave out a found coast's last cycle? The idle fuel can come back within it, and still
+  change the loss by under a tenth. With a simulated governor that brings the fuel back all at once,
+  7 of 1,200 healthy buses had a cylinder blamed, with strengths down to 78%. None of the seven did
+  without that cycle, and nor did any of 20,000 whose fuel eased back in. For now it stays in, since
+  rule 11 fixes the report, and a slowdown with fuel is a stated limit.
 
 ## Rules that must always hold
 1. Every firing in a valid cycle is assigned to exactly one cylinder.

@@ -5,33 +5,46 @@ from the times between the teeth of its sensor wheel.
 
 ## Try it
 
-test/demo.py writes two recordings of a made-up bus.
+One recording is enough. Start the logger with the engine idling in neutral, and wait ten seconds.
+Rev to about three times the idle speed, and let go of the pedal within a few seconds. Keep logging
+until the engine idles again.
+
+test/demo.py writes such a recording of a made-up bus.
 
     stet build -o tmp/weakcyl
     python3 test/demo.py
-    tmp/weakcyl run.log --coast coast.log --teeth 60 --order 1-5-3-6-2-4
+    tmp/weakcyl rev.log --teeth 60 --order 1-5-3-6-2-4
 
 ```
-Cycles: 250 valid, 0 discarded for a wrong tooth count
-Firings: 1500
+Coast: valid cycles 91-125, from 2177 to 876 rpm
+Cycles: 170 valid, 0 discarded for a wrong tooth count
+Firings: 1020
   12 not judged at an end of the recording, or beside a discarded cycle
+  220 not judged while the engine wasn't pushing
+  8 not judged while the load was changing quickly
 
 Cylinder  Share  Strength  Judged  Missed  Verdict
-1         17.4%      100%     248       0  ok
-2         17.3%      100%     248       0  ok
-3         14.2%       82%     248       0  is steadily weak
-4         16.4%       95%     248      18  misses occasionally
-5         17.2%       99%     248       0  ok
-6         17.6%      101%     248       0  ok
+1         17.3%      100%     130       0  ok
+2         17.3%      100%     130       0  ok
+3         14.2%       82%     130       0  is steadily weak
+4         16.5%       96%     130       8  misses occasionally
+5         17.2%      100%     130       0  ok
+6         17.5%      101%     130       0  ok
 
 Cylinder  Speed (rpm)  Judged  Missed
-4           1400-1499      27       5
-4           1500-1599      32       7
-4           1600-1699      32       6
+4           1500-1599       2       1
+4           1800-1899       3       1
+4           2000-2099       3       1
+4           2100-2199      26       5
 
 Cylinder 3 is steadily weak.
 Cylinder 4 misses occasionally.
 ```
+
+The first line gives the *coast*, where the engine slowed with its fuel cut. That's used to correct
+the wheel's uneven teeth. If a recording has no rev, give another that has, or a coast alone.
+
+    tmp/weakcyl run.log --coast rev.log --teeth 60 --order 1-5-3-6-2-4
 
 *Share* is the cylinder's part of the engine's whole push, and *strength* compares it with a typical
 cylinder. A firing is *missed* if it has under 60% of the usual push, or else *low* if it has under
@@ -40,8 +53,8 @@ a thousand, are low. A last table then gives their speeds. If any strength is 12
 report says that the pushes are uneven, since it can't tell whether the strongest get too much fuel
 or the others are weak.
 
-The exit code is 0 for any report, 1 for a recording that can't be used or an order that doesn't fit
-it, 2 for a wrong option or an unreadable file, and 3 if the report couldn't be written.
+The exit code is 0 for any report, 1 if a recording can't be used, no coast is found or the order
+doesn't fit, 2 for a wrong option or an unreadable file, and 3 if the report couldn't be written.
 
 ## What to supply
 
@@ -53,8 +66,10 @@ A line with just `M` is the once-per-cycle marker, and `#` begins a comment.
     1009.8
 
 - **The running engine,** for at least 22 cycles. Idle or a light load gives the truest strengths.
-- **`--coast`:** the same engine slowing down with the fuel cut, as after revving it in neutral. Trim
-  it so that it only slows. It needs ten smooth cycles, and to lose over a third of its speed in them.
+  Without `--coast`, it needs a rev somewhere in it. It may be a pipe.
+- **`--coast`,** optionally: another recording of the same engine, to take the coast from. If it only
+  slows, it's used whole, and there's no Coast line. It then needs ten smooth cycles, and to lose over
+  a third of its speed in them. Otherwise it's searched, and the Coast line counts its cycles.
 - **`--teeth`:** such as `60`, or `60-2` for a wheel with a gap of two teeth.
 - **`--order`:** the firing order. It's refused if the recordings clearly show another number of
   cylinders. **Where they can't, a wrong number still gets healthy ones blamed.** That's so for an
@@ -66,30 +81,47 @@ A line with just `M` is the once-per-cycle marker, and `#` begins a comment.
   and the recording can't show that.
 
 If the running recording has no marker, the report lists positions A, B, C… and names no cylinder.
-Unless both recordings have it, they're lined up by the wheel's uneven teeth, and a nearly perfect
-wheel gets no verdict. If it also has a gap and as few as 12 or 24 teeth, it's now and then lined up
-wrongly, which can get a healthy cylinder blamed.
+A single recording needs no lining up. Two are lined up by the wheel's uneven teeth, unless both have
+the marker, and a nearly perfect wheel then gets no verdict. If it also has a gap and as few as 12 or
+24 teeth, it's now and then lined up wrongly, which can get a healthy cylinder blamed.
 
 The engine has to fire at even intervals. If the marker moves by a turn during a log, or the logger
 drops a turn's lines from a log with no marker, one faulty cylinder is reported as two. With no
-marker, only the best section is studied if the count of teeth is lost, so a fault that shows only in
-the rest is missed. On a 60-2 wheel, one lost tooth beside the gap loses the count.
+marker, only the best section is studied if the count of teeth is lost, so a fault or a rev that's only
+in the rest is missed. On a 60-2 wheel, one lost tooth beside the gap loses the count.
+
+## What counts as a coast
+
+A *slowdown* is a run of valid cycles, as long as it can be, in which each is slower than the last, and
+each fall in the square of the speed is within a tenth of the one before. It's a coast if:
+- one of the 100 valid cycles before it, and one of the 20 after it, have under half its first speed,
+- it loses at least 200 rpm a second, and
+- it would be accepted alone as a `--coast` file.
+
+The one with the greatest ratio of first speed to last is used, and the earliest on a tie.
+
+**A slowdown in gear or with fuel is taken for a coast if it meets these rules,** and a weak or dead
+cylinder may then be called ok. The idle fuel may also come back within a true coast's last cycle.
+That usually moves a strength by a few points, but if it comes back all at once, a healthy cylinder is
+now and then called weak. To check a close verdict, cut out the Coast line's cycles but for the last,
+and give them to `--coast`.
 
 ## How it works
 
 `reading` parses a file on all cores, and `log` keeps its times in about five bits each. As they come,
 `gaps` fills the wheel's gap and `cycles` discards bad cycles.
 
-src/analysis.stet runs the other stages. `calibration` corrects each tooth from the coast. `strips`
-cuts the valid cycles up for the sliding SIMD filters in `rows`. A first pass, `survey`, removes the
-trend and finds where the firings are, and `census` checks how many cylinders there are. In the
-second, `pushes` measures each push, `firings` compares it with its neighbors, and `cylinders` adds
-them up, while `tally` keeps track of which cycles are done. `naming` says which is which. The
-proofs' lemmas are in src/lemmas/.
+src/analysis.stet runs the other stages. `coasts` chooses a coast from among the `slowdowns`, and
+`calibration` corrects each tooth from it. `strips` cuts the valid cycles up for the sliding SIMD
+filters in `rows`. A first pass, `survey`, removes the trend and finds where the firings are, and
+`census` checks how many cylinders there are. In the second, `pushes` measures each push, `firings`
+compares it with its neighbors, and `cylinders` adds them up, while `tally` keeps track of which
+cycles are done. `naming` says which is which. The proofs' lemmas are in src/lemmas/.
 
 An 18-hour day (63 million times in 404 MB, from test/day.py) takes about 0.08 s and 107 MB on four
 cores with AVX-512, and twice as long with AVX2. From a pipe it takes 0.2 s. With no marker it takes
-0.2 s and 315 MB. The report is the same on any number of cores.
+0.2 s and 315 MB. Those are with `--coast`, and searching the day for a coast adds about a fifth. The
+report is the same on any number of cores.
 
 ## How sure it is
 
@@ -143,6 +175,16 @@ The proofs are about runs that reach a report. They don't show that the program 
 - *Proved:* the conclusion is "No weak cylinder was found." just if every row is ok and every strength
   is under 119.5%. From there up, it has the line about uneven pushes once, after the faults.
 - *Only tested:* that the table rounds a strength to 120% from that same point.
+
+**The coast that's found is the best one.**
+- *Proved, given each cycle's whole time:* it's a whole slowdown, lies in one unbroken run of valid
+  cycles, and is part of a rev. It passes the tests for being quick and for being accepted alone. No
+  other such slowdown with ten cycles and a ratio of 1.5 has a greater ratio, or the same one earlier,
+  and the search fails only if there's none. The cycles and speeds in the findings are those of the
+  coast that was fitted.
+- *Only tested:* adding up the cycles' times, those two tests, that no shorter or narrower slowdown
+  would be accepted, and printing the Coast line. So is the rule that, with the marker, the rest of the
+  report is just what those cycles would give as a `--coast` file.
 
 **Checked on every run:** the log and the options have the same tooth count, each batch lies within
 the valid cycles, and a file's later parts are only joined to its first.
