@@ -1,11 +1,10 @@
 # Notes
 
 ## Open questions
-- Should the fit leave out a found coast's last cycle? The idle fuel can come back within it, and still
-  change the loss by under a tenth. With a simulated governor that brings the fuel back all at once,
-  7 of 1,200 healthy buses had a cylinder blamed, with strengths down to 78%. None of the seven did
-  without that cycle, and nor did any of 20,000 whose fuel eased back in. For now it stays in, since
-  rule 11 fixes the report, and a slowdown with fuel is a stated limit.
+- What should `--cylinder` do if no cylinder can be named, because there's no marker or the firings are
+  too far from where it puts them? The ticket doesn't say, and picking a row would be a guess, which
+  rules 3 and 4 forbid. For now it gives the full report, which ends by saying why none is named, with
+  exit code 0. It could be refused instead.
 
 ## Rules that must always hold
 1. Every firing in a valid cycle is assigned to exactly one cylinder.
@@ -24,6 +23,8 @@
     one that the Coast line gives.
 11. With the marker, the rest of that report is exactly what cutting out those cycles and giving them
     to `--coast` would get.
+12. With `--cylinder`, that cylinder's figures and verdict are exactly those in the full report.
+13. Asking for one cylinder never hides that another is faulty, or that the pushes are uneven.
 
 ## Other rules
 - A firing belongs to the cycle that holds most of it. Teeth before the first marker and after the
@@ -69,6 +70,7 @@
   would be accepted alone as a `--coast` file, but for the check of the order.
 - The coast with the greatest ratio of first speed to last is used, and the earliest on a tie. If it
   gets the order refused, no other is tried. If there's none, the exit code is 1, with no report.
+- The fit uses exactly the cycles that the Coast line gives, even if the fuel comes back in the last.
 - A coast in the running recording is counted with the rest of it, and needs no lining up.
 - Unless both recordings have the marker, a `--coast` file is lined up by the wheel's uneven teeth. If
   no match is clear, firings are judged only where the coast's whole correction is too small to matter.
@@ -85,3 +87,8 @@
 - No cylinder is named if the firings are over a quarter of their spacing from where the marker puts
   them.
 - Misses and low firings are listed in bands of 100 rpm, by the mean speed over the cycle around each.
+- `--cylinder` keeps the Coast, Cycles and Firings lines, which count the whole engine, and just that
+  cylinder's rows. A table with none left goes, with its blank line. The conclusion is its verdict, then
+  "At least one other cylinder is faulty." if any other isn't ok, then any line about uneven pushes.
+- A report with no verdict, or with no names, is the same with `--cylinder` as without.
+- A `--cylinder` that isn't in the order gets exit code 2 and no report, before any recording is read.
