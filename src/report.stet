@@ -24,11 +24,13 @@ const uneven_line = "The pushes are uneven: "
 
 type Row { label: Text, health: Health }
 
-pub fn text(findings: Findings) -> Text {
+// If a cylinder of the order is `chosen`, the report is about just that one. But findings with no
+// names can't say which it is, and so get the full report.
+pub fn text(findings: Findings, chosen: Int? = none) -> Text {
   // The tables and the conclusion only get rows that are rightly labeled.
-  claim before share_table(heading, rows) { is_table_for(findings, heading, rows) }
-  claim before miss_table(heading, rows) { is_table_for(findings, heading, rows) }
-  claim before low_table(heading, rows) { is_table_for(findings, heading, rows) }
+  claim before share_table(heading, rows) { is_table_for(findings, chosen, heading, rows) }
+  claim before miss_table(heading, rows) { is_table_for(findings, chosen, heading, rows) }
+  claim before low_table(heading, rows) { is_table_for(findings, chosen, heading, rows) }
   claim before conclusion(rows, _) { are_rows_for(findings, rows) }
 
   // With no marker, the conclusion has no number in it, and the report ends by saying why.
@@ -43,14 +45,22 @@ pub fn text(findings: Findings) -> Text {
     else return "{counts}\nNo verdict: it takes {min_judged} judged firings of each cylinder, "
       + "with at least half of the cylinders pushing.\n"
 
-  rows = label_rows(healths, findings.naming)
+  (rows, ending) = if chosen is some(number) and findings.naming is :numbered(numbers) {
+    slot = numbers.find(number) else panic("each cylinder of the order has a position")
+    own: List<Row> = [Row { label: "{number}", health: healths[slot] }]
+    (own, conclusion_for_one(number, slot, healths))
+  } else {
+    all = label_rows(healths, findings.naming)
+    (all, conclusion(all, findings.naming) + caveat(findings.naming))
+  }
+
   heading = if findings.naming is :numbered(_) { "Cylinder" } else { "Position" }
   sections = [
     counts,
     share_table(heading, rows),
     miss_table(heading, rows),
     low_table(heading, rows),
-    conclusion(rows, findings.naming) + caveat(findings.naming),
+    ending,
   ]
   sections.filter(section => not section.is_empty()).join("\n")
 }
@@ -164,9 +174,28 @@ fn conclusion(rows: [Row], naming: Naming) -> Text {
     lines += "{subject} {describe(row.health.verdict)}.\n"
   }
 
-  if rows.any(row => 100.0 * F64(row.health.strength) >= uneven_percent) { lines += uneven_line }
+  if rows.any(row => is_too_strong(row.health)) { lines += uneven_line }
   if lines.is_empty() { "No weak cylinder was found.\n" } else { lines }
 }
+
+// `healths` are the whole engine's, and `slot` is where the cylinder with this number is among
+// them.
+fn conclusion_for_one(number: Int, slot: Size, healths: [Health]) -> Text {
+  verdict = healths[slot].verdict
+  var lines = "Cylinder {number} {if verdict is :healthy { "is ok" } else { describe(verdict) }}.\n"
+  if is_any_faulty(healths[..slot]) or is_any_faulty(healths[slot + 1..]) {
+    lines += "At least one other cylinder is faulty.\n"
+  }
+
+  if healths.any(health => is_too_strong(health)) { lines += uneven_line }
+  lines
+}
+
+fn is_any_faulty(healths: [Health]) -> Bool {
+  healths.any(health => health.verdict is not :healthy)
+}
+
+fn is_too_strong(health: Health) -> Bool { 100.0 * F64(health.strength) >= uneven_percent }
 
 fn caveat(naming: Naming) -> Text {
   match naming {
@@ -199,7 +228,22 @@ spec fn are_rows_for(findings: Findings, rows: [Row]) -> Bool {
   findings.healths is some(healths) and are_labeled(rows, healths, findings.naming)
 }
 
-spec fn is_table_for(findings: Findings, heading: Str, rows: [Row]) -> Bool {
+// Whether there's just one row, with this cylinder's number beside its own health.
+spec fn is_only_row_for(findings: Findings, number: Int, rows: [Row]) -> Bool {
+  findings.naming is :numbered(numbers)
+    and findings.healths is some(healths)
+    and rows.size == 1
+    and rows[0].label == signed_decimal(number)
+    and any slot, health in healths {
+      numbers.get(slot) == number and identical(rows[0].health, health)
+    }
+}
+
+spec fn is_table_for(findings: Findings, chosen: Int?, heading: Str, rows: [Row]) -> Bool {
+  if chosen is some(number) and findings.naming is :numbered(_) {
+    return is_only_row_for(findings, number, rows)
+  }
+
   are_rows_for(findings, rows) and (findings.naming is :numbered(_) or heading == "Position")
 }
 

@@ -79,6 +79,83 @@ test "an engine is passed as sound just if every row is ok and reads under 120%"
   expect report.count("The pushes are uneven") == Int(is_uneven)
 }
 
+test "one cylinder's conclusion begins with its verdict" {
+  (verdict, line) = each(
+    (Verdict.healthy, "Cylinder 1 is ok."),
+    (Verdict.sometimes_weak, "Cylinder 1 is sometimes weak."),
+    (Verdict.misses_occasionally, "Cylinder 1 misses occasionally."),
+    (Verdict.steadily_weak, "Cylinder 1 is steadily weak."),
+    (Verdict.misses_steadily, "Cylinder 1 misses steadily."),
+  )
+
+  findings = findings_of([:healthy, verdict, :healthy], :numbered([2, 1, 3]))
+  expect text(findings, 1).ends_with("\n\n{line}\n")
+}
+
+// An engine of up to 16 cylinders, in any order. About one is faulty, and one is strong.
+fn any_findings(seed: u32) -> Findings {
+  var rng = random.new(seed)
+  count = 2 + rng.below(15)
+  var numbers = List.filled_by(count, slot => slot + 1)
+  rng.shuffle(edit numbers)
+  verdicts = List.filled_by(count, _ => {
+    if rng.below(count) == 0 { Verdict.all[rng.below(Verdict.all.size)] } else { Verdict.healthy }
+  })
+
+  var findings = findings_of(verdicts, :numbered(numbers))
+  edit healths = findings.healths else panic("there's a verdict")
+  for edit health in healths {
+    near_limit = F32.from_bits(F32(1.195).bits() - 2 + u32(rng.below(5)))
+    health.strength = if rng.below(count) == 0 { near_limit } else { F32(rng.float()) }
+    health.share = F32(rng.float())
+    health.bands.push(Band { from_rpm: 1000, judged: 9, missed: rng.below(2), low: rng.below(2) })
+  }
+
+  findings
+}
+
+// Crosses out the other cylinders in a full report, as a mechanic would.
+fn crossed_out(full: Str, number: Int) -> Text {
+  sections = full.split_text("\n\n").list()
+  var kept = "{sections[0]}\n\n"
+  for grid in sections[1..sections.size - 1] {
+    own = grid.lines().filter(line => line.starts_with("{number} "))
+    if not own.is_empty() { kept += "{grid.lines()[0]}\n{own.join("\n")}\n\n" }
+  }
+
+  ending = sections[sections.size - 1].lines()
+  subject = "Cylinder {number} "
+  kept += "{ending.first_where(line => line.starts_with(subject)) else "{subject}is ok."}\n"
+  if ending.any(line => line.starts_with("Cylinder ") and not line.starts_with(subject)) {
+    kept += "At least one other cylinder is faulty.\n"
+  }
+
+  for line in ending {
+    if line.starts_with("The pushes are uneven") { kept += "{line}\n" }
+  }
+
+  kept
+}
+
+test "one cylinder's report is the full one with the others crossed out" (seed: u32) {
+  findings = any_findings(seed)
+  :numbered(numbers) = findings.naming else panic("it has names")
+  for number in numbers {
+    expect text(findings, number) == crossed_out(text(findings), number)
+  }
+}
+
+test "with no names or no verdict, choosing a cylinder changes nothing" (seed: u32) {
+  named = any_findings(seed)
+  findings = each(
+    Findings { ..named, naming: :no_marker },
+    Findings { ..named, naming: :marker_is_off(40.0) },
+    Findings { ..named, healths: none },
+  )
+
+  expect text(findings, each(1, 2)) == text(findings)
+}
+
 test letters {
   0  => "A"
   25 => "Z"
