@@ -53,6 +53,21 @@ a thousand, are low. A last table then gives their speeds. If any strength is 12
 report says that the pushes are uneven, since it can't tell whether the strongest get too much fuel
 or the others are weak.
 
+For a short report on one cylinder, such as after changing its injector, add `--cylinder 3`. The whole
+engine is still studied, and the lines of counts stay, but each table keeps only that cylinder's rows.
+
+```
+Cylinder  Share  Strength  Judged  Missed  Verdict
+3         14.2%       82%     130       0  is steadily weak
+
+Cylinder 3 is steadily weak.
+At least one other cylinder is faulty.
+```
+
+If the repair worked, it says "Cylinder 3 is ok." It still says if another cylinder is faulty, or the
+pushes are uneven. The number has to be in `--order`. A report with no verdict is unchanged, and **so
+is one that names no cylinder,** for want of a marker or the right `--marker-angle`.
+
 The exit code is 0 for any report, 1 if a recording can't be used, no coast is found or the order
 doesn't fit, 2 for a wrong option or an unreadable file, and 3 if the report couldn't be written.
 

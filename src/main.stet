@@ -18,17 +18,19 @@ import ./report
 // for each cycle marker. While it's being made, rev the engine from idle in neutral, and let go.
 data Options {
   run: cli.File,
-  coast: cli.File?,           // take the rev, or just its coast, from this recording instead
-  order: Text,                // the firing order, such as 1-5-3-6-2-4
-  teeth: Text,                // the teeth on the wheel, such as 60, or 60-2 if it has a gap of two
+  coast: cli.File?,  // take the rev, or just its coast, from this recording instead
+  order: Text,  // the firing order, such as 1-5-3-6-2-4
+  teeth: Text,  // the teeth on the wheel, such as 60, or 60-2 if it has a gap of two
   marker_angle: Angle = 0.0,  // from the marker to top dead center of the order's first cylinder
+  cylinder: Int?,  // report on just this cylinder of the order, if the marker can name it
 }
 
 Options is cli.Cli {
   run as "RECORDING",
   order as "--order ORDER",
   teeth as "--teeth TEETH",
-  marker_angle as "--marker-angle DEGREES"
+  marker_angle as "--marker-angle DEGREES",
+  cylinder as "--cylinder N"
 }
 
 type Angle = F64 where -720.0 <= it <= 720.0, "must be from -720 to 720"
@@ -39,6 +41,10 @@ fn read_setup(options: Options, wheel: Wheel) -> Setup {
   order = FiringOrder.parse(options.order) else fail Failure.bad_command(
     "--order must list two or more cylinders, each once, as in 1-3-4-2"
   )
+
+  if options.cylinder is some(number) and not order.cylinders.has(number) {
+    fail Failure.bad_command("--cylinder must be one of the numbers in --order")
+  }
 
   layout = Layout.for_wheel(wheel.teeth, order.cylinders.size) else fail Failure.bad_command(
     "--teeth must be at least {engine.min_teeth_per_firing / 2} for each cylinder"
@@ -95,7 +101,7 @@ fn read_coast(file: cli.File, wheel: Wheel, layout: Layout) -> Coast {
 fn study(options: Options) -> Text {
   // The report is of the running engine's recording, and has no names if that has no marker.
   claim if succeeds { last report.text returned words and words == result }
-  claim before report.text(findings) {
+  claim before report.text(findings, _) {
     (last analysis.analyze returned found and identical(found, findings))
       and last read_recording(file, _) returned run
       and identical(file, options.run)
@@ -115,7 +121,7 @@ fn study(options: Options) -> Text {
     }
   }
 
-  report.text(findings)
+  report.text(findings, options.cylinder)
 }
 
 fn complain(exit_code: u8, message: Str) -> u8 {

@@ -384,3 +384,119 @@ test "with --coast, the running recording isn't searched" with scenarios {
     expect run_command(usual) == refused(1, "coast: {advice}")
   })
 }
+
+test "the whole report on one cylinder" with scenarios {
+  expected = """
+    Coast: valid cycles 57-90, from 2158 to 818 rpm
+    Cycles: 105 valid, 0 discarded for a wrong tooth count
+    Firings: 630
+      12 not judged at an end of the recording, or beside a discarded cycle
+      216 not judged while the engine wasn't pushing
+      9 not judged while the load was changing quickly
+
+    Cylinder  Share  Strength  Judged  Missed  Verdict
+    3         12.5%       72%      65       0  is steadily weak
+
+    Cylinder 3 is steadily weak.
+    """
+  with_files(Bus {}, Bus {}.revved(rev_to(2200.0), 3), () => {
+    expect run_command("{single} --cylinder 3") == CommandResult { stdout: "{expected}\n" }
+  })
+}
+
+test "a repaired cylinder is said to be ok, wherever the marker is" with scenarios {
+  bus = Bus { order: [1, 3, 4, 2], marker_degrees: 200.0 }
+  command = "run --teeth 60 --order 1-3-4-2 --marker-angle=200 --cylinder"
+  with_files(bus, bus.revved(rev_to(2200.0)), () => {
+    expect after_shares(run_command("{command} 2").stdout) == "Cylinder 2 is ok.\n"
+
+    write_file("run", log_text(bus.revved(rev_to(2200.0), 3)))
+    expect after_shares(run_command("{command} 2").stdout) == "Cylinder 2 is ok.\n{other_is_faulty}"
+    expect after_shares(run_command("{command} 3").stdout) == "Cylinder 3 is steadily weak.\n"
+  })
+}
+
+const other_is_faulty = "At least one other cylinder is faulty.\n"
+
+test "one cylinder gets only its own tables, and is told of the others' faults" with scenarios {
+  run = Bus {}.drive(Drive { cycles: 45, from_rpm: 1350.0, to_rpm: 1350.0 }, (cycle, cylinder) => {
+    match cylinder {
+      4 if cycle is 8 | 20 | 32 => 0.0
+      5 if cycle % 8 == 6 => 0.65
+      else => 1.0
+    }
+  })
+
+  misses = """
+    Cylinder  Speed (rpm)  Judged  Missed
+    4           1300-1399      43       3
+
+    Cylinder 4 misses occasionally.
+    """
+  lows = """
+    Cylinder  Speed (rpm)  Judged  Low
+    5           1300-1399      43    5
+
+    Cylinder 5 is sometimes weak.
+    """
+  with_files(Bus {}, run, () => {
+    for (number, own) in [(4, misses), (5, lows), (1, "Cylinder 1 is ok.")] {
+      expect after_shares(run_command("{usual} --cylinder {number}").stdout)
+        == "{own}\n{other_is_faulty}"
+    }
+  })
+}
+
+test "uneven pushes are told of, whichever cylinder is asked for" with scenarios {
+  run = Bus {}.drive(Drive {}, (_, cylinder) => match cylinder {
+    3 => 0.0
+    6 => 1.4
+    else => 1.0
+  })
+
+  with_files(Bus {}, run, () => {
+    for (number, verdicts) in [
+      (2, "Cylinder 2 is ok.\n{other_is_faulty}"),
+      (6, "Cylinder 6 is ok.\n{other_is_faulty}"),
+      (3, "Cylinder 3 misses steadily.\n"),
+    ] {
+      expect run_command("{usual} --cylinder {number}").stdout.ends_with("\n\n{verdicts}{uneven}")
+    }
+  })
+}
+
+test "--cylinder doesn't change a report with no verdict or no names" with scenarios {
+  (run, reason) = each(
+    (Bus {}.drive(Drive { cycles: 15 }, (_, _) => 1.0), "No verdict"),
+    (unmarked(faulty_run(Bus {}), 31), "Without the cycle marker"),
+    (faulty_run(Bus { marker_degrees: 170.0 }), "Check --marker-angle"),
+  )
+
+  with_files(Bus {}, run, () => {
+    full = run_command(usual)
+    expect full.stdout.contains(reason)
+    expect run_command("{usual} --cylinder 6") == full
+  })
+}
+
+test "a --cylinder that isn't in the order exits with 2, whatever the recording" with scenarios {
+  with_files(Bus {}, Recording(), () => {
+    not_in_order = refused(2, "--cylinder must be one of the numbers in --order")
+    expect run_command("{single.replace("1-5-3-6-2-4", "1-3-4-2")} --cylinder 5") == not_in_order
+    for number in [0, 7, -1] {
+      expect run_command("{usual} --cylinder {number}") == not_in_order
+    }
+
+    for word in ["A", "2.5", "1,2", "99999999999999999999", ""] {
+      answer = run_command("{usual} --cylinder={word}")
+      expect answer.exit_code == 2 and answer.stdout == ""
+      expect first_line(answer.stderr).contains("--cylinder")
+    }
+  })
+}
+
+test "the help describes --cylinder" with scenarios {
+  with_files(Bus {}, Recording(), () => {
+    expect run_command("--help").stdout.contains("--cylinder N ")
+  })
+}

@@ -37,6 +37,11 @@ END
 study run.log | diff expected -
 cat run.log | study /dev/stdin | diff expected -
 
+# Cylinder 4 keeps its own rows of that report, and no others.
+sed -e '/^[12356] /d' -e '/^Cylinder 3/d' expected > one
+echo 'At least one other cylinder is faulty.' >> one
+"$PROGRAM" run.log --coast coast.log --teeth 60-2 --order 1-5-3-6-2-4 --cylinder 4 | diff one -
+
 search() { "$PROGRAM" "$1" --teeth 60-2 --order 1-5-3-6-2-4; }
 
 # None of the day's stops or changes of gear passes for a coast.

@@ -38,3 +38,13 @@ Cylinder 3 is steadily weak.
 Cylinder 4 misses occasionally.
 END
 grep -E '^Coast|\.$' report | diff expected -
+
+"$PROGRAM" rev.log --teeth 60 --order 1-5-3-6-2-4 --cylinder 3 > report
+cat > expected <<'END'
+Cylinder  Share  Strength  Judged  Missed  Verdict
+3         14.2%       82%     130       0  is steadily weak
+
+Cylinder 3 is steadily weak.
+At least one other cylinder is faulty.
+END
+sed '1,/^$/d' report | diff expected -
