@@ -183,13 +183,22 @@ The proofs are about runs that reach a report. They don't show that the program 
 **With the marker, the names follow the firing order.**
 - *Proved:* each cylinder gets one position, in firing order from the cylinder that the marker puts
   nearest the first firing. Names are withheld just when that's over a quarter of a firing away. Each
-  row is labeled with its own cylinder, and the conclusion has a line for just the faulty ones.
+  row is labeled with its own cylinder, and a full report's conclusion has a line for just the faulty ones.
 - *Only tested:* finding where the first firing is.
 
 **An engine is passed as sound only if every cylinder is ok and none reads 120% or more.**
-- *Proved:* the conclusion is "No weak cylinder was found." just if every row is ok and every strength
-  is under 119.5%. From there up, it has the line about uneven pushes once, after the faults.
+- *Proved:* a full report's conclusion is "No weak cylinder was found." just if every row is ok and
+  every strength is under 119.5%. From there up, it has the line about uneven pushes once, after the
+  faults.
 - *Only tested:* that the table rounds a strength to 120% from that same point.
+
+**A report on one cylinder has the full report's figures, and hides no fault or uneven pushes.**
+- *Proved, if there's a verdict and the cylinders are named:* the tables are given just the row of the
+  cylinder that was asked for, with its own findings. The report ends with that cylinder's verdict, then
+  the line about another cylinder just if one isn't ok, and then the line about uneven pushes just if
+  any strength is 119.5% or more.
+- *Only tested:* the words for each verdict, that the printed counts and rows are the full report's,
+  that a report with no verdict or no names is unchanged, and the exit code for a wrong number.
 
 **The coast that's found is the best one.**
 - *Proved, given each cycle's whole time:* it's a whole slowdown, lies in one unbroken run of valid
@@ -202,7 +211,8 @@ The proofs are about runs that reach a report. They don't show that the program 
   report is just what those cycles would give as a `--coast` file.
 
 **Checked on every run:** the log and the options have the same tooth count, each batch lies within
-the valid cycles, and a file's later parts are only joined to its first.
+the valid cycles, a file's later parts are only joined to its first, and the cylinder that was asked
+for is among those that are named.
 
 **Also only tested**
 - The vector code that parses, filters, measures and judges gives exactly the answers of the plain

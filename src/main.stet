@@ -108,6 +108,13 @@ fn study(options: Options) -> Text {
       and (run.has_marker() or findings.naming is :no_marker)
   }
 
+  // It's about the cylinder that was asked for, which is in the order.
+  claim before report.text(_, chosen) {
+    chosen == options.cylinder
+      and last read_setup returned setup
+      and if chosen is some(number) { setup.order.cylinders.has(number) }
+  }
+
   wheel =
     Wheel.parse(options.teeth) else fail Failure.bad_command("--teeth must be like 60 or 60-2")
   setup = read_setup(options, wheel)

@@ -22,6 +22,8 @@ const uneven_percent = 119.5
 const uneven_line = "The pushes are uneven: "
   + "either the strongest cylinders get too much fuel, or the others are weak.\n"
 
+const other_fault_line = "At least one other cylinder is faulty.\n"
+
 type Row { label: Text, health: Health }
 
 // If a cylinder of the order is `chosen`, the report is about just that one. But findings with no
@@ -38,6 +40,33 @@ pub fn text(findings: Findings, chosen: Int? = none) -> Text {
     any conclusion returned words {
       has_no_digit(words) and result.ends_with(words.bytes + no_marker_caveat.bytes)
     }
+  }
+
+  // With names, a report on one cylinder ends with the conclusion for that cylinder.
+  claim if chosen is some(number)
+      and findings.naming is :numbered(numbers)
+      and findings.healths is some(healths) {
+    any conclusion_for_one(named, slot, engine) returned words {
+      named == number
+        and numbers.get(slot) == number
+        and identical(engine, healths)
+        and result.ends_with(words)
+    }
+  }
+
+  // Asking for one cylinder never hides another's fault, or uneven pushes.
+  claim if chosen is some(number)
+      and findings.naming is :numbered(numbers)
+      and findings.healths is some(healths) {
+    (every slot, health in healths {
+      if numbers.get(slot) != number and health.verdict is not :healthy {
+        result.ends_with(other_fault_line)
+          or result.ends_with(other_fault_line.bytes + uneven_line.bytes)
+      }
+    })
+      and every health in healths {
+        if 100.0 * F64(health.strength) >= 119.5 { result.ends_with(uneven_line) }
+      }
   }
 
   counts = count_lines(findings)
@@ -181,10 +210,23 @@ fn conclusion(rows: [Row], naming: Naming) -> Text {
 // `healths` are the whole engine's, and `slot` is where the cylinder with this number is among
 // them.
 fn conclusion_for_one(number: Int, slot: Size, healths: [Health]) -> Text {
+  require slot < healths.size
+
+  spec is_other_faulty = any other, health in healths {
+    other != slot and health.verdict is not :healthy
+  }
+
+  spec is_uneven = any health in healths { 100.0 * F64(health.strength) >= 119.5 }
+
+  claim result
+    == verdict_line(number, healths[slot].verdict)
+      + line_if(is_other_faulty, other_fault_line)
+      + line_if(is_uneven, uneven_line)
+
   verdict = healths[slot].verdict
   var lines = "Cylinder {number} {if verdict is :healthy { "is ok" } else { describe(verdict) }}.\n"
   if is_any_faulty(healths[..slot]) or is_any_faulty(healths[slot + 1..]) {
-    lines += "At least one other cylinder is faulty.\n"
+    lines += other_fault_line
   }
 
   if healths.any(health => is_too_strong(health)) { lines += uneven_line }
@@ -260,4 +302,13 @@ spec fn fault_line(row: Row, naming: Naming) -> [u8] {
   }
 
   subject + " ".bytes + describe(row.health.verdict).bytes + ".\n".bytes
+}
+
+spec fn verdict_line(number: Int, verdict: Verdict) -> [u8] {
+  words = if verdict is :healthy { "is ok".bytes } else { describe(verdict).bytes }
+  "Cylinder ".bytes + signed_decimal(number) + " ".bytes + words + ".\n".bytes
+}
+
+spec fn line_if(is_due: Bool, line: [u8]) -> [u8] {
+  if is_due { line } else { [] }
 }
