@@ -114,13 +114,22 @@ fn any_findings(seed: u32) -> Findings {
   findings
 }
 
+// The columns are as wide as these lines need, whatever was in the table's others.
+fn laid_out_again(lines: [Str]) -> Text {
+  cells: List<List<Text>> = lines.map(line => {
+    line.split_text("  ").filter(cell => not cell.is_blank()).map(cell => "{cell.trim()}")
+  })
+
+  unicode.format_table(cells, [:left, :right, :right, :right, :right])
+}
+
 // Crosses out the other cylinders in a full report, as a mechanic would.
 fn crossed_out(full: Str, number: Int) -> Text {
   sections = full.split_text("\n\n").list()
   var kept = "{sections[0]}\n\n"
   for grid in sections[1..sections.size - 1] {
-    own = grid.lines().filter(line => line.starts_with("{number} "))
-    if not own.is_empty() { kept += "{grid.lines()[0]}\n{own.join("\n")}\n\n" }
+    own = grid.lines().filter(line => line.starts_with("Cylinder") or line.starts_with("{number} "))
+    if own.size > 1 { kept += "{laid_out_again(own)}\n" }
   }
 
   ending = sections[sections.size - 1].lines()
@@ -143,6 +152,14 @@ test "one cylinder's report is the full one with the others crossed out" (seed: 
   for number in numbers {
     expect text(findings, number) == crossed_out(text(findings), number)
   }
+}
+
+test "another cylinder's wide figure doesn't widen one cylinder's table" {
+  var findings = findings_of([:healthy, :healthy], :numbered([1, 2]))
+  edit healths = findings.healths else panic("there's a verdict")
+  healths[0].share = 1.0
+  expect text(findings).contains("\n2          25.0%      100%      30       0  ok\n")
+  expect text(findings, 2).contains("\n2         25.0%      100%      30       0  ok\n")
 }
 
 test "with no names or no verdict, choosing a cylinder changes nothing" (seed: u32) {
