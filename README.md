@@ -140,7 +140,15 @@ report is the same on any number of cores.
 
 ## How sure it is
 
-The proofs are about runs that reach a report. They don't show that the program never crashes.
+The proofs are about counting, naming and concluding. **They don't show that a cylinder that's called
+ok is healthy,** or that the program never crashes. For all the rules below, these are only tested:
+- measuring each firing's push and speed, and deciding whether it's missed, low or can't be judged;
+- shares, strengths, steady weakness, and that a good recording gets a verdict at all;
+- the report's wording, and printing its counts and tables.
+
+The tests use simulated engines. It hasn't seen a real one. REVIEWS.md has the known bugs.
+
+A *position* is a place in the cycle's sequence of firings. The marker says which cylinder it is.
 
 **Every firing in a valid cycle goes to exactly one cylinder.**
 - *Proved:* however the work is divided, each valid cycle is tallied once, and each position in the
@@ -149,21 +157,21 @@ The proofs are about runs that reach a report. They don't show that the program 
 
 **A missed or low firing is counted for its own position, at its own speed.**
 - *Proved:* a position's counts are those of its own firings, and each missed or low one is in the one
-  band that holds its rounded speed. A position with a miss is never ok, and one with none is never
-  said to miss. One with three low firings, and one in a thousand, is never ok, and only such a one is
-  said to be sometimes weak.
-- *Only tested:* measuring the speed, deciding which firings are missed, low or can't be judged, and
-  printing the bands.
+  band that holds its rounded speed.
+- *Proved, of the firings that were judged:* a position with a miss is never ok, and one with none is
+  never said to miss. If at least three firings are low, and at least one in a thousand, it's never
+  ok. With fewer, it's never called sometimes weak.
+- *Not noticed:* a fault that shows only in firings that weren't judged.
 
 **Cycles with the wrong tooth count are discarded and counted.**
 - *Proved:* over a whole recording, each pair of neighboring markers is one cycle. It's counted as
   discarded if it has the wrong tooth count, or else if an impossible time was found in it. All the
-  others are kept, and nothing else is. The search of a block finds just its impossible times.
-- *Proved, a step at a time:* ending a block, joining two parts of a file and adding blocks to the log
-  each keep every marker once, at its place. Filling a wheel's gaps moves a marker by just the teeth
-  of the gaps that were found before it.
-- *Only tested:* parsing the text, `reading`'s calls of those steps, finding the gaps, writing the
-  filled times, and giving the search the right times where blocks meet.
+  others are kept, and nothing else is.
+- *Proved, a step at a time:* a file is read in pieces, and cutting or joining them never loses,
+  repeats or moves a marker. Filling in a wheel's gaps moves a marker by just the teeth that were added
+  before it. The search of a piece finds all its impossible times, and no others.
+- *Only tested:* parsing the text, putting those steps together, and finding and filling the gaps.
+- *Not noticed:* teeth before the first marker or after the last, however many there are.
 
 **With no marker, cycles are counted by their teeth.**
 - *Proved:* in the section that's used, each cycle's worth of teeth is kept or counted as discarded. A
@@ -178,56 +186,58 @@ The proofs are about runs that reach a report. They don't show that the program 
 - *Proved:* if the running engine's log has no marker, the findings have no cylinder numbers. The
   tables are given the heading Position and labels with no digit, the conclusion has no digit, and a
   report with a verdict ends by saying why.
-- *Only tested:* that just an `M` line makes a marker, the lines of counts, and laying out the tables.
+- *Only tested:* that only an `M` line makes a marker.
 
 **With the marker, the names follow the firing order.**
 - *Proved:* each cylinder gets one position, in firing order from the cylinder that the marker puts
   nearest the first firing. Names are withheld just when that's over a quarter of a firing away. Each
   row is labeled with its own cylinder, and a full report's conclusion has a line for just the faulty ones.
-- *Only tested:* finding where the first firing is.
+- *Only tested:* finding where the first firing is, and putting that conclusion in the report.
 
 **An engine is passed as sound only if every cylinder is ok and none reads 120% or more.**
 - *Proved:* a full report's conclusion is "No weak cylinder was found." just if every row is ok and
   every strength is under 119.5%. From there up, it has the line about uneven pushes once, after the
   faults.
-- *Only tested:* that the table rounds a strength to 120% from that same point.
+- *Only tested:* that the table rounds a strength to 120% from that same point, and, with the marker,
+  putting that conclusion in the report.
 
 **A report on one cylinder has the full report's figures, and hides no fault or uneven pushes.**
 - *Proved, if there's a verdict and the cylinders are named:* the tables are given just the row of the
   cylinder that was asked for, with its own findings. The report ends with that cylinder's verdict, then
   the line about another cylinder just if one isn't ok, and then the line about uneven pushes just if
   any strength is 119.5% or more.
-- *Only tested:* the words for each verdict, that the printed counts and rows are the full report's,
-  that a report with no verdict or no names is unchanged, and the exit code for a wrong number.
+- *Only tested:* that the printed counts and rows are the full report's, that a report with no verdict
+  or no names is unchanged, and the exit code for a wrong number.
 
 **The coast that's found is the best one.**
-- *Proved, given each cycle's whole time:* it's a whole slowdown, lies in one unbroken run of valid
-  cycles, and is part of a rev. It passes the tests for being quick and for being accepted alone. No
-  other such slowdown with ten cycles and a ratio of 1.5 has a greater ratio, or the same one earlier,
-  and the search fails only if there's none. The cycles and speeds in the findings are those of the
-  coast that was fitted.
-- *Only tested:* adding up the cycles' times, those two tests, that no shorter or narrower slowdown
-  would be accepted, and printing the Coast line. So is the rule that, with the marker, the rest of the
-  report is just what those cycles would give as a `--coast` file.
+- *Proved, given the runs of valid cycles and each cycle's time:* the coast is a whole slowdown within
+  one run, and is part of a rev. It passes the checks for being quick and for being accepted alone. Of
+  all such slowdowns with at least ten cycles and a speed ratio of at least 1.5, it has the greatest
+  ratio, and is the earliest on a tie. The search fails only if there's none. The cycles and speeds that
+  are kept for the Coast line are that coast's.
+- *Only tested:* that a run ends at each discarded cycle and nowhere else, adding up the cycles' times,
+  those two checks, and that no shorter or narrower slowdown would be accepted. So is correcting the
+  teeth from exactly the coast's cycles, so that with the marker the rest of the report is just what
+  they'd give as a `--coast` file.
 
-**Checked on every run:** the log and the options have the same tooth count, each batch lies within
-the valid cycles, a file's later parts are only joined to its first, and the cylinder that was asked
-for is among those that are named.
+**Checked on every run:** that the stages agree on the tooth count, that each core's work lies within
+the valid cycles, that a file's later pieces are only joined to its first, and that the cylinder that
+was asked for is among those that are named. The program stops if one of these fails.
 
 **Also only tested**
 - The vector code that parses, filters, measures and judges gives exactly the answers of the plain
   versions in the tests. Packed times come back exactly, and dividing up the work changes no result.
-- Shares, strengths and steady weakness, on simulated engines. It hasn't seen a real one.
 - An order of the wrong length is refused, and the right one isn't, even with dead cylinders or one
   with poor compression. A coast from another kind of engine can get the right one refused.
 - A healthy cylinder isn't blamed for noise, uneven teeth, or a change of pedal or load that lasts a
   cycle or more, in the run or in the coast. A briefer jolt or cut in the fuel can pass for a missed
-  or low firing.
+  or low firing, and so can a step in speed where two logs are joined at a single marker. **A marker
+  that moves by even one tooth during a log can get a healthy cylinder blamed, or a weak one passed.**
 
 Strengths are estimates, since the load is inferred from an assumed shape of push. The demo's
-cylinder 3 really pushes at 75%, and under full turbo boost a dead cylinder reads about 50%, so a
-mild weakness can pass as ok. **Under boost, a complete miss may show as low, or not at all.** Noise
-grows with the speed and the number of cylinders, and can hide a low firing. A weakness that most
-cylinders share shows only as uneven pushes, and one that they all share isn't found. Twisting of the
-crankshaft isn't allowed for. With just two cylinders, one that gets too much fuel for over 16 cycles
-on end makes the other look weak.
+cylinder 3 really pushes at 75%. Under full turbo boost a dead cylinder reads about 50%, or more with
+little fuel, and one at 60% can pass as ok. **Under boost, a complete miss may show as low, or not at
+all.** Noise grows with the speed and the number of cylinders, and can hide firings that have only half
+their push. A weakness that most cylinders share shows only as uneven pushes, and one that they all
+share isn't found. Twisting of the crankshaft isn't allowed for. With just two cylinders, one that gets
+too much fuel for over 16 cycles on end makes the other look weak.
