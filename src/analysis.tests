@@ -717,6 +717,12 @@ test "even if the fuel is easing back in as the coast ends" {
   check_revs(1_000_000_000, each(Verdict.all), has_marker: true)
 }
 
+test "or if it comes back with a jump, in the last firing of the slowdown" {
+  bus = Bus { order: orders[3], teeth: 36, marker_degrees: 605.0 }
+  run = bus.rev_with_jump(1800.0, 19.7, (_, _) => 1.0)
+  expect analyze(bus.log(run), none, bus.setup()).faults() == []
+}
+
 fn check_cut_out(seed: u32, fault: Verdict, has_gap: Bool) {
   var rng = random.stream(seed, 10)
   (bus, _) = any_trip(seed)

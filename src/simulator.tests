@@ -179,6 +179,28 @@ pub fn Bus.in_neutral(self, pedal: [F64], strength: fn(Int, Int) -> F64) -> Reco
   )
 }
 
+// The same for one rev, but when the pedal is let go the fuel is cut for `cut_cycles`, and then all
+// of the idle fuel comes back at once.
+pub fn Bus.rev_with_jump(
+  self,
+  rpm: F64,
+  cut_cycles: F64,
+  strength: fn(Int, Int) -> F64,
+) -> Recording {
+  var joules = Map<Int, F64>()
+  @record(
+    130,
+    700.0,
+    (cycle, cylinder, energy) => {
+      wanted = energy_at(if 35 <= cycle < 56 { rpm } else { 700.0 })
+      needed = min(friction(wanted) + 0.3 * max(wanted - energy, 0.0), 7200.0)
+      fuel = joules.get_or_insert(cycle, needed / F64(@order.size)) * strength(cycle, cylinder)
+      if 56.0 <= @cycles_until(cycle, cylinder) < 56.0 + cut_cycles { 0.0 } else { fuel }
+    },
+    (_, energy) => friction(energy),
+  )
+}
+
 // `strength` gives the part of a healthy firing's work, for a cycle and a cylinder. The load gives
 // way or grows to keep near the speed that's asked for.
 pub fn Bus.drive(self, drive: Drive, strength: fn(Int, Int) -> F64) -> Recording {
