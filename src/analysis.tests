@@ -697,12 +697,8 @@ fn check_revs(seed: u32, fault: Verdict, has_marker: Bool) {
   run = any_revs(bus, faulty, fault, edit rng)
   log = bus.log(if has_marker { run } else { unmarked(run, rng.below(200)) })
   findings = analyze(log, none, bus.setup())
-  expect findings.faults().size == Int(fault != :healthy)
-  for verdict in findings.faults() {
-    // A little fuel in the coast's last cycle can make a firing at 68% read under 60%.
-    expect verdict == fault or (fault is :sometimes_weak and verdict is :misses_occasionally)
-    if has_marker { expect findings.of(faulty).verdict == verdict }
-  }
+  expect findings.faults() == [fault].filter(verdict => verdict != :healthy)
+  if has_marker { expect findings.of(faulty).verdict == fault }
 }
 
 test "a rev is enough to find the faulty cylinder, and blames no other" (
@@ -721,6 +717,29 @@ test "or if it comes back with a jump, in the last firing of the slowdown" {
   bus = Bus { order: orders[3], teeth: 36, marker_degrees: 605.0 }
   run = bus.rev_with_jump(1800.0, 19.7, (_, _) => 1.0)
   expect analyze(bus.log(run), none, bus.setup()).faults() == []
+}
+
+test "whenever the fuel comes back, a rev measures as a clean coast does" (
+  seed: u32,
+  fault: Verdict,
+) {
+  var rng = random.stream(seed, 12)
+  (bus, _) = any_trip(seed)
+  faulty = 1 + rng.below(bus.order.size)
+
+  // The coast is long enough to cover the idle. The fuel is back at any firing, or a cycle's last.
+  cut_cycles = F64(rng.between(33, 35)) - bus.marker_degrees / 720.0
+  for early in [rng.float(), 1.0 / F64(bus.order.size)] {
+    run = bus.rev_with_jump(2200.0, cut_cycles - early, (cycle, cylinder) => {
+      if cylinder == faulty { with_fault(fault, cycle) } else { 1.0 }
+    })
+
+    (findings, clean) = (analyze(bus.log(run), none, bus.setup()), study(bus, run, bus.coast()))
+    for cylinder in bus.order {
+      expect findings.of(cylinder).verdict == if cylinder == faulty { fault } else { :healthy }
+      expect (findings.of(cylinder).strength - clean.of(cylinder).strength).abs() < 0.05
+    }
+  }
 }
 
 fn check_cut_out(seed: u32, fault: Verdict, has_gap: Bool) {
