@@ -1,10 +1,7 @@
 # Notes
 
 ## Open questions
-- What should `--cylinder` do if no cylinder can be named, because there's no marker or the firings are
-  too far from where it puts them? The ticket doesn't say, and picking a row would be a guess, which
-  rules 3 and 4 forbid. For now it gives the full report, which ends by saying why none is named, with
-  exit code 0. It could be refused instead.
+None.
 
 ## Rules that must always hold
 1. Every firing in a valid cycle is assigned to exactly one cylinder.
@@ -65,12 +62,13 @@
   to the next. A slowdown is a run of valid cycles, as far as it goes each way, in which each is slower
   than the last, and each loss is within a tenth of the one before. A discarded cycle ends it. One
   slowdown's last cycle may be the next one's first.
-- A slowdown is a coast if one of the 100 valid cycles before it and one of the 20 after it have under
-  half its first speed, it loses at least 200 rpm for each second that all its cycles take, and it
-  would be accepted alone as a `--coast` file, but for the check of the order.
+- A slowdown's last cycle is left out, since the fuel may come back in it. The rest is a coast if one
+  of the 100 valid cycles before it and one of the 20 after it have under half its first speed, it loses
+  at least 200 rpm for each second that all its cycles take, and it would be accepted alone as a
+  `--coast` file, but for the check of the order. The cycle that's left out is the first of those 20.
 - The coast with the greatest ratio of first speed to last is used, and the earliest on a tie. If it
   gets the order refused, no other is tried. If there's none, the exit code is 1, with no report.
-- The fit uses exactly the cycles that the Coast line gives, even if the fuel comes back in the last.
+- The fit uses exactly the cycles that the Coast line gives.
 - A coast in the running recording is counted with the rest of it, and needs no lining up.
 - Unless both recordings have the marker, a `--coast` file is lined up by the wheel's uneven teeth. If
   no match is clear, firings are judged only where the coast's whole correction is too small to matter.

@@ -16,20 +16,20 @@ test/demo.py writes such a recording of a made-up bus.
     tmp/weakcyl rev.log --teeth 60 --order 1-5-3-6-2-4
 
 ```
-Coast: valid cycles 91-125, from 2177 to 876 rpm
+Coast: valid cycles 91-124, from 2177 to 927 rpm
 Cycles: 170 valid, 0 discarded for a wrong tooth count
 Firings: 1020
   12 not judged at an end of the recording, or beside a discarded cycle
   220 not judged while the engine wasn't pushing
-  8 not judged while the load was changing quickly
+  10 not judged while the load was changing quickly
 
 Cylinder  Share  Strength  Judged  Missed  Verdict
 1         17.3%      100%     130       0  ok
 2         17.3%      100%     130       0  ok
 3         14.2%       82%     130       0  is steadily weak
-4         16.5%       96%     130       8  misses occasionally
-5         17.2%      100%     130       0  ok
-6         17.5%      101%     130       0  ok
+4         16.5%       96%     129       8  misses occasionally
+5         17.2%       99%     130       0  ok
+6         17.5%      101%     129       0  ok
 
 Cylinder  Speed (rpm)  Judged  Missed
 4           1500-1599       2       1
@@ -108,7 +108,8 @@ in the rest is missed. On a 60-2 wheel, one lost tooth beside the gap loses the 
 ## What counts as a coast
 
 A *slowdown* is a run of valid cycles, as long as it can be, in which each is slower than the last, and
-each fall in the square of the speed is within a tenth of the one before. It's a coast if:
+each fall in the square of the speed is within a tenth of the one before. Its last cycle is left out, since
+the idle fuel may come back in it. The rest is a coast if:
 - one of the 100 valid cycles before it, and one of the 20 after it, have under half its first speed,
 - it loses at least 200 rpm a second, and
 - it would be accepted alone as a `--coast` file.
@@ -116,10 +117,8 @@ each fall in the square of the speed is within a tenth of the one before. It's a
 The one with the greatest ratio of first speed to last is used, and the earliest on a tie.
 
 **A slowdown in gear or with fuel is taken for a coast if it meets these rules,** and a weak or dead
-cylinder may then be called ok. The idle fuel may also come back within a true coast's last cycle.
-That usually moves a strength by a few points, but if it comes back all at once, a healthy cylinder is
-now and then called weak. To check a close verdict, cut out the Coast line's cycles but for the last,
-and give them to `--coast`.
+cylinder may then be called ok. A `--coast` file that only slows is used whole, so end it before the
+fuel comes back.
 
 ## How it works
 
@@ -210,8 +209,8 @@ A *position* is a place in the cycle's sequence of firings. The marker says whic
   or no names is unchanged, and the exit code for a wrong number.
 
 **The coast that's found is the best one.**
-- *Proved, given the runs of valid cycles and each cycle's time:* the coast is a whole slowdown within
-  one run, and is part of a rev. It passes the checks for being quick and for being accepted alone. Of
+- *Proved, given the runs of valid cycles and each cycle's time:* the coast is all but the last cycle
+  of a slowdown within one run, and is part of a rev. It passes the checks for being quick and for being accepted alone. Of
   all such slowdowns with at least ten cycles and a speed ratio of at least 1.5, it has the greatest
   ratio, and is the earliest on a tie. The search fails only if there's none. The cycles and speeds that
   are kept for the Coast line are that coast's.

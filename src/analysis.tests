@@ -728,7 +728,7 @@ test "whenever the fuel comes back, a rev measures as a clean coast does" (
   faulty = 1 + rng.below(bus.order.size)
 
   // The coast is long enough to cover the idle. The fuel is back at any firing, or a cycle's last.
-  cut_cycles = F64(rng.between(33, 35)) - bus.marker_degrees / 720.0
+  cut_cycles = F64(rng.between(35, 37)) - bus.marker_degrees / 720.0
   for early in [rng.float(), 1.0 / F64(bus.order.size)] {
     run = bus.rev_with_jump(2200.0, cut_cycles - early, (cycle, cylinder) => {
       if cylinder == faulty { with_fault(fault, cycle) } else { 1.0 }
@@ -803,10 +803,10 @@ test "or if the coast begins with a gap that's only recognized by the time befor
   (bus, wheel) = (Bus {}, Wheel { teeth: 60, missing: 2 })
   even = bus.with_gap(bus.in_neutral(rev_to(2200.0), (_, _) => 1.0), 0)
   run = rewrite(even, (at, time) => [if at % 58 == 1 { 0.75 * time } else { time }])
-  (log, alone) = (log_of(run, wheel), log_of(cut_out(run, 56 * 116, 90 * 116), wheel))
+  (log, alone) = (log_of(run, wheel), log_of(cut_out(run, 56 * 116, 89 * 116), wheel))
   expect alone.cycles().wrong_count == 1
 
   searched = calibrate(log, bus.layout())
-  expect searched.place?.cycles == Batch { first: 55, end: 89 }  // The run lost its first too.
+  expect searched.place?.cycles == Batch { first: 55, end: 88 }  // The run lost its first too.
   expect searched.calibration == calibrate(alone, bus.layout()).calibration
 }

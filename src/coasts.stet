@@ -103,12 +103,20 @@ fn candidates(stretches: [Batch], micros: [F64]) -> List<Batch> {
     if is_candidate(micros, stretches, run) { result.has(run) }
   }
 
-  stretches.flat_map(stretch => slowdowns.find(micros, stretch)).filter(run => {
+  whole = stretches.flat_map(stretch => slowdowns.find(micros, stretch))
+  prove every run: Batch {
+    if is_candidate(micros, stretches, run) { whole.has(Batch { ..run, end: run.end + 1 }) }
+  }
+
+  whole.map(slowdown => without_last(slowdown)).filter(run => {
     may_suffice(run.end - run.first, speed_ratio(micros, run))
       and is_quick(micros, run)
       and is_in_rev(micros, run)
   })
 }
+
+// The fuel may have come back in a slowdown's last cycle, too late to change its speed by much.
+fn without_last(slowdown: Batch) -> Batch { Batch { ..slowdown, end: slowdown.end - 1 } }
 
 // What these cycles would give as a coasting recording of their own, unless it would be refused.
 fn fit_alone(course: Course, cycles: Batch, layout: Layout) -> Calibration? {
@@ -127,8 +135,12 @@ fn fit_alone(course: Course, cycles: Batch, layout: Layout) -> Calibration? {
   Calibration(window.show(course.log, start, start + size), counted, layout) catch _ { return none }
 }
 
+// The run is all of a slowdown but its last cycle, and meets the other rules without that.
 spec fn is_candidate(micros: [F64], stretches: [Batch], run: Batch) -> Bool {
-  (any stretch in stretches { is_slowdown(micros, stretch, run) })
+  run.end < micros.size
+    and (any stretch in stretches {
+      is_slowdown(micros, stretch, Batch { ..run, end: run.end + 1 })
+    })
     and run.end - run.first >= 10
     and ratio_of(micros, run) >= 1.5
     and is_quick(micros, run)

@@ -16,9 +16,10 @@ fn falling(from: F64, to: F64, count: Size, flaw: Flaw = :sound) -> List<Cycle> 
   List.filled_by(count, i => Cycle { rpm: (from * from - F64(i) * loss).sqrt(), flaw })
 }
 
-// It has a cycle of idle on each side.
+// Its slowdown goes on for a cycle past those that are asked for. It has some idle on each side.
 fn rev(from: F64, to: F64, count: Size, flaw: Flaw = :sound) -> List<Cycle> {
-  held(500.0, 1) + falling(from, to, count, flaw) + held(to, 1) + held(500.0, 1)
+  last = (to * to - (from * from - to * to) / F64(count - 1)).sqrt()
+  held(500.0, 1) + falling(from, to, count, flaw) + held(last, 2) + held(500.0, 1)
 }
 
 fn recorded(trip: [Cycle]) -> Recording {
@@ -55,7 +56,7 @@ fn best_of(trip: [Cycle]) -> (Int, Int)? {
 
 test "the greatest ratio wins, over a longer coast or a greater fall" {
   trip = rev(2400.0, 1200.0, 30) + rev(1700.0, 800.0, 20) + rev(2000.0, 1000.0, 20)
-  expect best_of(trip) == (35, 54)
+  expect best_of(trip) == (36, 55)
 }
 
 test "a tie goes to the earliest" {
@@ -78,6 +79,22 @@ test "a discarded cycle ends a coast, even if the speeds run on, and isn't numbe
   var trip = rev(2200.0, 800.0, 30)
   trip.insert(11, Cycle { rpm: 1900.0, flaw: :lost })
   expect best_of(trip) == (12, 31)
+}
+
+test "the last cycle is left out before the slowdowns are ranked" {
+  (short, long) = (falling(2200.0, 1000.0, 12), falling(2000.0, 1000.0, 30))
+  expect best_of([short, long].flat_map(fall => held(500.0, 1) + fall + held(500.0, 1))) == (16, 44)
+}
+
+test "one that's only long or wide enough with that cycle isn't a coast" {
+  fall = each(falling(1800.0, 1000.0, 10), falling(1600.0, 1000.0, 12))
+  expect best_of(held(500.0, 1) + fall + held(500.0, 1)) is none
+}
+
+test "that cycle is the first of the 20 in which the engine has to be slow again" {
+  (waited, expected) = each((18, some((2, 20))), (19, none))
+  trip = held(500.0, 1) + falling(2000.0, 1100.0, 20) + held(1100.0, waited) + held(500.0, 1)
+  expect best_of(trip) == expected
 }
 
 // The ticket's rules, word for word. `valid` has each valid cycle's place in the trip, and its
@@ -113,7 +130,9 @@ fn Model.is_slowing(self, first: Int, last: Int) -> Bool {
 }
 
 fn Model.is_coast(self, first: Int, last: Int) -> Bool {
-  if @is_slowing(first - 1, last) or @is_slowing(first, last + 1) { return false }
+  // The slowdown has one more cycle, which is left out.
+  if not @is_slowing(first, last + 1) { return false }
+  if @is_slowing(first - 1, last + 1) or @is_slowing(first, last + 2) { return false }
   slow = List.filled_by(@valid.size, i => i).filter(i => @speed(i) < @speed(first) / 2.0)
   seconds = @valid[first..=last].sum(cycle => cycle.1) / 1.0e6
   slow.any(i => first - 100 <= i < first)

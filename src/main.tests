@@ -263,7 +263,7 @@ fn first_line(report: Str) -> Str { report.cut('\n').0 }
 
 test "the whole report of a single recording" with scenarios {
   expected = """
-    Coast: valid cycles 57-90, from 2158 to 818 rpm
+    Coast: valid cycles 57-89, from 2158 to 871 rpm
     Cycles: 105 valid, 0 discarded for a wrong tooth count
     Firings: 630
       12 not judged at an end of the recording, or beside a discarded cycle
@@ -271,11 +271,11 @@ test "the whole report of a single recording" with scenarios {
       9 not judged while the load was changing quickly
 
     Cylinder  Share  Strength  Judged  Missed  Verdict
-    1         17.4%      100%      66       0  ok
-    2         17.7%      101%      66       0  ok
-    3         12.5%       72%      65       0  is steadily weak
-    4         17.7%      101%      66       0  ok
-    5         17.3%       99%      66       0  ok
+    1         17.5%      100%      66       0  ok
+    2         17.5%      100%      66       0  ok
+    3         12.6%       72%      65       0  is steadily weak
+    4         17.5%      100%      66       0  ok
+    5         17.4%       99%      66       0  ok
     6         17.5%      100%      64       0  ok
 
     Cylinder 3 is steadily weak.
@@ -289,7 +289,7 @@ test "the best of three revs is used, and a discarded cycle isn't numbered" with
   run = Bus {}.revved(rev_to(1700.0) + rev_to(2200.0) + rev_to(1900.0))
   with_files(Bus {}, lose_tooth(run, 1500), () => {
     report = run_command(single).stdout
-    expect first_line(report) == "Coast: valid cycles 161-194, from 2164 to 827 rpm"
+    expect first_line(report) == "Coast: valid cycles 161-193, from 2164 to 881 rpm"
     expect report.contains("\nCycles: 314 valid, 1 discarded")
     expect after_shares(report) == "No weak cylinder was found.\n"
   })
@@ -299,7 +299,7 @@ test "a lost tooth splits the higher rev's coast, so the lower one's is used" wi
   run = Bus {}.revved(rev_to(2200.0) + rev_to(1900.0), 5, 0.0)
   with_files(Bus {}, lose_tooth(run, 73 * 120 + 50), () => {
     report = run_command(single).stdout
-    expect first_line(report) == "Coast: valid cycles 161-185, from 1846 to 820 rpm"
+    expect first_line(report) == "Coast: valid cycles 161-184, from 1846 to 873 rpm"
     expect report.ends_with("\n\nCylinder 5 misses steadily.\n")
   })
 }
@@ -326,7 +326,7 @@ test "a long, gentle slowdown isn't a coast, though its ratio is greater" with s
   hill = List.filled(20, 1900.0) + List.filled_by(100, i => 1900.0 - 12.0 * F64(i))
   with_files(Bus {}, Bus {}.revved(rev_to(1900.0) + hill + List.filled(15, 700.0), 2), () => {
     report = run_command(single).stdout
-    expect first_line(report) == "Coast: valid cycles 57-81, from 1860 to 839 rpm"
+    expect first_line(report) == "Coast: valid cycles 57-80, from 1860 to 894 rpm"
     expect after_shares(report) == "Cylinder 2 is steadily weak.\n"
   })
 }
@@ -363,7 +363,7 @@ test "a --coast file that stops slowing is searched" with scenarios {
   with_files(bus, bus.with_gap(faulty_drive(bus), 18), () => {
     write_file("coast", log_text(each(rev, unmarked(rev, 0))))
     report = run_command(usual.replace("60", "60-2")).stdout
-    expect report.starts_with("Coast: valid cycles 57-90, from 2164 to 827 rpm\nCycles: 40 valid")
+    expect report.starts_with("Coast: valid cycles 57-89, from 2164 to 881 rpm\nCycles: 40 valid")
     expect report.ends_with("\n\nCylinder 2 is steadily weak.\nCylinder 5 misses occasionally.\n")
   })
 }
@@ -387,7 +387,7 @@ test "with --coast, the running recording isn't searched" with scenarios {
 
 test "the whole report on one cylinder" with scenarios {
   expected = """
-    Coast: valid cycles 57-90, from 2158 to 818 rpm
+    Coast: valid cycles 57-89, from 2158 to 871 rpm
     Cycles: 105 valid, 0 discarded for a wrong tooth count
     Firings: 630
       12 not judged at an end of the recording, or beside a discarded cycle
@@ -395,7 +395,7 @@ test "the whole report on one cylinder" with scenarios {
       9 not judged while the load was changing quickly
 
     Cylinder  Share  Strength  Judged  Missed  Verdict
-    3         12.5%       72%      65       0  is steadily weak
+    3         12.6%       72%      65       0  is steadily weak
 
     Cylinder 3 is steadily weak.
     """

@@ -53,8 +53,8 @@ grep -q 'run.log: no coast was found' message
 
 # A rev at the end of the day is found, and gives the same report as its cycles do alone.
 cat rev.log >> run.log
-awk '/M/ && ++cycle == 94 { print; exit } cycle >= 61' rev.log > coast.log
-echo 'Coast: valid cycles 542441-542473, from 2134 to 905 rpm' > expected
+awk '/M/ && ++cycle == 93 { print; exit } cycle >= 61' rev.log > coast.log
+echo 'Coast: valid cycles 542441-542472, from 2134 to 958 rpm' > expected
 study run.log >> expected
 search run.log | diff expected -
 cat run.log | search /dev/stdin | diff expected -

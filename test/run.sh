@@ -33,7 +33,7 @@ grep -q 'Check --order' message
 
 "$PROGRAM" rev.log --teeth 60 --order 1-5-3-6-2-4 > report
 cat > expected <<'END'
-Coast: valid cycles 91-125, from 2177 to 876 rpm
+Coast: valid cycles 91-124, from 2177 to 927 rpm
 Cylinder 3 is steadily weak.
 Cylinder 4 misses occasionally.
 END
