@@ -1,7 +1,7 @@
 // These tests run the real main on a simulated machine.
 import server/scenarios { CommandResult, run_command, write_file }
 import ./recording { Recording }
-import ./simulator { Bus, Drive, log_text, lose_tooth, rev_to, rewrite, unmarked }
+import ./simulator { Bus, Drive, add_tooth, log_text, lose_tooth, rev_to, rewrite, unmarked }
 
 const usual = "run --coast coast --teeth 60 --order 1-5-3-6-2-4"
 
@@ -498,5 +498,18 @@ test "a --cylinder that isn't in the order exits with 2, whatever the recording"
 test "the help describes --cylinder" with scenarios {
   with_files(Bus {}, Recording(), () => {
     expect run_command("--help").stdout.contains("--cylinder N ")
+  })
+}
+
+test "with no marker, a false tooth in the gap costs just its own cycle" with scenarios {
+  bus = Bus { teeth: 36 }
+  whole = unmarked(bus.with_gap(bus.revved(rev_to(2200.0) + List.filled(200, 700.0), 3), 10), 0)
+  with_files(bus, add_tooth(whole, 220 * 34 + 10, 0.8), () => {
+    report = run_command(single.replace("60", "36-2")).stdout
+    expect report.contains("\nCycles: 304 valid, 1 discarded for a wrong tooth count\n")
+    expect after_shares(report)
+      == "One cylinder is steadily weak.\n"
+        + "Without the cycle marker, there's no telling which cylinder is which.\n"
+    expect not report.contains("uneven")
   })
 }
