@@ -1,5 +1,5 @@
 import random
-import ./simulator { Bus, any_logged, cut_out, log_of }
+import ./simulator { Bus, Drive, add_tooth, any_logged, cut_out, log_of, unmarked }
 
 // Packs the recording in blocks of about this size.
 fn in_blocks(logged: Recording, wheel: Wheel, size: Size) -> Log {
@@ -41,4 +41,40 @@ test "cutting out some cycles is like cutting out their lines" (size: u8, first:
   piece = in_blocks(logged, wheel, size).cut_out(Span { start: 36 * start, end: 36 * end })
   expected = log_of(cut_out(logged, 32 * start, 32 * end), wheel)
   expect piece.times() == expected.times() and piece.cycles() == expected.cycles()
+}
+
+fn valid_times(log: Log) -> List<List<F32>> {
+  times = log.times()
+  log.cycles().spans(log.cutter.cycle_teeth).map(span => copy times[span.start..span.end])
+}
+
+test "false teeth in any gap, or in two in a row, cost just their own cycles" (
+  seed: u32,
+  has_marker: Bool,
+  size: u8,
+) {
+  var rng = random.new(seed)
+  bus = Bus { order: [1, 3, 4, 2], teeth: rng.between(12, 60), seed }
+  wheel = Wheel { teeth: u32(bus.teeth), missing: u32(rng.between(1, 3)) }
+  turn = wheel.logged_teeth()
+  gap = [0, rng.below(turn), turn - 1][rng.below(3)]
+  drive = Drive { cycles: 5, from_rpm: 700.0 + 1000.0 * rng.float(), joules: 400.0 }
+  marked = bus.with_gap(bus.drive(drive, (_, _) => 1.0), gap, wheel.missing)
+  whole = if has_marker { marked } else { unmarked(marked, 0) }
+
+  // With no marker, the count begins at the first three sound times.
+  (lone, first) = (rng.between(Int(not has_marker and gap < 3), 9), rng.between(1, 7))
+  turns: List<Int> = if rng.below(2) == 0 { [lone] } else { [first + 1, first] }
+  var split = copy whole, expected = valid_times(log_of(whole, wheel))
+  for number in turns {
+    split = add_tooth(split, number * turn + gap, F32(rng.float()))
+  }
+
+  spoiled = Set.of(turns.map(number => number / 2))
+  for cycle in spoiled { expected.remove(cycle) }
+
+  log = in_blocks(split, wheel, size)
+  expect valid_times(log) == expected
+  expect (log.cycles().valid, log.cycles().wrong_count, log.cycles().irregular)
+    == (5 - spoiled.size, spoiled.size, 0)
 }

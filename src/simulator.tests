@@ -270,11 +270,11 @@ pub fn log_text(recording: Recording) -> Text {
   text
 }
 
-// As a wheel with a gap of two would log it. The gap begins at that tooth.
-pub fn Bus.with_gap(self, recording: Recording, gap: Int) -> Recording {
+// As a wheel with a gap would log it. The gap begins at that tooth.
+pub fn Bus.with_gap(self, recording: Recording, gap: Int, missing: Size = 2) -> Recording {
   rewrite(recording, (at, time) => match at % @teeth - gap {
-    0 => [recording.times[at..at + 3].sum()]
-    1 | 2 => []
+    0 => [recording.times[at..=at + missing].sum()]
+    beyond if 0 < beyond <= missing => []
     else => [time]
   })
 }
