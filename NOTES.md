@@ -32,6 +32,9 @@ None.
 - With no marker, teeth are counted by the clock through a glitch of up to four. A longer one loses
   the count, and only the section with the most valid cycles is used. A cycle that ends just at the
   longer one is discarded for an impossible time.
+- Two times in a row are a gap with a false tooth in it if together they fill the gap, a whole gap comes
+  a turn before or after, and no other is within half a turn. With or without the marker, just that
+  cycle is discarded, for a wrong tooth count.
 - A firing is missed if its push is under 60% of the median push in the cycles on each side. But it
   isn't judged if six deviations of the noise, plus the load's change within a cycle of it, could
   explain all that it lacks of 85%. Noise is no excuse if three of the same cylinder's nearest four

@@ -7,19 +7,21 @@ import ./engine { Wheel }
 import ./recording { is_in_order }
 import ./rows { lanes }
 
-// The gaps among some logged times.
-pub type Gaps { wheel: Wheel, runs: List<Run> = [] }
-  claim is_in_order(@places())
+// The gaps among some logged times. If a false tooth has split one in two, its first piece counts
+// as the gap, and is among the `splits`. So its cycle has just one tooth too many.
+pub type Gaps { wheel: Wheel, runs: List<Run> = [], splits: List<Size> = [] }
+  claim is_in_order(@places()) and is_in_order(@splits)
 
 // Gaps that come a turn apart.
 type Run { first: Size, count: Size }
 
 // How many times on each side it takes to tell whether a time is a gap.
-pub fn reach(wheel: Wheel) -> Size { wheel.logged_teeth() + 1 }
+pub fn reach(wheel: Wheel) -> Size { 2 * wheel.logged_teeth() + 3 }
 
 // Looks at the times from `start` to `end`, and counts the gaps' positions from `start`.
 pub simd fn Gaps.find(times: [F32], start: Size, end: Size, wheel: Wheel) -> Gaps {
   if wheel.missing == 0 { return Gaps { wheel } }
+  splits = find_splits(times, start, end, wheel)
   var runs = List<Run>(), run = Run { first: 0, count: 0 }, due = -1
   spec turn = wheel.logged_teeth()
   spec var found = List<Int>()
@@ -29,6 +31,10 @@ pub simd fn Gaps.find(times: [F32], start: Size, end: Size, wheel: Wheel) -> Gap
     invariant due == -1 or due == start + run.first + run.count * turn
 
     var long = find_long(times, from, end, wheel)
+    for split in splits {
+      if from <= start + split < from + 64 { long |= u64(1) << (start + split - from) }
+    }
+
     while long != 0 {
       invariant found == places_of(runs, turn) + run.places(turn)
       invariant is_in_order(found)
@@ -40,8 +46,8 @@ pub simd fn Gaps.find(times: [F32], start: Size, end: Size, wheel: Wheel) -> Gap
 
       at = from + masks.first_set_bit(long)
       long = masks.clear_first_set_bit(long)
+      if (at != due or not splits.is_empty()) and not is_gap(times, at, wheel) { continue }
       if at != due {
-        if not is_gap(times, at, wheel) { continue }
         if run.count > 0 { runs.push(run) }
         run = Run { first: at - start, count: 0 }
       }
@@ -53,7 +59,25 @@ pub simd fn Gaps.find(times: [F32], start: Size, end: Size, wheel: Wheel) -> Gap
   }
 
   if run.count > 0 { runs.push(run) }
-  Gaps { wheel, runs }
+  Gaps { wheel, runs, splits }
+}
+
+fn find_splits(times: [F32], start: Size, end: Size, wheel: Wheel) -> List<Size> {
+  claim is_in_order(result)
+
+  var splits = List<Size>(), at = start
+  while at < end {
+    invariant is_in_order(splits) and every split in splits { start + split <= at }
+
+    if is_whole_turn(times, at, wheel) {
+      at += wheel.logged_teeth()
+    } else {
+      if is_split(times, at, wheel) { splits.push(at - start) }
+      at += 1
+    }
+  }
+
+  splits
 }
 
 // Returns a bit for each of the next 64 times that's as long as a gap.
@@ -164,21 +188,84 @@ pub fn Gaps.move(self, edit positions: [Size]) {
   for edit position in positions[at..] { position += added }
 }
 
+// Shares out each split gap evenly, and gives its false tooth no time. The clock then counts the
+// gap's true teeth, and finds the glitch inside it. `filled` begins where these gaps' times do.
+pub fn Gaps.even_out_splits(self, edit filled: [F32]) {
+  if @splits.is_empty() { return }
+  var places = copy @splits
+  @move(edit places)
+  for place in places {
+    edit pieces = filled[place..place + @wheel.missing + 2]
+    pieces.fill(pieces.sum() / F32(@wheel.missing + 1))
+    pieces[1] = 0.0
+  }
+}
+
 // Returns the time of each tooth that a logged time stands for.
 pub fn share(times: [F32], at: Size, wheel: Wheel) -> F32 {
   times[at] / F32(if is_gap(times, at, wheel) { wheel.missing + 1 } else { 1 })
 }
 
 // A tooth that the sensor lost makes a long time too, but it doesn't come round in each turn.
-inline fn is_gap(times: [F32], at: Int, wheel: Wheel) -> Bool {
+fn is_gap(times: [F32], at: Int, wheel: Wheel) -> Bool {
+  if is_split(times, at, wheel) { return true }
+  if not is_long(times, at, wheel) { return false }
+  if is_split(times, at - 1, wheel) or is_split(times, at - 2, wheel) { return false }
   turn = wheel.logged_teeth()
+  is_long(times, at - turn, wheel)
+    or is_long(times, at + turn, wheel)
+    or is_split(times, at - turn - 1, wheel)
+    or is_split(times, at + turn, wheel)
+}
+
+// Whether this time and the next are a gap with a false tooth in it. If a piece could go with
+// either of its neighbors, the better fit wins.
+fn is_split(times: [F32], at: Int, wheel: Wheel) -> Bool {
+  error = split_error(times, at, wheel) else return false
+  not (split_error(times, at - 1, wheel) is some(earlier) and earlier <= error)
+    and not (split_error(times, at + 1, wheel) is some(later) and later < error)
+}
+
+// By how many teeth the two times miss a gap's length, or none if they can't be one.
+fn split_error(times: [F32], at: Int, wheel: Wheel) -> F32? {
+  whole = (try times.get(at)) + (try times.get(at + 1))
+  before = try (times.get(at - 1) else times.get(at + 2))
+  after = times.get(at + 2) else before
+  if not (is_gap_beside(whole, before, wheel) and is_gap_beside(whole, after, wheel)) {
+    return none
+  }
+
+  turn = wheel.logged_teeth()
+  error = (2.0 * whole / (before + after) - F32(wheel.missing + 1)).abs()
+  is_due = stands_out(times, at - turn, wheel) or stands_out(times, at + 1 + turn, wheel)
+  if error >= 0.5 or not is_due { return none }
+
+  // Two sound times can add up to a gap too, but then the true one is nearby.
+  (least_gap, _) = gap_limits(before, wheel)
+  nearby = times[..at].last_items(turn / 2) + times[at + 2..].first_items(turn / 2)
+  has_gap = nearby.any(time => time >= least_gap)
+    or any earlier in at - turn + 1..at + 1 { is_whole_turn(times, earlier, wheel) }
+  if has_gap { none } else { error }
+}
+
+// The tooth after a short piece is long too, but only beside that piece.
+inline fn stands_out(times: [F32], at: Int, wheel: Wheel) -> Bool {
   is_long(times, at, wheel)
-    and (is_long(times, at - turn, wheel) or is_long(times, at + turn, wheel))
+    and (at + 1 == times.size or is_gap_beside(times[at], times[at + 1], wheel))
+}
+
+// Whether there's the right number of times from a gap here to the next.
+inline fn is_whole_turn(times: [F32], at: Int, wheel: Wheel) -> Bool {
+  stands_out(times, at, wheel) and stands_out(times, at + wheel.logged_teeth(), wheel)
 }
 
 inline fn is_long(times: [F32], at: Int, wheel: Wheel) -> Bool {
   time = times.get(at) else return false
   neighbor = times.get(if at == 0 { 1 } else { at - 1 }) else return false
+  is_gap_beside(time, neighbor, wheel)
+}
+
+inline fn is_gap_beside(time: F32, neighbor: F32, wheel: Wheel) -> Bool {
   (low, high) = gap_limits(neighbor, wheel)
   low < time < high
 }

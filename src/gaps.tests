@@ -45,3 +45,20 @@ test "gaps are filled as they are a time at a time" (seed: u32) {
   expected = plain_fill(logged, wheel)
   expect fill(logged, wheel) == (expected.times, expected.markers)
 }
+
+// How many teeth are counted in these times, on a wheel of six with one missing.
+fn teeth_in(words: Str) -> Size {
+  var logged = Recording()
+  for word in words.words() { logged.add_line(word, 1) }
+  fill(logged, Wheel { teeth: 6, missing: 1 }).0.size
+}
+
+test teeth_in {
+  // A false tooth adds one, even if it leaves two times that look like teeth.
+  "10 20 10 10 10 10 20 10 10 10 10 20 10"       => 16
+  "10 20 10 10 10 10 10 10 10 10 10 10 20 10"    => 17
+  "10 20 10 10 10 10 4 16 10 10 10 10 20 10"     => 17
+  "10 20 10 10 10 10 16 4 10 10 10 10 20 10"     => 17
+  // Nothing is added a turn after a lost tooth.
+  "20 10 10 10 10 20 10 20 10 20 10 10 10 10 20" => 19
+}

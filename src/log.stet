@@ -59,7 +59,10 @@ pub fn Log.has_marker(self) -> Bool {
 }
 
 pub fn Log.cycles(self) -> Cycles {
-  if @has_marker() { @cutter.cycles } else { cut_unmarked(@times(), @cutter.cycle_teeth) }
+  if @has_marker() { return @cutter.cycles }
+  var times = @times()
+  for block in @blocks { block.gaps.even_out_splits(edit times[block.start..]) }
+  cut_unmarked(times, @cutter.cycle_teeth)
 }
 
 // Unpacks the whole log.

@@ -48,11 +48,7 @@ fn valid_times(log: Log) -> List<List<F32>> {
   log.cycles().spans(log.cutter.cycle_teeth).map(span => copy times[span.start..span.end])
 }
 
-test "false teeth in any gap, or in two in a row, cost just their own cycles" (
-  seed: u32,
-  has_marker: Bool,
-  size: u8,
-) {
+fn check_split_gaps(seed: u32, has_marker: Bool, size: Size) {
   var rng = random.new(seed)
   bus = Bus { order: [1, 3, 4, 2], teeth: rng.between(12, 60), seed }
   wheel = Wheel { teeth: u32(bus.teeth), missing: u32(rng.between(1, 3)) }
@@ -66,6 +62,7 @@ test "false teeth in any gap, or in two in a row, cost just their own cycles" (
   (lone, first) = (rng.between(Int(not has_marker and gap < 3), 9), rng.between(1, 7))
   turns: List<Int> = if rng.below(2) == 0 { [lone] } else { [first + 1, first] }
   var split = copy whole, expected = valid_times(log_of(whole, wheel))
+  expect expected.size == 5
   for number in turns {
     split = add_tooth(split, number * turn + gap, F32(rng.float()))
   }
@@ -77,4 +74,16 @@ test "false teeth in any gap, or in two in a row, cost just their own cycles" (
   expect valid_times(log) == expected
   expect (log.cycles().valid, log.cycles().wrong_count, log.cycles().irregular)
     == (5 - spoiled.size, spoiled.size, 0)
+}
+
+test "false teeth in any gap, or in two in a row, cost just their own cycles" (
+  seed: u32,
+  has_marker: Bool,
+  size: u8,
+) {
+  check_split_gaps(seed, has_marker, size)
+}
+
+test "even if a piece, or the tooth beside it, looks like part of another gap" {
+  check_split_gaps(each(17, 22180, 952276339, 3825874331, 493434562), has_marker: false, size: 0)
 }

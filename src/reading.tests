@@ -37,15 +37,55 @@ test "the first bad line is the one that's reported" (seed: u32, before: u8, bet
 // rules, and share no code with the reader.
 fn plain_teeth(times: [F32], wheel: Wheel) -> List<List<F32>> {
   (width, turn) = (Int(wheel.missing) + 1, Int(wheel.teeth - wheel.missing))
-  long = List.filled_by(times.size, at => {
-    gap = F32(width) * (times.get((at - 1).abs()) else 0.0)
-    0.75 * gap < times[at] < 1.25 * gap
+  long =
+    List.filled_by(times.size, at => is_wide(times[at], times.get((at - 1).abs()) else 0.0, width))
+  clear = List.filled_by(times.size, at => {
+    long[at] and (at + 1 == times.size or is_wide(times[at], times[at + 1], width))
+  })
+
+  errors = List.filled_by(times.size, at => plain_error(times, clear, at, width, turn))
+  split = List.filled_by(times.size, at => {
+    errors[at] < (errors.get(at - 1) else 0.5) and errors[at] <= (errors.get(at + 1) else 0.5)
   })
 
   List.filled_by(times.size, at => {
-    is_gap = long[at] and (long.get(at - turn) == true or long.get(at + turn) == true)
+    comes_round = [
+      long.get(at - turn),
+      long.get(at + turn),
+      split.get(at - turn - 1),
+      split.get(at + turn),
+    ]
+    follows_split = split[..at].last_items(2).has(true)
+    is_gap = split[at] or (long[at] and comes_round.has(true) and not follows_split)
     if is_gap { List.filled(width, times[at] / F32(width)) } else { [times[at]] }
   })
+}
+
+fn is_wide(time: F32, neighbor: F32, width: Int) -> Bool {
+  0.75 * (F32(width) * neighbor) < time < 1.25 * (F32(width) * neighbor)
+}
+
+// Two times are a split gap if they fill one, and come where it's due in a turn that has no other.
+// This gives their error in teeth, up to a half, which is too much. A time is `clear` if it's long
+// beside both of its neighbors.
+fn plain_error(times: [F32], clear: [Bool], at: Int, width: Int, turn: Int) -> F32 {
+  sides = [at - 1, at + 2].filter_map(side => times.get(side))
+  if width == 1 or at + 1 == times.size or sides.is_empty() { return 0.5 }
+  whole = times[at] + times[at + 1]
+  fits = sides.all(side => is_wide(whole, side, width))
+    and (clear.get(at - turn) == true or clear.get(at + 1 + turn) == true)
+    and (every near in max(at - turn / 2, 0)..min(at + 2 + turn / 2, times.size) {
+      near == at or near == at + 1 or times[near] < 0.75 * (F32(width) * sides[0])
+    })
+    and not any last in max(at - turn + 1, 0)..at + 1 {
+      clear[last] and clear.get(last + turn) == true
+    }
+
+  if fits {
+    min((F32(sides.size) * whole / sides.sum() - F32(width)).abs(), 0.5)
+  } else {
+    0.5
+  }
 }
 
 // In one half, most times get a marker or two before them, so some fall wherever blocks meet.
