@@ -1,7 +1,9 @@
 // These tests run the real main on a simulated machine.
 import server/scenarios { CommandResult, run_command, write_file }
 import ./recording { Recording }
-import ./simulator { Bus, Drive, add_tooth, log_text, lose_tooth, rev_to, rewrite, unmarked }
+import ./simulator {
+  Bus, Drive, add_tooth, cut_out, log_text, lose_tooth, rev_to, rewrite, unmarked,
+}
 
 const usual = "run --coast coast --teeth 60 --order 1-5-3-6-2-4"
 
@@ -511,5 +513,40 @@ test "with no marker, a false tooth in the gap costs just its own cycle" with sc
       == "One cylinder is steadily weak.\n"
         + "Without the cycle marker, there's no telling which cylinder is which.\n"
     expect not report.contains("uneven")
+  })
+}
+
+// Keeps just the markers whose numbers, from 0, pass the test.
+fn with_markers(recording: Recording, is_kept: fn(Int) -> Bool) -> Recording {
+  var kept = Recording()
+  numbers = List.filled_by(recording.markers.size, i => i).filter(number => is_kept(number))
+  kept.add_all(recording.times, numbers.map(number => recording.markers[number]))
+  kept
+}
+
+test "if the marker stops, the Cycles line says how much was left out" with scenarios {
+  whole = Bus {}.drive(Drive { cycles: 150 }, (cycle, cylinder) => {
+    if cylinder == 4 and cycle > 60 and cycle % 11 == 0 { 0.0 } else { 1.0 }
+  })
+
+  with_files(Bus {}, cut_out(whole, 0, 50 * 120), () => {
+    marked_part = run_command(usual).stdout
+    stopped = with_markers(cut_out(whole, 0, 150 * 120 - 30), number => number <= 50)
+    write_file("run", log_text(stopped))
+    expect run_command(usual).stdout
+      == marked_part.replace("tooth count\n", "tooth count, 99 where the marker was missing\n")
+  })
+}
+
+test "and so it does if the marker starts late, or skips some cycles" with scenarios {
+  bus = Bus {}
+  whole = bus.drive(Drive { cycles: 80 }, (_, cylinder) => if cylinder == 2 { 0.7 } else { 1.0 })
+  patchy = with_markers(whole, number => number is not 0..=3 | 30..=40 | 61)
+  with_files(bus, cut_out(bus.with_gap(patchy, 8), 21, 80 * 116), () => {
+    write_file("coast", log_text(bus.with_gap(bus.coast(), 8)))
+    report = run_command(usual.replace("60", "60-2")).stdout
+    expect first_line(report)
+      == "Cycles: 62 valid, 2 discarded for a wrong tooth count, 15 where the marker was missing"
+    expect after_shares(report) == "Cylinder 2 is steadily weak.\n"
   })
 }
