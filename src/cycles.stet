@@ -239,6 +239,17 @@ spec fn Cycles.follows(self, before: Cycles, cut: Cut, teeth: Int) -> Bool {
     and @uncounted == before.uncounted
 }
 
+// All the cycles that the Cycles line tells of.
+pub spec fn Cycles.total(self) -> Int { @valid + @wrong_count + @irregular + @uncounted }
+
+// The whole cycles' worth of teeth in a log of this size. There's at least one between two markers.
+pub spec fn whole_cycles(markers: [Int], size: Int, teeth: Int) -> Int {
+  if markers.is_empty() or teeth <= 0 { return 0 }
+  markers[0] / teeth
+    + range_list(1, markers.size).sum(i => max((markers[i] - markers[i - 1]) / teeth, 1))
+    + (size - markers[markers.size - 1]) / teeth
+}
+
 // Where each valid cycle begins.
 pub spec fn Cycles.starts(self, teeth: Int) -> [Int] { starts_in(@stretches, teeth) }
 

@@ -2,7 +2,7 @@
 // gaps filled.
 part lemmas/log
 
-import ./cycles { Cutter, Cycles, Span, cut_unmarked, find_jumps }
+import ./cycles { Cutter, Cycles, Span, cut_unmarked, find_jumps, whole_cycles }
 import ./engine { Wheel }
 import ./gaps { Gaps }
 import ./packing { Packed, Scratch }
@@ -59,6 +59,16 @@ pub fn Log.has_marker(self) -> Bool {
 }
 
 pub fn Log.cycles(self) -> Cycles {
+  spec teeth = @cutter.cycle_teeth
+
+  // With the marker, every whole cycle is counted once.
+  claim if @has_marker() {
+    result.total() == whole_cycles(@cutter.markers, @size, teeth)
+  }
+
+  // So all that's left out is less than a cycle at each end, and in each cut with a wrong count.
+  claim if @has_marker() { @size < (result.total() + result.wrong_count + 2) * teeth }
+
   if @has_marker() { return @cutter.cycles }
   var times = @times()
   for block in @blocks { block.gaps.even_out_splits(edit times[block.start..]) }
