@@ -22,10 +22,13 @@ None.
     to `--coast` would get.
 12. With `--cylinder`, that cylinder's figures and verdict are exactly those in the full report.
 13. Asking for one cylinder never hides that another is faulty, or that the pushes are uneven.
+14. With the marker, the Cycles line accounts for every whole cycle in the log.
 
 ## Other rules
-- A firing belongs to the cycle that holds most of it. Teeth before the first marker and after the
-  last aren't a cycle, and aren't counted.
+- A firing belongs to the cycle that holds most of it.
+- The whole cycles' worth of teeth before the first marker, after the last, and beyond one between two
+  markers are each rounded down. Unless their total is 0, the Cycles line ends with it. A refusal for
+  having no valid cycle doesn't give it.
 - A cycle is also discarded if a time is under 1 µs, or differs from the last in that cycle by a
   ratio of 1.5.
 - Two markers in a row make a discarded cycle, and nothing is measured across it.

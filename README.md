@@ -95,6 +95,9 @@ A line with just `M` is the once-per-cycle marker, and `#` begins a comment.
   in the order, if that isn't 0. **An angle that's out by a whole firing names the wrong cylinder,**
   and the recording can't show that.
 
+If the marker stops for a while, those cycles aren't studied, and the Cycles line ends with their count,
+as in `, 99 where the marker was missing`.
+
 If the running recording has no marker, the report lists positions A, B, C… and names no cylinder.
 A single recording needs no lining up. Two are lined up by the wheel's uneven teeth, unless both have
 the marker, and a nearly perfect wheel then gets no verdict. If it also has a gap and as few as 12 or
@@ -169,8 +172,10 @@ A *position* is a place in the cycle's sequence of firings. The marker says whic
 - *Proved, a step at a time:* a file is read in pieces, and cutting or joining them never loses,
   repeats or moves a marker. Filling in a wheel's gaps moves a marker by just the teeth that were added
   before it. The search of a piece finds all its impossible times, and no others.
-- *Only tested:* parsing the text, putting those steps together, and finding and filling the gaps.
-- *Not noticed:* teeth before the first marker or after the last, however many there are.
+- *Proved:* with the marker, the counts add up to every whole cycle's worth of teeth in the log. Under a
+  cycle's worth is left over at each end, and between two markers with a wrong count.
+- *Only tested:* parsing the text, putting those steps together, and finding and filling the gaps, even
+  one with a false tooth in it.
 
 **With no marker, cycles are counted by their teeth.**
 - *Proved:* in the section that's used, each cycle's worth of teeth is kept or counted as discarded. A

@@ -79,6 +79,9 @@ pub fn analyze(
     result.cycles.sorts(cuts_between(run.cutter.markers, run.cutter.jumps), run.cutter.cycle_teeth)
   }
 
+  // The counts account for every whole cycle, even where the marker was missing.
+  claim if succeeds and run.has_marker() { run.is_all_counted_in(result.cycles) }
+
   // With no marker, the cycles are those that were counted.
   claim if succeeds and not run.has_marker() {
     any cycles.cut_unmarked(_, teeth) returned counted {

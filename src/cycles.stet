@@ -19,8 +19,9 @@ pub data Cycles {
   valid: Size = 0,
   stretches: List<Span> = [],  // Valid cycles in a row, across which a filter can slide.
   wrong_count: Size = 0,
-  irregular: Size = 0,  // The count is right, but a time isn't, as when two glitches cancel.
-  uncounted: Size = 0,  // With no marker, these lie beyond a gap where the count was lost.
+  irregular: Size = 0,   // The count is right, but a time isn't, as when two glitches cancel.
+  uncounted: Size = 0,   // With no marker, these lie beyond a gap where the count was lost.
+  markerless: Size = 0,  // With a marker, these are the other whole cycles, where it was missing.
 }
 
 // A discarded cycle ends a stretch, but the spans don't show an empty one.
@@ -82,6 +83,9 @@ pub type Cutter {
   // From each marker to the next is a cycle, which is either kept or counted as discarded.
   claim @cycles.sorts(cuts_between(@markers, @jumps), @cycle_teeth) and @cycles.uncounted == 0
   claim @last_marker == @markers.last()
+  // Up to the last marker, every whole cycle is counted.
+  claim @cycles.total() == whole_cycles(@markers, @last_marker else 0, @cycle_teeth)
+  claim (@last_marker else 0) < (@cycles.total() + @cycles.wrong_count + 1) * @cycle_teeth
   claim (every jump in @jumps { jump <= @last_jump })
     and (@last_jump == 0 or @jumps.has(@last_jump))
 
@@ -134,8 +138,12 @@ inline fn Cutter.add_marker(edit self, end: Size) {
     spec cut = Cut { start, end, has_sound_times: @last_jump <= start }
     prove cut == cut_at(start, end, @jumps)
     proof marker_ends_a_cut(@markers, @jumps, end)
+    proof marker_adds_its_cycles(@markers, end, @cycle_teeth)
     @cycles.add(Span { start, end }, @cycle_teeth, @last_jump <= start, @was_empty)
+    @cycles.markerless += max((end - start) / @cycle_teeth - 1, 0)
     @was_empty = start == end
+  } else {
+    @cycles.markerless += end / @cycle_teeth
   }
 
   @last_marker = end
@@ -237,10 +245,13 @@ spec fn Cycles.follows(self, before: Cycles, cut: Cut, teeth: Int) -> Bool {
     and @wrong_count == before.wrong_count + Int(cut.teeth() != teeth)
     and @irregular == before.irregular + Int(cut.teeth() == teeth and not is_kept)
     and @uncounted == before.uncounted
+    and @markerless == before.markerless
 }
 
 // All the cycles that the Cycles line tells of.
-pub spec fn Cycles.total(self) -> Int { @valid + @wrong_count + @irregular + @uncounted }
+pub spec fn Cycles.total(self) -> Int {
+  @valid + @wrong_count + @irregular + @uncounted + @markerless
+}
 
 // The whole cycles' worth of teeth in a log of this size. There's at least one between two markers.
 pub spec fn whole_cycles(markers: [Int], size: Int, teeth: Int) -> Int {

@@ -58,6 +58,7 @@ fn plain_cut(recording: Recording, cycle_teeth: Size) -> Cycles {
     span = Span { start: recording.markers[i - 1], end: recording.markers[i] }
     follows_empty = recording.markers.get(i - 2) == span.start
     cycles.add(span, cycle_teeth, is_regular(recording.times[span.start..span.end]), follows_empty)
+    for _ in span.start + 2 * cycle_teeth..=span.end by cycle_teeth { cycles.markerless += 1 }
   }
 
   cycles

@@ -59,17 +59,19 @@ pub fn Log.has_marker(self) -> Bool {
 }
 
 pub fn Log.cycles(self) -> Cycles {
-  spec teeth = @cutter.cycle_teeth
-
   // With the marker, every whole cycle is counted once.
-  claim if @has_marker() {
-    result.total() == whole_cycles(@cutter.markers, @size, teeth)
-  }
+  claim if @has_marker() { @is_all_counted_in(result) }
 
   // So all that's left out is less than a cycle at each end, and in each cut with a wrong count.
-  claim if @has_marker() { @size < (result.total() + result.wrong_count + 2) * teeth }
+  claim if @has_marker() {
+    @size < (result.total() + result.wrong_count + 2) * @cutter.cycle_teeth
+  }
 
-  if @has_marker() { return @cutter.cycles }
+  if @cutter.last_marker is some(last) {
+    markerless = @cutter.cycles.markerless + (@size - last) / @cutter.cycle_teeth
+    return Cycles { ..@cutter.cycles, markerless }
+  }
+
   var times = @times()
   for block in @blocks { block.gaps.even_out_splits(edit times[block.start..]) }
   cut_unmarked(times, @cutter.cycle_teeth)
@@ -283,6 +285,10 @@ fn Packer.add_block(edit self, end: Size, is_last: Bool) {
   block = Block { size, logged, gaps: found }
   @blocks.push(NewBlock { block, markers, jumps, logged_markers })
   @done = end
+}
+
+pub spec fn Log.is_all_counted_in(self, cycles: Cycles) -> Bool {
+  cycles.total() == whole_cycles(@cutter.markers, @size, @cutter.cycle_teeth)
 }
 
 // How many logged times it holds, in its blocks and on each side of them.

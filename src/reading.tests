@@ -123,5 +123,9 @@ test "a file's cycles are those between its markers" (seed: u32, has_many: Bool)
     expect cycles.spans(count).map(span => copy times[span.start..span.end]) == sound
     expect (cycles.valid, cycles.irregular, cycles.wrong_count)
       == (sound.size, whole.size - sound.size, cuts.size - whole.size)
+    ends = [teeth[..logged.markers[0]], teeth[logged.markers[cuts.size]..]]
+    expect cycles.markerless
+      == ends.sum(end => end.sum(shares => shares.size) / count)
+        + cuts.sum(cut => max(cut.size - count, 0) / count)
   }
 }

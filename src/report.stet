@@ -111,7 +111,12 @@ fn coast_line(coast: Place) -> Text {
 
 fn count_lines(findings: Findings) -> Text {
   var lines = findings.coast.map(coast => coast_line(coast)) else ""
-  lines += "Cycles: {cycle_counts(findings.cycles)}\nFirings: {findings.firings}\n"
+  lines += "Cycles: {cycle_counts(findings.cycles)}"
+  if findings.cycles.markerless > 0 {
+    lines += ", {findings.cycles.markerless} where the marker was missing"
+  }
+
+  lines += "\nFirings: {findings.firings}\n"
   for (doubt, count) in findings.unjudged {
     if count > 0 { lines += "  {count} not judged {doubt.description}\n" }
   }

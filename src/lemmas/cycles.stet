@@ -13,6 +13,14 @@ proof fn marker_ends_a_cut(markers: [Int], jumps: [Int], end: Int) {
     == cuts_between(markers, jumps) + [cut_at(markers[markers.size - 1], end, jumps)]
 }
 
+proof fn marker_adds_its_cycles(markers: [Int], end: Int, teeth: Int) {
+  require markers.size > 0, teeth > 0
+
+  spec last = markers[markers.size - 1]
+  claim whole_cycles(markers + [end], end, teeth)
+    == whole_cycles(markers, last, teeth) + max((end - last) / teeth, 1)
+}
+
 proof fn sorts_one_more(before: Cycles, after: Cycles, cuts: [Cut], cut: Cut, teeth: Int) {
   require before.sorts(cuts, teeth), after.follows(before, cut, teeth)
   claim after.sorts(cuts + [cut], teeth)
