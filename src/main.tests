@@ -550,3 +550,22 @@ test "and so it does if the marker starts late, or skips some cycles" with scena
     expect after_shares(report) == "Cylinder 2 is steadily weak.\n"
   })
 }
+
+test "a leak isn't taken for weak cylinders if the coast has no marker, or neither has"
+    with scenarios {
+  bus = Bus { leaks: [0.2, 0.0, 0.0, 0.0, 0.0, 0.0] }
+  run = bus.drive(Drive { joules: 400.0 }, (_, cylinder) => if cylinder == 6 { 0.0 } else { 1.0 })
+  with_files(bus, run, () => {
+    marked = run_command(usual).stdout
+    expect marked.ends_with("\n\nCylinder 6 misses steadily.\n")
+
+    write_file("coast", log_text(unmarked(bus.coast(), 0)))
+    expect run_command(usual).stdout == marked
+
+    write_file("run", log_text(unmarked(run, 0)))
+    expect run_command(usual).stdout.ends_with(
+      "\n\nOne cylinder misses steadily.\n"
+        + "Without the cycle marker, there's no telling which cylinder is which.\n"
+    )
+  })
+}
