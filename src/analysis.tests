@@ -307,6 +307,64 @@ test "on any wheel, a coast with no marker gives the right verdict or none" (
   if has_marker { findings.expect_only(1, fault) }
 }
 
+// Whether they're the same to within five points, from some cylinder on.
+fn are_alike(healths: [Health], others: [Health]) -> Bool {
+  any first in 0..healths.size {
+    every i, health in healths {
+      other = others[(first + i) % others.size]
+      health.verdict == other.verdict and (health.strength - other.strength).abs() < 0.05
+    }
+  }
+}
+
+test "with any leaks, an absent marker leaves the figures alone, or else gives no verdict" (
+  seed: u32,
+) {
+  var rng = random.stream(seed, 13)
+  (usual, drive) = any_trip(seed)
+  var bus = Bus { ..usual, leaks: usual.order.map(_ => 0.0) }
+  for _ in 0..2 {
+    bus.leaks[rng.below(bus.order.size)] = 0.4 * rng.float().powi(2)
+  }
+
+  (faulty, strength) = (1 + rng.below(bus.order.size), [0.0, 0.0, 0.7, 1.0][rng.below(4)])
+  run = bus.drive(drive, (_, cylinder) => if cylinder == faulty { strength } else { 1.0 })
+  marked = study(bus, run, bus.coast()).healths else panic("there's no verdict")
+
+  (bare_run, bare_coast) = (unmarked(run, rng.below(200)), unmarked(bus.coast(), rng.below(200)))
+  for findings in [
+    study(bus, run, bare_coast),
+    study(bus, bare_run, bus.coast()),
+    study(bus, bare_run, bare_coast),
+  ] {
+    if findings.healths is some(healths) { expect are_alike(healths, marked) }
+  }
+}
+
+test "a clear leak, or none, always gets the marker's figures, whichever cylinder is dead" {
+  order = orders[each(0..4)]
+  bus = Bus { order, teeth: 36, leaks: [each(0.0, 0.2)] }
+  for dead in order {
+    run = bus.drive(
+      Drive { cycles: 24, joules: 400.0 },
+      (_, cylinder) => F64(Int(cylinder != dead)),
+    )
+    marked = study(bus, run, bus.coast()).healths else panic("there's no verdict")
+    for skipped in [5, 41] {
+      bare = study(bus, run, unmarked(bus.coast(), skipped))
+      expect bare.healths is some(healths) and are_alike(healths, marked)
+      bare.expect_only(dead, :misses_steadily)
+    }
+  }
+}
+
+test "noise doesn't choose the turn, on a fine wheel with an odd number of cylinders" {
+  wheel = Bus { teeth: 120, tooth_error: 0.01, jitter_micros: 0.3, seed: 7844 }
+  bus = Bus { ..wheel, order: [1, 2, 3], marker_degrees: 353.0 }
+  run = drive_with_fault(bus, Drive { joules: 270.0 }, 1, :misses_steadily)
+  study(bus, run, unmarked(bus.coast(), each(17, 137))).expect_only(1, :misses_steadily)
+}
+
 const idle = Drive { from_rpm: 820.0, to_rpm: 820.0, joules: 350.0 }
 
 test "a gear that's engaged at the end of the coast doesn't get a healthy cylinder blamed" {
