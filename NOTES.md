@@ -23,6 +23,7 @@ None.
 12. With `--cylinder`, that cylinder's figures and verdict are exactly those in the full report.
 13. Asking for one cylinder never hides that another is faulty, or that the pushes are uneven.
 14. With the marker, the Cycles line accounts for every whole cycle in the log.
+15. An absent marker never makes one cylinder's leak look like another's weakness.
 
 ## Other rules
 - A firing belongs to the cycle that holds most of it.
@@ -79,6 +80,10 @@ None.
 - Unless both recordings have the marker, a `--coast` file is lined up by the wheel's uneven teeth. If
   no match is clear, firings are judged only where the coast's whole correction is too small to matter.
   The rest are counted as having teeth that the coast leaves uneven.
+- The teeth don't say which turn is which. With an odd number of cylinders the firings do, and otherwise
+  any leak does, once all that uneven pushes could explain is taken out. If neither turn is clearly
+  better, firings are judged only where the wrong one would move a strength by under about four points.
+  The rest are counted in the same way.
 - The coast's cycles are left out around a sudden change of drag: one of over a tenth, and over 1%
   of the energy in a cycle, beyond its usual change. If what's left is too short or too narrow,
   the coast is refused.

@@ -103,6 +103,12 @@ A single recording needs no lining up. Two are lined up by the wheel's uneven te
 the marker, and a nearly perfect wheel then gets no verdict. If it also has a gap and as few as 12 or
 24 teeth, it's now and then lined up wrongly, which can get a healthy cylinder blamed.
 
+If a cylinder has lost some compression, that leak is used to tell the two turns of a cycle apart. A
+slight leak beside a dead or weak cylinder may not show clearly, and there's then no verdict, unless
+it's too slight to matter. **Such a leak can still move a strength by a few points,** and rarely by as
+many as eight, which could tip a close verdict. The marker in both recordings, or a single recording,
+avoids this.
+
 The engine has to fire at even intervals. If the marker moves by a turn during a log, or the logger
 drops a turn's lines from a log with no marker, one faulty cylinder is reported as two. With no
 marker, only the best section is studied if the count of teeth is lost, so a fault or a rev that's only
@@ -129,7 +135,7 @@ fuel comes back.
 `gaps` fills the wheel's gap and `cycles` discards bad cycles.
 
 src/analysis.stet runs the other stages. `coasts` chooses a coast from among the `slowdowns`, and
-`calibration` corrects each tooth from it. `strips` cuts the valid cycles up for the sliding SIMD
+`calibration` corrects each tooth from it, with `leaks` to help line it up. `strips` cuts the valid cycles up for the sliding SIMD
 filters in `rows`. A first pass, `survey`, removes the trend and finds where the firings are, and
 `census` checks how many cylinders there are. In the second, `pushes` measures each push, `firings`
 compares it with its neighbors, and `cylinders` adds them up, while `tally` keeps track of which
@@ -233,6 +239,7 @@ was asked for is among those that are named. The program stops if one of these f
   versions in the tests. Packed times come back exactly, and dividing up the work changes no result.
 - An order of the wrong length is refused, and the right one isn't, even with dead cylinders or one
   with poor compression. A coast from another kind of engine can get the right one refused.
+- With leaks, two recordings get the same verdicts without the marker as with it, or else none.
 - A healthy cylinder isn't blamed for noise, uneven teeth, or a change of pedal or load that lasts a
   cycle or more, in the run or in the coast. A briefer jolt or cut in the fuel can pass for a missed
   or low firing, and so can a step in speed where two logs are joined at a single marker. **A marker

@@ -8,6 +8,7 @@ import math
 import ./cycles { Cycles, Span }
 import ./engine { Layout }
 import ./filters
+import ./leaks
 import ./rows { Row, lanes }
 
 pub const min_cycles = 10
@@ -202,10 +203,21 @@ pub fn Calibration.aligned_to(self, seen: [F32]) -> Calibration {
   shift = if broad[other_turn] > broad[tooth] { other_turn } else { tooth }
 
   // On a finely cut wheel the best match may be chance. Then none of the correction can be trusted.
-  is_lined_up = is_clear_match(seen, expected, shift, @layout)
+  turned = @turned_by(shift)
+  if not is_clear_match(seen, expected, shift, @layout) {
+    return Calibration { ..turned, misfit: filters.peak(expected.map(energy => energy - overall)) }
+  }
+
+  // Uneven pushes can pass for compression, so that's checked. The slow end has the least noise.
+  slowest = F32(@slowest_rpm * @slowest_rpm)
+  coast = List.filled_by(teeth, i => turned.gains[i] * slowest + turned.offsets[i])
+  turn = leaks.find_turn(coast, turned.offsets, seen, @layout)
+  Calibration { ..turned.turned_by(if turn.is_other { teeth / 2 } else { 0 }), misfit: turn.misfit }
+}
+
+fn Calibration.turned_by(self, shift: Size) -> Calibration {
   Calibration {
     ..self,
-    misfit: if is_lined_up { 0.0 } else { filters.peak(expected.map(energy => energy - overall)) },
     gains: @gains[shift..] + @gains[..shift],
     offsets: @offsets[shift..] + @offsets[..shift],
   }

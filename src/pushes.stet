@@ -249,6 +249,12 @@ fn push_filter(top_degrees: F64, layout: Layout) -> PushFilter {
   }
 }
 
+// The part of a push that's still to come, this long after top dead center.
+pub fn part_to_come(degrees: F64) -> F64 {
+  peaks = degrees / peak_degrees
+  (1.0 + peaks) * (-peaks).exp()
+}
+
 // Taps for the energy that's gained over `width` degrees.
 fn excess_taps(angles: [F64], start: F64, width: F64, smoothing: F64) -> List<F64> {
   earlier = window(angles, start - width, smoothing, smoothing)
@@ -257,8 +263,7 @@ fn excess_taps(angles: [F64], start: F64, width: F64, smoothing: F64) -> List<F6
 
   // The end of each push spills into the next firing. Left in, it would make the cylinder after a
   // dead one look weak.
-  end = (width - lead_degrees) / peak_degrees
-  spill = (1.0 + end) * (-end).exp()
+  spill = part_to_come(width - lead_degrees)
   List.filled_by(angles.size, i => {
     previous = (before[i] - earlier[i]) / (1.0 - spill)
     (after[i] - before[i] - spill * previous) / (1.0 - spill)
