@@ -2,7 +2,7 @@
 import server/scenarios { CommandResult, run_command, write_file }
 import ./recording { Recording }
 import ./simulator {
-  Bus, Drive, add_tooth, cut_out, log_text, lose_tooth, rev_to, rewrite, unmarked,
+  Bus, Drive, add_tooth, cut_out, log_text, lose_tooth, move_markers, rev_to, rewrite, unmarked,
 }
 
 const usual = "run --coast coast --teeth 60 --order 1-5-3-6-2-4"
@@ -567,5 +567,28 @@ test "a leak isn't taken for weak cylinders if the coast has no marker, or neith
       "\n\nOne cylinder misses steadily.\n"
         + "Without the cycle marker, there's no telling which cylinder is which.\n"
     )
+  })
+}
+
+test "the cycles after the marker moves by a tooth aren't judged, and change nothing"
+    with scenarios {
+  bus = Bus { teeth: 36 }
+  run = bus.revved(List.filled(120, 700.0), 3, 0.0)
+  command = usual.replace("60", "36")
+  with_files(bus, cut_out(run, 0, 40 * 72), () => {
+    before = run_command(command).stdout
+    expect before.ends_with("\n\nCylinder 3 misses steadily.\n")
+
+    write_file("run", log_text(move_markers(run, 41, -1)))
+    report = run_command(command).stdout
+    expect report.cut_text("\n\n").1 == before.cut_text("\n\n").1
+    expect report.starts_with(
+      "Cycles: 119 valid, 1 discarded for a wrong tooth count\nFirings: 714\n"
+        + "  12 not judged at an end of the recording, or beside a discarded cycle\n"
+        + "  474 not judged because the coasting recording leaves these teeth uneven\n\n"
+    )
+
+    write_file("run", log_text(move_markers(run, each(0, 15), 1)))
+    expect run_command(command).stdout.contains("\nNo verdict: ")
   })
 }

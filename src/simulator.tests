@@ -287,6 +287,17 @@ pub fn cut_out(recording: Recording, start: Size, end: Size) -> Recording {
   piece
 }
 
+// Each marker from this one on comes some lines later, or earlier if that's negative.
+pub fn move_markers(recording: Recording, first: Size, lines: Int) -> Recording {
+  var moved = Recording()
+  places = recording.markers[..first] + recording.markers[first..].map(at => at + lines)
+  moved.add_all(
+    recording.times,
+    places.filter(at => 0 <= at <= recording.times.size).map(at => Size(at)),
+  )
+  moved
+}
+
 // As logged with no marker, and from a later tooth.
 pub fn unmarked(recording: Recording, skipped: Size) -> Recording {
   var bare = Recording()
