@@ -4,7 +4,10 @@ import ./cylinders { Band, Verdict }
 import ./engine { Wheel }
 import ./recording { Recording }
 import ./report
-import ./simulator { Bus, Drive, add_tooth, cut_out, log_of, lose_tooth, rev_to, rewrite, unmarked }
+import ./simulator {
+  Bus, Drive, add_tooth, cut_out, drop_line, log_of, lose_tooth, move_markers, rev_to, rewrite,
+  unmarked,
+}
 
 fn Bus.setup(self) -> Setup {
   order = FiringOrder.parse(@order.map(n => "{n}").join("-")) else panic("it's a valid order")
@@ -867,4 +870,94 @@ test "or if the coast begins with a gap that's only recognized by the time befor
   searched = calibrate(log, bus.layout())
   expect searched.place?.cycles == Batch { first: 55, end: 88 }  // The run lost its first too.
   expect searched.calibration == calibrate(alone, bus.layout()).calibration
+}
+
+// A bus whose teeth can show a slip. If its wheel has a gap, the rest may be perfect.
+data Slipper { bus: Bus, wheel: Wheel, gap: Int }
+
+fn any_slipper(seed: u32, edit rng: random.Rng) -> Slipper {
+  (usual, _) = any_trip(seed)
+  wheel = Wheel { teeth: u32(usual.teeth), missing: u32([0, 0, 1, 2][rng.below(4)]) }
+  tooth_error = if wheel.missing == 0 {
+    0.002 + usual.tooth_error
+  } else {
+    0.005 * rng.float().powi(4)
+  }
+
+  Slipper { bus: Bus { ..usual, tooth_error }, wheel, gap: rng.below(usual.teeth - 2) }
+}
+
+fn Slipper.logged(self, recording: Recording) -> Recording {
+  @bus.with_gap(recording, @gap, @wheel.missing)
+}
+
+fn Slipper.study(self, run: Recording, coast: Recording?) -> Findings {
+  given = coast.map(logged => calibrate(log_of(logged, @wheel), @bus.layout()))
+  analyze(log_of(run, @wheel), given, @bus.setup())
+}
+
+fn Findings.mismatched(self) -> Int {
+  @unjudged.sum(((doubt, count)) => if doubt is :mismatched { count } else { 0 })
+}
+
+test "however the marker moves, the cycles that are out of step might as well be discarded" (
+  seed: u32,
+  fault: Verdict,
+  has_coast: Bool,
+) {
+  var rng = random.stream(seed, 14)
+  slipper = any_slipper(seed, edit rng)
+  (bus, teeth) = (slipper.bus, 2 * slipper.wheel.logged_teeth())
+  run = slipper.logged(
+    bus.in_neutral(rev_to(2200.0) + List.filled(60, 700.0), (cycle, cylinder) => {
+      if cylinder == 1 { with_fault(fault, cycle) } else { 1.0 }
+    })
+  )
+
+  // It moves after the coast, and may move back.
+  (first, lines) = (rng.between(100, 150), [-3, -2, -1, 1, 2, 3][rng.below(6)])
+  end = rng.between(first + 2, 200)
+  var moved = move_markers(cut_out(run, 0, 164 * teeth + 5), first, lines)
+  if end < 165 { moved = move_markers(moved, end, -lines) }
+  spoiled = rewrite(moved, (at, time) => {
+    is_chosen = at % teeth == 20 and first <= at / teeth < min(end - 1, 164)
+    [if is_chosen { 0.0 } else { time }]
+  })
+
+  coast = if has_coast { some(slipper.logged(bus.coast())) } else { none }
+  (findings, discarded) = (slipper.study(moved, coast), slipper.study(spoiled, coast))
+  expect findings.healths == discarded.healths and findings.naming == discarded.naming
+  expect findings.firings == findings.cycles.valid * bus.order.size
+  expect findings.mismatched() - discarded.mismatched() == findings.firings - discarded.firings
+  expect findings.faults() == slipper.study(run, coast).faults()
+}
+
+test "and with no marker in one recording, a slip anywhere leaves just the true fault" (
+  seed: u32,
+  fault: Verdict,
+  has_marker: Bool,
+) {
+  var rng = random.stream(seed, 15)
+  (slipper, (_, drive)) = (any_slipper(seed, edit rng), any_trip(seed))
+  (bus, teeth) = (slipper.bus, 2 * slipper.wheel.logged_teeth())
+
+  // The fault shows in the first 30 cycles, or in all of them.
+  is_steady = fault is not :sometimes_weak | :misses_occasionally
+  cycle = rng.between(if is_steady { 1 } else { 45 }, 78)
+  run = slipper.logged(drive_with_fault(bus, Drive { ..drive, cycles: 80 }, 1, fault))
+  coast = slipper.logged(bus.coast())
+  (clean, findings) = if has_marker {
+    bare = unmarked(coast, rng.below(200))
+    (slipper.study(run, bare), slipper.study(move_markers(run, cycle, -1), bare))
+  } else {
+    bare = unmarked(run, 0)
+    (
+      slipper.study(bare, coast),
+      slipper.study(drop_line(bare, cycle * teeth + rng.below(teeth)), coast),
+    )
+  }
+
+  // The teeth may be too even to line the coast up by.
+  healths = clean.healths else return
+  expect findings.healths is some(others) and are_alike(others, healths)
 }

@@ -298,6 +298,11 @@ pub fn move_markers(recording: Recording, first: Size, lines: Int) -> Recording 
   moved
 }
 
+// The logger skips this time's line.
+pub fn drop_line(recording: Recording, dropped: Int) -> Recording {
+  rewrite(recording, (at, time) => if at == dropped { [] } else { [time] })
+}
+
 // As logged with no marker, and from a later tooth.
 pub fn unmarked(recording: Recording, skipped: Size) -> Recording {
   var bare = Recording()
