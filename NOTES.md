@@ -1,7 +1,9 @@
 # Notes
 
 ## Open questions
-None.
+- Should a `--coast` file that only slows be refused, or cut short, if its own teeth slip partway? The
+  ticket says that it's used whole, so it is. That nearly always gives no verdict, but on a finely cut
+  wheel it can give a wrong one.
 
 ## Rules that must always hold
 1. Every firing in a valid cycle is assigned to exactly one cylinder.
@@ -24,6 +26,8 @@ None.
 13. Asking for one cylinder never hides that another is faulty, or that the pushes are uneven.
 14. With the marker, the Cycles line accounts for every whole cycle in the log.
 15. An absent marker never makes one cylinder's leak look like another's weakness.
+16. Where the teeth show that cycles are out of step with the coast, those get no cylinder blamed, and
+    don't affect any figure or verdict of the others.
 
 ## Other rules
 - A firing belongs to the cycle that holds most of it.
@@ -77,13 +81,19 @@ None.
   gets the order refused, no other is tried. If there's none, the exit code is 1, with no report.
 - The fit uses exactly the cycles that the Coast line gives.
 - A coast in the running recording is counted with the rest of it, and needs no lining up.
-- Unless both recordings have the marker, a `--coast` file is lined up by the wheel's uneven teeth. If
-  no match is clear, firings are judged only where the coast's whole correction is too small to matter.
+- Unless both recordings have the marker, a `--coast` file is lined up by the wheel's gap or its
+  uneven teeth. If the uneven teeth don't clearly match there, firings are judged only where the coast's whole correction is too small to matter.
   The rest are counted as having teeth that the coast leaves uneven.
 - The teeth don't say which turn is which. With an odd number of cylinders the firings do, and otherwise
   any leak does, once all that uneven pushes could explain is taken out. If neither turn is clearly
   better, firings are judged only where the wrong one would move a strength by under about four points.
   The rest are counted in the same way.
+- Cycles are out of step if the wheel's gap is at another tooth than the coast's. With no gap, they are
+  if their uneven teeth clearly fit best at another. If the recordings have to be lined up, the coast
+  goes with the most cycles. Unless a discarded cycle comes between, the slip also takes any unclear
+  cycles beside those, and the nearest clear one, or eight with the marker.
+- Such cycles stay valid. Their firings are counted as having teeth that the coast leaves uneven, and
+  the others are judged as if they'd been discarded.
 - The coast's cycles are left out around a sudden change of drag: one of over a tenth, and over 1%
   of the energy in a cycle, beyond its usual change. If what's left is too short or too narrow,
   the coast is refused.
@@ -99,5 +109,5 @@ None.
 - `--cylinder` keeps the Coast, Cycles and Firings lines, which count the whole engine, and just that
   cylinder's rows. A table with none left goes, with its blank line. The conclusion is its verdict, then
   "At least one other cylinder is faulty." if any other isn't ok, then any line about uneven pushes.
-- A report with no verdict, or with no names, is the same with `--cylinder` as without.
+- A report with no verdict, or with no names, is the same with `--cylinder` as without, with exit code 0.
 - A `--cylinder` that isn't in the order gets exit code 2 and no report, before any recording is read.

@@ -100,8 +100,7 @@ as in `, 99 where the marker was missing`.
 
 If the running recording has no marker, the report lists positions A, B, C… and names no cylinder.
 A single recording needs no lining up. Two are lined up by the wheel's uneven teeth, unless both have
-the marker, and a nearly perfect wheel then gets no verdict. If it also has a gap and as few as 12 or
-24 teeth, it's now and then lined up wrongly, which can get a healthy cylinder blamed.
+the marker, and a nearly perfect wheel then gets no verdict.
 
 If a cylinder has lost some compression, that leak is used to tell the two turns of a cycle apart. A
 slight leak beside a dead or weak cylinder may not show clearly, and there's then no verdict, unless
@@ -109,8 +108,16 @@ it's too slight to matter. **Such a leak can still move a strength by a few poin
 many as eight, which could tip a close verdict. The marker in both recordings, or a single recording,
 avoids this.
 
-The engine has to fire at even intervals. If the marker moves by a turn during a log, or the logger
-drops a turn's lines from a log with no marker, one faulty cylinder is reported as two. With no
+If the marker moves by some teeth, or the logger drops a line from a log with no marker, the cycles
+that are then out of step with the coast aren't judged. That takes a wheel with a gap, or with teeth
+that are uneven enough to stand out from the noise and the pushes. **On a nearly perfect wheel with no
+gap, a slip can still get a healthy cylinder blamed, or a weak one passed.** That's a wheel whose teeth
+are within about a thousandth of their spacing, and now and then a sound log from one is taken for a
+slip, and loses its verdict. A slip within the coast itself isn't looked for. It usually costs the
+verdict, but can give a wrong one, mostly on a finely cut wheel. If the marker moves by a whole turn, or
+the logger drops a turn's lines from a log with no marker, one faulty cylinder is reported as two.
+
+The engine has to fire at even intervals. With no
 marker, only the best section is studied if the count of teeth is lost, so a fault or a rev that's only
 in the rest is missed. On a 60-2 wheel, one lost tooth beside the gap loses the count.
 
@@ -135,7 +142,8 @@ fuel comes back.
 `gaps` fills the wheel's gap and `cycles` discards bad cycles.
 
 src/analysis.stet runs the other stages. `coasts` chooses a coast from among the `slowdowns`, and
-`calibration` corrects each tooth from it, with `leaks` to help line it up. `strips` cuts the valid cycles up for the sliding SIMD
+`calibration` corrects each tooth from it, with `leaks` to help line it up. `slips` sets aside the
+cycles that are out of step with it. `strips` cuts the valid cycles up for the sliding SIMD
 filters in `rows`. A first pass, `survey`, removes the trend and finds where the firings are, and
 `census` checks how many cylinders there are. In the second, `pushes` measures each push, `firings`
 compares it with its neighbors, and `cylinders` adds them up, while `tally` keeps track of which
@@ -161,7 +169,10 @@ A *position* is a place in the cycle's sequence of firings. The marker says whic
 **Every firing in a valid cycle goes to exactly one cylinder.**
 - *Proved:* however the work is divided, each valid cycle is tallied once, and each position in the
   cycle gets the firing at its own place in it. The count of firings is valid cycles times cylinders.
-- *Only tested:* that the filters put each firing's measurements at that firing's place in the list.
+- *Proved:* the cycles that were found to be out of step are left out of the measuring, and each position
+  gets an unjudged firing for each of them.
+- *Only tested:* finding those cycles, that they then change no figure of the others, and that the filters
+  put each firing's measurements at that firing's place in the list.
 
 **A missed or low firing is counted for its own position, at its own speed.**
 - *Proved:* a position's counts are those of its own firings, and each missed or low one is in the one
@@ -242,8 +253,7 @@ was asked for is among those that are named. The program stops if one of these f
 - With leaks, two recordings get the same verdicts without the marker as with it, or else none.
 - A healthy cylinder isn't blamed for noise, uneven teeth, or a change of pedal or load that lasts a
   cycle or more, in the run or in the coast. A briefer jolt or cut in the fuel can pass for a missed
-  or low firing, and so can a step in speed where two logs are joined at a single marker. **A marker
-  that moves by even one tooth during a log can get a healthy cylinder blamed, or a weak one passed.**
+  or low firing, and so can a step in speed where two logs are joined at a single marker.
 
 Strengths are estimates, since the load is inferred from an assumed shape of push. The demo's
 cylinder 3 really pushes at 75%. Under full turbo boost a dead cylinder reads about 50%, or more with

@@ -3,13 +3,14 @@ import cores
 import ./calibration { Calibration, StopsSlowing }
 import ./census
 import ./coasts { NoCoast, Place }
-import ./cycles { Cycles, cuts_between }
+import ./cycles { Cycles, chosen, cuts_between }
 import ./cylinders { Health }
 import ./engine { FiringOrder, Layout }
 import ./firings { Doubt }
 import ./log { Log }
 import ./naming { Naming }
 import ./pushes { Meter, Pushes }
+import ./slips
 import ./strips { Batch, Course, follow_on, reached, run_through }
 import ./survey
 import ./tally { Tally }
@@ -43,7 +44,8 @@ pub fn calibrate(coast: Log, layout: Layout) -> Coast {
   }
 
   (found, has_marker) = (find_cycles(coast), coast.has_marker())
-  calibration = Calibration(coast.times(), found, layout) catch StopsSlowing(_) {
+  gap_tooth = first_gap(coast, found)
+  calibration = Calibration(coast.times(), found, layout, gap_tooth) catch StopsSlowing(_) {
     course = Course(coast, found, layout.cycle_teeth)
     batches = course.batches(usual_batch_teeth.ceil_div(layout.cycle_teeth))
     (place, fitted) = coasts.find_best(course, batches, layout)
@@ -51,6 +53,10 @@ pub fn calibrate(coast: Log, layout: Layout) -> Coast {
   }
 
   Coast { calibration, has_marker }
+}
+
+fn first_gap(log: Log, cycles: Cycles) -> Size? {
+  log.gap_tooth((try cycles.stretches.first()).start)
 }
 
 fn find_cycles(log: Log) -> Cycles {
@@ -113,12 +119,28 @@ pub fn analyze(
     result.firings == result.cycles.valid * setup.order.cylinders.size
   }
 
-  // Each cylinder's health is that of its own firing in each of those cycles.
+  // Just the cycles that are in step are measured.
+  claim if succeeds {
+    (any slips.find_in_step returned is_in_step {
+      any judge_batches(meter: meter) returned _ {
+        meter.course.starts() == chosen(result.cycles.starts(setup.layout.cycle_teeth), is_in_step)
+      }
+    })
+  }
+
+  // Each cylinder's health is that of its own firing in each of those, and an unjudged one in each
+  // of the other valid cycles.
   claim if succeeds and result.healths is some(healths) {
-    any judge_batches(meter: meter) returned tally {
-      meter.course.starts() == result.cycles.starts(setup.layout.cycle_teeth)
-        and tally.is_for(Batch { first: 0, end: result.cycles.valid }, setup.order.cylinders.size)
-        and tally.is_shown_by(healths)
+    any judge_batches(meter: meter) returned judged {
+      judged.is_for(Batch { first: 0, end: meter.course.starts().size }, setup.order.cylinders.size)
+        and any with_slipped(measured, _) returned tally {
+          identical(measured, judged)
+            and tally.is_for(
+              Batch { first: 0, end: result.cycles.valid },
+              setup.order.cylinders.size,
+            )
+            and tally.is_shown_by(healths)
+        }
     }
   }
 
@@ -139,23 +161,31 @@ pub fn analyze(
 
   layout = setup.layout
   found = find_cycles(run)
-  course = Course(run, found, layout.cycle_teeth)
+  whole = Course(run, found, layout.cycle_teeth)
   batch_cycles =
     batch_teeth.ceil_div(layout.cycle_teeth).round_up(firings.margin_cycles(layout.cylinders))
-  batches = course.batches(batch_cycles)
-  (place, calibration) = match given {
+  (place, fitted, is_lined_up) = match given {
     none => {
-      (own, fitted) = coasts.find_best(course, batches, layout)
-      (some(own), fitted)
+      (own, best) = coasts.find_best(whole, whole.batches(batch_cycles), layout)
+      (some(own), best, true)
     }
-    some(coast) if run.has_marker() and coast.has_marker => (coast.place, copy coast.calibration)
-    some(coast) =>
-      (coast.place, coast.calibration.aligned_to(survey.mean_raw_cycle(course, batches, layout)))
+    some(coast) => (coast.place, copy coast.calibration, run.has_marker() and coast.has_marker)
+  }
+
+  // The cycles that are out of step are never measured, so they can't affect the others.
+  in_step = found.only(slips.find_in_step(whole, fitted, is_lined_up, layout), layout.cycle_teeth)
+  course = Course(run, in_step, layout.cycle_teeth)
+  batches = course.batches(batch_cycles)
+  calibration = if is_lined_up {
+    fitted
+  } else {
+    fitted.aligned_to(survey.mean_raw_cycle(course, batches, layout), first_gap(run, in_step))
   }
 
   meter = Meter(course, batches, calibration, layout)
   census.check_order(layout.cylinders, calibration, meter.mean_ripple())
-  tally = judge_batches(batches, batch_cycles, found.valid, meter, calibration, layout)
+  measured = judge_batches(batches, batch_cycles, in_step.valid, meter, calibration, layout)
+  tally = with_slipped(measured, found.valid)
   Findings {
     coast: place,
     cycles: found,
@@ -168,6 +198,23 @@ pub fn analyze(
     },
     healths: tally.healths(),
   }
+}
+
+// Adds the firings of the rest of the valid cycles, which are out of step.
+fn with_slipped(take tally: Tally, cycles: Size) -> Tally {
+  proved require tally.cycles.end <= cycles
+
+  // Each cylinder keeps its firings, and gains only ones that aren't judged.
+  claim result.is_for(Batch { first: old tally.cycles.first, end: cycles }, old tally.totals.size)
+  claim every slot, own in result.dealt {
+    had = (old tally.dealt)[slot]
+    identical(own[..had.size], had)
+      and every firing in own[had.size..] { firing.reading is :unjudged(:mismatched) }
+  }
+
+  (slipped, count) = (Batch { first: tally.cycles.end, end: cycles }, tally.totals.size)
+  tally.join(Tally.of(firings.unjudged(slipped, count, :mismatched), slipped, count))
+  tally
 }
 
 fn judge_batches(

@@ -961,3 +961,22 @@ test "and with no marker in one recording, a slip anywhere leaves just the true 
   healths = clean.healths else return
   expect findings.healths is some(others) and are_alike(others, healths)
 }
+
+test "a coarse, perfect wheel with a gap is never lined up at the wrong tooth" (seed: u32) {
+  var rng = random.stream(seed, 16)
+  (usual, drive) = any_trip(seed)
+  bus = Bus { ..usual, order: orders[0], teeth: each(12, 24), tooth_error: 0.0 }
+  slipper = Slipper { bus, wheel: Wheel { teeth: u32(bus.teeth), missing: 1 }, gap: rng.below(11) }
+  run = slipper.logged(drive_with_fault(bus, drive, 1, :misses_steadily))
+  coast = slipper.logged(bus.coast())
+  if slipper.study(run, unmarked(coast, rng.below(50))).healths is some(healths) {
+    expect slipper.study(run, coast).healths is some(marked) and are_alike(healths, marked)
+  }
+}
+
+test "if every cycle is out of step, there's no verdict, but the order is still checked" {
+  run = move_markers(Bus {}.drive(Drive {}, (_, _) => 1.0), 0, 1)
+  findings = study(Bus {}, run, Bus {}.coast())
+  expect findings.healths is none and findings.mismatched() == 39 * 6
+  expect study(Bus { order: order_of(4) }, run, Bus {}.coast()) fails WrongOrder { found: 6 }
+}

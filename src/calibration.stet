@@ -40,11 +40,13 @@ pub data StopsSlowing {}
 
 pub type Calibration {
   layout: Layout,
-  gains: List<F32>,
+  pub readonly gains: List<F32>,
   offsets: List<F32>,
   pub readonly slowest_rpm: F64,
   pub readonly fastest_rpm: F64,
   pub readonly drag: F64,  // The energy that friction takes from one firing to the next.
+  // Where in each turn the wheel's gap begins, if it has one.
+  pub readonly gap_tooth: Size?,
   // How far out any tooth's energy may be, if the teeth couldn't be lined up with the run's.
   pub readonly misfit: F32 = 0.0,
 }
@@ -162,7 +164,12 @@ fn fit_teeth(times: [F32], steps: [Step], layout: Layout) -> List<LineFit> {
   fits
 }
 
-pub fn Calibration.new(times: [F32], cycles: Cycles, layout: Layout) -> Calibration {
+pub fn Calibration.new(
+  times: [F32],
+  cycles: Cycles,
+  layout: Layout,
+  gap_tooth: Size? = none,
+) -> Calibration {
   all = descent(times, cycles, layout)
   if lack_in(all) is some(lack) { fail lack }
   steps = without_jerks(all)
@@ -179,6 +186,7 @@ pub fn Calibration.new(times: [F32], cycles: Cycles, layout: Layout) -> Calibrat
     slowest_rpm: steps[steps.size - 1].rpm,
     fastest_rpm: steps[0].rpm,
     drag: steps.sum(step => step.loss) / F64(steps.size * layout.cylinders),
+    gap_tooth,
   }
 }
 
@@ -191,13 +199,18 @@ pub fn Calibration.compression(self) -> [F32] { @offsets }
 
 // Unless both recordings have the marker, their cycles begin at different teeth. This turns the
 // calibration until its uneven teeth line up with those `seen` in the other's mean cycle.
-pub fn Calibration.aligned_to(self, seen: [F32]) -> Calibration {
+pub fn Calibration.aligned_to(self, seen: [F32], seen_gap: Size? = none) -> Calibration {
   teeth = @layout.cycle_teeth
   overall = math.sum(seen) / F32(teeth)
   expected = List.filled_by(2 * teeth - 1, i => @gains[i % teeth] * overall + @offsets[i % teeth])
 
-  // The fine detail finds the tooth. Compression, which is broader, says which turn it's in.
-  tooth = likeness(expected, seen, 4).find_max_by(score => score) else panic("a cycle has teeth")
+  // A gap or the fine detail finds the tooth. Compression, which is broader, suggests the turn.
+  tooth = if @gap_tooth is some(own) and seen_gap is some(other) {
+    (own - other).floor_mod(teeth / 2)
+  } else {
+    likeness(expected, seen, 4).find_max_by(score => score) else panic("a cycle has teeth")
+  }
+
   other_turn = (tooth + teeth / 2) % teeth
   broad = likeness(expected, seen, 1)
   shift = if broad[other_turn] > broad[tooth] { other_turn } else { tooth }
@@ -220,6 +233,7 @@ fn Calibration.turned_by(self, shift: Size) -> Calibration {
     ..self,
     gains: @gains[shift..] + @gains[..shift],
     offsets: @offsets[shift..] + @offsets[..shift],
+    gap_tooth: @gap_tooth.map(tooth => (tooth - shift).floor_mod(@layout.cycle_teeth / 2)),
   }
 }
 

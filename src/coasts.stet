@@ -121,18 +121,19 @@ fn without_last(slowdown: Batch) -> Batch { Batch { ..slowdown, end: slowdown.en
 // What these cycles would give as a coasting recording of their own, unless it would be refused.
 fn fit_alone(course: Course, cycles: Batch, layout: Layout) -> Calibration? {
   (start, valid) = (course.segments(cycles)[0].times.start, cycles.end - cycles.first)
-  size = valid * course.teeth
+  (size, gap_tooth) = (valid * course.teeth, course.log.gap_tooth(start))
 
   // With no time before it, a gap at the very start may be missed. So the lines are really cut out.
   if course.log.has_marker() {
     alone = course.log.cut_out(Span { start, end: start + size })
-    return Calibration(alone.times(), alone.cycles(), layout) catch _ { return none }
+    return Calibration(alone.times(), alone.cycles(), layout, gap_tooth) catch _ { return none }
   }
 
   // The teeth aren't counted again, so that each keeps its place in the cycle.
   var window = Window()
   counted = Cycles { valid, stretches: [Span { start: 0, end: size }] }
-  Calibration(window.show(course.log, start, start + size), counted, layout) catch _ { return none }
+  times = window.show(course.log, start, start + size)
+  Calibration(times, counted, layout, gap_tooth) catch _ { return none }
 }
 
 // The run is all of a slowdown but its last cycle, and meets the other rules without that.

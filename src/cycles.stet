@@ -69,6 +69,43 @@ pub fn Cycles.spans(self, cycle_teeth: Size) -> List<Span> {
   spans
 }
 
+// Returns just the valid cycles that are chosen, with no count of any others.
+pub fn Cycles.only(self, is_chosen: [Bool], cycle_teeth: Size) -> Cycles {
+  proved require @is_whole(cycle_teeth), is_chosen.size == @valid
+
+  claim result.is_whole(cycle_teeth) and result.valid <= @valid
+  claim result.starts(cycle_teeth) == chosen(@starts(cycle_teeth), is_chosen)
+
+  var kept = Cycles {}, number: Size = 0
+  spec var passed = List<Int>()
+  for place, stretch in @stretches {
+    invariant passed == starts_in(@stretches[..place], cycle_teeth) and number == passed.size
+    invariant kept.is_whole(cycle_teeth) and kept.valid <= number
+    invariant kept.starts(cycle_teeth) == chosen(passed, is_chosen)
+
+    for i in 0..(stretch.end - stretch.start) / cycle_teeth {
+      invariant passed
+        == starts_in(@stretches[..place], cycle_teeth) + stretch.starts(cycle_teeth)[..i]
+      invariant kept.is_whole(cycle_teeth) and kept.valid <= number and number == passed.size
+      invariant kept.starts(cycle_teeth) == chosen(passed, is_chosen)
+
+      span = Span {
+        start: stretch.start + i * cycle_teeth,
+        end: stretch.start + (i + 1) * cycle_teeth,
+      }
+
+      if is_chosen[number] {
+        kept.add(span, cycle_teeth, has_sound_times: true, follows_empty: i == 0)
+      }
+
+      number += 1
+      spec passed += [span.start]
+    }
+  }
+
+  kept
+}
+
 // Cuts a recording at its markers as it's read, without keeping them.
 pub type Cutter {
   pub readonly cycle_teeth: Size,
@@ -271,6 +308,12 @@ pub spec fn starts_in(stretches: [Span], teeth: Int) -> [Int] {
 pub spec fn Span.starts(self, teeth: Int) -> [Int] {
   if teeth <= 0 { return [] }
   range_list(0, (@end - @start) / teeth).map(cycle => @start + cycle * teeth)
+}
+
+pub spec fn chosen(starts: [Int], is_chosen: [Bool]) -> [Int] {
+  last = starts.last() else return []
+  earlier = chosen(starts[..starts.size - 1], is_chosen)
+  if is_chosen.get(starts.size - 1) == true { earlier + [last] } else { earlier }
 }
 
 // Whether the stretches are made of whole cycles, and have as many as are said to be valid.

@@ -3,6 +3,7 @@ import ./engine { Layout }
 import ./filters { high_median, larger, smaller }
 import ./pushes { Pushes }
 import ./rows { lanes }
+import ./strips { Batch }
 
 // A firing is missed if it has less than this part of the usual push. It's this high because a
 // turbo adds compression that the coast didn't have, and at full boost a miss reads as about half.
@@ -170,6 +171,18 @@ pub fn judge(pushes: Pushes, layout: Layout, drag: F64, is_calibrated: fn(F64) -
 
   for at in pushes.partial { doubts[at] = code(:edge) }
   Firings { first_cycle: pushes.cycles.first, rpms: pushes.rpms, doubts, strengths, excused }
+}
+
+// The firings of some cycles that aren't measured at all.
+pub fn unjudged(cycles: Batch, cylinders: Size, doubt: Doubt) -> Firings {
+  count = (cycles.end - cycles.first) * cylinders
+  Firings {
+    first_cycle: cycles.first,
+    rpms: List.filled(count, F32(0)),
+    doubts: List.filled(count, code(doubt)),
+    strengths: List.filled(count, F32(0)),
+    excused: List.filled(count, false),
+  }
 }
 
 inline fn code(doubt: Doubt) -> u8 { u8(Int(doubt)) }

@@ -188,6 +188,18 @@ pub fn Gaps.move(self, edit positions: [Size]) {
   for edit position in positions[at..] { position += added }
 }
 
+// Where the next gap begins among the filled times, from this position on.
+pub fn Gaps.next_from(self, position: Int) -> Int? {
+  var added = 0
+  for run in @runs {
+    turns = max(position - run.first - added, 0).ceil_div(@wheel.teeth)
+    if turns < run.count { return run.first + added + turns * @wheel.teeth }
+    added += run.count * @wheel.missing
+  }
+
+  none
+}
+
 // Shares out each split gap evenly, and gives its false tooth no time. The clock then counts the
 // gap's true teeth, and finds the glitch inside it. `filled` begins where these gaps' times do.
 pub fn Gaps.even_out_splits(self, edit filled: [F32]) {

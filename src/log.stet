@@ -77,6 +77,23 @@ pub fn Log.cycles(self) -> Cycles {
   cut_unmarked(times, @cutter.cycle_teeth)
 }
 
+// At which tooth of a turn the wheel's gap begins, in the cycle that starts at this time.
+pub fn Log.gap_tooth(self, start: Size) -> Size? {
+  end = start + @cutter.cycle_teeth
+  for block in @blocks_over(Span { start, end }) {
+    if block.gaps.next_from(start - block.start) is some(at) and block.start + at < end {
+      return (block.start + at - start) % @wheel.teeth
+    }
+  }
+
+  none
+}
+
+fn Log.blocks_over(self, span: Span) -> [Block] {
+  first = @blocks.partition_point(block => block.start + block.size <= span.start)
+  @blocks[first..@blocks.partition_point(block => block.start < span.end)]
+}
+
 // Unpacks the whole log.
 pub fn Log.times(self) -> List<F32> {
   var window = Window()
@@ -88,8 +105,7 @@ pub fn Log.times(self) -> List<F32> {
 // The log that some valid cycles' lines would make as a file of their own, with their markers.
 pub fn Log.cut_out(self, span: Span) -> Log {
   var packer = Packer(@wheel), alone = Log(@wheel), scratch = Scratch()
-  first = @blocks.partition_point(block => block.start + block.size <= span.start)
-  for block in @blocks[first..@blocks.partition_point(block => block.start < span.end)] {
+  for block in @blocks_over(span) {
     var places: List<Size> = List.filled_by(block.logged.size, i => i)
     block.gaps.move(edit places)
     block.logged.unpack(edit scratch, codes => {

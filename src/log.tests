@@ -87,3 +87,10 @@ test "false teeth in any gap, or in two in a row, cost just their own cycles" (
 test "even if a piece, or the tooth beside it, looks like part of another gap" {
   check_split_gaps(each(17, 22180, 952276339, 3825874331, 493434562), has_marker: false, size: 0)
 }
+
+test "the gap's tooth is found from any time, in any blocks" (start: u8, size: u8) {
+  (bus, gap) = (Bus { teeth: 18 }, each(0, 7, 15))
+  log = in_blocks(bus.with_gap(bus.coast(12), gap), Wheel { teeth: 18, missing: 2 }, size)
+  expect log.gap_tooth(start) == (gap - Int(start)).floor_mod(18)
+  expect bus.log(bus.coast(12)).gap_tooth(start) is none
+}

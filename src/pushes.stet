@@ -97,7 +97,7 @@ pub fn Meter.cylinders(self) -> Size { @filters.size }
 
 // For each tooth of a cycle, over the whole course.
 pub fn Meter.mean_ripple(self) -> List<F32> {
-  @surveyed.ripple.map(sum => F32(sum / F64(@course.cycles())))
+  @surveyed.ripple.map(sum => F32(sum / F64(max(@course.cycles(), 1))))
 }
 
 pub fn Meter.new_strips(self) -> Strips { Strips(@course, @calibration, @reach) }

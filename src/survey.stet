@@ -129,5 +129,8 @@ pub fn mean_raw_cycle(course: Course, batches: [Batch], layout: Layout) -> List<
     sums
   })
 
-  List.filled_by(course.teeth, tooth => F32(parts.sum(sums => sums[tooth]) / F64(course.cycles())))
+  List.filled_by(
+    course.teeth,
+    tooth => F32(parts.sum(sums => sums[tooth]) / F64(max(course.cycles(), 1))),
+  )
 }
