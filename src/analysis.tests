@@ -190,17 +190,26 @@ fn Findings.expect_only(self, faulty: Int, fault: Verdict) {
   expect @low_firings() == @of(faulty).low_firings()
 }
 
-// A coarse wheel may give no verdict at this speed, but the upset mustn't be why.
+// At this speed a coarse wheel may give no verdict, and noise may excuse an eight's low firings.
+// But the upset mustn't be why.
 fn check_upset_run(bus: Bus, drive: Drive, run: Recording, faulty: Int, fault: Verdict) {
   findings = study(bus, run, bus.coast())
   if findings.healths is none {
     expect study(bus, drive_with_fault(bus, drive, faulty, fault), bus.coast()).healths is none
+  } else if fault is :sometimes_weak and findings.faults() == [] {
+    expect study(bus, drive_with_fault(bus, drive, faulty, fault), bus.coast()).faults() == []
   } else {
     findings.expect_only(faulty, fault)
   }
 }
 
 test "whatever the load does, just the true fault is found" (seed: u32, fault: Verdict) {
+  check_load(seed, fault)
+}
+
+test "unless noise would excuse it under a steady load too" { check_load(129, :sometimes_weak) }
+
+fn check_load(seed: u32, fault: Verdict) {
   var rng = random.stream(seed, 1)
   (bus, drive) = any_rough_trip(seed)
   (faulty, upset, size) =
