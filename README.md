@@ -1,7 +1,8 @@
 # weakcyl
 
-Shows which cylinder of a four-stroke engine is weak, and whether it fails steadily or occasionally,
-from the times between the teeth of its sensor wheel.
+Shows which cylinder of a four-stroke diesel is weak, and whether it fails steadily or occasionally,
+from the times between the teeth of its sensor wheel. It's only for diesels. On a throttled engine, a
+weak cylinder can pass as ok.
 
 ## Try it
 
@@ -162,7 +163,8 @@ ok is healthy,** or that the program never crashes. For all the rules below, the
 - shares, strengths, steady weakness, and that a good recording gets a verdict at all;
 - the report's wording, and printing its counts and tables.
 
-The tests use simulated engines. It hasn't seen a real one. REVIEWS.md has the known bugs.
+The tests use simulated engines. It hasn't seen a real one. REVIEWS.md has what two reviews found.
+Its bugs 1, 4 and 5 and its point 2 are mended, but for the limits given here, and the rest stay as limits.
 
 A *position* is a place in the cycle's sequence of firings. The marker says which cylinder it is.
 
@@ -262,3 +264,6 @@ all.** Noise grows with the speed and the number of cylinders, and can hide firi
 their push. A weakness that most cylinders share shows only as uneven pushes, and one that they all
 share isn't found. Twisting of the crankshaft isn't allowed for. With just two cylinders, one that gets
 too much fuel for over 16 cycles on end makes the other look weak.
+
+**Boost in the coast,** as from a turbo that's still spinning after the rev, can invent misses or get a
+sound cylinder blamed. **Long engine braking** in the log can hide a dead cylinder.
