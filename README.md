@@ -100,8 +100,8 @@ If the marker stops for a while, those cycles aren't studied, and the Cycles lin
 as in `, 99 where the marker was missing`.
 
 If the running recording has no marker, the report lists positions A, B, C… and names no cylinder.
-A single recording needs no lining up. Two are lined up by the wheel's uneven teeth, unless both have
-the marker, and a nearly perfect wheel then gets no verdict.
+A single recording needs no lining up. Two are lined up by the wheel's gap or its uneven teeth, unless
+both have the marker, and a nearly perfect wheel with no gap then gets no verdict.
 
 If a cylinder has lost some compression, that leak is used to tell the two turns of a cycle apart. A
 slight leak beside a dead or weak cylinder may not show clearly, and there's then no verdict, unless

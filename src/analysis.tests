@@ -966,20 +966,24 @@ test "and with no marker in one recording, a slip anywhere leaves just the true 
     )
   }
 
-  // The teeth may be too even to line the coast up by.
-  healths = clean.healths else return
+  healths = clean.healths else panic("there's no verdict")
   expect findings.healths is some(others) and are_alike(others, healths)
 }
 
-test "a coarse, perfect wheel with a gap is never lined up at the wrong tooth" (seed: u32) {
+test "a gap lines up even a coarse, perfect wheel" (seed: u32) {
   var rng = random.stream(seed, 16)
   (usual, drive) = any_trip(seed)
   bus = Bus { ..usual, order: orders[0], teeth: each(12, 24), tooth_error: 0.0 }
   slipper = Slipper { bus, wheel: Wheel { teeth: u32(bus.teeth), missing: 1 }, gap: rng.below(11) }
   run = slipper.logged(drive_with_fault(bus, drive, 1, :misses_steadily))
   coast = slipper.logged(bus.coast())
-  if slipper.study(run, unmarked(coast, rng.below(50))).healths is some(healths) {
-    expect slipper.study(run, coast).healths is some(marked) and are_alike(healths, marked)
+  (marked, bare) = (slipper.study(run, coast), slipper.study(run, unmarked(coast, rng.below(50))))
+
+  // So wide a gap can leave too much error for a verdict, even with the marker.
+  match (bare.healths, marked.healths) {
+    (some(healths), some(others)) => expect are_alike(healths, others)
+    (some(_), none) => bare.expect_only(1, :misses_steadily)
+    (none, _) => expect marked.mismatched() > 0
   }
 }
 

@@ -46,7 +46,7 @@ pub type Calibration {
   pub readonly fastest_rpm: F64,
   pub readonly drag: F64,  // The energy that friction takes from one firing to the next.
   // Where in each turn the wheel's gap begins, if it has one.
-  pub readonly gap_tooth: Size?,
+  gap_tooth: Size?,
   // How far out any tooth's energy may be, if the teeth couldn't be lined up with the run's.
   pub readonly misfit: F32 = 0.0,
 }
@@ -205,19 +205,16 @@ pub fn Calibration.aligned_to(self, seen: [F32], seen_gap: Size? = none) -> Cali
   expected = List.filled_by(2 * teeth - 1, i => @gains[i % teeth] * overall + @offsets[i % teeth])
 
   // A gap or the fine detail finds the tooth. Compression, which is broader, suggests the turn.
-  tooth = if @gap_tooth is some(own) and seen_gap is some(other) {
-    (own - other).floor_mod(teeth / 2)
-  } else {
-    likeness(expected, seen, 4).find_max_by(score => score) else panic("a cycle has teeth")
-  }
-
+  by_gap = @shift_to_gap(seen_gap)
+  best_fit = likeness(expected, seen, 4).find_max_by(score => score) else panic("a cycle has teeth")
+  tooth = by_gap else best_fit
   other_turn = (tooth + teeth / 2) % teeth
   broad = likeness(expected, seen, 1)
   shift = if broad[other_turn] > broad[tooth] { other_turn } else { tooth }
 
   // On a finely cut wheel the best match may be chance. Then none of the correction can be trusted.
   turned = @turned_by(shift)
-  if not is_clear_match(seen, expected, shift, @layout) {
+  if by_gap is none and not is_clear_match(seen, expected, shift, @layout) {
     return Calibration { ..turned, misfit: filters.peak(expected.map(energy => energy - overall)) }
   }
 
@@ -226,6 +223,11 @@ pub fn Calibration.aligned_to(self, seen: [F32], seen_gap: Size? = none) -> Cali
   coast = List.filled_by(teeth, i => turned.gains[i] * slowest + turned.offsets[i])
   turn = leaks.find_turn(coast, turned.offsets, seen, @layout)
   Calibration { ..turned.turned_by(if turn.is_other { teeth / 2 } else { 0 }), misfit: turn.misfit }
+}
+
+// How many teeth past the coast's first a cycle begins, if its gap is at this tooth.
+pub fn Calibration.shift_to_gap(self, gap_tooth: Size?) -> Size? {
+  ((try @gap_tooth) - (try gap_tooth)).floor_mod(@layout.cycle_teeth / 2)
 }
 
 fn Calibration.turned_by(self, shift: Size) -> Calibration {

@@ -27,7 +27,7 @@ data Sighting { cycles: Batch, shift: Size? }
 type Viewer {
   course: read Course,
   layout: Layout,
-  coast_gap: Size?,
+  calibration: read Calibration,
   gains: [F32],
   offsets: [F32],
   window: Window = Window(),
@@ -54,7 +54,7 @@ pub fn find_in_step(
   (gains, offsets) = (detail(calibration.gains), detail(calibration.compression()))
   sightings = cores
     .map(List.filled_by(pieces.size.ceil_div(task_pieces), i => i), task => {
-      var viewer = Viewer { course, layout, coast_gap: calibration.gap_tooth, gains, offsets }
+      var viewer = Viewer { course, layout, calibration, gains, offsets }
       pieces[task * task_pieces..].first_items(task_pieces)
         .flat_map(piece => viewer.sight(piece, sample))
     })
@@ -129,9 +129,7 @@ fn Viewer.sight(edit self, cycles: Batch, sample: Size) -> List<Sighting> {
 fn Viewer.shift_of(edit self, cycles: Batch) -> Size? {
   (log, turn) = (@course.log, @layout.cycle_teeth / 2)
   span = @course.segments(cycles)[0].times
-  if @coast_gap is some(expected) and log.gap_tooth(span.start) is some(found) {
-    return (expected - found).floor_mod(turn)
-  }
+  if @calibration.shift_to_gap(log.gap_tooth(span.start)) is some(shift) { return shift }
 
   var sums = List.filled(@layout.cycle_teeth, 0.0)
   filters.add_cycles(raw_energies(@window.show(log, span.start, span.end), @layout), edit sums)
