@@ -2,6 +2,7 @@ import random
 import ./census { WrongOrder }
 import ./cylinders { Band, Verdict }
 import ./engine { Wheel }
+import ./filters
 import ./recording { Recording }
 import ./report
 import ./simulator {
@@ -970,21 +971,35 @@ test "and with no marker in one recording, a slip anywhere leaves just the true 
   expect findings.healths is some(others) and are_alike(others, healths)
 }
 
-test "a gap lines up even a coarse, perfect wheel" (seed: u32) {
+// So wide a gap may leave too much error for a verdict, even with the marker.
+fn check_coarse_gap(seed: u32, teeth: Size) {
   var rng = random.stream(seed, 16)
   (usual, drive) = any_trip(seed)
-  bus = Bus { ..usual, order: orders[0], teeth: each(12, 24), tooth_error: 0.0 }
-  slipper = Slipper { bus, wheel: Wheel { teeth: u32(bus.teeth), missing: 1 }, gap: rng.below(11) }
-  run = slipper.logged(drive_with_fault(bus, drive, 1, :misses_steadily))
-  coast = slipper.logged(bus.coast())
-  (marked, bare) = (slipper.study(run, coast), slipper.study(run, unmarked(coast, rng.below(50))))
+  bus = Bus { ..usual, order: orders[0], teeth, tooth_error: 0.0 }
+  (wheel, layout) = (Wheel { teeth: u32(teeth), missing: 1 }, bus.layout())
+  slipper = Slipper { bus, wheel, gap: rng.below(11) }
+  run = log_of(slipper.logged(drive_with_fault(bus, drive, 1, :misses_steadily)), wheel)
+  (cycles, coast) = (run.cycles(), slipper.logged(bus.coast()))
+  course = Course(run, cycles, layout.cycle_teeth)
+  seen = survey.mean_raw_cycle(course, course.batches(30), layout)
+  bare = calibrate(log_of(unmarked(coast, rng.below(50)), wheel), layout).calibration
+  aligned = bare.aligned_to(seen, first_gap(run, cycles))
 
-  // So wide a gap can leave too much error for a verdict, even with the marker.
-  match (bare.healths, marked.healths) {
-    (some(healths), some(others)) => expect are_alike(healths, others)
-    (some(_), none) => bare.expect_only(1, :misses_steadily)
-    (none, _) => expect marked.mismatched() > 0
+  // Noise may pass for a trace of a leak, but not for a sixtieth of the least push that's judged.
+  expect F64(aligned.misfit) < aligned.drag / 3.0 / 60.0
+
+  marked = calibrate(log_of(coast, wheel), layout).calibration
+  for tooth, energy in marked.compression() {
+    expect (aligned.compression()[tooth] - energy).abs() < 0.1 * filters.peak(marked.compression())
   }
+}
+
+test "a gap lines up even a coarse, perfect wheel" (seed: u32) {
+  check_coarse_gap(seed, each(12, 24))
+}
+
+test "whether or not it then gets a verdict" {
+  check_coarse_gap(each(1472, 12806, 1049576, 3637281935), each(12, 24))
 }
 
 test "if every cycle is out of step, there's no verdict, but the order is still checked" {
