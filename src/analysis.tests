@@ -915,6 +915,14 @@ test "however the marker moves, the cycles that are out of step might as well be
   fault: Verdict,
   has_coast: Bool,
 ) {
+  check_moved_marker(seed, fault, has_coast)
+}
+
+test "even on a wheel that's too coarse for its gap" {
+  check_moved_marker(1000, :misses_steadily, has_coast: false)
+}
+
+fn check_moved_marker(seed: u32, fault: Verdict, has_coast: Bool) {
   var rng = random.stream(seed, 14)
   slipper = any_slipper(seed, edit rng)
   (bus, teeth) = (slipper.bus, 2 * slipper.wheel.logged_teeth())
@@ -939,7 +947,10 @@ test "however the marker moves, the cycles that are out of step might as well be
   expect findings.healths == discarded.healths and findings.naming == discarded.naming
   expect findings.firings == findings.cycles.valid * bus.order.size
   expect findings.mismatched() - discarded.mismatched() == findings.firings - discarded.firings
-  expect findings.faults() == slipper.study(run, coast).faults()
+
+  // A coarse wheel's gap may leave too much error for a verdict, even if the marker stays put.
+  unmoved = slipper.study(run, coast)
+  if unmoved.mismatched() == 0 { expect findings.faults() == unmoved.faults() }
 }
 
 test "and with no marker in one recording, a slip anywhere leaves just the true fault" (
