@@ -81,9 +81,9 @@
   gets the order refused, no other is tried. If there's none, the exit code is 1, with no report.
 - The fit uses exactly the cycles that the Coast line gives.
 - A coast in the running recording is counted with the rest of it, and needs no lining up.
-- Unless both recordings have the marker, a `--coast` file is lined up by the wheel's gap or its
-  uneven teeth. If there's no gap and no match is clear, firings are judged only where the coast's whole correction is too small to matter.
-  The rest are counted as having teeth that the coast leaves uneven.
+- Unless both recordings have the marker, a `--coast` file is lined up by the wheel's gap or its uneven
+  teeth. If there's no gap and no match is clear, firings are judged only where the coast's whole
+  correction is too small to matter. The rest are counted as having teeth that the coast leaves uneven.
 - The teeth don't say which turn is which. With an odd number of cylinders the firings do, and otherwise
   any leak does, once all that uneven pushes could explain is taken out. If neither turn is clearly
   better, firings are judged only where the wrong one would move a strength by under about four points.

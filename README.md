@@ -118,15 +118,15 @@ slip, and loses its verdict. A slip within the coast itself isn't looked for. It
 verdict, but can give a wrong one, mostly on a finely cut wheel. If the marker moves by a whole turn, or
 the logger drops a turn's lines from a log with no marker, one faulty cylinder is reported as two.
 
-The engine has to fire at even intervals. With no
-marker, only the best section is studied if the count of teeth is lost, so a fault or a rev that's only
-in the rest is missed. On a 60-2 wheel, one lost tooth beside the gap loses the count.
+The engine has to fire at even intervals. With no marker, only the best section is studied if the count
+of teeth is lost, so a fault or a rev that's only in the rest is missed. On a 60-2 wheel, one lost tooth
+beside the gap loses the count.
 
 ## What counts as a coast
 
 A *slowdown* is a run of valid cycles, as long as it can be, in which each is slower than the last, and
-each fall in the square of the speed is within a tenth of the one before. Its last cycle is left out, since
-the idle fuel may come back in it. The rest is a coast if:
+each fall in the square of the speed is within a tenth of the one before. Its last cycle is left out,
+since the idle fuel may come back in it. The rest is a coast if:
 - one of the 100 valid cycles before it, and one of the 20 after it, have under half its first speed,
 - it loses at least 200 rpm a second, and
 - it would be accepted alone as a `--coast` file.
@@ -144,11 +144,11 @@ fuel comes back.
 
 src/analysis.stet runs the other stages. `coasts` chooses a coast from among the `slowdowns`, and
 `calibration` corrects each tooth from it, with `leaks` to help line it up. `slips` sets aside the
-cycles that are out of step with it. `strips` cuts the valid cycles up for the sliding SIMD
-filters in `rows`. A first pass, `survey`, removes the trend and finds where the firings are, and
-`census` checks how many cylinders there are. In the second, `pushes` measures each push, `firings`
-compares it with its neighbors, and `cylinders` adds them up, while `tally` keeps track of which
-cycles are done. `naming` says which is which. The proofs' lemmas are in src/lemmas/.
+cycles that are out of step with it. `strips` cuts the valid cycles up for the sliding SIMD filters in
+`rows`. A first pass, `survey`, removes the trend and finds where the firings are, and `census` checks
+how many cylinders there are. In the second, `pushes` measures each push, `firings` compares it with its
+neighbors, and `cylinders` adds them up, while `tally` keeps track of which cycles are done. `naming`
+says which is which. The proofs' lemmas are in src/lemmas/.
 
 An 18-hour day (63 million times in 404 MB, from test/day.py) takes about 0.08 s and 107 MB on four
 cores with AVX-512, and twice as long with AVX2. From a pipe it takes 0.2 s. With no marker it takes
@@ -164,7 +164,7 @@ ok is healthy,** or that the program never crashes. For all the rules below, the
 - the report's wording, and printing its counts and tables.
 
 The tests use simulated engines. It hasn't seen a real one. REVIEWS.md has what two reviews found.
-Its bugs 1, 4 and 5 and its point 2 are mended, but for the limits given here, and the rest stay as limits.
+Its bugs 2, 3 and 6 stay as limits, and this page gives what remains of the others.
 
 A *position* is a place in the cycle's sequence of firings. The marker says which cylinder it is.
 
@@ -233,11 +233,11 @@ A *position* is a place in the cycle's sequence of firings. The marker says whic
   or no names is unchanged, and the exit code for a wrong number.
 
 **The coast that's found is the best one.**
-- *Proved, given the runs of valid cycles and each cycle's time:* the coast is all but the last cycle
-  of a slowdown within one run, and is part of a rev. It passes the checks for being quick and for being accepted alone. Of
-  all such slowdowns with at least ten cycles and a speed ratio of at least 1.5, it has the greatest
-  ratio, and is the earliest on a tie. The search fails only if there's none. The cycles and speeds that
-  are kept for the Coast line are that coast's.
+- *Proved, given the runs of valid cycles and each cycle's time:* the coast is all but the last cycle of
+  a slowdown within one run, and is part of a rev. It passes the checks for being quick and for being
+  accepted alone. Of all such slowdowns with at least ten cycles and a speed ratio of at least 1.5, it
+  has the greatest ratio, and is the earliest on a tie. The search fails only if there's none. The
+  cycles and speeds that are kept for the Coast line are that coast's.
 - *Only tested:* that a run ends at each discarded cycle and nowhere else, adding up the cycles' times,
   those two checks, and that no shorter or narrower slowdown would be accepted. So is correcting the
   teeth from exactly the coast's cycles, so that with the marker the rest of the report is just what

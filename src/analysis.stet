@@ -60,6 +60,8 @@ fn first_gap(log: Log, cycles: Cycles) -> Size? {
 }
 
 fn find_cycles(log: Log) -> Cycles {
+  claim if succeeds { result.is_whole(log.cutter.cycle_teeth) }
+
   found = log.cycles()
   if found.valid == 0 { fail NoValidCycle { cycles: found } }
   found
@@ -121,11 +123,11 @@ pub fn analyze(
 
   // Just the cycles that are in step are measured.
   claim if succeeds {
-    (any slips.find_in_step returned is_in_step {
+    any slips.find_in_step returned is_in_step {
       any judge_batches(meter: meter) returned _ {
         meter.course.starts() == chosen(result.cycles.starts(setup.layout.cycle_teeth), is_in_step)
       }
-    })
+    }
   }
 
   // Each cylinder's health is that of its own firing in each of those, and an unjudged one in each
