@@ -67,8 +67,6 @@ fn find_splits(times: [F32], start: Size, end: Size, wheel: Wheel) -> List<Size>
 
   var splits = List<Size>(), at = start
   while at < end {
-    invariant is_in_order(splits) and every split in splits { start + split <= at }
-
     if is_whole_turn(times, at, wheel) {
       at += wheel.logged_teeth()
     } else {
@@ -182,8 +180,6 @@ pub fn Gaps.move(self, edit positions: [Size]) {
       spec passed += 1
     }
   }
-
-  prove every i in at..positions.size { @moved(positions[i]) == positions[i] + added }
 
   for edit position in positions[at..] { position += added }
 }

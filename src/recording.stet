@@ -62,10 +62,8 @@ pub fn Recording.first(self, count: Size) -> Recording {
 pub fn Recording.drop_first(edit self, count: Size) {
   claim every at in 0..=@times.size { @markers_at(at) == (old self).markers_at(at + count) }
 
-  spec first = @markers.partition_point(marker => marker < count)
   @markers =
     @markers[@markers.partition_point(marker => marker < count)..].map(marker => marker - count)
-  prove @markers == shifted((old @markers)[first..], -count)
   @times.remove_range(0, count)
 }
 

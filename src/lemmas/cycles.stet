@@ -40,10 +40,6 @@ proof fn steady_has_no_jump(times: [F32]) {
   claim if is_steady(times) {
     has_no_jump(times, 0, times.size) and every time in times { is_near(time, time) }
   }
-
-  if is_steady(times) {
-    prove every at in 1..times.size { not is_jump(times, at) and is_near(times[at], times[at]) }
-  }
 }
 
 proof fn pace_keeps_up(pace: F32, time: F32, next: F32) {
