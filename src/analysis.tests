@@ -1019,3 +1019,17 @@ test "if every cycle is out of step, there's no verdict, but the order is still 
   expect findings.healths is none and findings.mismatched() == 39 * 6
   expect study(Bus { order: order_of(4) }, run, Bus {}.coast()) fails WrongOrder { found: 6 }
 }
+
+test "lost lines that add up to a turn don't get the opposite cylinder blamed" (seed: u32) {
+  var rng = random.stream(seed, 17)
+  (bus, lines) = (Bus { teeth: 24, seed }, [1, 2, 3][rng.below(3)])
+  run = drive_with_fault(bus, Drive { cycles: 200 }, 1 + rng.below(6), :misses_steadily)
+
+  // From the 45th cycle on, every fifth loses some lines, until a whole turn has gone.
+  lossy = rewrite(unmarked(run, 0), (at, time) => {
+    is_lost = 45 <= at / 48 < 45 + 5 * 24 / lines and at % (5 * 48) < lines
+    if is_lost { [] } else { [time] }
+  })
+
+  expect study(bus, lossy, bus.coast()).faults() == [:misses_steadily]
+}
