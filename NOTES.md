@@ -91,7 +91,8 @@
 - Cycles are out of step if the wheel's gap is at another tooth than the coast's. With no gap, they are
   if their uneven teeth clearly fit best at another. If the recordings have to be lined up, the coast
   goes with the most cycles. Unless a discarded cycle comes between, the slip also takes any unclear
-  cycles beside those, and the nearest clear one, or eight with the marker.
+  cycles beside those, and the nearest clear one, or eight with the marker. Small slips that add up to a
+  turn leave the cycles out of step, until they add up to two.
 - Such cycles stay valid. Their firings are counted as having teeth that the coast leaves uneven, and
   the others are judged as if they'd been discarded.
 - The coast's cycles are left out around a sudden change of drag: one of over a tenth, and over 1%

@@ -116,7 +116,7 @@ gap, a slip can still get a healthy cylinder blamed, or a weak one passed.** Tha
 are within about a thousandth of their spacing, and now and then a sound log from one is taken for a
 slip, and loses its verdict. A slip within the coast itself isn't looked for. It usually costs the
 verdict, but can give a wrong one, mostly on a finely cut wheel. If the marker moves by a whole turn, or
-the logger drops a turn's lines from a log with no marker, one faulty cylinder is reported as two.
+the logger drops a turn's lines at once from a log with no marker, one faulty cylinder is reported as two.
 
 The engine has to fire at even intervals. With no marker, only the best section is studied if the count
 of teeth is lost, so a fault or a rev that's only in the rest is missed. On a 60-2 wheel, one lost tooth

@@ -1021,6 +1021,14 @@ test "if every cycle is out of step, there's no verdict, but the order is still 
 }
 
 test "lost lines that add up to a turn don't get the opposite cylinder blamed" (seed: u32) {
+  check_lost_turn(seed)
+}
+
+test "even if both of the cycles that are compared have a slip in them" {
+  check_lost_turn(249999038)
+}
+
+fn check_lost_turn(seed: u32) {
   var rng = random.stream(seed, 17)
   (bus, lines) = (Bus { teeth: 24, seed }, [1, 2, 3][rng.below(3)])
   run = drive_with_fault(bus, Drive { cycles: 200 }, 1 + rng.below(6), :misses_steadily)

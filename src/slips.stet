@@ -52,7 +52,7 @@ pub fn find_in_step(
   }
 
   (gains, offsets) = (detail(calibration.gains), detail(calibration.compression()))
-  sightings = cores
+  var sightings = cores
     .map(List.filled_by(pieces.size.ceil_div(task_pieces), i => i), task => {
       var viewer = Viewer { course, layout, calibration, gains, offsets }
       pieces[task * task_pieces..].first_items(task_pieces)
@@ -60,7 +60,14 @@ pub fn find_in_step(
     })
     .join([])
 
-  wanted = if is_lined_up { 0 } else { commonest(sightings, layout) }
+  turn = layout.cycle_teeth / 2
+  add_up_slips(edit sightings, turn)
+  wanted = if is_lined_up {
+    sightings.filter_map(seen => seen.shift).first_where(shift => shift % turn == 0) else 0
+  } else {
+    commonest(sightings, layout)
+  }
+
   var in_step = List.filled(course.cycles(), true), at: Size = 0
   for stretch in stretches {
     count = sightings[at..].partition_point(seen => seen.cycles.first < stretch.end)
@@ -78,13 +85,28 @@ fn cut_up(run: Batch) -> List<Batch> {
   })
 }
 
+// The teeth only show a shift within a turn. Taking each slip the short way round tells when they
+// have added up to a whole one.
+fn add_up_slips(edit sightings: [Sighting], turn: Size) {
+  var last: Size? = none, is_other_turn = false
+  for edit seen in sightings {
+    shift = seen.shift else continue
+    if last is some(before) and 2 * (shift - before).abs() > turn {
+      is_other_turn = not is_other_turn
+    }
+
+    last = shift
+    if is_other_turn { seen.shift = shift + turn }
+  }
+}
+
 fn commonest(sightings: [Sighting], layout: Layout) -> Size {
-  var counts = List.filled(layout.cycle_teeth / 2, 0)
+  var counts = List.filled(layout.cycle_teeth, 0)
   for seen in sightings {
     if seen.shift is some(shift) { counts[shift] += seen.cycles.end - seen.cycles.first }
   }
 
-  counts.find_max_by(count => count) else panic("a turn has teeth")
+  counts.find_max_by(count => count) else panic("a cycle has teeth")
 }
 
 // A slip could be anywhere up to the nearest cycles that are clearly in step, or just inside them.
@@ -113,15 +135,17 @@ fn rule_out(
   if is_out { in_step[start..stretch.end].fill(false) }
 }
 
-// Halves the cycles until each part has the same shift at both ends.
+// Halves the cycles until each part has the same shift at both ends. A slip leaves its own cycle
+// unclear, so unclear ends also take a look at the middle.
 fn Viewer.sight(edit self, cycles: Batch, sample: Size) -> List<Sighting> {
-  (first, end) = (cycles.first, cycles.end)
+  (first, middle, end) = (cycles.first, (cycles.first + cycles.end) / 2, cycles.end)
   shift = @shift_of(Batch { first, end: min(first + sample, end) })
-  if end - first <= sample or shift == @shift_of(Batch { first: end - sample, end }) {
-    return [Sighting { cycles, shift }]
-  }
+  is_even = end - first <= sample
+    or (shift == @shift_of(Batch { first: end - sample, end })
+      and (shift is not none
+        or @shift_of(Batch { first: middle, end: min(middle + sample, end) }) is none))
+  if is_even { return [Sighting { cycles, shift }] }
 
-  middle = (first + end) / 2
   @sight(Batch { first, end: middle }, sample) + @sight(Batch { first: middle, end }, sample)
 }
 
