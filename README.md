@@ -43,16 +43,27 @@ Cylinder 4 misses occasionally.
 ```
 
 The first line gives the *coast*, where the engine slowed with its fuel cut. That's used to correct
-the wheel's uneven teeth. If a recording has no rev, give another that has, or a coast alone.
+the wheel's uneven teeth, and its cycles are counted with the rest. If a recording has no rev, give
+another that has, or a coast alone.
 
     tmp/weakcyl run.log --coast rev.log --teeth 60 --order 1-5-3-6-2-4
 
-*Share* is the cylinder's part of the engine's whole push, and *strength* compares it with a typical
+*Share* is the cylinder's part of the engine's whole push, and *strength* compares it with the median
 cylinder. A firing is *missed* if it has under 60% of the usual push, or else *low* if it has under
-75%. A cylinder with no other fault "is sometimes weak" if at least three of its firings, and one in
-a thousand, are low. A last table then gives their speeds. If any strength is 120% or more, the
-report says that the pushes are uneven, since it can't tell whether the strongest get too much fuel
-or the others are weak.
+75%. A firing that can't be measured well isn't *judged*, and the report counts those by reason. There's
+no verdict unless every cylinder has 20 judged firings. Each cylinder then gets the first of these that
+fits.
+
+- It **misses steadily** if it misses at least 90% of its judged firings.
+- It **is steadily weak** if the firings that it doesn't miss average under 85% of the median cylinder.
+- It **misses occasionally** if it misses at all.
+- It **is sometimes weak** if at least three of its judged firings, and at least one in a thousand, are
+  low.
+- Otherwise it's **ok**.
+
+The next table gives the speeds of any misses, and a last one gives those of the low firings of a
+cylinder that's sometimes weak. If any strength is 120% or more, the report says that the pushes are
+uneven, since it can't tell whether the strongest cylinders get too much fuel or the others are weak.
 
 For a short report on one cylinder, such as after changing its injector, add `--cylinder 3`. The whole
 engine is still studied, and the lines of counts stay, but each table keeps only that cylinder's rows.
