@@ -2,7 +2,8 @@
 import server/scenarios { CommandResult, run_command, write_file }
 import ./recording { Recording }
 import ./simulator {
-  Bus, Drive, add_tooth, cut_out, log_text, lose_tooth, move_markers, rev_to, rewrite, unmarked,
+  Bus, Drive, add_tooth, cut_out, drop_line, log_text, lose_tooth, move_markers, rev_to, rewrite,
+  unmarked,
 }
 
 const usual = "run --coast coast --teeth 60 --order 1-5-3-6-2-4"
@@ -156,8 +157,11 @@ test "an M in a comment isn't a marker, and a stray one names no cylinder" with 
     expect run_command(usual) == unnamed
 
     write_file("run", "M\n" + log_text(bare))
-    stray = run_command(usual)
-    expect stray.exit_code == 1 and stray.stdout == ""
+    expect run_command(usual) == refused(
+      1,
+      "run: no cycle can be used (0 valid, 0 discarded for a wrong tooth count). "
+        + "Check --teeth, and that the marker comes once in two turns",
+    )
   })
 }
 
@@ -590,5 +594,96 @@ test "the cycles after the marker moves by a tooth aren't judged, and change not
 
     write_file("run", log_text(move_markers(run, each(0, 15), 1)))
     expect run_command(command).stdout.contains("\nNo verdict: ")
+  })
+}
+
+// Returns the lines of counts that a report begins with.
+fn counts_of(report: Str) -> Str { report.cut_text("\n\n").0 }
+
+test "glitches that cancel cost their cycle, and a time that stands out costs the firings near it"
+    with scenarios {
+  bus = Bus { teeth: 36 }
+  var run = bus.drive(Drive { cycles: 45 }, (_, cylinder) => if cylinder == 2 { 0.7 } else { 1.0 })
+  run = add_tooth(lose_tooth(run, 20 * 72 + 9), 20 * 72 + 48, 0.5)
+  run = rewrite(run, (at, time) => [if at == 30 * 72 + 20 { 1.03 * time } else { time }])
+  expected = """
+    Cycles: 44 valid, 0 discarded for a wrong tooth count, 1 for an impossible tooth time
+    Firings: 264
+      14 not judged at an end of the recording, or beside a discarded cycle
+      7 not judged near a tooth time that stands out
+    """
+  with_files(bus, run, () => {
+    report = run_command(usual.replace("60", "36")).stdout
+    expect counts_of(report) == expected
+    expect after_shares(report) == "Cylinder 2 is steadily weak.\n"
+  })
+}
+
+test "with no marker, the cycles beyond a long glitch are counted as lost" with scenarios {
+  bus = Bus { teeth: 36 }
+  var run = bus.drive(Drive { cycles: 50 }, (_, cylinder) => if cylinder == 3 { 0.7 } else { 1.0 })
+  for _ in 0..8 { run = lose_tooth(run, 38 * 72 + 30) }
+  with_files(bus, unmarked(run, 0), () => {
+    report = run_command("{usual.replace("60", "36")} --cylinder 3").stdout
+    expect first_line(report)
+      == "Cycles: 38 valid, 0 discarded for a wrong tooth count, "
+        + "11 where the count of teeth was lost"
+    expect after_shares(report)
+      == "One cylinder is steadily weak.\n"
+        + "Without the cycle marker, there's no telling which cylinder is which.\n"
+  })
+}
+
+test "a report says how far the marker is from the nearest firing" with scenarios {
+  bus = Bus { teeth: 36, marker_degrees: 53.0 }
+  run = bus.drive(Drive { cycles: 30 }, (_, cylinder) => if cylinder == 5 { 0.7 } else { 1.0 })
+  with_files(bus, run, () => {
+    expect after_shares(run_command(usual.replace("60", "36")).stdout)
+      == "One cylinder is steadily weak.\nNo cylinder is named, since the nearest firing is "
+        + "53 degrees from where the marker puts it. Check --marker-angle.\n"
+  })
+}
+
+test "with no marker in either recording, the cycles after a dropped line aren't judged"
+    with scenarios {
+  bus = Bus { teeth: 36 }
+  run = bus.drive(Drive { cycles: 70 }, (_, cylinder) => if cylinder == 6 { 0.0 } else { 1.0 })
+  expected = """
+    Cycles: 69 valid, 0 discarded for a wrong tooth count
+    Firings: 414
+      12 not judged at an end of the recording, or beside a discarded cycle
+      114 not judged because the coasting recording leaves these teeth uneven
+    """
+  with_files(bus, drop_line(unmarked(bus.with_gap(run, 17, 1), 0), 50 * 70 + 30), () => {
+    write_file("coast", log_text(unmarked(bus.with_gap(bus.coast(), 17, 1), 13)))
+    report = run_command(usual.replace("60", "36-1")).stdout
+    expect counts_of(report) == expected
+    expect report.ends_with(
+      "\n\nOne cylinder misses steadily.\n"
+        + "Without the cycle marker, there's no telling which cylinder is which.\n"
+    )
+  })
+}
+
+test "a perfect wheel gets no verdict from a coast with no marker" with scenarios {
+  bus = Bus { tooth_error: 0.0 }
+  expected = """
+    Cycles: 25 valid, 0 discarded for a wrong tooth count
+    Firings: 150
+      12 not judged at an end of the recording, or beside a discarded cycle
+      138 not judged because the coasting recording leaves these teeth uneven
+
+    No verdict: it takes 20 judged firings of each cylinder, with at least half of the cylinders pushing.
+    """
+  with_files(bus, bus.drive(Drive { cycles: 25 }, (_, _) => 1.0), () => {
+    write_file("coast", log_text(unmarked(bus.coast(), 17)))
+    expect run_command(usual) == CommandResult { stdout: "{expected}\n" }
+  })
+}
+
+test "a bad line's number counts the comments and blank lines before it" with scenarios {
+  with_files(Bus {}, Recording(), () => {
+    write_file("run", "# bus 12\nM\n1012.4 # first tooth\n\n1009,8\n")
+    expect run_command(single) == refused(1, "run: line 5: expected a time in microseconds, or M")
   })
 }
