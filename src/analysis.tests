@@ -191,28 +191,43 @@ fn Findings.expect_only(self, faulty: Int, fault: Verdict) {
   expect @low_firings() == @of(faulty).low_firings()
 }
 
-// At this speed a coarse wheel may give no verdict, and noise may excuse an eight's low firings.
-// But the upset mustn't be why.
+// At this speed, noise may excuse an eight's low firings. So that fault gets a quiet sensor.
+fn any_rough_trip_for(fault: Verdict, seed: u32) -> (Bus, Drive) {
+  (bus, drive) = any_rough_trip(seed)
+  (if fault is :sometimes_weak { Bus { ..bus, jitter_micros: 0.01 } } else { bus }, drive)
+}
+
+// A coarse wheel may give no verdict at this speed, but the upset mustn't be why.
 fn check_upset_run(bus: Bus, drive: Drive, run: Recording, faulty: Int, fault: Verdict) {
   findings = study(bus, run, bus.coast())
   if findings.healths is none {
     expect study(bus, drive_with_fault(bus, drive, faulty, fault), bus.coast()).healths is none
-  } else if fault is :sometimes_weak and findings.faults() == [] {
-    expect study(bus, drive_with_fault(bus, drive, faulty, fault), bus.coast()).faults() == []
   } else {
     findings.expect_only(faulty, fault)
   }
 }
 
 test "whatever the load does, just the true fault is found" (seed: u32, fault: Verdict) {
-  check_load(seed, fault)
+  (bus, drive) = any_rough_trip_for(fault, seed)
+  (run, faulty) = with_any_load(bus, drive, fault, seed)
+  check_upset_run(bus, drive, run, faulty, fault)
 }
 
-test "unless noise would excuse it under a steady load too" { check_load(129, :sometimes_weak) }
+test "an eight's low firings at 1,800 rpm are excused by a noisy sensor, and not by the load" {
+  (noisy, drive) = any_rough_trip(129)
+  (run, faulty) = with_any_load(noisy, drive, :sometimes_weak, 129)
+  steady = drive_with_fault(noisy, drive, faulty, :sometimes_weak)
+  expect study(noisy, run, noisy.coast()).faults() == []
+  expect study(noisy, steady, noisy.coast()).faults() == []
 
-fn check_load(seed: u32, fault: Verdict) {
+  (quiet, _) = any_rough_trip_for(:sometimes_weak, 129)
+  (quiet_run, _) = with_any_load(quiet, drive, :sometimes_weak, 129)
+  study(quiet, quiet_run, quiet.coast()).expect_only(faulty, :sometimes_weak)
+}
+
+// Returns a recording with an upset in the load, and the cylinder that was given the fault.
+fn with_any_load(bus: Bus, drive: Drive, fault: Verdict, seed: u32) -> (Recording, Int) {
   var rng = random.stream(seed, 1)
-  (bus, drive) = any_rough_trip(seed)
   (faulty, upset, size) =
     (1 + rng.below(bus.order.size), any_upset(edit rng), 2.5 * rng.float() - 1.0)
   run = bus.drive_against(
@@ -221,12 +236,12 @@ fn check_load(seed: u32, fault: Verdict) {
     done => size * upset.height(done),
   )
 
-  check_upset_run(bus, drive, run, faulty, fault)
+  (run, faulty)
 }
 
 test "whatever the pedal does, just the true fault is found" (seed: u32, fault: Verdict) {
   var rng = random.stream(seed, 2)
-  (bus, drive) = any_rough_trip(seed)
+  (bus, drive) = any_rough_trip_for(fault, seed)
   (faulty, upset) = (1 + rng.below(bus.order.size), any_upset(edit rng))
   (change, load_follows) = (max(2.5 * rng.float() - 1.5, -1.0), max(2.0 * rng.float() - 1.0, 0.0))
   run = bus.drive_against(
