@@ -34,22 +34,17 @@ test "a stretch ends at a discarded cycle" {
 
 type ToothCount = Int where 0 <= it <= 4
 
-test "every even cycle with the right count is in a stretch" (counts: List<ToothCount>) {
-  cycles = cut(log("M " + counts.map(count => "9 ".repeat(count) + "M").join(" ")), 3)
-  expect cycles.stretches.sum(span => span.end - span.start) == 3 * counts.count(n => n == 3)
-}
-
-test "a stretch is just a run of valid cycles with no discarded one among them" (
+test "the stretches hold exactly the valid cycles, and end at just the discarded ones" (
   counts: List<ToothCount>,
 ) {
   cycles = cut(log("M " + counts.map(count => "9 ".repeat(count) + "M").join(" ")), 3)
-  var runs = List<Int>(), run = 0
+  var sizes = List<Int>(), in_a_row = 0
   for count in counts + [0] {
-    if count != 3 and run > 0 { runs.push(run) }
-    run = if count == 3 { run + 1 } else { 0 }
+    if count != 3 and in_a_row > 0 { sizes.push(in_a_row) }
+    in_a_row = if count == 3 { in_a_row + 1 } else { 0 }
   }
 
-  expect cycles.stretches.map(span => (span.end - span.start) / 3) == runs
+  expect cycles.stretches.map(span => span.end - span.start) == sizes.map(valid => 3 * valid)
 }
 
 fn plain_cut(recording: Recording, cycle_teeth: Size) -> Cycles {

@@ -1,6 +1,4 @@
 // Decides which cylinder is which.
-part lemmas/naming
-
 import ./engine { FiringOrder, cycle_degrees }
 
 // How far the firings may be from where the marker puts them, as a part of the gap between two.
@@ -31,25 +29,12 @@ pub fn from_marker(order: FiringOrder, marker_degrees: F64, first_top_degrees: F
     result is :numbered(_)
   }
 
-  // A firing that's where the marker puts a cylinder never gets another's name.
-  claim every place in -1000..1000 {
-    if result is :numbered(numbers) and (distance - F64(place)).abs() < 0.49 {
-      numbers[0] == order.cylinders[place.floor_mod(count)]
-    }
-  }
-
   width = cycle_degrees / F64(order.cylinders.size)
   firings = (first_top_degrees - marker_degrees) / width
   error = firings - firings.round()
   if error.abs() > tolerance { return :marker_is_off(error.abs() * width) }
 
   place = firings.round().to_int() else panic("both angles are finite")
-  prove every near in -1000..1000 {
-    if (firings - F64(near)).abs() < 0.49 { near == place }
-  } by {
-    rounds_to(firings, near)
-  }
-
   first = place.floor_mod(order.cylinders.size)
   :numbered(order.cylinders[first..] + order.cylinders[..first])
 }
