@@ -3,7 +3,7 @@ import cores
 import ./calibration { Calibration, StopsSlowing }
 import ./census
 import ./coasts { NoCoast, Place }
-import ./cycles { Cycles, chosen, cuts_between }
+import ./cycles { CycleRange, Cycles, chosen, cuts_between }
 import ./cylinders { Health }
 import ./engine { FiringOrder, Layout }
 import ./firings { Doubt }
@@ -11,7 +11,7 @@ import ./log { Log }
 import ./naming { Naming }
 import ./pushes { Meter, Pushes }
 import ./slips
-import ./strips { Batch, Course, follow_on, reached, run_through }
+import ./strips { Course, follow_on, reached, run_through }
 import ./survey
 import ./tally { Tally }
 
@@ -134,11 +134,14 @@ pub fn analyze(
   // of the other valid cycles.
   claim if succeeds and result.healths is some(healths) {
     any judge_batches(meter: meter) returned judged {
-      judged.is_for(Batch { first: 0, end: meter.course.starts().size }, setup.order.cylinders.size)
+      judged.is_for(
+        CycleRange { first: 0, end: meter.course.starts().size },
+        setup.order.cylinders.size,
+      )
         and any with_slipped(measured, _) returned tally {
           identical(measured, judged)
             and tally.is_for(
-              Batch { first: 0, end: result.cycles.valid },
+              CycleRange { first: 0, end: result.cycles.valid },
               setup.order.cylinders.size,
             )
             and tally.is_shown_by(healths)
@@ -207,20 +210,23 @@ fn with_slipped(take tally: Tally, cycles: Size) -> Tally {
   proved require tally.cycles.end <= cycles
 
   // Each cylinder keeps its firings, and gains only ones that aren't judged.
-  claim result.is_for(Batch { first: old tally.cycles.first, end: cycles }, old tally.totals.size)
+  claim result.is_for(
+    CycleRange { first: old tally.cycles.first, end: cycles },
+    old tally.totals.size,
+  )
   claim every slot, own in result.dealt {
     had = (old tally.dealt)[slot]
     identical(own[..had.size], had)
       and every firing in own[had.size..] { firing.reading is :unjudged(:mismatched) }
   }
 
-  (slipped, count) = (Batch { first: tally.cycles.end, end: cycles }, tally.totals.size)
+  (slipped, count) = (CycleRange { first: tally.cycles.end, end: cycles }, tally.totals.size)
   tally.join(Tally.of(firings.unjudged(slipped, count, :mismatched), slipped, count))
   tally
 }
 
 fn judge_batches(
-  batches: [Batch],
+  batches: [CycleRange],
   chunk: Size,
   cycles: Size,
   meter: Meter,
@@ -229,13 +235,13 @@ fn judge_batches(
 ) -> Tally {
   proved require run_through(batches, 0, cycles)
 
-  claim result.is_for(Batch { first: 0, end: cycles }, layout.cylinders)
+  claim result.is_for(CycleRange { first: 0, end: cycles }, layout.cylinders)
 
   parts = cores.map(batches, batch => judge_batch(batch, chunk, cycles, meter, calibration, layout))
   var tally = Tally(0, layout.cylinders)
   for i, part in parts {
     invariant tally.is_for(
-      Batch { first: 0, end: batches[..i].last()?.end else 0 },
+      CycleRange { first: 0, end: batches[..i].last()?.end else 0 },
       layout.cylinders,
     )
 
@@ -247,7 +253,7 @@ fn judge_batches(
 
 // Judges at least `chunk` cycles at a time, while their pushes are still in the cache.
 fn judge_batch(
-  batch: Batch,
+  batch: CycleRange,
   chunk: Size,
   cycles: Size,
   meter: Meter,
@@ -259,14 +265,14 @@ fn judge_batch(
   claim result.is_for(batch, layout.cylinders)
 
   (count, margin) = (layout.cylinders, firings.margin_cycles(layout.cylinders))
-  wider = Batch { first: max(batch.first - margin, 0), end: min(batch.end + margin, cycles) }
-  segments = meter.course.segments(Batch { ..wider, end: batch.first })
+  wider = CycleRange { first: max(batch.first - margin, 0), end: min(batch.end + margin, cycles) }
+  segments = meter.course.segments(CycleRange { ..wider, end: batch.first })
     + meter.course.segments(batch)
-    + meter.course.segments(Batch { ..wider, first: batch.end })
+    + meter.course.segments(CycleRange { ..wider, first: batch.end })
   prove follow_on(segments, wider.first, wider.end)
 
   var tally = Tally(batch.first, count), strips = meter.new_strips()
-  var pushes = Pushes { cycles: Batch { ..wider, end: wider.first } }
+  var pushes = Pushes { cycles: CycleRange { ..wider, end: wider.first } }
   for i, segment in segments {
     invariant pushes.is_whole(count) and pushes.cycles.end == reached(segments[..i], wider.first)
     invariant if pushes.cycles.end == wider.end { tally.cycles.end == batch.end }
@@ -277,7 +283,7 @@ fn judge_batch(
     if end < wider.end and ready - done < chunk { continue }
 
     judged = firings.judge(pushes, layout, calibration.drag, rpm => calibration.covers(rpm))
-    tally.join(Tally.of(judged, Batch { first: done, end: ready }, count))
+    tally.join(Tally.of(judged, CycleRange { first: done, end: ready }, count))
     pushes.drop_before(max(ready - margin, pushes.cycles.first), count)
   }
 

@@ -567,7 +567,7 @@ test "a batch is judged the same in small chunks" (seed: u32) {
   (log, layout) = (bus.log(run), bus.layout())
   (cycles, calibration) = (log.cycles(), calibrate(bus.log(bus.coast()), layout).calibration)
   course = Course(log, cycles, layout.cycle_teeth)
-  all = Batch { first: 0, end: cycles.valid }
+  all = CycleRange { first: 0, end: cycles.valid }
   meter = Meter(course, [all], calibration, layout)
   expect judge_batch(all, 1, cycles.valid, meter, calibration, layout).healths()
     == judge_batch(all, 1000, cycles.valid, meter, calibration, layout).healths()
@@ -893,7 +893,7 @@ test "or if the coast begins with a gap that's only recognized by the time befor
   expect alone.cycles().wrong_count == 1
 
   searched = calibrate(log, bus.layout())
-  expect searched.place?.cycles == Batch { first: 55, end: 88 }  // The run lost its first too.
+  expect searched.place?.cycles == CycleRange { first: 55, end: 88 }  // The run lost its first too.
   expect searched.calibration == calibrate(alone, bus.layout()).calibration
 }
 

@@ -2,24 +2,24 @@
 import cores
 import math
 import ./calibration { Calibration, may_suffice }
-import ./cycles { Cycles, Span }
+import ./cycles { CycleRange, Cycles, Span }
 import ./engine { Layout }
 import ./log { Window }
 import ./slowdowns { cycle_rpm, has_idle_around, is_in_rev, is_quick, is_slowdown, speed_ratio }
-import ./strips { Batch, Course }
+import ./strips { Course }
 
 // Where a coast is among the valid cycles, and the speeds of its first and last.
-pub data Place { cycles: Batch, from_rpm: F64, to_rpm: F64 }
+pub data Place { cycles: CycleRange, from_rpm: F64, to_rpm: F64 }
 
 pub data NoCoast {}
 
-pub fn find_best(course: Course, batches: [Batch], layout: Layout) -> (Place, Calibration) {
-  choose(course, course.unbroken_runs(), cycle_micros(course, batches), layout)
+pub fn find_best(course: Course, batches: [CycleRange], layout: Layout) -> (Place, Calibration) {
+  choose(course, course.stretch_cycles(), cycle_micros(course, batches), layout)
 }
 
 fn choose(
   course: Course,
-  stretches: [Batch],
+  stretches: [CycleRange],
   micros: [F64],
   layout: Layout,
 ) -> (Place, Calibration) {
@@ -40,7 +40,7 @@ fn choose(
   }
 
   // No coast is overlooked, and none is better.
-  claim every other: Batch {
+  claim every other: CycleRange {
     if is_candidate(micros, stretches, other) and fit_alone(course, other, layout) is not none {
       succeeds and not is_better(micros, other, result.0.cycles)
     }
@@ -58,7 +58,7 @@ fn choose(
   fail NoCoast {}
 }
 
-fn best_first(runs: [Batch], micros: [F64]) -> List<Batch> {
+fn best_first(runs: [CycleRange], micros: [F64]) -> List<CycleRange> {
   proved require every run in runs { ratio_of(micros, run) >= 1.5 }
 
   claim is_permutation(result, runs)
@@ -70,7 +70,7 @@ fn best_first(runs: [Batch], micros: [F64]) -> List<Batch> {
 }
 
 // The time that each valid cycle took.
-fn cycle_micros(course: Course, batches: [Batch]) -> List<F64> {
+fn cycle_micros(course: Course, batches: [CycleRange]) -> List<F64> {
   parts = cores.map(batches, batch => {
     var micros = List<F64>(), window = Window()
     for segment in course.segments(batch) {
@@ -97,15 +97,15 @@ simd fn whole_time(times: [F32]) -> F64 {
 
 // The slowdowns that may be coasts, as far as the speeds can say. A day has too many others to
 // unpack them all.
-fn candidates(stretches: [Batch], micros: [F64]) -> List<Batch> {
+fn candidates(stretches: [CycleRange], micros: [F64]) -> List<CycleRange> {
   claim every run in result { is_candidate(micros, stretches, run) }
-  claim every run: Batch {
+  claim every run: CycleRange {
     if is_candidate(micros, stretches, run) { result.has(run) }
   }
 
   whole = stretches.flat_map(stretch => slowdowns.find(micros, stretch))
-  prove every run: Batch {
-    if is_candidate(micros, stretches, run) { whole.has(Batch { ..run, end: run.end + 1 }) }
+  prove every run: CycleRange {
+    if is_candidate(micros, stretches, run) { whole.has(CycleRange { ..run, end: run.end + 1 }) }
   }
 
   whole.map(slowdown => without_last(slowdown)).filter(run => {
@@ -116,10 +116,12 @@ fn candidates(stretches: [Batch], micros: [F64]) -> List<Batch> {
 }
 
 // The fuel may have come back in a slowdown's last cycle, too late to change its speed by much.
-fn without_last(slowdown: Batch) -> Batch { Batch { ..slowdown, end: slowdown.end - 1 } }
+fn without_last(slowdown: CycleRange) -> CycleRange {
+  CycleRange { ..slowdown, end: slowdown.end - 1 }
+}
 
 // What these cycles would give as a coasting recording of their own, unless it would be refused.
-fn fit_alone(course: Course, cycles: Batch, layout: Layout) -> Calibration? {
+fn fit_alone(course: Course, cycles: CycleRange, layout: Layout) -> Calibration? {
   (start, valid) = (course.segments(cycles)[0].times.start, cycles.end - cycles.first)
   (size, gap_tooth) = (valid * course.teeth, course.log.gap_tooth(start))
 
@@ -137,10 +139,10 @@ fn fit_alone(course: Course, cycles: Batch, layout: Layout) -> Calibration? {
 }
 
 // The run is all of a slowdown but its last cycle, and meets the other rules without that.
-spec fn is_candidate(micros: [F64], stretches: [Batch], run: Batch) -> Bool {
+spec fn is_candidate(micros: [F64], stretches: [CycleRange], run: CycleRange) -> Bool {
   run.end < micros.size
     and (any stretch in stretches {
-      is_slowdown(micros, stretch, Batch { ..run, end: run.end + 1 })
+      is_slowdown(micros, stretch, CycleRange { ..run, end: run.end + 1 })
     })
     and run.end - run.first >= 10
     and ratio_of(micros, run) >= 1.5
@@ -148,11 +150,11 @@ spec fn is_candidate(micros: [F64], stretches: [Batch], run: Batch) -> Bool {
     and has_idle_around(micros, run)
 }
 
-spec fn ratio_of(micros: [F64], run: Batch) -> F64 {
+spec fn ratio_of(micros: [F64], run: CycleRange) -> F64 {
   if run.first < run.end <= micros.size { micros[run.end - 1] / micros[run.first] } else { 0.0 }
 }
 
-spec fn is_better(micros: [F64], run: Batch, other: Batch) -> Bool {
+spec fn is_better(micros: [F64], run: CycleRange, other: CycleRange) -> Bool {
   (ratio, others) = (ratio_of(micros, run), ratio_of(micros, other))
   ratio > others or (ratio == others and run.first < other.first)
 }

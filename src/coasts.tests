@@ -154,7 +154,7 @@ fn Model.best(self) -> Place? {
       (from_rpm, to_rpm) = (@speed(first), @speed(last))
       if best is some(other) and other.from_rpm / other.to_rpm >= from_rpm / to_rpm { continue }
       if @is_coast(first, last) {
-        best = Place { cycles: Batch { first, end: last + 1 }, from_rpm, to_rpm }
+        best = Place { cycles: CycleRange { first, end: last + 1 }, from_rpm, to_rpm }
       }
     }
   }

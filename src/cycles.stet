@@ -15,6 +15,9 @@ const min_micros: F32 = 1.0
 // A range of a recording's times.
 pub data Span { start: Size, end: Size }
 
+// A range of a recording's valid cycles, which are numbered from 0.
+pub data CycleRange { first: Size, end: Size }
+
 pub data Cycles {
   valid: Size = 0,
   stretches: List<Span> = [],  // Valid cycles in a row, across which a filter can slide.

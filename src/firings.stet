@@ -1,9 +1,9 @@
 // Judges each push against those around it.
+import ./cycles { CycleRange }
 import ./engine { Layout }
 import ./filters { high_median, larger, smaller }
 import ./pushes { Pushes }
 import ./rows { lanes }
-import ./strips { Batch }
 
 // A firing is missed if it has less than this part of the usual push. It's this high because a
 // turbo adds compression that the coast didn't have, and at full boost a miss reads as about half.
@@ -174,7 +174,7 @@ pub fn judge(pushes: Pushes, layout: Layout, drag: F64, is_calibrated: fn(F64) -
 }
 
 // The firings of some cycles that aren't measured at all.
-pub fn unjudged(cycles: Batch, cylinders: Size, doubt: Doubt) -> Firings {
+pub fn unjudged(cycles: CycleRange, cylinders: Size, doubt: Doubt) -> Firings {
   count = (cycles.end - cycles.first) * cylinders
   Firings {
     first_cycle: cycles.first,

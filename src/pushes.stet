@@ -6,11 +6,11 @@
 // single filter measures it. The load is that second part, less what the trend gains.
 import math { pi, tau }
 import ./calibration { Calibration }
-import ./cycles { Span }
+import ./cycles { CycleRange, Span }
 import ./engine { Layout, cycle_degrees }
 import ./filters { larger }
 import ./rows { Row, lanes }
-import ./strips { Batch, Course, Reach, Segment, Strips }
+import ./strips { Course, Reach, Segment, Strips }
 import ./survey { Survey, Waves }
 
 // We take a push's torque to go as x·exp(-x / peak_degrees), at x degrees after top dead center.
@@ -23,7 +23,7 @@ const smoothing_degrees = 18.0
 
 // The first five lists have an item for each firing of the cycles.
 pub data Pushes {
-  cycles: Batch = Batch { first: 0, end: 0 },
+  cycles: CycleRange = CycleRange { first: 0, end: 0 },
   energies: List<F32> = [],
   rpms: List<F32> = [],
   loads: List<F32> = [],  // What the load takes in each firing, as a mean over the cycle around it.
@@ -37,7 +37,7 @@ pub fn Pushes.drop_before(edit self, cycle: Size, cylinders: Size) {
   proved require @is_whole(cylinders)
 
   spec dropped = (cycle - old @cycles.first) * cylinders
-  claim @cycles == Batch { first: cycle, end: old @cycles.end } and @is_whole(cylinders)
+  claim @cycles == CycleRange { first: cycle, end: old @cycles.end } and @is_whole(cylinders)
   claim identical(@energies, (old @energies)[dropped..])
     and identical(@rpms, (old @rpms)[dropped..])
 
@@ -65,7 +65,7 @@ pub type Meter {
 // This takes a pass over the whole course.
 pub fn Meter.new(
   course: Course,
-  batches: [Batch],
+  batches: [CycleRange],
   calibration: Calibration,
   layout: Layout,
 ) -> Meter {

@@ -3,10 +3,11 @@
 import cores
 import math
 import ./calibration { Calibration, raw_energies }
+import ./cycles { CycleRange }
 import ./engine { Layout }
 import ./filters
 import ./log { Window }
-import ./strips { Batch, Course }
+import ./strips { Course }
 
 // A shift is clear if it leaves less than this part of what any other does, or no correction. In a
 // single cycle, noise has more chance of doing that.
@@ -22,7 +23,7 @@ const unmarked_piece = 16
 const task_pieces = 512
 
 // Some cycles whose first tooth is this many past the coast's, if their teeth show that.
-data Sighting { cycles: Batch, shift: Size? }
+data Sighting { cycles: CycleRange, shift: Size? }
 
 type Viewer {
   course: read Course,
@@ -44,7 +45,7 @@ pub fn find_in_step(
   claim result.size == course.cycles()
 
   sample = if course.log.has_marker() { marked_sample } else { 1 }
-  stretches = course.unbroken_runs()
+  stretches = course.stretch_cycles()
   pieces = if course.log.has_marker() {
     copy stretches
   } else {
@@ -78,10 +79,10 @@ pub fn find_in_step(
   in_step
 }
 
-fn cut_up(run: Batch) -> List<Batch> {
+fn cut_up(run: CycleRange) -> List<CycleRange> {
   List.filled_by((run.end - run.first).ceil_div(unmarked_piece), i => {
     first = run.first + i * unmarked_piece
-    Batch { first, end: min(first + unmarked_piece, run.end) }
+    CycleRange { first, end: min(first + unmarked_piece, run.end) }
   })
 }
 
@@ -113,7 +114,7 @@ fn commonest(sightings: [Sighting], layout: Layout) -> Size {
 fn rule_out(
   sightings: [Sighting],
   wanted: Size,
-  stretch: Batch,
+  stretch: CycleRange,
   margin: Size,
   edit in_step: [Bool],
 ) {
@@ -137,20 +138,21 @@ fn rule_out(
 
 // Halves the cycles until each part has the same shift at both ends. A slip leaves its own cycle
 // unclear, so unclear ends also take a look at the middle.
-fn Viewer.sight(edit self, cycles: Batch, sample: Size) -> List<Sighting> {
+fn Viewer.sight(edit self, cycles: CycleRange, sample: Size) -> List<Sighting> {
   (first, middle, end) = (cycles.first, (cycles.first + cycles.end) / 2, cycles.end)
-  shift = @shift_of(Batch { first, end: min(first + sample, end) })
+  shift = @shift_of(CycleRange { first, end: min(first + sample, end) })
   is_even = end - first <= sample
-    or (shift == @shift_of(Batch { first: end - sample, end })
+    or (shift == @shift_of(CycleRange { first: end - sample, end })
       and (shift is not none
-        or @shift_of(Batch { first: middle, end: min(middle + sample, end) }) is none))
+        or @shift_of(CycleRange { first: middle, end: min(middle + sample, end) }) is none))
   if is_even { return [Sighting { cycles, shift }] }
 
-  @sight(Batch { first, end: middle }, sample) + @sight(Batch { first: middle, end }, sample)
+  @sight(CycleRange { first, end: middle }, sample)
+    + @sight(CycleRange { first: middle, end }, sample)
 }
 
 // A gap shows the shift exactly. Otherwise it takes the wheel's uneven teeth.
-fn Viewer.shift_of(edit self, cycles: Batch) -> Size? {
+fn Viewer.shift_of(edit self, cycles: CycleRange) -> Size? {
   (log, turn) = (@course.log, @layout.cycle_teeth / 2)
   span = @course.segments(cycles)[0].times
   if @calibration.shift_to_gap(log.gap_tooth(span.start)) is some(shift) { return shift }

@@ -3,7 +3,7 @@ fn micros_at(rpms: [F64]) -> List<F64> { rpms.map(rpm => 120.0e6 / rpm) }
 // The first and last cycle of each slowdown, if the engine has these losses from 2,000 rpm.
 fn with_losses(losses: [F64]) -> List<(Int, Int)> {
   micros = micros_at(List.filled_by(losses.size + 1, i => (4.0e6 - losses[..i].sum()).sqrt()))
-  find(micros, Batch { first: 0, end: micros.size }).map(run => (run.first, run.end - 1))
+  find(micros, CycleRange { first: 0, end: micros.size }).map(run => (run.first, run.end - 1))
 }
 
 test with_losses {
@@ -19,7 +19,7 @@ test with_losses {
 
 test "a slowdown stays within its stretch" {
   micros = micros_at([2000.0, 1990.0, 1980.0, 1970.0, 1960.0])
-  expect find(micros, Batch { first: 1, end: 4 }) == [Batch { first: 1, end: 4 }]
+  expect find(micros, CycleRange { first: 1, end: 4 }) == [CycleRange { first: 1, end: 4 }]
 }
 
 // The slowdown is from 2,000 rpm. The nearest slow cycles are this far before it and after it.
@@ -28,7 +28,7 @@ fn is_rev_between(before: Size, before_rpm: F64, after: Size, after_rpm: F64) ->
     + List.filled(before, 2000.0)
     + List.filled(after, 1100.0)
     + [after_rpm]
-  is_in_rev(micros_at(rpms), Batch { first: before, end: before + 2 })
+  is_in_rev(micros_at(rpms), CycleRange { first: before, end: before + 2 })
 }
 
 test is_rev_between {
@@ -41,11 +41,11 @@ test is_rev_between {
 }
 
 test "a slowdown's own cycles don't make it a rev" {
-  expect not is_in_rev(micros_at([700.0, 2000.0, 700.0]), Batch { first: 1, end: 3 })
+  expect not is_in_rev(micros_at([700.0, 2000.0, 700.0]), CycleRange { first: 1, end: 3 })
 }
 
 test "it's quick from 200 rpm a second, counting its first and last cycles" {
-  whole = Batch { first: 0, end: 3 }
+  whole = CycleRange { first: 0, end: 3 }
 
   // From 480 to 240 rpm, in 1.2 seconds.
   expect is_quick([250_000.0, 450_000.0, 500_000.0], whole)

@@ -1,12 +1,13 @@
 // Divides the valid cycles into pieces of work, and gets each piece ready for the filters.
 //
-// A batch is one core's task. A segment is as much of it as fits that core's cache, and lies in one
-// stretch. It's cut into sixteen strips, which are filtered side by side, one in each lane.
+// A batch is the range of cycles that one core takes. A segment is as much of it as fits that
+// core's cache, and lies in one stretch. It's cut into sixteen strips, which are filtered side by
+// side, one in each lane.
 part lemmas/strips
 
 import ./bits { Bits, group_rows }
 import ./calibration { Calibration }
-import ./cycles { Cycles, Span, starts_in }
+import ./cycles { CycleRange, Cycles, Span, starts_in }
 import ./log { Log, Window }
 import ./rows { Row, lanes, trend_block }
 import ./trends { Trend }
@@ -41,17 +42,14 @@ pub fn Course.new(log: Log, cycles: Cycles, teeth: Size) -> Course {
 
 pub fn Course.cycles(self) -> Size { @cycles_before[@stretches.size] }
 
-// The cycles from `first` to `end`.
-pub data Batch { first: Size, end: Size }
-
 // The cycles of each stretch.
-pub fn Course.unbroken_runs(self) -> List<Batch> {
+pub fn Course.stretch_cycles(self) -> List<CycleRange> {
   claim result.size == @stretches.size and every i, run in result {
     run.first == starts_in(@stretches[..i], @teeth).size
       and run.end == starts_in(@stretches[..i + 1], @teeth).size
   }
 
-  List.filled_by(@stretches.size, i => Batch {
+  List.filled_by(@stretches.size, i => CycleRange {
     first: @cycles_before[i],
     end: @cycles_before[i + 1],
   })
@@ -59,14 +57,14 @@ pub fn Course.unbroken_runs(self) -> List<Batch> {
 
 // Each batch has its own buffers, so the first are long. The last are short, so that the cores
 // finish together. All but the last are a multiple of `unit` cycles.
-pub fn Course.batches(self, unit: Size) -> List<Batch> {
+pub fn Course.batches(self, unit: Size) -> List<CycleRange> {
   // Each valid cycle is in just one.
   claim run_through(result, 0, @cycles()) and every batch in result { batch.first < batch.end }
 
-  var batches = List<Batch>(), first: Size = 0
+  var batches = List<CycleRange>(), first: Size = 0
   while first < @cycles() {
     end = min(first + ((@cycles() - first) / 8 + 1).round_up(unit), @cycles())
-    batches.push(Batch { first, end })
+    batches.push(CycleRange { first, end })
     first = end
   }
 
@@ -78,7 +76,7 @@ pub data Segment { stretch: Size, times: Span, first: Size, cycles: Size }
 
 pub fn Segment.strip_cycles(self) -> Size { @cycles.ceil_div(lanes) }
 
-pub fn Course.segments(self, batch: Batch) -> List<Segment> {
+pub fn Course.segments(self, batch: CycleRange) -> List<Segment> {
   // Each of the batch's cycles is in just one, which has that cycle's own times.
   claim follow_on(result, batch.first, max(batch.first, batch.end))
   claim every segment in result { @has(segment) }
@@ -199,7 +197,7 @@ pub spec fn Course.has(self, segment: Segment) -> Bool {
 }
 
 // Whether they go from the cycle `first` to `end`, and each begins where the last one ended.
-pub spec fn run_through(batches: [Batch], first: Int, end: Int) -> Bool {
+pub spec fn run_through(batches: [CycleRange], first: Int, end: Int) -> Bool {
   (batches.last()?.end else first) == end and every i, batch in batches {
     batch.first == (if i == 0 { first } else { batches[i - 1].end })
       and batch.first <= batch.end <= end

@@ -2,12 +2,12 @@
 import cores
 import math
 import ./calibration { Calibration, raw_energies, tooth_error }
-import ./cycles { Span }
+import ./cycles { CycleRange, Span }
 import ./engine { Layout }
 import ./filters
 import ./log { Window }
 import ./rows { Row, lanes }
-import ./strips { Batch, Course, Reach, Segment, Strips }
+import ./strips { Course, Reach, Segment, Strips }
 import ./trends { Trend }
 
 // The trend of shorter strips is mostly their reach, so a log full of glitches would fill the
@@ -38,7 +38,7 @@ type Sums {
 
 pub fn Survey.new(
   course: Course,
-  batches: [Batch],
+  batches: [CycleRange],
   calibration: Calibration,
   reach: Reach,
   waves: Waves,
@@ -118,7 +118,7 @@ fn Sums.joined(take self, later: Sums) -> Sums {
 }
 
 // Returns the mean energy at each tooth, before any correction.
-pub fn mean_raw_cycle(course: Course, batches: [Batch], layout: Layout) -> List<F32> {
+pub fn mean_raw_cycle(course: Course, batches: [CycleRange], layout: Layout) -> List<F32> {
   parts = cores.map(batches, batch => {
     var sums = List.filled(course.teeth, 0.0), window = Window()
     for segment in course.segments(batch) {

@@ -1,12 +1,12 @@
 // Keeps track of which cycles the cylinders' totals are for, so that none is left out or taken
 // twice.
+import ./cycles { CycleRange }
 import ./cylinders { Health, Totals }
 import ./firings { Firing, Firings }
-import ./strips { Batch }
 
 // Both lists have an item for each cylinder, in the order that they first fire.
 pub type Tally {
-  pub readonly cycles: Batch,
+  pub readonly cycles: CycleRange,
   pub readonly totals: List<Totals>,
   pub readonly dealt: ProofOnly<List<List<Firing>>>,
 }
@@ -17,17 +17,17 @@ pub type Tally {
 
 // An empty one, that's ready for the cycle `first`.
 pub fn Tally.new(first: Size, count: Size) -> Tally {
-  claim result.is_for(Batch { first, end: first }, count)
+  claim result.is_for(CycleRange { first, end: first }, count)
 
   Tally {
-    cycles: Batch { first, end: first },
+    cycles: CycleRange { first, end: first },
     totals: List.filled(count, Totals()),
     dealt: proof_only(range_list(0, count).map(_ => List<Firing>())),
   }
 }
 
 // Deals out some of the cycles that were judged among `count` cylinders.
-pub fn Tally.of(judged: Firings, cycles: Batch, count: Size) -> Tally {
+pub fn Tally.of(judged: Firings, cycles: CycleRange, count: Size) -> Tally {
   spec start = (cycles.first - judged.first_cycle) * count
 
   // Each cylinder gets the firing at its own place in each of those cycles.
@@ -48,7 +48,7 @@ pub fn Tally.join(edit self, later: Tally) {
   // No cycle is left out between the two, or is in both.
   proved require later.cycles.first == @cycles.end, later.totals.size == @totals.size
 
-  claim @is_for(Batch { first: old @cycles.first, end: later.cycles.end }, later.totals.size)
+  claim @is_for(CycleRange { first: old @cycles.first, end: later.cycles.end }, later.totals.size)
   claim every slot, own in @dealt { identical(own, (old @dealt)[slot] + later.dealt[slot]) }
 
   for slot, own in later.totals {
@@ -100,6 +100,6 @@ pub spec fn Tally.is_shown_by(self, healths: [Health]) -> Bool {
   }
 }
 
-pub spec fn Tally.is_for(self, cycles: Batch, count: Int) -> Bool {
+pub spec fn Tally.is_for(self, cycles: CycleRange, count: Int) -> Bool {
   @cycles == cycles and @totals.size == count
 }

@@ -1,7 +1,7 @@
 import ./firings { no_doubt }
 
 // Three cylinders, where each firing's speed says which it is, and every fourth is missed.
-fn numbered(cycles: Batch) -> Firings {
+fn numbered(cycles: CycleRange) -> Firings {
   numbers = List.filled_by(3 * (cycles.end - cycles.first), i => 3 * cycles.first + i)
   Firings {
     first_cycle: cycles.first,
@@ -15,9 +15,14 @@ fn numbered(cycles: Batch) -> Firings {
 test "chunks that overlap give each firing to one cylinder" {
   split = each(10..=14)
   var tally = Tally(10, 3)
-  tally.join(Tally.of(numbered(Batch { first: 7, end: 15 }), Batch { first: 10, end: split }, 3))
-  tally.join(Tally.of(numbered(Batch { first: 9, end: 17 }), Batch { first: split, end: 14 }, 3))
-  tally.join(Tally.of(numbered(Batch { first: 14, end: 30 }), Batch { first: 14, end: 30 }, 3))
+  for (judged, dealt) in [
+    (CycleRange { first: 7, end: 15 }, CycleRange { first: 10, end: split }),
+    (CycleRange { first: 9, end: 17 }, CycleRange { first: split, end: 14 }),
+    (CycleRange { first: 14, end: 30 }, CycleRange { first: 14, end: 30 }),
+  ] {
+    tally.join(Tally.of(numbered(judged), dealt, 3))
+  }
+
   expect tally.firings() == 60
   healths = tally.healths() else panic("each cylinder has 20 judged firings")
   for slot, health in healths {
