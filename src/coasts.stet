@@ -17,16 +17,17 @@ pub fn find_best(course: Course, batches: [CycleRange], layout: Layout) -> (Plac
   choose(course, course.stretch_cycles(), cycle_micros(course, batches), layout)
 }
 
+// `stretch_cycles` has the cycles of each stretch, and `micros` the time that each cycle took.
 fn choose(
   course: Course,
-  stretches: [CycleRange],
+  stretch_cycles: [CycleRange],
   micros: [F64],
   layout: Layout,
 ) -> (Place, Calibration) {
   // The coast follows the rules, and the speeds and the calibration are those of its own cycles.
   claim if succeeds {
     (place, fitted) = result
-    is_candidate(micros, stretches, place.cycles)
+    is_candidate(micros, stretch_cycles, place.cycles)
       and identical(place.from_rpm, 120.0e6 / micros[place.cycles.first])
       and identical(place.to_rpm, 120.0e6 / micros[place.cycles.end - 1])
       and identical(fit_alone(course, place.cycles, layout), some(fitted))
@@ -34,19 +35,20 @@ fn choose(
 
   // It has no discarded cycle in it.
   claim if succeeds {
-    any stretch in stretches {
-      stretch.first <= result.0.cycles.first and result.0.cycles.end <= stretch.end
+    any within in stretch_cycles {
+      within.first <= result.0.cycles.first and result.0.cycles.end <= within.end
     }
   }
 
   // No coast is overlooked, and none is better.
   claim every other: CycleRange {
-    if is_candidate(micros, stretches, other) and fit_alone(course, other, layout) is not none {
+    if is_candidate(micros, stretch_cycles, other)
+        and fit_alone(course, other, layout) is not none {
       succeeds and not is_better(micros, other, result.0.cycles)
     }
   }
 
-  ranked = best_first(candidates(stretches, micros), micros)
+  ranked = best_first(candidates(stretch_cycles, micros), micros)
   for i, cycles in ranked {
     invariant every refused in ranked[..i] { fit_alone(course, refused, layout) is none }
 
@@ -58,15 +60,15 @@ fn choose(
   fail NoCoast {}
 }
 
-fn best_first(runs: [CycleRange], micros: [F64]) -> List<CycleRange> {
-  proved require every run in runs { ratio_of(micros, run) >= 1.5 }
+fn best_first(unranked: [CycleRange], micros: [F64]) -> List<CycleRange> {
+  proved require every cycles in unranked { ratio_of(micros, cycles) >= 1.5 }
 
-  claim is_permutation(result, runs)
+  claim is_permutation(result, unranked)
   claim every j in 0..result.size {
     every i in 0..j { not is_better(micros, result[j], result[i]) }
   }
 
-  runs.sorted_by(run => (-speed_ratio(micros, run), run.first))
+  unranked.sorted_by(cycles => (-speed_ratio(micros, cycles), cycles.first))
 }
 
 // The time that each valid cycle took.
@@ -97,21 +99,23 @@ simd fn whole_time(times: [F32]) -> F64 {
 
 // The slowdowns that may be coasts, as far as the speeds can say. A day has too many others to
 // unpack them all.
-fn candidates(stretches: [CycleRange], micros: [F64]) -> List<CycleRange> {
-  claim every run in result { is_candidate(micros, stretches, run) }
-  claim every run: CycleRange {
-    if is_candidate(micros, stretches, run) { result.has(run) }
+fn candidates(stretch_cycles: [CycleRange], micros: [F64]) -> List<CycleRange> {
+  claim every cycles in result { is_candidate(micros, stretch_cycles, cycles) }
+  claim every cycles: CycleRange {
+    if is_candidate(micros, stretch_cycles, cycles) { result.has(cycles) }
   }
 
-  whole = stretches.flat_map(stretch => slowdowns.find(micros, stretch))
-  prove every run: CycleRange {
-    if is_candidate(micros, stretches, run) { whole.has(CycleRange { ..run, end: run.end + 1 }) }
+  whole = stretch_cycles.flat_map(within => slowdowns.find(micros, within))
+  prove every cycles: CycleRange {
+    if is_candidate(micros, stretch_cycles, cycles) {
+      whole.has(CycleRange { ..cycles, end: cycles.end + 1 })
+    }
   }
 
-  whole.map(slowdown => without_last(slowdown)).filter(run => {
-    may_suffice(run.end - run.first, speed_ratio(micros, run))
-      and is_quick(micros, run)
-      and is_in_rev(micros, run)
+  whole.map(slowdown => without_last(slowdown)).filter(cycles => {
+    may_suffice(cycles.end - cycles.first, speed_ratio(micros, cycles))
+      and is_quick(micros, cycles)
+      and is_in_rev(micros, cycles)
   })
 }
 
@@ -138,23 +142,27 @@ fn fit_alone(course: Course, cycles: CycleRange, layout: Layout) -> Calibration?
   Calibration(times, counted, layout, gap_tooth) catch _ { return none }
 }
 
-// The run is all of a slowdown but its last cycle, and meets the other rules without that.
-spec fn is_candidate(micros: [F64], stretches: [CycleRange], run: CycleRange) -> Bool {
-  run.end < micros.size
-    and (any stretch in stretches {
-      is_slowdown(micros, stretch, CycleRange { ..run, end: run.end + 1 })
+// The cycles are all of a slowdown but its last, and meet the other rules without that.
+spec fn is_candidate(micros: [F64], stretch_cycles: [CycleRange], cycles: CycleRange) -> Bool {
+  cycles.end < micros.size
+    and (any within in stretch_cycles {
+      is_slowdown(micros, within, CycleRange { ..cycles, end: cycles.end + 1 })
     })
-    and run.end - run.first >= 10
-    and ratio_of(micros, run) >= 1.5
-    and is_quick(micros, run)
-    and has_idle_around(micros, run)
+    and cycles.end - cycles.first >= 10
+    and ratio_of(micros, cycles) >= 1.5
+    and is_quick(micros, cycles)
+    and has_idle_around(micros, cycles)
 }
 
-spec fn ratio_of(micros: [F64], run: CycleRange) -> F64 {
-  if run.first < run.end <= micros.size { micros[run.end - 1] / micros[run.first] } else { 0.0 }
+spec fn ratio_of(micros: [F64], cycles: CycleRange) -> F64 {
+  if cycles.first < cycles.end <= micros.size {
+    micros[cycles.end - 1] / micros[cycles.first]
+  } else {
+    0.0
+  }
 }
 
-spec fn is_better(micros: [F64], run: CycleRange, other: CycleRange) -> Bool {
-  (ratio, others) = (ratio_of(micros, run), ratio_of(micros, other))
-  ratio > others or (ratio == others and run.first < other.first)
+spec fn is_better(micros: [F64], cycles: CycleRange, other: CycleRange) -> Bool {
+  (ratio, others) = (ratio_of(micros, cycles), ratio_of(micros, other))
+  ratio > others or (ratio == others and cycles.first < other.first)
 }

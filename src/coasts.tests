@@ -97,8 +97,8 @@ test "that cycle is the first of the 20 in which the engine has to be slow again
   expect best_of(trip) == expected
 }
 
-// The ticket's rules, word for word. `valid` has each valid cycle's place in the trip, and its
-// time.
+// The rules under "What counts as a coast" in README.md, word for word. `valid` has each valid
+// cycle's place in the trip, and its time.
 data Model { trip: List<Cycle>, valid: List<(Int, F64)> }
 
 fn Model.new(trip: [Cycle]) -> Model {

@@ -18,12 +18,13 @@ pub data Span { start: Size, end: Size }
 // A range of a recording's valid cycles, which are numbered from 0.
 pub data CycleRange { first: Size, end: Size }
 
+// A stretch is the span of some valid cycles in a row, across which a filter can slide.
 pub data Cycles {
   valid: Size = 0,
-  stretches: List<Span> = [],  // Valid cycles in a row, across which a filter can slide.
+  stretches: List<Span> = [],
   wrong_count: Size = 0,
   irregular: Size = 0,   // The count is right, but a time isn't, as when two glitches cancel.
-  uncounted: Size = 0,   // With no marker, these lie beyond a gap where the count was lost.
+  uncounted: Size = 0,   // With no marker, these lie beyond a long glitch, which lost the count.
   markerless: Size = 0,  // With a marker, these are the other whole cycles, where it was missing.
 }
 

@@ -85,7 +85,7 @@ test "with no marker, the count is kept through a glitch at any tooth" {
   }
 }
 
-test "with no marker, only the best side of a long gap is used" {
+test "with no marker, only the best side of a long glitch is used" {
   cycles = cut_unmarked(log("100 ".repeat(26) + "5000" + " 100".repeat(38)).times, 12)
   expect cycles.stretches == [Span { start: 27, end: 63 }]
   expect cycles.uncounted == 2

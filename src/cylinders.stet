@@ -100,7 +100,7 @@ pub fn assign(firings: Firings, first_cycle: Size, cycles: Size, cylinders: Size
 fn add_up(firings: Firings, first: Size, count: Size, step: Size) -> Totals {
   claim result.counts(firings.spaced(first, count, step))
 
-  var totals = Totals(), band = Band { from_rpm: 0 }, low = 0.0, high = F64(band_rpm - 1)
+  var totals = Totals(), band = Band { from_rpm: 0 }, slowest = 0.0, fastest = F64(band_rpm - 1)
   var fired_strength = 0.0, missed_strength = 0.0
   for i in 0..count {
     spec own = firings.spaced(first, i, step)
@@ -112,18 +112,18 @@ fn add_up(firings: Firings, first: Size, count: Size, step: Size) -> Totals {
     }
 
     invariant 0 <= band.from_rpm <= max_rpm and band.from_rpm % band_rpm == 0
-    invariant identical(low, F64(band.from_rpm))
-      and identical(high, F64(band.from_rpm + band_rpm - 1))
+    invariant identical(slowest, F64(band.from_rpm))
+      and identical(fastest, F64(band.from_rpm + band_rpm - 1))
 
     firing = firings.at(first + i * step)
     prove identical(firings.spaced(first, i + 1, step), own + [firing])
     match firing.reading {
       :unjudged(doubt) => totals.unjudged[Int(doubt)] += 1
       :strength(strength) => {
-        if not (low <= F64(firing.rpm) <= high) {
+        if not (slowest <= F64(firing.rpm) <= fastest) {
           totals.add_band(band)
           band = band_of(firing.rpm)
-          (low, high) = (F64(band.from_rpm), F64(band.from_rpm + band_rpm - 1))
+          (slowest, fastest) = (F64(band.from_rpm), F64(band.from_rpm + band_rpm - 1))
         }
 
         prove band_has(band.from_rpm, firing.rpm) by { stays_in_band(band.from_rpm, firing.rpm) }

@@ -159,11 +159,11 @@ pub fn judge(pushes: Pushes, layout: Layout, drag: F64, is_calibrated: fn(F64) -
 
     for at in start..end {
       if strengths[at] >= low_strength or doubts[at] != no_doubt { continue }
-      low = smaller(usual[at - cylinders], usual[at + 1])
+      lesser = smaller(usual[at - cylinders], usual[at + 1])
       if strengths[at] >= miss_strength {
-        least = if cylinders == 2 { least_nearby(usual, at) } else { low }
+        least = if cylinders == 2 { least_nearby(usual, at) } else { lesser }
         excused[at] = has_excuse(pushes, at, cylinders, least, noise)
-      } else if doubt_about_miss(pushes, at, cylinders, low, noise) is some(doubt) {
+      } else if doubt_about_miss(pushes, at, cylinders, lesser, noise) is some(doubt) {
         doubts[at] = code(doubt)
       }
     }
@@ -276,22 +276,22 @@ simd fn compare(
   (biases, spikes) = (pushes.biases[start..][..count], pushes.spikes[start..][..count])
   for i in 0..count {
     (before, after) = (around.before[i], around.after[i])
-    (low, high) = (smaller(before, after), larger(before, after))
+    (lesser, greater) = (smaller(before, after), larger(before, after))
     (is_covered, bias, spike) = (is_calibrated(F64(rpms[i])), biases[i], spikes[i])
     strengths[i] = 2.0 * energies[i] / (before + after)
 
     // Even at idle the pushes make up for friction, though that's less than its mean over a coast.
     doubts[i] = if not is_covered {
       code(:uncalibrated)
-    } else if low < around.drag / 3.0 {
+    } else if lesser < around.drag / 3.0 {
       code(:unpowered)
-    } else if low < min_signal_to_noise * around.noise {
+    } else if lesser < min_signal_to_noise * around.noise {
       code(:noisy)
-    } else if low < min_signal_to_bias * bias {
+    } else if lesser < min_signal_to_bias * bias {
       code(:mismatched)
-    } else if spike > larger(max_spike * low, spike_from_noise * around.noise) {
+    } else if spike > larger(max_spike * lesser, spike_from_noise * around.noise) {
       code(:disturbed)
-    } else if high > max_change * low {
+    } else if greater > max_change * lesser {
       code(:unsteady)
     } else {
       no_doubt

@@ -111,11 +111,11 @@ test "at any level of noise, just the true misses are missed" (seed: u32) {
   expect firings.count(firing => firing.is_missed()) >= judged / 101 * 3 / 4 - 10
 }
 
-test "noise doesn't keep a steadily low cylinder from being judged" {
+test "noise doesn't keep a steadily weak cylinder from being judged" {
   var rng = random.new(1)
-  low = each(40.0, 50.0, 55.0, 60.0)
+  weak = each(40.0, 50.0, 55.0, 60.0)
   firings = judge_all(
-    List.filled_by(800, i => F32((if i % 4 == 0 { low } else { 100.0 }) + 6.0 * rng.normal()))
+    List.filled_by(800, i => F32((if i % 4 == 0 { weak } else { 100.0 }) + 6.0 * rng.normal()))
   )
   judged =
     List.filled_by(4, slot => firings.chunks(4).filter_map(cycle => cycle[slot].strength()).size)
@@ -192,24 +192,30 @@ fn plain_around(pushes: Pushes, i: Int, cylinders: Size) -> (F32, F32, F32) {
 
 fn plain_compare(pushes: Pushes, i: Int, cylinders: Size, drag: F32) -> Reading {
   (before, after, noise) = plain_around(pushes, i, cylinders)
-  (low, high) = (min(before, after), max(before, after))
-  if low < drag / 3.0 { return :unjudged(:unpowered) }
-  if low < min_signal_to_noise * noise { return :unjudged(:noisy) }
-  if low < min_signal_to_bias * pushes.biases[i] { return :unjudged(:mismatched) }
-  if pushes.spikes[i] > max(max_spike * low, spike_from_noise * noise) {
+  (lesser, greater) = (min(before, after), max(before, after))
+  if lesser < drag / 3.0 { return :unjudged(:unpowered) }
+  if lesser < min_signal_to_noise * noise { return :unjudged(:noisy) }
+  if lesser < min_signal_to_bias * pushes.biases[i] { return :unjudged(:mismatched) }
+  if pushes.spikes[i] > max(max_spike * lesser, spike_from_noise * noise) {
     return :unjudged(:disturbed)
   }
 
-  if high > max_change * low { return :unjudged(:unsteady) }
+  if greater > max_change * lesser { return :unjudged(:unsteady) }
   strength = 2.0 * pushes.energies[i] / (before + after)
   if strength >= 0.6 { return :strength(strength) }
-  repeats = plain_repeats(pushes.energies, i, cylinders, 0.6 * low)
-  shortfall = 0.85 * low - pushes.energies[i] - if repeats >= 3 { 0.0 } else { 6.0 * noise }
+  repeats = plain_repeats(pushes.energies, i, cylinders, 0.6 * lesser)
+  shortfall = 0.85 * lesser - pushes.energies[i] - if repeats >= 3 { 0.0 } else { 6.0 * noise }
   if shortfall < 0.0 { return :unjudged(:noisy) }
 
   loads = pushes.loads[i - cylinders..=i + cylinders].sorted_by(load => load)
   if shortfall < loads[2 * cylinders] - loads[0]
-      or plain_is_in_dip(pushes.energies, i, cylinders, 0.6 * low, max(0.15 * low, 3.0 * noise)) {
+      or plain_is_in_dip(
+        pushes.energies,
+        i,
+        cylinders,
+        0.6 * lesser,
+        max(0.15 * lesser, 3.0 * noise),
+      ) {
     return :unjudged(:unsteady)
   }
 
@@ -218,20 +224,20 @@ fn plain_compare(pushes: Pushes, i: Int, cylinders: Size, drag: F32) -> Reading 
 
 fn plain_has_excuse(pushes: Pushes, i: Int, cylinders: Size) -> Bool {
   (before, after, noise) = plain_around(pushes, i, cylinders)
-  var low = min(before, after)
+  var lesser = min(before, after)
   if cylinders == 2 {
     for j in max(i - 16, 0)..min(i + 16, pushes.energies.size - 1) {
-      low = min(low, max(pushes.energies[j], pushes.energies[j + 1]))
+      lesser = min(lesser, max(pushes.energies[j], pushes.energies[j + 1]))
     }
   }
 
-  lack = 0.85 * low - pushes.energies[i]
-  repeats = plain_repeats(pushes.energies, i, cylinders, 0.85 * low - 2.0 * noise)
+  lack = 0.85 * lesser - pushes.energies[i]
+  repeats = plain_repeats(pushes.energies, i, cylinders, 0.85 * lesser - 2.0 * noise)
   beyond_noise = if repeats >= 3 { lack } else { lack - 4.0 * noise }
   loads = pushes.loads[i - cylinders..=i + cylinders].sorted_by(load => load)
   beyond_noise < loads[2 * cylinders] - loads[0]
     or [i - cylinders, i + cylinders].any(j => beyond_noise < pushes.spikes[i] - pushes.spikes[j])
-    or plain_is_in_dip(pushes.energies, i, cylinders, 0.75 * low, max(lack / 2.0, 3.0 * noise))
+    or plain_is_in_dip(pushes.energies, i, cylinders, 0.75 * lesser, max(lack / 2.0, 3.0 * noise))
 }
 
 fn plain_repeats(energies: [F32], i: Int, cylinders: Size, limit: F32) -> Int {

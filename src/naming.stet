@@ -1,7 +1,7 @@
 // Decides which cylinder is which.
 import ./engine { FiringOrder, cycle_degrees }
 
-// How far the firings may be from where the marker puts them, as a part of the gap between two.
+// How far the firings may be from where the marker puts them, as a part of their spacing.
 const tolerance = 0.25
 
 // `numbered` has the cylinders in the order that they fire within a cycle of the recording.

@@ -45,11 +45,11 @@ pub fn find_in_step(
   claim result.size == course.cycles()
 
   sample = if course.log.has_marker() { marked_sample } else { 1 }
-  stretches = course.stretch_cycles()
+  stretch_cycles = course.stretch_cycles()
   pieces = if course.log.has_marker() {
-    copy stretches
+    copy stretch_cycles
   } else {
-    stretches.flat_map(run => cut_up(run))
+    stretch_cycles.flat_map(cycles => cut_up(cycles))
   }
 
   (gains, offsets) = (detail(calibration.gains), detail(calibration.compression()))
@@ -70,19 +70,19 @@ pub fn find_in_step(
   }
 
   var in_step = List.filled(course.cycles(), true), at: Size = 0
-  for stretch in stretches {
-    count = sightings[at..].partition_point(seen => seen.cycles.first < stretch.end)
-    rule_out(sightings[at..at + count], wanted, stretch, sample, edit in_step)
+  for within in stretch_cycles {
+    count = sightings[at..].partition_point(seen => seen.cycles.first < within.end)
+    rule_out(sightings[at..at + count], wanted, within, sample, edit in_step)
     at += count
   }
 
   in_step
 }
 
-fn cut_up(run: CycleRange) -> List<CycleRange> {
-  List.filled_by((run.end - run.first).ceil_div(unmarked_piece), i => {
-    first = run.first + i * unmarked_piece
-    CycleRange { first, end: min(first + unmarked_piece, run.end) }
+fn cut_up(cycles: CycleRange) -> List<CycleRange> {
+  List.filled_by((cycles.end - cycles.first).ceil_div(unmarked_piece), i => {
+    first = cycles.first + i * unmarked_piece
+    CycleRange { first, end: min(first + unmarked_piece, cycles.end) }
   })
 }
 
@@ -114,11 +114,11 @@ fn commonest(sightings: [Sighting], layout: Layout) -> Size {
 fn rule_out(
   sightings: [Sighting],
   wanted: Size,
-  stretch: CycleRange,
+  within: CycleRange,
   margin: Size,
   edit in_step: [Bool],
 ) {
-  var start = stretch.first, is_out = false
+  var start = within.first, is_out = false
   for seen in sightings {
     shift = seen.shift else continue
     if shift != wanted {
@@ -127,13 +127,13 @@ fn rule_out(
     }
 
     if is_out {
-      in_step[start..min(seen.cycles.first + margin, stretch.end)].fill(false)
+      in_step[start..min(seen.cycles.first + margin, within.end)].fill(false)
     }
 
-    (start, is_out) = (max(seen.cycles.end - margin, stretch.first), false)
+    (start, is_out) = (max(seen.cycles.end - margin, within.first), false)
   }
 
-  if is_out { in_step[start..stretch.end].fill(false) }
+  if is_out { in_step[start..within.end].fill(false) }
 }
 
 // Halves the cycles until each part has the same shift at both ends. A slip leaves its own cycle

@@ -27,27 +27,26 @@ fn carries_on(micros: [F64], at: Size) -> Bool {
 }
 
 // Returns the slowdowns among some cycles in a row. One's last cycle may be the next one's first.
-pub fn find(micros: [F64], stretch: CycleRange) -> List<CycleRange> {
-  require stretch.end <= micros.size
+pub fn find(micros: [F64], within: CycleRange) -> List<CycleRange> {
+  require within.end <= micros.size
 
-  claim every run in result { is_slowdown(micros, stretch, run) }
-  claim every run: CycleRange {
-    if is_slowdown(micros, stretch, run) { result.has(run) }
+  claim every cycles in result { is_slowdown(micros, within, cycles) }
+  claim every cycles: CycleRange {
+    if is_slowdown(micros, within, cycles) { result.has(cycles) }
   }
 
-  var found = List<CycleRange>(), at = stretch.first + 1
-  while at < stretch.end {
-    invariant at > stretch.first and not is_smooth(micros, stretch, at)
-    invariant every run in found { is_slowdown(micros, stretch, run) }
-    invariant every run: CycleRange {
-      if is_slowdown(micros, stretch, run) and run.first + 1 < at { found.has(run) }
+  var found = List<CycleRange>(), at = within.first + 1
+  while at < within.end {
+    invariant at > within.first and not is_smooth(micros, within, at)
+    invariant every cycles in found { is_slowdown(micros, within, cycles) }
+    invariant every cycles: CycleRange {
+      if is_slowdown(micros, within, cycles) and cycles.first + 1 < at { found.has(cycles) }
     }
 
     var end = at + 1
     if micros[at] > micros[at - 1] {
-      while end < stretch.end and carries_on(micros, end) {
-        invariant at < end <= stretch.end
-          and every i in at + 1..end { is_smooth(micros, stretch, i) }
+      while end < within.end and carries_on(micros, end) {
+        invariant at < end <= within.end and every i in at + 1..end { is_smooth(micros, within, i) }
 
         end += 1
       }
@@ -61,50 +60,52 @@ pub fn find(micros: [F64], stretch: CycleRange) -> List<CycleRange> {
   found
 }
 
-pub fn is_in_rev(micros: [F64], slowdown: CycleRange) -> Bool {
-  claim result == has_idle_around(micros, slowdown)
+// Whether the engine had under half their first speed shortly before these cycles, and after.
+pub fn is_in_rev(micros: [F64], cycles: CycleRange) -> Bool {
+  claim result == has_idle_around(micros, cycles)
 
-  at_half_speed = 2.0 * micros[slowdown.first]
-  micros[..slowdown.first].last_items(rise_cycles).any(time => time > at_half_speed)
-    and micros[slowdown.end..].first_items(settle_cycles).any(time => time > at_half_speed)
+  at_half_speed = 2.0 * micros[cycles.first]
+  micros[..cycles.first].last_items(rise_cycles).any(time => time > at_half_speed)
+    and micros[cycles.end..].first_items(settle_cycles).any(time => time > at_half_speed)
 }
 
-pub fn is_quick(micros: [F64], slowdown: CycleRange) -> Bool {
-  lost_rpm = cycle_rpm(micros[slowdown.first]) - cycle_rpm(micros[slowdown.end - 1])
-  lost_rpm >= min_rpm_per_second * micros[slowdown.first..slowdown.end].sum() / 1.0e6
+// Whether these cycles lose speed too quickly for the bus to be in gear.
+pub fn is_quick(micros: [F64], cycles: CycleRange) -> Bool {
+  lost_rpm = cycle_rpm(micros[cycles.first]) - cycle_rpm(micros[cycles.end - 1])
+  lost_rpm >= min_rpm_per_second * micros[cycles.first..cycles.end].sum() / 1.0e6
 }
 
-// The ratio of its first speed to its last.
-pub fn speed_ratio(micros: [F64], slowdown: CycleRange) -> F64 {
-  micros[slowdown.end - 1] / micros[slowdown.first]
+// The ratio of their first speed to their last.
+pub fn speed_ratio(micros: [F64], cycles: CycleRange) -> F64 {
+  micros[cycles.end - 1] / micros[cycles.first]
 }
 
-spec fn is_slower(micros: [F64], stretch: CycleRange, at: Int) -> Bool {
-  stretch.first < at < stretch.end <= micros.size and micros[at] > micros[at - 1]
+spec fn is_slower(micros: [F64], within: CycleRange, at: Int) -> Bool {
+  within.first < at < within.end <= micros.size and micros[at] > micros[at - 1]
 }
 
 spec fn speed_squared(micros: F64) -> F64 { (120.0e6 / micros) * (120.0e6 / micros) }
 
 // Whether this cycle and the last are each slower, and this loss is within a tenth of that one.
-spec fn is_smooth(micros: [F64], stretch: CycleRange, at: Int) -> Bool {
-  if not (is_slower(micros, stretch, at - 1) and is_slower(micros, stretch, at)) { return false }
+spec fn is_smooth(micros: [F64], within: CycleRange, at: Int) -> Bool {
+  if not (is_slower(micros, within, at - 1) and is_slower(micros, within, at)) { return false }
   previous = speed_squared(micros[at - 2]) - speed_squared(micros[at - 1])
   (speed_squared(micros[at - 1]) - speed_squared(micros[at]) - previous).abs() <= previous / 10.0
 }
 
-// Whether the run slows smoothly all through, and goes as far as it can each way.
-pub spec fn is_slowdown(micros: [F64], stretch: CycleRange, run: CycleRange) -> Bool {
-  run.first + 2 <= run.end <= stretch.end
-    and is_slower(micros, stretch, run.first + 1)
-    and (every at in run.first + 2..run.end { is_smooth(micros, stretch, at) })
-    and not is_smooth(micros, stretch, run.first + 1)
-    and not is_smooth(micros, stretch, run.end)
+// Whether the cycles slow smoothly all through, and go as far as they can each way.
+pub spec fn is_slowdown(micros: [F64], within: CycleRange, cycles: CycleRange) -> Bool {
+  cycles.first + 2 <= cycles.end <= within.end
+    and is_slower(micros, within, cycles.first + 1)
+    and (every at in cycles.first + 2..cycles.end { is_smooth(micros, within, at) })
+    and not is_smooth(micros, within, cycles.first + 1)
+    and not is_smooth(micros, within, cycles.end)
 }
 
-// Whether one of the 100 cycles before it, and one of the 20 after, have under half its first
+// Whether one of the 100 cycles before these, and one of the 20 after, have under half their first
 // speed.
-pub spec fn has_idle_around(micros: [F64], run: CycleRange) -> Bool {
-  first = micros.get(run.first) else return false
-  (any at in max(run.first - 100, 0)..run.first { micros[at] > 2.0 * first })
-    and any at in run.end..min(run.end + 20, micros.size) { micros[at] > 2.0 * first }
+pub spec fn has_idle_around(micros: [F64], cycles: CycleRange) -> Bool {
+  first = micros.get(cycles.first) else return false
+  (any at in max(cycles.first - 100, 0)..cycles.first { micros[at] > 2.0 * first })
+    and any at in cycles.end..min(cycles.end + 20, micros.size) { micros[at] > 2.0 * first }
 }

@@ -3,7 +3,7 @@ fn micros_at(rpms: [F64]) -> List<F64> { rpms.map(rpm => 120.0e6 / rpm) }
 // The first and last cycle of each slowdown, if the engine has these losses from 2,000 rpm.
 fn with_losses(losses: [F64]) -> List<(Int, Int)> {
   micros = micros_at(List.filled_by(losses.size + 1, i => (4.0e6 - losses[..i].sum()).sqrt()))
-  find(micros, CycleRange { first: 0, end: micros.size }).map(run => (run.first, run.end - 1))
+  find(micros, CycleRange { first: 0, end: micros.size }).map(found => (found.first, found.end - 1))
 }
 
 test with_losses {

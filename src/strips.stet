@@ -42,11 +42,11 @@ pub fn Course.new(log: Log, cycles: Cycles, teeth: Size) -> Course {
 
 pub fn Course.cycles(self) -> Size { @cycles_before[@stretches.size] }
 
-// The cycles of each stretch.
+// The cycles that each stretch holds.
 pub fn Course.stretch_cycles(self) -> List<CycleRange> {
-  claim result.size == @stretches.size and every i, run in result {
-    run.first == starts_in(@stretches[..i], @teeth).size
-      and run.end == starts_in(@stretches[..i + 1], @teeth).size
+  claim result.size == @stretches.size and every i, cycles in result {
+    cycles.first == starts_in(@stretches[..i], @teeth).size
+      and cycles.end == starts_in(@stretches[..i + 1], @teeth).size
   }
 
   List.filled_by(@stretches.size, i => CycleRange {

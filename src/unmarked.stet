@@ -4,8 +4,8 @@ part of cycles
 // Teeth are counted by the clock through a glitch. That's only safe for this many.
 const max_glitch_teeth = 4
 
-// Counts teeth from an arbitrary one. Nothing links the cycles on the two sides of a long gap, so
-// only the best section between such gaps is used.
+// Counts teeth from an arbitrary one. Nothing links the cycles on the two sides of a long glitch,
+// so only the best section between such glitches is used.
 pub fn cut_unmarked(times: [F32], cycle_teeth: Size) -> Cycles {
   require cycle_teeth > max_glitch_teeth
 
