@@ -205,13 +205,15 @@ pub fn analyze(
   }
 }
 
-// Adds the firings of the rest of the valid cycles, which are out of step.
-fn with_slipped(take tally: Tally, cycles: Size) -> Tally {
-  proved require tally.cycles.end <= cycles
+// Adds the firings of the cycles that are out of step, to make `valid` cycles in all. The tally
+// numbers only the cycles that were measured, so these are numbered as if they came last, wherever
+// they really were. That changes no finding, since an unjudged firing is only counted.
+fn with_slipped(take tally: Tally, valid: Size) -> Tally {
+  proved require tally.cycles.end <= valid
 
   // Each cylinder keeps its firings, and gains only ones that aren't judged.
   claim result.is_for(
-    CycleRange { first: old tally.cycles.first, end: cycles },
+    CycleRange { first: old tally.cycles.first, end: valid },
     old tally.totals.size,
   )
   claim every slot, own in result.dealt {
@@ -220,7 +222,7 @@ fn with_slipped(take tally: Tally, cycles: Size) -> Tally {
       and every firing in own[had.size..] { firing.reading is :unjudged(:mismatched) }
   }
 
-  (slipped, count) = (CycleRange { first: tally.cycles.end, end: cycles }, tally.totals.size)
+  (slipped, count) = (CycleRange { first: tally.cycles.end, end: valid }, tally.totals.size)
   tally.join(Tally.of(firings.unjudged(slipped, count, :mismatched), slipped, count))
   tally
 }

@@ -28,13 +28,14 @@ pub data Cycles {
   markerless: Size = 0,  // With a marker, these are the other whole cycles, where it was missing.
 }
 
-// A discarded cycle ends a stretch, but the spans don't show an empty one.
+// A valid cycle joins the last stretch if it touches it, unless `starts_stretch` is set. Two
+// stretches touch where the cycle that was discarded between them had no teeth.
 inline fn Cycles.add(
   edit self,
   span: Span,
   cycle_teeth: Size,
   has_sound_times: Bool,
-  follows_empty: Bool = false,
+  starts_stretch: Bool = false,
 ) {
   require cycle_teeth > 0
   proved require @is_whole(cycle_teeth)
@@ -46,7 +47,7 @@ inline fn Cycles.add(
     @wrong_count += 1
   } else if has_sound_times {
     @valid += 1
-    if @stretches.last()?.end == span.start and not follows_empty {
+    if @stretches.last()?.end == span.start and not starts_stretch {
       spec last = @stretches[@stretches.size - 1]
       spec earlier = @stretches[..@stretches.size - 1]
       prove @stretches == earlier + [last]
@@ -73,7 +74,8 @@ pub fn Cycles.spans(self, cycle_teeth: Size) -> List<Span> {
   spans
 }
 
-// Returns just the valid cycles that are chosen, with no count of any others.
+// Returns just the valid cycles that are chosen, with no count of any others. Stretches that
+// were apart stay apart.
 pub fn Cycles.only(self, is_chosen: [Bool], cycle_teeth: Size) -> Cycles {
   proved require @is_whole(cycle_teeth), is_chosen.size == @valid
 
@@ -99,7 +101,7 @@ pub fn Cycles.only(self, is_chosen: [Bool], cycle_teeth: Size) -> Cycles {
       }
 
       if is_chosen[number] {
-        kept.add(span, cycle_teeth, has_sound_times: true, follows_empty: i == 0)
+        kept.add(span, cycle_teeth, has_sound_times: true, starts_stretch: i == 0)
       }
 
       number += 1
@@ -113,8 +115,10 @@ pub fn Cycles.only(self, is_chosen: [Bool], cycle_teeth: Size) -> Cycles {
 // Cuts a recording at its markers as it's read, without keeping them.
 pub type Cutter {
   pub readonly cycle_teeth: Size,
-  pub readonly cycles: Cycles = Cycles {},
+  pub readonly cycles: Cycles = Cycles {},  // Just those that are cut at a marker at each end.
+  first_marker: Size = 0,
   pub readonly last_marker: Size? = none,
+  missed_markers: Size = 0,  // How many were due between those two, and didn't come.
   last_jump: Size = 0,
   was_empty: Bool = false,  // Whether the last cycle had no teeth, as where two logs are joined.
   pub readonly markers: ProofOnly<List<Size>> = proof_only([]),
@@ -124,9 +128,13 @@ pub type Cutter {
   // From each marker to the next is a cycle, which is either kept or counted as discarded.
   claim @cycles.sorts(cuts_between(@markers, @jumps), @cycle_teeth) and @cycles.uncounted == 0
   claim @last_marker == @markers.last()
-  // Up to the last marker, every whole cycle is counted.
-  claim @cycles.total() == whole_cycles(@markers, @last_marker else 0, @cycle_teeth)
-  claim (@last_marker else 0) < (@cycles.total() + @cycles.wrong_count + 1) * @cycle_teeth
+  // Up to the last marker, every whole cycle is accounted for.
+  claim @cycles.markerless == 0
+  claim @cycles.total() + @first_marker / @cycle_teeth + @missed_markers
+    == whole_cycles(@markers, @last_marker else 0, @cycle_teeth)
+  claim (@last_marker else 0)
+    < (whole_cycles(@markers, @last_marker else 0, @cycle_teeth) + @cycles.wrong_count + 1)
+      * @cycle_teeth
   claim (every jump in @jumps { jump <= @last_jump })
     and (@last_jump == 0 or @jumps.has(@last_jump))
 
@@ -161,6 +169,13 @@ pub fn Cutter.add(edit self, offset: Size, markers: [Size], jumps: [Size]) {
   for i in passed..jumps.size { @add_jump(offset + jumps[i]) }
 }
 
+// Returns all the cycles of a recording of this size, or none if it had no marker.
+pub fn Cutter.all_cycles(self, size: Size) -> Cycles? {
+  after_last = size - (try @last_marker)
+  markerless = @first_marker / @cycle_teeth + @missed_markers + after_last / @cycle_teeth
+  Cycles { ..@cycles, markerless }
+}
+
 inline fn Cutter.add_jump(edit self, at: Size) {
   proved require (every marker in @markers { marker <= at }), every jump in @jumps { jump <= at }
 
@@ -180,11 +195,11 @@ inline fn Cutter.add_marker(edit self, end: Size) {
     prove cut == cut_at(start, end, @jumps)
     proof marker_ends_a_cut(@markers, @jumps, end)
     proof marker_adds_its_cycles(@markers, end, @cycle_teeth)
-    @cycles.add(Span { start, end }, @cycle_teeth, @last_jump <= start, @was_empty)
-    @cycles.markerless += max((end - start) / @cycle_teeth - 1, 0)
+    @cycles.add(Span { start, end }, @cycle_teeth, @last_jump <= start, starts_stretch: @was_empty)
+    @missed_markers += max((end - start) / @cycle_teeth - 1, 0)
     @was_empty = start == end
   } else {
-    @cycles.markerless += end / @cycle_teeth
+    @first_marker = end
   }
 
   @last_marker = end

@@ -4,7 +4,7 @@ import ./recording { Recording }
 fn cut(recording: Recording, cycle_teeth: Size) -> Cycles {
   var cutter = Cutter(cycle_teeth)
   cutter.add(0, recording.markers, find_jumps(recording.times))
-  cutter.cycles
+  cutter.all_cycles(recording.times.size) else panic("there's no marker")
 }
 
 fn log(words: Str) -> Recording {
@@ -32,6 +32,16 @@ test "a stretch ends at a discarded cycle" {
     == [Span { start: 0, end: 4 }, Span { start: 5, end: 7 }]
 }
 
+test "choosing cycles doesn't join two stretches across an empty cycle" {
+  expect cut(log("M 9 9 M 9 9 M M 9 9 M"), 2).only([false, true, true], 2).stretches
+    == [Span { start: 2, end: 4 }, Span { start: 4, end: 6 }]
+}
+
+test "the marker is missing for the whole cycles before the first, between two and after the last" {
+  expect cut(log("9 9 9 M 9 9 9 9 9 9 9 M 9 9 9 9 9 9 9 9 9"), 2)
+    == Cycles { wrong_count: 1, markerless: 1 + 2 + 4 }
+}
+
 type ToothCount = Int where 0 <= it <= 4
 
 test "the stretches hold exactly the valid cycles, and end at just the discarded ones" (
@@ -54,6 +64,11 @@ fn plain_cut(recording: Recording, cycle_teeth: Size) -> Cycles {
     follows_empty = recording.markers.get(i - 2) == span.start
     cycles.add(span, cycle_teeth, is_regular(recording.times[span.start..span.end]), follows_empty)
     for _ in span.start + 2 * cycle_teeth..=span.end by cycle_teeth { cycles.markerless += 1 }
+  }
+
+  last = recording.markers[recording.markers.size - 1]
+  for beyond in [recording.markers[0], recording.times.size - last] {
+    for _ in cycle_teeth..=beyond by cycle_teeth { cycles.markerless += 1 }
   }
 
   cycles

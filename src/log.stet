@@ -67,10 +67,7 @@ pub fn Log.cycles(self) -> Cycles {
     @size < (result.total() + result.wrong_count + 2) * @cutter.cycle_teeth
   }
 
-  if @cutter.last_marker is some(last) {
-    markerless = @cutter.cycles.markerless + (@size - last) / @cutter.cycle_teeth
-    return Cycles { ..@cutter.cycles, markerless }
-  }
+  if @cutter.all_cycles(@size) is some(marked) { return marked }
 
   var times = @times()
   for block in @blocks { block.gaps.even_out_splits(edit times[block.start..]) }

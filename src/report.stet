@@ -94,6 +94,7 @@ pub fn text(findings: Findings, chosen: Int? = none) -> Text {
   sections.filter(section => not section.is_empty()).join("\n")
 }
 
+// The counts that the Cycles line shares with the refusal of a recording that has no valid cycle.
 pub fn cycle_counts(cycles: Cycles) -> Text {
   var line = "{cycles.valid} valid, {cycles.wrong_count} discarded for a wrong tooth count"
   if cycles.irregular > 0 { line += ", {cycles.irregular} for an impossible tooth time" }
@@ -104,6 +105,13 @@ pub fn cycle_counts(cycles: Cycles) -> Text {
   line
 }
 
+// Only a report tells where the marker was missing. The refusal says to check the marker anyway.
+fn cycles_line(cycles: Cycles) -> Text {
+  var line = "Cycles: {cycle_counts(cycles)}"
+  if cycles.markerless > 0 { line += ", {cycles.markerless} where the marker was missing" }
+  line + "\n"
+}
+
 fn coast_line(coast: Place) -> Text {
   "Coast: valid cycles {coast.cycles.first + 1}-{coast.cycles.end}, "
     + "from {coast.from_rpm.to_fixed(0)} to {coast.to_rpm.to_fixed(0)} rpm\n"
@@ -111,12 +119,8 @@ fn coast_line(coast: Place) -> Text {
 
 fn count_lines(findings: Findings) -> Text {
   var lines = findings.coast.map(coast => coast_line(coast)) else ""
-  lines += "Cycles: {cycle_counts(findings.cycles)}"
-  if findings.cycles.markerless > 0 {
-    lines += ", {findings.cycles.markerless} where the marker was missing"
-  }
-
-  lines += "\nFirings: {findings.firings}\n"
+  lines += cycles_line(findings.cycles)
+  lines += "Firings: {findings.firings}\n"
   for (doubt, count) in findings.unjudged {
     if count > 0 { lines += "  {count} not judged {doubt.description}\n" }
   }
