@@ -4,6 +4,7 @@ part lemmas/gaps
 
 import masks
 import ./engine { Wheel }
+import ./gap_rules { find_splits, gap_limits, is_gap, is_long }
 import ./recording { is_in_order }
 import ./rows { lanes }
 
@@ -14,9 +15,6 @@ pub type Gaps { wheel: Wheel, runs: List<Run> = [], splits: List<Size> = [] }
 
 // Gaps that come a turn apart.
 type Run { first: Size, count: Size }
-
-// How many times on each side it takes to tell whether a time is a gap.
-pub fn reach(wheel: Wheel) -> Size { 2 * wheel.logged_teeth() + 3 }
 
 // Looks at the times from `start` to `end`, and counts the gaps' positions from `start`.
 pub simd fn Gaps.find(times: [F32], start: Size, end: Size, wheel: Wheel) -> Gaps {
@@ -46,7 +44,11 @@ pub simd fn Gaps.find(times: [F32], start: Size, end: Size, wheel: Wheel) -> Gap
 
       at = from + masks.first_set_bit(long)
       long = masks.clear_first_set_bit(long)
-      if (at != due or not splits.is_empty()) and not is_gap(times, at, wheel) { continue }
+
+      // Nearly every gap is a long time just a turn after the last, and needs no closer look. But
+      // if some gap is split, the last may have been only a piece, or this time may follow one.
+      is_obvious = at == due and splits.is_empty()
+      if not (is_obvious or is_gap(times, at, wheel)) { continue }
       if at != due {
         if run.count > 0 { runs.push(run) }
         run = Run { first: at - start, count: 0 }
@@ -60,22 +62,6 @@ pub simd fn Gaps.find(times: [F32], start: Size, end: Size, wheel: Wheel) -> Gap
 
   if run.count > 0 { runs.push(run) }
   Gaps { wheel, runs, splits }
-}
-
-fn find_splits(times: [F32], start: Size, end: Size, wheel: Wheel) -> List<Size> {
-  claim is_in_order(result)
-
-  var splits = List<Size>(), at = start
-  while at < end {
-    if is_whole_turn(times, at, wheel) {
-      at += wheel.logged_teeth()
-    } else {
-      if is_split(times, at, wheel) { splits.push(at - start) }
-      at += 1
-    }
-  }
-
-  splits
 }
 
 // Returns a bit for each of the next 64 times that's as long as a gap.
@@ -212,75 +198,6 @@ pub fn Gaps.even_out_splits(self, edit filled: [F32]) {
 // Returns the time of each tooth that a logged time stands for.
 pub fn share(times: [F32], at: Size, wheel: Wheel) -> F32 {
   times[at] / F32(if is_gap(times, at, wheel) { wheel.missing + 1 } else { 1 })
-}
-
-// A tooth that the sensor lost makes a long time too, but it doesn't come round in each turn.
-fn is_gap(times: [F32], at: Int, wheel: Wheel) -> Bool {
-  if is_split(times, at, wheel) { return true }
-  if not is_long(times, at, wheel) { return false }
-  if is_split(times, at - 1, wheel) or is_split(times, at - 2, wheel) { return false }
-  turn = wheel.logged_teeth()
-  is_long(times, at - turn, wheel)
-    or is_long(times, at + turn, wheel)
-    or is_split(times, at - turn - 1, wheel)
-    or is_split(times, at + turn, wheel)
-}
-
-// Whether this time and the next are a gap with a false tooth in it. If a piece could go with
-// either of its neighbors, the better fit wins.
-fn is_split(times: [F32], at: Int, wheel: Wheel) -> Bool {
-  error = split_error(times, at, wheel) else return false
-  not (split_error(times, at - 1, wheel) is some(earlier) and earlier <= error)
-    and not (split_error(times, at + 1, wheel) is some(later) and later < error)
-}
-
-// By how many teeth the two times miss a gap's length, or none if they can't be one.
-fn split_error(times: [F32], at: Int, wheel: Wheel) -> F32? {
-  whole = (try times.get(at)) + (try times.get(at + 1))
-  before = try (times.get(at - 1) else times.get(at + 2))
-  after = times.get(at + 2) else before
-  if not (is_gap_beside(whole, before, wheel) and is_gap_beside(whole, after, wheel)) {
-    return none
-  }
-
-  turn = wheel.logged_teeth()
-  error = (2.0 * whole / (before + after) - F32(wheel.missing + 1)).abs()
-  is_due = stands_out(times, at - turn, wheel) or stands_out(times, at + 1 + turn, wheel)
-  if error >= 0.5 or not is_due { return none }
-
-  // Two sound times can add up to a gap too, but then the true one is nearby.
-  (least_gap, _) = gap_limits(before, wheel)
-  nearby = times[..at].last_items(turn / 2) + times[at + 2..].first_items(turn / 2)
-  has_gap = nearby.any(time => time >= least_gap)
-    or any earlier in at - turn + 1..at + 1 { is_whole_turn(times, earlier, wheel) }
-  if has_gap { none } else { error }
-}
-
-// The tooth after a short piece is long too, but only beside that piece.
-inline fn stands_out(times: [F32], at: Int, wheel: Wheel) -> Bool {
-  is_long(times, at, wheel)
-    and (at + 1 == times.size or is_gap_beside(times[at], times[at + 1], wheel))
-}
-
-// Whether there's the right number of times from a gap here to the next.
-inline fn is_whole_turn(times: [F32], at: Int, wheel: Wheel) -> Bool {
-  stands_out(times, at, wheel) and stands_out(times, at + wheel.logged_teeth(), wheel)
-}
-
-inline fn is_long(times: [F32], at: Int, wheel: Wheel) -> Bool {
-  time = times.get(at) else return false
-  neighbor = times.get(if at == 0 { 1 } else { at - 1 }) else return false
-  is_gap_beside(time, neighbor, wheel)
-}
-
-inline fn is_gap_beside(time: F32, neighbor: F32, wheel: Wheel) -> Bool {
-  (low, high) = gap_limits(neighbor, wheel)
-  low < time < high
-}
-
-inline fn gap_limits(neighbor: F32, wheel: Wheel) -> (F32, F32) {
-  gap = neighbor * F32(wheel.missing + 1)
-  (0.75 * gap, 1.25 * gap)
 }
 
 // Which of the logged times are gaps.

@@ -4,6 +4,7 @@ part lemmas/log
 
 import ./cycles { Cutter, Cycles, Span, cut_unmarked, find_jumps, whole_cycles }
 import ./engine { Wheel }
+import ./gap_rules
 import ./gaps { Gaps }
 import ./packing { Packed, Scratch }
 import ./recording { Recording, count_at, is_in_order, shifted }
@@ -185,7 +186,7 @@ pub fn Packer.for_later_times(wheel: Wheel) -> Packer {
 }
 
 // One more than a gap needs, to find a jump from the last time of the block before.
-fn reach(wheel: Wheel) -> Size { gaps.reach(wheel) + 1 }
+fn reach(wheel: Wheel) -> Size { gap_rules.reach(wheel) + 1 }
 
 // Makes a block, if it can have at least `min_size` times.
 pub fn Packer.pack(edit self, min_size: Size) {
