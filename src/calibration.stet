@@ -38,10 +38,17 @@ pub type Unusable = too_short | too_narrow | jerky | inconsistent
 // The recording isn't a coast, though it may have one in it.
 pub data StopsSlowing {}
 
+// A straight line for each tooth.
+pub data Lines { gains: List<F32>, offsets: List<F32> }
+
+// The energy that each tooth should read, if nothing fires and the engine has this overall energy.
+pub fn Lines.readings(self, overall: F32) -> List<F32> {
+  List.filled_by(@gains.size, tooth => @gains[tooth] * overall + @offsets[tooth])
+}
+
 pub type Calibration {
   layout: Layout,
-  pub readonly gains: List<F32>,
-  offsets: List<F32>,
+  pub readonly lines: Lines,
   pub readonly slowest_rpm: F64,
   pub readonly fastest_rpm: F64,
   pub readonly drag: F64,  // The energy that friction takes from one firing to the next.
@@ -181,8 +188,10 @@ pub fn Calibration.new(
 
   Calibration {
     layout,
-    gains: fits.map(fit => F32(fit.slope())),
-    offsets: fits.map(fit => F32(fit.intercept())),
+    lines: Lines {
+      gains: fits.map(fit => F32(fit.slope())),
+      offsets: fits.map(fit => F32(fit.intercept())),
+    },
     slowest_rpm: steps[steps.size - 1].rpm,
     fastest_rpm: steps[0].rpm,
     drag: steps.sum(step => step.loss) / F64(steps.size * layout.cylinders),
@@ -195,14 +204,15 @@ pub inline fn Calibration.covers(self, rpm: F64) -> Bool {
 }
 
 // The energy at each tooth that doesn't depend on the speed.
-pub fn Calibration.compression(self) -> [F32] { @offsets }
+pub fn Calibration.compression(self) -> [F32] { @lines.offsets }
 
 // Unless both recordings have the marker, their cycles begin at different teeth. This turns the
 // calibration until its uneven teeth line up with those `seen` in the other's mean cycle.
 pub fn Calibration.aligned_to(self, seen: [F32], seen_gap: Size? = none) -> Calibration {
   teeth = @layout.cycle_teeth
   overall = math.sum(seen) / F32(teeth)
-  expected = List.filled_by(2 * teeth - 1, i => @gains[i % teeth] * overall + @offsets[i % teeth])
+  readings = @lines.readings(overall)
+  expected = readings + readings[..teeth - 1]
 
   // A gap or the fine detail finds the tooth. Compression, which is broader, suggests the turn.
   by_gap = @shift_to_gap(seen_gap)
@@ -219,9 +229,8 @@ pub fn Calibration.aligned_to(self, seen: [F32], seen_gap: Size? = none) -> Cali
   }
 
   // Uneven pushes can pass for compression, so that's checked. The slow end has the least noise.
-  slowest = F32(@slowest_rpm * @slowest_rpm)
-  coast = List.filled_by(teeth, i => turned.gains[i] * slowest + turned.offsets[i])
-  turn = leaks.find_turn(coast, turned.offsets, seen, @layout)
+  coast = turned.lines.readings(F32(@slowest_rpm * @slowest_rpm))
+  turn = leaks.find_turn(coast, turned.compression(), seen, @layout)
   Calibration { ..turned.turned_by(if turn.is_other { teeth / 2 } else { 0 }), misfit: turn.misfit }
 }
 
@@ -231,10 +240,13 @@ pub fn Calibration.shift_to_gap(self, gap_tooth: Size?) -> Size? {
 }
 
 fn Calibration.turned_by(self, shift: Size) -> Calibration {
+  Lines { gains, offsets } = @lines
   Calibration {
     ..self,
-    gains: @gains[shift..] + @gains[..shift],
-    offsets: @offsets[shift..] + @offsets[..shift],
+    lines: Lines {
+      gains: gains[shift..] + gains[..shift],
+      offsets: offsets[shift..] + offsets[..shift],
+    },
     gap_tooth: @gap_tooth.map(tooth => (tooth - shift).floor_mod(@layout.cycle_teeth / 2)),
   }
 }
@@ -281,7 +293,7 @@ fn likeness(expected: [F32], seen: [F32], order: Size) -> List<F32> {
 pub fn Calibration.energies(self, times: [F32]) -> List<F32> {
   var energies = raw_energies(times, @layout)
   for start in 0..times.size by @layout.cycle_teeth {
-    correct(edit energies[start..start + @layout.cycle_teeth], @gains, @offsets)
+    correct(edit energies[start..start + @layout.cycle_teeth], @lines.gains, @lines.offsets)
   }
 
   energies
@@ -302,7 +314,7 @@ pub simd fn Calibration.strip_energies(
   edit energies: [Row],
 ) {
   (scale, teeth) = (rpm_micros(@layout), @layout.cycle_teeth)
-  (gains, offsets) = (@gains[..teeth], @offsets[..teeth])
+  (gains, offsets) = (@lines.gains[..teeth], @lines.offsets[..teeth])
   var tooth = first_tooth
   for at in 0..energies.size by lanes {
     square = rows.square_at(times, stride, at)

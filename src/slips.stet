@@ -2,7 +2,7 @@
 // moves or an unmarked log loses a line. The correction is wrong for those.
 import cores
 import math
-import ./calibration { Calibration, raw_energies }
+import ./calibration { Calibration, Lines, raw_energies }
 import ./cycles { CycleRange }
 import ./engine { Layout }
 import ./filters
@@ -29,8 +29,7 @@ type Viewer {
   course: read Course,
   layout: Layout,
   calibration: read Calibration,
-  gains: [F32],
-  offsets: [F32],
+  coast_detail: Lines,
   window: Window = Window(),
 }
 
@@ -52,10 +51,11 @@ pub fn find_in_step(
     stretch_cycles.flat_map(cycles => cut_up(cycles))
   }
 
-  (gains, offsets) = (detail(calibration.gains), detail(calibration.compression()))
+  Lines { gains, offsets } = calibration.lines
+  coast_detail = Lines { gains: detail(gains), offsets: detail(offsets) }
   var sightings = cores
     .map(List.filled_by(pieces.size.ceil_div(task_pieces), i => i), task => {
-      var viewer = Viewer { course, layout, calibration, gains, offsets }
+      var viewer = Viewer { course, layout, calibration, coast_detail }
       pieces[task * task_pieces..].first_items(task_pieces)
         .flat_map(piece => viewer.sight(piece, sample))
     })
@@ -153,7 +153,7 @@ fn Viewer.sight(edit self, cycles: CycleRange, sample: Size) -> List<Sighting> {
 
 // A gap shows the shift exactly. Otherwise it takes the wheel's uneven teeth.
 fn Viewer.shift_of(edit self, cycles: CycleRange) -> Size? {
-  (log, turn) = (@course.log, @layout.cycle_teeth / 2)
+  log = @course.log
   span = @course.segments(cycles)[0].times
   if @calibration.shift_to_gap(log.gap_tooth(span.start)) is some(shift) { return shift }
 
@@ -162,7 +162,7 @@ fn Viewer.shift_of(edit self, cycles: CycleRange) -> Size? {
   count = cycles.end - cycles.first
   mean = sums.map(sum => F32(sum / F64(count)))
   overall = math.sum(mean) / F32(mean.size)
-  expected = List.filled_by(turn, i => @gains[i] * overall + @offsets[i])
+  expected = @coast_detail.readings(overall)
   clear_shift(detail(mean), expected, if count == 1 { max_left_in_one } else { max_left })
 }
 
