@@ -1,5 +1,6 @@
 // Takes the recordings through each stage, from tooth times to findings.
 import cores
+import ./alignment
 import ./calibration { Calibration, StopsSlowing }
 import ./census
 import ./coasts { NoCoast, Place }
@@ -12,7 +13,6 @@ import ./naming { Naming }
 import ./pushes { Meter, Pushes }
 import ./slips
 import ./strips { Course, follow_on, reached, run_through }
-import ./survey
 import ./tally { Tally }
 
 const usual_batch_teeth = 120_000
@@ -184,7 +184,8 @@ pub fn analyze(
   calibration = if is_lined_up {
     fitted
   } else {
-    fitted.aligned_to(survey.mean_raw_cycle(course, batches, layout), first_gap(run, in_step))
+    seen = alignment.mean_raw_cycle(course, batches, layout)
+    alignment.turned_to(fitted, seen, first_gap(run, in_step), layout)
   }
 
   meter = Meter(course, batches, calibration, layout)

@@ -1007,9 +1007,9 @@ fn check_coarse_gap(seed: u32, teeth: Size) {
   run = log_of(slipper.logged(drive_with_fault(bus, drive, 1, :misses_steadily)), wheel)
   (cycles, coast) = (run.cycles(), slipper.logged(bus.coast()))
   course = Course(run, cycles, layout.cycle_teeth)
-  seen = survey.mean_raw_cycle(course, course.batches(30), layout)
+  seen = alignment.mean_raw_cycle(course, course.batches(30), layout)
   bare = calibrate(log_of(unmarked(coast, rng.below(50)), wheel), layout).calibration
-  aligned = bare.aligned_to(seen, first_gap(run, cycles))
+  aligned = alignment.turned_to(bare, seen, first_gap(run, cycles), layout)
 
   // Noise may pass for a trace of a leak, but not for a sixtieth of the least push that's judged.
   expect F64(aligned.misfit) < aligned.drag / 3.0 / 60.0

@@ -8,7 +8,6 @@ import math
 import ./cycles { Cycles, Span }
 import ./engine { Layout }
 import ./filters
-import ./leaks
 import ./rows { Row, lanes }
 
 pub const min_cycles = 10
@@ -28,10 +27,6 @@ const max_energy_change = 0.01
 
 // Fewer smooth steps in a row than this may be just the top of a jolt.
 const min_smooth_steps = 3
-
-// The teeth are lined up if the calibration leaves less than this part of their unevenness. At a
-// wrong tooth it adds to it.
-const max_unevenness_left: F32 = 0.5
 
 pub type Unusable = too_short | too_narrow | jerky | inconsistent
 
@@ -53,7 +48,7 @@ pub type Calibration {
   pub readonly fastest_rpm: F64,
   pub readonly drag: F64,  // The energy that friction takes from one firing to the next.
   // Where in each turn the wheel's gap begins, if it has one.
-  gap_tooth: Size?,
+  pub readonly gap_tooth: Size?,
   // How far out any tooth's energy may be, if the teeth couldn't be lined up with the run's.
   pub readonly misfit: F32 = 0.0,
 }
@@ -206,40 +201,8 @@ pub inline fn Calibration.covers(self, rpm: F64) -> Bool {
 // The energy at each tooth that doesn't depend on the speed.
 pub fn Calibration.compression(self) -> [F32] { @lines.offsets }
 
-// Unless both recordings have the marker, their cycles begin at different teeth. This turns the
-// calibration until its uneven teeth line up with those `seen` in the other's mean cycle.
-pub fn Calibration.aligned_to(self, seen: [F32], seen_gap: Size? = none) -> Calibration {
-  teeth = @layout.cycle_teeth
-  overall = math.sum(seen) / F32(teeth)
-  readings = @lines.readings(overall)
-  expected = readings + readings[..teeth - 1]
-
-  // A gap or the fine detail finds the tooth. Compression, which is broader, suggests the turn.
-  by_gap = @shift_to_gap(seen_gap)
-  best_fit = likeness(expected, seen, 4).find_max_by(score => score) else panic("a cycle has teeth")
-  tooth = by_gap else best_fit
-  other_turn = (tooth + teeth / 2) % teeth
-  broad = likeness(expected, seen, 1)
-  shift = if broad[other_turn] > broad[tooth] { other_turn } else { tooth }
-
-  // On a finely cut wheel the best match may be chance. Then none of the correction can be trusted.
-  turned = @turned_by(shift)
-  if by_gap is none and not is_clear_match(seen, expected, shift, @layout) {
-    return Calibration { ..turned, misfit: filters.peak(expected.map(energy => energy - overall)) }
-  }
-
-  // Uneven pushes can pass for compression, so that's checked. The slow end has the least noise.
-  coast = turned.lines.readings(F32(@slowest_rpm * @slowest_rpm))
-  turn = leaks.find_turn(coast, turned.compression(), seen, @layout)
-  Calibration { ..turned.turned_by(if turn.is_other { teeth / 2 } else { 0 }), misfit: turn.misfit }
-}
-
-// How many teeth past the coast's first a cycle begins, if its gap is at this tooth.
-pub fn Calibration.shift_to_gap(self, gap_tooth: Size?) -> Size? {
-  ((try @gap_tooth) - (try gap_tooth)).floor_mod(@layout.cycle_teeth / 2)
-}
-
-fn Calibration.turned_by(self, shift: Size) -> Calibration {
+// The same calibration, for cycles that begin this many teeth later.
+pub fn Calibration.turned_by(self, shift: Size) -> Calibration {
   Lines { gains, offsets } = @lines
   Calibration {
     ..self,
@@ -251,43 +214,7 @@ fn Calibration.turned_by(self, shift: Size) -> Calibration {
   }
 }
 
-// Whether this shift leaves the teeth far more even than no correction does, or than a shift that's
-// some firings away. Only the teeth tell those shifts apart, so a whole turn isn't one of them.
-fn is_clear_match(seen: [F32], expected: [F32], shift: Size, layout: Layout) -> Bool {
-  (teeth, cylinders) = (layout.cycle_teeth, layout.cylinders)
-
-  // With two cylinders, the next firing has the same teeth, and would hide them.
-  distance = teeth / if cylinders == 2 { 4 } else { cylinders }
-  left = List.filled_by(cylinders, firings => {
-    start = (shift + (teeth * firings + cylinders / 2) / cylinders) % teeth
-    tooth_error(List.filled_by(teeth, i => seen[i] - expected[start + i]), distance)
-  })
-
-  var rival = tooth_error(seen, distance)
-  for firings in 1..cylinders {
-    if 2 * firings != cylinders { rival = min(rival, left[firings]) }
-  }
-
-  left[0] < max_unevenness_left * rival
-}
-
-// How much energy a typical tooth's edge moves from one time to the next. Averaging the cycles has
-// taken out the noise, and fourth differences take out the pushes, which are smooth.
-pub fn tooth_error(mean_cycle: [F32], firing_teeth: Size) -> F32 {
-  detail = filters.differences(mean_cycle, 4)
-
-  // On a coarse wheel some of each push is still there, but it's the same in the next firing.
-  var sizes =
-    List.filled_by(detail.size - firing_teeth, i => (detail[i + firing_teeth] - detail[i]).abs())
-
-  // Each is made of two fifth differences of the edges, so the median is 0.675 × √504 deviations.
-  filters.high_median(edit sizes) / 15.1
-}
-
-// How well `seen` matches at each shift. A higher order of differences looks at finer detail.
-fn likeness(expected: [F32], seen: [F32], order: Size) -> List<F32> {
-  filters.slide(filters.differences(expected, order), filters.differences(seen, order))
-}
+pub fn Calibration.with_misfit(self, misfit: F32) -> Calibration { Calibration { ..self, misfit } }
 
 // Returns the corrected energy at each tooth of some whole cycles.
 pub fn Calibration.energies(self, times: [F32]) -> List<F32> {

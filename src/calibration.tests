@@ -1,3 +1,4 @@
+import ./alignment
 import ./recording { Recording }
 import ./simulator { Bus, Drive }
 
@@ -39,7 +40,7 @@ test "a coast with nothing to correct needn't be lined up" {
   }
 
   seen = List.filled_by(120, tooth => F32(1.0e6 + 9000.0 * (F64(tooth) * math.pi / 10.0).sin()))
-  expect calibrate(Bus {}, coast).aligned_to(seen).misfit < 10.0
+  expect alignment.turned_to(calibrate(Bus {}, coast), seen, none, Bus {}.layout()).misfit < 10.0
 }
 
 test "a recording that isn't a long enough coast is refused" {

@@ -4,8 +4,9 @@
 // one of them is weak or dead, since only at that rate are all the others in step. The coast is the
 // better witness, because a cylinder that gets no fuel still compresses its air.
 import math { tau }
-import ./calibration { Calibration, tooth_error }
+import ./calibration { Calibration }
 import ./engine { min_teeth_per_firing }
+import ./filters { tooth_error }
 import ./pushes
 
 // Any more overlap so much that they leave almost no ripple.

@@ -56,6 +56,19 @@ pub fn differences(signal: [F32], order: Size) -> List<F32> {
   slide(signal, taps)
 }
 
+// How much energy a typical tooth's edge moves from one time to the next. Averaging the cycles has
+// taken out the noise, and fourth differences take out the pushes, which are smooth.
+pub fn tooth_error(mean_cycle: [F32], firing_teeth: Size) -> F32 {
+  detail = differences(mean_cycle, 4)
+
+  // On a coarse wheel some of each push is still there, but it's the same in the next firing.
+  var sizes =
+    List.filled_by(detail.size - firing_teeth, i => (detail[i + firing_teeth] - detail[i]).abs())
+
+  // Each is made of two fifth differences of the edges, so the median is 0.675 × √504 deviations.
+  high_median(edit sizes) / 15.1
+}
+
 // Of the two in the middle, this takes the higher. So it's a healthy value if half are healthy.
 pub fn high_median(edit values: [F32]) -> F32 {
   values.sort_by(value => value)

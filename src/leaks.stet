@@ -4,9 +4,8 @@
 // engine has the same leak, but its uneven pushes may be far larger. A leak shows on both sides of
 // top dead center and a push only after it, so all that pushes could explain is taken out first.
 import math { tau }
-import ./calibration { tooth_error }
 import ./engine { Layout, cycle_degrees }
-import ./filters
+import ./filters { tooth_error }
 import ./pushes
 
 // A leak is wider than this, and the noise is far narrower.

@@ -95,7 +95,7 @@ fn Signal.add_pushes(self, first_top_degrees: F64, layout: Layout, edit pushes: 
   var sums = List.filled(teeth, 0.0)
   filters.add_cycles(@ripple[@margin..][..@cycles * teeth], edit sums)
   mean_cycle = sums.map(sum => F32(sum / F64(@cycles)))
-  tooth_error = calibration.tooth_error(mean_cycle, teeth / layout.cylinders)
+  tooth_error = filters.tooth_error(mean_cycle, teeth / layout.cylinders)
   detail = filters.differences(@ripple, 4)
   firing_filters = List.filled_by(layout.cylinders, slot => {
     push_filter(first_top_degrees + F64(slot) * layout.firing_degrees(), layout)

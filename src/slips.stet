@@ -1,18 +1,13 @@
 // Finds the cycles that begin at another tooth than the coast's do, as they will if the marker
 // moves or an unmarked log loses a line. The correction is wrong for those.
 import cores
-import math
-import ./calibration { Calibration, Lines, raw_energies }
+import ./calibration { Calibration, raw_energies }
 import ./cycles { CycleRange }
 import ./engine { Layout }
 import ./filters
 import ./log { Window }
+import ./shifts { Pattern }
 import ./strips { Course }
-
-// A shift is clear if it leaves less than this part of what any other does, or no correction. In a
-// single cycle, noise has more chance of doing that.
-const max_left: F32 = 0.5
-const max_left_in_one: F32 = 0.33
 
 // A marker that moves spoils a cycle, so each stretch is compared at its ends, by the mean of some
 // cycles. With no marker a slip leaves no trace, so single cycles are compared, this far apart.
@@ -29,7 +24,7 @@ type Viewer {
   course: read Course,
   layout: Layout,
   calibration: read Calibration,
-  coast_detail: Lines,
+  pattern: read Pattern,
   window: Window = Window(),
 }
 
@@ -51,11 +46,10 @@ pub fn find_in_step(
     stretch_cycles.flat_map(cycles => cut_up(cycles))
   }
 
-  Lines { gains, offsets } = calibration.lines
-  coast_detail = Lines { gains: detail(gains), offsets: detail(offsets) }
+  pattern = Pattern(calibration)
   var sightings = cores
     .map(List.filled_by(pieces.size.ceil_div(task_pieces), i => i), task => {
-      var viewer = Viewer { course, layout, calibration, coast_detail }
+      var viewer = Viewer { course, layout, calibration, pattern }
       pieces[task * task_pieces..].first_items(task_pieces)
         .flat_map(piece => viewer.sight(piece, sample))
     })
@@ -155,34 +149,10 @@ fn Viewer.sight(edit self, cycles: CycleRange, sample: Size) -> List<Sighting> {
 fn Viewer.shift_of(edit self, cycles: CycleRange) -> Size? {
   log = @course.log
   span = @course.segments(cycles)[0].times
-  if @calibration.shift_to_gap(log.gap_tooth(span.start)) is some(shift) { return shift }
+  if shifts.by_gap(@calibration, log.gap_tooth(span.start), @layout) is some(shift) { return shift }
 
   var sums = List.filled(@layout.cycle_teeth, 0.0)
   filters.add_cycles(raw_energies(@window.show(log, span.start, span.end), @layout), edit sums)
   count = cycles.end - cycles.first
-  mean = sums.map(sum => F32(sum / F64(count)))
-  overall = math.sum(mean) / F32(mean.size)
-  expected = @coast_detail.readings(overall)
-  clear_shift(detail(mean), expected, if count == 1 { max_left_in_one } else { max_left })
-}
-
-// The fourth differences, which leave little of the pushes, as a mean of the two turns.
-fn detail(cycle: [F32]) -> List<F32> {
-  (fine, turn) = (filters.differences(cycle, 4), cycle.size / 2)
-  List.filled_by(turn, i => if i + turn < fine.size {
-    (fine[i] + fine[i + turn]) / 2.0
-  } else {
-    fine[i]
-  })
-}
-
-// Whatever comes with each firing fits as well a firing later, so only the teeth can make it clear.
-fn clear_shift(seen: [F32], expected: [F32], limit: F32) -> Size? {
-  own = math.dot(seen, seen)
-  both = own + math.dot(expected, expected)
-  var lefts = filters.slide(expected + expected[..expected.size - 1], seen)
-    .map(likeness => both - 2.0 * likeness)
-  best = try lefts.find_min_by(left => left)
-  least = replace(edit lefts[best], own)
-  if lefts.all(left => least < limit * left) { best } else { none }
+  @pattern.clear_shift(sums.map(sum => F32(sum / F64(count))), count)
 }

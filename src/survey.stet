@@ -1,11 +1,9 @@
 // The first pass over the valid cycles. It finds what has to be known before any push is measured.
 import cores
 import math
-import ./calibration { Calibration, raw_energies, tooth_error }
+import ./calibration { Calibration }
 import ./cycles { CycleRange, Span }
-import ./engine { Layout }
-import ./filters
-import ./log { Window }
+import ./filters { tooth_error }
 import ./rows { Row, lanes }
 import ./strips { Course, Reach, Segment, Strips }
 import ./trends { Trend }
@@ -115,22 +113,4 @@ fn Sums.joined(take self, later: Sums) -> Sums {
   for tooth, sum in later.ripple { @ripple[tooth] += sum }
   @ends_stretch = later.ends_stretch
   self
-}
-
-// Returns the mean energy at each tooth, before any correction.
-pub fn mean_raw_cycle(course: Course, batches: [CycleRange], layout: Layout) -> List<F32> {
-  parts = cores.map(batches, batch => {
-    var sums = List.filled(course.teeth, 0.0), window = Window()
-    for segment in course.segments(batch) {
-      times = window.show(course.log, segment.times.start, segment.times.end)
-      filters.add_cycles(raw_energies(times, layout), edit sums)
-    }
-
-    sums
-  })
-
-  List.filled_by(
-    course.teeth,
-    tooth => F32(parts.sum(sums => sums[tooth]) / F64(max(course.cycles(), 1))),
-  )
 }
