@@ -1,13 +1,52 @@
 // Lines the coast up with the running engine, so that each tooth gets its own correction.
+//
+// That takes the cycles of both to begin at the same tooth, in the same turn. `shifts` finds the
+// tooth, and `leaks` the turn. `slips` finds the cycles that begin at another tooth than the rest,
+// which are set aside.
 import cores
 import ./calibration { Calibration, raw_energies }
-import ./cycles { CycleRange }
+import ./cycles { CycleRange, Cycles }
 import ./engine { Layout }
 import ./filters
 import ./leaks
 import ./log { Window }
 import ./shifts
+import ./slips
 import ./strips { Course }
+
+// Some of the run's valid cycles, and a calibration whose teeth line up with theirs.
+pub data Alignment { in_step: Cycles, calibration: Calibration }
+
+// Leaves the coast as it is, and keeps the cycles that are in step with it. `whole` is the course
+// of all the `valid` cycles.
+pub fn keep_coast(valid: Cycles, whole: Course, fitted: Calibration, layout: Layout) -> Alignment {
+  proved require valid.is_whole(layout.cycle_teeth), whole.cycles() == valid.valid
+
+  sightings = slips.sight_all(whole, fitted, layout)
+  wanted = slips.coasts_own_shift(sightings, layout)
+  in_step = valid.only(slips.find_in_step(whole, sightings, wanted), layout.cycle_teeth)
+  Alignment { in_step, calibration: fitted }
+}
+
+// Keeps the most cycles that are in step with each other, and turns the coast to match them.
+pub fn turn_coast(
+  valid: Cycles,
+  whole: Course,
+  batch_cycles: Size,
+  fitted: Calibration,
+  layout: Layout,
+) -> Alignment {
+  proved require valid.is_whole(layout.cycle_teeth), whole.cycles() == valid.valid
+
+  sightings = slips.sight_all(whole, fitted, layout)
+  wanted = slips.commonest_shift(sightings, layout)
+  in_step = valid.only(slips.find_in_step(whole, sightings, wanted), layout.cycle_teeth)
+
+  course = Course(whole.log, in_step, layout.cycle_teeth)
+  seen = mean_raw_cycle(course, course.batches(batch_cycles), layout)
+  calibration = turned_to(fitted, seen, whole.log.first_gap_tooth(in_step), layout)
+  Alignment { in_step, calibration }
+}
 
 // Turns the calibration until its teeth line up with those `seen` in the run's mean cycle.
 pub fn turned_to(fitted: Calibration, seen: [F32], seen_gap: Size?, layout: Layout) -> Calibration {

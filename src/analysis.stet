@@ -1,6 +1,6 @@
 // Takes the recordings through each stage, from tooth times to findings.
 import cores
-import ./alignment
+import ./alignment { Alignment }
 import ./calibration { Calibration, StopsSlowing }
 import ./census
 import ./coasts { NoCoast, Place }
@@ -43,20 +43,19 @@ pub fn calibrate(coast: Log, layout: Layout) -> Coast {
     any coasts.find_best returned best { identical(best, (place, result.calibration)) }
   }
 
-  (found, has_marker) = (find_cycles(coast), coast.has_marker())
-  gap_tooth = first_gap(coast, found)
+  found = find_cycles(coast)
+  gap_tooth = coast.first_gap_tooth(found)
   calibration = Calibration(coast.times(), found, layout, gap_tooth) catch StopsSlowing(_) {
-    course = Course(coast, found, layout.cycle_teeth)
-    batches = course.batches(usual_batch_teeth.ceil_div(layout.cycle_teeth))
-    (place, fitted) = coasts.find_best(course, batches, layout)
-    return Coast { calibration: fitted, has_marker, place }
+    whole = Course(coast, found, layout.cycle_teeth)
+    return find_coast(whole, usual_batch_teeth.ceil_div(layout.cycle_teeth), layout)
   }
 
-  Coast { calibration, has_marker }
+  Coast { calibration, has_marker: coast.has_marker() }
 }
 
-fn first_gap(log: Log, cycles: Cycles) -> Size? {
-  log.gap_tooth((try cycles.stretches.first()).start)
+fn find_coast(whole: Course, batch_cycles: Size, layout: Layout) -> Coast {
+  (place, calibration) = coasts.find_best(whole, whole.batches(batch_cycles), layout)
+  Coast { calibration, has_marker: whole.log.has_marker(), place }
 }
 
 fn find_cycles(log: Log) -> Cycles {
@@ -165,35 +164,30 @@ pub fn analyze(
   }
 
   layout = setup.layout
-  found = find_cycles(run)
-  whole = Course(run, found, layout.cycle_teeth)
   batch_cycles =
     batch_teeth.ceil_div(layout.cycle_teeth).round_up(firings.margin_cycles(layout.cylinders))
-  (place, fitted, is_lined_up) = match given {
-    none => {
-      (own, best) = coasts.find_best(whole, whole.batches(batch_cycles), layout)
-      (some(own), best, true)
-    }
-    some(coast) => (coast.place, copy coast.calibration, run.has_marker() and coast.has_marker)
+
+  found = find_cycles(run)
+  whole = Course(run, found, layout.cycle_teeth)
+  coast = given else find_coast(whole, batch_cycles, layout)
+
+  // Another recording's cycles begin at any tooth, unless both have the marker.
+  Alignment { in_step, calibration } = if given is none or (run.has_marker() and coast.has_marker) {
+    alignment.keep_coast(found, whole, coast.calibration, layout)
+  } else {
+    alignment.turn_coast(found, whole, batch_cycles, coast.calibration, layout)
   }
 
   // The cycles that are out of step are never measured, so they can't affect the others.
-  in_step = found.only(slips.find_in_step(whole, fitted, is_lined_up, layout), layout.cycle_teeth)
   course = Course(run, in_step, layout.cycle_teeth)
   batches = course.batches(batch_cycles)
-  calibration = if is_lined_up {
-    fitted
-  } else {
-    seen = alignment.mean_raw_cycle(course, batches, layout)
-    alignment.turned_to(fitted, seen, first_gap(run, in_step), layout)
-  }
-
   meter = Meter(course, batches, calibration, layout)
   census.check_order(layout.cylinders, calibration, meter.mean_ripple())
+
   measured = judge_batches(batches, batch_cycles, in_step.valid, meter, calibration, layout)
   tally = with_slipped(measured, found.valid)
   Findings {
-    coast: place,
+    coast: coast.place,
     cycles: found,
     firings: tally.firings(),
     unjudged: Doubt.all.map(doubt => (doubt, tally.totals.sum(own => own.unjudged_for(doubt)))),

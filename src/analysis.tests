@@ -1009,7 +1009,7 @@ fn check_coarse_gap(seed: u32, teeth: Size) {
   course = Course(run, cycles, layout.cycle_teeth)
   seen = alignment.mean_raw_cycle(course, course.batches(30), layout)
   bare = calibrate(log_of(unmarked(coast, rng.below(50)), wheel), layout).calibration
-  aligned = alignment.turned_to(bare, seen, first_gap(run, cycles), layout)
+  aligned = alignment.turned_to(bare, seen, run.first_gap_tooth(cycles), layout)
 
   // Noise may pass for a trace of a leak, but not for a sixtieth of the least push that's judged.
   expect F64(aligned.misfit) < aligned.drag / 3.0 / 60.0

@@ -87,6 +87,11 @@ pub fn Log.gap_tooth(self, start: Size) -> Size? {
   none
 }
 
+// The same, in the first of these valid cycles.
+pub fn Log.first_gap_tooth(self, cycles: Cycles) -> Size? {
+  @gap_tooth((try cycles.stretches.first()).start)
+}
+
 fn Log.blocks_over(self, span: Span) -> [Block] {
   first = @blocks.partition_point(block => block.start + block.size <= span.start)
   @blocks[first..@blocks.partition_point(block => block.start < span.end)]

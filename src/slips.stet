@@ -18,7 +18,7 @@ const unmarked_piece = 16
 const task_pieces = 512
 
 // Some cycles whose first tooth is this many past the coast's, if their teeth show that.
-data Sighting { cycles: CycleRange, shift: Size? }
+pub type Sighting { cycles: CycleRange, shift: Size? }
 
 type Viewer {
   course: read Course,
@@ -28,25 +28,15 @@ type Viewer {
   window: Window = Window(),
 }
 
-// Says of each valid cycle whether it may be in step. If the coast isn't lined up yet, it will be
-// with the most cycles.
-pub fn find_in_step(
-  course: Course,
-  calibration: Calibration,
-  is_lined_up: Bool,
-  layout: Layout,
-) -> List<Bool> {
-  claim result.size == course.cycles()
-
-  sample = if course.log.has_marker() { marked_sample } else { 1 }
-  stretch_cycles = course.stretch_cycles()
+// Returns the shifts of all the valid cycles, in order.
+pub fn sight_all(course: Course, calibration: Calibration, layout: Layout) -> List<Sighting> {
   pieces = if course.log.has_marker() {
-    copy stretch_cycles
+    course.stretch_cycles()
   } else {
-    stretch_cycles.flat_map(cycles => cut_up(cycles))
+    course.stretch_cycles().flat_map(cycles => cut_up(cycles))
   }
 
-  pattern = Pattern(calibration)
+  (pattern, sample) = (Pattern(calibration), sample_size(course))
   var sightings = cores
     .map(List.filled_by(pieces.size.ceil_div(task_pieces), i => i), task => {
       var viewer = Viewer { course, layout, calibration, pattern }
@@ -55,18 +45,38 @@ pub fn find_in_step(
     })
     .join([])
 
+  add_up_slips(edit sightings, layout.cycle_teeth / 2)
+  sightings
+}
+
+fn sample_size(course: Course) -> Size {
+  if course.log.has_marker() { marked_sample } else { 1 }
+}
+
+// The shift of the first cycles that begin at the coast's own tooth. It's 0, unless the slips
+// before them have added up to a turn.
+pub fn coasts_own_shift(sightings: [Sighting], layout: Layout) -> Size {
   turn = layout.cycle_teeth / 2
-  add_up_slips(edit sightings, turn)
-  wanted = if is_lined_up {
-    sightings.filter_map(seen => seen.shift).first_where(shift => shift % turn == 0) else 0
-  } else {
-    commonest(sightings, layout)
+  sightings.filter_map(seen => seen.shift).first_where(shift => shift % turn == 0) else 0
+}
+
+pub fn commonest_shift(sightings: [Sighting], layout: Layout) -> Size {
+  var counts = List.filled(layout.cycle_teeth, 0)
+  for seen in sightings {
+    if seen.shift is some(shift) { counts[shift] += seen.cycles.end - seen.cycles.first }
   }
 
+  counts.find_max_by(count => count) else panic("a cycle has teeth")
+}
+
+// Says of each valid cycle whether it may have the shift that's wanted.
+pub fn find_in_step(course: Course, sightings: [Sighting], wanted: Size) -> List<Bool> {
+  claim result.size == course.cycles()
+
   var in_step = List.filled(course.cycles(), true), at: Size = 0
-  for within in stretch_cycles {
+  for within in course.stretch_cycles() {
     count = sightings[at..].partition_point(seen => seen.cycles.first < within.end)
-    rule_out(sightings[at..at + count], wanted, within, sample, edit in_step)
+    rule_out(sightings[at..at + count], wanted, within, sample_size(course), edit in_step)
     at += count
   }
 
@@ -93,15 +103,6 @@ fn add_up_slips(edit sightings: [Sighting], turn: Size) {
     last = shift
     if is_other_turn { seen.shift = shift + turn }
   }
-}
-
-fn commonest(sightings: [Sighting], layout: Layout) -> Size {
-  var counts = List.filled(layout.cycle_teeth, 0)
-  for seen in sightings {
-    if seen.shift is some(shift) { counts[shift] += seen.cycles.end - seen.cycles.first }
-  }
-
-  counts.find_max_by(count => count) else panic("a cycle has teeth")
 }
 
 // A slip could be anywhere up to the nearest cycles that are clearly in step, or just inside them.
