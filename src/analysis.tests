@@ -1,13 +1,11 @@
 import random
 import ./census { WrongOrder }
 import ./cylinders { Band, Verdict }
-import ./engine { Wheel }
 import ./filters
 import ./recording { Recording }
 import ./report
 import ./simulator {
-  Bus, Drive, add_tooth, cut_out, drop_line, log_of, lose_tooth, move_markers, rev_to, rewrite,
-  unmarked,
+  Bus, Drive, add_tooth, cut_out, drop_line, lose_tooth, move_markers, rev_to, rewrite, unmarked,
 }
 
 fn Bus.setup(self) -> Setup {
@@ -15,8 +13,15 @@ fn Bus.setup(self) -> Setup {
   Setup { order, layout: @layout(), marker_degrees: @marker_degrees }
 }
 
-fn study(bus: Bus, run: Recording, coast: Recording, batch_teeth: Size = 500_000) -> Findings {
-  analyze(bus.log(run), calibrate(bus.log(coast), bus.layout()), bus.setup(), batch_teeth)
+// If no coast is given, the run is searched for one.
+fn study(
+  bus: Bus,
+  run: Recording,
+  coast: Recording? = none,
+  batch_teeth: Size = usual_batch_teeth,
+) -> Findings {
+  given = coast.map(logged => calibrate(bus.log(logged), bus.layout()))
+  analyze(bus.log(run), given, bus.setup(), batch_teeth)
 }
 
 fn Findings.of(self, cylinder: Int) -> Health {
@@ -685,23 +690,28 @@ const cylinder_counts: List<Size> = [2, 3, 4, 5, 6, 8, 10, 12]
 
 fn order_of(count: Size) -> List<Int> { List.filled_by(count, i => i + 1) }
 
-// Whether the bus's recordings are refused, given an order with that many cylinders. Its wheel may
-// have a gap, either recording may have no marker, and any of its cylinders may be weak or dead.
-fn is_refused(bus: Bus, drive: Drive, coast: Recording, count: Size, edit rng: random.Rng) -> Bool {
-  strengths = List.filled_by(bus.order.size + 1, _ => [1.0, 1.0, 0.0, rng.float()][rng.below(4)])
-  lost = 1.0 - strengths[1..].sum() / F64(bus.order.size)
-  run = bus.drive_against(drive, (_, cylinder) => strengths[cylinder], _ => -lost)
-  wheel = Wheel { teeth: u32(bus.teeth), missing: if rng.below(3) == 0 { 2 } else { 0 } }
-  gap = rng.below(bus.teeth - 2)
-  logs = [run, coast].map(whole => {
-    logged = if wheel.missing > 0 { bus.with_gap(whole, gap) } else { whole }
-    log_of(if rng.below(3) == 0 { unmarked(logged, rng.below(50)) } else { logged }, wheel)
+// Whether the model's recordings are refused, given an order with that many cylinders. Its wheel
+// may have a gap, either recording may have no marker, and any of its cylinders may be weak or
+// dead. `boost` multiplies the intake's pressure while it drives.
+fn is_refused(
+  model: Bus,
+  drive: Drive,
+  count: Size,
+  edit rng: random.Rng,
+  boost: F64 = 1.0,
+) -> Bool {
+  strengths = List.filled_by(model.order.size + 1, _ => [1.0, 1.0, 0.0, rng.float()][rng.below(4)])
+  lost = 1.0 - strengths[1..].sum() / F64(model.order.size)
+  missing = if rng.below(3) == 0 { 2 } else { 0 }
+  bus = Bus { ..model, missing, gap_tooth: rng.below(model.teeth - 2) }
+  boosted = Bus { ..bus, intake_bar: bus.intake_bar * boost }
+  run = boosted.drive_against(drive, (_, cylinder) => strengths[cylinder], _ => -lost)
+  logged = [run, bus.coast()].map(marked => {
+    if rng.below(3) == 0 { unmarked(marked, rng.below(50)) } else { marked }
   })
 
-  order = FiringOrder.parse(order_of(count).map(n => "{n}").join("-")) else panic("it's valid")
-  layout = Layout { cycle_teeth: 2 * bus.teeth, cylinders: count }
-  calibrated = calibrate(logs[1], layout)
-  _ = analyze(logs[0], calibrated, Setup { order, layout, marker_degrees: 0.0 }) catch e {
+  supposed = Bus { ..bus, order: order_of(count), marker_degrees: 0.0 }
+  _ = study(supposed, logged[0], logged[1]) catch e {
     expect e is WrongOrder(wrong) and wrong.found == bus.order.size
     return true
   }
@@ -722,7 +732,7 @@ test "an order of the wrong length is refused" (seed: u32) {
   (usual, drive) = any_trip(seed)
   var bus = with_cylinders(Bus { ..usual, teeth: usual.teeth + 6 }, counts[0], edit rng)
   if counts[0] < 4 { bus.leaks = [] }  // A leak leaves too few others to count by.
-  expect is_refused(bus, drive, bus.coast(), counts[1], edit rng)
+  expect is_refused(bus, drive, counts[1], edit rng)
 }
 
 // The coast may have as little compression as a throttled engine's, or none.
@@ -740,8 +750,8 @@ test "the right order is never refused" (seed: u32) {
   }
 
   bus = with_cylinders(model, count, edit rng)
-  boosted = Bus { ..bus, intake_bar: bus.intake_bar * (1.0 + rng.float()) }
-  expect not is_refused(boosted, drive, bus.coast(), count, edit rng)
+  boost = 1.0 + rng.float()
+  expect not is_refused(bus, drive, count, edit rng, boost)
 }
 
 test "nor if every other cylinder leaks, or is dead" {
@@ -767,8 +777,11 @@ test "with no compression to count, the pushes are counted, if dead cylinders co
   _ = study(Bus { order: order_of(each(6, 12)) }, run, bus.coast())
 }
 
-fn any_revs(bus: Bus, faulty: Int, fault: Verdict, edit rng: random.Rng) -> Recording {
-  pedal = rev_to(1800.0 + 500.0 * rng.float()) + rev_to(1800.0 + 500.0 * rng.float())
+fn any_two_revs(edit rng: random.Rng) -> List<F64> {
+  rev_to(1800.0 + 500.0 * rng.float()) + rev_to(1800.0 + 500.0 * rng.float())
+}
+
+fn revs_with_fault(bus: Bus, pedal: [F64], faulty: Int, fault: Verdict) -> Recording {
   bus.in_neutral(pedal, (cycle, cylinder) => if cylinder == faulty {
     with_fault(fault, cycle)
   } else {
@@ -780,9 +793,8 @@ fn check_revs(seed: u32, fault: Verdict, has_marker: Bool) {
   var rng = random.stream(seed, 9)
   (bus, _) = any_trip(seed)
   faulty = 1 + rng.below(bus.order.size)
-  run = any_revs(bus, faulty, fault, edit rng)
-  log = bus.log(if has_marker { run } else { unmarked(run, rng.below(200)) })
-  findings = analyze(log, none, bus.setup())
+  run = revs_with_fault(bus, any_two_revs(edit rng), faulty, fault)
+  findings = study(bus, if has_marker { run } else { unmarked(run, rng.below(200)) })
   expect findings.faults() == [fault].filter(verdict => verdict != :healthy)
   if has_marker { expect findings.of(faulty).verdict == fault }
 }
@@ -802,7 +814,7 @@ test "even if the fuel is easing back in as the coast ends" {
 test "or if it comes back with a jump, in the last firing of the slowdown" {
   bus = Bus { order: orders[3], teeth: 36, marker_degrees: 605.0 }
   run = bus.rev_with_jump(1800.0, 19.7, (_, _) => 1.0)
-  expect analyze(bus.log(run), none, bus.setup()).faults() == []
+  expect study(bus, run).faults() == []
 }
 
 test "whenever the fuel comes back, a rev measures as a clean coast does" (
@@ -820,7 +832,7 @@ test "whenever the fuel comes back, a rev measures as a clean coast does" (
       if cylinder == faulty { with_fault(fault, cycle) } else { 1.0 }
     })
 
-    (findings, clean) = (analyze(bus.log(run), none, bus.setup()), study(bus, run, bus.coast()))
+    (findings, clean) = (study(bus, run), study(bus, run, bus.coast()))
     for cylinder in bus.order {
       expect findings.of(cylinder).verdict == if cylinder == faulty { fault } else { :healthy }
       expect (findings.of(cylinder).strength - clean.of(cylinder).strength).abs() < 0.05
@@ -830,28 +842,26 @@ test "whenever the fuel comes back, a rev measures as a clean coast does" (
 
 fn check_cut_out(seed: u32, fault: Verdict, has_gap: Bool) {
   var rng = random.stream(seed, 10)
-  (bus, _) = any_trip(seed)
-  wheel = Wheel { teeth: u32(bus.teeth), missing: if has_gap { 2 } else { 0 } }
-  var run = any_revs(bus, 1, fault, edit rng)
+  var bus = any_trip(seed).0
+  pedal = any_two_revs(edit rng)
   if has_gap {
-    run = bus.with_gap(run, [0, rng.below(bus.teeth - 2), bus.teeth - 3][rng.below(3)])
+    bus.missing = 2
+    bus.gap_tooth = [0, rng.below(bus.teeth - 2), bus.teeth - 3][rng.below(3)]
   }
 
+  var run = revs_with_fault(bus, pedal, 1, fault)
   run = lose_tooth(run, rng.below(run.times.size - 1))
-
-  log = log_of(run, wheel)
-  findings = analyze(log, none, bus.setup(), rng.between(1, 30_000))
+  findings = study(bus, run, batch_teeth: rng.between(1, 30_000))
   some(coast) = findings.coast else panic("it was searched for")
 
   // Which marker begins each valid cycle. A lost tooth moves them by far less than a turn.
   valid =
     findings.cycles.spans(2 * bus.teeth).map(span => (span.start + bus.teeth) / (2 * bus.teeth))
   (first, last) = (valid[coast.cycles.first], valid[coast.cycles.end - 1])
-  alone = log_of(cut_out(run, run.markers[first], run.markers[last + 1]), wheel)
-  expect alone.cycles().valid == coast.cycles.end - coast.cycles.first
-    and alone.cycles().stretches.size == 1
-  expect report.text(findings).cut('\n').1
-    == report.text(analyze(log, calibrate(alone, bus.layout()), bus.setup()))
+  alone = cut_out(run, run.markers[first], run.markers[last + 1])
+  own = bus.log(alone).cycles()
+  expect own.valid == coast.cycles.end - coast.cycles.first and own.stretches.size == 1
+  expect report.text(findings).cut('\n').1 == report.text(study(bus, run, alone))
 }
 
 test "the rest of the report is what the coast's cycles give, once they're cut out" (
@@ -880,16 +890,16 @@ test "the right order isn't refused for a single recording either" (seed: u32, h
   }
 
   bus = with_cylinders(model, count, edit rng)
-  run = any_revs(bus, rng.below(count + 1), :misses_steadily, edit rng)
-  log = bus.log(if has_marker { run } else { unmarked(run, rng.below(50)) })
-  expect analyze(log, none, bus.setup()) succeeds
+  dead = rng.below(count + 1)  // If it's 0, none is.
+  run = revs_with_fault(bus, any_two_revs(edit rng), dead, :misses_steadily)
+  expect study(bus, if has_marker { run } else { unmarked(run, rng.below(50)) }) succeeds
 }
 
 test "or if the coast begins with a gap that's only recognized by the time before it" {
-  (bus, wheel) = (Bus {}, Wheel { teeth: 60, missing: 2 })
-  even = bus.with_gap(bus.in_neutral(rev_to(2200.0), (_, _) => 1.0), 0)
+  bus = Bus { missing: 2, gap_tooth: 0 }
+  even = bus.in_neutral(rev_to(2200.0), (_, _) => 1.0)
   run = rewrite(even, (at, time) => [if at % 58 == 1 { 0.75 * time } else { time }])
-  (log, alone) = (log_of(run, wheel), log_of(cut_out(run, 56 * 116, 89 * 116), wheel))
+  (log, alone) = (bus.log(run), bus.log(cut_out(run, 56 * 116, 89 * 116)))
   expect alone.cycles().wrong_count == 1
 
   searched = calibrate(log, bus.layout())
@@ -898,27 +908,11 @@ test "or if the coast begins with a gap that's only recognized by the time befor
 }
 
 // A bus whose teeth can show a slip. If its wheel has a gap, the rest may be perfect.
-data Slipper { bus: Bus, wheel: Wheel, gap: Int }
-
-fn any_slipper(seed: u32, edit rng: random.Rng) -> Slipper {
+fn any_bus_for_slips(seed: u32, edit rng: random.Rng) -> Bus {
   (usual, _) = any_trip(seed)
-  wheel = Wheel { teeth: u32(usual.teeth), missing: u32([0, 0, 1, 2][rng.below(4)]) }
-  tooth_error = if wheel.missing == 0 {
-    0.002 + usual.tooth_error
-  } else {
-    0.005 * rng.float().powi(4)
-  }
-
-  Slipper { bus: Bus { ..usual, tooth_error }, wheel, gap: rng.below(usual.teeth - 2) }
-}
-
-fn Slipper.logged(self, recording: Recording) -> Recording {
-  @bus.with_gap(recording, @gap, @wheel.missing)
-}
-
-fn Slipper.study(self, run: Recording, coast: Recording?) -> Findings {
-  given = coast.map(logged => calibrate(log_of(logged, @wheel), @bus.layout()))
-  analyze(log_of(run, @wheel), given, @bus.setup())
+  missing = [0, 0, 1, 2][rng.below(4)]
+  tooth_error = if missing == 0 { 0.002 + usual.tooth_error } else { 0.005 * rng.float().powi(4) }
+  Bus { ..usual, tooth_error, missing, gap_tooth: rng.below(usual.teeth - 2) }
 }
 
 fn Findings.mismatched(self) -> Int {
@@ -939,13 +933,9 @@ test "even on a wheel that's too coarse for its gap" {
 
 fn check_moved_marker(seed: u32, fault: Verdict, has_coast: Bool) {
   var rng = random.stream(seed, 14)
-  slipper = any_slipper(seed, edit rng)
-  (bus, teeth) = (slipper.bus, 2 * slipper.wheel.logged_teeth())
-  run = slipper.logged(
-    bus.in_neutral(rev_to(2200.0) + List.filled(60, 700.0), (cycle, cylinder) => {
-      if cylinder == 1 { with_fault(fault, cycle) } else { 1.0 }
-    })
-  )
+  bus = any_bus_for_slips(seed, edit rng)
+  teeth = 2 * bus.wheel().logged_teeth()
+  run = revs_with_fault(bus, rev_to(2200.0) + List.filled(60, 700.0), 1, fault)
 
   // It moves after the coast, and may move back.
   (first, lines) = (rng.between(100, 150), [-3, -2, -1, 1, 2, 3][rng.below(6)])
@@ -957,14 +947,14 @@ fn check_moved_marker(seed: u32, fault: Verdict, has_coast: Bool) {
     [if is_chosen { 0.0 } else { time }]
   })
 
-  coast = if has_coast { some(slipper.logged(bus.coast())) } else { none }
-  (findings, discarded) = (slipper.study(moved, coast), slipper.study(spoiled, coast))
+  coast = if has_coast { some(bus.coast()) } else { none }
+  (findings, discarded) = (study(bus, moved, coast), study(bus, spoiled, coast))
   expect findings.healths == discarded.healths and findings.naming == discarded.naming
   expect findings.firings == findings.cycles.valid * bus.order.size
   expect findings.mismatched() - discarded.mismatched() == findings.firings - discarded.firings
 
   // A coarse wheel's gap may leave too much error for a verdict, even if the marker stays put.
-  unmoved = slipper.study(run, coast)
+  unmoved = study(bus, run, coast)
   if unmoved.mismatched() == 0 { expect findings.faults() == unmoved.faults() }
 }
 
@@ -974,23 +964,20 @@ test "and with no marker in one recording, a slip anywhere leaves just the true 
   has_marker: Bool,
 ) {
   var rng = random.stream(seed, 15)
-  (slipper, (_, drive)) = (any_slipper(seed, edit rng), any_trip(seed))
-  (bus, teeth) = (slipper.bus, 2 * slipper.wheel.logged_teeth())
+  (bus, (_, drive)) = (any_bus_for_slips(seed, edit rng), any_trip(seed))
+  teeth = 2 * bus.wheel().logged_teeth()
 
   // The fault shows in the first 30 cycles, or in all of them.
   is_steady = fault is not :sometimes_weak | :misses_occasionally
   cycle = rng.between(if is_steady { 1 } else { 45 }, 78)
-  run = slipper.logged(drive_with_fault(bus, Drive { ..drive, cycles: 80 }, 1, fault))
-  coast = slipper.logged(bus.coast())
+  run = drive_with_fault(bus, Drive { ..drive, cycles: 80 }, 1, fault)
+  coast = bus.coast()
   (clean, findings) = if has_marker {
     bare = unmarked(coast, rng.below(200))
-    (slipper.study(run, bare), slipper.study(move_markers(run, cycle, -1), bare))
+    (study(bus, run, bare), study(bus, move_markers(run, cycle, -1), bare))
   } else {
     bare = unmarked(run, 0)
-    (
-      slipper.study(bare, coast),
-      slipper.study(drop_line(bare, cycle * teeth + rng.below(teeth)), coast),
-    )
+    (study(bus, bare, coast), study(bus, drop_line(bare, cycle * teeth + rng.below(teeth)), coast))
   }
 
   healths = clean.healths else panic("there's no verdict")
@@ -1001,20 +988,19 @@ test "and with no marker in one recording, a slip anywhere leaves just the true 
 fn check_coarse_gap(seed: u32, teeth: Size) {
   var rng = random.stream(seed, 16)
   (usual, drive) = any_trip(seed)
-  bus = Bus { ..usual, order: orders[0], teeth, tooth_error: 0.0 }
-  (wheel, layout) = (Wheel { teeth: u32(teeth), missing: 1 }, bus.layout())
-  slipper = Slipper { bus, wheel, gap: rng.below(11) }
-  run = log_of(slipper.logged(drive_with_fault(bus, drive, 1, :misses_steadily)), wheel)
-  (cycles, coast) = (run.cycles(), slipper.logged(bus.coast()))
+  gap_tooth = rng.below(11)
+  bus = Bus { ..usual, order: orders[0], teeth, missing: 1, gap_tooth, tooth_error: 0.0 }
+  (run, layout) = (bus.log(drive_with_fault(bus, drive, 1, :misses_steadily)), bus.layout())
+  (cycles, coast) = (run.cycles(), bus.coast())
   course = Course(run, cycles, layout.cycle_teeth)
   seen = alignment.mean_raw_cycle(course, course.batches(30), layout)
-  bare = calibrate(log_of(unmarked(coast, rng.below(50)), wheel), layout).calibration
+  bare = calibrate(bus.log(unmarked(coast, rng.below(50))), layout).calibration
   aligned = alignment.turned_to(bare, seen, run.first_gap_tooth(cycles), layout)
 
   // Noise may pass for a trace of a leak, but not for a sixtieth of the least push that's judged.
   expect F64(aligned.misfit) < aligned.drag / 3.0 / 60.0
 
-  marked = calibrate(log_of(coast, wheel), layout).calibration
+  marked = calibrate(bus.log(coast), layout).calibration
   for tooth, energy in marked.compression() {
     expect (aligned.compression()[tooth] - energy).abs() < 0.1 * filters.peak(marked.compression())
   }

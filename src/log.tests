@@ -35,11 +35,11 @@ test "a window shows any part, in any order" (seed: u32) {
 }
 
 test "cutting out some cycles is like cutting out their lines" (size: u8, first: u8, count: u8) {
-  (bus, wheel) = (Bus { teeth: 18 }, Wheel { teeth: 18, missing: 2 })
-  logged = bus.with_gap(bus.coast(12), each(0, 7, 15))
+  bus = Bus { teeth: 18, missing: 2, gap_tooth: each(0, 7, 15) }
+  logged = bus.coast(12)
   (start, end) = (Int(first) % 6, Int(first) % 6 + Int(count) % 8)
-  piece = in_blocks(logged, wheel, size).cut_out(Span { start: 36 * start, end: 36 * end })
-  expected = log_of(cut_out(logged, 32 * start, 32 * end), wheel)
+  piece = in_blocks(logged, bus.wheel(), size).cut_out(Span { start: 36 * start, end: 36 * end })
+  expected = bus.log(cut_out(logged, 32 * start, 32 * end))
   expect piece.times() == expected.times() and piece.cycles() == expected.cycles()
 }
 
@@ -50,18 +50,18 @@ fn valid_times(log: Log) -> List<List<F32>> {
 
 fn check_split_gaps(seed: u32, has_marker: Bool, size: Size) {
   var rng = random.new(seed)
-  bus = Bus { order: [1, 3, 4, 2], teeth: rng.between(12, 60), seed }
-  wheel = Wheel { teeth: u32(bus.teeth), missing: u32(rng.between(1, 3)) }
-  turn = wheel.logged_teeth()
+  (teeth, missing) = (rng.between(12, 60), rng.between(1, 3))
+  turn = teeth - missing
   gap = [0, rng.below(turn), turn - 1][rng.below(3)]
+  bus = Bus { order: [1, 3, 4, 2], teeth, missing, gap_tooth: gap, seed }
   drive = Drive { cycles: 5, from_rpm: 700.0 + 1000.0 * rng.float(), joules: 400.0 }
-  marked = bus.with_gap(bus.drive(drive, (_, _) => 1.0), gap, wheel.missing)
+  marked = bus.drive(drive, (_, _) => 1.0)
   whole = if has_marker { marked } else { unmarked(marked, 0) }
 
   // With no marker, the count begins at the first three sound times.
   (lone, first) = (rng.between(Int(not has_marker and gap < 3), 9), rng.between(1, 7))
   turns: List<Int> = if rng.below(2) == 0 { [lone] } else { [first + 1, first] }
-  var split = copy whole, expected = valid_times(log_of(whole, wheel))
+  var split = copy whole, expected = valid_times(bus.log(whole))
   expect expected.size == 5
   for number in turns {
     split = add_tooth(split, number * turn + gap, F32(rng.float()))
@@ -70,7 +70,7 @@ fn check_split_gaps(seed: u32, has_marker: Bool, size: Size) {
   spoiled = Set.of(turns.map(number => number / 2))
   for cycle in spoiled { expected.remove(cycle) }
 
-  log = in_blocks(split, wheel, size)
+  log = in_blocks(split, bus.wheel(), size)
   expect valid_times(log) == expected
   expect (log.cycles().valid, log.cycles().wrong_count, log.cycles().irregular)
     == (5 - spoiled.size, spoiled.size, 0)
@@ -89,8 +89,9 @@ test "even if a piece, or the tooth beside it, looks like part of another gap" {
 }
 
 test "the gap's tooth is found from any time, in any blocks" (start: u8, size: u8) {
-  (bus, gap) = (Bus { teeth: 18 }, each(0, 7, 15))
-  log = in_blocks(bus.with_gap(bus.coast(12), gap), Wheel { teeth: 18, missing: 2 }, size)
-  expect log.gap_tooth(start) == (gap - Int(start)).floor_mod(18)
-  expect bus.log(bus.coast(12)).gap_tooth(start) is none
+  plain = Bus { teeth: 18 }
+  bus = Bus { ..plain, missing: 2, gap_tooth: each(0, 7, 15) }
+  log = in_blocks(bus.coast(12), bus.wheel(), size)
+  expect log.gap_tooth(start) == (bus.gap_tooth - Int(start)).floor_mod(18)
+  expect plain.log(plain.coast(12)).gap_tooth(start) is none
 }

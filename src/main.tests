@@ -113,9 +113,8 @@ test "with no marker, the firing order has no effect on the report" with scenari
 }
 
 test "a wheel with a gap gives the same verdicts" with scenarios {
-  gap = each(0, 3, 18, 31, 57)
-  with_files(Bus {}, Bus {}.with_gap(faulty_drive(Bus {}), gap), () => {
-    write_file("coast", log_text(Bus {}.with_gap(Bus {}.coast(), gap)))
+  bus = Bus { missing: 2, gap_tooth: each(0, 3, 18, 31, 57) }
+  with_files(bus, faulty_drive(bus), () => {
     report = run_command(usual.replace("60", "60-2")).stdout
     expect report.starts_with("Cycles: 40 valid")
     expect report.ends_with("\n\nCylinder 2 is steadily weak.\nCylinder 5 misses occasionally.\n")
@@ -364,9 +363,9 @@ test "a single recording has its order, its lines and its cycles checked as usua
 }
 
 test "a --coast file that stops slowing is searched" with scenarios {
-  bus = Bus {}
-  rev = bus.with_gap(bus.revved(rev_to(2200.0)), 18)
-  with_files(bus, bus.with_gap(faulty_drive(bus), 18), () => {
+  bus = Bus { missing: 2, gap_tooth: 18 }
+  rev = bus.revved(rev_to(2200.0))
+  with_files(bus, faulty_drive(bus), () => {
     write_file("coast", log_text(each(rev, unmarked(rev, 0))))
     report = run_command(usual.replace("60", "60-2")).stdout
     expect report.starts_with("Coast: valid cycles 57-89, from 2164 to 881 rpm\nCycles: 40 valid")
@@ -508,8 +507,8 @@ test "the help describes --cylinder" with scenarios {
 }
 
 test "with no marker, a false tooth in the gap costs just its own cycle" with scenarios {
-  bus = Bus { teeth: 36 }
-  whole = unmarked(bus.with_gap(bus.revved(rev_to(2200.0) + List.filled(200, 700.0), 3), 10), 0)
+  bus = Bus { teeth: 36, missing: 2, gap_tooth: 10 }
+  whole = unmarked(bus.revved(rev_to(2200.0) + List.filled(200, 700.0), 3), 0)
   with_files(bus, add_tooth(whole, 220 * 34 + 10, 0.8), () => {
     report = run_command(single.replace("60", "36-2")).stdout
     expect report.contains("\nCycles: 304 valid, 1 discarded for a wrong tooth count\n")
@@ -543,11 +542,10 @@ test "if the marker stops, the Cycles line says how much was left out" with scen
 }
 
 test "and so it does if the marker starts late, or skips some cycles" with scenarios {
-  bus = Bus {}
+  bus = Bus { missing: 2, gap_tooth: 8 }
   whole = bus.drive(Drive { cycles: 80 }, (_, cylinder) => if cylinder == 2 { 0.7 } else { 1.0 })
   patchy = with_markers(whole, number => number is not 0..=3 | 30..=40 | 61)
-  with_files(bus, cut_out(bus.with_gap(patchy, 8), 21, 80 * 116), () => {
-    write_file("coast", log_text(bus.with_gap(bus.coast(), 8)))
+  with_files(bus, cut_out(patchy, 21, 80 * 116), () => {
     report = run_command(usual.replace("60", "60-2")).stdout
     expect first_line(report)
       == "Cycles: 62 valid, 2 discarded for a wrong tooth count, 15 where the marker was missing"
@@ -646,7 +644,7 @@ test "a report says how far the marker is from the nearest firing" with scenario
 
 test "with no marker in either recording, the cycles after a dropped line aren't judged"
     with scenarios {
-  bus = Bus { teeth: 36 }
+  bus = Bus { teeth: 36, missing: 1, gap_tooth: 17 }
   run = bus.drive(Drive { cycles: 70 }, (_, cylinder) => if cylinder == 6 { 0.0 } else { 1.0 })
   expected = """
     Cycles: 69 valid, 0 discarded for a wrong tooth count
@@ -654,8 +652,8 @@ test "with no marker in either recording, the cycles after a dropped line aren't
       12 not judged at an end of the recording, or beside a discarded cycle
       114 not judged because the coasting recording leaves these teeth uneven
     """
-  with_files(bus, drop_line(unmarked(bus.with_gap(run, 17, 1), 0), 50 * 70 + 30), () => {
-    write_file("coast", log_text(unmarked(bus.with_gap(bus.coast(), 17, 1), 13)))
+  with_files(bus, drop_line(unmarked(run, 0), 50 * 70 + 30), () => {
+    write_file("coast", log_text(unmarked(bus.coast(), 13)))
     report = run_command(usual.replace("60", "36-1")).stdout
     expect counts_of(report) == expected
     expect report.ends_with(

@@ -17,6 +17,8 @@ const flywheel_inertia = 3.0  // kg m²
 pub data Bus {
   order: List<Int> = [1, 5, 3, 6, 2, 4],
   teeth: Size = 60,
+  missing: Size = 0,         // How many of those the wheel's gap leaves out.
+  gap_tooth: Int = 0,        // Where in each turn the gap begins.
   tooth_error: F64 = 0.004,  // How far a tooth is typically misplaced, as a part of their spacing.
   off_center: F64 = 0.0,     // How far the wheel is from the shaft's axis, as a part of its radius.
   jitter_micros: F64 = 0.1,
@@ -34,9 +36,9 @@ pub data Drive {
   joules: F64 = 900.0,  // The work of a healthy firing.
 }
 
-pub fn Bus.log(self, recording: Recording) -> Log {
-  log_of(recording, Wheel { teeth: u32(@teeth) })
-}
+pub fn Bus.wheel(self) -> Wheel { Wheel { teeth: u32(@teeth), missing: u32(@missing) } }
+
+pub fn Bus.log(self, recording: Recording) -> Log { log_of(recording, @wheel()) }
 
 pub fn Bus.layout(self) -> Layout { Layout { cycle_teeth: 2 * @teeth, cylinders: @order.size } }
 
@@ -145,7 +147,16 @@ fn Bus.record(
   }
 
   recording.add_marker()
-  recording
+  if @missing == 0 { recording } else { @join_gaps(recording) }
+}
+
+// The whole of a gap is logged as one time.
+fn Bus.join_gaps(self, recording: Recording) -> Recording {
+  rewrite(recording, (at, time) => match at % @teeth - @gap_tooth {
+    0 => [recording.times[at..=at + @missing].sum()]
+    beyond if 0 < beyond <= @missing => []
+    else => [time]
+  })
 }
 
 // In neutral, with the fuel cut.
@@ -268,15 +279,6 @@ pub fn log_text(recording: Recording) -> Text {
   }
 
   text
-}
-
-// As a wheel with a gap would log it. The gap begins at that tooth.
-pub fn Bus.with_gap(self, recording: Recording, gap: Int, missing: Size = 2) -> Recording {
-  rewrite(recording, (at, time) => match at % @teeth - gap {
-    0 => [recording.times[at..=at + missing].sum()]
-    beyond if 0 < beyond <= missing => []
-    else => [time]
-  })
 }
 
 // The times from `start` to `end`, with the markers among them and at each end.
