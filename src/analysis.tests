@@ -5,7 +5,8 @@ import ./filters
 import ./recording { Recording }
 import ./report
 import ./simulator {
-  Bus, Drive, add_tooth, cut_out, drop_line, lose_tooth, move_markers, rev_to, rewrite, unmarked,
+  Bus, Drive, add_tooth, cut_out, drop_line, lose_tooth, move_markers, order_of, rev_to, rewrite,
+  unmarked,
 }
 
 fn Bus.setup(self) -> Setup {
@@ -687,8 +688,6 @@ test "nor does one that gets too much fuel now and then" (seed: u32) {
 }
 
 const cylinder_counts: List<Size> = [2, 3, 4, 5, 6, 8, 10, 12]
-
-fn order_of(count: Size) -> List<Int> { List.filled_by(count, i => i + 1) }
 
 // Whether the model's recordings are refused, given an order with that many cylinders. Its wheel
 // may have a gap, either recording may have no marker, and any of its cylinders may be weak or

@@ -1,9 +1,11 @@
 import ./alignment
 import ./recording { Recording }
-import ./simulator { Bus, Drive }
+import ./simulator { Bus, Drive, order_of }
 
-fn calibrate(bus: Bus, coast: Recording) -> Calibration {
-  Calibration(coast.times, bus.log(coast).cycles(), bus.layout())
+// Fits a coast that only slows.
+pub fn fit_coast(bus: Bus, coast: Recording) -> Calibration {
+  log = bus.log(coast)
+  Calibration(log.times(), log.cycles(), bus.layout())
 }
 
 // The furthest that any tooth strays from the trend, as a part of the energy.
@@ -17,14 +19,14 @@ fn worst_ripple(energies: [F32]) -> F32 {
 }
 
 test "another coast comes out smooth once it's corrected" {
-  bus = Bus { order: List.filled_by(each(4, 5, 6), i => i + 1), jitter_micros: 0.0 }
+  bus = Bus { order: order_of(each(4, 5, 6)), jitter_micros: 0.0 }
   other = bus.coast(20, from_rpm: 1600.0)
   expect worst_ripple(raw_energies(other.times, bus.layout())) > 0.03
-  expect worst_ripple(calibrate(bus, bus.coast()).energies(other.times)) < 0.001
+  expect worst_ripple(fit_coast(bus, bus.coast()).energies(other.times)) < 0.001
 }
 
 test "the speeds and the friction are the simulated ones" {
-  calibration = calibrate(Bus {}, Bus {}.coast())
+  calibration = fit_coast(Bus {}, Bus {}.coast())
   expect calibration.covers(600.0) and calibration.covers(2400.0)
   expect not calibration.covers(400.0) and not calibration.covers(3000.0)
 
@@ -40,14 +42,14 @@ test "a coast with nothing to correct needn't be lined up" {
   }
 
   seen = List.filled_by(120, tooth => F32(1.0e6 + 9000.0 * (F64(tooth) * math.pi / 10.0).sin()))
-  expect alignment.turned_to(calibrate(Bus {}, coast), seen, none, Bus {}.layout()).misfit < 10.0
+  expect alignment.turned_to(fit_coast(Bus {}, coast), seen, none, Bus {}.layout()).misfit < 10.0
 }
 
 test "a recording that isn't a long enough coast is refused" {
   bus = Bus {}
-  expect calibrate(bus, bus.coast(each(0, 1, 9))) fails :too_short
-  expect calibrate(bus, bus.coast(10)) fails :too_narrow
-  expect calibrate(bus, bus.drive(Drive {}, (_, _) => 1.0)) fails StopsSlowing {}
+  expect fit_coast(bus, bus.coast(each(0, 1, 9))) fails :too_short
+  expect fit_coast(bus, bus.coast(10)) fails :too_narrow
+  expect fit_coast(bus, bus.drive(Drive {}, (_, _) => 1.0)) fails StopsSlowing {}
 }
 
 test "so is one with an empty cycle after each valid one" {
@@ -57,7 +59,7 @@ test "so is one with an empty cycle after each valid one" {
     coast.add_time(time)
   }
 
-  expect calibrate(Bus {}, coast) fails :too_short
+  expect fit_coast(Bus {}, coast) fails :too_short
 }
 
 test "a coast in which one tooth ignores the speed is refused" {
@@ -67,5 +69,5 @@ test "a coast in which one tooth ignores the speed is refused" {
     for tooth in 0..120 { coast.add_time(F32(1000 + cycle * tooth * 2)) }
   }
 
-  expect calibrate(Bus {}, coast) fails :inconsistent
+  expect fit_coast(Bus {}, coast) fails :inconsistent
 }

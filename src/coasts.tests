@@ -1,4 +1,5 @@
 import random
+import ./calibration { fit_coast }
 import ./recording { Recording }
 import ./simulator { Bus }
 
@@ -142,7 +143,7 @@ fn Model.is_coast(self, first: Int, last: Int) -> Bool {
 }
 
 fn is_accepted(alone: Recording) -> Bool {
-  _ = Calibration(alone.times, twin.log(alone).cycles(), twin.layout()) catch _ { return false }
+  _ = fit_coast(twin, alone) catch _ { return false }
   true
 }
 

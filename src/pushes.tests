@@ -1,17 +1,13 @@
 import random
+import ./calibration { fit_coast }
 import ./plain { plain_pad }
 import ./recording { Recording }
-import ./simulator { Bus, Drive, lose_tooth }
+import ./simulator { Bus, Drive, lose_tooth, order_of }
 
 data Measured { first_top_degrees: F64, pushes: Pushes }
 
-fn calibrate(bus: Bus) -> Calibration {
-  coast = bus.coast()
-  Calibration(coast.times, bus.log(coast).cycles(), bus.layout())
-}
-
 fn measure_on(bus: Bus, run: Recording, batch_cycles: Size = 4096) -> Measured {
-  (log, calibration) = (bus.log(run), calibrate(bus))
+  (log, calibration) = (bus.log(run), fit_coast(bus, bus.coast()))
   cycles = log.cycles()
   course = Course(log, cycles, 2 * bus.teeth)
   meter = Meter(course, course.batches(batch_cycles), calibration, bus.layout())
@@ -22,8 +18,6 @@ fn measure_on(bus: Bus, run: Recording, batch_cycles: Size = 4096) -> Measured {
 
   Measured { first_top_degrees: meter.first_top_degrees, pushes }
 }
-
-fn bus_with(cylinders: Size) -> Bus { Bus { order: List.filled_by(cylinders, i => i + 1) } }
 
 test "equal pushes measure the same while the engine speeds up" {
   bus = Bus {}
@@ -37,7 +31,7 @@ test "equal pushes measure the same while the engine speeds up" {
 
 test "one missed firing reads as nothing, and leaves its neighbors alone" {
   cylinders = each(2, 3, 4, 5, 6, 8)
-  bus = Bus { ..bus_with(cylinders), teeth: each(24, 60, 113) }
+  bus = Bus { order: order_of(cylinders), teeth: each(24, 60, 113) }
   run = bus.drive(Drive { cycles: 6 }, (cycle, cylinder) => F64(Int(cycle != 3 or cylinder != 2)))
   pushes = measure_on(bus, run).pushes.energies
   for i in 1..pushes.size - 1 {
@@ -47,7 +41,7 @@ test "one missed firing reads as nothing, and leaves its neighbors alone" {
 }
 
 test "the load is followed through a step, and a miss doesn't move it" {
-  bus = bus_with(each(4, 5, 6, 8))
+  bus = Bus { order: order_of(each(4, 5, 6, 8)) }
   run = bus.drive_against(
     Drive { cycles: 12, from_rpm: 1800.0, to_rpm: 1800.0 },
     (cycle, cylinder) => F64(Int(cycle != 3 or cylinder != 2)),
@@ -69,7 +63,12 @@ test "the firings are found wherever the marker is" {
 
 test "even a cycle by itself has a push for each cylinder" {
   cylinders = each(2, 5, 12)
-  bus = Bus { ..bus_with(cylinders), teeth: 3 * cylinders, marker_degrees: each(0.0, 170.0, 190.0) }
+  bus = Bus {
+    order: order_of(cylinders),
+    teeth: 3 * cylinders,
+    marker_degrees: each(0.0, 170.0, 190.0),
+  }
+
   expect measure_on(bus, bus.drive(Drive { cycles: 1 }, (_, _) => 1.0)).pushes.energies.size
     == cylinders
 }
@@ -121,7 +120,7 @@ fn Signal.add_pushes(self, first_top_degrees: F64, layout: Layout, edit pushes: 
 }
 
 fn plain_measure(bus: Bus, run: Recording) -> Measured {
-  (calibration, layout) = (calibrate(bus), bus.layout())
+  (calibration, layout) = (fit_coast(bus, bus.coast()), bus.layout())
   signals = bus.log(run).cycles().stretches.map(stretch => {
     Signal(calibration.energies(run.times[stretch.start..stretch.end]), layout.cycle_teeth)
   })
@@ -139,7 +138,7 @@ test "strips give exactly the pushes that whole stretches do" (seed: u32) {
   var rng = random.new(seed)
   cylinders = rng.between(2, 8)
   bus = Bus {
-    ..bus_with(cylinders),
+    order: order_of(cylinders),
     teeth: 3 * cylinders + rng.below(30),
     marker_degrees: 720.0 * rng.float(),
   }

@@ -36,6 +36,9 @@ pub data Drive {
   joules: F64 = 900.0,  // The work of a healthy firing.
 }
 
+// The cylinders from 1 up, in turn.
+pub fn order_of(count: Size) -> List<Int> { List.filled_by(count, i => i + 1) }
+
 pub fn Bus.wheel(self) -> Wheel { Wheel { teeth: u32(@teeth), missing: u32(@missing) } }
 
 pub fn Bus.log(self, recording: Recording) -> Log { log_of(recording, @wheel()) }

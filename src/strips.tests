@@ -1,4 +1,5 @@
 import random
+import ./calibration { fit_coast }
 import ./engine { Wheel }
 import ./filters
 import ./plain { plain_pad }
@@ -30,8 +31,7 @@ test "every valid cycle is in one segment of one batch, in order" (seed: u32) {
 
 test "a segment's rows are those of its whole stretch, with the padding" {
   bus = Bus { teeth: 18 }
-  coast = bus.log(bus.coast())
-  calibration = Calibration(coast.times(), coast.cycles(), bus.layout())
+  calibration = fit_coast(bus, bus.coast())
   log = bus.log(bus.drive(Drive { cycles: 50, to_rpm: 1500.0 }, (_, _) => 1.0))
   (cycles, energies) = (log.cycles(), calibration.energies(log.times()))
   trend = filters.cycle_means(plain_pad(energies, 36), 36)
