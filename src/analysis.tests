@@ -5,8 +5,8 @@ import ./filters
 import ./recording { Recording }
 import ./report
 import ./simulator {
-  Bus, Drive, add_tooth, cut_out, drop_line, lose_tooth, move_markers, order_of, rev_to, rewrite,
-  unmarked,
+  Bus, Drive, add_tooth, all_sound, cut_out, drop_line, lose_tooth, move_markers, one_at, one_with,
+  order_of, rev_to, rewrite, unmarked,
 }
 
 fn Bus.setup(self) -> Setup {
@@ -71,28 +71,10 @@ fn any_trip(seed: u32) -> (Bus, Drive) {
   (bus, drive)
 }
 
-fn with_fault(fault: Verdict, cycle: Int) -> F64 {
-  match fault {
-    :healthy => 1.0
-    :sometimes_weak => if 5 <= cycle < 13 { 0.68 } else { 1.0 }
-    :misses_occasionally => if cycle is 7 | 8 | 20 { 0.0 } else { 1.0 }
-    :steadily_weak => 0.7
-    :misses_steadily => 0.0
-  }
-}
-
-fn drive_with_fault(bus: Bus, drive: Drive, faulty: Int, fault: Verdict) -> Recording {
-  bus.drive(drive, (cycle, cylinder) => if cylinder == faulty {
-    with_fault(fault, cycle)
-  } else {
-    1.0
-  })
-}
-
 test "the faulty cylinder is found, and no other is blamed" (seed: u32, fault: Verdict) {
   (bus, drive) = any_trip(seed)
   faulty = 1 + Int(seed) % bus.order.size
-  findings = study(bus, drive_with_fault(bus, drive, faulty, fault), bus.coast())
+  findings = study(bus, bus.drive(drive, one_with(faulty, fault)), bus.coast())
   expect findings.firings == 30 * bus.order.size
   for cylinder in bus.order {
     expect findings.of(cylinder).verdict == if cylinder == faulty { fault } else { :healthy }
@@ -107,12 +89,7 @@ test "the faulty cylinder is found, and no other is blamed" (seed: u32, fault: V
 test "misses are reported at the speeds where they happened" {
   bus = Bus {}
   drive = Drive { cycles: 60, from_rpm: 700.0, to_rpm: 1900.0 }
-  run = bus.drive(drive, (cycle, cylinder) => if cylinder == 6 and cycle is 9 | 50 {
-    0.0
-  } else {
-    1.0
-  })
-
+  run = bus.drive(drive, one_at(6, 0.0, cycles: [9, 50]))
   bands = study(bus, run, bus.coast()).of(6).bands.filter(band => band.missed > 0)
   expect bands.map(band => band.missed) == [1, 1]
   for i, cycle in [9, 50] {
@@ -160,7 +137,7 @@ test "nor for a pedal that's eased off over one cycle, and pressed again over th
 test "a healthy engine isn't blamed when a change of gear drags it down" {
   bus = Bus {}
   drive = Drive { from_rpm: 1700.0, to_rpm: 1700.0 }
-  run = bus.drive_against(drive, (_, _) => 1.0, done => if 20.0 <= done < 23.0 { 1.5 } else { 0.0 })
+  run = bus.drive_against(drive, all_sound, done => if 20.0 <= done < 23.0 { 1.5 } else { 0.0 })
   expect study(bus, run, bus.coast()).faults() == []
 }
 
@@ -175,7 +152,7 @@ fn ramp(at: F64, start: F64, length: F64) -> F64 {
   if at >= start + length { 1.0 } else { max(at - start, 0.0) / max(length, 0.01) }
 }
 
-// Something comes on well after the misses of `with_fault`, and goes off again. The times are in
+// Something comes on well after the misses of `one_with`, and goes off again. The times are in
 // cycles.
 data Upset { start: F64, rise: F64, hold: F64, fall: F64 }
 
@@ -207,7 +184,7 @@ fn any_rough_trip_for(fault: Verdict, seed: u32) -> (Bus, Drive) {
 fn check_upset_run(bus: Bus, drive: Drive, run: Recording, faulty: Int, fault: Verdict) {
   findings = study(bus, run, bus.coast())
   if findings.healths is none {
-    expect study(bus, drive_with_fault(bus, drive, faulty, fault), bus.coast()).healths is none
+    expect study(bus, bus.drive(drive, one_with(faulty, fault)), bus.coast()).healths is none
   } else {
     findings.expect_only(faulty, fault)
   }
@@ -222,7 +199,7 @@ test "whatever the load does, just the true fault is found" (seed: u32, fault: V
 test "an eight's low firings at 1,800 rpm are excused by a noisy sensor, and not by the load" {
   (noisy, drive) = any_rough_trip(129)
   (run, faulty) = with_any_load(noisy, drive, :sometimes_weak, 129)
-  steady = drive_with_fault(noisy, drive, faulty, :sometimes_weak)
+  steady = noisy.drive(drive, one_with(faulty, :sometimes_weak))
   expect study(noisy, run, noisy.coast()).faults() == []
   expect study(noisy, steady, noisy.coast()).faults() == []
 
@@ -236,12 +213,7 @@ fn with_any_load(bus: Bus, drive: Drive, fault: Verdict, seed: u32) -> (Recordin
   var rng = random.stream(seed, 1)
   (faulty, upset, size) =
     (1 + rng.below(bus.order.size), any_upset(edit rng), 2.5 * rng.float() - 1.0)
-  run = bus.drive_against(
-    drive,
-    (cycle, cylinder) => if cylinder == faulty { with_fault(fault, cycle) } else { 1.0 },
-    done => size * upset.height(done),
-  )
-
+  run = bus.drive_against(drive, one_with(faulty, fault), done => size * upset.height(done))
   (run, faulty)
 }
 
@@ -250,11 +222,12 @@ test "whatever the pedal does, just the true fault is found" (seed: u32, fault: 
   (bus, drive) = any_rough_trip_for(fault, seed)
   (faulty, upset) = (1 + rng.below(bus.order.size), any_upset(edit rng))
   (change, load_follows) = (max(2.5 * rng.float() - 1.5, -1.0), max(2.0 * rng.float() - 1.0, 0.0))
+  strength = one_with(faulty, fault)
   run = bus.drive_against(
     drive,
     (cycle, cylinder) => {
       pedal = 1.0 + change * upset.height(bus.cycles_until(cycle, cylinder))
-      if cylinder == faulty { pedal * with_fault(fault, cycle) } else { pedal }
+      pedal * strength(cycle, cylinder)
     },
     done => load_follows * change * upset.height(done),
   )
@@ -264,7 +237,7 @@ test "whatever the pedal does, just the true fault is found" (seed: u32, fault: 
 
 test "glitches cost their cycles, and don't move the blame" {
   bus = Bus {}
-  var run = bus.drive(Drive {}, (_, cylinder) => if cylinder == 2 { 0.7 } else { 1.0 })
+  var run = bus.drive(Drive {}, one_at(2, 0.7))
   run = lose_tooth(add_tooth(run, 30 * 120 + 70, 0.5), 30 * 120 + 10)
   run = lose_tooth(add_tooth(run, 12 * 120 + 5, 0.1), 10 * 120 + 50)
   findings = study(bus, run, lose_tooth(bus.coast(), 1000))
@@ -275,8 +248,8 @@ test "glitches cost their cycles, and don't move the blame" {
 
 test "two logs in one file don't make a miss where they meet" {
   (bus, rpm) = (Bus {}, each(981.0, 983.0, 985.0))
-  var run = bus.drive(Drive { joules: 300.0 }, (_, _) => 1.0)
-  run.append(bus.drive(Drive { from_rpm: rpm, to_rpm: rpm, joules: 300.0 }, (_, _) => 1.0))
+  var run = bus.drive(Drive { joules: 300.0 }, all_sound)
+  run.append(bus.drive(Drive { from_rpm: rpm, to_rpm: rpm, joules: 300.0 }, all_sound))
   findings = study(bus, run, bus.coast())
   expect findings.cycles.wrong_count == 1 and findings.faults() == []
 }
@@ -284,7 +257,7 @@ test "two logs in one file don't make a miss where they meet" {
 test "a coast, or a very noisy recording, gets no verdict" {
   bus = Bus {}
   expect study(bus, bus.coast(30), bus.coast()).healths is none
-  noisy = Bus { jitter_micros: 20.0 }.drive(Drive {}, (_, _) => 1.0)
+  noisy = Bus { jitter_micros: 20.0 }.drive(Drive {}, all_sound)
   expect study(bus, noisy, bus.coast()).healths is none
 }
 
@@ -293,7 +266,7 @@ fn Bus.is_finely_cut(self) -> Bool { @tooth_error < 0.0005 }
 
 test "with no marker, the fault is found but not named" (seed: u32, fault: Verdict, skipped: u8) {
   (bus, drive) = any_trip(seed)
-  run = unmarked(lose_tooth(drive_with_fault(bus, drive, 1, fault), 28 * bus.teeth), skipped)
+  run = unmarked(lose_tooth(bus.drive(drive, one_with(1, fault)), 28 * bus.teeth), skipped)
   findings = study(bus, run, unmarked(bus.coast(), 17))
   expect findings.naming == :no_marker
   if findings.healths is none and bus.is_finely_cut() { return }
@@ -303,7 +276,7 @@ test "with no marker, the fault is found but not named" (seed: u32, fault: Verdi
 test "a coast with no marker measures as one with a marker does" {
   bus = Bus { order: (orders + [[1, 2], [1, 3, 2]])[each(0..6)] }
   faulty = min(3, bus.order.size)
-  run = drive_with_fault(bus, Drive {}, faulty, :steadily_weak)
+  run = bus.drive(Drive {}, one_with(faulty, :steadily_weak))
   marked = study(bus, run, bus.coast()).of(faulty)
   bare = study(bus, run, unmarked(bus.coast(), each(17, 77))).of(faulty)
   expect (bare.strength - marked.strength).abs() < 0.01
@@ -311,7 +284,7 @@ test "a coast with no marker measures as one with a marker does" {
 
 test "a finely cut wheel that's off center isn't blamed on a cylinder, if the coast has no marker" {
   bus = Bus { tooth_error: 0.0, off_center: 0.003 }
-  run = bus.drive(Drive { from_rpm: 1500.0, to_rpm: 1500.0, joules: 500.0 }, (_, _) => 1.0)
+  run = bus.drive(Drive { from_rpm: 1500.0, to_rpm: 1500.0, joules: 500.0 }, all_sound)
   findings = study(bus, run, unmarked(bus.coast(), 17))
   expect findings.healths is none or findings.faults() == []
 }
@@ -329,7 +302,7 @@ test "on any wheel, a coast with no marker gives the right verdict or none" (
     off_center: 0.003 * rng.float(),
   }
 
-  run = drive_with_fault(bus, drive, 1, fault)
+  run = bus.drive(drive, one_with(1, fault))
   coast = unmarked(bus.coast(), rng.below(200))
   findings = study(bus, if has_marker { run } else { unmarked(run, rng.below(200)) }, coast)
   if findings.healths is none {
@@ -362,7 +335,7 @@ test "with any leaks, an absent marker leaves the figures alone, or else gives n
   }
 
   (faulty, strength) = (1 + rng.below(bus.order.size), [0.0, 0.0, 0.7, 1.0][rng.below(4)])
-  run = bus.drive(drive, (_, cylinder) => if cylinder == faulty { strength } else { 1.0 })
+  run = bus.drive(drive, one_at(faulty, strength))
   marked = study(bus, run, bus.coast()).healths else panic("there's no verdict")
 
   (bare_run, bare_coast) = (unmarked(run, rng.below(200)), unmarked(bus.coast(), rng.below(200)))
@@ -379,10 +352,7 @@ test "a clear leak, or none, always gets the marker's figures, whichever cylinde
   order = orders[each(0..4)]
   bus = Bus { order, teeth: 36, leaks: [each(0.0, 0.2)] }
   for dead in order {
-    run = bus.drive(
-      Drive { cycles: 24, joules: 400.0 },
-      (_, cylinder) => F64(Int(cylinder != dead)),
-    )
+    run = bus.drive(Drive { cycles: 24, joules: 400.0 }, one_with(dead, :misses_steadily))
     marked = study(bus, run, bus.coast()).healths else panic("there's no verdict")
     for skipped in [5, 41] {
       bare = study(bus, run, unmarked(bus.coast(), skipped))
@@ -395,7 +365,7 @@ test "a clear leak, or none, always gets the marker's figures, whichever cylinde
 test "noise doesn't choose the turn, on a fine wheel with an odd number of cylinders" {
   wheel = Bus { teeth: 120, tooth_error: 0.01, jitter_micros: 0.3, seed: 7844 }
   bus = Bus { ..wheel, order: [1, 2, 3], marker_degrees: 353.0 }
-  run = drive_with_fault(bus, Drive { joules: 270.0 }, 1, :misses_steadily)
+  run = bus.drive(Drive { joules: 270.0 }, one_with(1, :misses_steadily))
   study(bus, run, unmarked(bus.coast(), each(17, 137))).expect_only(1, :misses_steadily)
 }
 
@@ -404,7 +374,7 @@ const idle = Drive { from_rpm: 820.0, to_rpm: 820.0, joules: 350.0 }
 test "a gear that's engaged at the end of the coast doesn't get a healthy cylinder blamed" {
   bus = Bus {}
   coast = bus.coast_against(31, 2200.0, done => if done < 29.5 { 1.0 } else { 5.0 })
-  expect study(bus, bus.drive(idle, (_, _) => 1.0), coast).faults() == []
+  expect study(bus, bus.drive(idle, all_sound), coast).faults() == []
 }
 
 fn check_rough_coast(seed: u32, fault: Verdict) {
@@ -431,7 +401,7 @@ fn check_rough_coast(seed: u32, fault: Verdict) {
 
   rpm = max(0.9 * calibrated.calibration.slowest_rpm, 900.0)
   joules = 400.0 * (rpm / 900.0).powi(3)  // This keeps pace with the noise.
-  run = drive_with_fault(bus, Drive { from_rpm: rpm, to_rpm: rpm, joules }, 1, fault)
+  run = bus.drive(Drive { from_rpm: rpm, to_rpm: rpm, joules }, one_with(1, fault))
   findings = study(bus, run, coast)
   findings.expect_only(1, fault)
 
@@ -456,7 +426,7 @@ test "even if a jolt near the end of the coast is slight, is even, or takes all 
 fn check_wrong_coast(seed: u32) {
   (bus, drive) = any_trip(seed)
   other = Bus { ..bus, seed: Int(seed) + 1 }
-  findings = study(bus, bus.drive(drive, (_, _) => 1.0), other.coast())
+  findings = study(bus, bus.drive(drive, all_sound), other.coast())
   expect findings.healths is none or findings.faults() == []
 }
 
@@ -469,7 +439,7 @@ test "nor does a wheel that's only a little different" { check_wrong_coast(41157
 test "the coarsest wheel isn't taken for a mismatch" {
   order = orders[each(0..4)]
   bus = Bus { order, teeth: 3 * order.size, marker_degrees: each(0.0, 7.0, 14.0) }
-  findings = study(bus, drive_with_fault(bus, Drive {}, 3, :misses_steadily), bus.coast())
+  findings = study(bus, bus.drive(Drive {}, one_with(3, :misses_steadily)), bus.coast())
   expect findings.faults() == [:misses_steadily] and findings.of(3).verdict == :misses_steadily
 }
 
@@ -477,7 +447,7 @@ test "misses are found under a turbo's boost" {
   intake_bar = each(1.5, 2.0, 2.8)
   bus = Bus { intake_bar }
   drive = Drive { from_rpm: 1500.0, to_rpm: 1500.0, joules: 1100.0 * intake_bar }
-  findings = study(bus, drive_with_fault(bus, drive, 3, :misses_occasionally), Bus {}.coast())
+  findings = study(bus, bus.drive(drive, one_with(3, :misses_occasionally)), Bus {}.coast())
   expect findings.faults() == [:misses_occasionally] and findings.of(3).missed == 3
 }
 
@@ -514,7 +484,7 @@ test "a damaged recording is refused, or has all its firings counted" (
   is_coast: Bool,
 ) {
   bus = Bus { teeth: 24 }
-  var run = bus.drive(Drive { cycles: 24 }, (_, _) => 1.0), coast = bus.coast()
+  var run = bus.drive(Drive { cycles: 24 }, all_sound), coast = bus.coast()
   if is_coast { coast = damaged(coast, damages) } else { run = damaged(run, damages) }
   findings = study(bus, run, coast) catch e {
     expect e is not WrongOrder(_)
@@ -532,7 +502,7 @@ test "a damaged recording is refused, or has all its firings counted" (
 test "one wrong time, too slight to discard its cycle, isn't a miss" (tooth: u8) {
   bus = Bus {}
   factor = each(F32(0.7), F32(0.95), F32(1.03), F32(1.3))
-  run = rewrite(bus.drive(Drive {}, (_, _) => 1.0), (at, time) => {
+  run = rewrite(bus.drive(Drive {}, all_sound), (at, time) => {
     [if at == 2000 + Int(tooth) { factor * time } else { time }]
   })
 
@@ -637,10 +607,7 @@ test "a cylinder that fails in three firings or more, by any amount over a third
   rng.shuffle(edit cycles)
   (faulty, failing) = (1 + rng.below(bus.order.size), cycles[..rng.between(3, 20)])
   strength = 0.66 * (1.0 - rng.float().powi(2))
-  run = bus.drive(drive, (cycle, cylinder) => {
-    if cylinder == faulty and failing.has(cycle) { strength } else { 1.0 }
-  })
-
+  run = bus.drive(drive, one_at(faulty, strength, cycles: failing))
   findings = study(bus, run, bus.coast())
   expect findings.of(faulty).verdict != :healthy and findings.faults().size == 1
 }
@@ -659,12 +626,12 @@ test "no upset, noise or neighbor makes a sound cylinder sometimes weak" (
   (pedal, load) = [(1.0, 0.0), (0.0, 1.0), (1.0, 1.0)][rng.below(3)]
   size = rng.float() - 0.5
   levels = List.filled_by(order.size + 1, _ => 0.95 + 0.05 * rng.float())
+  strength = one_with(faulty, fault)
   run = bus.drive_against(
     Drive { ..drive, cycles: 80 },
     (cycle, cylinder) => {
       height = upset.height(28.0 + bus.cycles_until(cycle, cylinder) % 10.0)
-      own = if cylinder == faulty { with_fault(fault, cycle) } else { 1.0 }
-      levels[cylinder] * own * (1.0 + pedal * size * height)
+      levels[cylinder] * strength(cycle, cylinder) * (1.0 + pedal * size * height)
     },
     done => load * size * upset.height(28.0 + done % 10.0),
   )
@@ -762,13 +729,13 @@ test "nor if every other cylinder leaks, or is dead" {
 }
 
 test "a six's order isn't refused for the coast of a four" {
-  run = Bus {}.drive(Drive {}, (_, _) => 1.0)
+  run = Bus {}.drive(Drive {}, all_sound)
   expect study(Bus {}, run, Bus { order: order_of(4), seed: 2 }.coast()).healths is none
 }
 
 test "with no compression to count, the pushes are counted, if dead cylinders couldn't explain them" {
   bus = Bus { intake_bar: 0.0 }
-  run = drive_with_fault(bus, Drive {}, 3, each(Verdict.all))
+  run = bus.drive(Drive {}, one_with(3, each(Verdict.all)))
   expect study(Bus { order: order_of(each(4, 5, 8)) }, run, bus.coast()) fails WrongOrder {
     found: 6,
   }
@@ -780,19 +747,11 @@ fn any_two_revs(edit rng: random.Rng) -> List<F64> {
   rev_to(1800.0 + 500.0 * rng.float()) + rev_to(1800.0 + 500.0 * rng.float())
 }
 
-fn revs_with_fault(bus: Bus, pedal: [F64], faulty: Int, fault: Verdict) -> Recording {
-  bus.in_neutral(pedal, (cycle, cylinder) => if cylinder == faulty {
-    with_fault(fault, cycle)
-  } else {
-    1.0
-  })
-}
-
 fn check_revs(seed: u32, fault: Verdict, has_marker: Bool) {
   var rng = random.stream(seed, 9)
   (bus, _) = any_trip(seed)
   faulty = 1 + rng.below(bus.order.size)
-  run = revs_with_fault(bus, any_two_revs(edit rng), faulty, fault)
+  run = bus.in_neutral(any_two_revs(edit rng), one_with(faulty, fault))
   findings = study(bus, if has_marker { run } else { unmarked(run, rng.below(200)) })
   expect findings.faults() == [fault].filter(verdict => verdict != :healthy)
   if has_marker { expect findings.of(faulty).verdict == fault }
@@ -812,7 +771,7 @@ test "even if the fuel is easing back in as the coast ends" {
 
 test "or if it comes back with a jump, in the last firing of the slowdown" {
   bus = Bus { order: orders[3], teeth: 36, marker_degrees: 605.0 }
-  run = bus.rev_with_jump(1800.0, 19.7, (_, _) => 1.0)
+  run = bus.rev_with_jump(1800.0, 19.7, all_sound)
   expect study(bus, run).faults() == []
 }
 
@@ -827,10 +786,7 @@ test "whenever the fuel comes back, a rev measures as a clean coast does" (
   // The coast is long enough to cover the idle. The fuel is back at any firing, or a cycle's last.
   cut_cycles = F64(rng.between(35, 37)) - bus.marker_degrees / 720.0
   for early in [rng.float(), 1.0 / F64(bus.order.size)] {
-    run = bus.rev_with_jump(2200.0, cut_cycles - early, (cycle, cylinder) => {
-      if cylinder == faulty { with_fault(fault, cycle) } else { 1.0 }
-    })
-
+    run = bus.rev_with_jump(2200.0, cut_cycles - early, one_with(faulty, fault))
     (findings, clean) = (study(bus, run), study(bus, run, bus.coast()))
     for cylinder in bus.order {
       expect findings.of(cylinder).verdict == if cylinder == faulty { fault } else { :healthy }
@@ -848,7 +804,7 @@ fn check_cut_out(seed: u32, fault: Verdict, has_gap: Bool) {
     bus.gap_tooth = [0, rng.below(bus.teeth - 2), bus.teeth - 3][rng.below(3)]
   }
 
-  var run = revs_with_fault(bus, pedal, 1, fault)
+  var run = bus.in_neutral(pedal, one_with(1, fault))
   run = lose_tooth(run, rng.below(run.times.size - 1))
   findings = study(bus, run, batch_teeth: rng.between(1, 30_000))
   some(coast) = findings.coast else panic("it was searched for")
@@ -890,13 +846,13 @@ test "the right order isn't refused for a single recording either" (seed: u32, h
 
   bus = with_cylinders(model, count, edit rng)
   dead = rng.below(count + 1)  // If it's 0, none is.
-  run = revs_with_fault(bus, any_two_revs(edit rng), dead, :misses_steadily)
+  run = bus.in_neutral(any_two_revs(edit rng), one_with(dead, :misses_steadily))
   expect study(bus, if has_marker { run } else { unmarked(run, rng.below(50)) }) succeeds
 }
 
 test "or if the coast begins with a gap that's only recognized by the time before it" {
   bus = Bus { missing: 2, gap_tooth: 0 }
-  even = bus.in_neutral(rev_to(2200.0), (_, _) => 1.0)
+  even = bus.in_neutral(rev_to(2200.0), all_sound)
   run = rewrite(even, (at, time) => [if at % 58 == 1 { 0.75 * time } else { time }])
   (log, alone) = (bus.log(run), bus.log(cut_out(run, 56 * 116, 89 * 116)))
   expect alone.cycles().wrong_count == 1
@@ -934,7 +890,7 @@ fn check_moved_marker(seed: u32, fault: Verdict, has_coast: Bool) {
   var rng = random.stream(seed, 14)
   bus = any_bus_for_slips(seed, edit rng)
   teeth = 2 * bus.wheel().logged_teeth()
-  run = revs_with_fault(bus, rev_to(2200.0) + List.filled(60, 700.0), 1, fault)
+  run = bus.in_neutral(rev_to(2200.0) + List.filled(60, 700.0), one_with(1, fault))
 
   // It moves after the coast, and may move back.
   (first, lines) = (rng.between(100, 150), [-3, -2, -1, 1, 2, 3][rng.below(6)])
@@ -969,7 +925,7 @@ test "and with no marker in one recording, a slip anywhere leaves just the true 
   // The fault shows in the first 30 cycles, or in all of them.
   is_steady = fault is not :sometimes_weak | :misses_occasionally
   cycle = rng.between(if is_steady { 1 } else { 45 }, 78)
-  run = drive_with_fault(bus, Drive { ..drive, cycles: 80 }, 1, fault)
+  run = bus.drive(Drive { ..drive, cycles: 80 }, one_with(1, fault))
   coast = bus.coast()
   (clean, findings) = if has_marker {
     bare = unmarked(coast, rng.below(200))
@@ -989,7 +945,7 @@ fn check_coarse_gap(seed: u32, teeth: Size) {
   (usual, drive) = any_trip(seed)
   gap_tooth = rng.below(11)
   bus = Bus { ..usual, order: orders[0], teeth, missing: 1, gap_tooth, tooth_error: 0.0 }
-  (run, layout) = (bus.log(drive_with_fault(bus, drive, 1, :misses_steadily)), bus.layout())
+  (run, layout) = (bus.log(bus.drive(drive, one_with(1, :misses_steadily))), bus.layout())
   (cycles, coast) = (run.cycles(), bus.coast())
   course = Course(run, cycles, layout.cycle_teeth)
   seen = alignment.mean_raw_cycle(course, course.batches(30), layout)
@@ -1014,7 +970,7 @@ test "whether or not it then gets a verdict" {
 }
 
 test "if every cycle is out of step, there's no verdict, but the order is still checked" {
-  run = move_markers(Bus {}.drive(Drive {}, (_, _) => 1.0), 0, 1)
+  run = move_markers(Bus {}.drive(Drive {}, all_sound), 0, 1)
   findings = study(Bus {}, run, Bus {}.coast())
   expect findings.healths is none and findings.mismatched() == 39 * 6
   expect study(Bus { order: order_of(4) }, run, Bus {}.coast()) fails WrongOrder { found: 6 }
@@ -1031,7 +987,7 @@ test "even if both of the cycles that are compared have a slip in them" {
 fn check_lost_turn(seed: u32) {
   var rng = random.stream(seed, 17)
   (bus, lines) = (Bus { teeth: 24, seed }, [1, 2, 3][rng.below(3)])
-  run = drive_with_fault(bus, Drive { cycles: 200 }, 1 + rng.below(6), :misses_steadily)
+  run = bus.drive(Drive { cycles: 200 }, one_with(1 + rng.below(6), :misses_steadily))
 
   // From the 45th cycle on, every fifth loses some lines, until a whole turn has gone.
   lossy = rewrite(unmarked(run, 0), (at, time) => {

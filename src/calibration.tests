@@ -1,6 +1,6 @@
 import ./alignment
 import ./recording { Recording }
-import ./simulator { Bus, Drive, order_of }
+import ./simulator { Bus, Drive, all_sound, order_of }
 
 // Fits a coast that only slows.
 pub fn fit_coast(bus: Bus, coast: Recording) -> Calibration {
@@ -49,7 +49,7 @@ test "a recording that isn't a long enough coast is refused" {
   bus = Bus {}
   expect fit_coast(bus, bus.coast(each(0, 1, 9))) fails :too_short
   expect fit_coast(bus, bus.coast(10)) fails :too_narrow
-  expect fit_coast(bus, bus.drive(Drive {}, (_, _) => 1.0)) fails StopsSlowing {}
+  expect fit_coast(bus, bus.drive(Drive {}, all_sound)) fails StopsSlowing {}
 }
 
 test "so is one with an empty cycle after each valid one" {

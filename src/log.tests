@@ -1,5 +1,5 @@
 import random
-import ./simulator { Bus, Drive, add_tooth, any_logged, cut_out, log_of, unmarked }
+import ./simulator { Bus, Drive, add_tooth, all_sound, any_logged, cut_out, log_of, unmarked }
 
 // Packs the recording in blocks of about this size.
 fn in_blocks(logged: Recording, wheel: Wheel, size: Size) -> Log {
@@ -55,7 +55,7 @@ fn check_split_gaps(seed: u32, has_marker: Bool, size: Size) {
   gap = [0, rng.below(turn), turn - 1][rng.below(3)]
   bus = Bus { order: [1, 3, 4, 2], teeth, missing, gap_tooth: gap, seed }
   drive = Drive { cycles: 5, from_rpm: 700.0 + 1000.0 * rng.float(), joules: 400.0 }
-  marked = bus.drive(drive, (_, _) => 1.0)
+  marked = bus.drive(drive, all_sound)
   whole = if has_marker { marked } else { unmarked(marked, 0) }
 
   // With no marker, the count begins at the first three sound times.

@@ -2,8 +2,8 @@
 import server/scenarios { CommandResult, run_command, write_file }
 import ./recording { Recording }
 import ./simulator {
-  Bus, Drive, add_tooth, cut_out, drop_line, log_text, lose_tooth, move_markers, rev_to, rewrite,
-  unmarked,
+  Bus, Drive, add_tooth, all_sound, cut_out, drop_line, log_text, lose_tooth, move_markers, one_at,
+  rev_to, rewrite, unmarked,
 }
 
 const usual = "run --coast coast --teeth 60 --order 1-5-3-6-2-4"
@@ -57,7 +57,7 @@ test "the whole report" with scenarios {
 
 test "a healthy engine, and a recording that's too short to tell" with scenarios {
   (cycles, ending) = each((22, "\nNo weak cylinder was found.\n"), (21, "\nNo verdict: "))
-  with_files(Bus {}, Bus {}.drive(Drive { cycles }, (_, _) => 1.0), () => {
+  with_files(Bus {}, Bus {}.drive(Drive { cycles }, all_sound), () => {
     expect run_command(usual).stdout.contains(ending)
   })
 }
@@ -88,7 +88,7 @@ test "a wrong command exits with 2" with scenarios {
 }
 
 test "a recording that can't be used exits with 1" with scenarios {
-  with_files(Bus {}, Bus { teeth: 58 }.drive(Drive {}, (_, _) => 1.0), () => {
+  with_files(Bus {}, Bus { teeth: 58 }.drive(Drive {}, all_sound), () => {
     expect run_command(usual) == refused(
       1,
       "run: no cycle can be used (0 valid, 40 discarded for a wrong tooth count). "
@@ -246,7 +246,7 @@ test "uneven pushes come after the faults, and before the reason for no names" w
 
 test "an order for another engine is refused" with scenarios {
   (order, count, strength) = each(("1-5-4-2-6-3-7-8", 8, 0.7), ("1-3-4-2", 4, 0.0))
-  run = Bus {}.drive(Drive {}, (_, cylinder) => if cylinder == 3 { strength } else { 1.0 })
+  run = Bus {}.drive(Drive {}, one_at(3, strength))
   with_files(Bus {}, run, () => {
     expect run_command(usual.replace("1-5-3-6-2-4", order)) == refused(
       1,
@@ -259,10 +259,6 @@ test "an order for another engine is refused" with scenarios {
 const single = "run --teeth 60 --order 1-5-3-6-2-4"
 
 const advice = "no coast was found. While recording, rev from idle in neutral and let go, until the engine idles again"
-
-fn Bus.revved(self, pedal: [F64], faulty: Int = 0, strength: F64 = 0.7) -> Recording {
-  @in_neutral(pedal, (_, cylinder) => if cylinder == faulty { strength } else { 1.0 })
-}
 
 fn first_line(report: Str) -> Str { report.cut('\n').0 }
 
@@ -285,13 +281,13 @@ test "the whole report of a single recording" with scenarios {
 
     Cylinder 3 is steadily weak.
     """
-  with_files(Bus {}, Bus {}.revved(rev_to(2200.0), 3), () => {
+  with_files(Bus {}, Bus {}.in_neutral(rev_to(2200.0), one_at(3, 0.7)), () => {
     expect run_command(single) == CommandResult { stdout: "{expected}\n" }
   })
 }
 
 test "the best of three revs is used, and a discarded cycle isn't numbered" with scenarios {
-  run = Bus {}.revved(rev_to(1700.0) + rev_to(2200.0) + rev_to(1900.0))
+  run = Bus {}.in_neutral(rev_to(1700.0) + rev_to(2200.0) + rev_to(1900.0), all_sound)
   with_files(Bus {}, lose_tooth(run, 1500), () => {
     report = run_command(single).stdout
     expect first_line(report) == "Coast: valid cycles 161-193, from 2164 to 881 rpm"
@@ -301,7 +297,7 @@ test "the best of three revs is used, and a discarded cycle isn't numbered" with
 }
 
 test "a lost tooth splits the higher rev's coast, so the lower one's is used" with scenarios {
-  run = Bus {}.revved(rev_to(2200.0) + rev_to(1900.0), 5, 0.0)
+  run = Bus {}.in_neutral(rev_to(2200.0) + rev_to(1900.0), one_at(5, 0.0))
   with_files(Bus {}, lose_tooth(run, 73 * 120 + 50), () => {
     report = run_command(single).stdout
     expect first_line(report) == "Coast: valid cycles 161-184, from 1846 to 873 rpm"
@@ -311,7 +307,7 @@ test "a lost tooth splits the higher rev's coast, so the lower one's is used" wi
 
 test "with no marker, even a perfect wheel gets a verdict from its own coast" with scenarios {
   bus = Bus { tooth_error: 0.0 }
-  with_files(bus, unmarked(bus.revved(rev_to(2200.0), 6), each(0, 31)), () => {
+  with_files(bus, unmarked(bus.in_neutral(rev_to(2200.0), one_at(6, 0.7)), each(0, 31)), () => {
     expect after_shares(run_command(single).stdout)
       == "One cylinder is steadily weak.\n"
         + "Without the cycle marker, there's no telling which cylinder is which.\n"
@@ -319,7 +315,7 @@ test "with no marker, even a perfect wheel gets a verdict from its own coast" wi
 }
 
 test "with no marker, a rev outside the section that's studied isn't found" with scenarios {
-  run = unmarked(Bus {}.revved(rev_to(2200.0) + List.filled(120, 700.0)), 0)
+  run = unmarked(Bus {}.in_neutral(rev_to(2200.0) + List.filled(120, 700.0), all_sound), 0)
   with_files(
     Bus {},
     rewrite(run, (at, time) => [if at == 105 * 120 { 1.0e5 } else { time }]),
@@ -329,29 +325,37 @@ test "with no marker, a rev outside the section that's studied isn't found" with
 
 test "a long, gentle slowdown isn't a coast, though its ratio is greater" with scenarios {
   hill = List.filled(20, 1900.0) + List.filled_by(100, i => 1900.0 - 12.0 * F64(i))
-  with_files(Bus {}, Bus {}.revved(rev_to(1900.0) + hill + List.filled(15, 700.0), 2), () => {
-    report = run_command(single).stdout
-    expect first_line(report) == "Coast: valid cycles 57-80, from 1860 to 894 rpm"
-    expect after_shares(report) == "Cylinder 2 is steadily weak.\n"
-  })
+  with_files(
+    Bus {},
+    Bus {}.in_neutral(rev_to(1900.0) + hill + List.filled(15, 700.0), one_at(2, 0.7)),
+    () => {
+      report = run_command(single).stdout
+      expect first_line(report) == "Coast: valid cycles 57-80, from 1860 to 894 rpm"
+      expect after_shares(report) == "Cylinder 2 is steadily weak.\n"
+    },
+  )
 }
 
 test "a slowdown isn't a coast without the idle before it and after it" with scenarios {
   pedal = each(rev_to(2200.0)[35..], rev_to(2200.0)[..85])
-  with_files(Bus {}, Bus {}.revved(pedal), () => {
+  with_files(Bus {}, Bus {}.in_neutral(pedal, all_sound), () => {
     expect run_command(single) == refused(1, "run: {advice}")
   })
 }
 
 test "the Coast line comes even with no verdict" with scenarios {
-  with_files(Bus {}, Bus {}.revved(rev_to(1700.0)[34..46] + List.filled(22, 700.0)), () => {
-    report = run_command(single).stdout
-    expect report.starts_with("Coast: valid cycles ") and report.contains("\nNo verdict: ")
-  })
+  with_files(
+    Bus {},
+    Bus {}.in_neutral(rev_to(1700.0)[34..46] + List.filled(22, 700.0), all_sound),
+    () => {
+      report = run_command(single).stdout
+      expect report.starts_with("Coast: valid cycles ") and report.contains("\nNo verdict: ")
+    },
+  )
 }
 
 test "a single recording has its order, its lines and its cycles checked as usual" with scenarios {
-  with_files(Bus {}, Bus {}.revved(rev_to(2200.0), 3), () => {
+  with_files(Bus {}, Bus {}.in_neutral(rev_to(2200.0), one_at(3, 0.7)), () => {
     expect run_command(single.replace("1-5-3-6-2-4", "1-3-4-2"))
       == refused(1, "the engine seems to have 6 cylinders, but the order has 4. Check --order")
 
@@ -364,7 +368,7 @@ test "a single recording has its order, its lines and its cycles checked as usua
 
 test "a --coast file that stops slowing is searched" with scenarios {
   bus = Bus { missing: 2, gap_tooth: 18 }
-  rev = bus.revved(rev_to(2200.0))
+  rev = bus.in_neutral(rev_to(2200.0), all_sound)
   with_files(bus, faulty_drive(bus), () => {
     write_file("coast", log_text(each(rev, unmarked(rev, 0))))
     report = run_command(usual.replace("60", "60-2")).stdout
@@ -376,13 +380,13 @@ test "a --coast file that stops slowing is searched" with scenarios {
 test "a coast that's found in another file is still lined up with the run" with scenarios {
   with_files(Bus {}, faulty_drive(Bus {}), () => {
     expected = after_shares(run_command(usual).stdout)
-    write_file("coast", log_text(unmarked(Bus {}.revved(rev_to(2200.0)), 31)))
+    write_file("coast", log_text(unmarked(Bus {}.in_neutral(rev_to(2200.0), all_sound), 31)))
     expect after_shares(run_command(usual).stdout) == expected
   })
 }
 
 test "with --coast, the running recording isn't searched" with scenarios {
-  with_files(Bus {}, Bus {}.revved(rev_to(2200.0)), () => {
+  with_files(Bus {}, Bus {}.in_neutral(rev_to(2200.0), all_sound), () => {
     expect run_command(usual).stdout.starts_with("Cycles: 105 valid")
 
     write_file("coast", log_text(faulty_drive(Bus {})))
@@ -404,7 +408,7 @@ test "the whole report on one cylinder" with scenarios {
 
     Cylinder 3 is steadily weak.
     """
-  with_files(Bus {}, Bus {}.revved(rev_to(2200.0), 3), () => {
+  with_files(Bus {}, Bus {}.in_neutral(rev_to(2200.0), one_at(3, 0.7)), () => {
     expect run_command("{single} --cylinder 3") == CommandResult { stdout: "{expected}\n" }
   })
 }
@@ -412,10 +416,10 @@ test "the whole report on one cylinder" with scenarios {
 test "a repaired cylinder is said to be ok, wherever the marker is" with scenarios {
   bus = Bus { order: [1, 3, 4, 2], marker_degrees: 200.0 }
   command = "run --teeth 60 --order 1-3-4-2 --marker-angle=200 --cylinder"
-  with_files(bus, bus.revved(rev_to(2200.0)), () => {
+  with_files(bus, bus.in_neutral(rev_to(2200.0), all_sound), () => {
     expect after_shares(run_command("{command} 2").stdout) == "Cylinder 2 is ok.\n"
 
-    write_file("run", log_text(bus.revved(rev_to(2200.0), 3)))
+    write_file("run", log_text(bus.in_neutral(rev_to(2200.0), one_at(3, 0.7))))
     expect after_shares(run_command("{command} 2").stdout) == "Cylinder 2 is ok.\n{other_is_faulty}"
     expect after_shares(run_command("{command} 3").stdout) == "Cylinder 3 is steadily weak.\n"
   })
@@ -472,7 +476,7 @@ test "uneven pushes are told of, whichever cylinder is asked for" with scenarios
 
 test "--cylinder doesn't change a report with no verdict or no names" with scenarios {
   (run, reason) = each(
-    (Bus {}.drive(Drive { cycles: 15 }, (_, _) => 1.0), "No verdict"),
+    (Bus {}.drive(Drive { cycles: 15 }, all_sound), "No verdict"),
     (unmarked(faulty_run(Bus {}), 31), "Without the cycle marker"),
     (faulty_run(Bus { marker_degrees: 170.0 }), "Check --marker-angle"),
   )
@@ -508,7 +512,7 @@ test "the help describes --cylinder" with scenarios {
 
 test "with no marker, a false tooth in the gap costs just its own cycle" with scenarios {
   bus = Bus { teeth: 36, missing: 2, gap_tooth: 10 }
-  whole = unmarked(bus.revved(rev_to(2200.0) + List.filled(200, 700.0), 3), 0)
+  whole = unmarked(bus.in_neutral(rev_to(2200.0) + List.filled(200, 700.0), one_at(3, 0.7)), 0)
   with_files(bus, add_tooth(whole, 220 * 34 + 10, 0.8), () => {
     report = run_command(single.replace("60", "36-2")).stdout
     expect report.contains("\nCycles: 304 valid, 1 discarded for a wrong tooth count\n")
@@ -543,7 +547,7 @@ test "if the marker stops, the Cycles line says how much was left out" with scen
 
 test "and so it does if the marker starts late, or skips some cycles" with scenarios {
   bus = Bus { missing: 2, gap_tooth: 8 }
-  whole = bus.drive(Drive { cycles: 80 }, (_, cylinder) => if cylinder == 2 { 0.7 } else { 1.0 })
+  whole = bus.drive(Drive { cycles: 80 }, one_at(2, 0.7))
   patchy = with_markers(whole, number => number is not 0..=3 | 30..=40 | 61)
   with_files(bus, cut_out(patchy, 21, 80 * 116), () => {
     report = run_command(usual.replace("60", "60-2")).stdout
@@ -556,7 +560,7 @@ test "and so it does if the marker starts late, or skips some cycles" with scena
 test "a leak isn't taken for weak cylinders if the coast has no marker, or neither has"
     with scenarios {
   bus = Bus { leaks: [0.2, 0.0, 0.0, 0.0, 0.0, 0.0] }
-  run = bus.drive(Drive { joules: 400.0 }, (_, cylinder) => if cylinder == 6 { 0.0 } else { 1.0 })
+  run = bus.drive(Drive { joules: 400.0 }, one_at(6, 0.0))
   with_files(bus, run, () => {
     marked = run_command(usual).stdout
     expect marked.ends_with("\n\nCylinder 6 misses steadily.\n")
@@ -575,7 +579,7 @@ test "a leak isn't taken for weak cylinders if the coast has no marker, or neith
 test "the cycles after the marker moves by a tooth aren't judged, and change nothing"
     with scenarios {
   bus = Bus { teeth: 36 }
-  run = bus.revved(List.filled(120, 700.0), 3, 0.0)
+  run = bus.in_neutral(List.filled(120, 700.0), one_at(3, 0.0))
   command = usual.replace("60", "36")
   with_files(bus, cut_out(run, 0, 40 * 72), () => {
     before = run_command(command).stdout
@@ -601,7 +605,7 @@ fn counts_of(report: Str) -> Str { report.cut_text("\n\n").0 }
 test "glitches that cancel cost their cycle, and a time that stands out costs the firings near it"
     with scenarios {
   bus = Bus { teeth: 36 }
-  var run = bus.drive(Drive { cycles: 45 }, (_, cylinder) => if cylinder == 2 { 0.7 } else { 1.0 })
+  var run = bus.drive(Drive { cycles: 45 }, one_at(2, 0.7))
   run = add_tooth(lose_tooth(run, 20 * 72 + 9), 20 * 72 + 48, 0.5)
   run = rewrite(run, (at, time) => [if at == 30 * 72 + 20 { 1.03 * time } else { time }])
   expected = """
@@ -619,7 +623,7 @@ test "glitches that cancel cost their cycle, and a time that stands out costs th
 
 test "with no marker, the cycles beyond a long glitch are counted as lost" with scenarios {
   bus = Bus { teeth: 36 }
-  var run = bus.drive(Drive { cycles: 50 }, (_, cylinder) => if cylinder == 3 { 0.7 } else { 1.0 })
+  var run = bus.drive(Drive { cycles: 50 }, one_at(3, 0.7))
   for _ in 0..8 { run = lose_tooth(run, 38 * 72 + 30) }
   with_files(bus, unmarked(run, 0), () => {
     report = run_command("{usual.replace("60", "36")} --cylinder 3").stdout
@@ -634,7 +638,7 @@ test "with no marker, the cycles beyond a long glitch are counted as lost" with 
 
 test "a report says how far the marker is from the nearest firing" with scenarios {
   bus = Bus { teeth: 36, marker_degrees: 53.0 }
-  run = bus.drive(Drive { cycles: 30 }, (_, cylinder) => if cylinder == 5 { 0.7 } else { 1.0 })
+  run = bus.drive(Drive { cycles: 30 }, one_at(5, 0.7))
   with_files(bus, run, () => {
     expect after_shares(run_command(usual.replace("60", "36")).stdout)
       == "One cylinder is steadily weak.\nNo cylinder is named, since the nearest firing is "
@@ -645,7 +649,7 @@ test "a report says how far the marker is from the nearest firing" with scenario
 test "with no marker in either recording, the cycles after a dropped line aren't judged"
     with scenarios {
   bus = Bus { teeth: 36, missing: 1, gap_tooth: 17 }
-  run = bus.drive(Drive { cycles: 70 }, (_, cylinder) => if cylinder == 6 { 0.0 } else { 1.0 })
+  run = bus.drive(Drive { cycles: 70 }, one_at(6, 0.0))
   expected = """
     Cycles: 69 valid, 0 discarded for a wrong tooth count
     Firings: 414
@@ -673,7 +677,7 @@ test "a perfect wheel gets no verdict from a coast with no marker" with scenario
 
     No verdict: it takes 20 judged firings of each cylinder, with at least half of the cylinders pushing.
     """
-  with_files(bus, bus.drive(Drive { cycles: 25 }, (_, _) => 1.0), () => {
+  with_files(bus, bus.drive(Drive { cycles: 25 }, all_sound), () => {
     write_file("coast", log_text(unmarked(bus.coast(), 17)))
     expect run_command(usual) == CommandResult { stdout: "{expected}\n" }
   })

@@ -1,5 +1,5 @@
 import random
-import ./simulator { Bus, Drive }
+import ./simulator { Bus, Drive, all_sound }
 
 fn check(times: [F32], period: Size) -> Packed {
   var scratch = Scratch()
@@ -25,7 +25,7 @@ test "so do the least and the greatest, side by side" {
 }
 
 test "a real engine's times take under six bits each" {
-  run = Bus {}.drive(Drive { cycles: 100, to_rpm: 1400.0 }, (_, _) => 1.0)
+  run = Bus {}.drive(Drive { cycles: 100, to_rpm: 1400.0 }, all_sound)
   packed = check(run.times.map(time => (10.0 * time).round() / 10.0), 120)
   expect packed.errors.size() < 6 * packed.size
 }

@@ -2,7 +2,7 @@ import random
 import ./calibration { fit_coast }
 import ./plain { plain_pad }
 import ./recording { Recording }
-import ./simulator { Bus, Drive, lose_tooth, order_of }
+import ./simulator { Bus, Drive, all_sound, lose_tooth, one_at, order_of }
 
 data Measured { first_top_degrees: F64, pushes: Pushes }
 
@@ -21,7 +21,7 @@ fn measure_on(bus: Bus, run: Recording, batch_cycles: Size = 4096) -> Measured {
 
 test "equal pushes measure the same while the engine speeds up" {
   bus = Bus {}
-  run = bus.drive(Drive { cycles: 12, from_rpm: 700.0, to_rpm: 1600.0 }, (_, _) => 1.0)
+  run = bus.drive(Drive { cycles: 12, from_rpm: 700.0, to_rpm: 1600.0 }, all_sound)
   pushes = measure_on(bus, run).pushes.energies
   expect pushes.size == 72
 
@@ -32,7 +32,7 @@ test "equal pushes measure the same while the engine speeds up" {
 test "one missed firing reads as nothing, and leaves its neighbors alone" {
   cylinders = each(2, 3, 4, 5, 6, 8)
   bus = Bus { order: order_of(cylinders), teeth: each(24, 60, 113) }
-  run = bus.drive(Drive { cycles: 6 }, (cycle, cylinder) => F64(Int(cycle != 3 or cylinder != 2)))
+  run = bus.drive(Drive { cycles: 6 }, one_at(2, 0.0, cycles: [3]))
   pushes = measure_on(bus, run).pushes.energies
   for i in 1..pushes.size - 1 {
     strength = pushes[i] / pushes[cylinders]
@@ -44,7 +44,7 @@ test "the load is followed through a step, and a miss doesn't move it" {
   bus = Bus { order: order_of(each(4, 5, 6, 8)) }
   run = bus.drive_against(
     Drive { cycles: 12, from_rpm: 1800.0, to_rpm: 1800.0 },
-    (cycle, cylinder) => F64(Int(cycle != 3 or cylinder != 2)),
+    one_at(2, 0.0, cycles: [3]),
     done => if done < 8.0 { 0.0 } else { 1.0 },
   )
 
@@ -57,7 +57,7 @@ test "the load is followed through a step, and a miss doesn't move it" {
 test "the firings are found wherever the marker is" {
   (marker_degrees, expected) = each((0.0, 0.0), (41.0, 41.0), (100.0, -20.0), (375.0, 15.0))
   bus = Bus { marker_degrees }
-  measured = measure_on(bus, bus.drive(Drive { cycles: 4 }, (_, _) => 1.0))
+  measured = measure_on(bus, bus.drive(Drive { cycles: 4 }, all_sound))
   expect (measured.first_top_degrees - expected).abs() < 2.0
 }
 
@@ -69,7 +69,7 @@ test "even a cycle by itself has a push for each cylinder" {
     marker_degrees: each(0.0, 170.0, 190.0),
   }
 
-  expect measure_on(bus, bus.drive(Drive { cycles: 1 }, (_, _) => 1.0)).pushes.energies.size
+  expect measure_on(bus, bus.drive(Drive { cycles: 1 }, all_sound)).pushes.energies.size
     == cylinders
 }
 
@@ -143,7 +143,7 @@ test "strips give exactly the pushes that whole stretches do" (seed: u32) {
     marker_degrees: 720.0 * rng.float(),
   }
 
-  var run = bus.drive(Drive { cycles: rng.between(8, 70), to_rpm: 1400.0 }, (_, _) => 1.0)
+  var run = bus.drive(Drive { cycles: rng.between(8, 70), to_rpm: 1400.0 }, all_sound)
   for _ in 0..rng.below(4) { run = lose_tooth(run, rng.below(run.times.size - 1)) }
   expect measure_on(bus, run, rng.between(1, 80)) == plain_measure(bus, run)
 }

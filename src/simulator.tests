@@ -2,6 +2,7 @@
 // shares no code or pulse shape with the program.
 import math { tau }
 import random
+import ./cylinders { Verdict }
 import ./engine { Layout, Wheel }
 import ./log { Log, Packer }
 import ./recording { Recording }
@@ -241,6 +242,29 @@ pub fn Bus.drive_against(
       + 0.3 * (energy - start - climb * done)
       + work * added_load(done),
   )
+}
+
+// This and the next two are for the `strength` of a drive or a rev.
+pub fn all_sound(_cycle: Int, _cylinder: Int) -> F64 { 1.0 }
+
+// One cylinder has this strength in the cycles that are listed, or else in all of them.
+pub fn one_at(faulty: Int, strength: F64, cycles: List<Int>? = none) -> fn(Int, Int) -> F64 {
+  strength_of(_, _, faulty, strength, cycles)
+}
+
+// One cylinder has a fault that should get this verdict. It shows within the first 21 cycles.
+pub fn one_with(faulty: Int, fault: Verdict) -> fn(Int, Int) -> F64 {
+  match fault {
+    :healthy => one_at(faulty, 1.0)
+    :sometimes_weak => one_at(faulty, 0.68, cycles: [5, 6, 7, 8, 9, 10, 11, 12])
+    :misses_occasionally => one_at(faulty, 0.0, cycles: [7, 8, 20])
+    :steadily_weak => one_at(faulty, 0.7)
+    :misses_steadily => one_at(faulty, 0.0)
+  }
+}
+
+fn strength_of(cycle: Int, cylinder: Int, faulty: Int, strength: F64, cycles: List<Int>?) -> F64 {
+  if cylinder == faulty and (cycles?.has(cycle) else true) { strength } else { 1.0 }
 }
 
 // Spoils a recording. `change` gets the position and the value of each time, and returns the times

@@ -3,7 +3,7 @@ import ./calibration { fit_coast }
 import ./engine { Wheel }
 import ./filters
 import ./plain { plain_pad }
-import ./simulator { Bus, Drive }
+import ./simulator { Bus, Drive, all_sound }
 
 test "every valid cycle is in one segment of one batch, in order" (seed: u32) {
   var rng = random.new(seed), cycles = Cycles {}, end = 0
@@ -32,7 +32,7 @@ test "every valid cycle is in one segment of one batch, in order" (seed: u32) {
 test "a segment's rows are those of its whole stretch, with the padding" {
   bus = Bus { teeth: 18 }
   calibration = fit_coast(bus, bus.coast())
-  log = bus.log(bus.drive(Drive { cycles: 50, to_rpm: 1500.0 }, (_, _) => 1.0))
+  log = bus.log(bus.drive(Drive { cycles: 50, to_rpm: 1500.0 }, all_sound))
   (cycles, energies) = (log.cycles(), calibration.energies(log.times()))
   trend = filters.cycle_means(plain_pad(energies, 36), 36)
   course = Course(log, cycles, 36)
