@@ -43,6 +43,24 @@ fn Findings.low_firings(self) -> Int {
   healths.sum(health => health.low_firings())
 }
 
+// Some cylinder has this verdict, and all the others are healthy.
+fn Findings.expect_only(self, fault: Verdict) {
+  expect @faults() == [fault].filter(verdict => verdict != :healthy)
+}
+
+// It's also the right cylinder.
+fn Findings.expect_only_in(self, faulty: Int, fault: Verdict) {
+  @expect_only(fault)
+  expect @of(faulty).verdict == fault
+}
+
+// It also has each miss that `one_with` gives it, and no other cylinder has a low firing.
+fn Findings.expect_counted_in(self, faulty: Int, fault: Verdict) {
+  @expect_only_in(faulty, fault)
+  if fault is :misses_occasionally { expect @of(faulty).missed == 3 }
+  expect @low_firings() == @of(faulty).low_firings()
+}
+
 const orders: List<List<Int>> = [
   [1, 3, 4, 2],
   [1, 2, 4, 5, 3],
@@ -76,11 +94,7 @@ test "the faulty cylinder is found, and no other is blamed" (seed: u32, fault: V
   faulty = 1 + Int(seed) % bus.order.size
   findings = study(bus, bus.drive(drive, one_with(faulty, fault)), bus.coast())
   expect findings.firings == 30 * bus.order.size
-  for cylinder in bus.order {
-    expect findings.of(cylinder).verdict == if cylinder == faulty { fault } else { :healthy }
-  }
-
-  if fault is :misses_occasionally { expect findings.of(faulty).missed == 3 }
+  findings.expect_counted_in(faulty, fault)
   if fault is :steadily_weak {
     expect (findings.of(faulty).share - 0.7 / (F32(bus.order.size) - 0.3)).abs() < 0.01
   }
@@ -167,13 +181,6 @@ fn Upset.height(self, done: F64) -> F64 {
   ramp(done, @start, @rise) - ramp(done, @start + @rise + @hold, @fall)
 }
 
-fn Findings.expect_only(self, faulty: Int, fault: Verdict) {
-  expect @faults() == if fault is :healthy { List<Verdict>() } else { [fault] }
-  expect @of(faulty).verdict == fault
-  if fault is :misses_occasionally { expect @of(faulty).missed == 3 }
-  expect @low_firings() == @of(faulty).low_firings()
-}
-
 // At this speed, noise may excuse an eight's low firings. So that fault gets a quiet sensor.
 fn any_rough_trip_for(fault: Verdict, seed: u32) -> (Bus, Drive) {
   (bus, drive) = any_rough_trip(seed)
@@ -186,7 +193,7 @@ fn check_upset_run(bus: Bus, drive: Drive, run: Recording, faulty: Int, fault: V
   if findings.healths is none {
     expect study(bus, bus.drive(drive, one_with(faulty, fault)), bus.coast()).healths is none
   } else {
-    findings.expect_only(faulty, fault)
+    findings.expect_counted_in(faulty, fault)
   }
 }
 
@@ -205,7 +212,7 @@ test "an eight's low firings at 1,800 rpm are excused by a noisy sensor, and not
 
   (quiet, _) = any_rough_trip_for(:sometimes_weak, 129)
   (quiet_run, _) = with_any_load(quiet, drive, :sometimes_weak, 129)
-  study(quiet, quiet_run, quiet.coast()).expect_only(faulty, :sometimes_weak)
+  study(quiet, quiet_run, quiet.coast()).expect_counted_in(faulty, :sometimes_weak)
 }
 
 // Returns a recording with an upset in the load, and the cylinder that was given the fault.
@@ -243,7 +250,7 @@ test "glitches cost their cycles, and don't move the blame" {
   findings = study(bus, run, lose_tooth(bus.coast(), 1000))
   expect findings.cycles.wrong_count == 2 and findings.cycles.irregular == 1
   expect findings.firings == 37 * 6
-  expect findings.faults() == [:steadily_weak] and findings.of(2).verdict == :steadily_weak
+  findings.expect_only_in(2, :steadily_weak)
 }
 
 test "two logs in one file don't make a miss where they meet" {
@@ -270,7 +277,7 @@ test "with no marker, the fault is found but not named" (seed: u32, fault: Verdi
   findings = study(bus, run, unmarked(bus.coast(), 17))
   expect findings.naming == :no_marker
   if findings.healths is none and bus.is_finely_cut() { return }
-  expect findings.faults() == if fault is :healthy { List<Verdict>() } else { [fault] }
+  findings.expect_only(fault)
 }
 
 test "a coast with no marker measures as one with a marker does" {
@@ -310,8 +317,8 @@ test "on any wheel, a coast with no marker gives the right verdict or none" (
     return
   }
 
-  expect findings.faults() == if fault is :healthy { List<Verdict>() } else { [fault] }
-  if has_marker { findings.expect_only(1, fault) }
+  findings.expect_only(fault)
+  if has_marker { findings.expect_counted_in(1, fault) }
 }
 
 // Whether they're the same to within five points, from some cylinder on.
@@ -357,7 +364,7 @@ test "a clear leak, or none, always gets the marker's figures, whichever cylinde
     for skipped in [5, 41] {
       bare = study(bus, run, unmarked(bus.coast(), skipped))
       expect bare.healths is some(healths) and are_alike(healths, marked)
-      bare.expect_only(dead, :misses_steadily)
+      bare.expect_counted_in(dead, :misses_steadily)
     }
   }
 }
@@ -366,7 +373,7 @@ test "noise doesn't choose the turn, on a fine wheel with an odd number of cylin
   wheel = Bus { teeth: 120, tooth_error: 0.01, jitter_micros: 0.3, seed: 7844 }
   bus = Bus { ..wheel, order: [1, 2, 3], marker_degrees: 353.0 }
   run = bus.drive(Drive { joules: 270.0 }, one_with(1, :misses_steadily))
-  study(bus, run, unmarked(bus.coast(), each(17, 137))).expect_only(1, :misses_steadily)
+  study(bus, run, unmarked(bus.coast(), each(17, 137))).expect_counted_in(1, :misses_steadily)
 }
 
 const idle = Drive { from_rpm: 820.0, to_rpm: 820.0, joules: 350.0 }
@@ -403,7 +410,7 @@ fn check_rough_coast(seed: u32, fault: Verdict) {
   joules = 400.0 * (rpm / 900.0).powi(3)  // This keeps pace with the noise.
   run = bus.drive(Drive { from_rpm: rpm, to_rpm: rpm, joules }, one_with(1, fault))
   findings = study(bus, run, coast)
-  findings.expect_only(1, fault)
+  findings.expect_counted_in(1, fault)
 
   // No strength is far from what a smooth coast gives.
   smooth = study(bus, run, bus.coast())
@@ -440,7 +447,7 @@ test "the coarsest wheel isn't taken for a mismatch" {
   order = orders[each(0..4)]
   bus = Bus { order, teeth: 3 * order.size, marker_degrees: each(0.0, 7.0, 14.0) }
   findings = study(bus, bus.drive(Drive {}, one_with(3, :misses_steadily)), bus.coast())
-  expect findings.faults() == [:misses_steadily] and findings.of(3).verdict == :misses_steadily
+  findings.expect_only_in(3, :misses_steadily)
 }
 
 test "misses are found under a turbo's boost" {
@@ -448,7 +455,7 @@ test "misses are found under a turbo's boost" {
   bus = Bus { intake_bar }
   drive = Drive { from_rpm: 1500.0, to_rpm: 1500.0, joules: 1100.0 * intake_bar }
   findings = study(bus, bus.drive(drive, one_with(3, :misses_occasionally)), Bus {}.coast())
-  expect findings.faults() == [:misses_occasionally] and findings.of(3).missed == 3
+  findings.expect_counted_in(3, :misses_occasionally)
 }
 
 type Damage =
@@ -753,8 +760,8 @@ fn check_revs(seed: u32, fault: Verdict, has_marker: Bool) {
   faulty = 1 + rng.below(bus.order.size)
   run = bus.in_neutral(any_two_revs(edit rng), one_with(faulty, fault))
   findings = study(bus, if has_marker { run } else { unmarked(run, rng.below(200)) })
-  expect findings.faults() == [fault].filter(verdict => verdict != :healthy)
-  if has_marker { expect findings.of(faulty).verdict == fault }
+  findings.expect_only(fault)
+  if has_marker { findings.expect_only_in(faulty, fault) }
 }
 
 test "a rev is enough to find the faulty cylinder, and blames no other" (
@@ -788,8 +795,8 @@ test "whenever the fuel comes back, a rev measures as a clean coast does" (
   for early in [rng.float(), 1.0 / F64(bus.order.size)] {
     run = bus.rev_with_jump(2200.0, cut_cycles - early, one_with(faulty, fault))
     (findings, clean) = (study(bus, run), study(bus, run, bus.coast()))
+    findings.expect_only_in(faulty, fault)
     for cylinder in bus.order {
-      expect findings.of(cylinder).verdict == if cylinder == faulty { fault } else { :healthy }
       expect (findings.of(cylinder).strength - clean.of(cylinder).strength).abs() < 0.05
     }
   }
@@ -995,5 +1002,5 @@ fn check_lost_turn(seed: u32) {
     if is_lost { [] } else { [time] }
   })
 
-  expect study(bus, lossy, bus.coast()).faults() == [:misses_steadily]
+  study(bus, lossy, bus.coast()).expect_only(:misses_steadily)
 }
