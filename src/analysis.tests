@@ -139,7 +139,7 @@ test "a healthy engine isn't blamed for a lifted pedal" {
   expect study(bus, run, bus.coast()).faults() == []
 }
 
-test "nor for a pedal that's eased off over one cycle, and pressed again over the next" {
+test "a healthy engine isn't blamed for a pedal that's eased off and on again over two cycles" {
   bus = Bus {}
   run = bus.drive(Drive { from_rpm: 1500.0, to_rpm: 1500.0, joules: 500.0 }, (cycle, cylinder) => {
     min((bus.cycles_until(cycle, cylinder) - 20.0).abs(), 1.0)
@@ -423,7 +423,7 @@ test "whatever the coast's drag does, just the true fault is found" (seed: u32, 
   check_rough_coast(seed, fault)
 }
 
-test "even if a jolt near the end of the coast is slight, is even, or takes all of that end" {
+test "the true fault is found if a late jolt in the coast is slight, even, or takes all its end" {
   check_rough_coast(
     each(1079634850, 4104454296, 3639101505, 1512875071, 2174415404, 8454154),
     :steadily_weak,
@@ -441,7 +441,9 @@ test "another bus's coast doesn't get a healthy cylinder blamed" (seed: u32) {
   check_wrong_coast(seed)
 }
 
-test "nor does a wheel that's only a little different" { check_wrong_coast(4115720445) }
+test "a coast from a wheel that's only a little different gets no healthy cylinder blamed" {
+  check_wrong_coast(4115720445)
+}
 
 test "the coarsest wheel isn't taken for a mismatch" {
   order = orders[each(0..4)]
@@ -560,7 +562,7 @@ test "each miss is reported for its own cylinder, at its own speed" (seed: u32) 
   check_speeds(seed, Bus {}, 0.0, band => band.missed)
 }
 
-test "and so is each low firing" (seed: u32) {
+test "each low firing is reported for its own cylinder, at its own speed" (seed: u32) {
   check_speeds(seed, Bus { jitter_micros: 0.01 }, 0.66, band => band.low)
 }
 
@@ -652,7 +654,7 @@ test "no upset, noise or neighbor makes a sound cylinder sometimes weak" (
   }
 }
 
-test "nor does one that gets too much fuel now and then" (seed: u32) {
+test "a cylinder that gets too much fuel now and then makes no other sometimes weak" (seed: u32) {
   var rng = random.stream(seed, 9)
   (usual, drive) = any_quiet_trip(seed)
   bus = Bus { ..usual, order: order_of(each(2, 3, 4, 6)) }
@@ -727,7 +729,7 @@ test "the right order is never refused" (seed: u32) {
   expect not is_refused(bus, drive, count, edit rng, boost)
 }
 
-test "nor if every other cylinder leaks, or is dead" {
+test "the right order isn't refused if every other cylinder leaks, or is dead" {
   bus = Bus { order: order_of(each(4, 6, 8)) }
   leaky = Bus { ..bus, leaks: bus.order.map(cylinder => 0.6 * F64(cylinder % 2)) }
   model = each(bus, leaky)
@@ -772,11 +774,11 @@ test "a rev is enough to find the faulty cylinder, and blames no other" (
   check_revs(seed, fault, has_marker)
 }
 
-test "even if the fuel is easing back in as the coast ends" {
+test "a rev finds the faulty cylinder if the fuel is easing back in as the coast ends" {
   check_revs(1_000_000_000, each(Verdict.all), has_marker: true)
 }
 
-test "or if it comes back with a jump, in the last firing of the slowdown" {
+test "a rev blames no cylinder if the fuel jumps back in the last firing of the slowdown" {
   bus = Bus { order: orders[3], teeth: 36, marker_degrees: 605.0 }
   run = bus.rev_with_jump(1800.0, 19.7, all_sound)
   expect study(bus, run).faults() == []
@@ -826,7 +828,7 @@ fn check_cut_out(seed: u32, fault: Verdict, has_gap: Bool) {
   expect report.text(findings).cut('\n').1 == report.text(study(bus, run, alone))
 }
 
-test "the rest of the report is what the coast's cycles give, once they're cut out" (
+test "after the Coast line, a report is what the coast's cycles give once they're cut out" (
   seed: u32,
   fault: Verdict,
   has_gap: Bool,
@@ -834,12 +836,12 @@ test "the rest of the report is what the coast's cycles give, once they're cut o
   check_cut_out(seed, fault, has_gap)
 }
 
-test "even if a tooth that's lost at a marker costs two cycles" {
+test "a cut-out coast gives the same report if a tooth that's lost at a marker costs two cycles" {
   check_cut_out(65024, :steadily_weak, has_gap: true)
   check_cut_out(2937224939, :misses_steadily, has_gap: true)
 }
 
-test "the right order isn't refused for a single recording either" (seed: u32, has_marker: Bool) {
+test "the right order isn't refused for a single recording" (seed: u32, has_marker: Bool) {
   var rng = random.stream(seed, 11)
   (usual, _) = any_trip(seed)
   count = cylinder_counts[rng.below(cylinder_counts.size)]
@@ -857,7 +859,7 @@ test "the right order isn't refused for a single recording either" (seed: u32, h
   expect study(bus, if has_marker { run } else { unmarked(run, rng.below(50)) }) succeeds
 }
 
-test "or if the coast begins with a gap that's only recognized by the time before it" {
+test "a coast is fitted as if cut out, when its first gap is only known by the time before it" {
   bus = Bus { missing: 2, gap_tooth: 0 }
   even = bus.in_neutral(rev_to(2200.0), all_sound)
   run = rewrite(even, (at, time) => [if at % 58 == 1 { 0.75 * time } else { time }])
@@ -889,7 +891,7 @@ test "however the marker moves, the cycles that are out of step might as well be
   check_moved_marker(seed, fault, has_coast)
 }
 
-test "even on a wheel that's too coarse for its gap" {
+test "a moved marker sets its cycles aside on a wheel that's too coarse for its gap" {
   check_moved_marker(1000, :misses_steadily, has_coast: false)
 }
 
@@ -920,7 +922,7 @@ fn check_moved_marker(seed: u32, fault: Verdict, has_coast: Bool) {
   if unmoved.mismatched() == 0 { expect findings.faults() == unmoved.faults() }
 }
 
-test "and with no marker in one recording, a slip anywhere leaves just the true fault" (
+test "with no marker in one recording, a slip anywhere leaves just the true fault" (
   seed: u32,
   fault: Verdict,
   has_marker: Bool,
@@ -972,7 +974,7 @@ test "a gap lines up even a coarse, perfect wheel" (seed: u32) {
   check_coarse_gap(seed, each(12, 24))
 }
 
-test "whether or not it then gets a verdict" {
+test "a gap lines up a coarse wheel, whether or not that wheel then gets a verdict" {
   check_coarse_gap(each(1472, 12806, 1049576, 3637281935), each(12, 24))
 }
 
@@ -987,7 +989,7 @@ test "lost lines that add up to a turn don't get the opposite cylinder blamed" (
   check_lost_turn(seed)
 }
 
-test "even if both of the cycles that are compared have a slip in them" {
+test "lost lines still add up to a turn if both of the cycles that are compared have a slip" {
   check_lost_turn(249999038)
 }
 

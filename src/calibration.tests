@@ -52,7 +52,7 @@ test "a recording that isn't a long enough coast is refused" {
   expect fit_coast(bus, bus.drive(Drive {}, all_sound)) fails StopsSlowing {}
 }
 
-test "so is one with an empty cycle after each valid one" {
+test "a coast with an empty cycle after each valid one is refused" {
   var coast = Recording()
   for at, time in Bus {}.coast().times {
     for _ in 0..if at % 120 == 0 { 2 } else { 0 } { coast.add_marker() }

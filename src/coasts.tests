@@ -60,12 +60,12 @@ test "the greatest ratio wins, over a longer coast or a greater fall" {
   expect best_of(trip) == (36, 55)
 }
 
-test "a tie goes to the earliest" {
+test "a tie between coasts goes to the earliest" {
   (first, second) = each((2000.0, 2000.0), (2000.0, 2500.0), (2500.0, 2000.0))
   expect best_of(rev(first, first / 2.0, 20) + rev(second, second / 2.0, 25)) == (2, 21)
 }
 
-test "one that would be refused alone gives way to the next best" {
+test "a slowdown that would be refused alone gives way to the next best" {
   refused = each(rev(2200.0, 800.0, 9), rev(2200.0, 900.0, 20, :stuck))
   expect best_of(refused) is none
   expect best_of(rev(1800.0, 1000.0, 10) + refused) == (2, 11)
@@ -87,12 +87,12 @@ test "the last cycle is left out before the slowdowns are ranked" {
   expect best_of([short, long].flat_map(fall => held(500.0, 1) + fall + held(500.0, 1))) == (16, 44)
 }
 
-test "one that's only long or wide enough with that cycle isn't a coast" {
+test "a slowdown that's only long or wide enough with its last cycle isn't a coast" {
   fall = each(falling(1800.0, 1000.0, 10), falling(1600.0, 1000.0, 12))
   expect best_of(held(500.0, 1) + fall + held(500.0, 1)) is none
 }
 
-test "that cycle is the first of the 20 in which the engine has to be slow again" {
+test "a slowdown's last cycle is the first of the 20 in which the engine has to be slow again" {
   (waited, expected) = each((18, some((2, 20))), (19, none))
   trip = held(500.0, 1) + falling(2000.0, 1100.0, 20) + held(1100.0, waited) + held(500.0, 1)
   expect best_of(trip) == expected
@@ -193,7 +193,7 @@ test "the search agrees with a plain reading of the rules" (seed: u32, batch_cyc
   expect search(trip, Int(batch_cycles) + 1) == Model(trip).best()
 }
 
-test "even if a stuck tooth gets some cycles discarded for an impossible time" {
+test "the search agrees with the rules if a stuck tooth gets some cycles discarded" {
   trip = any_trip(4032140296)
   expect search(trip) == Model(trip).best()
 }

@@ -32,7 +32,7 @@ test "a firing with less than 60% of the usual push is missed" {
   expect firings.count(firing => firing.reading is :unjudged(:edge)) == 8
 }
 
-test "one that isn't missed is low if it has less than 75%" {
+test "a firing that isn't missed is low if it has less than 75% of the usual push" {
   (push, is_low) = each((F32(59), false), (F32(60), true), (F32(74.9), true), (F32(75), false))
   firings = judge_all(List.filled_by(40, i => if i == 21 { push } else { F32(100) }))
   for i, firing in firings { expect firing.is_low() == (i == 21 and is_low) }
@@ -89,7 +89,7 @@ test "noise isn't a miss, however large it is" {
   }
 }
 
-test "nor is it in an hour of noise that's only just small enough to judge by" {
+test "an hour of noise that's only just small enough to judge by makes no miss" {
   var rng = random.new(1)
   firings = judge_all(List.filled_by(200_000, _ => F32(100.0 + 10.0 * rng.normal())))
   expect firings.count(firing => firing.is_missed()) == 0

@@ -84,7 +84,7 @@ test "false teeth in any gap, or in two in a row, cost just their own cycles" (
   check_split_gaps(seed, has_marker, size)
 }
 
-test "even if a piece, or the tooth beside it, looks like part of another gap" {
+test "a split gap costs just its own cycle if a piece or a neighbor looks like another gap's" {
   check_split_gaps(each(17, 22180, 952276339, 3825874331, 493434562), has_marker: false, size: 0)
 }
 

@@ -29,7 +29,7 @@ fn refused(exit_code: Int, message: Str) -> CommandResult {
   CommandResult { exit_code, stderr: "weakcyl: {message}\n" }
 }
 
-test "the whole report" with scenarios {
+test "the whole report of a run and a coast" with scenarios {
   expected = """
     Cycles: 39 valid, 1 discarded for a wrong tooth count
     Firings: 234
@@ -55,7 +55,7 @@ test "the whole report" with scenarios {
   })
 }
 
-test "a healthy engine, and a recording that's too short to tell" with scenarios {
+test "a healthy engine is passed in 22 cycles, and gets no verdict in 21" with scenarios {
   (cycles, ending) = each((22, "\nNo weak cylinder was found.\n"), (21, "\nNo verdict: "))
   with_files(Bus {}, Bus {}.drive(Drive { cycles }, all_sound), () => {
     expect run_command(usual).stdout.contains(ending)
@@ -184,7 +184,8 @@ test "a cylinder that gets no fuel now and then is found under boost" with scena
   })
 }
 
-test "so is one at 65% in a third of its firings, even with no marker" with scenarios {
+test "with no marker, a cylinder at 65% in a third of its firings is sometimes weak"
+    with scenarios {
   run = Bus {}.drive(Drive { cycles: 50, from_rpm: 950.0, to_rpm: 950.0 }, (cycle, cylinder) => {
     if cylinder == 3 and cycle % 3 == 0 { 0.65 } else { 1.0 }
   })
@@ -201,7 +202,7 @@ test "so is one at 65% in a third of its firings, even with no marker" with scen
   })
 }
 
-test "and one at 68% only at speed, beside one that's steadily weak" with scenarios {
+test "a cylinder at 68% only at speed is found beside one that's steadily weak" with scenarios {
   drive = Drive { cycles: 70, from_rpm: 1250.0, to_rpm: 1750.0 }
   run = Bus {}.drive(drive, (cycle, cylinder) => {
     if cylinder == 3 and cycle >= 52 { 0.68 } else if cylinder == 6 { 0.7 } else { 1.0 }
@@ -545,7 +546,7 @@ test "if the marker stops, the Cycles line says how much was left out" with scen
   })
 }
 
-test "and so it does if the marker starts late, or skips some cycles" with scenarios {
+test "if the marker starts late or skips cycles, the Cycles line counts them" with scenarios {
   bus = Bus { missing: 2, gap_tooth: 8 }
   whole = bus.drive(Drive { cycles: 80 }, one_at(2, 0.7))
   patchy = with_markers(whole, number => number is not 0..=3 | 30..=40 | 61)

@@ -20,7 +20,7 @@ test "any times come back exactly" (seed: u32, size: u8, period: u8, power: u8) 
   _ = check(times, Int(period) + 1)
 }
 
-test "so do the least and the greatest, side by side" {
+test "the least and the greatest times come back exactly, side by side" {
   _ = check(List.filled_by(600, i => [F32(0), 1.0e12, 1.0e-44][i % 3]), each(1, 116, 1 << 32))
 }
 

@@ -44,7 +44,7 @@ test "any log reads as it does a line at a time" (seed: u32, has_return: Bool) {
   check(text, 1 + rng.below(20_000))
 }
 
-test "so does one with a wrong byte anywhere in a line" {
+test "a log with a wrong byte anywhere in a line reads as it does a line at a time" {
   for place in 700..712 {
     for byte in "\n\r .#/:M5e".bytes + [0, 0x8a, 0xb5, 0xff] {
       var text = copy "M\n1012.4\n".repeat(100).bytes
@@ -72,7 +72,7 @@ test "a byte-order mark is dropped, but only at the start" {
   expect parse(concat(["\n", byte_order_mark, "12\n"]), 9) fails BadLine { number: 2 }
 }
 
-test "more shapes than are remembered" {
+test "a log can have more shapes than are remembered" {
   var rng = random.new(1), text = ""
   for _ in 0..30_000 { text += "{(1000.0 * rng.float()).to_fixed(rng.below(5))}\n" }
   check(text, 100_000)
@@ -82,7 +82,7 @@ test "a block can have more times or markers than a plan has room for" {
   check(each("7\n", "12\n", "M\n1.5\n", "\n", "\r\n").repeat(200), 1000)
 }
 
-test "comments that make many shapes with one slot" {
+test "a log's comments can make many shapes with one slot" {
   var rng = random.new(1), text = ""
   for _ in 0..2000 { text += "1012.4 # {rng.below(1 << 32).hex(8)}\n" }
   check(text + "1012.4\n".repeat(100), 100_000)

@@ -4,13 +4,13 @@ fn parse(text: Str) -> Recording {
   recording
 }
 
-test "times, markers, comments and blank lines" {
+test "a recording has times, markers, comments and blank lines" {
   recording = parse("# bus 12\nM\n1000\n  999.5 # a note\n\nm\n1e3\n")
   expect recording.times == [1000.0, 999.5, 1000.0]
   expect recording.markers == [0, 2]
 }
 
-test "anything else is refused, with its line number" {
+test "a line that's no time, marker or comment is refused, with its number" {
   line = each("fast", "-1", "nan", "inf", "1e13", "1e999", "10 20", "10,5", "MM")
   expect parse("1000\n{line}\n") fails BadLine { number: 2 }
 }

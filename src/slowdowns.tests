@@ -44,7 +44,7 @@ test "a slowdown's own cycles don't make it a rev" {
   expect not is_in_rev(micros_at([700.0, 2000.0, 700.0]), CycleRange { first: 1, end: 3 })
 }
 
-test "it's quick from 200 rpm a second, counting its first and last cycles" {
+test "a coast is quick from 200 rpm a second, counting its first and last cycles" {
   whole = CycleRange { first: 0, end: 3 }
 
   // From 480 to 240 rpm, in 1.2 seconds.
