@@ -1,102 +1,27 @@
 import random
 import ./census { WrongOrder }
 import ./cylinders { Band, Verdict }
-import ./filters
 import ./recording { Recording }
 import ./report
 import ./simulator {
   Bus, Drive, add_tooth, all_sound, cut_out, drop_line, lose_tooth, move_markers, one_at, one_with,
   order_of, rev_to, rewrite, unmarked,
 }
-
-fn Bus.setup(self) -> Setup {
-  order = FiringOrder.parse(@order.map(n => "{n}").join("-")) else panic("it's a valid order")
-  Setup { order, layout: @layout(), marker_degrees: @marker_degrees }
+import ./studies {
+  are_alike, expect_counted_in, expect_only, expect_only_in, faults_in, health_of, healths_in,
+  study,
 }
-
-// If no coast is given, the run is searched for one.
-fn study(
-  bus: Bus,
-  run: Recording,
-  coast: Recording? = none,
-  batch_teeth: Size = usual_batch_teeth,
-) -> Findings {
-  given = coast.map(logged => calibrate(bus.log(logged), bus.layout()))
-  analyze(bus.log(run), given, bus.setup(), batch_teeth)
-}
-
-fn Findings.of(self, cylinder: Int) -> Health {
-  :numbered(numbers) = @naming else panic("the cylinders aren't named")
-  healths = @healths else panic("there's no verdict")
-  healths[numbers.find(cylinder) else panic("there's no such cylinder")]
-}
-
-fn Findings.faults(self) -> List<Verdict> {
-  healths = @healths else panic("there's no verdict")
-  healths.map(health => health.verdict).filter(verdict => verdict != :healthy)
-}
-
-fn Health.low_firings(self) -> Int { @bands.sum(band => band.low) }
-
-fn Findings.low_firings(self) -> Int {
-  healths = @healths else panic("there's no verdict")
-  healths.sum(health => health.low_firings())
-}
-
-// Some cylinder has this verdict, and all the others are healthy.
-fn Findings.expect_only(self, fault: Verdict) {
-  expect @faults() == [fault].filter(verdict => verdict != :healthy)
-}
-
-// It's also the right cylinder.
-fn Findings.expect_only_in(self, faulty: Int, fault: Verdict) {
-  @expect_only(fault)
-  expect @of(faulty).verdict == fault
-}
-
-// It also has each miss that `one_with` gives it, and no other cylinder has a low firing.
-fn Findings.expect_counted_in(self, faulty: Int, fault: Verdict) {
-  @expect_only_in(faulty, fault)
-  if fault is :misses_occasionally { expect @of(faulty).missed == 3 }
-  expect @low_firings() == @of(faulty).low_firings()
-}
-
-const orders: List<List<Int>> = [
-  [1, 3, 4, 2],
-  [1, 2, 4, 5, 3],
-  [1, 5, 3, 6, 2, 4],
-  [1, 5, 4, 2, 6, 3, 7, 8],
-]
-
-fn any_trip(seed: u32) -> (Bus, Drive) {
-  var rng = random.new(seed)
-  bus = Bus {
-    order: orders[rng.below(orders.size)],
-    teeth: rng.between(30, 90),
-    tooth_error: 0.01 * rng.float(),
-    marker_degrees: 720.0 * rng.float(),
-    burn_degrees: 30.0 + 35.0 * rng.float(),
-    seed,
-  }
-
-  drive = Drive {
-    cycles: 30,
-    from_rpm: 800.0 + 1000.0 * rng.float(),
-    to_rpm: 800.0 + 1000.0 * rng.float(),
-    joules: 500.0 + 500.0 * rng.float(),
-  }
-
-  (bus, drive)
-}
+import ./trips { any_trip, any_two_revs, orders }
+import ./filters
 
 test "the faulty cylinder is found, and no other is blamed" (seed: u32, fault: Verdict) {
   (bus, drive) = any_trip(seed)
   faulty = 1 + Int(seed) % bus.order.size
   findings = study(bus, bus.drive(drive, one_with(faulty, fault)), bus.coast())
   expect findings.firings == 30 * bus.order.size
-  findings.expect_counted_in(faulty, fault)
+  expect_counted_in(findings, faulty, fault)
   if fault is :steadily_weak {
-    expect (findings.of(faulty).share - 0.7 / (F32(bus.order.size) - 0.3)).abs() < 0.01
+    expect (health_of(findings, faulty).share - 0.7 / (F32(bus.order.size) - 0.3)).abs() < 0.01
   }
 }
 
@@ -104,7 +29,7 @@ test "misses are reported at the speeds where they happened" {
   bus = Bus {}
   drive = Drive { cycles: 60, from_rpm: 700.0, to_rpm: 1900.0 }
   run = bus.drive(drive, one_at(6, 0.0, cycles: [9, 50]))
-  bands = study(bus, run, bus.coast()).of(6).bands.filter(band => band.missed > 0)
+  bands = health_of(study(bus, run, bus.coast()), 6).bands.filter(band => band.missed > 0)
   expect bands.map(band => band.missed) == [1, 1]
   for i, cycle in [9, 50] {
     rpm = 120.0e6 / run.times[120 * cycle..120 * (cycle + 1)].sum()
@@ -122,8 +47,9 @@ test "two faults side by side are told apart, at idle" {
   })
 
   findings = study(bus, run, bus.coast())
-  expect findings.faults() == [:misses_steadily, :steadily_weak]
-  expect findings.of(5).verdict == :misses_steadily and findings.of(3).verdict == :steadily_weak
+  expect faults_in(findings) == [:misses_steadily, :steadily_weak]
+  expect health_of(findings, 5).verdict == :misses_steadily
+    and health_of(findings, 3).verdict == :steadily_weak
 }
 
 test "a healthy engine isn't blamed for a lifted pedal" {
@@ -136,7 +62,7 @@ test "a healthy engine isn't blamed for a lifted pedal" {
     1.0
   })
 
-  expect study(bus, run, bus.coast()).faults() == []
+  expect faults_in(study(bus, run, bus.coast())) == []
 }
 
 test "a healthy engine isn't blamed for a pedal that's eased off and on again over two cycles" {
@@ -145,14 +71,14 @@ test "a healthy engine isn't blamed for a pedal that's eased off and on again ov
     min((bus.cycles_until(cycle, cylinder) - 20.0).abs(), 1.0)
   })
 
-  expect study(bus, run, bus.coast()).faults() == []
+  expect faults_in(study(bus, run, bus.coast())) == []
 }
 
 test "a healthy engine isn't blamed when a change of gear drags it down" {
   bus = Bus {}
   drive = Drive { from_rpm: 1700.0, to_rpm: 1700.0 }
   run = bus.drive_against(drive, all_sound, done => if 20.0 <= done < 23.0 { 1.5 } else { 0.0 })
-  expect study(bus, run, bus.coast()).faults() == []
+  expect faults_in(study(bus, run, bus.coast())) == []
 }
 
 // A fast trip, so that the engine doesn't stall.
@@ -193,7 +119,7 @@ fn check_upset_run(bus: Bus, drive: Drive, run: Recording, faulty: Int, fault: V
   if findings.healths is none {
     expect study(bus, bus.drive(drive, one_with(faulty, fault)), bus.coast()).healths is none
   } else {
-    findings.expect_counted_in(faulty, fault)
+    expect_counted_in(findings, faulty, fault)
   }
 }
 
@@ -207,12 +133,12 @@ test "an eight's low firings at 1,800 rpm are excused by a noisy sensor, and not
   (noisy, drive) = any_rough_trip(129)
   (run, faulty) = with_any_load(noisy, drive, :sometimes_weak, 129)
   steady = noisy.drive(drive, one_with(faulty, :sometimes_weak))
-  expect study(noisy, run, noisy.coast()).faults() == []
-  expect study(noisy, steady, noisy.coast()).faults() == []
+  expect faults_in(study(noisy, run, noisy.coast())) == []
+  expect faults_in(study(noisy, steady, noisy.coast())) == []
 
   (quiet, _) = any_rough_trip_for(:sometimes_weak, 129)
   (quiet_run, _) = with_any_load(quiet, drive, :sometimes_weak, 129)
-  study(quiet, quiet_run, quiet.coast()).expect_counted_in(faulty, :sometimes_weak)
+  expect_counted_in(study(quiet, quiet_run, quiet.coast()), faulty, :sometimes_weak)
 }
 
 // Returns a recording with an upset in the load, and the cylinder that was given the fault.
@@ -250,7 +176,7 @@ test "glitches cost their cycles, and don't move the blame" {
   findings = study(bus, run, lose_tooth(bus.coast(), 1000))
   expect findings.cycles.wrong_count == 2 and findings.cycles.irregular == 1
   expect findings.firings == 37 * 6
-  findings.expect_only_in(2, :steadily_weak)
+  expect_only_in(findings, 2, :steadily_weak)
 }
 
 test "two logs in one file don't make a miss where they meet" {
@@ -258,7 +184,7 @@ test "two logs in one file don't make a miss where they meet" {
   var run = bus.drive(Drive { joules: 300.0 }, all_sound)
   run.append(bus.drive(Drive { from_rpm: rpm, to_rpm: rpm, joules: 300.0 }, all_sound))
   findings = study(bus, run, bus.coast())
-  expect findings.cycles.wrong_count == 1 and findings.faults() == []
+  expect findings.cycles.wrong_count == 1 and faults_in(findings) == []
 }
 
 test "a coast, or a very noisy recording, gets no verdict" {
@@ -277,15 +203,15 @@ test "with no marker, the fault is found but not named" (seed: u32, fault: Verdi
   findings = study(bus, run, unmarked(bus.coast(), 17))
   expect findings.naming == :no_marker
   if findings.healths is none and bus.is_finely_cut() { return }
-  findings.expect_only(fault)
+  expect_only(findings, fault)
 }
 
 test "a coast with no marker measures as one with a marker does" {
   bus = Bus { order: (orders + [[1, 2], [1, 3, 2]])[each(0..6)] }
   faulty = min(3, bus.order.size)
   run = bus.drive(Drive {}, one_with(faulty, :steadily_weak))
-  marked = study(bus, run, bus.coast()).of(faulty)
-  bare = study(bus, run, unmarked(bus.coast(), each(17, 77))).of(faulty)
+  marked = health_of(study(bus, run, bus.coast()), faulty)
+  bare = health_of(study(bus, run, unmarked(bus.coast(), each(17, 77))), faulty)
   expect (bare.strength - marked.strength).abs() < 0.01
 }
 
@@ -293,7 +219,7 @@ test "a finely cut wheel that's off center isn't blamed on a cylinder, if the co
   bus = Bus { tooth_error: 0.0, off_center: 0.003 }
   run = bus.drive(Drive { from_rpm: 1500.0, to_rpm: 1500.0, joules: 500.0 }, all_sound)
   findings = study(bus, run, unmarked(bus.coast(), 17))
-  expect findings.healths is none or findings.faults() == []
+  expect findings.healths is none or faults_in(findings) == []
 }
 
 test "on any wheel, a coast with no marker gives the right verdict or none" (
@@ -317,18 +243,8 @@ test "on any wheel, a coast with no marker gives the right verdict or none" (
     return
   }
 
-  findings.expect_only(fault)
-  if has_marker { findings.expect_counted_in(1, fault) }
-}
-
-// Whether they're the same to within five points, from some cylinder on.
-fn are_alike(healths: [Health], others: [Health]) -> Bool {
-  any first in 0..healths.size {
-    every i, health in healths {
-      other = others[(first + i) % others.size]
-      health.verdict == other.verdict and (health.strength - other.strength).abs() < 0.05
-    }
-  }
+  expect_only(findings, fault)
+  if has_marker { expect_counted_in(findings, 1, fault) }
 }
 
 test "with any leaks, an absent marker leaves the figures alone, or else gives no verdict" (
@@ -343,7 +259,7 @@ test "with any leaks, an absent marker leaves the figures alone, or else gives n
 
   (faulty, strength) = (1 + rng.below(bus.order.size), [0.0, 0.0, 0.7, 1.0][rng.below(4)])
   run = bus.drive(drive, one_at(faulty, strength))
-  marked = study(bus, run, bus.coast()).healths else panic("there's no verdict")
+  marked = healths_in(study(bus, run, bus.coast()))
 
   (bare_run, bare_coast) = (unmarked(run, rng.below(200)), unmarked(bus.coast(), rng.below(200)))
   for findings in [
@@ -360,11 +276,11 @@ test "a clear leak, or none, always gets the marker's figures, whichever cylinde
   bus = Bus { order, teeth: 36, leaks: [each(0.0, 0.2)] }
   for dead in order {
     run = bus.drive(Drive { cycles: 24, joules: 400.0 }, one_with(dead, :misses_steadily))
-    marked = study(bus, run, bus.coast()).healths else panic("there's no verdict")
+    marked = healths_in(study(bus, run, bus.coast()))
     for skipped in [5, 41] {
       bare = study(bus, run, unmarked(bus.coast(), skipped))
-      expect bare.healths is some(healths) and are_alike(healths, marked)
-      bare.expect_counted_in(dead, :misses_steadily)
+      expect are_alike(healths_in(bare), marked)
+      expect_counted_in(bare, dead, :misses_steadily)
     }
   }
 }
@@ -373,7 +289,7 @@ test "noise doesn't choose the turn, on a fine wheel with an odd number of cylin
   wheel = Bus { teeth: 120, tooth_error: 0.01, jitter_micros: 0.3, seed: 7844 }
   bus = Bus { ..wheel, order: [1, 2, 3], marker_degrees: 353.0 }
   run = bus.drive(Drive { joules: 270.0 }, one_with(1, :misses_steadily))
-  study(bus, run, unmarked(bus.coast(), each(17, 137))).expect_counted_in(1, :misses_steadily)
+  expect_counted_in(study(bus, run, unmarked(bus.coast(), each(17, 137))), 1, :misses_steadily)
 }
 
 const idle = Drive { from_rpm: 820.0, to_rpm: 820.0, joules: 350.0 }
@@ -381,7 +297,7 @@ const idle = Drive { from_rpm: 820.0, to_rpm: 820.0, joules: 350.0 }
 test "a gear that's engaged at the end of the coast doesn't get a healthy cylinder blamed" {
   bus = Bus {}
   coast = bus.coast_against(31, 2200.0, done => if done < 29.5 { 1.0 } else { 5.0 })
-  expect study(bus, bus.drive(idle, all_sound), coast).faults() == []
+  expect faults_in(study(bus, bus.drive(idle, all_sound), coast)) == []
 }
 
 fn check_rough_coast(seed: u32, fault: Verdict) {
@@ -410,12 +326,13 @@ fn check_rough_coast(seed: u32, fault: Verdict) {
   joules = 400.0 * (rpm / 900.0).powi(3)  // This keeps pace with the noise.
   run = bus.drive(Drive { from_rpm: rpm, to_rpm: rpm, joules }, one_with(1, fault))
   findings = study(bus, run, coast)
-  findings.expect_counted_in(1, fault)
+  expect_counted_in(findings, 1, fault)
 
   // No strength is far from what a smooth coast gives.
   smooth = study(bus, run, bus.coast())
   for cylinder in bus.order {
-    expect (findings.of(cylinder).strength - smooth.of(cylinder).strength).abs() < 0.05
+    expect (health_of(findings, cylinder).strength - health_of(smooth, cylinder).strength).abs()
+      < 0.05
   }
 }
 
@@ -434,7 +351,7 @@ fn check_wrong_coast(seed: u32) {
   (bus, drive) = any_trip(seed)
   other = Bus { ..bus, seed: Int(seed) + 1 }
   findings = study(bus, bus.drive(drive, all_sound), other.coast())
-  expect findings.healths is none or findings.faults() == []
+  expect findings.healths is none or faults_in(findings) == []
 }
 
 test "another bus's coast doesn't get a healthy cylinder blamed" (seed: u32) {
@@ -449,7 +366,7 @@ test "the coarsest wheel isn't taken for a mismatch" {
   order = orders[each(0..4)]
   bus = Bus { order, teeth: 3 * order.size, marker_degrees: each(0.0, 7.0, 14.0) }
   findings = study(bus, bus.drive(Drive {}, one_with(3, :misses_steadily)), bus.coast())
-  findings.expect_only_in(3, :misses_steadily)
+  expect_only_in(findings, 3, :misses_steadily)
 }
 
 test "misses are found under a turbo's boost" {
@@ -457,7 +374,7 @@ test "misses are found under a turbo's boost" {
   bus = Bus { intake_bar }
   drive = Drive { from_rpm: 1500.0, to_rpm: 1500.0, joules: 1100.0 * intake_bar }
   findings = study(bus, bus.drive(drive, one_with(3, :misses_occasionally)), Bus {}.coast())
-  findings.expect_counted_in(3, :misses_occasionally)
+  expect_counted_in(findings, 3, :misses_occasionally)
 }
 
 type Damage =
@@ -515,7 +432,7 @@ test "one wrong time, too slight to discard its cycle, isn't a miss" (tooth: u8)
     [if at == 2000 + Int(tooth) { factor * time } else { time }]
   })
 
-  expect study(bus, run, bus.coast()).faults() == []
+  expect faults_in(study(bus, run, bus.coast())) == []
 }
 
 // The noise comes and goes, so that each firing's neighbors decide whether it's judged.
@@ -592,7 +509,10 @@ fn check_speeds(seed: u32, model: Bus, strength: F64, count: fn(Band) -> Size) {
       }
     }
 
-    for band in findings.of(cylinder).bands { bands.grow_by(count(band), F32(band.from_rpm)) }
+    for band in health_of(findings, cylinder).bands {
+      bands.grow_by(count(band), F32(band.from_rpm))
+    }
+
     expect bands.size == speeds.size
 
     // These are means over time and the program's are over teeth, so they differ a little.
@@ -618,7 +538,7 @@ test "a cylinder that fails in three firings or more, by any amount over a third
   strength = 0.66 * (1.0 - rng.float().powi(2))
   run = bus.drive(drive, one_at(faulty, strength, cycles: failing))
   findings = study(bus, run, bus.coast())
-  expect findings.of(faulty).verdict != :healthy and findings.faults().size == 1
+  expect health_of(findings, faulty).verdict != :healthy and faults_in(findings).size == 1
 }
 
 // Each upset comes back at the same point of the cycle, so it would hit the same cylinder each
@@ -649,7 +569,7 @@ test "no upset, noise or neighbor makes a sound cylinder sometimes weak" (
   if findings.healths is none { return }  // Noise or the upsets left too few firings.
   for cylinder in order {
     if cylinder != faulty or fault is :healthy {
-      expect findings.of(cylinder).verdict != :sometimes_weak
+      expect health_of(findings, cylinder).verdict != :sometimes_weak
     }
   }
 }
@@ -660,7 +580,7 @@ test "a cylinder that gets too much fuel now and then makes no other sometimes w
   bus = Bus { ..usual, order: order_of(each(2, 3, 4, 6)) }
   fuels = List.filled_by(64, cycle => if cycle % 12 < 4 { 1.3 + 0.3 * rng.float() } else { 1.0 })
   run = bus.drive(drive, (cycle, cylinder) => if cylinder == 1 { fuels[cycle + 2] } else { 1.0 })
-  expect not study(bus, run, bus.coast()).faults().has(:sometimes_weak)
+  expect not faults_in(study(bus, run, bus.coast())).has(:sometimes_weak)
 }
 
 const cylinder_counts: List<Size> = [2, 3, 4, 5, 6, 8, 10, 12]
@@ -734,7 +654,7 @@ test "the right order isn't refused if every other cylinder leaks, or is dead" {
   leaky = Bus { ..bus, leaks: bus.order.map(cylinder => 0.6 * F64(cylinder % 2)) }
   model = each(bus, leaky)
   run = model.drive_against(Drive {}, (_, cylinder) => F64(1 - cylinder % 2), _ => -0.5)
-  expect study(model, run, model.coast()).faults().size == bus.order.size / 2
+  expect faults_in(study(model, run, model.coast())).size == bus.order.size / 2
 }
 
 test "a six's order isn't refused for the coast of a four" {
@@ -752,18 +672,14 @@ test "with no compression to count, the pushes are counted, if dead cylinders co
   _ = study(Bus { order: order_of(each(6, 12)) }, run, bus.coast())
 }
 
-fn any_two_revs(edit rng: random.Rng) -> List<F64> {
-  rev_to(1800.0 + 500.0 * rng.float()) + rev_to(1800.0 + 500.0 * rng.float())
-}
-
 fn check_revs(seed: u32, fault: Verdict, has_marker: Bool) {
   var rng = random.stream(seed, 9)
   (bus, _) = any_trip(seed)
   faulty = 1 + rng.below(bus.order.size)
   run = bus.in_neutral(any_two_revs(edit rng), one_with(faulty, fault))
   findings = study(bus, if has_marker { run } else { unmarked(run, rng.below(200)) })
-  findings.expect_only(fault)
-  if has_marker { findings.expect_only_in(faulty, fault) }
+  expect_only(findings, fault)
+  if has_marker { expect_only_in(findings, faulty, fault) }
 }
 
 test "a rev is enough to find the faulty cylinder, and blames no other" (
@@ -781,7 +697,7 @@ test "a rev finds the faulty cylinder if the fuel is easing back in as the coast
 test "a rev blames no cylinder if the fuel jumps back in the last firing of the slowdown" {
   bus = Bus { order: orders[3], teeth: 36, marker_degrees: 605.0 }
   run = bus.rev_with_jump(1800.0, 19.7, all_sound)
-  expect study(bus, run).faults() == []
+  expect faults_in(study(bus, run)) == []
 }
 
 test "whenever the fuel comes back, a rev measures as a clean coast does" (
@@ -797,9 +713,10 @@ test "whenever the fuel comes back, a rev measures as a clean coast does" (
   for early in [rng.float(), 1.0 / F64(bus.order.size)] {
     run = bus.rev_with_jump(2200.0, cut_cycles - early, one_with(faulty, fault))
     (findings, clean) = (study(bus, run), study(bus, run, bus.coast()))
-    findings.expect_only_in(faulty, fault)
+    expect_only_in(findings, faulty, fault)
     for cylinder in bus.order {
-      expect (findings.of(cylinder).strength - clean.of(cylinder).strength).abs() < 0.05
+      expect (health_of(findings, cylinder).strength - health_of(clean, cylinder).strength).abs()
+        < 0.05
     }
   }
 }
@@ -919,7 +836,7 @@ fn check_moved_marker(seed: u32, fault: Verdict, has_coast: Bool) {
 
   // A coarse wheel's gap may leave too much error for a verdict, even if the marker stays put.
   unmoved = study(bus, run, coast)
-  if unmoved.mismatched() == 0 { expect findings.faults() == unmoved.faults() }
+  if unmoved.mismatched() == 0 { expect faults_in(findings) == faults_in(unmoved) }
 }
 
 test "with no marker in one recording, a slip anywhere leaves just the true fault" (
@@ -944,8 +861,7 @@ test "with no marker in one recording, a slip anywhere leaves just the true faul
     (study(bus, bare, coast), study(bus, drop_line(bare, cycle * teeth + rng.below(teeth)), coast))
   }
 
-  healths = clean.healths else panic("there's no verdict")
-  expect findings.healths is some(others) and are_alike(others, healths)
+  expect are_alike(healths_in(findings), healths_in(clean))
 }
 
 // So wide a gap may leave too much error for a verdict, even with the marker.
@@ -1004,5 +920,5 @@ fn check_lost_turn(seed: u32) {
     if is_lost { [] } else { [time] }
   })
 
-  study(bus, lossy, bus.coast()).expect_only(:misses_steadily)
+  expect_only(study(bus, lossy, bus.coast()), :misses_steadily)
 }
