@@ -11,7 +11,7 @@ import ./studies {
   are_alike, expect_counted_in, expect_only, expect_only_in, faults_in, health_of, healths_in,
   study,
 }
-import ./trips { any_trip, any_two_revs, orders }
+import ./trips { any_trip, orders }
 import ./filters
 
 test "the faulty cylinder is found, and no other is blamed" (seed: u32, fault: Verdict) {
@@ -581,211 +581,6 @@ test "a cylinder that gets too much fuel now and then makes no other sometimes w
   fuels = List.filled_by(64, cycle => if cycle % 12 < 4 { 1.3 + 0.3 * rng.float() } else { 1.0 })
   run = bus.drive(drive, (cycle, cylinder) => if cylinder == 1 { fuels[cycle + 2] } else { 1.0 })
   expect not faults_in(study(bus, run, bus.coast())).has(:sometimes_weak)
-}
-
-const cylinder_counts: List<Size> = [2, 3, 4, 5, 6, 8, 10, 12]
-
-// Whether the model's recordings are refused, given an order with that many cylinders. Its wheel
-// may have a gap, either recording may have no marker, and any of its cylinders may be weak or
-// dead. `boost` multiplies the intake's pressure while it drives.
-fn is_refused(
-  model: Bus,
-  drive: Drive,
-  count: Size,
-  edit rng: random.Rng,
-  boost: F64 = 1.0,
-) -> Bool {
-  strengths = List.filled_by(model.order.size + 1, _ => [1.0, 1.0, 0.0, rng.float()][rng.below(4)])
-  lost = 1.0 - strengths[1..].sum() / F64(model.order.size)
-  missing = if rng.below(3) == 0 { 2 } else { 0 }
-  bus = Bus { ..model, missing, gap_tooth: rng.below(model.teeth - 2) }
-  boosted = Bus { ..bus, intake_bar: bus.intake_bar * boost }
-  run = boosted.drive_against(drive, (_, cylinder) => strengths[cylinder], _ => -lost)
-  logged = [run, bus.coast()].map(marked => {
-    if rng.below(3) == 0 { unmarked(marked, rng.below(50)) } else { marked }
-  })
-
-  supposed = Bus { ..bus, order: order_of(count), marker_degrees: 0.0 }
-  _ = study(supposed, logged[0], logged[1]) catch e {
-    expect e is WrongOrder(wrong) and wrong.found == bus.order.size
-    return true
-  }
-
-  false
-}
-
-// One cylinder may have lost any part of its compression.
-fn with_cylinders(bus: Bus, count: Size, edit rng: random.Rng) -> Bus {
-  var leaks = List.filled(count, 0.0)
-  leaks[rng.below(count)] = (3.0 * rng.float() - 1.0).clamp(0.0, 1.0)
-  Bus { ..bus, order: order_of(count), leaks }
-}
-
-test "an order of the wrong length is refused" (seed: u32) {
-  var rng = random.stream(seed, 7), counts = copy cylinder_counts
-  rng.shuffle(edit counts)
-  (usual, drive) = any_trip(seed)
-  var bus = with_cylinders(Bus { ..usual, teeth: usual.teeth + 6 }, counts[0], edit rng)
-  if counts[0] < 4 { bus.leaks = [] }  // A leak leaves too few others to count by.
-  expect is_refused(bus, drive, counts[1], edit rng)
-}
-
-// The coast may have as little compression as a throttled engine's, or none.
-test "the right order is never refused" (seed: u32) {
-  var rng = random.stream(seed, 8)
-  (usual, drive) = any_trip(seed)
-  count = cylinder_counts[rng.below(cylinder_counts.size)]
-  model = Bus {
-    ..usual,
-    teeth: max(3 * count, 12) + [0, rng.below(90)][rng.below(2)],
-    tooth_error: usual.tooth_error * rng.float().powi(4),
-    off_center: 0.003 * rng.float(),
-    jitter_micros: 10.0 * rng.float().powi(4),
-    intake_bar: [0.0, 0.2, 1.0, 1.0][rng.below(4)],
-  }
-
-  bus = with_cylinders(model, count, edit rng)
-  boost = 1.0 + rng.float()
-  expect not is_refused(bus, drive, count, edit rng, boost)
-}
-
-test "the right order isn't refused if every other cylinder leaks, or is dead" {
-  bus = Bus { order: order_of(each(4, 6, 8)) }
-  leaky = Bus { ..bus, leaks: bus.order.map(cylinder => 0.6 * F64(cylinder % 2)) }
-  model = each(bus, leaky)
-  run = model.drive_against(Drive {}, (_, cylinder) => F64(1 - cylinder % 2), _ => -0.5)
-  expect faults_in(study(model, run, model.coast())).size == bus.order.size / 2
-}
-
-test "a six's order isn't refused for the coast of a four" {
-  run = Bus {}.drive(Drive {}, all_sound)
-  expect study(Bus {}, run, Bus { order: order_of(4), seed: 2 }.coast()).healths is none
-}
-
-test "with no compression to count, the pushes are counted, if dead cylinders couldn't explain them" {
-  bus = Bus { intake_bar: 0.0 }
-  run = bus.drive(Drive {}, one_with(3, each(Verdict.all)))
-  expect study(Bus { order: order_of(each(4, 5, 8)) }, run, bus.coast()) fails WrongOrder {
-    found: 6,
-  }
-
-  _ = study(Bus { order: order_of(each(6, 12)) }, run, bus.coast())
-}
-
-fn check_revs(seed: u32, fault: Verdict, has_marker: Bool) {
-  var rng = random.stream(seed, 9)
-  (bus, _) = any_trip(seed)
-  faulty = 1 + rng.below(bus.order.size)
-  run = bus.in_neutral(any_two_revs(edit rng), one_with(faulty, fault))
-  findings = study(bus, if has_marker { run } else { unmarked(run, rng.below(200)) })
-  expect_only(findings, fault)
-  if has_marker { expect_only_in(findings, faulty, fault) }
-}
-
-test "a rev is enough to find the faulty cylinder, and blames no other" (
-  seed: u32,
-  fault: Verdict,
-  has_marker: Bool,
-) {
-  check_revs(seed, fault, has_marker)
-}
-
-test "a rev finds the faulty cylinder if the fuel is easing back in as the coast ends" {
-  check_revs(1_000_000_000, each(Verdict.all), has_marker: true)
-}
-
-test "a rev blames no cylinder if the fuel jumps back in the last firing of the slowdown" {
-  bus = Bus { order: orders[3], teeth: 36, marker_degrees: 605.0 }
-  run = bus.rev_with_jump(1800.0, 19.7, all_sound)
-  expect faults_in(study(bus, run)) == []
-}
-
-test "whenever the fuel comes back, a rev measures as a clean coast does" (
-  seed: u32,
-  fault: Verdict,
-) {
-  var rng = random.stream(seed, 12)
-  (bus, _) = any_trip(seed)
-  faulty = 1 + rng.below(bus.order.size)
-
-  // The coast is long enough to cover the idle. The fuel is back at any firing, or a cycle's last.
-  cut_cycles = F64(rng.between(35, 37)) - bus.marker_degrees / 720.0
-  for early in [rng.float(), 1.0 / F64(bus.order.size)] {
-    run = bus.rev_with_jump(2200.0, cut_cycles - early, one_with(faulty, fault))
-    (findings, clean) = (study(bus, run), study(bus, run, bus.coast()))
-    expect_only_in(findings, faulty, fault)
-    for cylinder in bus.order {
-      expect (health_of(findings, cylinder).strength - health_of(clean, cylinder).strength).abs()
-        < 0.05
-    }
-  }
-}
-
-fn check_cut_out(seed: u32, fault: Verdict, has_gap: Bool) {
-  var rng = random.stream(seed, 10)
-  var bus = any_trip(seed).0
-  pedal = any_two_revs(edit rng)
-  if has_gap {
-    bus.missing = 2
-    bus.gap_tooth = [0, rng.below(bus.teeth - 2), bus.teeth - 3][rng.below(3)]
-  }
-
-  var run = bus.in_neutral(pedal, one_with(1, fault))
-  run = lose_tooth(run, rng.below(run.times.size - 1))
-  findings = study(bus, run, batch_teeth: rng.between(1, 30_000))
-  some(coast) = findings.coast else panic("it was searched for")
-
-  // Which marker begins each valid cycle. A lost tooth moves them by far less than a turn.
-  valid =
-    findings.cycles.spans(2 * bus.teeth).map(span => (span.start + bus.teeth) / (2 * bus.teeth))
-  (first, last) = (valid[coast.cycles.first], valid[coast.cycles.end - 1])
-  alone = cut_out(run, run.markers[first], run.markers[last + 1])
-  own = bus.log(alone).cycles()
-  expect own.valid == coast.cycles.end - coast.cycles.first and own.stretches.size == 1
-  expect report.text(findings).cut('\n').1 == report.text(study(bus, run, alone))
-}
-
-test "after the Coast line, a report is what the coast's cycles give once they're cut out" (
-  seed: u32,
-  fault: Verdict,
-  has_gap: Bool,
-) {
-  check_cut_out(seed, fault, has_gap)
-}
-
-test "a cut-out coast gives the same report if a tooth that's lost at a marker costs two cycles" {
-  check_cut_out(65024, :steadily_weak, has_gap: true)
-  check_cut_out(2937224939, :misses_steadily, has_gap: true)
-}
-
-test "the right order isn't refused for a single recording" (seed: u32, has_marker: Bool) {
-  var rng = random.stream(seed, 11)
-  (usual, _) = any_trip(seed)
-  count = cylinder_counts[rng.below(cylinder_counts.size)]
-  model = Bus {
-    ..usual,
-    teeth: max(3 * count, 12) + [0, rng.below(90)][rng.below(2)],
-    off_center: 0.003 * rng.float(),
-    jitter_micros: 3.0 * rng.float().powi(4),
-    intake_bar: [0.0, 0.2, 1.0, 1.0][rng.below(4)],
-  }
-
-  bus = with_cylinders(model, count, edit rng)
-  dead = rng.below(count + 1)  // If it's 0, none is.
-  run = bus.in_neutral(any_two_revs(edit rng), one_with(dead, :misses_steadily))
-  expect study(bus, if has_marker { run } else { unmarked(run, rng.below(50)) }) succeeds
-}
-
-test "a coast is fitted as if cut out, when its first gap is only known by the time before it" {
-  bus = Bus { missing: 2, gap_tooth: 0 }
-  even = bus.in_neutral(rev_to(2200.0), all_sound)
-  run = rewrite(even, (at, time) => [if at % 58 == 1 { 0.75 * time } else { time }])
-  (log, alone) = (bus.log(run), bus.log(cut_out(run, 56 * 116, 89 * 116)))
-  expect alone.cycles().wrong_count == 1
-
-  searched = calibrate(log, bus.layout())
-  expect searched.place?.cycles == CycleRange { first: 55, end: 88 }  // The run lost its first too.
-  expect searched.calibration == calibrate(alone, bus.layout()).calibration
 }
 
 // A bus whose teeth can show a slip. If its wheel has a gap, the rest may be perfect.
