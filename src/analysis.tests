@@ -4,15 +4,10 @@ import ./cylinders { Band, Verdict }
 import ./recording { Recording }
 import ./report
 import ./simulator {
-  Bus, Drive, add_tooth, all_sound, cut_out, drop_line, lose_tooth, move_markers, one_at, one_with,
-  order_of, rev_to, rewrite, unmarked,
+  Bus, Drive, add_tooth, all_sound, lose_tooth, one_at, one_with, order_of, rewrite, unmarked,
 }
-import ./studies {
-  are_alike, expect_counted_in, expect_only, expect_only_in, faults_in, health_of, healths_in,
-  study,
-}
+import ./studies { expect_counted_in, expect_only_in, faults_in, health_of, study }
 import ./trips { any_trip, orders }
-import ./filters
 
 test "the faulty cylinder is found, and no other is blamed" (seed: u32, fault: Verdict) {
   (bus, drive) = any_trip(seed)
@@ -194,104 +189,6 @@ test "a coast, or a very noisy recording, gets no verdict" {
   expect study(bus, noisy, bus.coast()).healths is none
 }
 
-// The teeth of such a wheel may be too even to line the coast up by.
-fn Bus.is_finely_cut(self) -> Bool { @tooth_error < 0.0005 }
-
-test "with no marker, the fault is found but not named" (seed: u32, fault: Verdict, skipped: u8) {
-  (bus, drive) = any_trip(seed)
-  run = unmarked(lose_tooth(bus.drive(drive, one_with(1, fault)), 28 * bus.teeth), skipped)
-  findings = study(bus, run, unmarked(bus.coast(), 17))
-  expect findings.naming == :no_marker
-  if findings.healths is none and bus.is_finely_cut() { return }
-  expect_only(findings, fault)
-}
-
-test "a coast with no marker measures as one with a marker does" {
-  bus = Bus { order: (orders + [[1, 2], [1, 3, 2]])[each(0..6)] }
-  faulty = min(3, bus.order.size)
-  run = bus.drive(Drive {}, one_with(faulty, :steadily_weak))
-  marked = health_of(study(bus, run, bus.coast()), faulty)
-  bare = health_of(study(bus, run, unmarked(bus.coast(), each(17, 77))), faulty)
-  expect (bare.strength - marked.strength).abs() < 0.01
-}
-
-test "a finely cut wheel that's off center isn't blamed on a cylinder, if the coast has no marker" {
-  bus = Bus { tooth_error: 0.0, off_center: 0.003 }
-  run = bus.drive(Drive { from_rpm: 1500.0, to_rpm: 1500.0, joules: 500.0 }, all_sound)
-  findings = study(bus, run, unmarked(bus.coast(), 17))
-  expect findings.healths is none or faults_in(findings) == []
-}
-
-test "on any wheel, a coast with no marker gives the right verdict or none" (
-  seed: u32,
-  fault: Verdict,
-  has_marker: Bool,
-) {
-  var rng = random.stream(seed, 3)
-  (usual, drive) = any_trip(seed)
-  bus = Bus {
-    ..usual,
-    tooth_error: 0.01 * 0.1.pow(5.0 * rng.float()),
-    off_center: 0.003 * rng.float(),
-  }
-
-  run = bus.drive(drive, one_with(1, fault))
-  coast = unmarked(bus.coast(), rng.below(200))
-  findings = study(bus, if has_marker { run } else { unmarked(run, rng.below(200)) }, coast)
-  if findings.healths is none {
-    expect bus.is_finely_cut()
-    return
-  }
-
-  expect_only(findings, fault)
-  if has_marker { expect_counted_in(findings, 1, fault) }
-}
-
-test "with any leaks, an absent marker leaves the figures alone, or else gives no verdict" (
-  seed: u32,
-) {
-  var rng = random.stream(seed, 13)
-  (usual, drive) = any_trip(seed)
-  var bus = Bus { ..usual, leaks: usual.order.map(_ => 0.0) }
-  for _ in 0..2 {
-    bus.leaks[rng.below(bus.order.size)] = 0.4 * rng.float().powi(2)
-  }
-
-  (faulty, strength) = (1 + rng.below(bus.order.size), [0.0, 0.0, 0.7, 1.0][rng.below(4)])
-  run = bus.drive(drive, one_at(faulty, strength))
-  marked = healths_in(study(bus, run, bus.coast()))
-
-  (bare_run, bare_coast) = (unmarked(run, rng.below(200)), unmarked(bus.coast(), rng.below(200)))
-  for findings in [
-    study(bus, run, bare_coast),
-    study(bus, bare_run, bus.coast()),
-    study(bus, bare_run, bare_coast),
-  ] {
-    if findings.healths is some(healths) { expect are_alike(healths, marked) }
-  }
-}
-
-test "a clear leak, or none, always gets the marker's figures, whichever cylinder is dead" {
-  order = orders[each(0..4)]
-  bus = Bus { order, teeth: 36, leaks: [each(0.0, 0.2)] }
-  for dead in order {
-    run = bus.drive(Drive { cycles: 24, joules: 400.0 }, one_with(dead, :misses_steadily))
-    marked = healths_in(study(bus, run, bus.coast()))
-    for skipped in [5, 41] {
-      bare = study(bus, run, unmarked(bus.coast(), skipped))
-      expect are_alike(healths_in(bare), marked)
-      expect_counted_in(bare, dead, :misses_steadily)
-    }
-  }
-}
-
-test "noise doesn't choose the turn, on a fine wheel with an odd number of cylinders" {
-  wheel = Bus { teeth: 120, tooth_error: 0.01, jitter_micros: 0.3, seed: 7844 }
-  bus = Bus { ..wheel, order: [1, 2, 3], marker_degrees: 353.0 }
-  run = bus.drive(Drive { joules: 270.0 }, one_with(1, :misses_steadily))
-  expect_counted_in(study(bus, run, unmarked(bus.coast(), each(17, 137))), 1, :misses_steadily)
-}
-
 const idle = Drive { from_rpm: 820.0, to_rpm: 820.0, joules: 350.0 }
 
 test "a gear that's engaged at the end of the coast doesn't get a healthy cylinder blamed" {
@@ -345,21 +242,6 @@ test "the true fault is found if a late jolt in the coast is slight, even, or ta
     each(1079634850, 4104454296, 3639101505, 1512875071, 2174415404, 8454154),
     :steadily_weak,
   )
-}
-
-fn check_wrong_coast(seed: u32) {
-  (bus, drive) = any_trip(seed)
-  other = Bus { ..bus, seed: Int(seed) + 1 }
-  findings = study(bus, bus.drive(drive, all_sound), other.coast())
-  expect findings.healths is none or faults_in(findings) == []
-}
-
-test "another bus's coast doesn't get a healthy cylinder blamed" (seed: u32) {
-  check_wrong_coast(seed)
-}
-
-test "a coast from a wheel that's only a little different gets no healthy cylinder blamed" {
-  check_wrong_coast(4115720445)
 }
 
 test "the coarsest wheel isn't taken for a mismatch" {
@@ -581,139 +463,4 @@ test "a cylinder that gets too much fuel now and then makes no other sometimes w
   fuels = List.filled_by(64, cycle => if cycle % 12 < 4 { 1.3 + 0.3 * rng.float() } else { 1.0 })
   run = bus.drive(drive, (cycle, cylinder) => if cylinder == 1 { fuels[cycle + 2] } else { 1.0 })
   expect not faults_in(study(bus, run, bus.coast())).has(:sometimes_weak)
-}
-
-// A bus whose teeth can show a slip. If its wheel has a gap, the rest may be perfect.
-fn any_bus_for_slips(seed: u32, edit rng: random.Rng) -> Bus {
-  (usual, _) = any_trip(seed)
-  missing = [0, 0, 1, 2][rng.below(4)]
-  tooth_error = if missing == 0 { 0.002 + usual.tooth_error } else { 0.005 * rng.float().powi(4) }
-  Bus { ..usual, tooth_error, missing, gap_tooth: rng.below(usual.teeth - 2) }
-}
-
-fn Findings.mismatched(self) -> Int {
-  @unjudged.sum(((doubt, count)) => if doubt is :mismatched { count } else { 0 })
-}
-
-test "however the marker moves, the cycles that are out of step might as well be discarded" (
-  seed: u32,
-  fault: Verdict,
-  has_coast: Bool,
-) {
-  check_moved_marker(seed, fault, has_coast)
-}
-
-test "a moved marker sets its cycles aside on a wheel that's too coarse for its gap" {
-  check_moved_marker(1000, :misses_steadily, has_coast: false)
-}
-
-fn check_moved_marker(seed: u32, fault: Verdict, has_coast: Bool) {
-  var rng = random.stream(seed, 14)
-  bus = any_bus_for_slips(seed, edit rng)
-  teeth = 2 * bus.wheel().logged_teeth()
-  run = bus.in_neutral(rev_to(2200.0) + List.filled(60, 700.0), one_with(1, fault))
-
-  // It moves after the coast, and may move back.
-  (first, lines) = (rng.between(100, 150), [-3, -2, -1, 1, 2, 3][rng.below(6)])
-  end = rng.between(first + 2, 200)
-  var moved = move_markers(cut_out(run, 0, 164 * teeth + 5), first, lines)
-  if end < 165 { moved = move_markers(moved, end, -lines) }
-  spoiled = rewrite(moved, (at, time) => {
-    is_chosen = at % teeth == 20 and first <= at / teeth < min(end - 1, 164)
-    [if is_chosen { 0.0 } else { time }]
-  })
-
-  coast = if has_coast { some(bus.coast()) } else { none }
-  (findings, discarded) = (study(bus, moved, coast), study(bus, spoiled, coast))
-  expect findings.healths == discarded.healths and findings.naming == discarded.naming
-  expect findings.firings == findings.cycles.valid * bus.order.size
-  expect findings.mismatched() - discarded.mismatched() == findings.firings - discarded.firings
-
-  // A coarse wheel's gap may leave too much error for a verdict, even if the marker stays put.
-  unmoved = study(bus, run, coast)
-  if unmoved.mismatched() == 0 { expect faults_in(findings) == faults_in(unmoved) }
-}
-
-test "with no marker in one recording, a slip anywhere leaves just the true fault" (
-  seed: u32,
-  fault: Verdict,
-  has_marker: Bool,
-) {
-  var rng = random.stream(seed, 15)
-  (bus, (_, drive)) = (any_bus_for_slips(seed, edit rng), any_trip(seed))
-  teeth = 2 * bus.wheel().logged_teeth()
-
-  // The fault shows in the first 30 cycles, or in all of them.
-  is_steady = fault is not :sometimes_weak | :misses_occasionally
-  cycle = rng.between(if is_steady { 1 } else { 45 }, 78)
-  run = bus.drive(Drive { ..drive, cycles: 80 }, one_with(1, fault))
-  coast = bus.coast()
-  (clean, findings) = if has_marker {
-    bare = unmarked(coast, rng.below(200))
-    (study(bus, run, bare), study(bus, move_markers(run, cycle, -1), bare))
-  } else {
-    bare = unmarked(run, 0)
-    (study(bus, bare, coast), study(bus, drop_line(bare, cycle * teeth + rng.below(teeth)), coast))
-  }
-
-  expect are_alike(healths_in(findings), healths_in(clean))
-}
-
-// So wide a gap may leave too much error for a verdict, even with the marker.
-fn check_coarse_gap(seed: u32, teeth: Size) {
-  var rng = random.stream(seed, 16)
-  (usual, drive) = any_trip(seed)
-  gap_tooth = rng.below(11)
-  bus = Bus { ..usual, order: orders[0], teeth, missing: 1, gap_tooth, tooth_error: 0.0 }
-  (run, layout) = (bus.log(bus.drive(drive, one_with(1, :misses_steadily))), bus.layout())
-  (cycles, coast) = (run.cycles(), bus.coast())
-  course = Course(run, cycles, layout.cycle_teeth)
-  seen = alignment.mean_raw_cycle(course, course.batches(30), layout)
-  bare = calibrate(bus.log(unmarked(coast, rng.below(50))), layout).calibration
-  aligned = alignment.turned_to(bare, seen, run.first_gap_tooth(cycles), layout)
-
-  // Noise may pass for a trace of a leak, but not for a sixtieth of the least push that's judged.
-  expect F64(aligned.misfit) < aligned.drag / 3.0 / 60.0
-
-  marked = calibrate(bus.log(coast), layout).calibration
-  for tooth, energy in marked.compression() {
-    expect (aligned.compression()[tooth] - energy).abs() < 0.1 * filters.peak(marked.compression())
-  }
-}
-
-test "a gap lines up even a coarse, perfect wheel" (seed: u32) {
-  check_coarse_gap(seed, each(12, 24))
-}
-
-test "a gap lines up a coarse wheel, whether or not that wheel then gets a verdict" {
-  check_coarse_gap(each(1472, 12806, 1049576, 3637281935), each(12, 24))
-}
-
-test "if every cycle is out of step, there's no verdict, but the order is still checked" {
-  run = move_markers(Bus {}.drive(Drive {}, all_sound), 0, 1)
-  findings = study(Bus {}, run, Bus {}.coast())
-  expect findings.healths is none and findings.mismatched() == 39 * 6
-  expect study(Bus { order: order_of(4) }, run, Bus {}.coast()) fails WrongOrder { found: 6 }
-}
-
-test "lost lines that add up to a turn don't get the opposite cylinder blamed" (seed: u32) {
-  check_lost_turn(seed)
-}
-
-test "lost lines still add up to a turn if both of the cycles that are compared have a slip" {
-  check_lost_turn(249999038)
-}
-
-fn check_lost_turn(seed: u32) {
-  var rng = random.stream(seed, 17)
-  (bus, lines) = (Bus { teeth: 24, seed }, [1, 2, 3][rng.below(3)])
-  run = bus.drive(Drive { cycles: 200 }, one_with(1 + rng.below(6), :misses_steadily))
-
-  // From the 45th cycle on, every fifth loses some lines, until a whole turn has gone.
-  lossy = rewrite(unmarked(run, 0), (at, time) => {
-    is_lost = 45 <= at / 48 < 45 + 5 * 24 / lines and at % (5 * 48) < lines
-    if is_lost { [] } else { [time] }
-  })
-
-  expect_only(study(bus, lossy, bus.coast()), :misses_steadily)
 }

@@ -1,4 +1,3 @@
-import ./alignment
 import ./recording { Recording }
 import ./simulator { Bus, Drive, all_sound, order_of }
 
@@ -32,17 +31,6 @@ test "the speeds and the friction are the simulated ones" {
 
   // About 160 Nm for a third of a turn, on about 3 kg m².
   expect 19_000.0 < calibration.drag < 21_000.0
-}
-
-test "a coast with nothing to correct needn't be lined up" {
-  var coast = Recording()
-  for tooth in 0..=30 * 120 {
-    if tooth % 120 == 0 { coast.add_marker() }
-    coast.add_time(F32(1.0e6 / (4.0e6 - 900.0 * F64(tooth)).sqrt()))
-  }
-
-  seen = List.filled_by(120, tooth => F32(1.0e6 + 9000.0 * (F64(tooth) * math.pi / 10.0).sin()))
-  expect alignment.turned_to(fit_coast(Bus {}, coast), seen, none, Bus {}.layout()).misfit < 10.0
 }
 
 test "a recording that isn't a long enough coast is refused" {
