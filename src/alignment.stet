@@ -1,8 +1,8 @@
 // Lines the coast up with the running engine, so that each tooth gets its own correction.
 //
-// That takes the cycles of both to begin at the same tooth, in the same turn. `shifts` finds the
-// tooth, and `leaks` the turn. `slips` finds the cycles that begin at another tooth than the rest,
-// which are set aside.
+// For that, the cycles of both have to begin at the same tooth, in the same turn. `shifts` finds
+// the tooth, and `leaks` the turn. `slips` finds the cycles that begin at another tooth than the
+// rest, which are set aside.
 import cores
 import ./calibration { Calibration, raw_energies }
 import ./cycles { CycleRange, Cycles }
@@ -49,7 +49,7 @@ pub fn turn_coast(
 }
 
 // Turns the calibration until its teeth line up with those `seen` in the run's mean cycle.
-pub fn turned_to(fitted: Calibration, seen: [F32], seen_gap: Size?, layout: Layout) -> Calibration {
+fn turned_to(fitted: Calibration, seen: [F32], seen_gap: Size?, layout: Layout) -> Calibration {
   overall = shifts.overall_energy(seen)
   expected = fitted.lines.readings(overall)
   gap_shift = shifts.by_gap(fitted, seen_gap, layout)
@@ -73,7 +73,7 @@ fn in_right_turn(turned: Calibration, seen: [F32], layout: Layout) -> Calibratio
 }
 
 // Returns the mean energy at each tooth, before any correction.
-pub fn mean_raw_cycle(course: Course, batches: [CycleRange], layout: Layout) -> List<F32> {
+fn mean_raw_cycle(course: Course, batches: [CycleRange], layout: Layout) -> List<F32> {
   parts = cores.map(batches, batch => {
     var sums = List.filled(course.teeth, 0.0), window = Window()
     for segment in course.segments(batch) {

@@ -1,5 +1,5 @@
 // Fills in the teeth that a wheel such as a 60-2 leaves out, so that later stages see a whole
-// wheel.
+// wheel. `gap_rules` says which times are gaps.
 part lemmas/gaps
 
 import masks

@@ -442,15 +442,12 @@ test "a lost tooth splits the higher rev's coast, so the lower one's is used" wi
 
 test "a long, gentle slowdown isn't a coast, though its ratio is greater" with scenarios {
   hill = List.filled(20, 1900.0) + List.filled_by(100, i => 1900.0 - 12.0 * F64(i))
-  with_files(
-    Bus {},
-    Bus {}.in_neutral(rev_to(1900.0) + hill + List.filled(15, 700.0), one_at(2, 0.7)),
-    () => {
-      report = run_command(single).stdout
-      expect first_line(report) == "Coast: valid cycles 57-80, from 1860 to 894 rpm"
-      expect after_shares(report) == "Cylinder 2 is steadily weak.\n"
-    },
-  )
+  run = Bus {}.in_neutral(rev_to(1900.0) + hill + List.filled(15, 700.0), one_at(2, 0.7))
+  with_files(Bus {}, run, () => {
+    report = run_command(single).stdout
+    expect first_line(report) == "Coast: valid cycles 57-80, from 1860 to 894 rpm"
+    expect after_shares(report) == "Cylinder 2 is steadily weak.\n"
+  })
 }
 
 test "a slowdown isn't a coast without the idle before it and after it" with scenarios {
@@ -470,14 +467,11 @@ test "with no marker, a rev outside the section that's studied isn't found" with
 }
 
 test "the Coast line comes even with no verdict" with scenarios {
-  with_files(
-    Bus {},
-    Bus {}.in_neutral(rev_to(1700.0)[34..46] + List.filled(22, 700.0), all_sound),
-    () => {
-      report = run_command(single).stdout
-      expect report.starts_with("Coast: valid cycles ") and report.contains("\nNo verdict: ")
-    },
-  )
+  run = Bus {}.in_neutral(rev_to(1700.0)[34..46] + List.filled(22, 700.0), all_sound)
+  with_files(Bus {}, run, () => {
+    report = run_command(single).stdout
+    expect report.starts_with("Coast: valid cycles ") and report.contains("\nNo verdict: ")
+  })
 }
 
 test "a --coast file that stops slowing is searched" with scenarios {
