@@ -1,8 +1,7 @@
 # weakcyl
 
 Shows which cylinder of a four-stroke diesel is weak, and whether it fails steadily or occasionally,
-from the times between the teeth of its sensor wheel. It's only for diesels. On a throttled engine, a
-weak cylinder can pass as ok.
+from the times between the teeth of its sensor wheel.
 
 ## Try it
 
@@ -92,46 +91,23 @@ A line with just `M` is the once-per-cycle marker, and `#` begins a comment.
     1012.4
     1009.8
 
-- **The running engine,** for at least 22 cycles. Idle or a light load gives the truest strengths.
-  Without `--coast`, it needs a rev somewhere in it. It may be a pipe.
+- **The running engine,** for at least 22 cycles. Without `--coast`, it needs a rev somewhere in it.
+  It may be a pipe.
 - **`--coast`,** optionally: another recording of the same engine, to take the coast from. If it only
   slows, it's used whole, and there's no Coast line. It then needs ten smooth cycles, and to lose over
   a third of its speed in them. Otherwise it's searched, and the Coast line counts its cycles.
 - **`--teeth`:** such as `60`, or `60-2` for a wheel with a gap of two teeth.
 - **`--order`:** the firing order. It's refused if the recordings clearly show another number of
-  cylinders. **Where they can't, a wrong number still gets healthy ones blamed.** That's so for an
-  engine with over 16 cylinders or under three teeth for each, a very noisy coast, or poor compression
-  in several cylinders or in one of just two or three. If the coast shows no compression, only some
-  wrong numbers are noticed. The sequence itself isn't checked.
+  cylinders.
 - **`--marker-angle`:** the degrees from the marker to the firing top dead center of the first cylinder
-  in the order, if that isn't 0. **An angle that's out by a whole firing names the wrong cylinder,**
-  and the recording can't show that.
-
-If the marker stops for a while, those cycles aren't studied, and the Cycles line ends with their count,
-as in `, 99 where the marker was missing`.
+  in the order, if that isn't 0.
 
 If the running recording has no marker, the report lists positions A, B, C… and names no cylinder.
-A single recording needs no lining up. Two are lined up by the wheel's gap or its uneven teeth, unless
-both have the marker, and a nearly perfect wheel with no gap then gets no verdict.
 
-If a cylinder has lost some compression, that leak is used to tell the two turns of a cycle apart. A
-slight leak beside a dead or weak cylinder may not show clearly, and there's then no verdict, unless
-it's too slight to matter. **Such a leak can still move a strength by a few points,** and rarely by as
-many as eight, which could tip a close verdict. The marker in both recordings, or a single recording,
-avoids this.
-
-If the marker moves by some teeth, or the logger drops a line from a log with no marker, the cycles
-that are then out of step with the coast aren't judged. That takes a wheel with a gap, or with teeth
-that are uneven enough to stand out from the noise and the pushes. **On a nearly perfect wheel with no
-gap, a slip can still get a healthy cylinder blamed, or a weak one passed.** That's a wheel whose teeth
-are within about a thousandth of their spacing, and now and then a sound log from one is taken for a
-slip, and loses its verdict. A slip within the coast itself isn't looked for. It usually costs the
-verdict, but can give a wrong one, mostly on a finely cut wheel. If the marker moves by a whole turn, or
-the logger drops a turn's lines at once from a log with no marker, one faulty cylinder is reported as two.
-
-The engine has to fire at even intervals. With no marker, only the best section is studied if the count
-of teeth is lost, so a fault or a rev that's only in the rest is missed. On a 60-2 wheel, one lost tooth
-beside the gap loses the count.
+A single recording needs no lining up, and nor do two that both have the marker. Any other two are lined
+up by the wheel's gap or its uneven teeth, and a cylinder that has lost some compression is used to tell
+the two turns of a cycle apart. If the marker moves by some teeth, or the logger drops a line from a log
+with no marker, the teeth *slip*. The cycles that are then out of step with the coast aren't judged.
 
 ## What counts as a coast
 
@@ -144,9 +120,79 @@ since the idle fuel may come back in it. The rest is a coast if:
 
 The one with the greatest ratio of first speed to last is used, and the earliest on a tie.
 
-**A slowdown in gear or with fuel is taken for a coast if it meets these rules,** and a weak or dead
-cylinder may then be called ok. A `--coast` file that only slows is used whole, so end it before the
-fuel comes back.
+## Limits
+
+The program hasn't seen a real engine, and the figures here come from simulated ones. The limits that
+you're likeliest to meet come first.
+
+### In any report
+
+- **Strengths are estimates,** since the load is inferred from an assumed shape of push. The demo's
+  cylinder 3 reads 82%, and really pushes at 75%. Idle or a light load gives the truest strengths.
+- **A `--marker-angle` that's out by a whole firing names the wrong cylinder,** and the recording can't
+  show that. So does an `--order` in the wrong sequence, since only its length is checked.
+- **A fault that shows only in firings that weren't judged isn't noticed.**
+- **Noise can hide firings that have only half their push.** It grows with the speed and the number of
+  cylinders. It can set aside all of a cylinder's bad firings, which leaves it ok at 100%. The only hint
+  is that it has fewer judged firings than the others, and `--cylinder` doesn't show theirs.
+- **A mild weakness at only some speeds can pass as ok,** since a strength is a mean over the whole log.
+  A cylinder that's at 80% only at high speed, for a third of the log, reads 93%.
+- **Turbo boost hides faults.** Under full boost a dead cylinder reads about 50%, or more with little
+  fuel, and one at 60% can pass as ok. A complete miss may show as low, or not at all. At 3 bar with
+  light fuel, even a dead cylinder read 87% and was ok.
+- **Long engine braking can hide a dead cylinder,** once it's a third to a half of the log. The report
+  may then say to check a `--marker-angle` that's right.
+- **A jolt in the load or a cut in the fuel that lasts less than a cycle** can pass for a missed or low
+  firing.
+- **Faults that many cylinders share can be overlooked.** A weakness in most of them shows only as uneven
+  pushes, and one in all of them isn't found. If four of six that fire in turn miss together now and
+  then, that's taken for the pedal, and no weak cylinder is found.
+- **A sound recording may get no verdict,** as with ten or twelve cylinders, a coarse timer, or a load
+  or pedal that keeps swinging.
+
+### In the coast
+
+- **Boost in the coast can invent misses, get a sound cylinder blamed or hide a weak one.** A turbo
+  that's still spinning after the rev is enough, even in a single recording.
+- **A slowdown in gear or with fuel is taken for a coast if it meets the rules above,** and a weak or
+  dead cylinder may then be called ok.
+- **A `--coast` file that only slows is used whole,** so end it before the fuel comes back.
+- **A slip within the coast isn't looked for,** so such a file is used whole even if its teeth slip. That
+  usually costs the verdict, but can give a wrong one, mostly on a finely cut wheel.
+- **A `--coast` file has to match the running recording.** One whose marker is some teeth away nearly
+  always gets no verdict, and one from another kind of engine can get the right order refused.
+
+### With no marker, or a faulty marker or logger
+
+- **If the marker stops for a while, those cycles aren't studied,** so a fault in just those is missed.
+  The Cycles line ends with their count, as in `, 99 where the marker was missing`.
+- **With no marker, a long glitch loses the count of teeth,** and only the section with the most valid
+  cycles is studied. A fault or a rev that's only in the rest is missed. On a 60-2 wheel, one lost tooth
+  beside the gap is enough.
+- **Unless both of two recordings have the marker, a slight leak can cost the verdict or tip it.** Beside
+  a dead or weak cylinder the leak may not show clearly, and there's then no verdict, unless it's too
+  slight to matter. Such a leak can still move a strength by a few points, and rarely by as many as
+  eight. A single recording avoids this.
+- **A nearly perfect wheel with no gap gets no verdict from two recordings,** unless both have the marker.
+- **On such a wheel a slip may not show,** and can get a healthy cylinder blamed or a weak one passed. A
+  dropped line leaves no glitch, so finding a slip takes a gap, or teeth that stand out from the noise
+  and the pushes. Teeth that are within about a thousandth of their spacing may not. Now and then a sound
+  log from such a wheel is also taken for a slip, and loses its verdict.
+- **A step in speed can pass for a missed or low firing,** where two logs are joined at a single marker,
+  or the logger skips whole cycles.
+- **A slip of a whole turn gets one faulty cylinder reported as two.** That happens if the marker moves
+  by a turn, or the logger drops a turn's lines at once from a log with no marker.
+
+### With other engines
+
+- **It's only for four-stroke diesels.** On a throttled engine, a weak cylinder can pass as ok.
+- **The engine has to fire at even intervals,** and twisting of the crankshaft isn't allowed for.
+- **Where the cylinders can't be counted, an order of the wrong length gets healthy ones blamed.** That's
+  so for an engine with over 16 cylinders or under three teeth for each, a very noisy coast, or poor
+  compression in several cylinders or in one of just two or three. If the coast shows no compression,
+  only some wrong lengths are noticed.
+- **With just two cylinders,** one that gets too much fuel for over 16 cycles on end makes the other look
+  weak. Fuel that swings by 40% every two cycles has also got a sound one blamed.
 
 ## How it works
 
@@ -174,8 +220,7 @@ ok is healthy,** or that the program never crashes. For all the rules below, the
 - shares, strengths, steady weakness, and that a good recording gets a verdict at all;
 - the report's wording, and printing its counts and tables.
 
-The tests use simulated engines. It hasn't seen a real one. REVIEWS.md has what two reviews found.
-Its bugs 2, 3 and 6 stay as limits, and this page gives what remains of the others.
+The tests use simulated engines.
 
 A *position* is a place in the cycle's sequence of firings. The marker says which cylinder it is.
 
@@ -193,7 +238,6 @@ A *position* is a place in the cycle's sequence of firings. The marker says whic
 - *Proved, of the firings that were judged:* a position with a miss is never ok, and one with none is
   never said to miss. If at least three firings are low, and at least one in a thousand, it's never
   ok. With fewer, it's never called sometimes weak.
-- *Not noticed:* a fault that shows only in firings that weren't judged.
 
 **Cycles with the wrong tooth count are discarded and counted.**
 - *Proved:* over a whole recording, each pair of neighboring markers is one cycle. It's counted as
@@ -214,7 +258,6 @@ A *position* is a place in the cycle's sequence of firings. The marker says whic
   the last, no cycle is lost.
 - *Only tested:* spotting a glitch, how many teeth the clock gives it, and the number of cycles that
   are reported beyond where the count was lost.
-- *Not noticed:* a line that the logger drops, since it leaves no glitch.
 
 **Without the marker, no cylinder is named.**
 - *Proved:* if the running engine's log has no marker, the findings have no cylinder numbers. The
@@ -262,19 +305,7 @@ was asked for is among those that are named. The program stops if one of these f
 - The vector code that parses, filters, measures and judges gives exactly the answers of the plain
   versions in the tests. Packed times come back exactly, and dividing up the work changes no result.
 - An order of the wrong length is refused, and the right one isn't, even with dead cylinders or one
-  with poor compression. A coast from another kind of engine can get the right one refused.
+  with poor compression.
 - With leaks, two recordings get the same verdicts without the marker as with it, or else none.
 - A healthy cylinder isn't blamed for noise, uneven teeth, or a change of pedal or load that lasts a
-  cycle or more, in the run or in the coast. A briefer jolt or cut in the fuel can pass for a missed
-  or low firing, and so can a step in speed where two logs are joined at a single marker.
-
-Strengths are estimates, since the load is inferred from an assumed shape of push. The demo's
-cylinder 3 really pushes at 75%. Under full turbo boost a dead cylinder reads about 50%, or more with
-little fuel, and one at 60% can pass as ok. **Under boost, a complete miss may show as low, or not at
-all.** Noise grows with the speed and the number of cylinders, and can hide firings that have only half
-their push. A weakness that most cylinders share shows only as uneven pushes, and one that they all
-share isn't found. Twisting of the crankshaft isn't allowed for. With just two cylinders, one that gets
-too much fuel for over 16 cycles on end makes the other look weak.
-
-**Boost in the coast,** as from a turbo that's still spinning after the rev, can invent misses or get a
-sound cylinder blamed. **Long engine braking** in the log can hide a dead cylinder.
+  cycle or more, in the run or in the coast.
