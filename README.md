@@ -1,7 +1,10 @@
 # weakcyl
 
-Shows which cylinder of a four-stroke diesel is weak, and whether it fails steadily or occasionally,
-from the times between the teeth of its sensor wheel.
+weakcyl tells a mechanic which cylinder of a four-stroke diesel is weak, and whether it fails steadily
+or occasionally. Each firing gives the crankshaft a small push, and the command measures those pushes
+from a log of the times between the teeth of the engine's sensor wheel.
+
+It has only been tried on simulated engines. Read its [limits](#limits) before you act on a report.
 
 ## Try it
 
@@ -9,7 +12,7 @@ One recording is enough. Start the logger with the engine idling in neutral, and
 Rev to about three times the idle speed, and let go of the pedal within a few seconds. Keep logging
 until the engine idles again.
 
-test/demo.py writes such a recording of a made-up bus.
+test/demo.py writes such a recording of a made-up bus, as rev.log. Run these from the project's folder.
 
     stet build -o tmp/weakcyl
     python3 test/demo.py
@@ -47,6 +50,8 @@ another that has, or a coast alone.
 
     tmp/weakcyl run.log --coast rev.log --teeth 60 --order 1-5-3-6-2-4
 
+## Reading a report
+
 *Share* is the cylinder's part of the engine's whole push, and *strength* compares it with the median
 cylinder. A firing is *missed* if it has under 60% of the usual push, or else *low* if it has under
 75%. A firing that can't be measured well isn't *judged*, and the report counts those by reason. There's
@@ -64,10 +69,19 @@ The next table gives the speeds of any misses, and a last one gives those of the
 cylinder that's sometimes weak. If any strength is 120% or more, the report says that the pushes are
 uneven, since it can't tell whether the strongest cylinders get too much fuel or the others are weak.
 
-For a short report on one cylinder, such as after changing its injector, add `--cylinder 3`. The whole
-engine is still studied, and the lines of counts stay, but each table keeps only that cylinder's rows.
+For a short report on one cylinder, such as after changing its injector, add `--cylinder`. The whole
+engine is still studied and counted, but each table keeps only that cylinder's rows.
+
+    tmp/weakcyl rev.log --teeth 60 --order 1-5-3-6-2-4 --cylinder 3
 
 ```
+Coast: valid cycles 91-124, from 2177 to 927 rpm
+Cycles: 170 valid, 0 discarded for a wrong tooth count
+Firings: 1020
+  12 not judged at an end of the recording, or beside a discarded cycle
+  220 not judged while the engine wasn't pushing
+  10 not judged while the load was changing quickly
+
 Cylinder  Share  Strength  Judged  Missed  Verdict
 3         14.2%       82%     130       0  is steadily weak
 
@@ -75,32 +89,34 @@ Cylinder 3 is steadily weak.
 At least one other cylinder is faulty.
 ```
 
-If the repair worked, it says "Cylinder 3 is ok." It still says if another cylinder is faulty, or the
-pushes are uneven. The number has to be in `--order`. A report with no verdict is unchanged, and **so
-is one that names no cylinder,** for want of a marker or the right `--marker-angle`.
+If the repair worked, the report says "Cylinder 3 is ok." It goes on to say if another cylinder is
+faulty, and then if the pushes are uneven. The number has to be in `--order`. You get the full report
+anyway if there's no verdict, or if no cylinder can be named for want of a marker or the right
+`--marker-angle`.
 
-The exit code is 0 for any report, 1 if a recording can't be used, no coast is found or the order
-doesn't fit, 2 for a wrong option or an unreadable file, and 3 if the report couldn't be written.
+The exit code is 0 for any report. With no report, it's 1 if a recording can't be used, no coast is
+found or the order doesn't fit, 2 for a wrong option or an unreadable file, and 3 if the report couldn't
+be written.
 
 ## What to supply
 
 A recording is a text file with a line for each tooth, giving the microseconds since the last one.
-A line with just `M` is the once-per-cycle marker, and `#` begins a comment.
+A line with just `M` is the marker, which comes once in each *cycle* of two turns. A `#` begins a comment.
 
     M
     1012.4
     1009.8
 
-- **The running engine,** for at least 22 cycles. Without `--coast`, it needs a rev somewhere in it.
-  It may be a pipe.
-- **`--coast`,** optionally: another recording of the same engine, to take the coast from. If it only
+- **The first argument** is a recording of the running engine, with at least 22 cycles. Without
+  `--coast`, it needs a rev somewhere in it. It may be a pipe.
+- **`--teeth`** gives the wheel's teeth, such as `60`, or `60-2` for a wheel with a gap of two teeth.
+- **`--order`** gives the firing order. It's refused if the recordings clearly show another number of
+  cylinders.
+- **`--marker-angle`** gives the degrees from the marker to the firing top dead center of the first
+  cylinder in the order, if that isn't 0.
+- **`--coast`** may name another recording of the same engine, to take the coast from. If it only
   slows, it's used whole, and there's no Coast line. It then needs ten smooth cycles, and to lose over
   a third of its speed in them. Otherwise it's searched, and the Coast line counts its cycles.
-- **`--teeth`:** such as `60`, or `60-2` for a wheel with a gap of two teeth.
-- **`--order`:** the firing order. It's refused if the recordings clearly show another number of
-  cylinders.
-- **`--marker-angle`:** the degrees from the marker to the firing top dead center of the first cylinder
-  in the order, if that isn't 0.
 
 If the running recording has no marker, the report lists positions A, B, C… and names no cylinder.
 
@@ -111,9 +127,9 @@ with no marker, the teeth *slip*. The cycles that are then out of step with the 
 
 ## What counts as a coast
 
-A *slowdown* is a run of valid cycles, as long as it can be, in which each is slower than the last, and
-each fall in the square of the speed is within a tenth of the one before. Its last cycle is left out,
-since the idle fuel may come back in it. The rest is a coast if:
+A *slowdown* is an unbroken series of valid cycles, as long as it can be, in which each is slower than
+the last, and each fall in the square of the speed is within a tenth of the one before. Its last cycle is
+left out, since the idle fuel may come back in it. The rest is a coast if:
 - one of the 100 valid cycles before it, and one of the 20 after it, have under half its first speed,
 - it loses at least 200 rpm a second, and
 - it would be accepted alone as a `--coast` file.
@@ -194,25 +210,7 @@ you're likeliest to meet come first.
 - **With just two cylinders,** one that gets too much fuel for over 16 cycles on end makes the other look
   weak. Fuel that swings by 40% every two cycles has also got a sound one blamed.
 
-## How it works
-
-`reading` parses a file on all cores, and `log` keeps its times in about five bits each. As they come,
-`gaps` fills the wheel's gap and `cycles` discards bad cycles.
-
-src/analysis.stet runs the other stages. `coasts` chooses a coast from among the `slowdowns`, and
-`calibration` corrects each tooth from it, with `leaks` to help line it up. `slips` sets aside the
-cycles that are out of step with it. `strips` cuts the valid cycles up for the sliding SIMD filters in
-`rows`. A first pass, `survey`, removes the trend and finds where the firings are, and `census` checks
-how many cylinders there are. In the second, `pushes` measures each push, `firings` compares it with its
-neighbors, and `cylinders` adds them up, while `tally` keeps track of which cycles are done. `naming`
-says which is which. The proofs' lemmas are in src/lemmas/.
-
-An 18-hour day (63 million times in 404 MB, from test/day.py) takes about 0.08 s and 107 MB on four
-cores with AVX-512, and twice as long with AVX2. From a pipe it takes 0.2 s. With no marker it takes
-0.2 s and 315 MB. Those are with `--coast`, and searching the day for a coast adds about a fifth. The
-report is the same on any number of cores.
-
-## How sure it is
+## What's proved, and what's only tested
 
 The proofs are about counting, naming and concluding. **They don't show that a cylinder that's called
 ok is healthy,** or that the program never crashes. For all the rules below, these are only tested:
@@ -287,12 +285,12 @@ A *position* is a place in the cycle's sequence of firings. The marker says whic
   or no names is unchanged, and the exit code for a wrong number.
 
 **The coast that's found is the best one.**
-- *Proved, given the runs of valid cycles and each cycle's time:* the coast is all but the last cycle of
-  a slowdown within one run, and is part of a rev. It passes the checks for being quick and for being
-  accepted alone. Of all such slowdowns with at least ten cycles and a speed ratio of at least 1.5, it
-  has the greatest ratio, and is the earliest on a tie. The search fails only if there's none. The
-  cycles and speeds that are kept for the Coast line are that coast's.
-- *Only tested:* that a run ends at each discarded cycle and nowhere else, adding up the cycles' times,
+- *Proved, given the stretches of valid cycles and each cycle's time:* the coast is all but the last
+  cycle of a slowdown within one stretch, and is part of a rev. It passes the checks for being quick and
+  for being accepted alone. Of all such slowdowns with at least ten cycles and a speed ratio of at least
+  1.5, it has the greatest ratio, and is the earliest on a tie. The search fails only if there's none.
+  The cycles and speeds that are kept for the Coast line are that coast's.
+- *Only tested:* that a stretch ends at each discarded cycle and nowhere else, adding up the cycles' times,
   those two checks, and that no shorter or narrower slowdown would be accepted. So is correcting the
   teeth from exactly the coast's cycles, so that with the marker the rest of the report is just what
   they'd give as a `--coast` file.
@@ -309,3 +307,29 @@ was asked for is among those that are named. The program stops if one of these f
 - With leaks, two recordings get the same verdicts without the marker as with it, or else none.
 - A healthy cylinder isn't blamed for noise, uneven teeth, or a change of pedal or load that lasts a
   cycle or more, in the run or in the coast.
+
+## How it works
+
+`reading` parses a file on all cores, and `log` keeps its times in about five bits each. As they come,
+`gaps` fills the wheel's gap where `gap_rules` finds it, and `cycles` discards bad cycles.
+
+src/analysis.stet runs the other stages.
+1. `coasts` chooses a coast from among the `slowdowns`, and `calibration` fits each tooth's correction.
+2. `alignment` lines that up with the running engine. `shifts` finds the tooth and `leaks` the turn, and
+   `slips` finds the cycles that are out of step.
+3. `strips` cuts the other valid cycles up for the sliding SIMD filters in `rows`.
+4. A first pass, `survey`, removes the trend and finds where the firings are, and `census` checks how
+   many cylinders there are.
+5. In the second pass, `pushes` measures each push, `firings` compares it with its neighbors, and
+   `cylinders` adds them up, while `tally` keeps track of which cycles are done.
+6. `naming` says which cylinder is which, and `report` puts the findings into words.
+
+A module's tests are beside it, and the proofs' lemmas are in src/lemmas/. main.tests runs the whole
+command, and analysis.tests, revs.tests and upsets.tests run the whole analysis. The tests share the
+engine in simulator.tests, and the helpers in trips.tests and studies.tests. To check a change, run
+`stet prove --thorough` and `stet test --thorough --scripts`.
+
+An 18-hour day (63 million times in 404 MB, from test/day.py) takes about 0.08 s and 107 MB on four
+cores with AVX-512, and twice as long with AVX2. From a pipe it takes 0.2 s. With no marker it takes
+0.2 s and 315 MB. Those are with `--coast`, and searching the day for a coast adds about a fifth. The
+report is the same on any number of cores.
