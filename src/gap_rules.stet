@@ -81,14 +81,14 @@ fn pair_error(times: [F32], at: Int, wheel: Wheel) -> F32? {
 }
 
 // Whether there's a clear gap a turn before the pair that begins here, or a turn after it.
-fn is_pair_due(times: [F32], at: Int, wheel: Wheel) -> Bool {
+inline fn is_pair_due(times: [F32], at: Int, wheel: Wheel) -> Bool {
   is_clear_gap(times, last_gap(at, whole_size, wheel), wheel)
     or is_clear_gap(times, next_gap(at, split_size, wheel), wheel)
 }
 
 // Two sound times can add up to a gap too. But then the true gap is within half a turn, or they lie
 // in a turn that has the right count.
-fn is_gap_near_pair(times: [F32], at: Int, neighbor: F32, wheel: Wheel) -> Bool {
+inline fn is_gap_near_pair(times: [F32], at: Int, neighbor: F32, wheel: Wheel) -> Bool {
   (turn, (least_gap, _)) = (wheel.logged_teeth(), gap_limits(neighbor, wheel))
   nearby = times[..at].last_items(turn / 2) + times[at + split_size..].first_items(turn / 2)
   nearby.any(time => time >= least_gap)
